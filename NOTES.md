@@ -1,0 +1,47 @@
+# Notes
+
+## Open questions about the spec
+Each has the answer that the app gives today.
+
+1. **What does an accepted double "gain or cost"?** The points won or lost in that game, compared with the stake that refusing would have paid. Accept at 1 and win 2, and you've gained 3. Lose 2, and it cost 1. Someone who accepts twice in a game is measured once, from their first chance to refuse. The plain points won and lost are shown too.
+2. **Do points beyond the end of a match count?** Yes. A match to 5 can end 8–3, and the figures for doubles use the whole 8.
+3. **May the owner rule on a match that they play in?** No. There they're a player like any other. A second owner can settle it, or the two players can agree.
+4. **Can anyone double in a match to 1 point?** No. Both begin within a point of winning, so its only game is the one without doubling.
+5. **Is there a triple win (a "backgammon")?** No. The spec names only the gammon, so it's entered as one.
+
+## Rules that must always hold
+
+### Scoring
+- A game is worth its stake, which begins at 1 and doubles with each accepted double. A gammon is worth twice that.
+- A refused double pays the stake from before the offer, to the player who offered it. It's never a gammon.
+- Either player may double first. After that, only the player who accepted the last double may offer the next.
+- Nobody doubles in the one game after someone first comes within a point of winning (the Crawford game). Doubling is allowed in every other game.
+- The first player to reach the match's points wins it, and no game is added after that.
+
+### Confirming
+- A game counts only once the opponent or an owner confirms it. Until then it's in no score, ranking or figure.
+- Nobody confirms a game that they entered, and only a match's two players enter its games.
+- What's confirmed is what the person was looking at, and no game counts twice.
+- Only an owner who isn't playing can settle a dispute over the players' heads, take back a game that counts, or call off a match that has a game in it.
+- A match's players and length never change, and a match that's called off stays that way.
+- Everything that's done to a match goes in its history, which is never rewritten.
+
+### Who sees and does what
+- **A visitor** can only join or sign in.
+- **A regular** sees everyone's name, every score sheet, the ranking and the figures for doubles. They start their own matches, and in those they enter, withdraw, confirm and dispute games.
+- A match's history, with what was said in a dispute, is only for its two players and the owners.
+- **Staff** are regulars who can also see email addresses, invite regulars and disable them. They have no say in a match.
+- **An owner** can do all that staff can, gives out roles, and confirms, corrects or throws out games in other people's matches.
+
+## Other rules that a user would notice
+- A match is to between 1 and 25 points, and the stake stops at 64, as the cube does.
+- A match has one unconfirmed game at a time, since the score decides whether the next may be doubled.
+- Whoever entered a game can withdraw it until it counts. Whoever disputed it can still confirm it.
+- Either player can call off a match that has no game in it, counted or waiting.
+- An owner gives a reason for correcting, throwing out or taking back a game, and for calling off a match.
+- Only a match's last game can be taken back, and not while another is waiting. That reopens a finished match.
+- A match that's called off counts for nothing, and nor do its games.
+- Games count toward the figures for doubles as soon as they're confirmed, even if their match isn't over.
+- Players who have won as many matches share a place. Among them, whoever has lost fewer is listed first. A player is ranked once they have a game that counts.
+- No two people have the same name, whatever its capitals. Anyone can change their own.
+- Nobody can start a match with someone who is disabled, or who hasn't accepted their invitation. A disabled player's matches still count.
