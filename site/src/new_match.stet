@@ -1,0 +1,57 @@
+// The dialog that starts a match.
+import locale
+import text_search
+import widgets/combobox
+import widgets/dialog
+import ../../src/cards { Player }
+import ../../src/matches
+import ./layout { Field }
+
+pub view NewMatchButton() {
+  var is_open = false
+
+  <button class="primary" on.click={@is_open = true}>"New match"</button>
+  if @is_open { <NewMatchDialog on.close={@is_open = false}/> }
+}
+
+view NewMatchDialog(on.close) {
+  live opponents = Server.matches.opponents()
+  var search = ""
+
+  <dialog.Dialog aria-label="New match" on.close={on.close()}>
+    <h2>"New match"</h2>
+    <form
+      on.submit={
+        _ = await Server.matches.start(form)
+        await on.close()
+      }
+    >
+      <div>
+        <label>
+          "Opponent"
+          <combobox.SearchableSelect
+            name="opponent_id"
+            options={@opponents.map(players => options(players, @search))}
+            on.search={@search = value}
+            placeholder="Type a name"
+            no_options="No regular has that name."
+            not_an_option="Choose one of the regulars."
+            required
+            autofocus
+          />
+        </label>
+      </div>
+      <Field label="Points to win" name="length" type="number" value="5" required/>
+      <footer>
+        <button class="primary">"Start the match"</button>
+        <button type="button" on.click={on.close()}>"Cancel"</button>
+      </footer>
+    </form>
+  </dialog.Dialog>
+}
+
+fn options(players: [Player], search: Str) -> List<combobox.Option> {
+  var found = players.filter(player => text_search.contains(player.name, search))
+  locale.sort_by(edit found, player => player.name)
+  found.map(player => combobox.Option { value: player.id, label: player.name })
+}

@@ -1,0 +1,36 @@
+// Starting a match, and looking matches up.
+import server/backend { Tx, User }
+import ../share/sheet { Length, Sheet }
+import ./access
+import ./cards { MatchCard, Player }
+import ./match_row { Match }
+import ./state { database, State }
+
+// Everyone whom the user could start a match with.
+export query opponents(user: User) -> List<Player> {
+  everyone = database.members().list().items
+  everyone
+    .filter(member => access.opponent_refusal(user.id, member) is none)
+    .map(member => cards.player(database.state(), member.id))
+}
+
+// Returns the new match's id.
+export mutation start(edit db: State, edit tx: Tx, opponent_id: Text, length: Length) -> Text {
+  access.check_opponent(tx.user_id, tx.members.get(opponent_id))
+  id = tx.new_id()
+  sheet = Sheet { length }
+  db.matches.insert(id, Match {
+    white_id: tx.user_id,
+    black_id: opponent_id,
+    sheet,
+    changed_at: tx.now,
+  })
+
+  id
+}
+
+// The user's own matches, with the last one that changed first.
+export query mine(user: User, db: State) -> List<MatchCard> {
+  found = access.own_matches(db, user).map(((id, saved)) => cards.card(db, id, saved))
+  found.sorted_by(card => card.changed_at).reversed()
+}
