@@ -20,6 +20,7 @@ view NewMatchDialog(on.close) {
 
   <dialog.Dialog aria-label="New match" on.close={on.close()}>
     <h2>"New match"</h2>
+    // allow(unchecked-edit): the form adds a match, and only suggests its length.
     <form
       on.submit={
         _ = await Server.matches.start(form)
