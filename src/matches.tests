@@ -25,10 +25,10 @@ test "a regular starts a match, which both players then have" with test_tabs {
 
 test "an opponent has to be someone else who plays here" {
   play(() => {
-    (owner, (ann, ann_id), (_, bo_id)) = (signed_in("admin"), invited("ann"), invited("bo"))
+    (owner, (ann, ann_id), (_, bo_id)) = (signed_in("owner"), invited("ann"), invited("bo"))
     owner.send(Server.people.set_disabled(bo_id, true))
-    owner.send(Server.people.invite("cy", "cy@example.com", :member))
-    expect ann.send(Server.matches.opponents()).map(it => it.id) == [id_of(owner, "admin")]
+    owner.send(Server.people.invite("cy", "cy@example.com", :regular))
+    expect ann.send(Server.matches.opponents()).map(it => it.id) == [id_of(owner, "owner")]
 
     (id, reason) = each(
       (ann_id, "You can't play against yourself."),
