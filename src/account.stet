@@ -1,6 +1,8 @@
 // Joining, signing in, and a user's own account.
-import calls
-import server/backend { Password, Session, User }
+import calls { Edit }
+import error
+import unicode
+import server/backend { Password, Session, Tx, User }
 import ../share/joining { anyone_may_join }
 import ./account_mail
 import ./roles { Role }
@@ -10,7 +12,31 @@ pub type UserName = state.UserName
 
 pub fn name_of(db: State, user_id: Str) -> Text { db.names.get(user_id) else "" }
 
-export query my_name(user: User, db: State) -> Text { name_of(db, user.id) }
+// The id of whoever goes by this name, however it's capitalized.
+pub fn holder_of(db: State, name: Str) -> Text? {
+  db.names.find(it => it.name, unicode.name_key(name))?.0
+}
+
+const name_is_taken = "Someone here has that name already. Try adding an initial."
+
+pub fn set_name(edit db: State, user_id: Str, name: UserName) {
+  if holder_of(db, name) is some(holder) and holder != user_id {
+    fail calls.invalid(name_is_taken, field: "name")
+  }
+
+  db.names.put(user_id, name)
+}
+
+export query my_name(user: User, db: State) -> UserName {
+  db.names.get(user.id) else panic("every account is given a name")
+}
+
+export mutation rename(edit db: State, edit tx: Tx, name: Edit<UserName>) -> UserName {
+  current = db.names.get(tx.user_id) else panic("every account is given a name")
+  new_name = name.over(current)
+  set_name(edit db, tx.user_id, new_name)
+  new_name
+}
 
 export query is_staff(user: User) -> Bool { user.role >= Role.staff.rank() }
 export query is_owner(user: User) -> Bool { user.role >= Role.owner.rank() }
@@ -31,7 +57,7 @@ export mutation join(
   if not anyone_may_join { fail calls.forbidden("You need an invitation to join.") }
   account_mail.check_can_send()
   backend.sign_up_with_code(edit session, email, password, code, database, (draft, user) => {
-    draft.state.names.insert(user.id, name)
+    set_name(edit draft.state, user.id, name) catch _ { fail error.conflict(name_is_taken) }
   })
 }
 

@@ -80,3 +80,28 @@ test "nobody joins without the code that was mailed to their address" with scena
     expect anonymous().send(Server.account.sign_in("bo@example.com", "a-password")) fails _
   })
 }
+
+test "nobody joins, is invited or is renamed with a name that's taken" with scenarios, test_tabs {
+  play(() => {
+    taken = "Someone here has that name already. Try adding an initial."
+    (_, tab) = (joined("Ann"), joined("Bo").open_tab("/account"))
+    tab.type("Your name", " ANN")
+    tab.click("Change name")
+    expect tab.is_visible(taken)
+    tab.type("Your name", "BO")
+    tab.click("Change name")
+    expect signed_in("Bo").send(Server.account.my_name()) == "BO"
+
+    inviting = Server.people.invite("ann", "other@example.com", :regular)
+    expect signed_in("owner").send(inviting) fails e and e.message == taken
+
+    // The mailed code still works once they've chosen another name.
+    since = checkpoint()
+    _ = post_join("cy", none)
+    code = mailed_code("cy", since)
+    expect anonymous()
+        .send(Server.account.join("ann", "cy@example.com", "a-password", code)) fails e
+      and e.message == taken
+    expect post_join("cy", code).status() == 200
+  })
+}

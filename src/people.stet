@@ -22,8 +22,21 @@ pub fn add_first_owner() {
     "ADMIN_PASSWORD",
     database,
     Role.owner.rank(),
-    (draft, owner) => { draft.state.names.insert(owner.id, "Owner") },
+    (draft, owner) => {
+      draft.state.names.insert(owner.id, free_owner_name(draft.state))
+    },
   )
+}
+
+// A name that's taken mustn't stop a new owner from being added.
+fn free_owner_name(db: State) -> UserName {
+  var name: Text = "Owner", number = 1
+  while account.holder_of(db, name) is not none {
+    number += 1
+    name = "Owner {number}"
+  }
+
+  UserName.of(name) else panic("that's short enough")
 }
 
 pub data Person {
@@ -64,7 +77,7 @@ Invitation is backend.Change {
     if @role is not :regular { roles.check_at_least(staff.role, :owner) }
     member = password_reset.invite(edit tx, @email, members.as_staff(staff), database)
     members.set_role(edit tx, member.id, @role.rank(), members.as_staff(staff), database)
-    db.names.put(member.id, @name)
+    account.set_name(edit db, member.id, @name)
   }
 }
 

@@ -58,3 +58,11 @@ test "an owner can disable another, even the first, but not themselves" with sce
     expect ann.send(Server.people.set_disabled(ann_id, true)) fails e and e.kind is :forbidden
   })
 }
+
+test "a new owner gets a name that nobody has" {
+  var db = State {}
+  expect free_owner_name(db) == "Owner"
+  db.names.insert("1", "owner")
+  db.names.insert("2", "Owner 2")
+  expect free_owner_name(db) == "Owner 3"
+}

@@ -1,4 +1,5 @@
 // What the screens share.
+import widgets/toasts
 import ./sign_in { SignInAgain }
 
 // Goes around every screen.
@@ -9,6 +10,7 @@ pub view Layout(children: view()) {
   // Put any header in here too. An invisible screen keeps its typing and its scroll position.
   <div class.signed-out={Server.session_ended}>
     <main class="flow narrow">children()</main>
+    <toasts.ToastList/>
   </div>
 
   // The last title wins, and the screen's may be private.
