@@ -1,10 +1,20 @@
 // Who may do what. Queries and mutations get their rows from these functions, and don't test the
 // user themselves.
-import calls
-import server/backend { User }
+import calls { Seen }
+import server/backend { Tx, User }
 import server/members { Member }
-import ./match_row { Match }
+import ./cards { Version }
+import ./match_row { Match, Stage }
+import ./roles { Role }
 import ./state { State }
+
+pub data Caller { id: Text, is_owner: Bool }
+
+pub fn Caller.new(user: User) -> Caller {
+  Caller { id: user.id, is_owner: user.role >= Role.owner.rank() }
+}
+
+// ## Starting a match
 
 // Returns why `user_id` may not start a match with this member, or none if they may.
 pub fn opponent_refusal(user_id: Str, member: Member) -> Str? {
@@ -21,6 +31,72 @@ pub fn check_opponent(user_id: Str, found: Member?) {
   }
 }
 
-pub fn own_matches(db: State, user: User) -> List<(Text, Match)> {
-  db.matches.all_with_key(it => it.player, user.id).to_list()
+// ## Reading matches
+// Every regular may read every score sheet.
+
+pub fn any_match(db: State, id: Str) -> Match {
+  db.matches.get(id) else fail calls.not_found("There's no such match.")
+}
+
+pub fn matches_of(db: State, player_id: Str) -> List<(Text, Match)> {
+  db.matches.all_with_key(it => it.player, player_id).to_list()
+}
+
+// ## Changing a match
+
+pub type Action = enter | withdraw | confirm
+
+// The `author` is the player who entered the game that's waiting. A `referee` is an owner who isn't
+// playing.
+type Part = author | player | referee | onlooker
+
+fn part_in(saved: Match, caller: Caller) -> Part {
+  if saved.waiting?.entered_by == caller.id { return :author }
+  if saved.has_player(caller.id) { return :player }
+  if caller.is_owner { :referee } else { :onlooker }
+}
+
+// Returns why `caller` may not do this now, or none if they may.
+pub fn refusal(caller: Caller, saved: Match, action: Action) -> Str? {
+  // A waiting game can always be confirmed by the opponent or an owner, and by nobody else.
+  claim if action is :confirm {
+    (result is none)
+      == (saved.waiting is some(entry)
+        and entry.entered_by != caller.id
+        and (saved.has_player(caller.id) or caller.is_owner))
+  }
+
+  refusals(action, part_in(saved, caller), saved.stage())
+}
+
+// The first row that matches wins.
+table refusals(action: Action, part: Part, stage: Stage) -> Str? {
+  _         | :onlooker | _                     => "You aren't playing in this match."
+  :enter    | :referee  | _                     => "Only the two players enter games."
+  :enter    | _         | :playing              => none
+  :enter    | _         | :finished             => "This match is over."
+  :enter    | _         | _                     => "A game has been entered already, and has to be confirmed first."
+  _         | _         | :playing or :finished => "No game is waiting. Someone may have just dealt with it."
+  :withdraw | :author   | _                     => none
+  :withdraw | _         | _                     => "Only the player who entered a game can withdraw it."
+  :confirm  | :author   | _                     => "You can't confirm a game that you entered."
+  :confirm  | _         | _                     => none
+}
+
+// The page offers just these.
+pub fn allowed(caller: Caller, saved: Match) -> List<Action> {
+  Action.all.filter(action => refusal(caller, saved, action) is none)
+}
+
+// Returns the match if the caller may do `action` to it, and it's still as they saw it.
+pub fn match_to_change(db: State, tx: Tx, seen: Seen<Version>, action: Action) -> Match {
+  (id, caller) = (seen.value.id, Caller { id: tx.user_id, is_owner: tx.role >= Role.owner.rank() })
+  saved = any_match(db, id)
+  if refusal(caller, saved, action) is some(reason) { fail calls.forbidden(reason) }
+  seen.check_unchanged(
+    Version { id, revision: saved.revision },
+    message: "This match has changed since you saw it. Have another look.",
+  )
+
+  saved
 }

@@ -2,6 +2,8 @@ import server/access_test { Customer }
 import server/scenarios { anonymous }
 import server/two_worlds
 import ./account { joined, signed_in }
+import ../share/game { played }
+import ./cafe { start_match }
 import ./main { play }
 import ./people { invited }
 
@@ -12,6 +14,7 @@ test "each route keeps users apart" with scenarios {
   access_test.run(play, set_up_users, [
     :shared("/_calls/account/join"),
     :shared("/_calls/reset/*"),
+    :shared("/_calls/matches/one"),
     :shared("/_calls/matches/opponents"),
     :shared("/_calls/matches/start"),
   ])
@@ -46,8 +49,16 @@ fn set_up_users(name: Str) -> Customer {
   expect signed_out.post("/_calls/sign_out", "").status() == 204
   ((clerk, _), (leaver, leaver_id)) =
     (invited("clerk-{name}", :staff), invited("left-{name}", :staff))
+
+  // There's a match to enter a game in, one with a game to withdraw, and one with a game to
+  // confirm.
+  rival = joined("rival-{name}")
+  _ = start_match(user, rival, 5)
+  start_match(user, rival, 5).enter(played("", :white))
+  start_match(rival, user, 5).enter(played("", :white))
+  start_match(leaver, user, 5).enter(played("", :white))
   Customer {
-    people: [user],
+    people: [user, rival],
     staff: [copy owner, copy clerk],  // They may see every user's data.
     staff_only: ["/_calls/people/*"],
     refused: [(signed_out, "/_calls/account/my_name"), (clerk, only_for_owners)],

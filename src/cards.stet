@@ -1,22 +1,45 @@
 // Players and matches as the page gets them.
+import ../share/game { Game }
 import ../share/sheet { Sheet }
+import ./access { Action, Caller }
 import ./account
-import ./match_row { Match }
+import ./match_row { Match, Stage }
 import ./state { State }
 
 pub data Player { key id: Text, name: Text }
 
 pub fn player(db: State, id: Str) -> Player { Player { id, name: account.name_of(db, id) } }
 
-// What every regular may know about a match.
-pub data MatchCard { key id: Text, white: Player, black: Player, sheet: Sheet, changed_at: Moment }
+// The page passes this back with each decision, to say what the person was looking at.
+pub data Version { id: Text, revision: Int }
 
-pub fn card(db: State, id: Str, saved: Match) -> MatchCard {
+pub data WaitingGame { game: Game, entered_by: Player, entered_at: Moment }
+
+// What every regular may know about a match, and what this one may do to it.
+pub data MatchCard {
+  version: Version,
+  white: Player,
+  black: Player,
+  sheet: Sheet,
+  waiting: WaitingGame?,
+  stage: Stage,
+  changed_at: Moment,
+  allowed: List<Action>,
+}
+
+pub fn card(db: State, caller: Caller, id: Str, saved: Match) -> MatchCard {
   MatchCard {
-    id,
+    version: Version { id, revision: saved.revision },
     white: player(db, saved.white_id),
     black: player(db, saved.black_id),
     sheet: saved.sheet,
+    waiting: saved.waiting.map(entry => WaitingGame {
+      game: entry.game,
+      entered_by: player(db, entry.entered_by),
+      entered_at: entry.entered_at,
+    }),
+    stage: saved.stage(),
     changed_at: saved.changed_at,
+    allowed: access.allowed(caller, saved),
   }
 }

@@ -1,7 +1,7 @@
 // Starting a match, and looking matches up.
 import server/backend { Tx, User }
 import ../share/sheet { Length, Sheet }
-import ./access
+import ./access { Caller }
 import ./cards { MatchCard, Player }
 import ./match_row { Match }
 import ./state { database, State }
@@ -29,8 +29,18 @@ export mutation start(edit db: State, edit tx: Tx, opponent_id: Text, length: Le
   id
 }
 
+// Every change to a match goes through here.
+pub fn save(edit db: State, tx: Tx, id: Str, changed: Match) {
+  db.matches.put(id, Match { ..changed, revision: changed.revision + 1, changed_at: tx.now })
+}
+
+export query one(user: User, db: State, id: Text) -> MatchCard {
+  cards.card(db, Caller(user), id, access.any_match(db, id))
+}
+
 // The user's own matches, with the last one that changed first.
 export query mine(user: User, db: State) -> List<MatchCard> {
-  found = access.own_matches(db, user).map(((id, saved)) => cards.card(db, id, saved))
+  found =
+    access.matches_of(db, user.id).map(((id, saved)) => cards.card(db, Caller(user), id, saved))
   found.sorted_by(card => card.changed_at).reversed()
 }

@@ -5,6 +5,7 @@ import server/members
 import server/saved_state
 import server/store
 import ./match_row { Match, MatchIndexes }
+import ./match_rules { Change }
 import ./roles { Role }
 
 // A form shows the message that follows each `where`.
@@ -47,7 +48,7 @@ pub State is saved_state.Stored {
   // This runs after every change, whichever mutation, job or sign-up made it. If a rule is broken,
   // nothing is saved. state.tests breaks each rule on purpose.
   fn rules(before: State, after: State, edit tx: saved_state.Tx) {
-    State { names, matches } = after
+    State { names, matches: _ } = after
 
     only_own_name = names.all_changes(before.names, (member_id, _, _) => member_id == tx.user_id)
     tx.guard_rule(
@@ -55,11 +56,35 @@ pub State is saved_state.Stored {
       only_own_name or tx.role >= Role.staff.rank(),
     )
 
-    is_own_match = matches.all_changes(before.matches, (_, old_match, new_match) => {
-      old_match is not none or new_match?.white_id == tx.user_id
-    })
+    keeps_terms = every_change(before, after, tx, change => change.keeps_terms())
+    kept_terms = tx.keeps_rule(
+      "a match is started by one of its players, and then keeps its players and length",
+      keeps_terms,
+    )
+    proved require kept_terms
 
-    kept_own_match = tx.keeps_rule("nobody starts a match in someone else's name", is_own_match)
-    proved require kept_own_match
+    is_own_entry = every_change(before, after, tx, change => change.is_entered_by_player())
+    kept_own_entry = tx.keeps_rule(
+      "a game is entered by a player in their own name, and not altered",
+      is_own_entry,
+    )
+    proved require kept_own_entry
+
+    is_confirmed = every_change(before, after, tx, change => change.counts_only_confirmed_games())
+    kept_confirmed =
+      tx.keeps_rule("a game counts only once the opponent or an owner confirms it", is_confirmed)
+    proved require kept_confirmed
+
+    keeps_entry = every_change(before, after, tx, change => change.keeps_opponents_entry())
+    kept_entry = tx.keeps_rule("a player can't discard their opponent's entry", keeps_entry)
+    proved require kept_entry
   }
+}
+
+// Whether each match that changed follows `rule`. No match is ever removed.
+fn every_change(before: State, after: State, tx: saved_state.Tx, rule: fn(Change) -> Bool) -> Bool {
+  is_by_owner = tx.role >= Role.owner.rank()
+  after.matches.all_changes(before.matches, (_, was, new_match) => {
+    new_match is some(now) and rule(Change { was, now, user_id: tx.user_id, is_by_owner })
+  })
 }

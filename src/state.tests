@@ -1,29 +1,84 @@
 // These tests break each rule in `State.rules` on purpose. The mutations never do, so nothing else
 // would notice if a rule were weakened or removed.
-import ../share/sheet { Sheet }
+import ../share/game { played }
+import ../share/sheet { sheet_of }
+import ./match_row { Entry }
 
+// Ann and Bo are playing. Bo won the first game, and Ann has entered a win in the second.
 fn ann_and_bo() -> Match {
-  Match { white_id: "ann", black_id: "bo", sheet: Sheet { length: 5 }, changed_at: Moment.epoch() }
+  Match {
+    white_id: "ann",
+    black_id: "bo",
+    sheet: sheet_of(5, [played("", :black)]),
+    waiting: entry_by("ann"),
+    changed_at: Moment.epoch(),
+  }
 }
 
-// Returns whether the rules let `user_id` make this edit, starting from a State in which Ann and Bo
-// have a match.
-fn is_allowed(user_id: Str, role: Int = 0, make_edit: fn(edit State)) -> Bool {
-  var before = State {}
-  before.matches.insert("1", ann_and_bo())
-  var after = copy before, tx = saved_state.fake_tx(user_id, Moment.epoch(), role)
-  make_edit(edit after)
+fn entry_by(user_id: Str) -> Entry {
+  Entry { game: played("w", :white), entered_by: user_id, entered_at: Moment.epoch() }
+}
+
+fn between_games() -> Match { Match { ..ann_and_bo(), waiting: none } }
+
+fn confirmed() -> Match {
+  Match { ..between_games(), sheet: sheet_of(5, [played("", :black), played("w", :white)]) }
+}
+
+fn broken_rule(before: State, after: State, user_id: Str, role: Role) -> Text? {
+  var tx = saved_state.fake_tx(user_id, Moment.epoch(), role.rank())
   saved_state.run_rules(before, after, edit tx)
-  tx.broken_rule is none  // It's an Error, whose text() is the rule's message, or else its name.
+  tx.broken_rule.map(rule => Text(rule.text()))
+}
+
+// Whether the rules let this user turn one match into another.
+fn is_allowed(user_id: Str, was: Match?, now: Match?, role: Role = :regular) -> Bool {
+  var before = State {}, after = State {}
+  if was is some(saved) { before.matches.put("1", saved) }
+  if now is some(saved) { after.matches.put("1", saved) }
+  broken_rule(before, after, user_id, role) is none
 }
 
 test "only staff can set someone else's name" {
-  expect is_allowed("ann", current => current.names.put("ann", "Ann"))
-  expect not is_allowed("bo", current => current.names.put("ann", "Ann"))
-  expect is_allowed("bo", Role.staff.rank(), current => current.names.put("ann", "Ann"))
+  var after = State {}
+  after.names.put("ann", "Ann")
+  expect broken_rule(State {}, after, "ann", :regular) is none
+  expect broken_rule(State {}, after, "bo", :regular) is not none
+  expect broken_rule(State {}, after, "bo", :staff) is none
 }
 
-test "nobody starts a match in someone else's name" {
-  expect is_allowed("ann", current => current.matches.put("2", ann_and_bo()))
-  expect not is_allowed(each("bo", "cy"), current => current.matches.put("2", ann_and_bo()))
+test "a match is started by one of its players, with no games, and then keeps its terms" {
+  fresh = Match { ..between_games(), sheet: sheet_of(5, []) }
+  expect is_allowed("ann", none, fresh)
+  expect not is_allowed(each("bo", "cy"), none, fresh, role: :owner)
+  expect not is_allowed("ann", none, between_games())
+  expect not is_allowed("ann", fresh, Match { ..fresh, black_id: "cy" })
+  expect not is_allowed("ann", fresh, Match { ..fresh, sheet: sheet_of(3, []) })
+  expect not is_allowed("cy", fresh, none, role: :owner)
+}
+
+test "a game is entered by a player in their own name, and not altered" {
+  expect is_allowed("ann", between_games(), ann_and_bo())
+  expect not is_allowed("bo", between_games(), ann_and_bo())
+  expect not is_allowed("cy", between_games(), Match { ..ann_and_bo(), waiting: entry_by("cy") })
+
+  altered = Entry { ..entry_by("ann"), game: played("w", :white, :gammon) }
+  expect not is_allowed("ann", ann_and_bo(), Match { ..ann_and_bo(), waiting: altered })
+}
+
+test "a game counts only once the opponent or an owner confirms it" {
+  expect is_allowed("bo", ann_and_bo(), confirmed())
+  expect is_allowed("cy", ann_and_bo(), confirmed(), role: :owner)
+  expect not is_allowed("cy", ann_and_bo(), confirmed(), role: :staff)
+  expect not is_allowed("ann", ann_and_bo(), confirmed(), role: each(Role.regular, Role.owner))
+  expect not is_allowed("bo", between_games(), confirmed())
+  expect not is_allowed("bo", ann_and_bo(), Match { ..confirmed(), waiting: entry_by("ann") })
+
+  another_game = sheet_of(5, [played("", :black), played("", :black)])
+  expect not is_allowed("bo", ann_and_bo(), Match { ..confirmed(), sheet: another_game })
+}
+
+test "a player can't discard their opponent's entry" {
+  expect is_allowed("ann", ann_and_bo(), between_games())
+  expect not is_allowed(each("bo", "cy"), ann_and_bo(), between_games())
 }

@@ -12,7 +12,7 @@ view HomeScreen() at "/" in Layout {
     <button on.click={Server.sign_out("/")}>"Sign out"</button>
   </header>
   <ul class="list">
-    for card in @mine {
+    for card in @mine key card.version.id {
       <li>"{card.white.name} v {card.black.name}, to {card.sheet.length}"</li>
     }
   </ul>

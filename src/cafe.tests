@@ -1,0 +1,42 @@
+// What the scenes share: people at a table, and the calls that their pages would make.
+import calls { Seen }
+import server/scenarios { TestClient }
+import ../share/game { Game }
+import ../share/sheet { Length }
+import ./account { joined }
+import ./cards { MatchCard, Version }
+import ./games
+import ./matches
+
+// A match, and a client for each of its players.
+pub data Board { id: Text, white: TestClient, black: TestClient }
+
+pub fn start_match(white: TestClient, black: TestClient, length: Length) -> Board {
+  name = black.send(Server.account.my_name())
+  opponent = white.send(Server.matches.opponents()).first_where(it => it.name == name)
+    else panic("they aren't listed")
+  Board { id: white.send(Server.matches.start(opponent.id, length)), white, black }
+}
+
+// Ann plays white.
+pub fn ann_and_bo(length: Length = 5) -> Board { start_match(joined("Ann"), joined("Bo"), length) }
+
+pub fn Board.card(self) -> MatchCard { @white.send(Server.matches.one(@id)) }
+pub fn Board.seen(self) -> Seen<Version> { Seen.of(@card().version) }
+pub fn Board.address(self) -> Text { "/matches/{@id}" }
+
+pub fn Board.score(self) -> (Int, Int) {
+  card = @card()
+  (card.sheet.score(:white), card.sheet.score(:black))
+}
+
+// White enters the game.
+pub fn Board.enter(self, game: Game) { @white.send(Server.games.enter(@seen(), game)) }
+
+// White enters each game, and Black confirms it.
+pub fn Board.play(self, results: [Game]) {
+  for game in results {
+    @enter(game)
+    @black.send(Server.games.confirm(@seen()))
+  }
+}

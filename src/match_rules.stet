@@ -1,0 +1,45 @@
+// How a saved match may change. `State.rules` holds every change to these. They share no code with
+// access.stet, so that a slip there can't excuse itself here.
+import ./match_row { Match }
+
+// One change to one match. `was` is none for a match that's being started.
+pub data Change { was: Match?, now: Match, user_id: Text, is_by_owner: Bool }
+
+fn Change.is_by_player(self) -> Bool { @user_id == @now.white_id or @user_id == @now.black_id }
+fn Change.is_by_referee(self) -> Bool { @is_by_owner and not @is_by_player() }
+
+pub fn Change.keeps_terms(self) -> Bool {
+  was = @was else return @now.white_id == @user_id
+  (was.white_id, was.black_id, was.sheet.length)
+    == (@now.white_id, @now.black_id, @now.sheet.length)
+}
+
+pub fn Change.is_entered_by_player(self) -> Bool {
+  entry = @now.waiting else return true
+  if @was?.waiting is some(earlier) {
+    return (entry.game, entry.entered_by) == (earlier.game, earlier.entered_by)
+  }
+
+  entry.entered_by == @user_id and @is_by_player()
+}
+
+pub fn Change.counts_only_confirmed_games(self) -> Bool {
+  was = @was else return @now.sheet.games.is_empty()
+  if @now.sheet.games == was.sheet.games { return true }
+
+  // The entry is used up, so it can't count a second time.
+  entry = was.waiting else return false
+  entry.entered_by != @user_id
+    and (@is_by_player() or @is_by_referee())
+    and @now.sheet.games == was.sheet.games + [entry.game]
+    and @now.waiting is none
+}
+
+// Otherwise a player could make each of their losses disappear.
+pub fn Change.keeps_opponents_entry(self) -> Bool {
+  was = @was else return true
+  entry = was.waiting else return true
+  @now.waiting is not none
+    or @now.sheet.games.size > was.sheet.games.size
+    or entry.entered_by == @user_id
+}
