@@ -1,8 +1,11 @@
 import test_tabs { css }
 import server/scenarios { anonymous }
 import ./account { joined, signed_in }
+import ../share/game { played }
+import ./cafe { ann_and_bo }
 import ./main { play }
 import ./people { id_of, invited }
+import ./games
 
 with scenarios
 
@@ -17,7 +20,7 @@ test "a regular starts a match, which both players then have" with test_tabs {
     expect tab.is_visible("Play to between 1 and 25 points.")
     tab.type("Points to win", "7")
     tab.click("Start the match")
-    expect tab.texts(css("li")) == ["Ann v Bo, to 7"]
+    expect tab.title() == "Ann v Bo" and tab.is_visible("Match to 7 points")
     expect bo.send(Server.matches.mine()).size == 1
     expect cy.send(Server.matches.mine()).is_empty()
   })
@@ -38,5 +41,45 @@ test "an opponent has to be someone else who plays here" {
     )
     expect ann.send(Server.matches.start(id, 5)) fails e and e.message == reason
     expect anonymous().send(Server.matches.start(ann_id, 5)) fails e and e.kind is :signed_out
+  })
+}
+
+test "a match's screen has the score, and how each game came to it" with test_tabs {
+  play(() => {
+    board = ann_and_bo(7)
+    tab = joined("Cy").open_tab(board.address())
+    expect tab.is_visible("No games count yet.")
+
+    board.play([played("wb", :black, :refused), played("", :white), played("w", :black, :gammon)])
+    board.enter(played("", :white, :gammon))
+    tab.reload()
+    expect tab.texts(css(".score")) == ["1", "6"]
+    expect tab.texts(css(".who small")) == ["needs 6 more", "needs 1 more"]
+    expect (
+      tab.count(css(".point")),
+      tab.count(css(".point .white")),
+      tab.count(css(".point .black")),
+    ) == (14, 1, 6)
+    expect tab.is_visible("Game 4 is the Crawford game: no doubling")
+
+    board.black.send(Server.games.confirm(board.seen()))
+    board.play([played("w", :black)])
+    tab.reload()
+    expect tab.is_visible("Bo wins the match") and tab.texts(css(".score")) == ["3", "8"]
+    expect tab.texts(css("td:last-child")) == ["0–2", "1–2", "1–6", "3–6", "3–8"]
+    expect tab.texts(css("td .result strong")) == [
+      "Bo wins 2 points on a refused double",
+      "Ann wins 1 point",
+      "Bo wins 4 points with a gammon",
+      "Ann wins 2 points with a gammon",
+      "Bo wins 2 points",
+    ]
+    expect tab.texts(css("td .result small")) == [
+      "Ann doubled to 2, and Bo accepted. Bo redoubled to 4, and Ann refused.",
+      "No doubles.",
+      "Ann doubled to 2, and Bo accepted.",
+      "Crawford game, so no doubling.",
+      "Ann doubled to 2, and Bo accepted.",
+    ]
   })
 }

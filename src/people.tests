@@ -23,6 +23,7 @@ test "an owner invites someone as staff, demotes them, and disables them"
     with scenarios, test_tabs {
   play(() => {
     (office, since) = (signed_in("owner").open_tab("/account"), checkpoint())
+    office.click("Your account")
     office.click("People")
     office.type("Their name", "ann")
     office.type("Their email", "ann@example.com")

@@ -2,18 +2,14 @@
 import editing { Draft }
 import widgets/toasts
 import ../../src/account { UserName }
-import ./layout { Field, Layout }
+import ./layout { Field }
+import ./shell { Shell }
 
-view AccountScreen() at "/account" in Layout {
-  live is_staff = await Server.account.is_staff()
+view AccountScreen() at "/account" in Shell {
   live name = await Server.account.my_name()
   var is_changed = false
 
   <title>"Your account"</title>
-  <nav class="row">
-    <a href="/">"Back"</a>
-    if @is_staff { <a href="/people">"People"</a> }
-  </nav>
   <h1>"Your account"</h1>
   <NameForm name={@name}/>
   <form

@@ -1,5 +1,6 @@
 // The dialog that starts a match.
 import locale
+import router
 import text_search
 import widgets/combobox
 import widgets/dialog
@@ -23,8 +24,8 @@ view NewMatchDialog(on.close) {
     // allow(unchecked-edit): the form adds a match, and only suggests its length.
     <form
       on.submit={
-        _ = await Server.matches.start(form)
-        await on.close()
+        id = await Server.matches.start(form)
+        router.push("/matches/{id}")
       }
     >
       <div>

@@ -1,0 +1,47 @@
+// A match's score, drawn as a board. Each player has a point for each that they need, and a checker
+// on those that they've won.
+import ../../share/game { Side }
+import ../../src/cards { MatchCard }
+import ./pieces { Checker }
+import ./wording
+
+pub view Scoreboard(card: MatchCard) {
+  <div class="scoreboard">
+    <Half card={card} side={:white}/>
+    <p class="bar">{state_of(card)}</p>
+    <Half card={card} side={:black}/>
+  </div>
+}
+
+fn state_of(card: MatchCard) -> Text {
+  if card.sheet.winner() is some(side) { return "{wording.name_on(card, side)} wins the match" }
+  number = card.sheet.games.size + 1
+  if card.sheet.is_crawford_next() {
+    "Game {number} is the Crawford game: no doubling"
+  } else {
+    "Game {number}"
+  }
+}
+
+view Half(card: MatchCard, side: Side) {
+  live player = wording.player_on(card, side)
+  live score = card.sheet.score(side)
+  live needed = card.sheet.length - @score
+
+  <div class="half {side.name}">
+    <div class="who">
+      <strong class="score">"{@score}"</strong>
+      <div>
+        <span class="name"><Checker side={side}/>{@player.name}</span>
+        if card.stage is :playing | :waiting { <small>"needs {@needed} more"</small> }
+      </div>
+    </div>
+    <div class="points" role="img" aria-label="{@player.name} has {@score} of {card.sheet.length}">
+      for point in 0..card.sheet.length {
+        <span class="point">
+          if point < @score { <Checker side={side}/> }
+        </span>
+      }
+    </div>
+  </div>
+}

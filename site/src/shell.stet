@@ -1,0 +1,38 @@
+// The bar and the frame around the screens that need an account.
+import avatar { Avatar }
+import icons { Icon }
+import router
+import widgets/menus
+import ../../src/account
+import ./layout { Layout }
+import ./pieces { Cube }
+
+pub view Shell(children: view()) in Layout {
+  live name = await Server.account.my_name()
+  live is_staff = await Server.account.is_staff()
+  live section = router.segments().first() else ""
+
+  // The opponent's entries and confirmations show up without a reload.
+  task live { await Server.follow_changes() }
+
+  <div class="shell">
+    <header>
+      <a class="brand" href="/"><Cube face={64} aria-hidden="true"/>"Backgammon Café"</a>
+      <nav>
+        <a href="/" aria-current={if @section == "" { "page" }}>
+          <Icon name={icons.coffee}/>"Play"
+        </a>
+      </nav>
+      <menus.Menu aria-label="Your account" class="ghost">
+        view label() {
+          <Avatar name={@name}/>
+          <span class="wide-only">{@name}</span>
+        }
+        <menus.MenuLink href="/account">"Name and password"</menus.MenuLink>
+        if @is_staff { <menus.MenuLink href="/people">"People"</menus.MenuLink> }
+        <menus.MenuItem on.click={Server.sign_out("/")}>"Sign out"</menus.MenuItem>
+      </menus.Menu>
+    </header>
+    <main class="flow">children()</main>
+  </div>
+}
