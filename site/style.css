@@ -33,6 +33,10 @@ h2 { font-family: var(--font-heading); font-size: 1.4rem }
 .result .checker { translate: 0 0.2rem }
 .result small { display: block; color: var(--muted-foreground) }
 
+.match-columns { --column-width: 24rem; align-items: start }
+.waiting { --gap: 0.6rem }
+.waiting strong { font-size: 1.15rem }
+
 .sign-in { width: 100%; max-width: 24rem; margin-inline: auto }
 .signed-out { visibility: hidden }
 .sign-in-again { width: 26rem; border: 0; background: none; box-shadow: none }

@@ -1,4 +1,6 @@
-import server/scenarios
+import test_server { NetworkMode }
+import test_tabs { css }
+import server/scenarios { becomes_true, wait }
 import ../share/game { played }
 import ./account { joined, signed_in }
 import ./cafe { ann_and_bo, start_match }
@@ -77,5 +79,107 @@ test "a game that the opponent has already recorded isn't entered again from an 
     expect board.black.send(late_entry) fails e and e.message.contains("entered already")
     signed_in("owner").send(Server.games.confirm(board.seen()))
     expect board.black.send(late_entry) fails e and e.code == "changed_elsewhere"
+  })
+}
+
+// ## Through the page
+
+test "a player follows the cube, and the opponent sees the game arrive and confirms it"
+    with test_tabs {
+  play(() => {
+    board = ann_and_bo(11)
+    (ann, bo) = (board.white.open_tab(board.address()), board.black.open_tab(board.address()))
+    ann.click("Bo doubles to 2")
+    expect ann.is_disabled("Enter the game") and not ann.is_visible("Ann won")
+    ann.click("Ann accepts")
+    expect not ann.is_visible("Bo doubles to 4")
+    ann.click("Ann doubles to 4")
+    ann.click("Bo accepts")
+    expect ann.texts(css(".cube-steps .cube")) == ["4"]
+    ann.click("Ann won")
+    ann.click("Gammon, worth twice as much")
+    expect ann.is_visible("Ann wins 8 points with a gammon. That makes it 8–0 to Ann.")
+    ann.click("Enter the game")
+    expect ann.is_visible("Withdraw it") and not ann.is_visible("Confirm")
+
+    expect becomes_true(15s, () => bo.is_visible("Ann wins 8 points with a gammon"))
+    expect bo.is_visible("Bo doubled to 2, and Ann accepted. Ann redoubled to 4, and Bo accepted.")
+    expect bo.has_text(css(".waiting"), "It counts once Bo or the owner confirms it.")
+    expect bo.texts(css(".score")) == ["0", "0"] and not bo.is_visible("Withdraw it")
+    bo.click("Confirm")
+    expect becomes_true(15s, () => ann.texts(css(".score")) == ["8", "0"])
+    expect ann.is_visible("Enter game 2") and ann.is_disabled("Enter the game")
+  })
+}
+
+test "a refused double ends the game at the earlier stake, whatever else was ticked"
+    with test_tabs {
+  play(() => {
+    board = ann_and_bo()
+    board.play([played("", :white, :gammon)])
+    tab = board.white.open_tab(board.address())
+    for label in ["Ann won", "Gammon, worth twice as much", "Bo doubles to 2", "Undo"] {
+      tab.click(label)
+    }
+
+    expect tab.is_visible("Ann wins 2 points with a gammon. That makes it 4–0 to Ann.")
+    for label in ["Ann doubles to 2", "Bo accepts", "Bo doubles to 4", "Ann refuses"] {
+      tab.click(label)
+    }
+
+    expect tab.texts(css(".cube-steps .cube")) == ["2"]
+    expect tab.is_visible("Bo wins 2 points on a refused double. That levels it at 2–2.")
+    tab.click("Enter the game")
+    expect board.card().waiting?.game == played("wb", :black, :refused)
+    tab.click("Withdraw it")
+    expect tab.is_visible("Enter game 2")
+  })
+}
+
+test "the form has no cube in the Crawford game, and has it back in the next" with test_tabs {
+  play(() => {
+    board = ann_and_bo(3)
+    board.play([played("", :white, :gammon)])
+    tab = board.black.open_tab(board.address())
+    expect tab.has_text(css("form"), "Nobody may double") and not tab.is_visible("Bo doubles to 2")
+    board.play([played("", :black)])
+    expect becomes_true(15s, () => tab.is_visible("Bo doubles to 2"))
+    for label in ["Bo doubles to 2", "Ann accepts", "Bo won"] { tab.click(label) }
+    expect tab.is_visible("Bo wins 2 points. That wins Bo the match, 3–2.")
+  })
+}
+
+test "Confirm is stopped once if the game was swapped while the screen was away" with test_tabs {
+  play(() => {
+    board = ann_and_bo()
+    board.enter(played("", :white))
+    tab = board.black.open_tab(board.address())
+    tab.hide()
+    board.white.send(Server.games.withdraw(board.seen()))
+    board.enter(played("w", :white, :gammon))
+    tab.show()
+    tab.click("Confirm")
+    expect tab.has_text(css("body"), "changed") and board.score() == (0, 0)
+    tab.click("Confirm")
+    expect board.score() == (4, 0)
+  })
+}
+
+test "a game is entered and counted once, whatever the network does" with test_tabs {
+  play(() => {
+    board = ann_and_bo()
+    trouble = each(NetworkMode.lost_request(1), NetworkMode.lost_reply(1), NetworkMode.repeat(5s))
+    ann = board.white.open_tab(board.address())
+    ann.click("Ann won")
+    ann.set_network(trouble)
+    ann.click("Enter the game")
+    wait(45s)
+
+    bo = board.black.open_tab(board.address())
+    bo.set_network(trouble)
+    bo.click("Confirm")
+    wait(45s)
+    expect board.score() == (1, 0) and board.card().waiting is none
+    expect bo.count(css("[role=alert]")) == 0
   })
 }

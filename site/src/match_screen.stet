@@ -1,12 +1,17 @@
 // One match: its score, what happens next, and the games so far.
+import calls { Seen }
+import ../../src/games
 import ../../src/matches
+import ./game_form { GameForm }
 import ./score_sheet { ScoreSheet }
 import ./scoreboard { Scoreboard }
 import ./shell { Shell }
+import ./waiting_game { WaitingPanel }
 import ./wording
 
 view MatchScreen(id: Text) at "/matches/{id}" in Shell {
   live card = await Server.matches.one(id)
+  live number = @card.sheet.games.size + 1
 
   <title>{wording.pairing(@card)}</title>
   <header>
@@ -16,7 +21,24 @@ view MatchScreen(id: Text) at "/matches/{id}" in Shell {
     </hgroup>
   </header>
   <Scoreboard card={@card}/>
-  <div class="columns">
+  <div class="columns match-columns">
+    if @card.waiting is some(waiting) {
+      <section class="card stack">
+        <h2>"Game {@number} is waiting"</h2>
+        <WaitingPanel card={@card} waiting={waiting}/>
+      </section>
+    } else if @card.allowed.has(:enter) {
+      <section class="card stack">
+        <h2>"Enter game {@number}"</h2>
+        // The form starts over if the match changes, so it's always about the game that's next.
+        <GameForm
+          key={@card.version.revision}
+          card={@card}
+          submit="Enter the game"
+          on.finish={await Server.games.enter(Seen.of(@card.version), value)}
+        />
+      </section>
+    }
     <section class="stack">
       <h2>"Score sheet"</h2>
       <ScoreSheet card={@card}/>

@@ -25,8 +25,7 @@ fn lines_of(card: MatchCard) -> List<Line> {
 fn doubles_in(card: MatchCard, index: Size) -> Text {
   games = card.sheet.games
   if is_crawford(card.sheet.length, games[..index]) { return "Crawford game, so no doubling." }
-  if games[index].doubles.is_empty() { return "No doubles." }
-  wording.doubles_in(card, games[index]).join(" ")
+  wording.doubles_in(card, games[index])
 }
 
 // The longest match has 49 games, so they all fit on one page.

@@ -1,6 +1,6 @@
 // Games and matches, put into words.
 import ../../share/game { Game, Side, stake_after }
-import ../../src/cards { MatchCard, Player }
+import ../../src/cards { MatchCard, Player, WaitingGame }
 
 pub fn player_on(card: MatchCard, side: Side) -> Player {
   if side is :white { card.white } else { card.black }
@@ -29,11 +29,36 @@ pub fn offer(card: MatchCard, side: Side, earlier: Int) -> Text {
   "{name_on(card, side)} {verb} to {stake_after(earlier + 1)}"
 }
 
-// A sentence for each double, as in "Ann doubled to 2, and Bo accepted."
-pub fn doubles_in(card: MatchCard, played: Game) -> List<Text> {
-  List.filled_by(played.doubles.size, i => {
-    side = played.doubles[i]
-    answer = if i < played.accepted_count() { "accepted" } else { "refused" }
-    "{offer(card, side, i)}, and {name_on(card, side.other())} {answer}."
+// As in "Ann doubled to 2, and Bo accepted."
+pub fn answered_offer(card: MatchCard, side: Side, earlier: Int, is_accepted: Bool) -> Text {
+  answer = if is_accepted { "accepted" } else { "refused" }
+  "{offer(card, side, earlier)}, and {name_on(card, side.other())} {answer}."
+}
+
+pub fn doubles_in(card: MatchCard, played: Game) -> Text {
+  if played.doubles.is_empty() { return "No doubles." }
+  sentences = List.filled_by(played.doubles.size, i => {
+    answered_offer(card, played.doubles[i], i, i < played.accepted_count())
   })
+
+  sentences.join(" ")
+}
+
+// What the score would be if this game counted.
+pub fn consequence(card: MatchCard, played: Game) -> Text {
+  after = card.sheet.with_game(played) catch objection { return objection.message }
+  (white, black) = (after.score(:white), after.score(:black))
+  score = "{max(white, black)}–{min(white, black)}"
+  if white == black { return "That levels it at {score}." }
+  leader = name_on(card, if white > black { :white } else { :black })
+  if after.winner() is none {
+    "That makes it {score} to {leader}."
+  } else {
+    "That wins {leader} the match, {score}."
+  }
+}
+
+// The player who didn't enter the game.
+pub fn confirmer(card: MatchCard, waiting: WaitingGame) -> Text {
+  if waiting.entered_by.id == card.white.id { card.black.name } else { card.white.name }
 }
