@@ -35,7 +35,10 @@ h2 { font-family: var(--font-heading); font-size: 1.4rem }
 
 .match-columns { --column-width: 24rem; align-items: start }
 .waiting { --gap: 0.6rem }
-.waiting strong { font-size: 1.15rem }
+.waiting .result strong { font-size: 1.15rem }
+
+q { display: block; font-style: italic; white-space: pre-line; overflow-wrap: anywhere }
+.history time { flex: none; font-size: 0.85em }
 
 .sign-in { width: 100%; max-width: 24rem; margin-inline: auto }
 .signed-out { visibility: hidden }

@@ -3,7 +3,9 @@
 import calls { Seen }
 import server/backend { Tx, User }
 import server/members { Member }
+import server/private_rows { Private }
 import ./cards { Version }
+import ./event_row { Event }
 import ./match_row { Match, Stage }
 import ./roles { Role }
 import ./state { State }
@@ -42,18 +44,34 @@ pub fn matches_of(db: State, player_id: Str) -> List<(Text, Match)> {
   db.matches.all_with_key(it => it.player, player_id).to_list()
 }
 
+// Returns none unless the caller may read this line of history, whose `owner` is its match's id.
+pub fn event(db: State, caller: Caller, stored: Private<Event>) -> read Event? {
+  from stored
+
+  claim if result is not none and not caller.is_owner {
+    db.matches.row(stored.owner) is some(about)
+      and (caller.id == about.white_id or caller.id == about.black_id)
+  }
+
+  saved = try db.matches.get(stored.owner)
+  if part_in(saved, caller) is :onlooker { return none }
+  stored.read(private_rows.read_as(stored.owner))
+}
+
 // ## Changing a match
 
-pub type Action = enter | withdraw | confirm
+pub type Action = enter | withdraw | confirm | dispute
 
 // The `author` is the player who entered the game that's waiting. A `referee` is an owner who isn't
 // playing.
 type Part = author | player | referee | onlooker
 
 fn part_in(saved: Match, caller: Caller) -> Part {
-  if saved.waiting?.entered_by == caller.id { return :author }
-  if saved.has_player(caller.id) { return :player }
-  if caller.is_owner { :referee } else { :onlooker }
+  if not saved.has_player(caller.id) {
+    return if caller.is_owner { :referee } else { :onlooker }
+  }
+
+  if saved.waiting?.entered_by == caller.id { :author } else { :player }
 }
 
 // Returns why `caller` may not do this now, or none if they may.
@@ -81,6 +99,9 @@ table refusals(action: Action, part: Part, stage: Stage) -> Str? {
   :withdraw | _         | _                     => "Only the player who entered a game can withdraw it."
   :confirm  | :author   | _                     => "You can't confirm a game that you entered."
   :confirm  | _         | _                     => none
+  :dispute  | :player   | :waiting              => none
+  :dispute  | :player   | _                     => "You've disputed this game already."
+  :dispute  | _         | _                     => "Only the opponent can dispute a game."
 }
 
 // The page offers just these.

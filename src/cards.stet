@@ -3,6 +3,7 @@ import ../share/game { Game }
 import ../share/sheet { Sheet }
 import ./access { Action, Caller }
 import ./account
+import ./history
 import ./match_row { Match, Stage }
 import ./state { State }
 
@@ -24,6 +25,7 @@ pub data MatchCard {
   waiting: WaitingGame?,
   stage: Stage,
   changed_at: Moment,
+  remark: Text?,  // Why it was last changed, if this person may read that.
   allowed: List<Action>,
 }
 
@@ -40,6 +42,7 @@ pub fn card(db: State, caller: Caller, id: Str, saved: Match) -> MatchCard {
     }),
     stage: saved.stage(),
     changed_at: saved.changed_at,
+    remark: history.last_remark(db, caller, id, saved),
     allowed: access.allowed(caller, saved),
   }
 }

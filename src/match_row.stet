@@ -4,7 +4,7 @@ import ../share/game { Game }
 import ../share/sheet { Sheet }
 
 // A game that a player has entered. It isn't on the sheet, so it doesn't count yet.
-pub data Entry { game: Game, entered_by: Text, entered_at: Moment }
+pub data Entry { game: Game, entered_by: Text, entered_at: Moment, is_disputed: Bool = false }
 
 // Whoever starts a match plays white. `revision` goes up with each change.
 pub data Match {
@@ -16,14 +16,22 @@ pub data Match {
   changed_at: Moment,
 }
   where white_id != black_id
-    and (waiting is not some(entry) or sheet.objection_to(entry.game) is none)
+    and (waiting is not some(entry)
+      or ((entry.entered_by == white_id or entry.entered_by == black_id)
+        and sheet.objection_to(entry.game) is none))
 
 pub fn Match.has_player(self, id: Str) -> Bool { id == @white_id or id == @black_id }
 
-pub type Stage = playing | waiting | finished
+// The number of the game that's being played, or is waiting.
+pub fn Match.game_number(self) -> Int { @sheet.games.size + 1 }
+
+pub type Stage = playing | waiting | disputed | finished
 
 pub fn Match.stage(self) -> Stage {
-  if @waiting is not none { return :waiting }
+  if @waiting is some(entry) {
+    return if entry.is_disputed { :disputed } else { :waiting }
+  }
+
   if @sheet.winner() is none { :playing } else { :finished }
 }
 

@@ -43,3 +43,9 @@ pub fn Change.keeps_opponents_entry(self) -> Bool {
     or @now.sheet.games.size > was.sheet.games.size
     or entry.entered_by == @user_id
 }
+
+pub fn Change.is_disputed_by_opponent(self) -> Bool {
+  entry = @now.waiting else return true
+  if @was?.waiting?.is_disputed == true { return entry.is_disputed }
+  not entry.is_disputed or (@is_by_player() and entry.entered_by != @user_id)
+}

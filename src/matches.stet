@@ -3,6 +3,7 @@ import server/backend { Tx, User }
 import ../share/sheet { Length, Sheet }
 import ./access { Caller }
 import ./cards { MatchCard, Player }
+import ./history
 import ./match_row { Match }
 import ./state { database, State }
 
@@ -19,19 +20,9 @@ export mutation start(edit db: State, edit tx: Tx, opponent_id: Text, length: Le
   access.check_opponent(tx.user_id, tx.members.get(opponent_id))
   id = tx.new_id()
   sheet = Sheet { length }
-  db.matches.insert(id, Match {
-    white_id: tx.user_id,
-    black_id: opponent_id,
-    sheet,
-    changed_at: tx.now,
-  })
-
+  started = Match { white_id: tx.user_id, black_id: opponent_id, sheet, changed_at: tx.now }
+  history.add(edit db, tx, id, started)
   id
-}
-
-// Every change to a match goes through here.
-pub fn save(edit db: State, tx: Tx, id: Str, changed: Match) {
-  db.matches.put(id, Match { ..changed, revision: changed.revision + 1, changed_at: tx.now })
 }
 
 export query one(user: User, db: State, id: Text) -> MatchCard {

@@ -2,8 +2,10 @@
 // synced to a log on disk before the reply is sent.
 import unicode
 import server/members
+import server/private_rows { Private }
 import server/saved_state
 import server/store
+import ./event_row { Event }
 import ./match_row { Match, MatchIndexes }
 import ./match_rules { Change }
 import ./roles { Role }
@@ -23,6 +25,9 @@ pub type State {
   // By user id. Show these to others, and not email addresses.
   pub names: store.Table<Text, UserName, store.InMemory, NameIndexes> = store.Table(),
   pub matches: store.Table<Text, Match, store.InMemory, MatchIndexes> = store.Table(),  // by id
+
+  // By a match's id and the revision that the event gave it. Each row's owner is the match.
+  pub history: store.Table<(Text, Int), Private<Event>> = store.Table(),
 }
 
 pub State is store.Tables
@@ -48,7 +53,7 @@ pub State is saved_state.Stored {
   // This runs after every change, whichever mutation, job or sign-up made it. If a rule is broken,
   // nothing is saved. state.tests breaks each rule on purpose.
   fn rules(before: State, after: State, edit tx: saved_state.Tx) {
-    State { names, matches: _ } = after
+    State { names, matches, history } = after
 
     only_own_name = names.all_changes(before.names, (member_id, _, _) => member_id == tx.user_id)
     tx.guard_rule(
@@ -78,6 +83,24 @@ pub State is saved_state.Stored {
     keeps_entry = every_change(before, after, tx, change => change.keeps_opponents_entry())
     kept_entry = tx.keeps_rule("a player can't discard their opponent's entry", keeps_entry)
     proved require kept_entry
+
+    is_fair_dispute = every_change(before, after, tx, change => change.is_disputed_by_opponent())
+    kept_disputes =
+      tx.keeps_rule("only the opponent disputes a game, and it stays disputed", is_fair_dispute)
+    proved require kept_disputes
+
+    is_recorded = matches.all_changes(before.matches, (id, _, new_match) => {
+      new_match is some(now)
+        and history.has((id, now.revision))
+        and not before.history.has((id, now.revision))
+    })
+
+    kept_record = tx.keeps_rule("every change to a match goes in its history", is_recorded)
+    proved require kept_record
+
+    kept_history =
+      tx.keeps_rule("history is never rewritten", history.all_old_rows(before.history, _ => false))
+    proved require kept_history
   }
 }
 

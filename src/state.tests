@@ -25,6 +25,10 @@ fn confirmed() -> Match {
   Match { ..between_games(), sheet: sheet_of(5, [played("", :black), played("w", :white)]) }
 }
 
+fn event_by(user_id: Str) -> Private<Event> {
+  Private("1", Event { by: user_id, at: Moment.epoch(), deed: :started })
+}
+
 fn broken_rule(before: State, after: State, user_id: Str, role: Role) -> Text? {
   var tx = saved_state.fake_tx(user_id, Moment.epoch(), role.rank())
   saved_state.run_rules(before, after, edit tx)
@@ -36,6 +40,7 @@ fn is_allowed(user_id: Str, was: Match?, now: Match?, role: Role = :regular) -> 
   var before = State {}, after = State {}
   if was is some(saved) { before.matches.put("1", saved) }
   if now is some(saved) { after.matches.put("1", saved) }
+  after.history.put(("1", 0), event_by(user_id))
   broken_rule(before, after, user_id, role) is none
 }
 
@@ -60,7 +65,7 @@ test "a match is started by one of its players, with no games, and then keeps it
 test "a game is entered by a player in their own name, and not altered" {
   expect is_allowed("ann", between_games(), ann_and_bo())
   expect not is_allowed("bo", between_games(), ann_and_bo())
-  expect not is_allowed("cy", between_games(), Match { ..ann_and_bo(), waiting: entry_by("cy") })
+  expect not is_allowed("cy", between_games(), ann_and_bo(), role: :owner)
 
   altered = Entry { ..entry_by("ann"), game: played("w", :white, :gammon) }
   expect not is_allowed("ann", ann_and_bo(), Match { ..ann_and_bo(), waiting: altered })
@@ -81,4 +86,31 @@ test "a game counts only once the opponent or an owner confirms it" {
 test "a player can't discard their opponent's entry" {
   expect is_allowed("ann", ann_and_bo(), between_games())
   expect not is_allowed(each("bo", "cy"), ann_and_bo(), between_games())
+}
+
+test "only the opponent disputes a game, and it stays disputed" {
+  disputed = Match { ..ann_and_bo(), waiting: Entry { ..entry_by("ann"), is_disputed: true } }
+  expect is_allowed("bo", ann_and_bo(), disputed)
+  expect not is_allowed(each("ann", "cy"), ann_and_bo(), disputed)
+  expect not is_allowed("ann", disputed, ann_and_bo())
+}
+
+test "every change to a match goes in its history, which is never rewritten" {
+  var before = State {}
+  before.matches.put("1", between_games())
+  before.history.put(("1", 0), event_by("ann"))
+
+  var after = copy before
+  after.matches.put("1", Match { ..ann_and_bo(), revision: each(0, 1) })
+  expect broken_rule(before, after, "ann", :regular)
+    == "every change to a match goes in its history"
+
+  var rewritten = copy before
+  if each(true, false) {
+    rewritten.history.remove(("1", 0))
+  } else {
+    rewritten.history.put(("1", 0), event_by("bo"))
+  }
+
+  expect broken_rule(before, rewritten, "cy", :owner) == "history is never rewritten"
 }

@@ -1,8 +1,10 @@
 // One match: its score, what happens next, and the games so far.
 import calls { Seen }
 import ../../src/games
+import ../../src/history
 import ../../src/matches
 import ./game_form { GameForm }
+import ./history_list { HistoryList }
 import ./score_sheet { ScoreSheet }
 import ./scoreboard { Scoreboard }
 import ./shell { Shell }
@@ -11,6 +13,7 @@ import ./wording
 
 view MatchScreen(id: Text) at "/matches/{id}" in Shell {
   live card = await Server.matches.one(id)
+  live lines = await Server.history.of_match(id)
   live number = @card.sheet.games.size + 1
 
   <title>{wording.pairing(@card)}</title>
@@ -24,13 +27,13 @@ view MatchScreen(id: Text) at "/matches/{id}" in Shell {
   <div class="columns match-columns">
     if @card.waiting is some(waiting) {
       <section class="card stack">
-        <h2>"Game {@number} is waiting"</h2>
+        <h2>"Game {@number} is {@card.stage.name}"</h2>
         <WaitingPanel card={@card} waiting={waiting}/>
       </section>
     } else if @card.allowed.has(:enter) {
       <section class="card stack">
         <h2>"Enter game {@number}"</h2>
-        // The form starts over if the match changes, so it's always about the game that's next.
+        // allow(unchecked-edit): by its key, the form starts over whenever the match changes.
         <GameForm
           key={@card.version.revision}
           card={@card}
@@ -42,6 +45,7 @@ view MatchScreen(id: Text) at "/matches/{id}" in Shell {
     <section class="stack">
       <h2>"Score sheet"</h2>
       <ScoreSheet card={@card}/>
+      if not @lines.is_empty() { <HistoryList card={@card} lines={@lines}/> }
     </section>
   </div>
 }

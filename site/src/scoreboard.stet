@@ -33,7 +33,7 @@ view Half(card: MatchCard, side: Side) {
       <strong class="score">"{@score}"</strong>
       <div>
         <span class="name"><Checker side={side}/>{@player.name}</span>
-        if card.stage is :playing | :waiting { <small>"needs {@needed} more"</small> }
+        if card.stage is :playing | :waiting | :disputed { <small>"needs {@needed} more"</small> }
       </div>
     </div>
     <div class="points" role="img" aria-label="{@player.name} has {@score} of {card.sheet.length}">

@@ -1,9 +1,10 @@
 // A game that has been entered and doesn't count yet, with the buttons that decide it.
-import calls
+import calls { Seen }
 import widgets/relative_time { RelativeTime }
 import ../../src/cards { MatchCard, WaitingGame }
 import ../../src/games
 import ./pieces { Checker }
+import ./reason_button { ReasonButton }
 import ./wording
 
 pub view WaitingPanel(card: MatchCard, waiting: WaitingGame) {
@@ -23,14 +24,32 @@ pub view WaitingPanel(card: MatchCard, waiting: WaitingGame) {
       <RelativeTime at={waiting.entered_at} is_past={true}/>
       ". It counts once {wording.confirmer(card, waiting)} or the owner confirms it."
     </p>
+    if card.stage is :disputed {
+      <div class="alert warning">
+        <div>
+          <strong>"{wording.confirmer(card, waiting)} disputes this game."</strong>
+          if card.remark is some(remark) { <q>{remark}</q> }
+        </div>
+      </div>
+    }
     <div class="row">
       if card.allowed.has(:confirm) {
         <button class="primary" on.click={await Server.games.confirm(@decision.seen)}>
           "Confirm"
         </button>
       }
+      if card.allowed.has(:dispute) {
+        <ReasonButton
+          label="Dispute"
+          accept="Dispute this game"
+          on.decide={await Server.games.dispute(@decision.seen, value)}
+        >
+          "Say what really happened. The owner will settle it, unless {waiting.entered_by.name} withdraws the game first."
+        </ReasonButton>
+      }
       if card.allowed.has(:withdraw) {
-        <button on.click={await Server.games.withdraw(@decision.seen)}>"Withdraw it"</button>
+        // allow(unchecked-edit): a dispute that has just arrived is no reason to ask them twice.
+        <button on.click={await Server.games.withdraw(Seen.of(card.version))}>"Withdraw it"</button>
       }
     </div>
   </div>

@@ -44,6 +44,11 @@ pub fn doubles_in(card: MatchCard, played: Game) -> Text {
   sentences.join(" ")
 }
 
+// All that was entered for a game.
+pub fn account_of(card: MatchCard, played: Game) -> Text {
+  "{result_of(card, played)}. {doubles_in(card, played)}"
+}
+
 // What the score would be if this game counted.
 pub fn consequence(card: MatchCard, played: Game) -> Text {
   after = card.sheet.with_game(played) catch objection { return objection.message }

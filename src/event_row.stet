@@ -1,0 +1,15 @@
+// A line of a match's history, as it's saved.
+import ../share/game { Game }
+
+pub type Remark = Text
+  where not it.is_blank() and it.char_count() <= 500, "Say why, in up to 500 characters."
+
+// The number is the game's, counting from 1.
+pub type Deed =
+  | started
+  | entered(number: Int, game: Game)
+  | withdrew(number: Int)
+  | confirmed(number: Int)
+  | disputed(number: Int)
+
+pub data Event { by: Text, at: Moment, deed: Deed, remark: Remark? = none }

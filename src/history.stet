@@ -1,0 +1,46 @@
+// A match's history. Every change to a match is saved here, along with a line that records it.
+import server/backend { Tx, User }
+import server/private_rows { Private }
+import ./access { Caller }
+import ./account
+import ./event_row { Deed, Event, Remark }
+import ./match_row { Match }
+import ./state { State }
+
+pub fn add(edit db: State, tx: Tx, id: Str, started: Match) {
+  db.matches.insert(id, started)
+  event = Event { by: tx.user_id, at: tx.now, deed: :started }
+  db.history.insert((id, started.revision), Private(id, event))
+}
+
+pub fn save(edit db: State, tx: Tx, id: Str, changed: Match, deed: Deed, remark: Remark? = none) {
+  revision = changed.revision + 1
+  db.matches.put(id, Match { ..changed, revision, changed_at: tx.now })
+  db.history.insert((id, revision), Private(id, Event { by: tx.user_id, at: tx.now, deed, remark }))
+}
+
+// What was said with the match's last change, if anything was and the caller may read it.
+pub fn last_remark(db: State, caller: Caller, id: Str, saved: Match) -> Text? {
+  stored = try db.history.get((id, saved.revision))
+  try access.event(db, caller, stored)?.remark
+}
+
+pub data HistoryLine { key revision: Int, name: Text, at: Moment, deed: Deed, remark: Text? }
+
+// The newest line comes first. The list is empty for someone who may not read it.
+export query of_match(user: User, db: State, id: Text) -> List<HistoryLine> {
+  var lines = List<HistoryLine>()
+  for row in db.history.all().under(id).reversed() {
+    stored = row.value()
+    event = access.event(db, Caller(user), stored) else continue
+    lines.push(HistoryLine {
+      revision: row.key().1,
+      name: account.name_of(db, event.by),
+      at: event.at,
+      deed: event.deed,
+      remark: event.remark,
+    })
+  }
+
+  lines
+}
