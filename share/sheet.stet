@@ -61,6 +61,12 @@ pub fn Sheet.with_game(self, next: Game) -> Sheet {
   Sheet { length: @length, games: @games + [next] }
 }
 
+pub fn Sheet.without_last_game(self) -> Sheet {
+  require not @games.is_empty()
+
+  Sheet { length: @length, games: @games[..@games.size - 1] }
+}
+
 // Doubling is never barred for a second game.
 pub proof fn barred_at_most_once(length: Length, games: [Game], first: Size, second: Size) {
   require first < second <= games.size

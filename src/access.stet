@@ -60,7 +60,16 @@ pub fn event(db: State, caller: Caller, stored: Private<Event>) -> read Event? {
 
 // ## Changing a match
 
-pub type Action = enter | withdraw | confirm | dispute
+pub type Action =
+  | enter
+  | withdraw
+  | confirm
+  | dispute
+  | cancel
+  | correct
+  | throw_out
+  | take_back
+  | call_off
 
 // The `author` is the player who entered the game that's waiting. A `referee` is an owner who isn't
 // playing.
@@ -80,28 +89,49 @@ pub fn refusal(caller: Caller, saved: Match, action: Action) -> Str? {
   claim if action is :confirm {
     (result is none)
       == (saved.waiting is some(entry)
+        and not saved.is_called_off
         and entry.entered_by != caller.id
         and (saved.has_player(caller.id) or caller.is_owner))
   }
 
-  refusals(action, part_in(saved, caller), saved.stage())
+  // Nobody rules on their own match, and only an owner rules on anyone's.
+  claim if action is :correct | :throw_out | :take_back | :call_off and result is none {
+    caller.is_owner and caller.id != saved.white_id and caller.id != saved.black_id
+  }
+
+  if part_refusal(action, part_in(saved, caller)) is some(reason) { return reason }
+  stage_refusal(action, saved.stage(), has_games: not saved.sheet.games.is_empty())
 }
 
-// The first row that matches wins.
-table refusals(action: Action, part: Part, stage: Stage) -> Str? {
-  _         | :onlooker | _                     => "You aren't playing in this match."
-  :enter    | :referee  | _                     => "Only the two players enter games."
-  :enter    | _         | :playing              => none
-  :enter    | _         | :finished             => "This match is over."
-  :enter    | _         | _                     => "A game has been entered already, and has to be confirmed first."
-  _         | _         | :playing or :finished => "No game is waiting. Someone may have just dealt with it."
-  :withdraw | :author   | _                     => none
-  :withdraw | _         | _                     => "Only the player who entered a game can withdraw it."
-  :confirm  | :author   | _                     => "You can't confirm a game that you entered."
-  :confirm  | _         | _                     => none
-  :dispute  | :player   | :waiting              => none
-  :dispute  | :player   | _                     => "You've disputed this game already."
-  :dispute  | _         | _                     => "Only the opponent can dispute a game."
+// In both tables, the first row that matches wins.
+table part_refusal(action: Action, part: Part) -> Str? {
+  _                 | :onlooker => "You aren't playing in this match."
+  :enter or :cancel | :referee  => "Only the two players can do that."
+  :enter or :cancel | _         => none
+  :withdraw         | :author   => none
+  :withdraw         | _         => "Only the player who entered a game can withdraw it."
+  :confirm          | :author   => "You can't confirm a game that you entered."
+  :confirm          | _         => none
+  :dispute          | :player   => none
+  :dispute          | _         => "Only the opponent can dispute a game."
+  _                 | :referee  => none
+  _                 | _         => "Only an owner who isn't playing can do that."
+}
+
+table stage_refusal(action: Action, stage: Stage, has_games: Bool) -> Str? {
+  _          | :called_off           | _     => "This match has been called off."
+  :call_off  | _                     | _     => none
+  :cancel    | :playing              | false => none
+  :cancel    | _                     | _     => "Once a match has a game in it, only the owner can call it off."
+  :enter     | :playing              | _     => none
+  :enter     | :finished             | _     => "This match is over."
+  :enter     | _                     | _     => "A game has been entered already, and has to be confirmed first."
+  :take_back | _                     | false => "No game counts yet."
+  :take_back | :playing or :finished | _     => none
+  :take_back | _                     | _     => "Settle the game that's waiting first."
+  _          | :playing or :finished | _     => "No game is waiting. Someone may have just dealt with it."
+  :dispute   | :disputed             | _     => "This game has been disputed already."
+  _          | _                     | _     => none
 }
 
 // The page offers just these.

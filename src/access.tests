@@ -38,7 +38,7 @@ test "only staff can tell what a member's email address is" with scenarios {
 
 // List what a lower role may use after `except`, so that a route that's added later is refused too.
 const only_for_owners = """
-  /_calls/people/* except /_calls/people/list /_calls/people/invite /_calls/people/withdraw
+  /_calls/people/* /_calls/rulings/* except /_calls/people/list /_calls/people/invite /_calls/people/withdraw
   /_calls/people/set_disabled
   """
 
@@ -50,17 +50,17 @@ fn set_up_users(name: Str) -> Customer {
   ((clerk, _), (leaver, leaver_id)) =
     (invited("clerk-{name}", :staff), invited("left-{name}", :staff))
 
-  // There's a match to enter a game in, one with a game to withdraw, and one with a game to
-  // confirm.
+  // These matches have a game to enter, one to withdraw, one to confirm and one to take back.
   rival = joined("rival-{name}")
   _ = start_match(user, rival, 5)
   start_match(user, rival, 5).enter(played("", :white))
-  start_match(rival, user, 5).enter(played("", :white))
+  start_match(rival, user, 5).enter(played("wb", :white))
+  start_match(user, rival, 5).play([played("", :white)])
   start_match(leaver, user, 5).enter(played("", :white))
   Customer {
     people: [user, rival],
     staff: [copy owner, copy clerk],  // They may see every user's data.
-    staff_only: ["/_calls/people/*"],
+    staff_only: ["/_calls/people/*", "/_calls/rulings/*"],
     refused: [(signed_out, "/_calls/account/my_name"), (clerk, only_for_owners)],
     leavers: [(leaver, owner.new_call(Server.people.set_disabled(leaver_id, true)))],
   }

@@ -33,6 +33,12 @@ pub fn Board.score(self) -> (Int, Int) {
 // White enters the game.
 pub fn Board.enter(self, game: Game) { @white.send(Server.games.enter(@seen(), game)) }
 
+// White enters the game, and Black disputes it.
+pub fn Board.quarrel(self, game: Game, reason: Str = "That's not what happened.") {
+  @enter(game)
+  @black.send(Server.games.dispute(@seen(), reason))
+}
+
 // White enters each game, and Black confirms it.
 pub fn Board.play(self, results: [Game]) {
   for game in results {

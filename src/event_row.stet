@@ -11,5 +11,9 @@ pub type Deed =
   | withdrew(number: Int)
   | confirmed(number: Int)
   | disputed(number: Int)
+  | corrected(number: Int, game: Game)
+  | threw_out(number: Int)
+  | took_back(number: Int)
+  | called_off
 
 pub data Event { by: Text, at: Moment, deed: Deed, remark: Remark? = none }

@@ -28,7 +28,7 @@ test "nobody else can confirm a game, or enter one" {
     entering = Server.games.enter(board.seen(), played("", :white))
     expect outsider.send(entering) fails e and e.message == "You aren't playing in this match."
     expect signed_in("owner").send(entering) fails e
-      and e.message == "Only the two players enter games."
+      and e.message == "Only the two players can do that."
 
     board.white.send(entering)
     confirming = Server.games.confirm(board.seen())

@@ -51,7 +51,7 @@ test "only the opponent disputes a game, once, and can still confirm it" {
 
     board.black.send(Server.games.dispute(board.seen(), "No."))
     expect board.black.send(Server.games.dispute(board.seen(), "No!")) fails e
-      and e.message == "You've disputed this game already."
+      and e.message == "This game has been disputed already."
     expect board.enter(played("", :white)) fails e and e.kind is :forbidden
 
     board.black.send(Server.games.confirm(board.seen()))

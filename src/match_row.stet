@@ -12,6 +12,7 @@ pub data Match {
   black_id: Text,
   sheet: Sheet,
   waiting: Entry? = none,
+  is_called_off: Bool = false,
   revision: Int = 0,
   changed_at: Moment,
 }
@@ -25,9 +26,10 @@ pub fn Match.has_player(self, id: Str) -> Bool { id == @white_id or id == @black
 // The number of the game that's being played, or is waiting.
 pub fn Match.game_number(self) -> Int { @sheet.games.size + 1 }
 
-pub type Stage = playing | waiting | disputed | finished
+pub type Stage = playing | waiting | disputed | finished | called_off
 
 pub fn Match.stage(self) -> Stage {
+  if @is_called_off { return :called_off }
   if @waiting is some(entry) {
     return if entry.is_disputed { :disputed } else { :waiting }
   }

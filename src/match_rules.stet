@@ -1,5 +1,6 @@
 // How a saved match may change. `State.rules` holds every change to these. They share no code with
 // access.stet, so that a slip there can't excuse itself here.
+import ../share/game { Game }
 import ./match_row { Match }
 
 // One change to one match. `was` is none for a match that's being started.
@@ -23,16 +24,33 @@ pub fn Change.is_entered_by_player(self) -> Bool {
   entry.entered_by == @user_id and @is_by_player()
 }
 
+fn begins_with(games: [Game], start: [Game]) -> Bool {
+  start.size <= games.size and games[..start.size] == start
+}
+
 pub fn Change.counts_only_confirmed_games(self) -> Bool {
   was = @was else return @now.sheet.games.is_empty()
-  if @now.sheet.games == was.sheet.games { return true }
+  if begins_with(was.sheet.games, @now.sheet.games) { return true }
 
   // The entry is used up, so it can't count a second time.
   entry = was.waiting else return false
-  entry.entered_by != @user_id
-    and (@is_by_player() or @is_by_referee())
-    and @now.sheet.games == was.sheet.games + [entry.game]
+  added = @now.sheet.games.last() else return false
+  is_agreed = @is_by_player() and entry.entered_by != @user_id and added == entry.game
+  @now.sheet.games == was.sheet.games + [added]
     and @now.waiting is none
+    and (is_agreed or @is_by_referee())
+}
+
+pub fn Change.keeps_counted_games(self) -> Bool {
+  was = @was else return true
+  begins_with(@now.sheet.games, was.sheet.games) or @is_by_referee()
+}
+
+pub fn Change.is_called_off_fairly(self) -> Bool {
+  was = @was else return true
+  if was.is_called_off { return @now == was }
+  is_unplayed = was.sheet.games.is_empty() and was.waiting is none
+  not @now.is_called_off or @is_by_referee() or (@is_by_player() and is_unplayed)
 }
 
 // Otherwise a player could make each of their losses disappear.
@@ -42,6 +60,7 @@ pub fn Change.keeps_opponents_entry(self) -> Bool {
   @now.waiting is not none
     or @now.sheet.games.size > was.sheet.games.size
     or entry.entered_by == @user_id
+    or @is_by_referee()
 }
 
 pub fn Change.is_disputed_by_opponent(self) -> Bool {

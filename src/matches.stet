@@ -1,8 +1,9 @@
 // Starting a match, and looking matches up.
+import calls { Seen }
 import server/backend { Tx, User }
 import ../share/sheet { Length, Sheet }
 import ./access { Caller }
-import ./cards { MatchCard, Player }
+import ./cards { MatchCard, Player, Version }
 import ./history
 import ./match_row { Match }
 import ./state { database, State }
@@ -23,6 +24,12 @@ export mutation start(edit db: State, edit tx: Tx, opponent_id: Text, length: Le
   started = Match { white_id: tx.user_id, black_id: opponent_id, sheet, changed_at: tx.now }
   history.add(edit db, tx, id, started)
   id
+}
+
+// Calls off a match that was started by mistake.
+export mutation cancel(edit db: State, edit tx: Tx, seen: Seen<Version>) {
+  saved = access.match_to_change(db, tx, seen, :cancel)
+  history.save(edit db, tx, seen.value.id, Match { ..saved, is_called_off: true }, :called_off)
 }
 
 export query one(user: User, db: State, id: Text) -> MatchCard {

@@ -80,6 +80,15 @@ pub State is saved_state.Stored {
       tx.keeps_rule("a game counts only once the opponent or an owner confirms it", is_confirmed)
     proved require kept_confirmed
 
+    keeps_games = every_change(before, after, tx, change => change.keeps_counted_games())
+    kept_games = tx.keeps_rule("only an owner who isn't playing takes back a game", keeps_games)
+    proved require kept_games
+
+    is_fair_end = every_change(before, after, tx, change => change.is_called_off_fairly())
+    kept_end =
+      tx.keeps_rule("a player can only call off an unplayed match, and that's final", is_fair_end)
+    proved require kept_end
+
     keeps_entry = every_change(before, after, tx, change => change.keeps_opponents_entry())
     kept_entry = tx.keeps_rule("a player can't discard their opponent's entry", keeps_entry)
     proved require kept_entry

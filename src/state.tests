@@ -114,3 +114,28 @@ test "every change to a match goes in its history, which is never rewritten" {
 
   expect broken_rule(before, rewritten, "cy", :owner) == "history is never rewritten"
 }
+
+test "only an owner who isn't playing corrects, throws out or takes back a game" {
+  corrected = Match { ..confirmed(), sheet: sheet_of(5, [played("", :black), played("", :black)]) }
+  (was, now) =
+    each((ann_and_bo(), corrected), (ann_and_bo(), between_games()), (confirmed(), between_games()))
+  expect is_allowed("cy", was, now, role: :owner)
+  expect not is_allowed("cy", was, now, role: :staff)
+  expect not is_allowed("bo", was, now, role: :owner)
+}
+
+test "not even an owner adds a game that nobody entered, or swaps one that counts" {
+  swapped = Match { ..between_games(), sheet: sheet_of(5, [played("", :white)]) }
+  expect not is_allowed("cy", between_games(), each(confirmed(), swapped), role: :owner)
+}
+
+test "a player can only call off an unplayed match, and that's final" {
+  fresh = Match { ..between_games(), sheet: sheet_of(5, []) }
+  expect is_allowed("bo", fresh, Match { ..fresh, is_called_off: true })
+  expect not is_allowed("cy", fresh, Match { ..fresh, is_called_off: true })
+
+  called_off = Match { ..between_games(), is_called_off: true }
+  expect not is_allowed("ann", between_games(), called_off)
+  expect is_allowed("cy", between_games(), called_off, role: :owner)
+  expect not is_allowed("cy", called_off, between_games(), role: :owner)
+}

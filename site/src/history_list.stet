@@ -29,5 +29,9 @@ fn deed_text(card: MatchCard, line: HistoryLine) -> Text {
     :withdrew(number) => "withdrew game {number}."
     :confirmed(number) => "confirmed game {number}."
     :disputed(number) => "disputed game {number}."
+    :corrected(number, played) => "corrected game {number}: {wording.account_of(card, played)}"
+    :threw_out(number) => "threw out game {number}."
+    :took_back(number) => "took back game {number}."
+    :called_off => "called off the match."
   }
 }

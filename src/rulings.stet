@@ -1,0 +1,59 @@
+// What an owner can do to other people's matches. Each ruling needs a reason, which the players
+// read in the match's history. To let a game stand as it was entered, the owner calls
+// games.confirm.
+import calls { Seen }
+import server/backend { Tx }
+import ../share/game { Game }
+import ./access
+import ./cards { Version }
+import ./event_row { Remark }
+import ./history
+import ./match_row { Match }
+import ./state { State }
+
+// Counts `game` in place of the one that's waiting.
+export mutation correct(
+  edit db: State,
+  edit tx: Tx,
+  seen: Seen<Version>,
+  game: Game,
+  reason: Remark,
+) {
+  saved = access.match_to_change(db, tx, seen, :correct)
+  sheet = saved.sheet.with_game(game) catch objection { fail calls.invalid(objection.message) }
+  changed = Match { ..saved, sheet, waiting: none }
+  history.save(
+    edit db,
+    tx,
+    seen.value.id,
+    changed,
+    :corrected(saved.game_number(), game),
+    remark: reason,
+  )
+}
+
+export mutation throw_out(edit db: State, edit tx: Tx, seen: Seen<Version>, reason: Remark) {
+  saved = access.match_to_change(db, tx, seen, :throw_out)
+  changed = Match { ..saved, waiting: none }
+  history.save(edit db, tx, seen.value.id, changed, :threw_out(saved.game_number()), remark: reason)
+}
+
+// For a game that was confirmed by mistake.
+export mutation take_back(edit db: State, edit tx: Tx, seen: Seen<Version>, reason: Remark) {
+  saved = access.match_to_change(db, tx, seen, :take_back)
+  changed = Match { ..saved, sheet: saved.sheet.without_last_game() }
+  history.save(
+    edit db,
+    tx,
+    seen.value.id,
+    changed,
+    :took_back(saved.sheet.games.size),
+    remark: reason,
+  )
+}
+
+export mutation call_off(edit db: State, edit tx: Tx, seen: Seen<Version>, reason: Remark) {
+  saved = access.match_to_change(db, tx, seen, :call_off)
+  changed = Match { ..saved, waiting: none, is_called_off: true }
+  history.save(edit db, tx, seen.value.id, changed, :called_off, remark: reason)
+}

@@ -1,0 +1,128 @@
+import calls { ExportCall }
+import server/scenarios
+import ../share/game { played }
+import ./access { Action }
+import ./account { joined, signed_in }
+import ./cafe { Board, ann_and_bo, start_match }
+import ./games
+import ./main { play }
+import ./matches
+import ./people { invited }
+
+with scenarios
+
+test "the owner's correction counts at once, and has to obey the Crawford rule too" {
+  play(() => {
+    (board, owner) = (ann_and_bo(), signed_in("owner"))
+    board.quarrel(played("w", :white))
+    owner.send(Server.rulings.correct(board.seen(), played("w", :black, :gammon), "I saw it."))
+    expect board.score() == (0, 4) and board.card().stage is :playing
+
+    board.quarrel(played("", :white))
+    expect owner.send(Server.rulings.correct(board.seen(), played("w", :white), "No.")) fails e
+      and e.message.starts_with("Nobody may double")
+  })
+}
+
+test "taking a game back reopens the match, and brings back the Crawford game" {
+  play(() => {
+    (board, owner) = (ann_and_bo(3), signed_in("owner"))
+    board.play([played("w", :white), played("", :white)])
+    taking_back = Server.rulings.take_back(board.seen(), "Bo pressed the wrong button.")
+    owner.send(taking_back)
+    expect board.score() == (2, 0) and board.card().sheet.is_crawford_next()
+    expect owner.send(taking_back) fails e and e.code == "changed_elsewhere"
+  })
+}
+
+test "a player can't escape a match by calling it off, once a game has been entered" {
+  play(() => {
+    board = ann_and_bo()
+    if each(true, false) {
+      board.enter(played("", :white))
+    } else {
+      board.play([played("", :white)])
+    }
+
+    expect board.black.send(Server.matches.cancel(board.seen())) fails e
+      and e.message == "Once a match has a game in it, only the owner can call it off."
+  })
+}
+
+test "an owner can't rule on their own match, and a second owner can" {
+  play(() => {
+    board = start_match(signed_in("owner"), joined("Bo"), 5)
+    board.quarrel(played("", :white))
+    correcting = Server.rulings.correct(board.seen(), played("", :white, :gammon), "I say so.")
+    expect board.white.send(correcting) fails e
+      and e.message == "Only an owner who isn't playing can do that."
+    invited("Di", :owner).0.send(correcting)
+    expect board.score() == (2, 0)
+  })
+}
+
+fn call_for(board: Board, action: Action) -> ExportCall<()> {
+  seen = board.seen()
+  match action {
+    :enter => Server.games.enter(seen, played("", :white))
+    :withdraw => Server.games.withdraw(seen)
+    :confirm => Server.games.confirm(seen)
+    :dispute => Server.games.dispute(seen, "Why")
+    :cancel => Server.matches.cancel(seen)
+    :correct => Server.rulings.correct(seen, played("", :black), "Why")
+    :throw_out => Server.rulings.throw_out(seen, "Why")
+    :take_back => Server.rulings.take_back(seen, "Why")
+    :call_off => Server.rulings.call_off(seen, "Why")
+  }
+}
+
+type Scene = unplayed | playing | waiting | disputed | finished | called_off
+type Seat = ann | bo | owner | staff
+
+// Ann has entered any game that's waiting. This is written from NOTES.md, and not from the tables.
+table permitted(seat: Seat, scene: Scene) -> Str {
+  :staff | _                     => ""
+  _      | :called_off           => ""
+  :owner | :unplayed             => "call_off"
+  :owner | :playing or :finished => "take_back call_off"
+  :owner | _                     => "confirm correct throw_out call_off"
+  _      | :unplayed             => "enter cancel"
+  _      | :playing              => "enter"
+  _      | :finished             => ""
+  :ann   | _                     => "withdraw"
+  :bo    | :waiting              => "confirm dispute"
+  :bo    | :disputed             => "confirm"
+}
+
+fn bring_to(board: Board, scene: Scene) {
+  if scene is not :unplayed { board.play([played("", :black)]) }
+  match scene {
+    :waiting => board.enter(played("", :white))
+    :disputed => board.quarrel(played("", :white))
+    :finished => board.play([played("w", :white, :gammon)])
+    :called_off => signed_in("owner").send(call_for(board, :call_off))
+    else => {}
+  }
+}
+
+test "at each stage, each person is offered just what the server lets them do" {
+  (seat, scene) = (each(Seat.all), each(Scene.all))
+  play(() => {
+    (ann, bo) = (joined("Ann"), joined("Bo"))
+    client = match seat {
+      :ann => copy ann
+      :bo => copy bo
+      :owner => signed_in("owner")
+      :staff => invited("Cy", :staff).0
+    }
+
+    for action in Action.all {
+      board = start_match(ann, bo, 3)
+      bring_to(board, scene)
+      is_permitted = permitted(seat, scene).words().list().has(action.name)
+      expect client.send(Server.matches.one(board.id)).allowed.has(action) == is_permitted
+      expect client.post_call(call_for(board, action)).status()
+        == if is_permitted { 200 } else { 403 }
+    }
+  })
+}
