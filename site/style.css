@@ -40,6 +40,17 @@ h2 { font-family: var(--font-heading); font-size: 1.4rem }
 q { display: block; font-style: italic; white-space: pre-line; overflow-wrap: anywhere }
 .history time { flex: none; font-size: 0.85em }
 
+.correction { width: 36rem }
+
+.count {
+  display: inline-block; min-width: 1.3em; margin-inline-start: 0.35em; padding-inline: 0.35em; border-radius: 1em;
+  background: var(--point-dark); color: white; font-size: 0.85em; font-weight: 700; line-height: 1.3; text-align: center;
+}
+
+.tiles { display: grid; grid-template-columns: repeat(auto-fill, minmax(min(var(--tile, 16rem), 100%), 1fr)); gap: 1rem; padding: 0; list-style: none }
+.tiles.roomy { --tile: 26rem; align-items: start }
+.tiles > li { max-width: none; margin: 0 }
+
 .sign-in { width: 100%; max-width: 24rem; margin-inline: auto }
 .signed-out { visibility: hidden }
 .sign-in-again { width: 26rem; border: 0; background: none; box-shadow: none }

@@ -16,6 +16,12 @@ pub fn Caller.new(user: User) -> Caller {
   Caller { id: user.id, is_owner: user.role >= Role.owner.rank() }
 }
 
+pub fn check_owner(caller: Caller) {
+  if not caller.is_owner {
+    fail calls.forbidden("Only the café's owner settles disputes.")
+  }
+}
+
 // ## Starting a match
 
 // Returns why `user_id` may not start a match with this member, or none if they may.
@@ -137,6 +143,12 @@ table stage_refusal(action: Action, stage: Stage, has_games: Bool) -> Str? {
 // The page offers just these.
 pub fn allowed(caller: Caller, saved: Match) -> List<Action> {
   Action.all.filter(action => refusal(caller, saved, action) is none)
+}
+
+// The matches with a waiting game that the caller may do this to, oldest game first.
+pub fn waiting_for(db: State, caller: Caller, action: Action) -> List<(Text, Match)> {
+  waiting = db.matches.all_by(it => it.waiting_since).to_list()
+  waiting.filter(((_, saved)) => refusal(caller, saved, action) is none)
 }
 
 // Returns the match if the caller may do `action` to it, and it's still as they saw it.

@@ -38,8 +38,8 @@ test "only staff can tell what a member's email address is" with scenarios {
 
 // List what a lower role may use after `except`, so that a route that's added later is refused too.
 const only_for_owners = """
-  /_calls/people/* /_calls/rulings/* except /_calls/people/list /_calls/people/invite /_calls/people/withdraw
-  /_calls/people/set_disabled
+  /_calls/people/* /_calls/rulings/* /_calls/desk/unsettled except /_calls/people/list
+  /_calls/people/invite /_calls/people/withdraw /_calls/people/set_disabled
   """
 
 // This is called for each of two users, on one server. If the test can't make an export work, it
@@ -60,7 +60,7 @@ fn set_up_users(name: Str) -> Customer {
   Customer {
     people: [user, rival],
     staff: [copy owner, copy clerk],  // They may see every user's data.
-    staff_only: ["/_calls/people/*", "/_calls/rulings/*"],
+    staff_only: ["/_calls/people/*", "/_calls/rulings/*", "/_calls/desk/unsettled"],
     refused: [(signed_out, "/_calls/account/my_name"), (clerk, only_for_owners)],
     leavers: [(leaver, owner.new_call(Server.people.set_disabled(leaver_id, true)))],
   }

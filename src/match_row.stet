@@ -37,11 +37,12 @@ pub fn Match.stage(self) -> Stage {
   if @sheet.winner() is none { :playing } else { :finished }
 }
 
-pub data MatchIndexes { player: store.Index<Text> }
+pub data MatchIndexes { player: store.Index<Text>, waiting_since: store.Index<Moment> }
 
 pub MatchIndexes is store.Indexes<Text, Match> {
   fn add_keys(edit self, _id: Text, saved: Match) {
     @player.add(saved.white_id)
     @player.add(saved.black_id)
+    if saved.waiting is some(entry) { @waiting_since.add(entry.entered_at) }
   }
 }

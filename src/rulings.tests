@@ -1,5 +1,6 @@
 import calls { ExportCall }
-import server/scenarios
+import test_tabs { css }
+import server/scenarios { becomes_true }
 import ../share/game { played }
 import ./access { Action }
 import ./account { joined, signed_in }
@@ -124,5 +125,57 @@ test "at each stage, each person is offered just what the server lets them do" {
       expect client.post_call(call_for(board, action)).status()
         == if is_permitted { 200 } else { 403 }
     }
+  })
+}
+
+// ## Through the page
+
+test "the owner corrects a disputed game, and the players read why" with test_tabs {
+  play(() => {
+    board = ann_and_bo()
+    board.quarrel(played("b", :white, :gammon), reason: "I had a checker off.")
+    tab = signed_in("owner").open_tab("/disputes")
+    expect tab.texts(css("q")) == ["I had a checker off."]
+    for label in ["Correct it", "Bo doubles to 2", "Ann accepts", "Ann won"] { tab.click(label) }
+    tab.type("Reason", " ")
+    tab.click("Count this instead")
+    expect tab.is_visible("Say why, in up to 500 characters.")
+    tab.type("Reason", "It was under the saucer.")
+    tab.click("Count this instead")
+    expect tab.is_visible("All is peaceful. Nobody is disputing a game.")
+      and board.score() == (2, 0)
+    expect board.white.open_tab(board.address()).texts(css(".alert q"))
+      == ["It was under the saucer."]
+    expect joined("Cy").open_tab(board.address()).count(css("q")) == 0
+  })
+}
+
+test "the owner throws out a game, takes back another, and calls off the match" with test_tabs {
+  play(() => {
+    board = ann_and_bo()
+    board.play([played("", :white), played("w", :black)])
+    board.enter(played("", :white))
+    tab = signed_in("owner").open_tab(board.address())
+    for label in ["Throw it out", "Take back game 2", "Call off"] {
+      tab.click(label)
+      tab.type("Reason", "They asked me to.")
+      tab.click(css("dialog .primary"))
+    }
+
+    expect tab.texts(css(".score")) == ["1", "0"] and tab.is_visible("Called off")
+    tab.click("History")
+    expect tab.texts(css(".history li span"))[..3]
+      == ["Owner called off the match.", "Owner took back game 2.", "Owner threw out game 3."]
+  })
+}
+
+test "a player calls off a match that was started by mistake" with test_tabs {
+  play(() => {
+    board = ann_and_bo()
+    tab = board.black.open_tab(board.address())
+    tab.click("Call off")
+    tab.click("Call it off")
+    expect tab.is_visible("This match was called off, so nothing in it counts.")
+    expect not tab.is_visible("Enter the game")
   })
 }

@@ -5,6 +5,7 @@ import ../../src/history
 import ../../src/matches
 import ./game_form { GameForm }
 import ./history_list { HistoryList }
+import ./rulings { MatchRulings }
 import ./score_sheet { ScoreSheet }
 import ./scoreboard { Scoreboard }
 import ./shell { Shell }
@@ -22,7 +23,20 @@ view MatchScreen(id: Text) at "/matches/{id}" in Shell {
       <h1>{wording.pairing(@card)}</h1>
       <p>"Match to {wording.points(@card.sheet.length)}"</p>
     </hgroup>
+    <MatchRulings card={@card}/>
   </header>
+  if @card.stage is :called_off {
+    <div class="alert warning">
+      <div>
+        <strong>"This match was called off, so nothing in it counts."</strong>
+        if @card.remark is some(remark) { <q>{remark}</q> }
+      </div>
+    </div>
+  } else if @card.stage is :playing | :finished and @card.remark is some(remark) {
+    <div class="alert">
+      <div><strong>"The owner has made a ruling."</strong> <q>{remark}</q></div>
+    </div>
+  }
   <Scoreboard card={@card}/>
   <div class="columns match-columns">
     if @card.waiting is some(waiting) {

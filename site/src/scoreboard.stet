@@ -14,6 +14,7 @@ pub view Scoreboard(card: MatchCard) {
 }
 
 fn state_of(card: MatchCard) -> Text {
+  if card.stage is :called_off { return "Called off" }
   if card.sheet.winner() is some(side) { return "{wording.name_on(card, side)} wins the match" }
   number = card.sheet.games.size + 1
   if card.sheet.is_crawford_next() {

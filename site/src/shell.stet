@@ -4,13 +4,14 @@ import icons { Icon }
 import router
 import widgets/menus
 import ../../src/account
+import ../../src/desk { Counts }
 import ./layout { Layout }
 import ./pieces { Cube }
 
 pub view Shell(children: view()) in Layout {
   live name = await Server.account.my_name()
   live is_staff = await Server.account.is_staff()
-  live section = router.segments().first() else ""
+  live counts = await Server.desk.counts()
 
   // The opponent's entries and confirmations show up without a reload.
   task live { await Server.follow_changes() }
@@ -18,11 +19,7 @@ pub view Shell(children: view()) in Layout {
   <div class="shell">
     <header>
       <a class="brand" href="/"><Cube face={64} aria-hidden="true"/>"Backgammon Café"</a>
-      <nav>
-        <a href="/" aria-current={if @section == "" { "page" }}>
-          <Icon name={icons.coffee}/>"Play"
-        </a>
-      </nav>
+      <Sections counts={@counts}/>
       <menus.Menu aria-label="Your account" class="ghost">
         view label() {
           <Avatar name={@name}/>
@@ -35,4 +32,27 @@ pub view Shell(children: view()) in Layout {
     </header>
     <main class="flow">children()</main>
   </div>
+}
+
+view Sections(counts: Counts) {
+  live section = router.segments().first() else ""
+
+  <nav>
+    <a href="/" aria-current={if @section == "" { "page" }}>
+      <Icon name={icons.coffee}/>
+      <span>"Play" <Count number={counts.to_confirm} of="to confirm"/></span>
+    </a>
+    if counts.disputes is some(disputes) {
+      <a href="/disputes" aria-current={if @section == "disputes" { "page" }}>
+        <Icon name={icons.gavel}/>
+        <span>"Disputes" <Count number={disputes} of="to settle"/></span>
+      </a>
+    }
+  </nav>
+}
+
+view Count(number: Int, of: Str) {
+  if number > 0 {
+    <span class="count">"{number}" <span class="sr-only">" {of}"</span></span>
+  }
 }

@@ -5,6 +5,7 @@ import ../../src/cards { MatchCard, WaitingGame }
 import ../../src/games
 import ./pieces { Checker }
 import ./reason_button { ReasonButton }
+import ./rulings { GameRulings }
 import ./wording
 
 pub view WaitingPanel(card: MatchCard, waiting: WaitingGame) {
@@ -47,10 +48,29 @@ pub view WaitingPanel(card: MatchCard, waiting: WaitingGame) {
           "Say what really happened. The owner will settle it, unless {waiting.entered_by.name} withdraws the game first."
         </ReasonButton>
       }
+      <GameRulings card={card} seen={@decision.seen}/>
       if card.allowed.has(:withdraw) {
         // allow(unchecked-edit): a dispute that has just arrived is no reason to ask them twice.
         <button on.click={await Server.games.withdraw(Seen.of(card.version))}>"Withdraw it"</button>
       }
     </div>
   </div>
+}
+
+// The waiting games of several matches.
+pub view WaitingCards(cards: List<MatchCard>, ...ul) {
+  <ul class="tiles roomy" ...>
+    for card in cards key card.version.id {
+      waiting = card.waiting else continue
+      <li class="card stack">
+        <hgroup>
+          <h3><a href="/matches/{card.version.id}">{wording.pairing(card)}</a></h3>
+          <p>
+            "Game {card.sheet.games.size + 1} of a match to {card.sheet.length}, at {wording.score_of(card)}"
+          </p>
+        </hgroup>
+        <WaitingPanel card={card} waiting={waiting}/>
+      </li>
+    }
+  </ul>
 }

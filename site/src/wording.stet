@@ -10,6 +10,8 @@ pub fn name_on(card: MatchCard, side: Side) -> Text { player_on(card, side).name
 
 pub fn pairing(card: MatchCard) -> Text { "{card.white.name} v {card.black.name}" }
 
+pub fn score_of(card: MatchCard) -> Text { "{card.sheet.score(:white)}–{card.sheet.score(:black)}" }
+
 pub fn points(count: Int) -> Text { count.with_noun("point", "points") }
 
 // As in "Ann wins 4 points with a gammon".

@@ -1,0 +1,32 @@
+// The owner's desk. For anyone else the query is refused, and they get the error page.
+import ../../src/desk
+import ./shell { Shell }
+import ./waiting_game { WaitingCards }
+
+view DisputesScreen() at "/disputes" in Shell {
+  live unsettled = await Server.desk.unsettled()
+  live disputed = @unsettled.filter(card => card.stage is :disputed)
+  live unanswered = @unsettled.filter(card => card.stage is :waiting)
+
+  <title>"Disputes"</title>
+  <header>
+    <hgroup>
+      <h1>"Disputes"</h1>
+      <p>
+        "Confirm a game as it was entered, correct it, or throw it out. Your own matches aren't here."
+      </p>
+    </hgroup>
+  </header>
+  if @disputed.is_empty() {
+    <p class="empty">"All is peaceful. Nobody is disputing a game."</p>
+  } else {
+    <WaitingCards cards={@disputed} aria-label="Disputed games"/>
+  }
+  if not @unanswered.is_empty() {
+    <section class="stack">
+      <h2>"Not answered yet"</h2>
+      <p class="muted">"If the opponent has gone home, you can confirm these for them."</p>
+      <WaitingCards cards={@unanswered} aria-label="Unanswered games"/>
+    </section>
+  }
+}

@@ -1,0 +1,87 @@
+// The buttons with which an owner overrules the players.
+import calls { Seen }
+import widgets/dialog
+import ../../share/game { Game }
+import ../../src/cards { MatchCard, Version }
+import ../../src/event_row { Remark }
+import ../../src/matches
+import ../../src/rulings
+import ./game_form { GameForm }
+import ./reason_button { ReasonButton, ReasonField }
+
+// For a game that's waiting.
+pub view GameRulings(card: MatchCard, seen: Seen<Version>) {
+  var is_correcting = false
+
+  if card.allowed.has(:correct) {
+    <button on.click={@is_correcting = true}>"Correct it"</button>
+    if @is_correcting {
+      <CorrectionDialog card={card} seen={seen} on.close={@is_correcting = false}/>
+    }
+  }
+  if card.allowed.has(:throw_out) {
+    <ReasonButton
+      label="Throw it out"
+      accept="Throw out this game"
+      on.decide={await Server.rulings.throw_out(seen, value)}
+    >
+      "It won't count, and the players can enter the game afresh."
+    </ReasonButton>
+  }
+}
+
+view CorrectionDialog(card: MatchCard, seen: Seen<Version>, on.close) {
+  var typed = ""
+
+  fn correct(played: Game) {
+    reason = Remark.of(@typed)
+      else fail calls.invalid("Say why, in up to 500 characters.", field: "reason")
+    await Server.rulings.correct(seen, played, reason)
+  }
+
+  <dialog.AlertDialog aria-label="Correct this game" class="correction" on.close={on.close()}>
+    <header class="row">
+      <h2>"What really happened?"</h2>
+      <button class="ghost end" on.click={on.close()}>"Cancel"</button>
+    </header>
+    <GameForm card={card} submit="Count this instead" on.finish={await correct(value)}>
+      <ReasonField value={edit @typed}/>
+    </GameForm>
+  </dialog.AlertDialog>
+}
+
+// For the match as a whole. A player gets only the last of these, and only before any game.
+pub view MatchRulings(card: MatchCard) {
+  live decision = calls.deciding_on(card.version)
+
+  if card.allowed.has(:take_back) {
+    <ReasonButton
+      label="Take back game {card.sheet.games.size}"
+      accept="Take back the game"
+      on.decide={await Server.rulings.take_back(@decision.seen, value)}
+    >
+      "Game {card.sheet.games.size} will stop counting, and the match will go on from the score before it."
+    </ReasonButton>
+  }
+  if card.allowed.has(:call_off) {
+    <ReasonButton
+      label="Call off"
+      accept="Call off the match"
+      on.decide={await Server.rulings.call_off(@decision.seen, value)}
+    >
+      "Neither the match nor any of its games will count. This can't be undone."
+    </ReasonButton>
+  }
+  if card.allowed.has(:cancel) {
+    <button
+      class="ghost"
+      on.click={
+        if await dialog.confirm("Call off this match?", accept: "Call it off", decline: "Keep it") {
+          await Server.matches.cancel(@decision.seen)
+        }
+      }
+    >
+      "Call off"
+    </button>
+  }
+}

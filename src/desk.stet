@@ -1,0 +1,26 @@
+// What's waiting for someone's decision.
+import server/backend { User }
+import ./access { Caller }
+import ./cards { MatchCard }
+import ./state { State }
+
+// The games that the user could settle as an owner. The one that has waited longest comes first.
+export query unsettled(user: User, db: State) -> List<MatchCard> {
+  access.check_owner(Caller(user))
+  access.waiting_for(db, Caller(user), :correct)
+    .map(((id, saved)) => cards.card(db, Caller(user), id, saved))
+}
+
+// The numbers on the page's badges. `disputes` is none for someone who isn't an owner.
+pub data Counts { to_confirm: Int, disputes: Int? }
+
+export query counts(user: User, db: State) -> Counts {
+  caller = Caller(user)
+  disputes =
+    access.waiting_for(db, caller, :correct).count(((_, saved)) => saved.stage() is :disputed)
+  Counts {
+    // These are the games that the user has neither entered nor answered.
+    to_confirm: access.waiting_for(db, caller, :dispute).size,
+    disputes: if caller.is_owner { disputes } else { none },
+  }
+}
