@@ -17,6 +17,7 @@ test "each route keeps users apart" with scenarios {
     :shared("/_calls/matches/one"),
     :shared("/_calls/matches/opponents"),
     :shared("/_calls/matches/start"),
+    :shared("/_calls/ranking/*"),
   ])
 }
 

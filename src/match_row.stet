@@ -1,6 +1,6 @@
 // A match as it's saved.
 import server/store
-import ../share/game { Game }
+import ../share/game { Game, Side }
 import ../share/sheet { Sheet }
 
 // A game that a player has entered. It isn't on the sheet, so it doesn't count yet.
@@ -22,6 +22,10 @@ pub data Match {
         and sheet.objection_to(entry.game) is none))
 
 pub fn Match.has_player(self, id: Str) -> Bool { id == @white_id or id == @black_id }
+
+pub fn Match.side_of(self, id: Str) -> Side? {
+  if id == @white_id { :white } else if id == @black_id { :black } else { none }
+}
 
 // The number of the game that's being played, or is waiting.
 pub fn Match.game_number(self) -> Int { @sheet.games.size + 1 }

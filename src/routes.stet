@@ -8,6 +8,7 @@ import ./games
 import ./history
 import ./matches
 import ./people
+import ./ranking
 import ./reset
 import ./rulings
 import ./state { database }
@@ -27,6 +28,7 @@ pub fn add(edit router: backend.Router) {
   history.add_routes(edit router)
   matches.add_routes(edit router)
   people.add_routes(edit router)
+  ranking.add_routes(edit router)
   reset.add_routes(edit router)
   rulings.add_routes(edit router)
   backend.add_sign_out(edit router, database)

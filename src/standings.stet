@@ -1,0 +1,45 @@
+// Works out the ranking from the saved matches. Nothing here is stored, so it can't go stale.
+import ../share/doubling { Figures }
+import ./match_row { Match }
+
+pub data Record { won: Int, lost: Int, games: Int, doubles: Figures }
+
+// A player's record in these matches, which may include other people's.
+pub fn record_of(player_id: Str, matches: [Match]) -> Record {
+  // A match is won by reaching its points with games that count, unless it's called off.
+  claim result.won == matches.count(it => {
+    not it.is_called_off
+      and ((it.white_id == player_id and it.sheet.score(:white) >= it.sheet.length)
+        or (it.black_id == player_id and it.sheet.score(:black) >= it.sheet.length))
+  })
+
+  var record = Record { won: 0, lost: 0, games: 0, doubles: Figures {} }
+  for saved in matches {
+    side = saved.side_of(player_id) else continue
+    if saved.is_called_off { continue }
+    if saved.sheet.winner() == side { record.won += 1 }
+    if saved.sheet.winner() == side.other() { record.lost += 1 }
+    record.games += saved.sheet.games.size
+    for game in saved.sheet.games { record.doubles.add(game, side) }
+  }
+
+  record
+}
+
+pub data Standing { id: Text, name: Text, place: Int = 0, record: Record }
+
+// Puts the players in order, and gives each their place.
+pub fn ranked(players: [Standing]) -> List<Standing> {
+  claim result.size == players.size
+  claim every i in 1..result.size { result[i - 1].record.won >= result[i].record.won }
+  claim every it in result {
+    it.place == 1 + players.count(other => other.record.won > it.record.won)
+  }
+
+  placed = players.map(player => Standing {
+    ..player,
+    place: 1 + players.count(other => other.record.won > player.record.won),
+  })
+
+  placed.sorted_by(it => (-it.record.won, it.record.lost, it.name[..]))
+}
