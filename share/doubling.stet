@@ -1,4 +1,5 @@
 // What doubles have gained or cost a player.
+import fields
 import ./game { Game, Side, Stake, stake_after }
 
 // A game in which a player accepted a double. `stake` is what refusing their first would have paid,
@@ -48,6 +49,8 @@ pub data Figures {
   offered: Int = 0,
   collected: Int = 0,  // The points that opponents paid by refusing their doubles.
 }
+
+pub Figures is fields.Fields
 
 pub fn Figures.add(edit self, game: Game, side: Side) {
   @offered += game.doubles.count(offerer => offerer == side)

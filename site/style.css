@@ -51,6 +51,17 @@ q { display: block; font-style: italic; white-space: pre-line; overflow-wrap: an
 .tiles.roomy { --tile: 26rem; align-items: start }
 .tiles > li { max-width: none; margin: 0 }
 
+.signed { font-weight: 600; font-variant-numeric: tabular-nums }
+.player { display: inline-flex; align-items: center; gap: 0.6rem; min-width: 0; color: inherit; font-weight: 600; text-decoration: none }
+.player:hover span:last-child { text-decoration: underline }
+tr:has(.me) { --row-background: var(--selected) }
+
+.place { display: inline-grid; flex: none; place-items: center; width: 1.9rem; height: 1.9rem; border-radius: 50%; font-weight: 700 }
+.place[data-medal] { box-shadow: inset 0 0 0 3px rgb(0 0 0 / 0.12); color: var(--ebony) }
+.place[data-medal="1"] { background: #ecc655 }
+.place[data-medal="2"] { background: #d4d4d2 }
+.place[data-medal="3"] { background: #dda276 }
+
 .sign-in { width: 100%; max-width: 24rem; margin-inline: auto }
 .signed-out { visibility: hidden }
 .sign-in-again { width: 26rem; border: 0; background: none; box-shadow: none }

@@ -1,3 +1,4 @@
+import test_tabs { css }
 import server/scenarios { TestClient }
 import ../share/doubling { Figures }
 import ../share/game { played }
@@ -52,4 +53,48 @@ test "the place after a tie is skipped" {
   expect standings.ranked(players).map(it => "{it.place} {it.name}")
     == ["1 Ann", "1 Bo", "3 Cy", "4 Di"]
   expect standings.ranked([]).is_empty()
+}
+
+// ## Through the page
+
+test "the ranking shows each player's matches, and what accepting gained them" with test_tabs {
+  play(() => {
+    tab = an_evening().open_tab("/ranking")
+    expect tab.texts(css(".place")) == ["1", "2", "2"]
+    expect tab.texts(css(".player > :last-child")) == ["Ann", "Cy", "Bo"]
+    expect tab.texts(css("td:nth-child(n + 3)")).join(" ") == "2 1 1 +6 1 1 2 0 1 2 2 +2"
+    expect tab.texts(css(".me > :last-child")) == ["Ann"]
+  })
+}
+
+test "the doubles screen has the café's totals, a bar for each player, and every figure"
+    with test_tabs {
+  play(() => {
+    tab = an_evening().open_tab("/doubles")
+    expect tab.texts(css(".stats dd")) == ["8", "5", "3", "for 4 points", "+8", "across the café"]
+    expect tab.texts(css("[aria-label=Accepting] :is(a, .signed)")).join(" ") == "Ann +6 Bo +2 Cy 0"
+    expect tab.texts(css("[aria-label=Refusals] :is(a, .signed)")).join(" ") == "Cy +3 Bo 0 Ann −3"
+
+    // The longest bar fills its half of the track, and only Ann's refusals go to the left.
+    expect tab.attribute(css("[aria-label=Accepting] li:nth-child(1) .bar"), "style")
+      == "width: 50%;"
+    expect tab.attribute(css("[aria-label=Accepting] li:nth-child(2) .bar"), "style")
+      == "width: 16%;"
+    expect tab.count(css(".loss")) == 1
+      and tab.count(css("[aria-label=Refusals] li:last-child .loss")) == 1
+
+    expect tab.texts(css("td .player > :last-child")) == ["Ann", "Bo", "Cy"]
+    expect tab.texts(css("td:nth-child(n + 2)")).chunks(7).map(row => row.join(" "))
+      == ["1 +4 +6 2 3 4 0", "2 0 +2 1 1 2 1", "2 −2 0 0 0 2 3"]
+  })
+}
+
+test "a new café's ranking and doubles say that there's nothing yet" with test_tabs {
+  play(() => {
+    tab = joined("Ann").open_tab("/ranking")
+    expect tab.is_visible("Nobody is ranked until a game has been confirmed.")
+    tab.click("Doubles")
+    expect tab.is_visible("Nobody has accepted a double yet.")
+    expect tab.is_visible("Nobody has refused a double yet.")
+  })
 }

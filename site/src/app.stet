@@ -5,9 +5,11 @@ import site
 import ./layout { Doorway }
 import ./account_screen
 import ./disputes_screen
+import ./doubles_screen
 import ./home_screen
 import ./match_screen
 import ./people_screen
+import ./ranking_screen
 import ./reset_screens
 import ./sign_in { SignInForm }
 
