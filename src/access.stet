@@ -50,6 +50,10 @@ pub fn matches_of(db: State, player_id: Str) -> List<(Text, Match)> {
   db.matches.all_with_key(it => it.player, player_id).to_list()
 }
 
+pub fn latest_finished(db: State, count: Size) -> List<(Text, Match)> {
+  db.matches.all_by(it => it.finished_at).reversed().limit(count).to_list()
+}
+
 // Returns none unless the caller may read this line of history, whose `owner` is its match's id.
 pub fn event(db: State, caller: Caller, stored: Private<Event>) -> read Event? {
   from stored

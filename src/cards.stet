@@ -46,3 +46,7 @@ pub fn card(db: State, caller: Caller, id: Str, saved: Match) -> MatchCard {
     allowed: access.allowed(caller, saved),
   }
 }
+
+pub fn all(db: State, caller: Caller, rows: [(Text, Match)]) -> List<MatchCard> {
+  rows.map(((id, saved)) => card(db, caller, id, saved))
+}

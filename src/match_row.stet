@@ -32,6 +32,8 @@ pub fn Match.game_number(self) -> Int { @sheet.games.size + 1 }
 
 pub type Stage = playing | waiting | disputed | finished | called_off
 
+pub fn Stage.is_going(self) -> Bool { self is :playing | :waiting | :disputed }
+
 pub fn Match.stage(self) -> Stage {
   if @is_called_off { return :called_off }
   if @waiting is some(entry) {
@@ -41,12 +43,17 @@ pub fn Match.stage(self) -> Stage {
   if @sheet.winner() is none { :playing } else { :finished }
 }
 
-pub data MatchIndexes { player: store.Index<Text>, waiting_since: store.Index<Moment> }
+pub data MatchIndexes {
+  player: store.Index<Text>,
+  waiting_since: store.Index<Moment>,
+  finished_at: store.Index<Moment>,
+}
 
 pub MatchIndexes is store.Indexes<Text, Match> {
   fn add_keys(edit self, _id: Text, saved: Match) {
     @player.add(saved.white_id)
     @player.add(saved.black_id)
     if saved.waiting is some(entry) { @waiting_since.add(entry.entered_at) }
+    if saved.stage() is :finished { @finished_at.add(saved.changed_at) }
   }
 }

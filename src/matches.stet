@@ -36,9 +36,12 @@ export query one(user: User, db: State, id: Text) -> MatchCard {
   cards.card(db, Caller(user), id, access.any_match(db, id))
 }
 
-// The user's own matches, with the last one that changed first.
+// The matches that the user has going, with the last one that changed first.
 export query mine(user: User, db: State) -> List<MatchCard> {
-  found =
-    access.matches_of(db, user.id).map(((id, saved)) => cards.card(db, Caller(user), id, saved))
-  found.sorted_by(card => card.changed_at).reversed()
+  going = access.matches_of(db, user.id).filter(((_, saved)) => saved.stage().is_going())
+  cards.all(db, Caller(user), going).sorted_by(card => card.changed_at).reversed()
+}
+
+export query latest_results(user: User, db: State) -> List<MatchCard> {
+  cards.all(db, Caller(user), access.latest_finished(db, 6))
 }

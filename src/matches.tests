@@ -1,8 +1,9 @@
 import test_tabs { css }
-import server/scenarios { anonymous }
+import server/scenarios { anonymous, wait }
 import ./account { joined, signed_in }
 import ../share/game { played }
-import ./cafe { ann_and_bo }
+import ./cafe { ann_and_bo, start_match }
+import ./ranking { an_evening }
 import ./main { play }
 import ./people { id_of, invited }
 import ./games
@@ -81,5 +82,38 @@ test "a match's screen has the score, and how each game came to it" with test_ta
       "Crawford game, so no doubling.",
       "Ann doubled to 2, and Bo accepted.",
     ]
+  })
+}
+
+test "the first screen has the user's own matches, the latest results and the leaders"
+    with test_tabs {
+  play(() => {
+    tab = an_evening().open_tab("/")
+    expect tab.texts(css(`[aria-label="Games to confirm"] h3`)) == ["Cy v Ann"]
+    expect tab.is_visible("That wins Cy the match, 10–0.") and not tab.is_visible("Your matches")
+    expect tab.texts(css(`[aria-label="Latest results"] :is(.name, strong)`)).join(" ")
+      == "Bo 0 Cy 2 Ann 0 Bo 4 Cy 0 Ann 4 Ann 4 Bo 1"
+    expect tab.texts(css(".lost .name")) == ["Bo", "Ann", "Cy", "Bo"]
+    expect tab.texts(css(".leaders :is(.place, .player > :last-child, .end)")).join(" ")
+      == "1 Ann 2 wins 2 Cy 1 win 2 Bo 1 win"
+
+    tab.click("Confirm")
+    expect tab.texts(css(`[aria-label="Latest results"] li:first-child strong`)) == ["10", "0"]
+    expect tab.has_text(css(".empty"), "You have no match going.")
+  })
+}
+
+test "a match that's going says where it stands, and the last to change comes first"
+    with test_tabs {
+  play(() => {
+    (ann, bo) = (joined("Ann"), joined("Bo"))
+    boards = List.filled_by(4, _ => start_match(ann, bo, 3))
+    boards[2].play([played("w", :black)])
+    wait(1m)
+    boards[0].enter(played("", :white))
+    wait(1m)
+    boards[1].quarrel(played("", :white))
+    expect ann.open_tab("/").texts(css(".badge"))
+      == ["Disputed", "To confirm", "Crawford game", "Game 1"]
   })
 }

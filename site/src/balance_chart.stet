@@ -14,7 +14,11 @@ pub view BalanceChart(balances: List<Balance>, empty: Str, ...ol) {
         <li>
           <a href="/players/{balance.id}">{balance.name}</a>
           <span class="track" aria-hidden="true">
-            <span class="bar" class.loss={balance.amount < 0} style.width="{50 * balance.amount.abs() / @largest}%"></span>
+            <span
+              class="bar"
+              class.loss={balance.amount < 0}
+              style.width="{50 * balance.amount.abs() / @largest}%"
+            ></span>
           </span>
           <Signed number={balance.amount}/>
         </li>

@@ -30,14 +30,22 @@ view DoublesScreen() at "/doubles" in Shell {
       <p class="muted">
         "Points gained, compared with refusing. Refusing a first double pays 1, so accepting it and winning 2 gains 3, and losing 2 costs only 1."
       </p>
-      <BalanceChart balances={from_accepting(@rows)} empty="Nobody has accepted a double yet." aria-label="Accepting"/>
+      <BalanceChart
+        balances={from_accepting(@rows)}
+        empty="Nobody has accepted a double yet."
+        aria-label="Accepting"
+      />
     </section>
     <section class="stack">
       <h2>"Who profits from refusals"</h2>
       <p class="muted">
         "Points collected when an opponent refused their double, less the points that they paid to refuse doubles themselves."
       </p>
-      <BalanceChart balances={from_refusals(@rows)} empty="Nobody has refused a double yet." aria-label="Refusals"/>
+      <BalanceChart
+        balances={from_refusals(@rows)}
+        empty="Nobody has refused a double yet."
+        aria-label="Refusals"
+      />
     </section>
   </div>
   <section class="stack">

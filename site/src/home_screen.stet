@@ -1,18 +1,75 @@
-// The first screen, which has the user's own matches.
+// The first screen has what needs the user's answer, their own matches, and the café's news.
+import ../../src/account
+import ../../src/cards { MatchCard }
 import ../../src/matches
+import ../../src/ranking
+import ../../src/standings { Standing }
+import ./match_tiles { MatchTiles }
 import ./new_match { NewMatchButton }
+import ./pieces { Place, PlayerLink }
 import ./shell { Shell }
+import ./waiting_game { WaitingCards }
 
 view HomeScreen() at "/" in Shell {
+  live name = await Server.account.my_name()
   live mine = await Server.matches.mine()
+  live latest = await Server.matches.latest_results()
+  live everyone = await Server.ranking.everyone()
+  live to_answer = @mine.filter(card => needs_answer(card))
+  live others = @mine.filter(card => not needs_answer(card))
 
   <header>
-    <h1>"Your matches"</h1>
+    <h1>"Your move, {@name}"</h1>
     <NewMatchButton/>
   </header>
-  <ul class="list">
-    for card in @mine key card.version.id {
-      <li>"{card.white.name} v {card.black.name}, to {card.sheet.length}"</li>
+  if not @to_answer.is_empty() {
+    <section class="stack">
+      <h2>"Is this right?"</h2>
+      <WaitingCards cards={@to_answer} aria-label="Games to confirm"/>
+    </section>
+  }
+  if @mine.is_empty() {
+    <p class="empty">
+      "You have no match going. Find an opponent, set up the board, and start one."
+    </p>
+  } else if not @others.is_empty() {
+    <section class="stack">
+      <h2>"Your matches"</h2>
+      <MatchTiles cards={@others} aria-label="Your matches"/>
+    </section>
+  }
+  <div class="columns">
+    <section class="wide stack">
+      <h2>"Latest results"</h2>
+      if @latest.is_empty() {
+        <p class="empty">"No match has been finished yet."</p>
+      } else {
+        <MatchTiles cards={@latest} aria-label="Latest results"/>
+      }
+    </section>
+    <Leaders leaders={@everyone.filter(it => it.record.won > 0)}/>
+  </div>
+}
+
+// A game that the user could still dispute is one that they haven't answered.
+fn needs_answer(card: MatchCard) -> Bool { card.allowed.has(:dispute) }
+
+view Leaders(leaders: List<Standing>) {
+  <section class="stack">
+    <h2>"Top of the café"</h2>
+    if leaders.is_empty() {
+      <p class="empty">"The first to win a match goes top."</p>
+    } else {
+      <ol class="list leaders">
+        for leader in leaders[..min(5, leaders.size)] key leader.id {
+          <li>
+            <Place place={leader.place} has_won={true}/>
+            <PlayerLink id={leader.id} name={leader.name}/>
+            <span class="end muted">{leader.record.won.with_noun("win", "wins")}</span>
+          </li>
+        }
+      </ol>
+      <a href="/ranking">"The whole ranking"</a>
     }
-  </ul>
+  </section>
 }

@@ -15,9 +15,13 @@ pub view Signed(number: Int) {
 
 // The first three places get a medal, but not for merely turning up.
 pub view Place(place: Int, has_won: Bool) {
-  <span class="place" data-medal={if has_won and place <= 3 { place }}>"{place}"</span>
+  <span class="place" data-medal={if has_won and place <= 3 { place }}>
+    "{place}"
+  </span>
 }
 
 pub view PlayerLink(id: Str, name: Str, ...a) {
-  <a class="player" href="/players/{id}" ...><Avatar name={name} aria-hidden="true"/><span>{name}</span></a>
+  <a class="player" href="/players/{id}" ...>
+    <Avatar name={name} aria-hidden="true"/><span>{name}</span>
+  </a>
 }

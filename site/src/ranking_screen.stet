@@ -47,7 +47,11 @@ view RankingScreen() at "/ranking" in Shell {
       </p>
     </hgroup>
   </header>
-  <data_table.Table table={@table} label="Ranking" empty="Nobody is ranked until a game has been confirmed.">
+  <data_table.Table
+    table={@table}
+    label="Ranking"
+    empty="Nobody is ranked until a game has been confirmed."
+  >
     view cell(row, field) {
       match field {
         "place" => <Place place={row.place} has_won={row.won > 0}/>

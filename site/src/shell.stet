@@ -42,8 +42,12 @@ view Sections(counts: Counts) {
       <Icon name={icons.coffee}/>
       <span>"Play" <Count number={counts.to_confirm} of="to confirm"/></span>
     </a>
-    <a href="/ranking" aria-current={if @section == "ranking" { "page" }}><Icon name={icons.trophy}/>"Ranking"</a>
-    <a href="/doubles" aria-current={if @section == "doubles" { "page" }}><Icon name={icons.dice_2}/>"Doubles"</a>
+    <a href="/ranking" aria-current={if @section == "ranking" { "page" }}>
+      <Icon name={icons.trophy}/>"Ranking"
+    </a>
+    <a href="/doubles" aria-current={if @section == "doubles" { "page" }}>
+      <Icon name={icons.dice_2}/>"Doubles"
+    </a>
     if counts.disputes is some(disputes) {
       <a href="/disputes" aria-current={if @section == "disputes" { "page" }}>
         <Icon name={icons.gavel}/>
