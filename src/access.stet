@@ -50,6 +50,16 @@ pub fn matches_of(db: State, player_id: Str) -> List<(Text, Match)> {
   db.matches.all_with_key(it => it.player, player_id).to_list()
 }
 
+// The ids of the matches that are wanted, with the last one that changed first.
+pub fn find_matches(db: State, is_wanted: fn(Match) -> Bool) -> List<Text> {
+  var ids = List<Text>()
+  for row in db.matches.all_by(it => it.changed_at).reversed() {
+    if is_wanted(row.value()) { ids.push(row.key()) }
+  }
+
+  ids
+}
+
 pub fn latest_finished(db: State, count: Size) -> List<(Text, Match)> {
   db.matches.all_by(it => it.finished_at).reversed().limit(count).to_list()
 }

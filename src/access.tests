@@ -14,6 +14,7 @@ test "each route keeps users apart" with scenarios {
   access_test.run(play, set_up_users, [
     :shared("/_calls/account/join"),
     :shared("/_calls/reset/*"),
+    :shared("/_calls/book/page"),
     :shared("/_calls/matches/latest_results"),
     :shared("/_calls/matches/one"),
     :shared("/_calls/matches/opponents"),

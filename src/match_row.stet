@@ -45,6 +45,7 @@ pub fn Match.stage(self) -> Stage {
 
 pub data MatchIndexes {
   player: store.Index<Text>,
+  changed_at: store.Index<Moment>,
   waiting_since: store.Index<Moment>,
   finished_at: store.Index<Moment>,
 }
@@ -53,6 +54,7 @@ pub MatchIndexes is store.Indexes<Text, Match> {
   fn add_keys(edit self, _id: Text, saved: Match) {
     @player.add(saved.white_id)
     @player.add(saved.black_id)
+    @changed_at.add(saved.changed_at)
     if saved.waiting is some(entry) { @waiting_since.add(entry.entered_at) }
     if saved.stage() is :finished { @finished_at.add(saved.changed_at) }
   }

@@ -114,6 +114,6 @@ test "a match that's going says where it stands, and the last to change comes fi
     wait(1m)
     boards[1].quarrel(played("", :white))
     expect ann.open_tab("/").texts(css(".badge"))
-      == ["Disputed", "To confirm", "Crawford game", "Game 1"]
+      == ["Disputed", "To confirm", "Crawford game", "Playing"]
   })
 }

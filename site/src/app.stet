@@ -4,6 +4,7 @@ import calls { CallError }
 import site
 import ./layout { Doorway }
 import ./account_screen
+import ./book_screen
 import ./disputes_screen
 import ./doubles_screen
 import ./home_screen

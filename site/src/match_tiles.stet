@@ -2,7 +2,7 @@
 import widgets/relative_time { RelativeTime }
 import ../../share/game { Side }
 import ../../src/cards { MatchCard }
-import ./pieces { Checker }
+import ./pieces { Checker, StageBadge }
 import ./wording
 
 pub view MatchTiles(cards: List<MatchCard>, ...ul) {
@@ -18,7 +18,11 @@ pub view MatchTiles(cards: List<MatchCard>, ...ul) {
             </span>
           }
           <span class="foot">
-            <StageBadge card={card}/>
+            if card.stage is :playing and card.sheet.is_crawford_next() {
+              <span class="badge primary">"Crawford game"</span>
+            } else {
+              <StageBadge stage={card.stage}/>
+            }
             <small class="muted">
               "To {card.sheet.length} · " <RelativeTime at={card.changed_at} is_past={true}/>
             </small>
@@ -27,15 +31,4 @@ pub view MatchTiles(cards: List<MatchCard>, ...ul) {
       </li>
     }
   </ul>
-}
-
-view StageBadge(card: MatchCard) {
-  match card.stage {
-    :playing if card.sheet.is_crawford_next() => <span class="badge primary">"Crawford game"</span>
-    :playing => <span class="badge primary">"Game {card.sheet.games.size + 1}"</span>
-    :waiting => <span class="badge warning">"To confirm"</span>
-    :disputed => <span class="badge danger">"Disputed"</span>
-    :finished => <span class="badge">"Finished"</span>
-    :called_off => <span class="badge">"Called off"</span>
-  }
 }

@@ -1,6 +1,8 @@
 // The small things that several screens draw.
 import avatar { Avatar }
 import ../../share/game { Side }
+import ../../src/match_row { Stage }
+import ./wording
 
 pub view Cube(face: Int, ...span) {<span class="cube" ...>"{face}"</span>}
 
@@ -24,4 +26,15 @@ pub view PlayerLink(id: Str, name: Str, ...a) {
   <a class="player" href="/players/{id}" ...>
     <Avatar name={name} aria-hidden="true"/><span>{name}</span>
   </a>
+}
+
+pub view StageBadge(stage: Stage) {
+  <span
+    class="badge"
+    class.primary={stage is :playing}
+    class.warning={stage is :waiting}
+    class.danger={stage is :disputed}
+  >
+    {wording.stage_label(stage)}
+  </span>
 }

@@ -42,6 +42,9 @@ view Sections(counts: Counts) {
       <Icon name={icons.coffee}/>
       <span>"Play" <Count number={counts.to_confirm} of="to confirm"/></span>
     </a>
+    <a href="/matches" aria-current={if @section == "matches" { "page" }}>
+      <Icon name={icons.book_open}/>"Matches"
+    </a>
     <a href="/ranking" aria-current={if @section == "ranking" { "page" }}>
       <Icon name={icons.trophy}/>"Ranking"
     </a>

@@ -1,6 +1,7 @@
 // Games and matches, put into words.
 import ../../share/game { Game, Side, stake_after }
 import ../../src/cards { MatchCard, Player, WaitingGame }
+import ../../src/match_row { Stage }
 
 pub fn player_on(card: MatchCard, side: Side) -> Player {
   if side is :white { card.white } else { card.black }
@@ -11,6 +12,14 @@ pub fn name_on(card: MatchCard, side: Side) -> Text { player_on(card, side).name
 pub fn pairing(card: MatchCard) -> Text { "{card.white.name} v {card.black.name}" }
 
 pub fn score_of(card: MatchCard) -> Text { "{card.sheet.score(:white)}–{card.sheet.score(:black)}" }
+
+pub table stage_label(stage: Stage) -> Str {
+  :playing    => "Playing"
+  :waiting    => "To confirm"
+  :disputed   => "Disputed"
+  :finished   => "Finished"
+  :called_off => "Called off"
+}
 
 pub fn points(count: Int) -> Text { count.with_noun("point", "points") }
 

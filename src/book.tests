@@ -1,0 +1,44 @@
+import test_tabs { css }
+import extra/data_table { Query }
+import server/scenarios { wait }
+import ../share/game { played }
+import ./account { joined }
+import ./cafe { start_match }
+import ./main { play }
+import ./ranking { an_evening }
+
+with scenarios
+
+test "the book lists every match, and finds them by name and by state" with test_tabs {
+  play(() => {
+    tab = an_evening().open_tab("/matches")
+    expect tab.texts(css("td:nth-child(-n + 5)")).chunks(5).map(row => row.join("|")) == [
+      "Di v Ann|4–0|3||Called off",
+      "Cy v Ann|2–0|7||To confirm",
+      "Bo v Cy|0–2|2|Cy|Finished",
+      "Ann v Bo|0–4|3|Bo|Finished",
+      "Cy v Ann|0–4|3|Ann|Finished",
+      "Ann v Bo|4–1|3|Ann|Finished",
+    ]
+
+    tab.type(css("input[type=search]"), "ann CY")
+    wait(2s)
+    expect tab.texts(css("td:nth-child(2)")) == ["2–0", "0–4"]
+    tab.visit("/matches?search=cy&filter=stage:finished")
+    expect tab.texts(css(".row-link")) == ["Bo v Cy", "Cy v Ann"]
+    tab.click("Bo v Cy")
+    expect tab.is_visible("Cy wins the match")
+  })
+}
+
+test "the second page starts where the first ends, and a match moves up when it's played" {
+  play(() => {
+    (ann, bo) = (joined("Ann"), joined("Bo"))
+    boards = List.filled_by(5, i => start_match(ann, bo, i + 1))
+    wait(1m)
+    boards[1].enter(played("", :white))
+    pages = [1, 2].map(page => ann.send(Server.book.page(Query { page, page_size: 3 })))
+    expect pages.map(it => it.rows.map(card => Int(card.sheet.length))) == [[2, 5, 4], [3, 1]]
+    expect pages[1].total == 5
+  })
+}
