@@ -4,7 +4,7 @@ import calls { Seen }
 import server/backend { Tx, User }
 import server/members { Member }
 import server/private_rows { Private }
-import ./cards { Version }
+import ./cards { Player, Version }
 import ./event_row { Event }
 import ./match_row { Match, Stage }
 import ./roles { Role }
@@ -39,8 +39,12 @@ pub fn check_opponent(user_id: Str, found: Member?) {
   }
 }
 
-// ## Reading matches
-// Every regular may read every score sheet.
+// ## Reading
+// Every regular may read every name and every score sheet.
+
+pub fn any_player(db: State, id: Str) -> Player {
+  Player { id, name: db.names.get(id) else fail calls.not_found("There's no such player.") }
+}
 
 pub fn any_match(db: State, id: Str) -> Match {
   db.matches.get(id) else fail calls.not_found("There's no such match.")

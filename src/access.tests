@@ -19,6 +19,7 @@ test "each route keeps users apart" with scenarios {
     :shared("/_calls/matches/one"),
     :shared("/_calls/matches/opponents"),
     :shared("/_calls/matches/start"),
+    :shared("/_calls/players/*"),
     :shared("/_calls/ranking/*"),
   ])
 }

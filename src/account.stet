@@ -38,6 +38,7 @@ export mutation rename(edit db: State, edit tx: Tx, name: Edit<UserName>) -> Use
   new_name
 }
 
+export query my_id(user: User) -> Text { user.id }
 export query is_staff(user: User) -> Bool { user.role >= Role.staff.rank() }
 export query is_owner(user: User) -> Bool { user.role >= Role.owner.rank() }
 

@@ -27,6 +27,10 @@ pub fn Match.side_of(self, id: Str) -> Side? {
   if id == @white_id { :white } else if id == @black_id { :black } else { none }
 }
 
+pub fn Match.opponent_of(self, id: Str) -> Text {
+  if id == @white_id { @black_id } else { @white_id }
+}
+
 // The number of the game that's being played, or is waiting.
 pub fn Match.game_number(self) -> Int { @sheet.games.size + 1 }
 

@@ -9,6 +9,7 @@ import ./games
 import ./history
 import ./matches
 import ./people
+import ./players
 import ./ranking
 import ./reset
 import ./rulings
@@ -30,6 +31,7 @@ pub fn add(edit router: backend.Router) {
   history.add_routes(edit router)
   matches.add_routes(edit router)
   people.add_routes(edit router)
+  players.add_routes(edit router)
   ranking.add_routes(edit router)
   reset.add_routes(edit router)
   rulings.add_routes(edit router)

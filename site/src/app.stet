@@ -10,6 +10,7 @@ import ./doubles_screen
 import ./home_screen
 import ./match_screen
 import ./people_screen
+import ./player_screen
 import ./ranking_screen
 import ./reset_screens
 import ./sign_in { SignInForm }

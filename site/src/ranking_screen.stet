@@ -26,7 +26,7 @@ fn Row.new(standing: Standing) -> Row {
 
 view RankingScreen() at "/ranking" in Shell {
   live everyone = await Server.ranking.everyone()
-  live my_name = await Server.account.my_name()
+  live my_id = await Server.account.my_id()
   live columns = [
     data_table.column("place", "Place", width: 72, cell_class: "card-top"),
     data_table.column("name", "Player", cell_class: "card-top"),
@@ -55,7 +55,7 @@ view RankingScreen() at "/ranking" in Shell {
     view cell(row, field) {
       match field {
         "place" => <Place place={row.place} has_won={row.won > 0}/>
-        "name" => <PlayerLink id={row.id} name={row.name} class.me={row.name == @my_name}/>
+        "name" => <PlayerLink id={row.id} name={row.name} class.me={row.id == @my_id}/>
         "gain" => <Signed number={row.gain}/>
         else => "{@table.cell_text(row, field)}"
       }

@@ -12,7 +12,7 @@
 .half { display: grid; grid-template-columns: minmax(0, 19rem) minmax(0, 1fr); gap: 0 1rem; padding-inline: 1.25rem }
 .who { display: flex; align-items: center; gap: 1rem; padding-block: 0.75rem; min-width: 0 }
 .score { min-width: 1.2em; font: 700 3.25rem/1 var(--font-heading); text-align: center }
-.name { display: flex; align-items: center; gap: 0.5rem; color: inherit; font: 600 1.25rem/1.2 var(--font-heading); overflow-wrap: anywhere }
+.name { display: flex; align-items: center; gap: 0.5rem; color: inherit; text-decoration: none; font: 600 1.25rem/1.2 var(--font-heading); overflow-wrap: anywhere }
 .who small { color: inherit; opacity: 0.85 }
 
 .bar { max-width: none; margin: 0; padding: 0.4rem 1rem; background: var(--walnut); font-weight: 600; text-align: center }

@@ -33,7 +33,7 @@ view Half(card: MatchCard, side: Side) {
     <div class="who">
       <strong class="score">"{@score}"</strong>
       <div>
-        <span class="name"><Checker side={side}/>{@player.name}</span>
+        <a class="name" href="/players/{@player.id}"><Checker side={side}/>{@player.name}</a>
         if card.stage is :playing | :waiting | :disputed { <small>"needs {@needed} more"</small> }
       </div>
     </div>

@@ -10,6 +10,7 @@ import ./pieces { Cube }
 
 pub view Shell(children: view()) in Layout {
   live name = await Server.account.my_name()
+  live id = await Server.account.my_id()
   live is_staff = await Server.account.is_staff()
   live counts = await Server.desk.counts()
 
@@ -25,6 +26,7 @@ pub view Shell(children: view()) in Layout {
           <Avatar name={@name}/>
           <span class="wide-only">{@name}</span>
         }
+        <menus.MenuLink href="/players/{@id}">"Your record"</menus.MenuLink>
         <menus.MenuLink href="/account">"Name and password"</menus.MenuLink>
         if @is_staff { <menus.MenuLink href="/people">"People"</menus.MenuLink> }
         <menus.MenuItem on.click={Server.sign_out("/")}>"Sign out"</menus.MenuItem>

@@ -1,0 +1,82 @@
+// One player's story: how they stand, whom they've played, and how they answered each double.
+import server/backend { User }
+import ../share/doubling { Acceptance }
+import ./access { Caller }
+import ./cards { MatchCard, Player }
+import ./match_row { Match }
+import ./ranking
+import ./standings { Standing }
+import ./state { State }
+
+pub data Rivalry { opponent: Player, won: Int, lost: Int }
+
+// A game in which the player was offered a double. They may have accepted one and refused the next.
+pub data DoubledGame {
+  match_id: Text,
+  number: Int,
+  opponent: Text,
+  acceptance: Acceptance?,
+  has_refused: Bool,
+  points: Int,
+}
+
+// `standing` is none until they have a game that counts. The lists have the latest first.
+pub data Profile {
+  player: Player,
+  standing: Standing?,
+  matches: List<MatchCard>,
+  rivalries: List<Rivalry>,
+  doubled_games: List<DoubledGame>,
+}
+
+const matches_shown = 8
+const games_shown = 100
+
+export query profile(user: User, db: State, id: Text) -> Profile {
+  player = access.any_player(db, id)
+  all = access.matches_of(db, id).filter(((_, saved)) => not saved.is_called_off)
+  latest = all.sorted_by(((_, saved)) => saved.changed_at).reversed()
+  Profile {
+    player,
+    standing: ranking.current(db).first_where(it => it.id == id),
+    matches: cards.all(db, Caller(user), latest[..min(matches_shown, latest.size)]),
+    rivalries: rivalries(db, id, latest.map(((_, saved)) => saved)),
+    doubled_games: doubled_games(db, id, latest),
+  }
+}
+
+// The opponent with whom they've finished the most matches comes first.
+fn rivalries(db: State, id: Str, played: [Match]) -> List<Rivalry> {
+  var by_opponent = Map<Text, List<Match>>()
+  for saved in played.filter(it => it.stage() is :finished) {
+    by_opponent.get_or_insert(saved.opponent_of(id), []).push(saved)
+  }
+
+  found = by_opponent.map((opponent_id, between_them) => {
+    record = standings.record_of(id, between_them)
+    Rivalry { opponent: cards.player(db, opponent_id), won: record.won, lost: record.lost }
+  })
+
+  found.sorted_by(it => (-(it.won + it.lost), it.opponent.name[..]))
+}
+
+fn doubled_games(db: State, id: Str, latest: [(Text, Match)]) -> List<DoubledGame> {
+  var found = List<DoubledGame>()
+  for (match_id, saved) in latest {
+    side = saved.side_of(id) else panic("these are the player's own matches")
+    for i, game in reverse saved.sheet.games {
+      if not game.doubles.has(side.other()) { continue }
+      if found.size == games_shown { return found }
+      found.push(DoubledGame {
+        match_id,
+        number: i + 1,
+        opponent: cards.player(db, saved.opponent_of(id)).name,
+        acceptance: doubling.acceptance(game, side),
+        has_refused: game.ending is :refused and game.winner != side,
+        points: doubling.net_points(game, side),
+      })
+    }
+  }
+
+  found
+}
