@@ -6,6 +6,7 @@
 :root {
   --font-heading: "Iowan Old Style", "Palatino Linotype", Palatino, Georgia, "Liberation Serif", serif;
   --background: light-dark(#fbf7ef, #181512);
+  --card: light-dark(#fffdf9, #211d19);
   --walnut: #4a2c1a;
   --felt: #17493a;
   --felt-light: #216350;
@@ -15,8 +16,12 @@
   --point-dark: #a4492f;
 }
 
-h1 { font-size: 2rem }
+h1 { font-size: clamp(1.5rem, 6vw, 2rem); overflow-wrap: anywhere }
 h2 { font-family: var(--font-heading); font-size: 1.4rem }
+section.stack { --gap: 0.75rem; align-content: start }
+section.stack > h2 { margin-block-end: 0 }
+section:not(.card) { border-top-color: var(--point-light) }
+[role=combobox] { width: 100% }
 .brand { font-family: var(--font-heading); font-size: 1.2rem }
 
 .cube {
@@ -47,12 +52,17 @@ q { display: block; font-style: italic; white-space: pre-line; overflow-wrap: an
   background: var(--point-dark); color: white; font-size: 0.85em; font-weight: 700; line-height: 1.3; text-align: center;
 }
 
-.tiles { display: grid; grid-template-columns: repeat(auto-fill, minmax(min(var(--tile, 16rem), 100%), 1fr)); gap: 1rem; padding: 0; list-style: none }
-.tiles.roomy { --tile: 26rem; align-items: start }
+.tiles { display: grid; grid-template-columns: repeat(auto-fill, minmax(min(15rem, 100%), 1fr)); gap: 1rem; padding: 0; list-style: none }
+.tiles.roomy { grid-template-columns: repeat(auto-fit, minmax(min(24rem, 100%), 1fr)); align-items: start }
+.tiles.roomy > li { --gap: 0.75rem }
 .tiles > li { max-width: none; margin: 0 }
 
 .signed { font-weight: 600; font-variant-numeric: tabular-nums }
 .player { display: inline-flex; align-items: center; gap: 0.6rem; min-width: 0; color: inherit; font-weight: 600; text-decoration: none }
+.player span:last-child { overflow: hidden; text-overflow: ellipsis; white-space: nowrap }
+.list > li:has(> .player) { flex-wrap: nowrap; align-items: center }
+.list > li:has(> .player) > .end { flex: none }
+.ranked { display: flex; align-items: center; gap: 0.75rem; padding-block: 0.3rem }
 .player:hover span:last-child { text-decoration: underline }
 tr:has(.me) { --row-background: var(--selected) }
 

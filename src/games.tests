@@ -98,7 +98,7 @@ test "a player follows the cube, and the opponent sees the game arrive and confi
     expect ann.texts(css(".cube-steps .cube")) == ["4"]
     ann.click("Ann won")
     ann.click("Gammon, worth twice as much")
-    expect ann.is_visible("Ann wins 8 points with a gammon. That makes it 8–0 to Ann.")
+    expect ann.is_visible("Ann wins 8 points with a gammon. That would make it 8–0 to Ann.")
     ann.click("Enter the game")
     expect ann.is_visible("Withdraw it") and not ann.is_visible("Confirm")
 
@@ -122,13 +122,13 @@ test "a refused double ends the game at the earlier stake, whatever else was tic
       tab.click(label)
     }
 
-    expect tab.is_visible("Ann wins 2 points with a gammon. That makes it 4–0 to Ann.")
+    expect tab.is_visible("Ann wins 2 points with a gammon. That would make it 4–0 to Ann.")
     for label in ["Ann doubles to 2", "Bo accepts", "Bo doubles to 4", "Ann refuses"] {
       tab.click(label)
     }
 
     expect tab.texts(css(".cube-steps .cube")) == ["2"]
-    expect tab.is_visible("Bo wins 2 points on a refused double. That levels it at 2–2.")
+    expect tab.is_visible("Bo wins 2 points on a refused double. That would level it at 2–2.")
     tab.click("Enter the game")
     expect board.card().waiting?.game == played("wb", :black, :refused)
     tab.click("Withdraw it")
@@ -145,7 +145,7 @@ test "the form has no cube in the Crawford game, and has it back in the next" wi
     board.play([played("", :black)])
     expect becomes_true(15s, () => tab.is_visible("Bo doubles to 2"))
     for label in ["Bo doubles to 2", "Ann accepts", "Bo won"] { tab.click(label) }
-    expect tab.is_visible("Bo wins 2 points. That wins Bo the match, 3–2.")
+    expect tab.is_visible("Bo wins 2 points. That would win Bo the match, 3–2.")
   })
 }
 

@@ -90,7 +90,8 @@ test "the first screen has the user's own matches, the latest results and the le
   play(() => {
     tab = an_evening().open_tab("/")
     expect tab.texts(css(`[aria-label="Games to confirm"] h3`)) == ["Cy v Ann"]
-    expect tab.is_visible("That wins Cy the match, 10–0.") and not tab.is_visible("Your matches")
+    expect tab.is_visible("That would win Cy the match, 10–0.")
+      and not tab.is_visible("Your matches")
     expect tab.texts(css(`[aria-label="Latest results"] :is(.name, strong)`)).join(" ")
       == "Bo 0 Cy 2 Ann 0 Bo 4 Cy 0 Ann 4 Ann 4 Bo 1"
     expect tab.texts(css(".lost .name")) == ["Bo", "Ann", "Cy", "Bo"]

@@ -62,7 +62,7 @@ test "the ranking shows each player's matches, and what accepting gained them" w
     tab = an_evening().open_tab("/ranking")
     expect tab.texts(css(".place")) == ["1", "2", "2"]
     expect tab.texts(css(".player > :last-child")) == ["Ann", "Cy", "Bo"]
-    expect tab.texts(css("td:nth-child(n + 3)")).join(" ") == "2 1 1 +6 1 1 2 0 1 2 2 +2"
+    expect tab.texts(css("td:nth-child(n + 2)")).join(" ") == "2 1 1 +6 1 1 2 0 1 2 2 +2"
     expect tab.texts(css(".me > :last-child")) == ["Ann"]
   })
 }

@@ -1,5 +1,6 @@
 .game-form { max-width: none }
 fieldset { min-width: 0; margin: 0; padding: 0; border: 0 }
+legend { font-weight: 600 }
 button { height: auto; min-height: 2.75rem; white-space: normal; overflow-wrap: anywhere }
 
 .cube-steps { display: grid; grid-template-columns: auto minmax(0, 1fr); gap: 1rem; align-items: start }
@@ -8,10 +9,10 @@ button { height: auto; min-height: 2.75rem; white-space: normal; overflow-wrap: 
 ol { display: grid; gap: 0.25rem; margin: 0; padding: 0; list-style: none }
 ol:empty { display: none }
 
-.winners { display: grid; grid-template-columns: 1fr 1fr; gap: 0.5rem }
+.winners { display: grid; grid-template-columns: repeat(auto-fit, minmax(min(11rem, 100%), 1fr)); gap: 0.5rem }
 .winners button { min-height: 3.25rem; font-size: 1rem }
 .winners button[aria-pressed="true"] { border-color: var(--primary); background: var(--selected); box-shadow: inset 0 0 0 1px var(--primary) }
 
-footer { display: flex; flex-wrap: wrap-reverse; align-items: center; gap: 0.5rem 1rem }
-.preview { flex: 1 1 16rem; font-weight: 600 }
-.preview:empty { display: none }
+.outcome { display: flex; flex-wrap: wrap; align-items: center; gap: 0.75rem; padding-top: 1rem; border-top: 1px solid var(--border) }
+.outcome p { flex: 99 1 15rem; font-weight: 600 }
+.outcome button { flex: 1 0 auto }

@@ -52,14 +52,14 @@ pub view GameForm(card: MatchCard, submit: Str, children: view(), on.finish: Gam
     </fieldset>
     if @draft.answer is :accepted { <WinnerFields card={card} draft={edit @draft}/> }
     children()
-    <footer>
-      <button class="primary" disabled={@finished is none}>{submit}</button>
-      <p role="status" class="preview">
+    <div class="outcome">
+      <p role="status">
         if @finished is some(played) {
           "{wording.result_of(card, played)}. {wording.consequence(card, played)}"
         }
       </p>
-    </footer>
+      <button class="primary" disabled={@finished is none}>{submit}</button>
+    </div>
   </form>
 }
 

@@ -15,40 +15,47 @@ view HomeScreen() at "/" in Shell {
   live mine = await Server.matches.mine()
   live latest = await Server.matches.latest_results()
   live everyone = await Server.ranking.everyone()
-  live to_answer = @mine.filter(card => needs_answer(card))
-  live others = @mine.filter(card => not needs_answer(card))
 
   <header>
-    <h1>"Your move, {@name}"</h1>
+    <h1>"Hello, {@name}"</h1>
     <NewMatchButton/>
   </header>
+  <div class="home">
+    <div class="stack">
+      <OwnMatches cards={@mine}/>
+      <section class="stack">
+        <h2>"Latest results"</h2>
+        if @latest.is_empty() {
+          <p class="empty">"No match has been finished yet."</p>
+        } else {
+          <MatchTiles cards={@latest} aria-label="Latest results"/>
+        }
+      </section>
+    </div>
+    <Leaders leaders={@everyone.filter(it => it.record.won > 0)}/>
+  </div>
+}
+
+view OwnMatches(cards: List<MatchCard>) {
+  live to_answer = cards.filter(card => needs_answer(card))
+  live others = cards.filter(card => not needs_answer(card))
+
   if not @to_answer.is_empty() {
     <section class="stack">
       <h2>"Is this right?"</h2>
       <WaitingCards cards={@to_answer} aria-label="Games to confirm"/>
     </section>
   }
-  if @mine.is_empty() {
-    <p class="empty">
-      "You have no match going. Find an opponent, set up the board, and start one."
-    </p>
-  } else if not @others.is_empty() {
+  if cards.is_empty() or not @others.is_empty() {
     <section class="stack">
       <h2>"Your matches"</h2>
-      <MatchTiles cards={@others} aria-label="Your matches"/>
-    </section>
-  }
-  <div class="columns">
-    <section class="wide stack">
-      <h2>"Latest results"</h2>
-      if @latest.is_empty() {
-        <p class="empty">"No match has been finished yet."</p>
+      if cards.is_empty() {
+        <p class="empty">"You have no match going. Find an opponent, and set up the board."</p>
       } else {
-        <MatchTiles cards={@latest} aria-label="Latest results"/>
+        <MatchTiles cards={@others} aria-label="Your matches"/>
       }
     </section>
-    <Leaders leaders={@everyone.filter(it => it.record.won > 0)}/>
-  </div>
+  }
 }
 
 // A game that the user could still dispute is one that they haven't answered.

@@ -28,8 +28,7 @@ view RankingScreen() at "/ranking" in Shell {
   live everyone = await Server.ranking.everyone()
   live my_id = await Server.account.my_id()
   live columns = [
-    data_table.column("place", "Place", width: 72, cell_class: "card-top"),
-    data_table.column("name", "Player", cell_class: "card-top"),
+    data_table.column("name", "Player"),
     data_table.column("won", "Won"),
     data_table.column("lost", "Lost"),
     data_table.column("accepted", "Doubles accepted"),
@@ -54,8 +53,10 @@ view RankingScreen() at "/ranking" in Shell {
   >
     view cell(row, field) {
       match field {
-        "place" => <Place place={row.place} has_won={row.won > 0}/>
-        "name" => <PlayerLink id={row.id} name={row.name} class.me={row.id == @my_id}/>
+        "name" => <span class="ranked">
+          <Place place={row.place} has_won={row.won > 0}/>
+          <PlayerLink id={row.id} name={row.name} class.me={row.id == @my_id}/>
+        </span>
         "gain" => <Signed number={row.gain}/>
         else => "{@table.cell_text(row, field)}"
       }

@@ -51,7 +51,7 @@ view Sections(counts: Counts) {
       <Icon name={icons.trophy}/>"Ranking"
     </a>
     <a href="/doubles" aria-current={if @section == "doubles" { "page" }}>
-      <Icon name={icons.dice_2}/>"Doubles"
+      <Icon name={icons.scale}/>"Doubles"
     </a>
     if counts.disputes is some(disputes) {
       <a href="/disputes" aria-current={if @section == "disputes" { "page" }}>

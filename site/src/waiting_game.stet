@@ -21,7 +21,7 @@ pub view WaitingPanel(card: MatchCard, waiting: WaitingGame) {
     </div>
     <p class="consequence">"{wording.consequence(card, waiting.game)}"</p>
     <p class="muted">
-      "Entered by {waiting.entered_by.name} "
+      "Entered by {waiting.entered_by.name} · "
       <RelativeTime at={waiting.entered_at} is_past={true}/>
       ". It counts once {wording.confirmer(card, waiting)} or the owner confirms it."
     </p>

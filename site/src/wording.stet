@@ -65,12 +65,12 @@ pub fn consequence(card: MatchCard, played: Game) -> Text {
   after = card.sheet.with_game(played) catch objection { return objection.message }
   (white, black) = (after.score(:white), after.score(:black))
   score = "{max(white, black)}–{min(white, black)}"
-  if white == black { return "That levels it at {score}." }
+  if white == black { return "That would level it at {score}." }
   leader = name_on(card, if white > black { :white } else { :black })
   if after.winner() is none {
-    "That makes it {score} to {leader}."
+    "That would make it {score} to {leader}."
   } else {
-    "That wins {leader} the match, {score}."
+    "That would win {leader} the match, {score}."
   }
 }
 
