@@ -43,6 +43,7 @@ section:not(.card) { border-top-color: var(--point-light) }
 .waiting .result strong { font-size: 1.15rem }
 
 q { display: block; font-style: italic; white-space: pre-line; overflow-wrap: anywhere }
+.house-rules ul { display: grid; gap: 0.4rem; padding-inline-start: 1.2rem; list-style: disc }
 .history time { flex: none; font-size: 0.85em }
 
 .correction { width: 36rem }

@@ -3,6 +3,7 @@ import test_tabs { BrowserTab, open_tab }
 import server/scenarios {
   Checkpoint, Reply, TestClient, anonymous, as_user, becomes_true, checkpoint, last_as_reply,
 }
+import ./cafe { ann_and_bo }
 import ./main { play }
 import ./people { invited }
 
@@ -103,5 +104,17 @@ test "nobody joins, is invited or is renamed with a name that's taken" with scen
         .send(Server.account.join("ann", "cy@example.com", "a-password", code)) fails e
       and e.message == taken
     expect post_join("cy", code).status() == 200
+  })
+}
+
+test "a visitor joins from a match's address, and then sees the match" with scenarios, test_tabs {
+  play(() => {
+    tab = open_tab(ann_and_bo().address())
+    expect tab.is_visible("Pull up a chair") and not tab.received_text().contains("Ann")
+    join_by_form(tab, "Cy")
+    expect tab.is_visible("Ann v Bo") and not tab.is_visible("Enter the game")
+    tab.click("Your account")
+    tab.click("Sign out")
+    expect tab.is_visible("Pull up a chair")
   })
 }

@@ -5,6 +5,7 @@ import ../../src/history
 import ../../src/matches
 import ./game_form { GameForm }
 import ./history_list { HistoryList }
+import ./house_rules { HouseRules }
 import ./rulings { MatchRulings }
 import ./score_sheet { ScoreSheet }
 import ./scoreboard { Scoreboard }
@@ -60,6 +61,7 @@ view MatchScreen(id: Text) at "/matches/{id}" in Shell {
       <h2>"Score sheet"</h2>
       <ScoreSheet card={@card}/>
       if not @lines.is_empty() { <HistoryList card={@card} lines={@lines}/> }
+      <HouseRules/>
     </section>
   </div>
 }

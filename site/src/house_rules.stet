@@ -1,0 +1,19 @@
+// The scoring, for someone who is new to it.
+
+pub view HouseRules() {
+  <details class="house-rules">
+    <summary>"House rules"</summary>
+    <ul>
+      <li>"A game is played for 1 point, and a gammon is worth twice the stake."</li>
+      <li>
+        "A double is an offer to double the stake or concede. Whoever refuses it pays the stake from before the offer. Whoever accepts it is the only one who may double next."
+      </li>
+      <li>
+        "When someone first comes within a point of winning, nobody may double for one game. That's the Crawford game."
+      </li>
+      <li>
+        "A game counts once the opponent or the owner confirms it. The owner settles disputes."
+      </li>
+    </ul>
+  </details>
+}
