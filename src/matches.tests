@@ -118,3 +118,16 @@ test "a match that's going says where it stands, and the last to change comes fi
       == ["Disputed", "To confirm", "Crawford game", "Playing"]
   })
 }
+
+test "either player of a finished match can have a rematch of the same length" with test_tabs {
+  play(() => {
+    board = ann_and_bo(2)
+    expect not board.black.open_tab(board.address()).is_visible("Rematch")
+    board.play([played("w", :white)])
+    expect not joined("Cy").open_tab(board.address()).is_visible("Rematch")
+    tab = board.black.open_tab(board.address())
+    tab.click("Rematch")
+    expect tab.title() == "Bo v Ann" and tab.is_visible("Match to 2 points")
+    expect tab.texts(css(".score")) == ["0", "0"]
+  })
+}

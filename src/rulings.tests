@@ -136,7 +136,9 @@ test "the owner corrects a disputed game, and the players read why" with test_ta
     board.quarrel(played("b", :white, :gammon), reason: "I had a checker off.")
     tab = signed_in("owner").open_tab("/disputes")
     expect tab.texts(css("q")) == ["I had a checker off."]
-    for label in ["Correct it", "Bo doubles to 2", "Ann accepts", "Ann won"] { tab.click(label) }
+    tab.click("Correct it")
+    expect tab.is_visible("Ann wins 4 points with a gammon. That would make it 4–0 to Ann.")
+    tab.click("Gammon, worth twice as much")
     tab.type("Reason", " ")
     tab.click("Count this instead")
     expect tab.is_visible("Say why, in up to 500 characters.")

@@ -16,6 +16,15 @@ data Draft {
   is_gammon: Bool = false,
 }
 
+fn Draft.of(played: Game) -> Draft {
+  Draft {
+    offers: played.doubles,
+    answer: if played.ending is :refused { :refused } else { :accepted },
+    winner: played.winner,
+    is_gammon: played.ending is :gammon,
+  }
+}
+
 // Returns none until the draft says how the game ended.
 fn Draft.to_game(self) -> Game? {
   doubles = try Doubles.of(@offers)
@@ -35,8 +44,14 @@ fn Draft.accepted_count(self) -> Int {
 }
 
 // `children` has any further fields, and `submit` is the button's label.
-pub view GameForm(card: MatchCard, submit: Str, children: view(), on.finish: Game) {
-  var draft = Draft {}
+pub view GameForm(
+  card: MatchCard,
+  submit: Str,
+  start: Game? = none,
+  children: view(),
+  on.finish: Game,
+) {
+  var draft = start.map(played => Draft.of(played)) else Draft {}
   live finished = @draft.to_game()
 
   <form class="game-form" on.submit={if @finished is some(played) { await on.finish(played) }}>

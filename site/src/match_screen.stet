@@ -1,11 +1,13 @@
 // One match: its score, what happens next, and the games so far.
 import calls { Seen }
+import ../../src/account
 import ../../src/games
 import ../../src/history
 import ../../src/matches
 import ./game_form { GameForm }
 import ./history_list { HistoryList }
 import ./house_rules { HouseRules }
+import ./new_match { RematchButton }
 import ./rulings { MatchRulings }
 import ./score_sheet { ScoreSheet }
 import ./scoreboard { Scoreboard }
@@ -16,6 +18,7 @@ import ./wording
 view MatchScreen(id: Text) at "/matches/{id}" in Shell {
   live card = await Server.matches.one(id)
   live lines = await Server.history.of_match(id)
+  live my_id = await Server.account.my_id()
   live number = @card.sheet.games.size + 1
 
   <title>{wording.pairing(@card)}</title>
@@ -25,6 +28,7 @@ view MatchScreen(id: Text) at "/matches/{id}" in Shell {
       <p>"Match to {wording.points(@card.sheet.length)}"</p>
     </hgroup>
     <MatchRulings card={@card}/>
+    <RematchButton card={@card} my_id={@my_id}/>
   </header>
   if @card.stage is :called_off {
     <div class="alert warning">

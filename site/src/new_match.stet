@@ -1,12 +1,14 @@
-// The dialog that starts a match.
+// The ways to start a match.
 import locale
 import router
 import text_search
 import widgets/combobox
 import widgets/dialog
-import ../../src/cards { Player }
+import ../../share/game { Side }
+import ../../src/cards { MatchCard, Player }
 import ../../src/matches
 import ./layout { Field }
+import ./wording
 
 pub view NewMatchButton() {
   var is_open = false
@@ -56,4 +58,22 @@ fn options(players: [Player], search: Str) -> List<combobox.Option> {
   var found = players.filter(player => text_search.contains(player.name, search))
   locale.sort_by(edit found, player => player.name)
   found.map(player => combobox.Option { value: player.id, label: player.name })
+}
+
+// For the two players of a match that's over.
+pub view RematchButton(card: MatchCard, my_id: Str) {
+  live side = Side.all.first_where(it => wording.player_on(card, it).id == my_id)
+
+  if card.stage is :finished and @side is some(mine) {
+    opponent = wording.player_on(card, mine.other())
+    <button
+      class="primary"
+      on.click={
+        id = await Server.matches.start(opponent.id, card.sheet.length)
+        router.push("/matches/{id}")
+      }
+    >
+      "Rematch"
+    </button>
+  }
 }

@@ -44,7 +44,12 @@ view CorrectionDialog(card: MatchCard, seen: Seen<Version>, on.close) {
       <h2>"What really happened?"</h2>
       <button class="ghost end" on.click={on.close()}>"Cancel"</button>
     </header>
-    <GameForm card={card} submit="Count this instead" on.finish={await correct(value)}>
+    <GameForm
+      card={card}
+      submit="Count this instead"
+      start={card.waiting?.game}
+      on.finish={await correct(value)}
+    >
       <ReasonField value={edit @typed}/>
     </GameForm>
   </dialog.AlertDialog>
