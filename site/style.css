@@ -73,6 +73,15 @@ tr:has(.me) { --row-background: var(--selected) }
 .place[data-medal="2"] { background: #d4d4d2 }
 .place[data-medal="3"] { background: #dda276 }
 
+/* A phone has room for a player's name and three figures. */
+@media (max-width: 40rem) {
+  td .player > :first-child, .ranking :is(th, td):nth-child(4) { display: none }
+  td .player { max-width: 8.5rem }
+  td .player span:last-child { white-space: normal }
+  .ranking :is(th, td) { padding-inline: 0.2rem }
+  .ranked { gap: 0.5rem }
+}
+
 .sign-in { width: 100%; max-width: 24rem; margin-inline: auto }
 .signed-out { visibility: hidden }
 .sign-in-again { width: 26rem; border: 0; background: none; box-shadow: none }

@@ -55,6 +55,6 @@ view NameForm(name: UserName) {
     }
   >
     <Field label="Your name" value={edit @draft} required autocomplete="nickname"/>
-    <footer><button>"Change name"</button></footer>
+    <button>"Change name"</button>
   </form>
 }

@@ -5,5 +5,5 @@ a { overflow: hidden; color: inherit; text-decoration: none; text-overflow: elli
 a:hover { text-decoration: underline }
 
 .track { position: relative; height: 2rem; background: linear-gradient(var(--input), var(--input)) center / 1px 100% no-repeat }
-.bar { position: absolute; inset-block: 0.4rem; left: 50%; border-radius: 0 0.3rem 0.3rem 0; background: light-dark(var(--felt-light), var(--success-mark)); print-color-adjust: exact }
+.bar { position: absolute; inset-block: 0.4rem; left: 50%; border-radius: 0 0.3rem 0.3rem 0; background: var(--chart-1); print-color-adjust: exact }
 .bar.loss { right: 50%; left: auto; border-radius: 0.3rem 0 0 0.3rem; background: var(--point-dark) }

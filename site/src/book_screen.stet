@@ -39,12 +39,12 @@ fn columns() -> List<data_table.Column> {
   stages =
     Stage.all.map(stage => FilterOption { value: stage.name, label: wording.stage_label(stage) })
   [
-    data_table.column("players", "Players", sortable: false, cell_class: "card-top"),
-    data_table.column("score", "Score", sortable: false),
+    data_table.column("players", "Players", sortable: false),
+    data_table.column("score", "Score", sortable: false, cell_class: "card-top"),
     data_table.column("length", "Played to", sortable: false),
-    data_table.column("winner", "Winner", sortable: false),
+    data_table.column("winner", "Winner", sortable: false, cell_class: "wide-only"),
     data_table.column("stage", "State", sortable: false, options: stages),
-    data_table.column("changed_at", "Last played", sortable: false),
+    data_table.column("changed_at", "Last change", sortable: false),
   ]
 }
 

@@ -96,7 +96,13 @@ view FiguresTable(rows: List<Row>) {
   ]
   live table = data_table.table(rows, row => row.id, @columns, default_sort: "-doubles.gain")
 
-  <data_table.Table table={@table} label="Every figure" empty="No game has been confirmed yet.">
+  <data_table.Table
+    table={@table}
+    label="Every figure"
+    class="pin-first"
+    cards={false}
+    empty="No game has been confirmed yet."
+  >
     view cell(row, field) {
       match field {
         "name" => <PlayerLink id={row.id} name={row.name}/>

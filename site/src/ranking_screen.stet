@@ -32,7 +32,7 @@ view RankingScreen() at "/ranking" in Shell {
     data_table.column("won", "Won"),
     data_table.column("lost", "Lost"),
     data_table.column("accepted", "Doubles accepted"),
-    data_table.column("gain", "Gain from accepting"),
+    data_table.column("gain", "Gain"),
   ]
   live table = data_table.table(@everyone.map(it => Row(it)), row => row.id, @columns)
 
@@ -49,6 +49,8 @@ view RankingScreen() at "/ranking" in Shell {
   <data_table.Table
     table={@table}
     label="Ranking"
+    class="ranking"
+    cards={false}
     empty="Nobody is ranked until a game has been confirmed."
   >
     view cell(row, field) {
