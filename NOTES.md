@@ -38,6 +38,7 @@ Each has the answer that the app gives today.
 - A match has one unconfirmed game at a time, since the score decides whether the next may be doubled.
 - Whoever entered a game can withdraw it until it counts. Whoever disputed it can still confirm it.
 - Either player can call off a match that has no game in it, counted or waiting.
+- A rematch is to the same number of points. If the two already have a match going, Rematch opens that one.
 - An owner gives a reason for correcting, throwing out or taking back a game, and for calling off a match.
 - Only a match's last game can be taken back, and not while another is waiting. That reopens a finished match.
 - A match that's called off counts for nothing, and nor do its games.

@@ -90,6 +90,7 @@ pub type Action =
   | confirm
   | dispute
   | cancel
+  | rematch
   | correct
   | throw_out
   | take_back
@@ -129,17 +130,17 @@ pub fn refusal(caller: Caller, saved: Match, action: Action) -> Str? {
 
 // In both tables, the first row that matches wins.
 table part_refusal(action: Action, part: Part) -> Str? {
-  _                 | :onlooker => "You aren't playing in this match."
-  :enter or :cancel | :referee  => "Only the two players can do that."
-  :enter or :cancel | _         => none
-  :withdraw         | :author   => none
-  :withdraw         | _         => "Only the player who entered a game can withdraw it."
-  :confirm          | :author   => "You can't confirm a game that you entered."
-  :confirm          | _         => none
-  :dispute          | :player   => none
-  :dispute          | _         => "Only the opponent can dispute a game."
-  _                 | :referee  => none
-  _                 | _         => "Only an owner who isn't playing can do that."
+  _                             | :onlooker => "You aren't playing in this match."
+  :enter or :cancel or :rematch | :referee  => "Only the two players can do that."
+  :enter or :cancel or :rematch | _         => none
+  :withdraw                     | :author   => none
+  :withdraw                     | _         => "Only the player who entered a game can withdraw it."
+  :confirm                      | :author   => "You can't confirm a game that you entered."
+  :confirm                      | _         => none
+  :dispute                      | :player   => none
+  :dispute                      | _         => "Only the opponent can dispute a game."
+  _                             | :referee  => none
+  _                             | _         => "Only an owner who isn't playing can do that."
 }
 
 table stage_refusal(action: Action, stage: Stage, has_games: Bool) -> Str? {
@@ -147,6 +148,8 @@ table stage_refusal(action: Action, stage: Stage, has_games: Bool) -> Str? {
   :call_off  | _                     | _     => none
   :cancel    | :playing              | false => none
   :cancel    | _                     | _     => "Once a match has a game in it, only the owner can call it off."
+  :rematch   | :finished             | _     => none
+  :rematch   | _                     | _     => "This match isn't over yet."
   :enter     | :playing              | _     => none
   :enter     | :finished             | _     => "This match is over."
   :enter     | _                     | _     => "A game has been entered already, and has to be confirmed first."

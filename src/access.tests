@@ -54,12 +54,13 @@ fn set_up_users(name: Str) -> Customer {
   ((clerk, _), (leaver, leaver_id)) =
     (invited("clerk-{name}", :staff), invited("left-{name}", :staff))
 
-  // These matches have a game to enter, one to withdraw, one to confirm and one to take back.
+  // There's a game to enter, withdraw, confirm and take back, and a finished match to play again.
   rival = joined("rival-{name}")
   _ = start_match(user, rival, 5)
   start_match(user, rival, 5).enter(played("", :white))
   start_match(rival, user, 5).enter(played("wb", :white))
   start_match(user, rival, 5).play([played("", :white)])
+  start_match(user, rival, 1).play([played("", :white)])
   start_match(leaver, user, 5).enter(played("", :white))
   Customer {
     people: [user, rival],

@@ -18,6 +18,21 @@ export query opponents(user: User) -> List<Player> {
 
 // Returns the new match's id.
 export mutation start(edit db: State, edit tx: Tx, opponent_id: Text, length: Length) -> Text {
+  begin(edit db, edit tx, opponent_id, length)
+}
+
+// Both players are likely to ask for this, so if they have a match going, it returns that one's id.
+export mutation rematch(edit db: State, edit tx: Tx, seen: Seen<Version>) -> Text {
+  finished = access.match_to_change(db, tx, seen, :rematch)
+  opponent_id = finished.opponent_of(tx.user_id)
+  for (id, saved) in access.matches_of(db, tx.user_id).reversed() {
+    if saved.has_player(opponent_id) and saved.stage().is_going() { return id }
+  }
+
+  begin(edit db, edit tx, opponent_id, finished.sheet.length)
+}
+
+fn begin(edit db: State, edit tx: Tx, opponent_id: Str, length: Length) -> Text {
   access.check_opponent(tx.user_id, tx.members.get(opponent_id))
   id = tx.new_id()
   sheet = Sheet { length }

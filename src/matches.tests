@@ -119,7 +119,7 @@ test "a match that's going says where it stands, and the last to change comes fi
   })
 }
 
-test "either player of a finished match can have a rematch of the same length" with test_tabs {
+test "both players ask for a rematch, and get the same one" with test_tabs {
   play(() => {
     board = ann_and_bo(2)
     expect not board.black.open_tab(board.address()).is_visible("Rematch")
@@ -129,5 +129,9 @@ test "either player of a finished match can have a rematch of the same length" w
     tab.click("Rematch")
     expect tab.title() == "Bo v Ann" and tab.is_visible("Match to 2 points")
     expect tab.texts(css(".score")) == ["0", "0"]
+
+    other = board.white.open_tab(board.address())
+    other.click("Rematch")
+    expect other.address() == tab.address()
   })
 }

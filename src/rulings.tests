@@ -1,6 +1,5 @@
-import calls { ExportCall }
 import test_tabs { css }
-import server/scenarios { becomes_true }
+import server/scenarios { Reply, TestClient }
 import ../share/game { played }
 import ./access { Action }
 import ./account { joined, signed_in }
@@ -62,18 +61,19 @@ test "an owner can't rule on their own match, and a second owner can" {
   })
 }
 
-fn call_for(board: Board, action: Action) -> ExportCall<()> {
+fn attempt(client: TestClient, board: Board, action: Action) -> Reply {
   seen = board.seen()
   match action {
-    :enter => Server.games.enter(seen, played("", :white))
-    :withdraw => Server.games.withdraw(seen)
-    :confirm => Server.games.confirm(seen)
-    :dispute => Server.games.dispute(seen, "Why")
-    :cancel => Server.matches.cancel(seen)
-    :correct => Server.rulings.correct(seen, played("", :black), "Why")
-    :throw_out => Server.rulings.throw_out(seen, "Why")
-    :take_back => Server.rulings.take_back(seen, "Why")
-    :call_off => Server.rulings.call_off(seen, "Why")
+    :enter => client.post_call(Server.games.enter(seen, played("", :white)))
+    :withdraw => client.post_call(Server.games.withdraw(seen))
+    :confirm => client.post_call(Server.games.confirm(seen))
+    :dispute => client.post_call(Server.games.dispute(seen, "Why"))
+    :cancel => client.post_call(Server.matches.cancel(seen))
+    :rematch => client.post_call(Server.matches.rematch(seen))
+    :correct => client.post_call(Server.rulings.correct(seen, played("", :black), "Why"))
+    :throw_out => client.post_call(Server.rulings.throw_out(seen, "Why"))
+    :take_back => client.post_call(Server.rulings.take_back(seen, "Why"))
+    :call_off => client.post_call(Server.rulings.call_off(seen, "Why"))
   }
 }
 
@@ -89,7 +89,7 @@ table permitted(seat: Seat, scene: Scene) -> Str {
   :owner | _                     => "confirm correct throw_out call_off"
   _      | :unplayed             => "enter cancel"
   _      | :playing              => "enter"
-  _      | :finished             => ""
+  _      | :finished             => "rematch"
   :ann   | _                     => "withdraw"
   :bo    | :waiting              => "confirm dispute"
   :bo    | :disputed             => "confirm"
@@ -101,7 +101,7 @@ fn bring_to(board: Board, scene: Scene) {
     :waiting => board.enter(played("", :white))
     :disputed => board.quarrel(played("", :white))
     :finished => board.play([played("w", :white, :gammon)])
-    :called_off => signed_in("owner").send(call_for(board, :call_off))
+    :called_off => signed_in("owner").send(Server.rulings.call_off(board.seen(), "Why"))
     else => {}
   }
 }
@@ -122,8 +122,7 @@ test "at each stage, each person is offered just what the server lets them do" {
       bring_to(board, scene)
       is_permitted = permitted(seat, scene).words().list().has(action.name)
       expect client.send(Server.matches.one(board.id)).allowed.has(action) == is_permitted
-      expect client.post_call(call_for(board, action)).status()
-        == if is_permitted { 200 } else { 403 }
+      expect attempt(client, board, action).status() == if is_permitted { 200 } else { 403 }
     }
   })
 }

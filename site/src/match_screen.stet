@@ -1,6 +1,5 @@
 // One match: its score, what happens next, and the games so far.
 import calls { Seen }
-import ../../src/account
 import ../../src/games
 import ../../src/history
 import ../../src/matches
@@ -18,7 +17,6 @@ import ./wording
 view MatchScreen(id: Text) at "/matches/{id}" in Shell {
   live card = await Server.matches.one(id)
   live lines = await Server.history.of_match(id)
-  live my_id = await Server.account.my_id()
   live number = @card.sheet.games.size + 1
 
   <title>{wording.pairing(@card)}</title>
@@ -28,7 +26,7 @@ view MatchScreen(id: Text) at "/matches/{id}" in Shell {
       <p>"Match to {wording.points(@card.sheet.length)}"</p>
     </hgroup>
     <MatchRulings card={@card}/>
-    <RematchButton card={@card} my_id={@my_id}/>
+    if @card.allowed.has(:rematch) { <RematchButton card={@card}/> }
   </header>
   if @card.stage is :called_off {
     <div class="alert warning">

@@ -1,14 +1,13 @@
 // The ways to start a match.
+import calls
 import locale
 import router
 import text_search
 import widgets/combobox
 import widgets/dialog
-import ../../share/game { Side }
 import ../../src/cards { MatchCard, Player }
 import ../../src/matches
 import ./layout { Field }
-import ./wording
 
 pub view NewMatchButton() {
   var is_open = false
@@ -60,20 +59,16 @@ fn options(players: [Player], search: Str) -> List<combobox.Option> {
   found.map(player => combobox.Option { value: player.id, label: player.name })
 }
 
-// For the two players of a match that's over.
-pub view RematchButton(card: MatchCard, my_id: Str) {
-  live side = Side.all.first_where(it => wording.player_on(card, it).id == my_id)
+pub view RematchButton(card: MatchCard) {
+  live decision = calls.deciding_on(card.version)
 
-  if card.stage is :finished and @side is some(mine) {
-    opponent = wording.player_on(card, mine.other())
-    <button
-      class="primary"
-      on.click={
-        id = await Server.matches.start(opponent.id, card.sheet.length)
-        router.push("/matches/{id}")
-      }
-    >
-      "Rematch"
-    </button>
-  }
+  <button
+    class="primary"
+    on.click={
+      id = await Server.matches.rematch(@decision.seen)
+      router.push("/matches/{id}")
+    }
+  >
+    "Rematch"
+  </button>
 }
