@@ -44,5 +44,5 @@ Each has the answer that the app gives today.
 - A match that's called off counts for nothing, and nor do its games.
 - Games count toward the figures for doubles as soon as they're confirmed, even if their match isn't over.
 - Players who have won as many matches share a place. Among them, whoever has lost fewer is listed first. A player is ranked once they have a game that counts.
-- No two people have the same name, whatever its capitals. Anyone can change their own.
+- No two people have the same name, whatever its capitals or spacing. Anyone can change their own.
 - Nobody can start a match with someone who is disabled, or who hasn't accepted their invitation. A disabled player's matches still count.

@@ -1,7 +1,6 @@
 // Joining, signing in, and a user's own account.
 import calls { Edit }
 import error
-import unicode
 import server/backend { Password, Session, Tx, User }
 import ../share/joining { anyone_may_join }
 import ./account_mail
@@ -14,7 +13,7 @@ pub fn name_of(db: State, user_id: Str) -> Text { db.names.get(user_id) else "" 
 
 // The id of whoever goes by this name, however it's capitalized.
 pub fn holder_of(db: State, name: Str) -> Text? {
-  db.names.find(it => it.name, unicode.name_key(name))?.0
+  db.names.find(it => it.name, state.name_key(name))?.0
 }
 
 const name_is_taken = "Someone here has that name already. Try adding an initial."

@@ -118,3 +118,12 @@ test "a visitor joins from a match's address, and then sees the match" with scen
     expect tab.is_visible("Pull up a chair")
   })
 }
+
+test "spaces don't make a name new" with scenarios {
+  play(() => {
+    (tom, bo) = (joined("Tom"), joined("Bo"))
+    _ = tom.send(Server.account.rename(Edit.of("Tom", "Old Tom")))
+    expect bo.send(Server.account.rename(Edit.of("Bo", "Old   Tom"))) fails e
+      and e.message.contains("has that name already")
+  })
+}

@@ -18,8 +18,11 @@ pub type UserName = Text
 pub data NameIndexes { name: store.Index<Text> }
 
 pub NameIndexes is store.Indexes<Text, UserName> {
-  fn add_keys(edit self, _id: Text, name: UserName) { @name.add_unique(unicode.name_key(name)) }
+  fn add_keys(edit self, _id: Text, name: UserName) { @name.add_unique(name_key(name)) }
 }
+
+// A page shows a run of spaces as one, so those don't make a name different, and nor do capitals.
+pub fn name_key(name: Str) -> Text { unicode.name_key(name).words().list().join(" ") }
 
 pub type State {
   // By user id. Show these to others, and not email addresses.
@@ -39,8 +42,7 @@ pub const store_options: saved_state.Options = saved_state.Options {
   members: members.Options {
     token_transport: :cookie,
     names: :confirmed_emails,
-    // So that an owner who leaves can be removed by another. Any owner can then demote or disable
-    // the rest, so say that in your README.
+    // So that an owner who leaves can be removed by another.
     top_role: Role.owner.rank(),
   },
 }
