@@ -1,11 +1,15 @@
 import server/access_test { Customer }
+import server/request_search
 import server/scenarios { anonymous }
 import server/two_worlds
 import ./account { joined, signed_in }
 import ../share/game { played }
 import ./cafe { start_match }
+import ./games
 import ./main { play }
+import ./matches
 import ./people { invited }
+import ./rulings
 
 // This fails if a user can see or change what's another's, or use what's only for staff. It finds
 // each export by itself. What the whole café is meant to share is listed here.
@@ -25,19 +29,29 @@ test "each route keeps users apart" with scenarios {
 }
 
 // The test above lets a `:shared` route send anything. This one plays a scene twice, changing only
-// a secret, and fails if any route then sends an outsider something different. Copy it for each
-// thing that your app hides, such as a private title or a bid.
+// a secret, and fails if any route then sends an outsider something different.
+// history.tests does the same for what's said in a dispute.
 test "only staff can tell what a member's email address is" with scenarios {
   set_time_limit(5m)
   two_worlds.run(play, worlds => {
     (owner, (bo, _)) = (signed_in("owner"), invited("bo"))
+    board = start_match(bo, owner, 5)
     _ = worlds.secretly_either(
       owner: owner,
       outsiders: [bo, anonymous()],
       () => owner.post_call(Server.people.invite("Ann", "ann@example.com", :regular)),
       () => owner.post_call(Server.people.invite("Ann", "amy@example.com", :regular)),
     )
+
+    board.enter(played("", :white))
+    expect bo.send(Server.rulings.correct(board.seen(), played("", :white), "Why")) fails _
   })
+}
+
+// This sends thousands of generated requests, and fails if one breaks a rule or gets a 500.
+test "no request breaks a rule" (seed: request_search.Seed) with scenarios {
+  set_time_limit(10m)
+  request_search.run(play, seed, set_up_for_search)
 }
 
 // List what a lower role may use after `except`, so that a route that's added later is refused too.
@@ -54,19 +68,40 @@ fn set_up_users(name: Str) -> Customer {
   ((clerk, _), (leaver, leaver_id)) =
     (invited("clerk-{name}", :staff), invited("left-{name}", :staff))
 
-  // There's a game to enter, withdraw, confirm and take back, and a finished match to play again.
-  rival = joined("rival-{name}")
+  // These leave a game to enter, one to withdraw, one to confirm and one to take back.
+  (rival, regular) = (joined("rival-{name}"), joined("regular-{name}"))
   _ = start_match(user, rival, 5)
   start_match(user, rival, 5).enter(played("", :white))
   start_match(rival, user, 5).enter(played("wb", :white))
   start_match(user, rival, 5).play([played("", :white)])
-  start_match(user, rival, 1).play([played("", :white)])
   start_match(leaver, user, 5).enter(played("", :white))
+
+  settled = start_match(user, regular, 3)
+  settled.quarrel(played("", :white), reason: "{name} is wrong")
+  owner.send(Server.rulings.correct(settled.seen(), played("wb", :black), "{name} is right"))
+  _ = user.send(Server.matches.rematch(settled.seen()))
   Customer {
-    people: [user, rival],
+    people: [user, rival, regular],
     staff: [copy owner, copy clerk],  // They may see every user's data.
     staff_only: ["/_calls/people/*", "/_calls/rulings/*", "/_calls/desk/unsettled"],
     refused: [(signed_out, "/_calls/account/my_name"), (clerk, only_for_owners)],
     leavers: [(leaver, owner.new_call(Server.people.set_disabled(leaver_id, true)))],
   }
+}
+
+// The search also needs a request that works for each other thing that can be done to a match.
+fn set_up_for_search(name: Str) -> Customer {
+  customer = set_up_users(name)
+  (user, rival, owner) = (customer.people[0], customer.people[1], customer.staff[0])
+  user.send(Server.matches.cancel(start_match(user, rival, 3).seen()))
+
+  board = start_match(user, rival, 3)
+  board.play([played("", :black)])
+  board.enter(played("", :white))
+  user.send(Server.games.withdraw(board.seen()))
+  board.enter(played("", :white))
+  owner.send(Server.rulings.throw_out(board.seen(), "{name} played no such game"))
+  owner.send(Server.rulings.take_back(board.seen(), "{name} asked"))
+  owner.send(Server.rulings.call_off(board.seen(), "{name} went home"))
+  customer
 }

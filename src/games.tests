@@ -82,6 +82,26 @@ test "a game that the opponent has already recorded isn't entered again from an 
   })
 }
 
+test "a caller who skips the page can't enter a game that couldn't be played" {
+  play(() => {
+    board = ann_and_bo()
+    (doubles, ending, status) = each(
+      (`"white","black"`, "single", 200),
+      (`"white","white"`, "single", 400),
+      (`"black"`, "refused", 400),
+      ("", "refused", 400),
+      (`"white","black","white","black","white","black","white"`, "single", 400),
+    )
+    seen = `{"id":"ID","revision":0}`.replace("ID", board.id)
+    body = `{"seen":SEEN,"game":{"doubles":[DOUBLES],"winner":"white","ending":"ENDING"}}`
+      .replace("SEEN", seen)
+      .replace("DOUBLES", doubles)
+      .replace("ENDING", ending)
+    expect board.white.post("/_calls/games/enter", body).status() == status
+    expect (board.card().waiting is not none) == (status == 200)
+  })
+}
+
 // ## Through the page
 
 test "a player follows the cube, and the opponent sees the game arrive and confirms it"

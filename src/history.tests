@@ -7,6 +7,7 @@ import ./cafe { ann_and_bo }
 import ./games
 import ./main { play }
 import ./people { invited }
+import ./rulings
 
 with scenarios
 
@@ -78,9 +79,14 @@ test "nobody else can tell what was said in a dispute" {
     seen = board.seen()
     _ = worlds.secretly_either(
       owner: board.black,
-      outsiders: [cy, di, anonymous()],
+      outsiders: [copy cy, copy di, anonymous()],
       () => board.black.post_call(Server.games.dispute(seen, "She moved twice")),
       () => board.black.post_call(Server.games.dispute(seen, "I won that")),
     )
+
+    correcting = Server.rulings.correct(board.seen(), played("", :black), "Why")
+    for outsider in [cy, di] {
+      expect outsider.send(correcting) fails e and e.kind is :forbidden
+    }
   })
 }

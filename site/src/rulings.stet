@@ -47,7 +47,7 @@ view CorrectionDialog(card: MatchCard, seen: Seen<Version>, on.close) {
     <GameForm
       card={card}
       submit="Count this instead"
-      start={card.waiting?.game}
+      start={copy card.waiting?.game}
       on.finish={await correct(value)}
     >
       <ReasonField value={edit @typed}/>
