@@ -16,12 +16,16 @@
   --point-dark: #a4492f;
 }
 
-h1 { font-size: clamp(1.5rem, 6vw, 2rem); overflow-wrap: anywhere }
+h1 { font-size: clamp(1.5rem, 6vw, 2rem) }
 h2 { font-family: var(--font-heading); font-size: 1.4rem }
 section.stack { --gap: 0.75rem; align-content: start }
 section.stack > h2 { margin-block-end: 0 }
 section:not(.card) { border-top-color: var(--point-light) }
 [role=combobox] { width: 100% }
+
+/* Any of these may hold a long name. */
+main :is(h1, h3, p, li, q), .result, .alert { overflow-wrap: anywhere }
+
 .brand { font-family: var(--font-heading); font-size: 1.2rem }
 
 .cube {
@@ -42,7 +46,7 @@ section:not(.card) { border-top-color: var(--point-light) }
 .waiting { --gap: 0.6rem }
 .waiting .result strong { font-size: 1.15rem }
 
-q { display: block; font-style: italic; white-space: pre-line; overflow-wrap: anywhere }
+q { display: block; font-style: italic; white-space: pre-line }
 .house-rules ul { display: grid; gap: 0.4rem; padding-inline-start: 1.2rem; list-style: disc }
 .history time { flex: none; font-size: 0.85em }
 

@@ -1,3 +1,4 @@
+import calls { Edit }
 import test_tabs { css }
 import server/scenarios { anonymous, wait }
 import ./account { joined, signed_in }
@@ -133,5 +134,37 @@ test "both players ask for a rematch, and get the same one" with test_tabs {
     other = board.white.open_tab(board.address())
     other.click("Rematch")
     expect other.address() == tab.address()
+  })
+}
+
+test "the latest results are the last six matches to finish" with test_tabs {
+  play(() => {
+    (ann, bo) = (joined("Ann"), joined("Bo"))
+    for length in 2..=8 {
+      start_match(ann, bo, length).play([played("wb", :white, :gammon)])
+    }
+
+    shown = ann.open_tab("/").texts(css(".tile small"))
+    expect shown.map(text => Text(text[..4])) == ["To 8", "To 7", "To 6", "To 5", "To 4", "To 3"]
+  })
+}
+
+test "the longest names and the longest match fit on a phone" with test_tabs {
+  play(() => {
+    (ann, bo) = (joined("Ann"), joined("Bo"))
+    _ = ann.send(Server.account.rename(Edit.of("Ann", "A".repeat(40))))
+    _ = bo.send(Server.account.rename(Edit.of("Bo", "Bo ".repeat(13))))
+    board = start_match(ann, bo, 25)
+    board.play([played("wb", :black, :refused)])
+    start_match(bo, ann, 3).play([played("w", :black, :gammon)])
+    start_match(bo, ann, 3).enter(played("w", :white))
+
+    tab = ann.open_tab("/")
+    tab.resize(360, 740)
+    profile = "/players/{board.card().white.id}"
+    for address in [board.address(), profile, "/", "/matches", "/ranking", "/doubles"] {
+      tab.visit(address)
+      expect not tab.overflows_horizontally(css("html"))
+    }
   })
 }

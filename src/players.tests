@@ -46,3 +46,12 @@ test "a newcomer's screen is empty, and there's none for a made-up player" {
     expect tab.is_visible("There's no such player.")
   })
 }
+
+test "accepting a double and then winning by the opponent's refusal isn't a refusal of one's own" {
+  play(() => {
+    board = ann_and_bo()
+    board.play([played("wb", :black, :refused)])
+    tab = board.white.open_tab("/players/{board.card().black.id}")
+    expect tab.texts(css("td")) == ["Game 1 v Ann", "Accepted rather than pay 1", "+2", "+3"]
+  })
+}

@@ -3,7 +3,7 @@ import server/scenarios { TestClient }
 import ../share/doubling { Figures }
 import ../share/game { played }
 import ./account { joined, signed_in }
-import ./cafe { start_match }
+import ./cafe { ann_and_bo, start_match }
 import ./main { play }
 import ./rulings
 
@@ -96,5 +96,14 @@ test "a new café's ranking and doubles say that there's nothing yet" with test_
     tab.click("Doubles")
     expect tab.is_visible("Nobody has accepted a double yet.")
     expect tab.is_visible("Nobody has refused a double yet.")
+  })
+}
+
+test "a medal takes at least one match won" with test_tabs {
+  play(() => {
+    board = ann_and_bo(1)
+    board.play([played("", :black)])
+    tab = board.white.open_tab("/ranking")
+    expect tab.texts(css(".place")) == ["1", "2"] and tab.texts(css("[data-medal]")) == ["1"]
   })
 }

@@ -180,3 +180,15 @@ test "a player calls off a match that was started by mistake" with test_tabs {
     expect not tab.is_visible("Enter the game")
   })
 }
+
+test "a correction begins from a refused double that Black entered" with test_tabs {
+  play(() => {
+    board = ann_and_bo()
+    board.black.send(Server.games.enter(board.seen(), played("wb", :black, :refused)))
+    board.white.send(Server.games.dispute(board.seen(), "Bo never redoubled."))
+    tab = signed_in("owner").open_tab(board.address())
+    expect tab.is_visible("Ann disputes this game.")
+    tab.click("Correct it")
+    expect tab.is_visible("Bo wins 2 points on a refused double. That would make it 2–0 to Bo.")
+  })
+}

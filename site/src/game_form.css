@@ -1,7 +1,7 @@
 .game-form { max-width: none }
 fieldset { min-width: 0; margin: 0; padding: 0; border: 0 }
 legend { font-weight: 600 }
-button { height: auto; min-height: 2.75rem; white-space: normal; overflow-wrap: anywhere }
+button { max-width: 100%; height: auto; min-height: 2.75rem; padding-block: 0.35rem; white-space: normal; overflow-wrap: anywhere }
 
 .cube-steps { display: grid; grid-template-columns: auto minmax(0, 1fr); gap: 1rem; align-items: start }
 .cube-steps .stack { --gap: 0.5rem; outline: 0 }
