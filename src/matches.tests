@@ -168,3 +168,15 @@ test "the longest names and the longest match fit on a phone" with test_tabs {
     }
   })
 }
+
+test "someone whose phone put a space after their name can be picked" with test_tabs {
+  play(() => {
+    (tab, bo) = (joined("Ann").open_tab("/"), joined("Bo"))
+    _ = bo.send(Server.account.rename(Edit.of("Bo", "Bo K ")))
+    tab.click("New match")
+    tab.type("Opponent", "b")
+    tab.click(css("[role=option]"))
+    tab.click("Start the match")
+    expect tab.is_visible("Match to 5 points")
+  })
+}
