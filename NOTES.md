@@ -27,7 +27,7 @@ Each has the answer that the app gives today.
 - Everything that's done to a match goes in its history, which is never rewritten.
 
 ### Who sees and does what
-- **A visitor** can only join or sign in.
+- **A visitor** sees no match and no name. They can join, sign in or reset their password.
 - **A regular** sees everyone's name, every score sheet, the ranking and the figures for doubles. They start their own matches, and in those they enter, withdraw, confirm and dispute games.
 - A match's history, with what was said in a dispute, is only for its two players and the owners.
 - **Staff** are regulars who can also see email addresses, invite regulars and disable them. They have no say in a match.
@@ -44,5 +44,6 @@ Each has the answer that the app gives today.
 - A match that's called off counts for nothing, and nor do its games.
 - Games count toward the figures for doubles as soon as they're confirmed, even if their match isn't over.
 - Players who have won as many matches share a place. Among them, whoever has lost fewer is listed first. A player is ranked once they have a game that counts.
+- A player's screen lists the latest 100 games in which they faced a double. Their totals cover every game.
 - No two people have the same name, whatever its capitals or spacing. Anyone can change their own.
 - Nobody can start a match with someone who is disabled, or who hasn't accepted their invitation. A disabled player's matches still count.
