@@ -1,5 +1,6 @@
 // What doubles have gained or cost a player.
 import fields
+import ./doubling_spec { Figure, in_game, value_of }
 import ./game { Game, Side, Stake, stake_after }
 
 // A game in which a player accepted a double. `stake` is what refusing their first would have paid,
@@ -53,6 +54,10 @@ pub data Figures {
 pub Figures is fields.Fields
 
 pub fn Figures.add(edit self, game: Game, side: Side) {
+  claim every figure: Figure {
+    value_of(figure, self) == value_of(figure, old self) + in_game(figure, game, side)
+  }
+
   @offered += game.doubles.count(offerer => offerer == side)
   @accepted += game.doubles[..game.accepted_count()].count(offerer => offerer != side)
   if acceptance(game, side) is some(found) {
@@ -67,4 +72,13 @@ pub fn Figures.add(edit self, game: Game, side: Side) {
     @refused += 1
     @paid += game.points()
   }
+}
+
+pub fn Figures.add_games(edit self, games: [Game], side: Side) {
+  claim every figure: Figure {
+    value_of(figure, self)
+      == value_of(figure, old self) + games.sum(it => in_game(figure, it, side))
+  }
+
+  for game in games { @add(game, side) }
 }

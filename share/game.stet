@@ -7,6 +7,8 @@ pub table Side.other(self) -> Side {
   :black => :white
 }
 
+claim every side: Side { side.other() != side }
+
 // The cube's highest face is 64, which takes six doubles.
 pub const max_doubles = 6
 

@@ -7,7 +7,11 @@ pub type Length = Int where 1 <= it <= 25, "Play to between 1 and 25 points."
 pub data Sheet { length: Length, games: List<Game> = [] }
   where every i in 0..games.size { objection(length, games[..i], games[i]) is none }
 
-pub fn score(games: [Game], side: Side) -> Int { games.sum(game => game.points_for(side)) }
+pub fn score(games: [Game], side: Side) -> Int {
+  claim result == games.sum(game => if game.winner == side { game.points() } else { 0 })
+
+  games.sum(game => game.points_for(side))
+}
 
 // The score of whoever is ahead.
 pub fn top_score(games: [Game]) -> Int { max(score(games, :white), score(games, :black)) }

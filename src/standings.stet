@@ -1,11 +1,14 @@
 // Works out the ranking from the saved matches. Nothing here is stored, so it can't go stale.
 import ../share/doubling { Figures }
 import ./match_row { Match }
+import ./standings_spec { is_record }
 
 pub data Record { won: Int, lost: Int, games: Int, doubles: Figures }
 
 // A player's record in these matches, which may include other people's.
 pub fn record_of(player_id: Str, matches: [Match]) -> Record {
+  claim is_record(result, player_id, matches)
+
   // A match is won by reaching its points with games that count, unless it's called off.
   claim result.won == matches.count(it => {
     not it.is_called_off
@@ -14,16 +17,30 @@ pub fn record_of(player_id: Str, matches: [Match]) -> Record {
   })
 
   var record = Record { won: 0, lost: 0, games: 0, doubles: Figures {} }
-  for saved in matches {
+  for done, saved in matches {
+    invariant is_record(record, player_id, matches[..done])
+
     side = saved.side_of(player_id) else continue
     if saved.is_called_off { continue }
     if saved.sheet.winner() == side { record.won += 1 }
     if saved.sheet.winner() == side.other() { record.lost += 1 }
     record.games += saved.sheet.games.size
-    for game in saved.sheet.games { record.doubles.add(game, side) }
+    record.doubles.add_games(saved.sheet.games, side)
   }
 
   record
+}
+
+// Nobody's record moves for a game that's waiting or disputed, or for a match that's called off.
+pub proof fn only_counted_games_show(player_id: Str, a: Match, b: Match) {
+  claim if (a.white_id, a.black_id, a.sheet, a.is_called_off)
+      == (b.white_id, b.black_id, b.sheet, b.is_called_off) {
+    record_of(player_id, [a]) == record_of(player_id, [b])
+  }
+
+  claim if a.is_called_off {
+    record_of(player_id, [a]) == Record { won: 0, lost: 0, games: 0, doubles: Figures {} }
+  }
 }
 
 pub data Standing { id: Text, name: Text, place: Int = 0, record: Record }
