@@ -51,7 +51,21 @@ pub fn any_match(db: State, id: Str) -> Match {
 }
 
 pub fn matches_of(db: State, player_id: Str) -> List<(Text, Match)> {
-  db.matches.all_with_key(it => it.player, player_id).to_list()
+  // The index gives each of their matches once, and no others.
+  spec theirs = db.matches.entries().filter(row => row.1.has_player(player_id))
+  claim result == theirs
+
+  found = db.matches.all_with_key(it => it.player, player_id).to_list()
+  prove every row in found {
+    any other in theirs { identical(row, other) }
+  }
+
+  prove every row in theirs {
+    any other in found { identical(row, other) }
+  }
+
+  proof same_members_sorted(found, theirs, (a, b) => a.0 < b.0)
+  found
 }
 
 // The ids of the matches that are wanted, with the last one that changed first.

@@ -6,6 +6,7 @@ import ./cards { MatchCard, Player }
 import ./match_row { Match }
 import ./ranking
 import ./standings { Standing }
+import ./standings_spec { all_matches, is_record }
 import ./state { State }
 
 pub data Rivalry { opponent: Player, won: Int, lost: Int }
@@ -33,6 +34,10 @@ const matches_shown = 8
 const games_shown = 100
 
 export query profile(user: User, db: State, id: Text) -> Profile {
+  claim if succeeds and result.standing is some(shown) {
+    shown.id == id and is_record(shown.record, id, all_matches(db))
+  }
+
   player = access.any_player(db, id)
   all = access.matches_of(db, id).filter(((_, saved)) => not saved.is_called_off)
   latest = all.sorted_by(((_, saved)) => saved.changed_at).reversed()

@@ -43,6 +43,17 @@ test "only confirmed games count, and none from a match that was called off" {
   })
 }
 
+test "of players who have won as many, fewer losses come first, and then names in order" {
+  players = [("Di", 1), ("Ann", 2), ("Cy", 0), ("Bo", 1)].map(((name, lost)) => Standing {
+    id: name,
+    name,
+    record: standings.Record { won: 1, lost, games: 1, doubles: Figures {} },
+  })
+
+  expect standings.ranked(players).map(it => "{it.place} {it.name}")
+    == ["1 Cy", "1 Bo", "1 Di", "1 Ann"]
+}
+
 test "the place after a tie is skipped" {
   players = [("Di", 0), ("Bo", 3), ("Cy", 1), ("Ann", 3)].map(((name, won)) => Standing {
     id: name,

@@ -47,10 +47,31 @@ pub data Standing { id: Text, name: Text, place: Int = 0, record: Record }
 
 // Puts the players in order, and gives each their place.
 pub fn ranked(players: [Standing]) -> List<Standing> {
+  // Each player is given their place, and nobody is dropped, repeated or otherwise altered.
+  claim is_permutation(result, players.map(it => Standing {
+    ..it,
+    place: 1 + players.count(other => other.record.won > it.record.won),
+  }))
+
   claim result.size == players.size
+  claim result.all_distinct(it => it.id) == players.all_distinct(it => it.id)
+  claim every id: Text {
+    result.any(it => it.id == id) == players.any(it => it.id == id)
+  }
+
   claim every i in 1..result.size { result[i - 1].record.won >= result[i].record.won }
+  claim every i in 1..result.size {
+    if result[i - 1].record.won == result[i].record.won {
+      result[i - 1].record.lost <= result[i].record.lost
+    }
+  }
+
   claim every it in result {
     it.place == 1 + players.count(other => other.record.won > it.record.won)
+  }
+
+  claim every it in result {
+    it.place == 1 + result.count(other => other.record.won > it.record.won)
   }
 
   placed = players.map(player => Standing {
