@@ -17,8 +17,8 @@ import ./people
 import ./routes
 import ./state { database }
 
-// Only access.event can look inside a line of history. This doesn't cover a copy of its text.
-claim never uses private_rows.read_as except [access.event]
+// Only access.event can show what's inside a line of history. The rules look at each new line too.
+claim never uses private_rows.read_as except [access.event, state.State.rules]
 
 fn main() {
   system.private_file_modes()  // so that this machine's other users can't read what it saves

@@ -7,12 +7,18 @@ import ./match_row { Match }
 pub data Change { was: Match?, now: Match, user_id: Text, is_by_owner: Bool }
 
 fn Change.is_by_player(self) -> Bool { @user_id == @now.white_id or @user_id == @now.black_id }
-fn Change.is_by_referee(self) -> Bool { @is_by_owner and not @is_by_player() }
+pub fn Change.is_by_referee(self) -> Bool { @is_by_owner and not @is_by_player() }
 
 pub fn Change.keeps_terms(self) -> Bool {
   was = @was else return @now.white_id == @user_id
   (was.white_id, was.black_id, was.sheet.length)
     == (@now.white_id, @now.black_id, @now.sheet.length)
+}
+
+// So a match that has the revision which someone saw is still just as they saw it.
+pub fn Change.takes_next_revision(self) -> Bool {
+  was = @was else return @now.revision == 0
+  was.revision < @now.revision and @now.revision - 1 == was.revision
 }
 
 pub fn Change.is_entered_by_player(self) -> Bool {

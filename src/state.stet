@@ -6,6 +6,7 @@ import server/private_rows { Private }
 import server/saved_state
 import server/store
 import ./event_row { Event }
+import ./history_rules
 import ./match_row { Match, MatchIndexes }
 import ./match_rules { Change }
 import ./roles { Role }
@@ -100,6 +101,10 @@ pub State is saved_state.Stored {
       tx.keeps_rule("only the opponent disputes a game, and it stays disputed", is_fair_dispute)
     proved require kept_disputes
 
+    is_next = every_change(before, after, tx, change => change.takes_next_revision())
+    kept_revisions = tx.keeps_rule("each change gives a match its next revision", is_next)
+    proved require kept_revisions
+
     is_recorded = matches.all_changes(before.matches, (id, _, new_match) => {
       new_match is some(now)
         and history.has((id, now.revision))
@@ -112,13 +117,42 @@ pub State is saved_state.Stored {
     kept_history =
       tx.keeps_rule("history is never rewritten", history.all_old_rows(before.history, _ => false))
     proved require kept_history
+
+    records_a_change = history.all_changes(before.history, ((id, revision), _, _) => {
+      matches.get(id)?.revision == revision and before.matches.get(id)?.revision != revision
+    })
+
+    kept_lines =
+      tx.keeps_rule("history has no line for something that didn't happen", records_a_change)
+    proved require kept_lines
+
+    // The line is read as its match would be, so one that's owned by another match is refused.
+    is_true = matches.all_changes(before.matches, (id, was, new_match) => {
+      now = new_match else return false
+      stored = history.get((id, now.revision)) else return false
+      event = stored.read(private_rows.read_as(id)) else return false
+      change = change_by(tx, was, now)
+      event.by == tx.user_id
+        and event.at == tx.now
+        and history_rules.is_deed_of(change, event.deed)
+        and history_rules.has_due_reason(change, event)
+    })
+
+    kept_truth = tx.keeps_rule(
+      "a line of history belongs to its match, and says who did what and when",
+      is_true,
+    )
+    proved require kept_truth
   }
 }
 
 // Whether each match that changed follows `rule`. No match is ever removed.
 fn every_change(before: State, after: State, tx: saved_state.Tx, rule: fn(Change) -> Bool) -> Bool {
-  is_by_owner = tx.role >= Role.owner.rank()
   after.matches.all_changes(before.matches, (_, was, new_match) => {
-    new_match is some(now) and rule(Change { was, now, user_id: tx.user_id, is_by_owner })
+    new_match is some(now) and rule(change_by(tx, was, now))
   })
+}
+
+fn change_by(tx: saved_state.Tx, was: Match?, now: Match) -> Change {
+  Change { was, now, user_id: tx.user_id, is_by_owner: tx.role >= Role.owner.rank() }
 }

@@ -2,6 +2,7 @@
 // would notice if a rule were weakened or removed.
 import ../share/game { played }
 import ../share/sheet { sheet_of }
+import ./event_row { Deed, Remark }
 import ./match_row { Entry }
 
 // Ann and Bo are playing. Bo won the first game, and Ann has entered a win in the second.
@@ -25,8 +26,33 @@ fn confirmed() -> Match {
   Match { ..between_games(), sheet: sheet_of(5, [played("", :black), played("w", :white)]) }
 }
 
-fn event_by(user_id: Str) -> Private<Event> {
-  Private("1", Event { by: user_id, at: Moment.epoch(), deed: :started })
+fn disputed() -> Match {
+  Match { ..ann_and_bo(), waiting: Entry { ..entry_by("ann"), is_disputed: true } }
+}
+
+fn corrected() -> Match {
+  Match { ..confirmed(), sheet: sheet_of(5, [played("", :black), played("", :black)]) }
+}
+
+fn unplayed() -> Match { Match { ..between_games(), sheet: sheet_of(5, []) } }
+
+fn line(by: Str, deed: Deed, has_reason: Bool = false) -> Private<Event> {
+  remark: Remark? = if has_reason { "Why" } else { none }
+  Private("1", Event { by, at: Moment.epoch(), deed, remark })
+}
+
+// Every line that a user could write about the matches above, whether it's true or not.
+fn possible_lines(by: Str) -> List<Private<Event>> {
+  var deeds: List<Deed> = [:started, :called_off]
+  for number in 0..=3 {
+    deeds.extend([:withdrew(number), :confirmed(number), :disputed(number)])
+    deeds.extend([:threw_out(number), :took_back(number)])
+    for game in [played("w", :white), played("", :black)] {
+      deeds.extend([:entered(number, game), :corrected(number, game)])
+    }
+  }
+
+  deeds.map(deed => line(by, deed)) + deeds.map(deed => line(by, deed, has_reason: true))
 }
 
 fn broken_rule(before: State, after: State, user_id: Str, role: Role) -> Text? {
@@ -35,13 +61,32 @@ fn broken_rule(before: State, after: State, user_id: Str, role: Role) -> Text? {
   tx.broken_rule.map(rule => Text(rule.text()))
 }
 
+// The first rule that's broken if this user turns one match into another, and records it so.
+fn rule_against(
+  user_id: Str,
+  role: Role,
+  was: Match?,
+  now: Match?,
+  recorded: Private<Event>,
+) -> Text? {
+  var before = State {}, after = State {}
+  revision = if was is none { 0 } else { 1 }
+  if was is some(saved) { before.matches.put("1", saved) }
+  if now is some(saved) { after.matches.put("1", Match { ..saved, revision }) }
+  after.history.put(("1", revision), recorded)
+  broken_rule(before, after, user_id, role)
+}
+
 // Whether the rules let this user turn one match into another.
 fn is_allowed(user_id: Str, was: Match?, now: Match?, role: Role = :regular) -> Bool {
-  var before = State {}, after = State {}
-  if was is some(saved) { before.matches.put("1", saved) }
-  if now is some(saved) { after.matches.put("1", saved) }
-  after.history.put(("1", 0), event_by(user_id))
-  broken_rule(before, after, user_id, role) is none
+  possible_lines(user_id).any(it => rule_against(user_id, role, was, now, it) is none)
+}
+
+// Whether they refuse that for its own sake. The rules about history come last, and would otherwise
+// cover for one that had been weakened.
+fn is_refused(user_id: Str, was: Match?, now: Match?, role: Role = :regular) -> Bool {
+  rule_against(user_id, role, was, now, line(user_id, :started)) is some(rule)
+    and not rule.contains("history")
 }
 
 test "only staff can set someone else's name" {
@@ -53,55 +98,97 @@ test "only staff can set someone else's name" {
 }
 
 test "a match is started by one of its players, with no games, and then keeps its terms" {
-  fresh = Match { ..between_games(), sheet: sheet_of(5, []) }
+  fresh = unplayed()
   expect is_allowed("ann", none, fresh)
-  expect not is_allowed(each("bo", "cy"), none, fresh, role: :owner)
-  expect not is_allowed("ann", none, between_games())
-  expect not is_allowed("ann", fresh, Match { ..fresh, black_id: "cy" })
-  expect not is_allowed("ann", fresh, Match { ..fresh, sheet: sheet_of(3, []) })
-  expect not is_allowed("cy", fresh, none, role: :owner)
+  expect is_refused(each("bo", "cy"), none, fresh, role: :owner)
+  expect is_refused("ann", none, between_games())
+  expect is_refused("ann", fresh, Match { ..fresh, black_id: "cy" })
+  expect is_refused("ann", fresh, Match { ..fresh, sheet: sheet_of(3, []) })
+  expect is_refused("cy", fresh, none, role: :owner)
 }
 
 test "a game is entered by a player in their own name, and not altered" {
   expect is_allowed("ann", between_games(), ann_and_bo())
-  expect not is_allowed("bo", between_games(), ann_and_bo())
-  expect not is_allowed("cy", between_games(), ann_and_bo(), role: :owner)
+  expect is_refused("bo", between_games(), ann_and_bo())
+  expect is_refused("cy", between_games(), ann_and_bo(), role: :owner)
 
   altered = Entry { ..entry_by("ann"), game: played("w", :white, :gammon) }
-  expect not is_allowed("ann", ann_and_bo(), Match { ..ann_and_bo(), waiting: altered })
+  expect is_refused("ann", ann_and_bo(), Match { ..ann_and_bo(), waiting: altered })
 }
 
 test "a game counts only once the opponent or an owner confirms it" {
   expect is_allowed("bo", ann_and_bo(), confirmed())
   expect is_allowed("cy", ann_and_bo(), confirmed(), role: :owner)
-  expect not is_allowed("cy", ann_and_bo(), confirmed(), role: :staff)
-  expect not is_allowed("ann", ann_and_bo(), confirmed(), role: each(Role.regular, Role.owner))
-  expect not is_allowed("bo", between_games(), confirmed())
-  expect not is_allowed("bo", ann_and_bo(), Match { ..confirmed(), waiting: entry_by("ann") })
+  expect is_refused("cy", ann_and_bo(), confirmed(), role: :staff)
+  expect is_refused("ann", ann_and_bo(), confirmed(), role: each(Role.regular, Role.owner))
+  expect is_refused("bo", between_games(), confirmed())
+  expect is_refused("bo", ann_and_bo(), Match { ..confirmed(), waiting: entry_by("ann") })
 
   another_game = sheet_of(5, [played("", :black), played("", :black)])
-  expect not is_allowed("bo", ann_and_bo(), Match { ..confirmed(), sheet: another_game })
+  expect is_refused("bo", ann_and_bo(), Match { ..confirmed(), sheet: another_game })
 }
 
 test "a player can't discard their opponent's entry" {
   expect is_allowed("ann", ann_and_bo(), between_games())
-  expect not is_allowed(each("bo", "cy"), ann_and_bo(), between_games())
+  expect is_refused(each("bo", "cy"), ann_and_bo(), between_games())
 }
 
 test "only the opponent disputes a game, and it stays disputed" {
-  disputed = Match { ..ann_and_bo(), waiting: Entry { ..entry_by("ann"), is_disputed: true } }
-  expect is_allowed("bo", ann_and_bo(), disputed)
-  expect not is_allowed(each("ann", "cy"), ann_and_bo(), disputed)
-  expect not is_allowed("ann", disputed, ann_and_bo())
+  expect is_allowed("bo", ann_and_bo(), disputed())
+  expect is_refused(each("ann", "cy"), ann_and_bo(), disputed())
+  expect is_refused("ann", disputed(), ann_and_bo())
+}
+
+test "only an owner who isn't playing corrects, throws out or takes back a game" {
+  (was, now) = each(
+    (ann_and_bo(), corrected()),
+    (ann_and_bo(), between_games()),
+    (confirmed(), between_games()),
+  )
+  expect is_allowed("cy", was, now, role: :owner)
+  expect is_refused("cy", was, now, role: :staff)
+  expect is_refused("bo", was, now, role: :owner)
+}
+
+test "not even an owner adds a game that nobody entered, or swaps one that counts" {
+  swapped = Match { ..between_games(), sheet: sheet_of(5, [played("", :white)]) }
+  expect is_refused("cy", between_games(), each(confirmed(), swapped), role: :owner)
+}
+
+test "a player can only call off an unplayed match, and that's final" {
+  fresh = unplayed()
+  expect is_allowed("bo", fresh, Match { ..fresh, is_called_off: true })
+  expect is_refused("cy", fresh, Match { ..fresh, is_called_off: true })
+
+  called_off = Match { ..between_games(), is_called_off: true }
+  expect is_refused("ann", between_games(), called_off)
+  expect is_allowed("cy", between_games(), called_off, role: :owner)
+  expect is_refused("cy", called_off, between_games(), role: :owner)
+}
+
+// ## History
+
+// A match that Ann has started, with its first line.
+fn just_started() -> State {
+  var db = State {}
+  db.matches.put("1", unplayed())
+  db.history.put(("1", 0), line("ann", :started))
+  db
+}
+
+test "each change gives a match its next revision" {
+  var after = just_started()
+  revision = each(-1, 0, 2)
+  after.matches.put("1", Match { ..unplayed(), is_called_off: true, revision })
+  after.history.put(("1", revision), line("ann", :called_off))
+  expect broken_rule(just_started(), after, "ann", :regular)
+    == "each change gives a match its next revision"
 }
 
 test "every change to a match goes in its history, which is never rewritten" {
-  var before = State {}
-  before.matches.put("1", between_games())
-  before.history.put(("1", 0), event_by("ann"))
-
+  before = just_started()
   var after = copy before
-  after.matches.put("1", Match { ..ann_and_bo(), revision: each(0, 1) })
+  after.matches.put("1", Match { ..unplayed(), is_called_off: true, revision: 1 })
   expect broken_rule(before, after, "ann", :regular)
     == "every change to a match goes in its history"
 
@@ -109,33 +196,66 @@ test "every change to a match goes in its history, which is never rewritten" {
   if each(true, false) {
     rewritten.history.remove(("1", 0))
   } else {
-    rewritten.history.put(("1", 0), event_by("bo"))
+    rewritten.history.put(("1", 0), line("bo", :started))
   }
 
   expect broken_rule(before, rewritten, "cy", :owner) == "history is never rewritten"
 }
 
-test "only an owner who isn't playing corrects, throws out or takes back a game" {
-  corrected = Match { ..confirmed(), sheet: sheet_of(5, [played("", :black), played("", :black)]) }
-  (was, now) =
-    each((ann_and_bo(), corrected), (ann_and_bo(), between_games()), (confirmed(), between_games()))
-  expect is_allowed("cy", was, now, role: :owner)
-  expect not is_allowed("cy", was, now, role: :staff)
-  expect not is_allowed("bo", was, now, role: :owner)
+test "history has no line for something that didn't happen" {
+  var after = just_started()
+  before = if each(true, false) { just_started() } else { State {} }
+  after.history.put(each(("1", 1), ("1", -1), ("2", 0)), line("ann", :called_off))
+  expect broken_rule(before, after, "ann", :owner)
+    == "history has no line for something that didn't happen"
 }
 
-test "not even an owner adds a game that nobody entered, or swaps one that counts" {
-  swapped = Match { ..between_games(), sheet: sheet_of(5, [played("", :white)]) }
-  expect not is_allowed("cy", between_games(), each(confirmed(), swapped), role: :owner)
+// Cy is an owner.
+fn true_lines(user_id: Str, was: Match?, now: Match) -> List<Private<Event>> {
+  role = if user_id == "cy" { Role.owner } else { Role.regular }
+  possible_lines(user_id).filter(it => rule_against(user_id, role, was, now, it) is none)
 }
 
-test "a player can only call off an unplayed match, and that's final" {
-  fresh = Match { ..between_games(), sheet: sheet_of(5, []) }
-  expect is_allowed("bo", fresh, Match { ..fresh, is_called_off: true })
-  expect not is_allowed("cy", fresh, Match { ..fresh, is_called_off: true })
+test "only the line with the right deed, game, number and reason records a change" {
+  (entered, other) = (played("w", :white), played("", :black))
+  expect true_lines("ann", none, unplayed()) == [line("ann", :started)]
+  expect true_lines("ann", between_games(), ann_and_bo()) == [line("ann", :entered(2, entered))]
+  expect true_lines("ann", disputed(), between_games()) == [line("ann", :withdrew(2))]
+  expect true_lines("bo", disputed(), confirmed()) == [line("bo", :confirmed(2))]
+  expect true_lines("bo", ann_and_bo(), disputed()) == [line("bo", :disputed(2), has_reason: true)]
+  expect true_lines("bo", unplayed(), Match { ..unplayed(), is_called_off: true })
+    == [line("bo", :called_off)]
 
-  called_off = Match { ..between_games(), is_called_off: true }
-  expect not is_allowed("ann", between_games(), called_off)
-  expect is_allowed("cy", between_games(), called_off, role: :owner)
-  expect not is_allowed("cy", called_off, between_games(), role: :owner)
+  ruling: Deed = :corrected(2, other)
+  expect true_lines("cy", disputed(), corrected()) == [line("cy", ruling, has_reason: true)]
+  expect true_lines("cy", disputed(), between_games())
+    == [line("cy", :threw_out(2), has_reason: true)]
+  expect true_lines("cy", confirmed(), between_games())
+    == [line("cy", :took_back(2), has_reason: true)]
+  expect true_lines("cy", disputed(), Match { ..between_games(), is_called_off: true })
+    == [line("cy", :called_off, has_reason: true)]
+
+  // An owner can let a game stand in either way.
+  expect true_lines("cy", disputed(), confirmed())
+    == [line("cy", :confirmed(2)), line("cy", :corrected(2, entered), has_reason: true)]
+}
+
+test "a line can't name someone else or another time, or belong to another match" {
+  event = Event { by: "bo", at: Moment.epoch(), deed: :confirmed(2) }
+  expect rule_against("bo", :regular, ann_and_bo(), confirmed(), Private("1", event)) is none
+
+  forged = each(
+    Private("1", Event { ..event, by: "ann" }),
+    Private("1", Event { ..event, at: Moment.epoch() + 1s }),
+    Private("2", event),
+  )
+  expect rule_against("bo", :regular, ann_and_bo(), confirmed(), forged)
+    == "a line of history belongs to its match, and says who did what and when"
+}
+
+test "no line covers two games taken back, one taken from under an entry, or a change of nothing" {
+  expect true_lines("cy", confirmed(), unplayed()).is_empty()
+  expect true_lines("cy", ann_and_bo(), Match { ..unplayed(), waiting: entry_by("ann") }).is_empty()
+  same = each(unplayed(), between_games(), ann_and_bo(), disputed())
+  expect true_lines(each("ann", "bo", "cy"), same, same).is_empty()
 }
