@@ -30,6 +30,12 @@ pub data MatchCard {
 }
 
 pub fn card(db: State, caller: Caller, id: Str, saved: Match) -> MatchCard {
+  // A card shows the saved match, and the revision that stands for it.
+  proved require db.matches.row(id) == saved
+  claim result.version == Version { id, revision: saved.revision }
+  claim (result.white.id, result.black.id) == (saved.white_id, saved.black_id)
+  claim result.sheet == saved.sheet and result.waiting?.game == saved.waiting?.game
+
   MatchCard {
     version: Version { id, revision: saved.revision },
     white: player(db, saved.white_id),
@@ -48,5 +54,7 @@ pub fn card(db: State, caller: Caller, id: Str, saved: Match) -> MatchCard {
 }
 
 pub fn all(db: State, caller: Caller, rows: [(Text, Match)]) -> List<MatchCard> {
+  proved require every (id, saved) in rows { db.matches.row(id) == saved }
+
   rows.map(((id, saved)) => card(db, caller, id, saved))
 }

@@ -15,13 +15,13 @@ export mutation enter(edit db: State, edit tx: Tx, seen: Seen<Version>, game: Ga
   if saved.sheet.objection_to(game) is some(objection) { fail calls.invalid(objection.message) }
   entry = Entry { game, entered_by: tx.user_id, entered_at: tx.now }
   changed = Match { ..saved, waiting: entry }
-  history.save(edit db, tx, seen.value.id, changed, :entered(saved.game_number(), game))
+  history.save(edit db, tx, seen, changed, :entered(saved.game_number(), game))
 }
 
 export mutation withdraw(edit db: State, edit tx: Tx, seen: Seen<Version>) {
   saved = access.match_to_change(db, tx, seen, :withdraw)
   changed = Match { ..saved, waiting: none }
-  history.save(edit db, tx, seen.value.id, changed, :withdrew(saved.game_number()))
+  history.save(edit db, tx, seen, changed, :withdrew(saved.game_number()))
 }
 
 export mutation confirm(edit db: State, edit tx: Tx, seen: Seen<Version>) {
@@ -29,12 +29,12 @@ export mutation confirm(edit db: State, edit tx: Tx, seen: Seen<Version>) {
   entry = saved.waiting else panic("only a waiting game can be confirmed")
   sheet = saved.sheet.with_game(entry.game) catch _ { panic("it was checked when it was entered") }
   changed = Match { ..saved, sheet, waiting: none }
-  history.save(edit db, tx, seen.value.id, changed, :confirmed(saved.game_number()))
+  history.save(edit db, tx, seen, changed, :confirmed(saved.game_number()))
 }
 
 export mutation dispute(edit db: State, edit tx: Tx, seen: Seen<Version>, reason: Remark) {
   saved = access.match_to_change(db, tx, seen, :dispute)
   entry = saved.waiting else panic("only a waiting game can be disputed")
   changed = Match { ..saved, waiting: Entry { ..entry, is_disputed: true } }
-  history.save(edit db, tx, seen.value.id, changed, :disputed(saved.game_number()), remark: reason)
+  history.save(edit db, tx, seen, changed, :disputed(saved.game_number()), remark: reason)
 }

@@ -1,8 +1,10 @@
 // A match's history. Every change to a match is saved here, along with a line that records it.
+import calls { Seen }
 import server/backend { Tx, User }
 import server/private_rows { Private }
 import ./access { Caller }
 import ./account
+import ./cards { Version }
 import ./event_row { Deed, Event, Remark }
 import ./match_row { Match }
 import ./state { State }
@@ -13,8 +15,18 @@ pub fn add(edit db: State, tx: Tx, id: Str, started: Match) {
   db.history.insert((id, started.revision), Private(id, event))
 }
 
-pub fn save(edit db: State, tx: Tx, id: Str, changed: Match, deed: Deed, remark: Remark? = none) {
-  revision = changed.revision + 1
+pub fn save(
+  edit db: State,
+  tx: Tx,
+  seen: Seen<Version>,
+  changed: Match,
+  deed: Deed,
+  remark: Remark? = none,
+) {
+  // Every caller has to show that the match is still as the person saw it.
+  proved require db.matches.row(seen.value.id)?.revision == seen.value.revision
+
+  (id, revision) = (seen.value.id, changed.revision + 1)
   db.matches.put(id, Match { ..changed, revision, changed_at: tx.now })
   db.history.insert((id, revision), Private(id, Event { by: tx.user_id, at: tx.now, deed, remark }))
 }

@@ -1,6 +1,7 @@
 // Starts the server, which embeds the built page. Its settings are HOST, PORT, HOSTS, DATA,
 // STET_BEHIND_PROXY, ADMIN_EMAIL, ADMIN_PASSWORD and those in mail_settings.stet.
 
+import calls
 import cores
 import settings
 import system
@@ -13,12 +14,16 @@ import server/http
 import server/private_rows
 import server/saved_state
 import ./access
+import ./deciding
 import ./people
 import ./routes
 import ./state { database }
 
 // Only access.event can show what's inside a line of history. The rules look at each new line too.
 claim never uses private_rows.read_as except [access.event, state.State.rules]
+
+// So that what a person saw can only come from their request.
+claim never uses calls.Seen.of
 
 fn main() {
   system.private_file_modes()  // so that this machine's other users can't read what it saves

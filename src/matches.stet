@@ -44,7 +44,7 @@ fn begin(edit db: State, edit tx: Tx, opponent_id: Str, length: Length) -> Text 
 // Calls off a match that was started by mistake.
 export mutation cancel(edit db: State, edit tx: Tx, seen: Seen<Version>) {
   saved = access.match_to_change(db, tx, seen, :cancel)
-  history.save(edit db, tx, seen.value.id, Match { ..saved, is_called_off: true }, :called_off)
+  history.save(edit db, tx, seen, Match { ..saved, is_called_off: true }, :called_off)
 }
 
 export query one(user: User, db: State, id: Text) -> MatchCard {

@@ -22,38 +22,24 @@ export mutation correct(
   saved = access.match_to_change(db, tx, seen, :correct)
   sheet = saved.sheet.with_game(game) catch objection { fail calls.invalid(objection.message) }
   changed = Match { ..saved, sheet, waiting: none }
-  history.save(
-    edit db,
-    tx,
-    seen.value.id,
-    changed,
-    :corrected(saved.game_number(), game),
-    remark: reason,
-  )
+  history.save(edit db, tx, seen, changed, :corrected(saved.game_number(), game), remark: reason)
 }
 
 export mutation throw_out(edit db: State, edit tx: Tx, seen: Seen<Version>, reason: Remark) {
   saved = access.match_to_change(db, tx, seen, :throw_out)
   changed = Match { ..saved, waiting: none }
-  history.save(edit db, tx, seen.value.id, changed, :threw_out(saved.game_number()), remark: reason)
+  history.save(edit db, tx, seen, changed, :threw_out(saved.game_number()), remark: reason)
 }
 
 // For a game that was confirmed by mistake.
 export mutation take_back(edit db: State, edit tx: Tx, seen: Seen<Version>, reason: Remark) {
   saved = access.match_to_change(db, tx, seen, :take_back)
   changed = Match { ..saved, sheet: saved.sheet.without_last_game() }
-  history.save(
-    edit db,
-    tx,
-    seen.value.id,
-    changed,
-    :took_back(saved.sheet.games.size),
-    remark: reason,
-  )
+  history.save(edit db, tx, seen, changed, :took_back(saved.sheet.games.size), remark: reason)
 }
 
 export mutation call_off(edit db: State, edit tx: Tx, seen: Seen<Version>, reason: Remark) {
   saved = access.match_to_change(db, tx, seen, :call_off)
   changed = Match { ..saved, waiting: none, is_called_off: true }
-  history.save(edit db, tx, seen.value.id, changed, :called_off, remark: reason)
+  history.save(edit db, tx, seen, changed, :called_off, remark: reason)
 }

@@ -1,0 +1,38 @@
+// Proves what the mutations do, from the request to the saved match. Nothing calls this code.
+import calls { Seen }
+import server/backend { Tx, User }
+import ./games
+import ./match_row { Match }
+import ./matches
+import ./state { State }
+
+// Someone opens a match when the data is `then`, and presses Confirm when it's `now`. If that
+// works, the game that they were shown is added to the sheet that they were shown, and pressing
+// again fails.
+pub fn confirms_what_was_shown(
+  user: User,
+  then: State,
+  edit now: State,
+  edit tx: Tx,
+  id: Text,
+) -> ProofOnly<Bool> fails nothing {
+  claim result
+
+  card = matches.one(user, then, id) catch _ { return proof_only(true) }
+  if not is_same_or_later(then.matches.get(id), now.matches.get(id)) { return proof_only(true) }
+
+  seen = Seen.of(card.version)
+  games.confirm(edit now, edit tx, seen) catch _ { return proof_only(true) }
+  shown = card.waiting else return proof_only(false)
+  saved = now.matches.get(id) else return proof_only(false)
+  games.confirm(edit now, edit tx, seen) catch _ {
+    return proof_only(saved.sheet.games == card.sheet.games + [shown.game])
+  }
+
+  proof_only(false)
+}
+
+// `State.rules` sees to this, since it has each change raise the revision.
+fn is_same_or_later(then: Match?, now: Match?) -> Bool {
+  then is some(was) and now is some(saved) and (saved == was or saved.revision > was.revision)
+}
