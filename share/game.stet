@@ -74,6 +74,13 @@ pub fn Game.points_for(self, side: Side) -> Int {
   if side == @winner { @points() } else { 0 }
 }
 
+// Every game follows the cube, wherever it was made or read from.
+pub proof fn follows_the_cube(game: Game) {
+  claim game.doubles.size <= 6 and game.stake() <= 64
+  claim every i in 1..game.doubles.size { game.doubles[i] == game.doubles[i - 1].other() }
+  claim if game.ending is :refused { game.doubles.last() == game.winner }
+}
+
 // Nobody is worse off for refusing a double than for accepting it and losing.
 pub proof fn refusing_limits_the_loss(refused: Game, lost: Game) {
   require refused.ending is :refused and lost.ending is not :refused

@@ -1,10 +1,17 @@
-// Proves what the mutations do, from the request to the saved match. Nothing calls this code.
+// Proves that a decision is about what the person was looking at. None of this code runs.
 import calls { Seen }
 import server/backend { Tx, User }
+import ./cards { Version }
 import ./games
 import ./match_row { Match }
 import ./matches
 import ./state { State }
+
+// The match that a request is about, or none if it has changed since the person saw it.
+pub spec fn as_seen(db: State, seen: Seen<Version>) -> Match? {
+  saved = db.matches.row(seen.value.id) else return none
+  if saved.revision == seen.value.revision { saved } else { none }
+}
 
 // Someone opens a match when the data is `then`, and presses Confirm when it's `now`. If that
 // works, the game that they were shown is added to the sheet that they were shown, and pressing

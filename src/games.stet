@@ -5,12 +5,22 @@ import server/backend { Tx }
 import ../share/game { Game }
 import ./access
 import ./cards { Version }
+import ./deciding { as_seen }
 import ./event_row { Remark }
 import ./history
 import ./match_row { Entry, Match }
+import ./roles { Role }
 import ./state { State }
 
 export mutation enter(edit db: State, edit tx: Tx, seen: Seen<Version>, game: Game) {
+  claim succeeds
+    == (as_seen(old db, seen) is some(was)
+      and was.has_player(old tx.user_id)
+      and not was.is_called_off
+      and was.waiting is none
+      and was.sheet.objection_to(game) is none)
+  claim if succeeds { db.matches.row(seen.value.id)?.waiting?.game == game }
+
   saved = access.match_to_change(db, tx, seen, :enter)
   if saved.sheet.objection_to(game) is some(objection) { fail calls.invalid(objection.message) }
   entry = Entry { game, entered_by: tx.user_id, entered_at: tx.now }
@@ -25,6 +35,13 @@ export mutation withdraw(edit db: State, edit tx: Tx, seen: Seen<Version>) {
 }
 
 export mutation confirm(edit db: State, edit tx: Tx, seen: Seen<Version>) {
+  claim succeeds
+    == (as_seen(old db, seen) is some(was)
+      and was.waiting is some(waiting)
+      and waiting.entered_by != old tx.user_id
+      and not was.is_called_off
+      and (was.has_player(old tx.user_id) or old tx.role >= Role.owner.rank()))
+
   saved = access.match_to_change(db, tx, seen, :confirm)
   entry = saved.waiting else panic("only a waiting game can be confirmed")
   sheet = saved.sheet.with_game(entry.game) catch _ { panic("it was checked when it was entered") }

@@ -5,6 +5,7 @@ import server/private_rows { Private }
 import ./access { Caller }
 import ./account
 import ./cards { Version }
+import ./deciding { as_seen }
 import ./event_row { Deed, Event, Remark }
 import ./match_row { Match }
 import ./state { State }
@@ -24,7 +25,7 @@ pub fn save(
   remark: Remark? = none,
 ) {
   // Every caller has to show that the match is still as the person saw it.
-  proved require db.matches.row(seen.value.id)?.revision == seen.value.revision
+  proved require as_seen(db, seen) is not none
 
   (id, revision) = (seen.value.id, changed.revision + 1)
   db.matches.put(id, Match { ..changed, revision, changed_at: tx.now })

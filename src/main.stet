@@ -14,7 +14,6 @@ import server/http
 import server/private_rows
 import server/saved_state
 import ./access
-import ./deciding
 import ./people
 import ./routes
 import ./state { database }

@@ -6,6 +6,7 @@ import server/backend { Tx }
 import ../share/game { Game }
 import ./access
 import ./cards { Version }
+import ./deciding { as_seen }
 import ./event_row { Remark }
 import ./history
 import ./match_row { Match }
@@ -19,6 +20,11 @@ export mutation correct(
   game: Game,
   reason: Remark,
 ) {
+  claim if succeeds {
+    as_seen(old db, seen) is some(was)
+      and db.matches.row(seen.value.id)?.sheet.games == was.sheet.games + [game]
+  }
+
   saved = access.match_to_change(db, tx, seen, :correct)
   sheet = saved.sheet.with_game(game) catch objection { fail calls.invalid(objection.message) }
   changed = Match { ..saved, sheet, waiting: none }
@@ -33,12 +39,22 @@ export mutation throw_out(edit db: State, edit tx: Tx, seen: Seen<Version>, reas
 
 // For a game that was confirmed by mistake.
 export mutation take_back(edit db: State, edit tx: Tx, seen: Seen<Version>, reason: Remark) {
+  // The last game leaves the sheet, and so every score and figure.
+  claim if succeeds {
+    as_seen(old db, seen) is some(was)
+      and was.sheet.games.last() is some(last)
+      and db.matches.row(seen.value.id) is some(now)
+      and now.sheet.games + [last] == was.sheet.games
+  }
+
   saved = access.match_to_change(db, tx, seen, :take_back)
   changed = Match { ..saved, sheet: saved.sheet.without_last_game() }
   history.save(edit db, tx, seen, changed, :took_back(saved.sheet.games.size), remark: reason)
 }
 
 export mutation call_off(edit db: State, edit tx: Tx, seen: Seen<Version>, reason: Remark) {
+  claim if succeeds { db.matches.row(seen.value.id)?.is_called_off == true }
+
   saved = access.match_to_change(db, tx, seen, :call_off)
   changed = Match { ..saved, waiting: none, is_called_off: true }
   history.save(edit db, tx, seen, changed, :called_off, remark: reason)
