@@ -8,7 +8,7 @@ import ./cards { Player, Version }
 import ./event_row { Event }
 import ./match_row { Match, Stage }
 import ./roles { Role }
-import ./state { State }
+import ./state { Matches, Names, State }
 
 pub data Caller { id: Text, is_owner: Bool }
 
@@ -42,20 +42,20 @@ pub fn check_opponent(user_id: Str, found: Member?) {
 // ## Reading
 // Every regular may read every name and every score sheet.
 
-pub fn any_player(db: State, id: Str) -> Player {
-  Player { id, name: db.names.get(id) else fail calls.not_found("There's no such player.") }
+pub fn any_player(names: Names, id: Str) -> Player {
+  Player { id, name: names.get(id) else fail calls.not_found("There's no such player.") }
 }
 
 pub fn any_match(db: State, id: Str) -> Match {
   db.matches.get(id) else fail calls.not_found("There's no such match.")
 }
 
-pub fn matches_of(db: State, player_id: Str) -> List<(Text, Match)> {
+pub fn matches_of(matches: Matches, player_id: Str) -> List<(Text, Match)> {
   // The index gives each of their matches once, and no others.
-  spec theirs = db.matches.entries().filter(row => row.1.has_player(player_id))
+  spec theirs = matches.entries().filter(row => row.1.has_player(player_id))
   claim result == theirs
 
-  found = db.matches.all_with_key(it => it.player, player_id).to_list()
+  found = matches.all_with_key(it => it.player, player_id).to_list()
   prove every row in found {
     any other in theirs { identical(row, other) }
   }
@@ -68,10 +68,21 @@ pub fn matches_of(db: State, player_id: Str) -> List<(Text, Match)> {
   found
 }
 
+// A player's matches that aren't called off, with the last one that changed first.
+pub fn latest_of(matches: Matches, player_id: Str) -> List<(Text, Match)> {
+  claim every (id, saved) in result { matches.row(id) == saved }
+
+  counted = matches_of(matches, player_id).filter(((_, saved)) => not saved.is_called_off)
+  prove every (id, saved) in counted { matches.row(id) == saved }
+  oldest_first = counted.sorted_by(((_, saved)) => saved.changed_at)
+  prove every (id, saved) in oldest_first { matches.row(id) == saved }
+  oldest_first.reversed()
+}
+
 // The ids of the matches that are wanted, with the last one that changed first.
-pub fn find_matches(db: State, is_wanted: fn(Match) -> Bool) -> List<Text> {
+pub fn find_matches(matches: Matches, is_wanted: fn(Match) -> Bool) -> List<Text> {
   var ids = List<Text>()
-  for row in db.matches.all_by(it => it.changed_at).reversed() {
+  for row in matches.all_by(it => it.changed_at).reversed() {
     if is_wanted(row.value()) { ids.push(row.key()) }
   }
 
@@ -82,17 +93,19 @@ pub fn latest_finished(db: State, count: Size) -> List<(Text, Match)> {
   db.matches.all_by(it => it.finished_at).reversed().limit(count).to_list()
 }
 
-// Returns none unless the caller may read this line of history, whose `owner` is its match's id.
-pub fn event(db: State, caller: Caller, stored: Private<Event>) -> read Event? {
+// Returns none unless the user may read this line of history, whose `owner` is its match's id. It
+// takes a User because any code can make up a Caller, while a User only comes from a sign-in.
+pub fn event(db: State, user: User, stored: Private<Event>) -> read Event? {
   from stored
 
-  claim if result is not none and not caller.is_owner {
-    db.matches.row(stored.owner) is some(about)
-      and (caller.id == about.white_id or caller.id == about.black_id)
-  }
+  claim (result is not none)
+    == (db.matches.row(stored.owner) is some(about)
+      and (user.id == about.white_id
+        or user.id == about.black_id
+        or user.role >= Role.owner.rank()))
 
   saved = try db.matches.get(stored.owner)
-  if part_in(saved, caller) is :onlooker { return none }
+  if part_in(saved, Caller(user)) is :onlooker { return none }
   stored.read(private_rows.read_as(stored.owner))
 }
 

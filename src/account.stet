@@ -5,11 +5,11 @@ import server/backend { Password, Session, Tx, User }
 import ../share/joining { anyone_may_join }
 import ./account_mail
 import ./roles { Role }
-import ./state { database, State }
+import ./state { database, Names, State }
 
 pub type UserName = state.UserName
 
-pub fn name_of(db: State, user_id: Str) -> Text { db.names.get(user_id) else "" }
+pub fn name_of(names: Names, user_id: Str) -> Text { names.get(user_id) else "" }
 
 // The id of whoever goes by this name, however it's capitalized.
 pub fn holder_of(db: State, name: Str) -> Text? {

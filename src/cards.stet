@@ -1,15 +1,16 @@
 // Players and matches as the page gets them.
+import server/backend { User }
 import ../share/game { Game }
 import ../share/sheet { Sheet }
 import ./access { Action, Caller }
 import ./account
 import ./history
 import ./match_row { Match, Stage }
-import ./state { State }
+import ./state { Names, State }
 
 pub data Player { key id: Text, name: Text }
 
-pub fn player(db: State, id: Str) -> Player { Player { id, name: account.name_of(db, id) } }
+pub fn player(names: Names, id: Str) -> Player { Player { id, name: account.name_of(names, id) } }
 
 // The page passes this back with each decision, to say what the person was looking at.
 pub data Version { id: Text, revision: Int }
@@ -29,7 +30,7 @@ pub data MatchCard {
   allowed: List<Action>,
 }
 
-pub fn card(db: State, caller: Caller, id: Str, saved: Match) -> MatchCard {
+pub fn card(db: State, user: User, id: Str, saved: Match) -> MatchCard {
   // A card shows the saved match, and the revision that stands for it.
   proved require db.matches.row(id) == saved
   claim result.version == Version { id, revision: saved.revision }
@@ -38,23 +39,23 @@ pub fn card(db: State, caller: Caller, id: Str, saved: Match) -> MatchCard {
 
   MatchCard {
     version: Version { id, revision: saved.revision },
-    white: player(db, saved.white_id),
-    black: player(db, saved.black_id),
+    white: player(db.names, saved.white_id),
+    black: player(db.names, saved.black_id),
     sheet: saved.sheet,
     waiting: saved.waiting.map(entry => WaitingGame {
       game: entry.game,
-      entered_by: player(db, entry.entered_by),
+      entered_by: player(db.names, entry.entered_by),
       entered_at: entry.entered_at,
     }),
     stage: saved.stage(),
     changed_at: saved.changed_at,
-    remark: history.last_remark(db, caller, id, saved),
-    allowed: access.allowed(caller, saved),
+    remark: history.last_remark(db, user, id, saved),
+    allowed: access.allowed(Caller(user), saved),
   }
 }
 
-pub fn all(db: State, caller: Caller, rows: [(Text, Match)]) -> List<MatchCard> {
+pub fn all(db: State, user: User, rows: [(Text, Match)]) -> List<MatchCard> {
   proved require every (id, saved) in rows { db.matches.row(id) == saved }
 
-  rows.map(((id, saved)) => card(db, caller, id, saved))
+  rows.map(((id, saved)) => card(db, user, id, saved))
 }

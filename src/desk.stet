@@ -7,7 +7,7 @@ import ./state { State }
 // The games that the user could settle as an owner. The one that has waited longest comes first.
 export query unsettled(user: User, db: State) -> List<MatchCard> {
   access.check_owner(Caller(user))
-  cards.all(db, Caller(user), access.waiting_for(db, Caller(user), :correct))
+  cards.all(db, user, access.waiting_for(db, Caller(user), :correct))
 }
 
 // The numbers on the page's badges. `disputes` is none for someone who isn't an owner.

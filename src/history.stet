@@ -2,7 +2,7 @@
 import calls { Seen }
 import server/backend { Tx, User }
 import server/private_rows { Private }
-import ./access { Caller }
+import ./access
 import ./account
 import ./cards { Version }
 import ./deciding { as_seen }
@@ -32,23 +32,31 @@ pub fn save(
   db.history.insert((id, revision), Private(id, Event { by: tx.user_id, at: tx.now, deed, remark }))
 }
 
-// What was said with the match's last change, if anything was and the caller may read it.
-pub fn last_remark(db: State, caller: Caller, id: Str, saved: Match) -> Text? {
+// What was said with the match's last change, if anything was and the user may read it.
+pub fn last_remark(db: State, user: User, id: Str, saved: Match) -> Text? {
   stored = try db.history.get((id, saved.revision))
-  try access.event(db, caller, stored)?.remark
+  try access.event(db, user, stored)?.remark
 }
 
 pub data HistoryLine { key revision: Int, name: Text, at: Moment, deed: Deed, remark: Text? }
 
 // The newest line comes first. The list is empty for someone who may not read it.
 export query of_match(user: User, db: State, id: Text) -> List<HistoryLine> {
+  // All that's sent is lines of this match that the user may read, each as it was saved.
+  claim succeeds and every line in result {
+    db.history.row((id, line.revision)) is some(saved)
+      and access.event(db, user, saved) is some(told)
+      and (line.at, line.deed, line.remark) == (told.at, told.deed, told.remark)
+      and line.name == account.name_of(db.names, told.by)
+  }
+
   var lines = List<HistoryLine>()
   for row in db.history.all().under(id).reversed() {
     stored = row.value()
-    event = access.event(db, Caller(user), stored) else continue
+    event = access.event(db, user, stored) else continue
     lines.push(HistoryLine {
       revision: row.key().1,
-      name: account.name_of(db, event.by),
+      name: account.name_of(db.names, event.by),
       at: event.at,
       deed: event.deed,
       remark: event.remark,

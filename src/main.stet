@@ -15,11 +15,14 @@ import server/private_rows
 import server/saved_state
 import ./access
 import ./people
+import ./privacy
 import ./routes
 import ./state { database }
 
 // Only access.event can show what's inside a line of history. The rules look at each new line too.
+// privacy.stet proves that a reason isn't copied elsewhere as it's saved.
 claim never uses private_rows.read_as except [access.event, state.State.rules]
+claim never uses private_rows.Private.read_for_index
 
 // So that what a person saw can only come from their request.
 claim never uses calls.Seen.of

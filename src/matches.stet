@@ -2,18 +2,18 @@
 import calls { Seen }
 import server/backend { Tx, User }
 import ../share/sheet { Length, Sheet }
-import ./access { Caller }
+import ./access
 import ./cards { MatchCard, Player, Version }
 import ./history
 import ./match_row { Match }
-import ./state { database, State }
+import ./state { database, Matches, State }
 
 // Everyone whom the user could start a match with.
 export query opponents(user: User) -> List<Player> {
   everyone = database.members().list().items
   everyone
     .filter(member => access.opponent_refusal(user.id, member) is none)
-    .map(member => cards.player(database.state(), member.id))
+    .map(member => cards.player(database.state().names, member.id))
 }
 
 // Returns the new match's id.
@@ -25,7 +25,7 @@ export mutation start(edit db: State, edit tx: Tx, opponent_id: Text, length: Le
 export mutation rematch(edit db: State, edit tx: Tx, seen: Seen<Version>) -> Text {
   finished = access.match_to_change(db, tx, seen, :rematch)
   opponent_id = finished.opponent_of(tx.user_id)
-  for (id, saved) in access.matches_of(db, tx.user_id).reversed() {
+  for (id, saved) in access.matches_of(db.matches, tx.user_id).reversed() {
     if saved.has_player(opponent_id) and saved.stage().is_going() { return id }
   }
 
@@ -48,15 +48,18 @@ export mutation cancel(edit db: State, edit tx: Tx, seen: Seen<Version>) {
 }
 
 export query one(user: User, db: State, id: Text) -> MatchCard {
-  cards.card(db, Caller(user), id, access.any_match(db, id))
+  cards.card(db, user, id, access.any_match(db, id))
 }
 
 // The matches that the user has going, with the last one that changed first.
 export query mine(user: User, db: State) -> List<MatchCard> {
-  going = access.matches_of(db, user.id).filter(((_, saved)) => saved.stage().is_going())
-  cards.all(db, Caller(user), going).sorted_by(card => card.changed_at).reversed()
+  cards.all(db, user, going(db.matches, user.id))
+}
+
+fn going(matches: Matches, player_id: Str) -> List<(Text, Match)> {
+  access.latest_of(matches, player_id).filter(((_, saved)) => saved.stage().is_going())
 }
 
 export query latest_results(user: User, db: State) -> List<MatchCard> {
-  cards.all(db, Caller(user), access.latest_finished(db, 6))
+  cards.all(db, user, access.latest_finished(db, 6))
 }

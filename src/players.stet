@@ -1,13 +1,13 @@
 // One player's story: how they stand, whom they've played, and how they answered each double.
 import server/backend { User }
 import ../share/doubling { Acceptance }
-import ./access { Caller }
+import ./access
 import ./cards { MatchCard, Player }
 import ./match_row { Match }
 import ./ranking
 import ./standings { Standing }
-import ./standings_spec { all_matches, is_record }
-import ./state { State }
+import ./standings_spec { all_matches, games_played, is_record }
+import ./state { Matches, Names, State }
 
 pub data Rivalry { opponent: Player, won: Int, lost: Int }
 
@@ -35,23 +35,38 @@ const games_shown = 100
 
 export query profile(user: User, db: State, id: Text) -> Profile {
   claim if succeeds and result.standing is some(shown) {
-    shown.id == id and is_record(shown.record, id, all_matches(db))
+    shown.id == id and is_record(shown.record, id, all_matches(db.matches))
   }
 
-  player = access.any_player(db, id)
-  all = access.matches_of(db, id).filter(((_, saved)) => not saved.is_called_off)
-  latest = all.sorted_by(((_, saved)) => saved.changed_at).reversed()
+  claim if succeeds and all_matches(db.matches).sum(it => games_played(id, it)) > 0 {
+    result.standing is not none
+  }
+
+  story = story_of(db.names, db.matches, id)
+  Profile { ..story, matches: cards.all(db, user, latest_few(db.matches, id)) }
+}
+
+// All of a profile but its cards, which depend on who is looking.
+fn story_of(names: Names, matches: Matches, id: Str) -> Profile {
+  player = access.any_player(names, id)
+  latest = access.latest_of(matches, id)
   Profile {
     player,
-    standing: ranking.current(db).first_where(it => it.id == id),
-    matches: cards.all(db, Caller(user), latest[..min(matches_shown, latest.size)]),
-    rivalries: rivalries(db, id, latest.map(((_, saved)) => saved)),
-    doubled_games: doubled_games(db, id, latest),
+    standing: ranking.current(names, matches).first_where(it => it.id == id),
+    matches: [],
+    rivalries: rivalries(names, id, latest.map(((_, saved)) => saved)),
+    doubled_games: doubled_games(names, id, latest),
   }
 }
 
+fn latest_few(matches: Matches, id: Str) -> List<(Text, Match)> {
+  var latest = access.latest_of(matches, id)
+  latest.truncate(matches_shown)
+  latest
+}
+
 // The opponent with whom they've finished the most matches comes first.
-fn rivalries(db: State, id: Str, played: [Match]) -> List<Rivalry> {
+fn rivalries(names: Names, id: Str, played: [Match]) -> List<Rivalry> {
   var by_opponent = Map<Text, List<Match>>()
   for saved in played.filter(it => it.stage() is :finished) {
     by_opponent.get_or_insert(saved.opponent_of(id), []).push(saved)
@@ -59,13 +74,13 @@ fn rivalries(db: State, id: Str, played: [Match]) -> List<Rivalry> {
 
   found = by_opponent.map((opponent_id, between_them) => {
     record = standings.record_of(id, between_them)
-    Rivalry { opponent: cards.player(db, opponent_id), won: record.won, lost: record.lost }
+    Rivalry { opponent: cards.player(names, opponent_id), won: record.won, lost: record.lost }
   })
 
   found.sorted_by(it => (-(it.won + it.lost), it.opponent.name[..]))
 }
 
-fn doubled_games(db: State, id: Str, latest: [(Text, Match)]) -> List<DoubledGame> {
+fn doubled_games(names: Names, id: Str, latest: [(Text, Match)]) -> List<DoubledGame> {
   var found = List<DoubledGame>()
   for (match_id, saved) in latest {
     side = saved.side_of(id) else panic("these are the player's own matches")
@@ -75,7 +90,7 @@ fn doubled_games(db: State, id: Str, latest: [(Text, Match)]) -> List<DoubledGam
       found.push(DoubledGame {
         match_id,
         number: i + 1,
-        opponent: cards.player(db, saved.opponent_of(id)).name,
+        opponent: cards.player(names, saved.opponent_of(id)).name,
         acceptance: doubling.acceptance(game, side),
         has_refused: game.ending is :refused and game.winner != side,
         points: doubling.net_points(game, side),

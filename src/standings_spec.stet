@@ -4,9 +4,9 @@ import ../share/doubling_spec { Figure, in_game, value_of }
 import ../share/game { Side }
 import ./match_row { Match }
 import ./standings { Record }
-import ./state { State }
+import ./state { Matches }
 
-pub spec fn all_matches(db: State) -> [Match] { db.matches.entries().map(row => row.1) }
+pub spec fn all_matches(matches: Matches) -> [Match] { matches.entries().map(row => row.1) }
 
 // Whether each number in `record` is this player's total over `matches`.
 pub spec fn is_record(record: Record, player_id: Str, matches: [Match]) -> Bool {

@@ -36,6 +36,11 @@ pub type State {
 
 pub State is store.Tables
 
+// A function that walks rows takes these and not the State, so privacy.stet knows that it reads no
+// history.
+pub type Names = store.Table<Text, UserName, store.InMemory, NameIndexes>
+pub type Matches = store.Table<Text, Match, store.InMemory, MatchIndexes>
+
 pub const database = saved_state.Database<State>.new()
 
 // Users sign in with an email address that they've shown is theirs. Their session is in a cookie.

@@ -1,0 +1,155 @@
+// Proves that someone who is neither a player of a match nor an owner can't learn what its history
+// says. None of this code runs. Add a function here for each new query that makes cards or figures.
+// history.of_match has a claim of its own.
+import calls { Seen }
+import extra/data_table { Query }
+import server/backend { Tx, User }
+import server/private_rows { Private }
+import ../share/game { Game }
+import ./book
+import ./cards { Version }
+import ./desk
+import ./event_row { Event, Remark }
+import ./games
+import ./history
+import ./matches
+import ./players
+import ./ranking
+import ./roles { Role }
+import ./rulings
+import ./state { State }
+
+type Outcome<T, E> = replied(T) | refused(E)
+
+fn outcome<T, E>(call: fn() -> T fails E) -> Outcome<T, E> {
+  :replied(call() catch failure { return :refused(failure) })
+}
+
+// ## Reading
+
+// Puts any other event, with any other remark, in place of one line.
+pub data Rewrite { match_id: Text, revision: Int, event: Event }
+
+// Whether an outsider gets the same reply or refusal after the rewrite. This doesn't call
+// access.stet, or a slip there would change the rule too.
+fn is_hidden<T: Owned, E: Owned>(
+  edit db: State,
+  user: User,
+  rewrite: Rewrite,
+  query: fn(State) -> T fails E,
+) -> ProofOnly<Bool> fails nothing {
+  saved = db.matches.get(rewrite.match_id) else return proof_only(true)
+  if user.id == saved.white_id or user.id == saved.black_id or user.role >= Role.owner.rank() {
+    return proof_only(true)
+  }
+
+  // `State.rules` has each line owned by its own match.
+  key = (rewrite.match_id, rewrite.revision)
+  if db.history.get(key)?.owner != rewrite.match_id { return proof_only(true) }
+
+  before = outcome(() => query(db))
+  db.history.put(key, Private(rewrite.match_id, rewrite.event))
+  after = outcome(() => query(db))
+  proof_only(identical(before, after))
+}
+
+pub fn one_tells_nothing(edit db: State, user: User, rewrite: Rewrite, id: Text) -> ProofOnly<Bool>
+    fails nothing {
+  claim result
+
+  is_hidden(edit db, user, rewrite, it => matches.one(user, it, id))
+}
+
+pub fn mine_tells_nothing(edit db: State, user: User, rewrite: Rewrite) -> ProofOnly<Bool>
+    fails nothing {
+  claim result
+
+  is_hidden(edit db, user, rewrite, it => matches.mine(user, it))
+}
+
+pub fn latest_tells_nothing(edit db: State, user: User, rewrite: Rewrite) -> ProofOnly<Bool>
+    fails nothing {
+  claim result
+
+  is_hidden(edit db, user, rewrite, it => matches.latest_results(user, it))
+}
+
+pub fn book_tells_nothing(
+  edit db: State,
+  user: User,
+  rewrite: Rewrite,
+  query: Query,
+) -> ProofOnly<Bool> fails nothing {
+  claim result
+
+  is_hidden(edit db, user, rewrite, it => book.page(user, it, query))
+}
+
+pub fn unsettled_tells_nothing(edit db: State, user: User, rewrite: Rewrite) -> ProofOnly<Bool>
+    fails nothing {
+  claim result
+
+  is_hidden(edit db, user, rewrite, it => desk.unsettled(user, it))
+}
+
+pub fn counts_tells_nothing(edit db: State, user: User, rewrite: Rewrite) -> ProofOnly<Bool>
+    fails nothing {
+  claim result
+
+  is_hidden(edit db, user, rewrite, it => desk.counts(user, it))
+}
+
+pub fn ranking_tells_nothing(edit db: State, user: User, rewrite: Rewrite) -> ProofOnly<Bool>
+    fails nothing {
+  claim result
+
+  is_hidden(edit db, user, rewrite, it => ranking.everyone(user, it))
+}
+
+pub fn profile_tells_nothing(
+  edit db: State,
+  user: User,
+  rewrite: Rewrite,
+  id: Text,
+) -> ProofOnly<Bool> fails nothing {
+  claim result
+
+  is_hidden(edit db, user, rewrite, it => players.profile(user, it, id))
+}
+
+// ## Writing
+
+// Each mutation that takes a reason.
+pub type Saying = dispute | correct(Game) | throw_out | take_back | call_off
+
+fn say(edit db: State, edit tx: Tx, seen: Seen<Version>, saying: Saying, reason: Remark) {
+  match saying {
+    :dispute => games.dispute(edit db, edit tx, seen, reason)
+    :correct(game) => rulings.correct(edit db, edit tx, seen, game, reason)
+    :throw_out => rulings.throw_out(edit db, edit tx, seen, reason)
+    :take_back => rulings.take_back(edit db, edit tx, seen, reason)
+    :call_off => rulings.call_off(edit db, edit tx, seen, reason)
+  }
+}
+
+// What's said makes no difference to any table but the history, or to whether it's saved.
+pub fn a_reason_stays_in_the_history(
+  db: State,
+  edit tx: Tx,
+  seen: Seen<Version>,
+  saying: Saying,
+  reasons: (Remark, Remark),
+) -> ProofOnly<Bool> fails nothing {
+  claim result
+
+  var one = copy db, other = copy db
+
+  // allow(lost-edit): both runs are only for comparing.
+  first = outcome(() => say(edit one, edit tx, seen, saying, reasons.0))
+
+  // allow(lost-edit): as above.
+  second = outcome(() => say(edit other, edit tx, seen, saying, reasons.1))
+
+  (one.history, other.history) = (copy db.history, copy db.history)
+  proof_only(identical(first, second) and identical(one, other))
+}
