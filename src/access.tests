@@ -76,10 +76,14 @@ fn set_up_users(name: Str) -> Customer {
   start_match(user, rival, 5).play([played("", :white)])
   start_match(leaver, user, 5).enter(played("", :white))
 
+  finished = start_match(user, regular, 1)
+  finished.play([played("", :white)])
+  _ = user.send(Server.matches.rematch(finished.seen()))
+
+  // This comes last, since the others try a request that only works once just before it's sent.
   settled = start_match(user, regular, 3)
   settled.quarrel(played("", :white), reason: "{name} is wrong")
   owner.send(Server.rulings.correct(settled.seen(), played("wb", :black), "{name} is right"))
-  _ = user.send(Server.matches.rematch(settled.seen()))
   Customer {
     people: [user, rival, regular],
     staff: [copy owner, copy clerk],  // They may see every user's data.
@@ -89,7 +93,7 @@ fn set_up_users(name: Str) -> Customer {
   }
 }
 
-// The search also needs a request that works for each other thing that can be done to a match.
+// The search also needs a request that works for each other change to a match or a person.
 fn set_up_for_search(name: Str) -> Customer {
   customer = set_up_users(name)
   (user, rival, owner) = (customer.people[0], customer.people[1], customer.staff[0])
@@ -103,5 +107,12 @@ fn set_up_for_search(name: Str) -> Customer {
   owner.send(Server.rulings.throw_out(board.seen(), "{name} played no such game"))
   owner.send(Server.rulings.take_back(board.seen(), "{name} asked"))
   owner.send(Server.rulings.call_off(board.seen(), "{name} went home"))
+
+  // The new owner plays in some of the user's matches, and can rule on the rest.
+  regular_id = customer.people[2].send(Server.account.my_id())
+  owner.send(Server.people.set_role(regular_id, :owner))
+
+  guest_id = owner.send(Server.people.invite("guest-{name}", "guest-{name}@example.com", :regular))
+  owner.send(Server.people.withdraw(guest_id))
   customer
 }

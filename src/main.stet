@@ -11,6 +11,7 @@ import server/compression
 import server/config
 import server/earlier_pages
 import server/http
+import server/members
 import server/private_rows
 import server/saved_state
 import ./access
@@ -23,6 +24,9 @@ import ./state { database }
 // privacy.stet proves that a reason isn't copied elsewhere as it's saved.
 claim never uses private_rows.read_as except [access.event, state.State.rules]
 claim never uses private_rows.Private.read_for_index
+
+// Apart from the owner whom the settings add, a role is only set by give_role, which is for owners.
+claim never uses members.set_role except [people.give_role, people.add_first_owner]
 
 // So that what a person saw can only come from their request.
 claim never uses calls.Seen.of

@@ -32,7 +32,7 @@ test "an opponent has to be someone else who plays here" {
   play(() => {
     (owner, (ann, ann_id), (_, bo_id)) = (signed_in("owner"), invited("ann"), invited("bo"))
     owner.send(Server.people.set_disabled(bo_id, true))
-    owner.send(Server.people.invite("cy", "cy@example.com", :regular))
+    _ = owner.send(Server.people.invite("cy", "cy@example.com", :regular))
     expect ann.send(Server.matches.opponents()).map(it => it.id) == [id_of(owner, "owner")]
 
     (id, reason) = each(

@@ -62,10 +62,17 @@ export query list(staff: Staff) -> List<Person> {
   })
 }
 
-// Adds a member, and mails them a link. Until they've used it, inviting them again sends a new one.
+// Adds a member, mails them a link, and returns their id. Until they've used the link, inviting
+// them again sends a new one.
+//
 // Checking the mail settings needs a port, which a transaction can't use. So this returns `After`,
 // and Invitation's `save` is the transaction.
-export mutation invite(_: Staff, name: UserName, email: Text, role: Role) -> After<Invitation, ()> {
+export mutation invite(
+  _: Staff,
+  name: UserName,
+  email: Text,
+  role: Role,
+) -> After<Invitation, Text> {
   account_mail.check_can_send()
   After(Invitation { name, email, role })
 }
@@ -73,11 +80,12 @@ export mutation invite(_: Staff, name: UserName, email: Text, role: Role) -> Aft
 data Invitation { name: UserName, email: Text, role: Role }
 
 Invitation is backend.Change {
-  fn save(self, staff: Staff, edit db: State, edit tx: Tx) {
+  fn save(self, staff: Staff, edit db: State, edit tx: Tx) -> Text {
     if @role is not :regular { roles.check_at_least(staff.role, :owner) }
     member = password_reset.invite(edit tx, @email, members.as_staff(staff), database)
-    members.set_role(edit tx, member.id, @role.rank(), members.as_staff(staff), database)
+    if member.role != @role.rank() { give_role(staff, edit tx, member.id, @role) }
     account.set_name(edit db, member.id, @name)
+    member.id
   }
 }
 
@@ -88,6 +96,14 @@ export mutation withdraw(staff: Staff, edit db: State, edit tx: Tx, id: Text) {
 }
 
 export mutation set_role(staff: Staff, edit _db: State, edit tx: Tx, id: Text, role: Role) {
+  give_role(staff, edit tx, id, role)
+}
+
+pub fn give_role(staff: Staff, edit tx: Tx, id: Str, role: Role) {
+  claim before members.set_role(_, member_id, rank, _, _) {
+    staff.role >= Role.owner.rank() and member_id == id and rank == role.rank()
+  }
+
   roles.check_at_least(staff.role, :owner)
   members.set_role(edit tx, id, role.rank(), members.as_staff(staff), database)
 }

@@ -9,7 +9,7 @@ import ./roles { Role }
 // Returns someone whom the owner has invited, and their account's id.
 pub fn invited(name: Str, role: Role = :regular) -> (TestClient, Text) {
   (owner, since) = (signed_in("owner"), checkpoint())
-  owner.send(Server.people.invite(name, "{name.lower_ascii()}@example.com", role))
+  _ = owner.send(Server.people.invite(name, "{name.lower_ascii()}@example.com", role))
   anonymous().send(Server.reset.set_password(mailed_code(name, since), "a-password"))
   (signed_in(name), id_of(owner, name))
 }

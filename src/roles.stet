@@ -11,6 +11,9 @@ pub table Role.rank(self) -> Int {
   :owner   => 5
 }
 
+// Whatever needs an owner is closed to staff, and whatever needs staff is closed to regulars.
+claim Role.regular.rank() == 0 and 0 < Role.staff.rank() < Role.owner.rank()
+
 pub fn with_rank(rank: Int) -> Role {
   Role.all.filter(role => role.rank() <= rank).max_by(role => role.rank()) else :regular
 }

@@ -69,6 +69,10 @@ pub State is saved_state.Stored {
       only_own_name or tx.role >= Role.staff.rank(),
     )
 
+    // Roles decide who may settle a dispute.
+    is_owners_gift = tx.members.new_roles().is_empty() or tx.role >= Role.owner.rank()
+    tx.guard_rule("only an owner sets anyone's role", is_owners_gift)
+
     keeps_terms = every_change(before, after, tx, change => change.keeps_terms())
     kept_terms = tx.keeps_rule(
       "a match is started by one of its players, and then keeps its players and length",

@@ -97,6 +97,15 @@ test "only staff can set someone else's name" {
   expect broken_rule(State {}, after, "bo", :staff) is none
 }
 
+test "only an owner sets anyone's role" {
+  role = each(Role.all)
+  var tx = saved_state.fake_tx("cy", Moment.epoch(), role.rank())
+  member = members.add_account(edit tx, "di@example.com", members.no_password(), database)
+  members.set_role(edit tx, member.id, each(Role.all).rank(), members.allowed_by_app(), database)
+  saved_state.run_rules(State {}, State {}, edit tx)
+  expect (tx.broken_rule is none) == (role is :owner)
+}
+
 test "a match is started by one of its players, with no games, and then keeps its terms" {
   fresh = unplayed()
   expect is_allowed("ann", none, fresh)

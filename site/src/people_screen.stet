@@ -18,7 +18,7 @@ view PeopleScreen() at "/people" in Shell {
   <form
     class="card"
     on.submit={
-      await Server.people.invite(form)
+      _ = await Server.people.invite(form)
       form.reset()
     }
   >
