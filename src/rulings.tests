@@ -61,16 +61,16 @@ test "an owner can't rule on their own match, and a second owner can" {
   })
 }
 
-fn attempt(client: TestClient, board: Board, action: Action) -> Reply {
-  seen = board.seen()
+// Only `enter` and `correct` use the game.
+pub fn send_action(client: TestClient, seen: Seen<Version>, action: Action, game: Game) -> Reply {
   match action {
-    :enter => client.post_call(Server.games.enter(seen, played("", :white)))
+    :enter => client.post_call(Server.games.enter(seen, game))
     :withdraw => client.post_call(Server.games.withdraw(seen))
     :confirm => client.post_call(Server.games.confirm(seen))
     :dispute => client.post_call(Server.games.dispute(seen, "Why"))
     :cancel => client.post_call(Server.matches.cancel(seen))
     :rematch => client.post_call(Server.matches.rematch(seen))
-    :correct => client.post_call(Server.rulings.correct(seen, played("", :black), "Why"))
+    :correct => client.post_call(Server.rulings.correct(seen, game, "Why"))
     :throw_out => client.post_call(Server.rulings.throw_out(seen, "Why"))
     :take_back => client.post_call(Server.rulings.take_back(seen, "Why"))
     :call_off => client.post_call(Server.rulings.call_off(seen, "Why"))
@@ -122,7 +122,8 @@ test "at each stage, each person is offered just what the server lets them do" {
       bring_to(board, scene)
       is_permitted = permitted(seat, scene).words().list().has(action.name)
       expect client.send(Server.matches.one(board.id)).allowed.has(action) == is_permitted
-      expect attempt(client, board, action).status() == if is_permitted { 200 } else { 403 }
+      expect send_action(client, board.seen(), action, played("", :black)).status()
+        == if is_permitted { 200 } else { 403 }
     }
   })
 }

@@ -1,0 +1,312 @@
+// Plays generated evenings on both the server and a paper match book, and compares the two. The
+// book is written from NOTES.md, and calls none of the server's rules or sums.
+import calls { Seen }
+import sim
+import server/scenarios { TestClient, kill, start, wait }
+import ../share/doubling { Figures }
+import ../share/game { Ending, Game, Side, played }
+import ./access { Action }
+import ./account { joined, signed_in }
+import ./cards { Version }
+import ./desk
+import ./event_row { Deed }
+import ./history
+import ./main { play }
+import ./matches
+import ./people
+import ./players
+import ./ranking
+import ./roles { Role }
+import ./rulings
+
+// ## The paper book
+
+type Person = ann | bo | cy | owner
+
+data Note { by: Person, deed: Deed }
+data Unconfirmed { by: Person, game: Game, is_disputed: Bool = false }
+
+data Page {
+  id: Text,
+  white: Person,
+  black: Person,
+  length: Int,
+  games: List<Game> = [],
+  waiting: Unconfirmed? = none,
+  is_called_off: Bool = false,
+  notes: List<Note>,
+}
+
+fn Page.has(self, person: Person) -> Bool { person == @white or person == @black }
+
+fn Page.seat(self, person: Person) -> Side {
+  if person == @white { :white } else { :black }
+}
+
+fn Page.rival(self, person: Person) -> Person {
+  if person == @white { @black } else { @white }
+}
+
+fn worth(game: Game) -> Int {
+  stake = 2.pow(game.doubles.size)
+  match game.ending {
+    :single => stake
+    :gammon => stake * 2
+    :refused => stake / 2
+  }
+}
+
+fn Page.has_won(self, person: Person) -> Bool {
+  @games.filter(it => it.winner == @seat(person)).sum(worth) >= @length
+}
+
+fn Page.is_over(self) -> Bool { @has_won(@white) or @has_won(@black) }
+
+fn Page.can_take(self, next: Game) -> Bool {
+  var scores = [0, 0], has_had_crawford = false
+  for game in @games {
+    if scores.has(@length - 1) { has_had_crawford = true }
+    scores[Int(game.winner)] += worth(game)
+  }
+
+  not @is_over() and (next.doubles.is_empty() or has_had_crawford or not scores.has(@length - 1))
+}
+
+// Returns the page as the action leaves it, or none if that isn't allowed.
+fn Page.after(self, by: Person, is_owner: Bool, action: Action, game: Game) -> Page? {
+  if @is_called_off { return none }
+  (plays, rules, number) = (@has(by), is_owner and not @has(by), @games.size + 1)
+  var page = Page { ..self, waiting: none }
+  deed: Deed = match (action, @waiting) {
+    (:enter, none) if plays and @can_take(game) => {
+      page.waiting = Unconfirmed { by, game }
+      :entered(number, game)
+    }
+    (:withdraw, some(entry)) if entry.by == by => :withdrew(number)
+    (:confirm, some(entry)) if rules or (plays and entry.by != by) => {
+      page.games.push(entry.game)
+      :confirmed(number)
+    }
+    (:dispute, some(entry)) if plays and entry.by != by and not entry.is_disputed => {
+      page.waiting = Unconfirmed { ..entry, is_disputed: true }
+      :disputed(number)
+    }
+    (:correct, some(_)) if rules and @can_take(game) => {
+      page.games.push(game)
+      :corrected(number, game)
+    }
+    (:throw_out, some(_)) if rules => :threw_out(number)
+    (:take_back, none) if rules and number > 1 => {
+      _ = page.games.pop()
+      :took_back(number - 1)
+    }
+    (:cancel, none) if plays and number == 1 => :called_off
+    (:call_off, _) if rules => :called_off
+    else => return none
+  }
+
+  page.is_called_off = deed is :called_off
+  page.notes.push(Note { by, deed })
+  page
+}
+
+// Follows the cube through one game, a double at a time.
+fn count_doubles(edit figures: Figures, game: Game, side: Side) {
+  var stake = 1, first_chance: Int? = none
+  for i, offerer in game.doubles {
+    is_refused = game.ending is :refused and i == game.doubles.size - 1
+    if offerer == side {
+      figures.offered += 1
+      if is_refused { figures.collected += stake }
+    } else if is_refused {
+      figures.refused += 1
+      figures.paid += stake
+    } else {
+      figures.accepted += 1
+      first_chance = first_chance else stake
+    }
+
+    stake *= 2
+  }
+
+  if first_chance is some(price) {
+    points = if game.winner == side { worth(game) } else { -worth(game) }
+    figures.points += points
+    figures.gain += points + price
+  }
+}
+
+// ## An evening
+
+// The last page to change comes first.
+data Cafe {
+  clients: List<TestClient>,
+  ids: List<Text>,
+  roles: List<Role> = [:regular, :regular, :regular, :owner],
+  pages: List<Page> = [],
+}
+
+fn Cafe.client(self, person: Person) -> TestClient { @clients[Int(person)] }
+fn Cafe.is_owner(self, person: Person) -> Bool { @roles[Int(person)] is :owner }
+
+fn Cafe.pages_of(self, person: Person) -> List<Page> {
+  @pages.filter(it => it.has(person) and not it.is_called_off)
+}
+
+fn Cafe.begin(edit self, white: Person, black: Person, length: Int, id: Str) {
+  @pages.insert(0, Page { id, white, black, length, notes: [Note { by: white, deed: :started }] })
+}
+
+// Returns whether it was accepted. With `is_stale`, the person is looking at the match as it was
+// before its last change.
+fn Cafe.attempt(edit self, at: Int, by: Person, action: Action, is_stale: Bool = false) -> Bool {
+  (page, client) = (copy @pages[at], @client(by))
+  seen = Seen.of(Version { id: page.id, revision: page.notes.size - if is_stale { 2 } else { 1 } })
+  if action is :rematch {
+    if is_stale or not page.has(by) or not page.is_over() or page.is_called_off {
+      expect client.send(Server.matches.rematch(seen)) fails _
+      return false
+    }
+
+    id = client.send(Server.matches.rematch(seen))
+    going = @pages_of(by).filter(it => it.has(page.rival(by)) and not it.is_over())
+    expect going.is_empty() or going.any(it => it.id == id)
+    if going.is_empty() { @begin(by, page.rival(by), page.length, id) }
+    return true
+  }
+
+  game = draw_game()
+  status = rulings.send_action(client, seen, action, game).status()
+  if not is_stale and page.after(by, @is_owner(by), action, game) is some(changed) {
+    expect status == 200
+    @pages.remove(at)
+    @pages.insert(0, changed)
+  } else {
+    expect status is 400 | 403 or (is_stale and status == 409)
+  }
+
+  status == 200
+}
+
+fn Cafe.compare(self, viewer: Person) {
+  client = @client(viewer)
+  for page in @pages {
+    card = client.send(Server.matches.one(page.id))
+    expect card.sheet.games == page.games and card.waiting?.game == page.waiting?.game
+    lines = client.send(Server.history.of_match(page.id)).reversed()
+    expect lines.map(it => (it.name.lower_ascii(), it.deed))
+      == if page.has(viewer) or @is_owner(viewer) {
+        page.notes.map(it => (Text(it.by.name), it.deed))
+      } else {
+        []
+      }
+  }
+
+  theirs = @pages_of(viewer)
+  expect client.send(Server.matches.mine()).map(it => it.version.id)
+    == theirs.filter(it => not it.is_over()).map(it => it.id)
+  counts = client.send(Server.desk.counts())
+  expect counts.to_confirm == theirs.count(
+    it => it.waiting is some(entry) and entry.by != viewer and not entry.is_disputed
+  )
+  disputes = @pages.count(it => not it.has(viewer) and it.waiting?.is_disputed == true)
+  expect counts.disputes == if @is_owner(viewer) { some(disputes) } else { none }
+  @compare_record(viewer)
+}
+
+fn Cafe.wins(self, person: Person) -> Int { @pages_of(person).count(it => it.has_won(person)) }
+
+fn Cafe.compare_record(self, person: Person) {
+  (client, id, theirs) = (@client(person), @ids[Int(person)], @pages_of(person))
+  var doubles = Figures {}, faced = List<(Text, Int, Int)>()
+  for page in theirs {
+    for i, game in reverse page.games {
+      count_doubles(edit doubles, game, page.seat(person))
+      points = if game.winner == page.seat(person) { worth(game) } else { -worth(game) }
+      if game.doubles.any(it => it != page.seat(person)) { faced.push((page.id, i + 1, points)) }
+    }
+  }
+
+  profile = client.send(Server.players.profile(id))
+  expect profile.matches.map(it => it.version.id) == theirs[..min(8, theirs.size)].map(it => it.id)
+  expect profile.doubled_games.map(it => (it.match_id, it.number, it.points)) == faced
+  for rival in Person.all.filter(it => it != person) {
+    between = theirs.filter(it => it.has(rival))
+    shown = profile.rivalries.first_where(it => it.opponent.id == @ids[Int(rival)])
+    expect (shown?.won else 0, shown?.lost else 0)
+      == (between.count(it => it.has_won(person)), between.count(it => it.has_won(rival)))
+  }
+
+  standing = client.send(Server.ranking.everyone()).first_where(it => it.id == id)
+  expect standing == profile.standing
+    and (standing is none) == theirs.all(it => it.games.is_empty())
+  if standing is some(line) {
+    expect line.place == 1 + Person.all.count(it => @wins(it) > @wins(person))
+    expect line.record.won == @wins(person) and line.record.doubles == doubles
+    expect line.record.lost == theirs.count(it => it.has_won(it.rival(person)))
+  }
+}
+
+fn draw_game() -> Game {
+  offers = sim.one_of(["", "", "", "w", "b", "wb", "bw", "wbw", "bwbwbw"])
+  (winner, ending) = (sim.one_of(Side.all), sim.one_of(Ending.all))
+  is_impossible = ending is :refused and not offers.ends_with(winner.name[..1])
+  played(offers, winner, if is_impossible { :single } else { ending })
+}
+
+// Most actions that are drawn blindly are refused, so many steps play a game from start to finish.
+fn Cafe.take_a_step(edit self) {
+  (kind, person, action) = (Sim.below(20), sim.one_of(Person.all), sim.one_of(Action.all))
+  is_idle = @pages[..min(3, @pages.size)].all(it => it.is_over() or it.is_called_off)
+  if kind == 0 or @pages.is_empty() or (is_idle and kind < 10) {
+    (rival, length) =
+      (sim.one_of(Person.all.filter(it => it != person)), sim.one_of([1, 3, 5, 9, 25]))
+    id = @client(person).send(Server.matches.start(@ids[Int(rival)], length))
+    @begin(person, rival, length, id)
+    return
+  }
+
+  at = Sim.below(min(3, @pages.size))
+  player = sim.one_of([@pages[at].white, @pages[at].black])
+  match kind {
+    1 if person is not :owner => {
+      role = sim.one_of(Role.all)
+      @client(:owner).send(Server.people.set_role(@ids[Int(person)], role))
+      @roles[Int(person)] = role
+    }
+    2..=13 if @pages[at].waiting is some(entry) => {
+      settling = sim.one_of([Action.withdraw, :confirm, :correct, :throw_out])
+      _ = @attempt(at, if settling is :withdraw { entry.by } else { :owner }, settling)
+    }
+    2..=13 => {
+      opponent = @pages[at].rival(player)
+      if not @attempt(at, player, :enter) { return }
+      if kind < 12 {
+        _ = @attempt(0, opponent, if kind < 10 { :confirm } else { :dispute })
+      }
+    }
+    else => {
+      by = sim.one_of([player, person, :owner])
+      for next in [action, sim.one_of(Action.all), sim.one_of(Action.all)] {
+        if @attempt(at, by, next, is_stale: kind == 19) { return }
+      }
+    }
+  }
+}
+
+test "the server agrees with a paper match book" (_seed: sim.Seed) with scenarios {
+  set_time_limit(5m)
+  play(() => {
+    clients = [joined("Ann"), joined("Bo"), joined("Cy"), signed_in("owner")]
+    var cafe = Cafe { clients, ids: clients.map(it => it.send(Server.account.my_id())) }
+    for step in 1..=120 {
+      cafe.take_a_step()
+      wait(1s)
+      if step % 10 == 0 { cafe.compare(sim.one_of(Person.all)) }
+    }
+
+    kill()
+    start([])
+    for person in Person.all { cafe.compare(person) }
+  })
+}
