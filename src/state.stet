@@ -69,6 +69,18 @@ pub State is saved_state.Stored {
       only_own_name or tx.role >= Role.staff.rank(),
     )
 
+    // The ranking goes through the names, so a player who had none would drop out of it.
+    are_named = matches.all_new_values(
+      before.matches,
+      it => (it.white_id, it.black_id),
+      ((white_id, black_id)) => names.has(white_id) and names.has(black_id),
+    )
+    stay_named = names.all_changes(
+      before.names,
+      (id, _, name) => name is not none or matches.count_by(it => it.player, id) == 0,
+    )
+    tx.guard_rule("everyone who has a match has a name", are_named and stay_named)
+
     // Roles decide who may settle a dispute.
     is_owners_gift = tx.members.new_roles().is_empty() or tx.role >= Role.owner.rank()
     tx.guard_rule("only an owner sets anyone's role", is_owners_gift)

@@ -55,6 +55,14 @@ fn possible_lines(by: Str) -> List<Private<Event>> {
   deeds.map(deed => line(by, deed)) + deeds.map(deed => line(by, deed, has_reason: true))
 }
 
+fn with_names() -> State {
+  var db = State {}
+  db.names.put("ann", "Ann")
+  db.names.put("bo", "Bo")
+  db.names.put("cy", "Cy")
+  db
+}
+
 fn broken_rule(before: State, after: State, user_id: Str, role: Role) -> Text? {
   var tx = saved_state.fake_tx(user_id, Moment.epoch(), role.rank())
   saved_state.run_rules(before, after, edit tx)
@@ -69,7 +77,7 @@ fn rule_against(
   now: Match?,
   recorded: Private<Event>,
 ) -> Text? {
-  var before = State {}, after = State {}
+  var before = with_names(), after = with_names()
   revision = if was is none { 0 } else { 1 }
   if was is some(saved) { before.matches.put("1", saved) }
   if now is some(saved) { after.matches.put("1", Match { ..saved, revision }) }
@@ -95,6 +103,15 @@ test "only staff can set someone else's name" {
   expect broken_rule(State {}, after, "ann", :regular) is none
   expect broken_rule(State {}, after, "bo", :regular) is not none
   expect broken_rule(State {}, after, "bo", :staff) is none
+}
+
+test "everyone who has a match has a name" {
+  id = each("ann", "bo", "cy")
+  var after = just_started()
+  after.names.remove(id)
+  expected: Text? = if id == "cy" { none } else { "everyone who has a match has a name" }
+  expect broken_rule(just_started(), after, "ann", :owner) == expected
+  expect broken_rule(State {}, after, "ann", :owner) == expected
 }
 
 test "only an owner sets anyone's role" {
@@ -179,7 +196,7 @@ test "a player can only call off an unplayed match, and that's final" {
 
 // A match that Ann has started, with its first line.
 fn just_started() -> State {
-  var db = State {}
+  var db = with_names()
   db.matches.put("1", unplayed())
   db.history.put(("1", 0), line("ann", :started))
   db
@@ -213,7 +230,7 @@ test "every change to a match goes in its history, which is never rewritten" {
 
 test "history has no line for something that didn't happen" {
   var after = just_started()
-  before = if each(true, false) { just_started() } else { State {} }
+  before = if each(true, false) { just_started() } else { with_names() }
   after.history.put(each(("1", 1), ("1", -1), ("2", 0)), line("ann", :called_off))
   expect broken_rule(before, after, "ann", :owner)
     == "history has no line for something that didn't happen"
