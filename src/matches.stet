@@ -57,6 +57,8 @@ export query mine(user: User, db: State) -> List<MatchCard> {
 }
 
 fn going(matches: Matches, player_id: Str) -> List<(Text, Match)> {
+  claim every (match_id, saved) in result { matches.row(match_id) == saved }
+
   access.latest_of(matches, player_id).filter(((_, saved)) => saved.stage().is_going())
 }
 

@@ -60,6 +60,8 @@ fn story_of(names: Names, matches: Matches, id: Str) -> Profile {
 }
 
 fn latest_few(matches: Matches, id: Str) -> List<(Text, Match)> {
+  claim every (match_id, saved) in result { matches.row(match_id) == saved }
+
   var latest = access.latest_of(matches, id)
   latest.truncate(matches_shown)
   latest
