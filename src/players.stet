@@ -34,12 +34,8 @@ const matches_shown = 8
 const games_shown = 100
 
 export query profile(user: User, db: State, id: Text) -> Profile {
-  claim if succeeds and result.standing is some(shown) {
-    shown.id == id and is_record(shown.record, id, all_matches(db.matches))
-  }
-
-  claim if succeeds and all_matches(db.matches).sum(it => games_played(id, it)) > 0 {
-    result.standing is not none
+  claim if succeeds {
+    result.standing == story_of(db.names, db.matches, id).standing
   }
 
   story = story_of(db.names, db.matches, id)
@@ -48,6 +44,14 @@ export query profile(user: User, db: State, id: Text) -> Profile {
 
 // All of a profile but its cards, which depend on who is looking.
 fn story_of(names: Names, matches: Matches, id: Str) -> Profile {
+  claim if succeeds and result.standing is some(shown) {
+    shown.id == id and is_record(shown.record, id, all_matches(matches))
+  }
+
+  claim if succeeds and all_matches(matches).sum(it => games_played(id, it)) > 0 {
+    result.standing is not none
+  }
+
   player = access.any_player(names, id)
   latest = access.latest_of(matches, id)
   Profile {
@@ -59,7 +63,7 @@ fn story_of(names: Names, matches: Matches, id: Str) -> Profile {
   }
 }
 
-fn latest_few(matches: Matches, id: Str) -> List<(Text, Match)> {
+pub fn latest_few(matches: Matches, id: Str) -> List<(Text, Match)> {
   claim every (match_id, saved) in result { matches.row(match_id) == saved }
 
   var latest = access.latest_of(matches, id)

@@ -30,25 +30,31 @@ fn outcome<T, E>(call: fn() -> T fails E) -> Outcome<T, E> {
 // Puts any other event, with any other remark, in place of one line.
 pub data Rewrite { match_id: Text, revision: Int, event: Event }
 
-// Whether an outsider gets the same reply or refusal after the rewrite. This doesn't call
-// access.stet, or a slip there would change the rule too.
+fn Rewrite.apply(self, edit db: State) {
+  db.history.put((@match_id, @revision), Private(@match_id, @event))
+}
+
+// Whether the line is one that the user mustn't read. This doesn't call access.stet, or a slip
+// there would change the rule too. `State.rules` has each line owned by its own match.
+fn Rewrite.is_secret_from(self, db: State, user: User) -> Bool {
+  db.history.get((@match_id, @revision))?.owner == @match_id
+    and db.matches.get(@match_id) is some(saved)
+    and user.id != saved.white_id
+    and user.id != saved.black_id
+    and user.role < Role.owner.rank()
+}
+
+// Whether an outsider gets the same reply or refusal after the rewrite.
 fn is_hidden<T: Owned, E: Owned>(
   edit db: State,
   user: User,
   rewrite: Rewrite,
   query: fn(State) -> T fails E,
 ) -> ProofOnly<Bool> fails nothing {
-  saved = db.matches.get(rewrite.match_id) else return proof_only(true)
-  if user.id == saved.white_id or user.id == saved.black_id or user.role >= Role.owner.rank() {
-    return proof_only(true)
-  }
-
-  // `State.rules` has each line owned by its own match.
-  key = (rewrite.match_id, rewrite.revision)
-  if db.history.get(key)?.owner != rewrite.match_id { return proof_only(true) }
+  if not rewrite.is_secret_from(db, user) { return proof_only(true) }
 
   before = outcome(() => query(db))
-  db.history.put(key, Private(rewrite.match_id, rewrite.event))
+  rewrite.apply(edit db)
   after = outcome(() => query(db))
   proof_only(identical(before, after))
 }
@@ -114,7 +120,17 @@ pub fn profile_tells_nothing(
 ) -> ProofOnly<Bool> fails nothing {
   claim result
 
-  is_hidden(edit db, user, rewrite, it => players.profile(user, it, id))
+  if not rewrite.is_secret_from(db, user) { return proof_only(true) }
+
+  before = outcome(() => players.profile(user, db, id))
+  cards_before = cards.all(db, user, players.latest_few(db.matches, id))
+  rewrite.apply(edit db)
+  after = outcome(() => players.profile(user, db, id))
+  cards_after = cards.all(db, user, players.latest_few(db.matches, id))
+
+  // This is `is_hidden` with one more step, without which the search is too long to rely on.
+  prove identical(cards_before, cards_after)
+  proof_only(identical(before, after))
 }
 
 // ## Writing
