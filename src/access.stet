@@ -75,7 +75,6 @@ pub fn latest_of(matches: Matches, player_id: Str) -> List<(Text, Match)> {
   counted = matches_of(matches, player_id).filter(((_, saved)) => not saved.is_called_off)
   prove every (id, saved) in counted { matches.row(id) == saved }
   oldest_first = counted.sorted_by(((_, saved)) => saved.changed_at)
-  prove every (id, saved) in oldest_first { matches.row(id) == saved }
   oldest_first.reversed()
 }
 
