@@ -8,6 +8,7 @@ Each has the answer that the app gives today.
 3. **May the owner rule on a match that they play in?** No. There they're a player like any other. A second owner can settle it, or the two players can agree.
 4. **Can anyone double in a match to 1 point?** No. Both begin within a point of winning, so its only game is the one without doubling.
 5. **Is there a triple win (a "backgammon")?** No. The spec names only the gammon, so it's entered as one.
+6. **Does an invitation lapse when whoever sent it is demoted?** No. It stands, with its role, until it's withdrawn or expires. So after removing an owner, look under People for any owners that they invited.
 
 ## Rules that must always hold
 
@@ -18,13 +19,17 @@ Each has the answer that the app gives today.
 - Nobody doubles in the one game after someone first comes within a point of winning (the Crawford game). Doubling is allowed in every other game.
 - The first player to reach the match's points wins it, and no game is added after that.
 
+### Ranking
+- A player's wins, losses and figures for doubles cover every game of theirs that counts, once, and no other.
+- Everyone who has a match has a name, and is ranked once if they have a game that counts.
+
 ### Confirming
 - A game counts only once the opponent or an owner confirms it. Until then it's in no score, ranking or figure.
 - Nobody confirms a game that they entered, and only a match's two players enter its games.
 - What's confirmed is what the person was looking at, and no game counts twice.
 - Only an owner who isn't playing can settle a dispute over the players' heads, take back a game that counts, or call off a match that has a game in it.
 - A match's players and length never change, and a match that's called off stays that way.
-- Everything that's done to a match goes in its history, which is never rewritten.
+- Everything that's done to a match goes in its history, which is never rewritten. Each line says truly who did what to which game, and when, and there's none for anything else.
 
 ### Who sees and does what
 - **A visitor** sees no match and no name. They can join, sign in or reset their password.
@@ -32,6 +37,7 @@ Each has the answer that the app gives today.
 - A match's history, with what was said in a dispute, is only for its two players and the owners.
 - **Staff** are regulars who can also see email addresses, invite regulars and disable them. They have no say in a match.
 - **An owner** can do all that staff can, gives out roles, and confirms, corrects or throws out games in other people's matches.
+- Nobody changes their own role or disables themselves, so an owner is always left. A new role applies from the next request.
 
 ## Other rules that a user would notice
 - A match is to between 1 and 25 points, and the stake stops at 64, as the cube does.

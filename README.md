@@ -17,31 +17,58 @@ Anyone with an email address can join, so someone with two accounts could confir
     stet release            # writes the server, with the page in it, to out/
 
 ## What's proved
-About scoring, for every game and score sheet:
+The proofs are about the server and the rules in share/, and about calls that return. They take Stet's word for its store and for who is signed in. None covers the page.
+
+**Scoring,** for every game and score sheet:
 - A game is worth its stake, and a gammon twice that. A refused double pays the stake from before the offer.
 - A game can be added exactly when the match isn't over and the game isn't a doubled Crawford game. It adds its points to its winner alone, and both players can't win a match.
 - The Crawford game is the one after someone first comes within a point. There's never a second, and a player who is one point short has had one or is about to.
 - The gain from accepting is the game's result, less the result of refusing the first double faced. It's positive for a game that was won, and negative for one that was lost.
-- A player's wins are the matches in which they reached the points, leaving out those called off. The ranking is in order of wins, and a place is one more than the number of players with more.
 
-About every change that the server can save:
+**The ranking and the figures for doubles,** for any saved matches:
+- A player's wins, losses, games and seven figures for doubles are the totals over the score sheets of all their matches, leaving out those called off. A waiting or disputed game makes no difference, and taking a game back removes it from the sheet.
+- In any game, each double that one player offered, the other accepted or refused, and what one collected, the other paid.
+- The ranking lists each named person who has a game that counts, once, with their own record, and nobody else. It's in order of wins, and a place is one more than the number of players with more. The sort puts fewer losses first in a tie.
+- A player's screen is sent that same line of the ranking. Its lists of rivals, games and matches are only tested.
+
+**Every change that the server can save:**
 - A game counts only when the opponent confirms just what was entered, or an owner who isn't playing confirms or corrects it. That uses the entry up.
 - Only a match's players enter games, each in their own name. A player can't alter an entry or discard the opponent's, and only the opponent can dispute it.
-- Only an owner who isn't playing takes back a game, or calls off a match that has one. A match that's called off never changes again, and no match changes its players or length.
-- Each change adds a line to the match's history, and no line is edited or removed.
+- Only an owner who isn't playing takes back a game, which is the last, or calls off a match that has one. A match that's called off never changes again, and no match changes its players or length.
+- Each change raises the match's revision by one, and adds one line to its history. The line belongs to that match, and has the right person, time, deed, game and game's number. It has a reason exactly when it's a dispute or a ruling. No other line is added, and none is edited or removed.
 
-One function alone can read a line of history, and it's proved to refuse a caller who is neither a player of that match nor an owner. That each query passes it the real caller is only tested.
+These are checked again as each change is saved. They say nothing of rows that an earlier release saved.
+
+**Decisions:**
+- Each of today's mutations changes a match only at the revision that the request names, and so will any new one that saves through history.save.
+- If Confirm works, it adds the game that the person was sent to the sheet that they were sent, and sending it again fails. That the page draws that game, and sends back its revision, is only tested.
+- An entry or a confirmation is accepted exactly when it's allowed and up to date. An entry or a correction saves the game that was sent. That the other actions are accepted when they should be is only tested.
+
+**What's said in a dispute:**
+- Apart from the rules above, only one function can open a line of history. It takes the signed-in user, whom a query can't make up, and opens the line exactly for that match's players and the owners.
+- For anyone else, rewriting a line changes no reply and no refusal about a match, the match book, the desk, the ranking or a player. The history's own query sends only lines that the user may open.
+- The reason for a dispute or a ruling makes no difference to any table but the history.
+
+The last two cover the exports named in src/privacy.stet, so a new one has to be added there. They don't cover timing. Anyone can see that a game is disputed, and how many changes a match has had.
+
+**Roles:** apart from the owner whom the settings add, only one function sets a role, and only for a caller who is an owner.
+
+## What's checked as it runs
+- Whenever a game is made, received or read back: players take turns with the cube, up to 64, and a refused double is won by whoever offered it.
+- On every change: only an owner sets a role, only staff set someone else's name, no two names are alike, and everyone who has a match has a name.
 
 ## What's only tested
-- That players take turns with the cube, up to 64, and that a refused double is won by whoever offered it. These are checked whenever a game is made or received.
-- That a decision from an out-of-date screen is refused, and what happens with races, lost replies, crashes and restarts.
-- Finding a player's matches, counting their losses, adding up their figures for doubles, and the order among players who tie.
-- That others can't learn what was said in a dispute, or anyone's email address.
-- Accounts, roles, and everything on the page.
+- Players' rivals and lists, the badges, and that a history is shown whole and in order. src/model.tests compares these, and which actions are accepted, with a paper match book over generated evenings.
+- Rematches, the match book's search, and the order of names in a tie.
+- Races, lost replies, crashes and restarts.
+- That a role takes effect, and ends, at the next request, that nobody changes their own, and that an owner is always left.
+- That only staff can learn an email address.
+- Accounts, invitations, and everything on the page.
 
 ## Where things are
 - share/ has the rules of backgammon, which the server and the page both use. Start with game.stet and sheet.stet.
-- src/ is the server. state.stet has the saved data, match_rules.stet how a match may change, and access.stet who may do what.
+- src/ is the server. state.stet has the saved data, match_rules.stet how a match may change, history_rules.stet what its history has to say, and access.stet who may do what.
+- share/doubling_spec.stet, and standings_spec.stet, deciding.stet and privacy.stet in src/, are only for proofs. proofs/ keeps the ones that took a long search.
 - site/ is the page, which starts in site/src/app.stet.
 
 The page uses Stet's look, data_table, dialog, combobox, menus, toasts, relative_time, avatar and icons. It leaves out tabs, since each section is a screen with its own address. Stet has no part for charts, so the scoreboard and the bars are drawn here.
