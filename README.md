@@ -29,7 +29,7 @@ The proofs are about the server and the rules in share/, and about calls that re
 - A player's wins, losses, games and seven figures for doubles are the totals over the score sheets of all their matches, leaving out those called off. A waiting or disputed game makes no difference, and taking a game back removes it from the sheet.
 - In any game, each double that one player offered, the other accepted or refused, and what one collected, the other paid.
 - The ranking lists each named person who has a game that counts, once, with their own record, and nobody else. It's in order of wins, and a place is one more than the number of players with more. The sort puts fewer losses first in a tie.
-- A player's screen is sent that same line of the ranking. Its lists of rivals, games and matches are only tested.
+- A player's screen is sent that same record. The place shown there, and its lists of rivals, games and matches, are only tested.
 
 **Every change that the server can save:**
 - A game counts only when the opponent confirms just what was entered, or an owner who isn't playing confirms or corrects it. That uses the entry up.
