@@ -114,5 +114,8 @@ fn set_up_for_search(name: Str) -> Customer {
 
   guest_id = owner.send(Server.people.invite("guest-{name}", "guest-{name}@example.com", :regular))
   owner.send(Server.people.withdraw(guest_id))
+
+  // This leaves a link that the search can use to set a password.
+  _ = owner.send(Server.people.invite("new-{name}", "new-{name}@example.com", :staff))
   customer
 }
