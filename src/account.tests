@@ -127,3 +127,11 @@ test "spaces don't make a name new" with scenarios {
       and e.message.contains("has that name already")
   })
 }
+
+test "nobody can pass for Ann by adding a character that doesn't show" with scenarios {
+  play(() => {
+    (_, bo) = (joined("Ann"), joined("Bo"))
+    expect bo.send(Server.account.rename(Edit.of("Bo", "Ann\u{200b}"))) fails e
+      and e.message.contains("has that name already")
+  })
+}
