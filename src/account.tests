@@ -1,5 +1,6 @@
 // Scenes get their users from `joined`, `signed_in` and `join_by_form`, and from people.tests.
 import test_tabs { BrowserTab, open_tab }
+import unicode
 import server/scenarios {
   Checkpoint, Reply, TestClient, anonymous, as_user, becomes_true, checkpoint, last_as_reply,
 }
@@ -134,4 +135,58 @@ test "nobody can pass for Ann by adding a character that doesn't show" with scen
     expect bo.send(Server.account.rename(Edit.of("Bo", "Ann\u{200b}"))) fails e
       and e.message.contains("has that name already")
   })
+}
+
+// ## Names that look alike
+
+fn chars_where(is_wanted: fn(Char) -> Bool) -> List<Char> {
+  var found = List<Char>()
+  for code in 0..=0x10ffff {
+    if Char.of(u32(code)) is some(c) and is_wanted(c) { found.push(c) }
+  }
+
+  found
+}
+
+fn is_free_beside_ann_lee(typed: Str) -> Bool {
+  var db = State {}
+  db.names.put("ann", "Ann Lee")
+  name = UserName.of(typed) else return false
+  set_name(edit db, "bo", name) catch _ { return false }
+  true
+}
+
+test "no character that draws nothing makes a name new, or is a name by itself" {
+  for c in chars_where(c => unicode.is_default_ignorable(c) or unicode.category(c) is :control) {
+    for typed in ["{c}Ann Lee", "An{c}n Lee", "Ann {c} Lee", "Ann Lee{c}", "{c}", "{c} {c}"] {
+      expect not is_free_beside_ann_lee(typed)
+    }
+  }
+}
+
+test "no kind of space makes a name new" {
+  // The last is Braille's blank.
+  for c in chars_where(c => c.is_space()) + ['\u{2800}'] {
+    for typed in ["{c}Ann Lee", "Ann{c}Lee", "Ann {c}Lee", "Ann Lee{c}", "{c}"] {
+      expect not is_free_beside_ann_lee(typed)
+    }
+  }
+}
+
+test "nor does another form of the same letter" {
+  for c in chars_where(c => unicode.lower(unicode.nfkd("{c}")) == "a") {
+    expect not is_free_beside_ann_lee("{c}nn Lee")
+  }
+}
+
+// These would draw "Bo wins 12 points" as "Bo stniop 21 sniw", or "eeL nnA" as "Ann Lee".
+test "a name can't turn the text that follows it around" {
+  for c in chars_where(c => c is '\u{202a}'..='\u{202e}' | '\u{2066}'..='\u{2069}') {
+    expect not is_free_beside_ann_lee("Bo{c}") and not is_free_beside_ann_lee("{c}eeL nnA")
+  }
+}
+
+test "real names are accepted, including those that are spelled with a hidden character" {
+  (persian, cook) = ("علی\u{200c}رضا", "Di 👩\u{200d}🍳")
+  expect is_free_beside_ann_lee(each("Ann Lée", "AnnLee", "李\u{3000}明", "דוד", persian, cook))
 }
