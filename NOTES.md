@@ -51,5 +51,6 @@ Each has the answer that the app gives today.
 - Games count toward the figures for doubles as soon as they're confirmed, even if their match isn't over.
 - Players who have won as many matches share a place. Among them, whoever has lost fewer is listed first. A player is ranked once they have a game that counts.
 - A player's screen lists the latest 100 games in which they faced a double. Their totals cover every game.
-- No two people have the same name, whatever its capitals or spacing. Anyone can change their own.
+- Nobody can take a name that differs from another's only in capitals, spacing, hidden characters or the form of a letter, such as a wide "Ａ". Anyone can change their own.
+- A name has to show something, and can't hold a control character or a mark that changes the text's direction.
 - Nobody can start a match with someone who is disabled, or who hasn't accepted their invitation. A disabled player's matches still count.

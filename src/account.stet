@@ -11,15 +11,22 @@ pub type UserName = state.UserName
 
 pub fn name_of(names: Names, user_id: Str) -> Text { names.get(user_id) else "" }
 
-// The id of whoever goes by this name, however it's capitalized.
-pub fn holder_of(db: State, name: Str) -> Text? {
-  db.names.find(it => it.name, state.name_key(name))?.0
+// The ids of whoever goes by this name, or by one that looks the same.
+pub fn holders_of(db: State, name: Str) -> List<Text> {
+  db.names.all_with_key(it => it.name, state.name_key(name)).keys()
+}
+
+fn check_legible(name: Str) {
+  if not state.is_legible(name) {
+    fail calls.invalid("That name has hidden characters. Try typing it afresh.", field: "name")
+  }
 }
 
 const name_is_taken = "Someone here has that name already. Try adding an initial."
 
 pub fn set_name(edit db: State, user_id: Str, name: UserName) {
-  if holder_of(db, name) is some(holder) and holder != user_id {
+  check_legible(name)
+  if holders_of(db, name).any(holder => holder != user_id) {
     fail calls.invalid(name_is_taken, field: "name")
   }
 
@@ -55,6 +62,7 @@ export mutation join(
   safe to repeat
 
   if not anyone_may_join { fail calls.forbidden("You need an invitation to join.") }
+  check_legible(name)
   account_mail.check_can_send()
   backend.sign_up_with_code(edit session, email, password, code, database, (draft, user) => {
     set_name(edit draft.state, user.id, name) catch _ { fail error.conflict(name_is_taken) }

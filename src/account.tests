@@ -137,6 +137,13 @@ test "nobody can pass for Ann by adding a character that doesn't show" with scen
   })
 }
 
+test "someone who joins with an illegible name is told so" with scenarios {
+  play(() => {
+    joining = Server.account.join("\u{3164}", "cy@example.com", "a-password", none)
+    expect anonymous().send(joining) fails e and e.message.contains("hidden characters")
+  })
+}
+
 // ## Names that look alike
 
 fn chars_where(is_wanted: fn(Char) -> Bool) -> List<Char> {

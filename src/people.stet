@@ -31,7 +31,7 @@ pub fn add_first_owner() {
 // A name that's taken mustn't stop a new owner from being added.
 fn free_owner_name(db: State) -> UserName {
   var name: Text = "Owner", number = 1
-  while account.holder_of(db, name) is not none {
+  while not account.holders_of(db, name).is_empty() {
     number += 1
     name = "Owner {number}"
   }

@@ -15,15 +15,37 @@ import ./roles { Role }
 pub type UserName = Text
   where not it.is_blank() and it.char_count() <= 40, "Enter a name of up to 40 characters."
 
-// Opponents are picked by name, so no two people may have the same one.
+// Opponents are picked by name, so `rules` lets nobody take one that's like another's. The index
+// isn't unique, since the server then wouldn't start if it had saved two such names in the past.
 pub data NameIndexes { name: store.Index<Text> }
 
 pub NameIndexes is store.Indexes<Text, UserName> {
-  fn add_keys(edit self, _id: Text, name: UserName) { @name.add_unique(name_key(name)) }
+  fn add_keys(edit self, _id: Text, name: UserName) { @name.add(name_key(name)) }
 }
 
-// A page shows a run of spaces as one, so those don't make a name different, and nor do capitals.
-pub fn name_key(name: Str) -> Text { unicode.name_key(name).words().list().join(" ") }
+// Capitals, spacing, hidden characters and other forms of a letter don't make a name different.
+// The key is empty for a name that shows nothing.
+pub fn name_key(name: Str) -> Text {
+  var shown = ""
+  for c in name.chars {
+    if not unicode.is_default_ignorable(c) {
+      shown.push_char(if c == braille_blank { ' ' } else { c })
+    }
+  }
+
+  unicode.words(unicode.name_key(unicode.nfkc(shown))).join(" ")
+}
+
+const braille_blank: Char = '\u{2800}'
+
+// A name has to show something, and mustn't disturb the sentence that it's put in.
+pub fn is_legible(name: Str) -> Bool {
+  for c in name.chars {
+    if c.is_unsafe_to_print() { return false }
+  }
+
+  not name_key(name).is_empty()
+}
 
 pub type State {
   // By user id. Show these to others, and not email addresses.
@@ -68,6 +90,13 @@ pub State is saved_state.Stored {
       "only staff can set someone else's name",
       only_own_name or tx.role >= Role.staff.rank(),
     )
+
+    are_distinct = names.all_changes(before.names, (_, _, new_name) => {
+      name = new_name else return true
+      is_legible(name) and names.count_by(it => it.name, name_key(name)) == 1
+    })
+
+    tx.guard_rule("a new name is legible, and isn't like anyone else's", are_distinct)
 
     // The ranking goes through the names, so a player who had none would drop out of it.
     are_named = matches.all_new_values(

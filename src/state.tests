@@ -105,6 +105,18 @@ test "only staff can set someone else's name" {
   expect broken_rule(State {}, after, "bo", :staff) is none
 }
 
+test "a new name is legible, and isn't like anyone else's" {
+  var after = with_names()
+  after.names.put("bo", each("ANN", "Ann\u{200b}", "\u{3164}", "Bo\u{202e}"))
+  expect broken_rule(with_names(), after, "bo", :regular)
+    == "a new name is legible, and isn't like anyone else's"
+
+  // One that's saved already holds nobody else up.
+  var later = copy after
+  later.names.put("cy", "Cyril")
+  expect broken_rule(after, later, "cy", :regular) is none
+}
+
 test "everyone who has a match has a name" {
   id = each("ann", "bo", "cy")
   var after = just_started()
