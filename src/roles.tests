@@ -108,12 +108,13 @@ test "staff invite and withdraw regulars, but can't touch an owner's invitation"
   })
 }
 
-test "an invitation stands after its sender is demoted, until someone withdraws it" {
+test "an owner who has been disabled can't come back by an invitation, and lock out the other" {
   play(() => {
     (owner, (ann, ann_id), since) = (signed_in("owner"), invited("Ann", :owner), checkpoint())
     _ = ann.send(Server.people.invite("Cy", "cy@example.com", :owner))
-    owner.send(Server.people.set_role(ann_id, :regular))
+    owner.send(Server.people.set_disabled(ann_id, true))
     anonymous().send(Server.reset.set_password(mailed_code("Cy", since), "a-password"))
-    expect signed_in("Cy").send(Server.account.is_owner())
+    locking_out = Server.people.set_disabled(id_of(owner, "owner"), true)
+    expect signed_in("Cy").send(locking_out) fails e and e.kind is :forbidden
   })
 }
