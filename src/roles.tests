@@ -118,3 +118,50 @@ test "an owner who has been disabled can't come back by an invitation, and lock 
     expect signed_in("Cy").send(locking_out) fails e and e.kind is :forbidden
   })
 }
+
+type Grant = in_invitation | by_inviting_again | by_promoting_the_invited
+type Removal = made_regular | made_staff | disabled
+
+test "no role that an owner gave is still waiting to be taken up once they're removed" {
+  (role, grant, removal) = (each(Role.staff, Role.owner), each(Grant.all), each(Removal.all))
+  play(() => {
+    (owner, (ann, ann_id)) = (signed_in("owner"), invited("Ann", :owner))
+    inviting = Server.people.invite("Cy", "cy@example.com", role)
+    if grant is not :in_invitation {
+      _ = owner.send(Server.people.invite("Cy", "cy@example.com", :regular))
+    }
+
+    if grant is :by_promoting_the_invited {
+      ann.send(Server.people.set_role(id_of(ann, "Cy"), role))
+    } else {
+      _ = ann.send(inviting)
+    }
+
+    match removal {
+      :made_regular => owner.send(Server.people.set_role(ann_id, :regular))
+      :made_staff => owner.send(Server.people.set_role(ann_id, :staff))
+      :disabled => owner.send(Server.people.set_disabled(ann_id, true))
+    }
+
+    waiting = owner.send(Server.people.list()).filter(it => it.is_invited)
+    expect waiting.map(it => it.role) == [:regular]
+  })
+}
+
+test "an invitation keeps its role while no owner is removed, and so does whoever has accepted" {
+  play(() => {
+    (owner, (_, ann_id), (_, bo_id)) =
+      (signed_in("owner"), invited("Ann", :owner), invited("Bo", :staff))
+    _ = owner.send(Server.people.invite("Cy", "cy@example.com", :owner))
+    di_id = owner.send(Server.people.invite("Di", "di@example.com", :owner))
+    owner.send(Server.people.set_role(di_id, :staff))
+    owner.send(Server.people.set_role(ann_id, :owner))
+    for is_disabled in [true, false] { owner.send(Server.people.set_disabled(bo_id, is_disabled)) }
+    expect owner.send(Server.people.list()).map(it => it.role)
+      == [:owner, :owner, :staff, :owner, :staff]
+
+    owner.send(Server.people.set_role(ann_id, :staff))
+    expect owner.send(Server.people.list()).filter(it => not it.is_invited).map(it => it.role)
+      == [:owner, :staff, :staff]
+  })
+}
