@@ -8,7 +8,7 @@ Each has the answer that the app gives today.
 3. **May the owner rule on a match that they play in?** No. There they're a player like any other. A second owner can settle it, or the two players can agree.
 4. **Can anyone double in a match to 1 point?** No. Both begin within a point of winning, so its only game is the one without doubling.
 5. **Is there a triple win (a "backgammon")?** No. The spec names only the gammon, so it's entered as one.
-6. **Does an invitation lapse when whoever sent it is demoted?** No. It stands, with its role, until it's withdrawn or expires. So after removing an owner, look under People for any owners that they invited.
+6. **What becomes of open invitations when an owner is demoted or disabled?** Each becomes a regular's, whoever sent it, and an owner can give the role back under People. Lowering only the removed owner's would mean recording who sent each. Anyone who has accepted already keeps their role, so look through People after removing an owner.
 
 ## Rules that must always hold
 
@@ -38,6 +38,7 @@ Each has the answer that the app gives today.
 - **Staff** are regulars who can also see email addresses, invite regulars and disable them. They have no say in a match.
 - **An owner** can do all that staff can, gives out roles, and confirms, corrects or throws out games in other people's matches.
 - Nobody changes their own role or disables themselves, so an owner is always left. A new role applies from the next request.
+- Once an owner is demoted or disabled, no open invitation carries a role that they gave.
 
 ## Other rules that a user would notice
 - A match is to between 1 and 25 points, and the stake stops at 64, as the cube does.

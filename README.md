@@ -61,7 +61,7 @@ The last two cover the exports named in src/privacy.stet, so a new one has to be
 - Players' rivals and lists, the badges, and that a history is shown whole and in order. src/model.tests compares these, and which actions are accepted, with a paper match book over generated evenings.
 - Rematches, the match book's search, and the order of names in a tie.
 - Races, lost replies, crashes and restarts.
-- That a role takes effect, and ends, at the next request, that nobody changes their own, and that an owner is always left.
+- That a role takes effect, and ends, at the next request, that nobody changes their own, that an owner is always left, and that removing one lowers the open invitations.
 - That only staff can learn an email address.
 - Accounts, invitations, and everything on the page.
 

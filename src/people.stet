@@ -96,7 +96,9 @@ export mutation withdraw(staff: Staff, edit db: State, edit tx: Tx, id: Text) {
 }
 
 export mutation set_role(staff: Staff, edit _db: State, edit tx: Tx, id: Text, role: Role) {
+  was_owner = is_acting_owner(tx, id)
   give_role(staff, edit tx, id, role)
+  if was_owner and role is not :owner { lower_invitations(staff, edit tx) }
 }
 
 pub fn give_role(staff: Staff, edit tx: Tx, id: Str, role: Role) {
@@ -117,8 +119,24 @@ export mutation set_disabled(
   is_disabled: Bool,
 ) {
   if is_disabled {
+    was_owner = is_acting_owner(tx, id)
     members.disable(edit tx, id, members.as_staff(staff), database)
+    if was_owner { lower_invitations(staff, edit tx) }
   } else {
     members.enable(edit tx, id, members.as_staff(staff), database)
+  }
+}
+
+fn is_acting_owner(tx: Tx, id: Str) -> Bool {
+  member = tx.members.get(id) else return false
+  member.role >= Role.owner.rank() and not member.invited and not member.disabled
+}
+
+// An owner who is removed may have invited another address of their own. Nothing records who sent
+// an invitation, so each that's still open becomes a regular's.
+fn lower_invitations(staff: Staff, edit tx: Tx) {
+  everyone = tx.members.list().items
+  for member in everyone.filter(it => it.invited and it.role > Role.regular.rank()) {
+    give_role(staff, edit tx, member.id, :regular)
   }
 }

@@ -33,7 +33,9 @@ view PeopleScreen() at "/people" in Shell {
       </select>
     </label>
     if @is_owner {
-      <p class="muted">"An owner can demote or disable any other owner, including you."</p>
+      <p class="muted">
+        "An owner can demote or disable any other owner, including you. Everyone who has yet to accept an invitation then becomes a regular."
+      </p>
     }
     <button class="primary">"Invite"</button>
   </form>
