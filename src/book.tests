@@ -42,3 +42,11 @@ test "the second page starts where the first ends, and a match moves up when it'
     expect pages[1].total == 5
   })
 }
+
+test "a filter with thousands of states is refused, before any work is done on it" {
+  play(() => {
+    filter = List.filled_by(10_000, i => "stage:{i}").join(",")
+    expect joined("Ann").send(Server.book.page(Query { filter })) fails e
+      and e.message == "That search is too long."
+  })
+}
