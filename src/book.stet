@@ -8,6 +8,10 @@ import ./cards { MatchCard }
 import ./match_row { Match }
 import ./state { Matches, Names, State }
 
+// Reading a filter takes time by the square of its size, and each word is looked for in every match.
+// This has room for two of the longest names in any script, and every state.
+type ShortQuery = Query where it.search.size <= 500 and it.filter.size <= 500
+
 // The last match to change comes first. The query can search by name, and filter by "stage".
 export query page(user: User, db: State, query: Query) -> ServerPage<MatchCard> {
   found = search(db.matches, db.names, query)
@@ -16,7 +20,7 @@ export query page(user: User, db: State, query: Query) -> ServerPage<MatchCard> 
   ServerPage { rows, total: ids.total, query }
 }
 
-fn search(matches: Matches, names: Names, query: Query) -> List<Text> {
+fn search(matches: Matches, names: Names, query: ShortQuery) -> List<Text> {
   (words, stages) = (query.search_words(), query.filter_values("stage"))
   access.find_matches(matches, saved => {
     (stages.is_empty() or stages.has(saved.stage().name))
