@@ -51,6 +51,7 @@ Each has the answer that the app gives today.
 - A match that's called off counts for nothing, and nor do its games.
 - Games count toward the figures for doubles as soon as they're confirmed, even if their match isn't over.
 - Players who have won as many matches share a place. Among them, whoever has lost fewer is listed first. A player is ranked once they have a game that counts.
+- A search of the match book can be up to 500 bytes long.
 - A player's screen lists the latest 100 games in which they faced a double. Their totals cover every game.
 - Nobody can take a name that differs from another's only in capitals, spacing, hidden characters or the form of a letter, such as a wide "Ａ". Anyone can change their own.
 - A name has to show something, and can't hold a control character or a mark that changes the text's direction.

@@ -1,4 +1,5 @@
 // The match book: every match, to search and page through.
+import calls
 import text_search
 import extra/data_table { Query, ServerPage }
 import server/backend { User }
@@ -8,13 +9,14 @@ import ./cards { MatchCard }
 import ./match_row { Match }
 import ./state { Matches, Names, State }
 
-// Reading a filter takes time by the square of its size, and each word is looked for in every match.
-// This has room for two of the longest names in any script, and every state.
+// Reading a filter takes time by the square of its size, and each word is looked for in every
+// match. This has room for two of the longest names in any script, and every state.
 type ShortQuery = Query where it.search.size <= 500 and it.filter.size <= 500
 
 // The last match to change comes first. The query can search by name, and filter by "stage".
 export query page(user: User, db: State, query: Query) -> ServerPage<MatchCard> {
-  found = search(db.matches, db.names, query)
+  short = ShortQuery.of(query) else fail calls.invalid("That search is too long.")
+  found = search(db.matches, db.names, short)
   ids = query.page_of(found)
   rows = ids.rows.map(id => cards.card(db, user, id, access.any_match(db, id)))
   ServerPage { rows, total: ids.total, query }

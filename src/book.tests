@@ -1,3 +1,4 @@
+import calls { Edit }
 import test_tabs { css }
 import extra/data_table { Query }
 import server/scenarios { wait }
@@ -48,5 +49,18 @@ test "a filter with thousands of states is refused, before any work is done on i
     filter = List.filled_by(10_000, i => "stage:{i}").join(",")
     expect joined("Ann").send(Server.book.page(Query { filter })) fails e
       and e.message == "That search is too long."
+  })
+}
+
+test "the longest search that anyone needs is answered, and a longer one says why not"
+    with test_tabs {
+  play(() => {
+    (ann, bo, first, second) = (joined("Ann"), joined("Bo"), "𠮷".repeat(40), "🎲".repeat(40))
+    _ = ann.send(Server.account.rename(Edit.of("Ann", first)))
+    _ = bo.send(Server.account.rename(Edit.of("Bo", second)))
+    _ = start_match(ann, bo, 5)
+    filter = match_row.Stage.all.map(it => "stage:{it.name}").join(",")
+    expect ann.send(Server.book.page(Query { search: "{first} {second}", filter })).total == 1
+    expect ann.open_tab("/matches?search={"a".repeat(501)}").is_visible("That search is too long.")
   })
 }
