@@ -185,6 +185,23 @@ test "Confirm is stopped once if the game was swapped while the screen was away"
   })
 }
 
+test "Confirm is stopped once if the game was swapped while the screen followed along"
+    with test_tabs {
+  play(() => {
+    board = ann_and_bo()
+    board.enter(played("", :white))
+    tab = board.black.open_tab(board.address())
+    board.white.send(Server.games.withdraw(board.seen()))
+    expect becomes_true(15s, () => not tab.is_visible("Confirm"))
+    board.enter(played("wb", :white, :gammon))
+    expect becomes_true(15s, () => tab.is_visible("Confirm"))
+    tab.click("Confirm")
+    expect board.score() == (0, 0) and tab.has_text(css("body"), "changed")
+    tab.click("Confirm")
+    expect board.score() == (8, 0)
+  })
+}
+
 test "a game is entered and counted once, whatever the network does" with test_tabs {
   play(() => {
     board = ann_and_bo()
