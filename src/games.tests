@@ -1,9 +1,9 @@
 import test_server { NetworkMode }
-import test_tabs { css }
+import test_tabs { BrowserTab, css }
 import server/scenarios { becomes_true, wait }
 import ../share/game { played }
 import ./account { joined, signed_in }
-import ./cafe { ann_and_bo, start_match }
+import ./cafe { Board, ann_and_bo, start_match }
 import ./main { play }
 import ./people { invited }
 
@@ -218,5 +218,74 @@ test "a game is entered and counted once, whatever the network does" with test_t
     wait(45s)
     expect board.score() == (1, 0) and board.card().waiting is none
     expect bo.count(css("[role=alert]")) == 0
+  })
+}
+
+// Each place that has a Confirm button.
+type Place = opponents_match | opponents_home | owners_match | owners_desk
+
+fn open_place(board: Board, place: Place) -> BrowserTab {
+  match place {
+    :opponents_match => board.black.open_tab(board.address())
+    :opponents_home => board.black.open_tab("/")
+    :owners_match => signed_in("owner").open_tab(board.address())
+    :owners_desk => signed_in("owner").open_tab("/disputes")
+  }
+}
+
+type Switch = swapped | swapped_twice | next_game | disputed
+
+// The pauses let a screen that's following draw each step.
+fn switch_game(board: Board, switch: Switch) {
+  if switch is :disputed {
+    return board.black.send(Server.games.dispute(board.seen(), "No."))
+  }
+
+  for _ in 0..if switch is :swapped_twice { 2 } else { 1 } {
+    if switch is :next_game {
+      board.black.send(Server.games.confirm(board.seen()))
+    } else {
+      board.white.send(Server.games.withdraw(board.seen()))
+    }
+
+    wait(3s)
+    board.enter(played("wb", :white, :gammon))
+    wait(3s)
+  }
+}
+
+test "wherever it's pressed, Confirm is stopped once after any change by someone else"
+    with test_tabs {
+  (place, switch, is_hidden) = (each(Place.all), each(Switch.all), each(false, true))
+
+  // A disputed game leaves the first screen.
+  if place is :opponents_home and switch is :disputed { return }
+  play(() => {
+    board = ann_and_bo(25)
+    board.enter(played("", :white))
+    tab = open_place(board, place)
+    if is_hidden { tab.hide() }
+    switch_game(board, switch)
+    tab.show()
+    wait(3s)
+
+    tab.click("Confirm")
+    expect board.card().waiting is not none and tab.has_text(css("body"), "changed")
+    tab.click("Confirm")
+    expect board.card().waiting is none
+  })
+}
+
+test "and one press is enough for each game that nobody changes" with test_tabs {
+  place = each(Place.all)
+  play(() => {
+    board = ann_and_bo()
+    tab = open_place(board, place)
+    for points in 1..=3 {
+      board.enter(played("", :white))
+      wait(3s)
+      tab.click("Confirm")
+      expect board.score() == (points, 0)
+    }
   })
 }
