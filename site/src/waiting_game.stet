@@ -1,7 +1,7 @@
 // A game that has been entered and doesn't count yet, with the buttons that decide it.
 import calls { Seen }
 import widgets/relative_time { RelativeTime }
-import ../../src/cards { MatchCard, WaitingGame }
+import ../../src/cards { MatchCard, Version, WaitingGame }
 import ../../src/games
 import ./pieces { Checker }
 import ./reason_button { ReasonButton }
@@ -35,9 +35,7 @@ pub view WaitingPanel(card: MatchCard, waiting: WaitingGame) {
     }
     <div class="row">
       if card.allowed.has(:confirm) {
-        <button class="primary" on.click={await Server.games.confirm(@decision.seen)}>
-          "Confirm"
-        </button>
+        <ConfirmButton version={card.version} seen={@decision.seen}/>
       }
       if card.allowed.has(:dispute) {
         <ReasonButton
@@ -55,6 +53,30 @@ pub view WaitingPanel(card: MatchCard, waiting: WaitingGame) {
       }
     </div>
   </div>
+}
+
+// By match, the revision that this tab has asked the person to confirm, until they do.
+var offered = Map<Text, Int>()
+
+// `deciding_on` only notices changes while its panel is drawn. A game that's withdrawn and entered
+// afresh gets a new panel in the same place, so this stops the first press there too.
+view ConfirmButton(version: Version, seen: Seen<Version>) {
+  var is_replacement = @offered.get(version.id) is some(first) and first != version.revision
+
+  task remember { _ = @offered.get_or_insert(version.id, version.revision) }
+
+  fn confirm() {
+    if @is_replacement {
+      @is_replacement = false
+      fail calls.invalid("This match has changed since you first saw it. Have another look.")
+    }
+
+    id = copy version.id
+    await Server.games.confirm(seen)
+    _ = @offered.swap_remove(id)
+  }
+
+  <button class="primary" on.click={await confirm()}>"Confirm"</button>
 }
 
 // The waiting games of several matches.
