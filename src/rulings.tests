@@ -1,5 +1,5 @@
 import test_tabs { css }
-import server/scenarios { Reply, TestClient }
+import server/scenarios { Reply, TestClient, wait }
 import ../share/game { played }
 import ./access { Action }
 import ./account { joined, signed_in }
@@ -191,5 +191,26 @@ test "a correction begins from a refused double that Black entered" with test_ta
     expect tab.is_visible("Ann disputes this game.")
     tab.click("Correct it")
     expect tab.is_visible("Bo wins 2 points on a refused double. That would make it 2–0 to Bo.")
+  })
+}
+
+test "a correction that was begun for one game isn't applied to the next" with test_tabs {
+  play(() => {
+    board = ann_and_bo(11)
+    board.quarrel(played("w", :white))
+    tab = signed_in("owner").open_tab(board.address())
+    tab.click("Correct it")
+    tab.click("Bo won")
+    tab.type("Reason", "Bo won the first game.")
+    tab.hide()
+    board.black.send(Server.games.confirm(board.seen()))
+    board.enter(played("", :white))
+    tab.show()
+    wait(3s)
+    for _ in 0..2 {
+      if tab.is_visible("Count this instead") { tab.click("Count this instead") }
+    }
+
+    expect board.score() == (2, 0) and board.card().waiting?.game == played("", :white)
   })
 }
