@@ -61,6 +61,7 @@ pub view MatchRulings(card: MatchCard) {
 
   if card.allowed.has(:take_back) {
     <ReasonButton
+      key={card.sheet.games.size}  // So that its dialog doesn't stay open for another game.
       label="Take back game {card.sheet.games.size}"
       accept="Take back the game"
       on.decide={await Server.rulings.take_back(@decision.seen, value)}

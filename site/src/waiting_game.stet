@@ -37,8 +37,10 @@ pub view WaitingPanel(card: MatchCard, waiting: WaitingGame) {
       if card.allowed.has(:confirm) {
         <ConfirmButton version={card.version} seen={@decision.seen}/>
       }
+      // By their keys, a dialog that was opened for one game doesn't stay open for the next.
       if card.allowed.has(:dispute) {
         <ReasonButton
+          key={card.sheet.games.size}
           label="Dispute"
           accept="Dispute this game"
           on.decide={await Server.games.dispute(@decision.seen, value)}
@@ -46,7 +48,7 @@ pub view WaitingPanel(card: MatchCard, waiting: WaitingGame) {
           "Say what really happened. The owner will settle it, unless {waiting.entered_by.name} withdraws the game first."
         </ReasonButton>
       }
-      <GameRulings card={card} seen={@decision.seen}/>
+      <GameRulings key={card.sheet.games.size} card={card} seen={@decision.seen}/>
       if card.allowed.has(:withdraw) {
         // allow(unchecked-edit): a dispute that has just arrived is no reason to ask them twice.
         <button on.click={await Server.games.withdraw(Seen.of(card.version))}>"Withdraw it"</button>
