@@ -156,6 +156,18 @@ test "a refused double ends the game at the earlier stake, whatever else was tic
   })
 }
 
+test "a double that was noted during the game is still there after a reload" with test_tabs {
+  play(() => {
+    board = ann_and_bo()
+    tab = board.white.open_tab(board.address())
+    for label in ["Ann doubles to 2", "Bo accepts"] { tab.click(label) }
+    tab.reload()
+    tab.click("Ann won")
+    tab.click("Enter the game")
+    expect board.card().waiting?.game == played("w", :white)
+  })
+}
+
 test "the form has no cube in the Crawford game, and has it back in the next" with test_tabs {
   play(() => {
     board = ann_and_bo(3)
