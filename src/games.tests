@@ -168,6 +168,55 @@ test "a double that was noted during the game is still there after a reload" wit
   })
 }
 
+type Absence = reload | another_screen | another_match | closed_tab
+
+test "the form is as it was left after any absence, at any step, until its game is entered"
+    with test_tabs {
+  steps = [
+    "Bo won",
+    "Gammon, worth twice as much",
+    "Ann doubles to 2",
+    "Bo accepts",
+    "Bo doubles to 4",
+    "Ann refuses",
+  ]
+  absence = each(Absence.all)
+  play(() => {
+    board = ann_and_bo(11)
+    other = start_match(board.white, board.black, 11)
+    var tab = board.white.open_tab(board.address())
+    blank = tab.texts(css(".game-form"))
+    for label in steps {
+      tab.click(label)
+      left = tab.texts(css(".game-form"))
+      match absence {
+        :reload => tab.reload()
+        :another_screen => {
+          tab.click("Ranking")
+          tab.back()
+        }
+        :another_match => {
+          tab.visit(other.address())
+          expect tab.texts(css(".game-form")) == blank
+          for _ in 0..2 { tab.click("Gammon, worth twice as much") }
+          tab.visit(board.address())
+        }
+        :closed_tab => {
+          tab.close()
+          tab = board.white.open_tab(board.address())
+        }
+      }
+
+      expect tab.texts(css(".game-form")) == left
+    }
+
+    tab.click("Enter the game")
+    board.black.send(Server.games.confirm(board.seen()))
+    tab.reload()
+    expect board.score() == (0, 2) and tab.texts(css(".game-form")) == blank
+  })
+}
+
 test "the form has no cube in the Crawford game, and has it back in the next" with test_tabs {
   play(() => {
     board = ann_and_bo(3)
