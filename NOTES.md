@@ -43,6 +43,7 @@ Each has the answer that the app gives today.
 ## Other rules that a user would notice
 - A match is to between 1 and 25 points, and the stake stops at 64, as the cube does.
 - A match has one unconfirmed game at a time, since the score decides whether the next may be doubled.
+- A game's form is kept on the device as it's filled in, until the match changes or the player signs out.
 - If a match has changed since the page first offered Confirm, the first press is stopped, and asks for another look.
 - Whoever entered a game can withdraw it until it counts. Whoever disputed it can still confirm it.
 - Either player can call off a match that has no game in it, counted or waiting.

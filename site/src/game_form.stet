@@ -1,22 +1,26 @@
 // The form for one game. It follows the cube a press at a time, and offers only what the rules
 // allow, so it can be filled in during the game or after it.
+import calls { Seen }
 import icons { Icon }
+import json { Json }
+import storage
 import ../../share/game { Doubles, Game, Side, may_double, stake_after }
 import ../../src/cards { MatchCard }
+import ../../src/games
 import ./pieces { Checker, Cube }
 import ./wording
 
 // What became of the last double. Any before it were accepted.
-type Answer = accepted | unanswered | refused
+pub type Answer = accepted | unanswered | refused
 
-data Draft {
+pub data Draft {
   offers: List<Side> = [],
   answer: Answer = :accepted,
   winner: Side? = none,
   is_gammon: Bool = false,
 }
 
-fn Draft.of(played: Game) -> Draft {
+pub fn Draft.of(played: Game) -> Draft {
   Draft {
     offers: played.doubles,
     answer: if played.ending is :refused { :refused } else { :accepted },
@@ -43,15 +47,37 @@ fn Draft.accepted_count(self) -> Int {
   if @answer is :accepted { @offers.size } else { @offers.size - 1 }
 }
 
+// A draft, and the revision of the match that it's for.
+data Kept { revision: Int = 0, draft: Draft = Draft {} }
+
+Answer is Json
+Draft is Json
+Kept is Json
+
+// A phone may drop the tab during a game, so the draft is kept on the device. Key this by the
+// match's revision, and it starts over whenever the match changes.
+pub view NextGameForm(card: MatchCard) {
+  live kept = storage.slot("next game in {card.version.id}", Kept {})
+  live kept_draft = if @kept.value.revision == card.version.revision { @kept.value.draft } else { Draft {} }
+  var draft = @kept_draft
+
+  task keep {
+    restart on @draft
+
+    if @draft != @kept_draft { @kept.set(Kept { revision: card.version.revision, draft: @draft }) }
+  }
+
+  // allow(unchecked-edit): by its key, the form starts over whenever the match changes.
+  <GameForm
+    card={card}
+    submit="Enter the game"
+    draft={edit @draft}
+    on.finish={await Server.games.enter(Seen.of(card.version), value)}
+  />
+}
+
 // `children` has any further fields, and `submit` is the button's label.
-pub view GameForm(
-  card: MatchCard,
-  submit: Str,
-  start: Game? = none,
-  children: view(),
-  on.finish: Game,
-) {
-  var draft = start.map(played => Draft.of(played)) else Draft {}
+pub view GameForm(card: MatchCard, submit: Str, edit draft: Draft, children: view(), on.finish: Game) {
   live finished = @draft.to_game()
 
   <form class="game-form" on.submit={if @finished is some(played) { await on.finish(played) }}>

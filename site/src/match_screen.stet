@@ -1,9 +1,7 @@
 // One match: its score, what happens next, and the games so far.
-import calls { Seen }
-import ../../src/games
 import ../../src/history
 import ../../src/matches
-import ./game_form { GameForm }
+import ./game_form { NextGameForm }
 import ./history_list { HistoryList }
 import ./house_rules { HouseRules }
 import ./new_match { RematchButton }
@@ -50,13 +48,7 @@ view MatchScreen(id: Text) at "/matches/{id}" in Shell {
     } else if @card.allowed.has(:enter) {
       <section class="card stack">
         <h2>"Enter game {@number}"</h2>
-        // allow(unchecked-edit): by its key, the form starts over whenever the match changes.
-        <GameForm
-          key={@card.version.revision}
-          card={@card}
-          submit="Enter the game"
-          on.finish={await Server.games.enter(Seen.of(@card.version), value)}
-        />
+        <NextGameForm key={@card.version.revision} card={@card}/>
       </section>
     }
     <section class="stack">

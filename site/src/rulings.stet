@@ -6,7 +6,7 @@ import ../../src/cards { MatchCard, Version }
 import ../../src/event_row { Remark }
 import ../../src/matches
 import ../../src/rulings
-import ./game_form { GameForm }
+import ./game_form { Draft, GameForm }
 import ./reason_button { ReasonButton, ReasonField }
 
 // For a game that's waiting.
@@ -31,6 +31,7 @@ pub view GameRulings(card: MatchCard, seen: Seen<Version>) {
 }
 
 view CorrectionDialog(card: MatchCard, seen: Seen<Version>, on.close) {
+  var draft = card.waiting.map(it => Draft.of(it.game)) else Draft {}
   var typed = ""
 
   fn correct(played: Game) {
@@ -47,7 +48,7 @@ view CorrectionDialog(card: MatchCard, seen: Seen<Version>, on.close) {
     <GameForm
       card={card}
       submit="Count this instead"
-      start={copy card.waiting?.game}
+      draft={edit @draft}
       on.finish={await correct(value)}
     >
       <ReasonField value={edit @typed}/>
