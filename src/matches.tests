@@ -180,3 +180,13 @@ test "someone whose phone put a space after their name can be picked" with test_
     expect tab.is_visible("Match to 5 points")
   })
 }
+
+test "a stranger can't bury someone's first screen in matches" {
+  play(() => {
+    (ann, bo) = (joined("Ann"), joined("Bo"))
+    bo_id = bo.send(Server.account.my_id())
+    for _ in 0..100 { _ = ann.send(Server.matches.start(bo_id, 5)) }
+    expect ann.send(Server.matches.start(bo_id, 5)) fails e and e.kind is :invalid
+    expect bo.send(Server.matches.mine()).size == 100
+  })
+}
