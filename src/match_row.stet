@@ -47,8 +47,13 @@ pub fn Match.stage(self) -> Stage {
   if @sheet.winner() is none { :playing } else { :finished }
 }
 
+// Nobody is asked before a match is started with them, and each that's going is on their first
+// screen. So one player may only start this many without finishing them.
+pub const max_unfinished = 100
+
 pub data MatchIndexes {
   player: store.Index<Text>,
+  unfinished_from: store.Index<Text>,  // By whoever started it.
   changed_at: store.Index<Moment>,
   waiting_since: store.Index<Moment>,
   finished_at: store.Index<Moment>,
@@ -58,6 +63,7 @@ pub MatchIndexes is store.Indexes<Text, Match> {
   fn add_keys(edit self, _id: Text, saved: Match) {
     @player.add(saved.white_id)
     @player.add(saved.black_id)
+    if saved.stage().is_going() { @unfinished_from.add(saved.white_id) }
     @changed_at.add(saved.changed_at)
     if saved.waiting is some(entry) { @waiting_since.add(entry.entered_at) }
     if saved.stage() is :finished { @finished_at.add(saved.changed_at) }

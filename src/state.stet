@@ -7,7 +7,7 @@ import server/saved_state
 import server/store
 import ./event_row { Event }
 import ./history_rules
-import ./match_row { Match, MatchIndexes }
+import ./match_row { Match, MatchIndexes, max_unfinished }
 import ./match_rules { Change }
 import ./roles { Role }
 
@@ -109,6 +109,14 @@ pub State is saved_state.Stored {
       (id, _, name) => name is not none or matches.count_by(it => it.player, id) == 0,
     )
     tx.guard_rule("everyone who has a match has a name", are_named and stay_named)
+
+    // This is only about new matches, so an owner can always reopen one.
+    are_few = matches.all_changes(before.matches, (_, was, new_match) => {
+      now = new_match else return true
+      was is not none or matches.count_by(it => it.unfinished_from, now.white_id) <= max_unfinished
+    })
+
+    tx.guard_rule("nobody starts more unfinished matches than the limit", are_few)
 
     // Roles decide who may settle a dispute.
     is_owners_gift = tx.members.new_roles().is_empty() or tx.role >= Role.owner.rank()

@@ -145,6 +145,23 @@ test "a match is started by one of its players, with no games, and then keeps it
   expect is_refused("cy", fresh, none, role: :owner)
 }
 
+test "nobody starts more unfinished matches than the limit" {
+  (earlier, count) = (each(unplayed(), ann_and_bo(), disputed()), each(99, 100))
+  var before = with_names(), after = just_started()
+  for i in 0..count {
+    before.matches.put("old {i}", earlier)
+    after.matches.put("old {i}", earlier)
+  }
+
+  expected: Text? = if count == 99 {
+    none
+  } else {
+    "nobody starts more unfinished matches than the limit"
+  }
+
+  expect broken_rule(before, after, "ann", :regular) == expected
+}
+
 test "a game is entered by a player in their own name, and not altered" {
   expect is_allowed("ann", between_games(), ann_and_bo())
   expect is_refused("bo", between_games(), ann_and_bo())
