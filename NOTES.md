@@ -42,6 +42,7 @@ Each has the answer that the app gives today.
 
 ## Other rules that a user would notice
 - A match is to between 1 and 25 points, and the stake stops at 64, as the cube does.
+- A player can have up to 100 unfinished matches that they started. Those that others start with them don't count.
 - A match has one unconfirmed game at a time, since the score decides whether the next may be doubled.
 - A game's form is kept on the device as it's filled in, until the match changes or the player signs out.
 - If a match has changed since the page first offered Confirm, the first press is stopped, and asks for another look.

@@ -55,7 +55,7 @@ The last two cover the exports named in src/privacy.stet, so a new one has to be
 
 ## What's checked as it runs
 - Whenever a game is made, received or read back: players take turns with the cube, up to 64, and a refused double is won by whoever offered it.
-- On every change: only an owner sets a role, only staff set someone else's name, a new name is legible and isn't like another's, and everyone who has a match has a name.
+- On every change: only an owner sets a role, only staff set someone else's name, a new name is legible and isn't like another's, everyone who has a match has a name, and nobody starts more than 100 unfinished matches.
 
 ## What's only tested
 - Players' rivals and lists, the badges, and that a history is shown whole and in order. src/model.tests compares these, and which actions are accepted, with a paper match book over generated evenings.

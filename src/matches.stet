@@ -5,7 +5,7 @@ import ../share/sheet { Length, Sheet }
 import ./access
 import ./cards { MatchCard, Player, Version }
 import ./history
-import ./match_row { Match }
+import ./match_row { Match, max_unfinished }
 import ./state { database, Matches, State }
 
 // Everyone whom the user could start a match with.
@@ -34,6 +34,12 @@ export mutation rematch(edit db: State, edit tx: Tx, seen: Seen<Version>) -> Tex
 
 fn begin(edit db: State, edit tx: Tx, opponent_id: Str, length: Length) -> Text {
   access.check_opponent(tx.user_id, tx.members.get(opponent_id))
+  if db.matches.count_by(it => it.unfinished_from, tx.user_id) >= max_unfinished {
+    fail calls.invalid(
+      "You've started {max_unfinished} matches that aren't over. Finish one, or call one off."
+    )
+  }
+
   id = tx.new_id()
   sheet = Sheet { length }
   started = Match { white_id: tx.user_id, black_id: opponent_id, sheet, changed_at: tx.now }

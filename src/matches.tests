@@ -8,6 +8,7 @@ import ./ranking { an_evening }
 import ./main { play }
 import ./people { id_of, invited }
 import ./games
+import ./rulings
 
 with scenarios
 
@@ -188,5 +189,26 @@ test "a stranger can't bury someone's first screen in matches" {
     for _ in 0..100 { _ = ann.send(Server.matches.start(bo_id, 5)) }
     expect ann.send(Server.matches.start(bo_id, 5)) fails e and e.kind is :invalid
     expect bo.send(Server.matches.mine()).size == 100
+  })
+}
+
+test "only the matches that someone has started and not finished count toward their limit" {
+  play(() => {
+    (first, cy, owner) = (ann_and_bo(1), joined("Cy"), signed_in("owner"))
+    (ann, bo) = (copy first.white, copy first.black)
+    first.play([played("", :white)])
+    boards = List.filled_by(100, _ => start_match(ann, cy, 1))
+    expect ann.send(Server.matches.rematch(first.seen())) fails e
+      and e.message == "You've started 100 matches that aren't over. Finish one, or call one off."
+
+    // Neither player is kept from the other matches.
+    _ = (start_match(cy, bo, 1), start_match(cy, ann, 1))
+    boards[0].play([played("", :white)])
+    cy.send(Server.matches.cancel(boards[1].seen()))
+    _ = (ann.send(Server.matches.rematch(first.seen())), start_match(ann, bo, 1))
+    expect start_match(ann, bo, 1) fails _
+
+    owner.send(Server.rulings.take_back(boards[0].seen(), "It was a mistake."))
+    boards[0].play([played("", :black)])
   })
 }
