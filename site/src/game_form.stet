@@ -58,13 +58,20 @@ Kept is Json
 // match's revision, and it starts over whenever the match changes.
 pub view NextGameForm(card: MatchCard) {
   live kept = storage.slot("next game in {card.version.id}", Kept {})
-  live kept_draft = if @kept.value.revision == card.version.revision { @kept.value.draft } else { Draft {} }
+  live kept_draft = if @kept.value.revision == card.version.revision {
+    @kept.value.draft
+  } else {
+    Draft {}
+  }
+
   var draft = @kept_draft
 
   task keep {
     restart on @draft
 
-    if @draft != @kept_draft { @kept.set(Kept { revision: card.version.revision, draft: @draft }) }
+    if @draft != @kept_draft {
+      @kept.set(Kept { revision: card.version.revision, draft: @draft })
+    }
   }
 
   // allow(unchecked-edit): by its key, the form starts over whenever the match changes.
@@ -77,7 +84,13 @@ pub view NextGameForm(card: MatchCard) {
 }
 
 // `children` has any further fields, and `submit` is the button's label.
-pub view GameForm(card: MatchCard, submit: Str, edit draft: Draft, children: view(), on.finish: Game) {
+pub view GameForm(
+  card: MatchCard,
+  submit: Str,
+  edit draft: Draft,
+  children: view(),
+  on.finish: Game,
+) {
   live finished = @draft.to_game()
 
   <form class="game-form" on.submit={if @finished is some(played) { await on.finish(played) }}>
