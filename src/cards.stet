@@ -35,6 +35,8 @@ pub fn card(db: State, user: User, id: Str, saved: Match) -> MatchCard {
   proved require db.matches.row(id) == saved
   claim result.version == Version { id, revision: saved.revision }
   claim (result.white.id, result.black.id) == (saved.white_id, saved.black_id)
+  claim result.white.name == (db.names.row(saved.white_id) else "")
+  claim result.black.name == (db.names.row(saved.black_id) else "")
   claim result.sheet == saved.sheet and result.waiting?.game == saved.waiting?.game
 
   MatchCard {

@@ -13,6 +13,15 @@ pub spec fn as_seen(db: State, seen: Seen<Version>) -> Match? {
   if saved.revision == seen.value.revision { saved } else { none }
 }
 
+// Whether the match goes on with the same score, and with no game waiting.
+pub spec fn only_drops_entry(before: State, after: State, seen: Seen<Version>) -> Bool {
+  as_seen(before, seen) is some(was)
+    and after.matches.row(seen.value.id) is some(now)
+    and now.sheet == was.sheet
+    and now.waiting is none
+    and not now.is_called_off
+}
+
 // Someone opens a match when the data is `then`, and presses Confirm when it's `now`. If that
 // works, the game that they were shown is added to the sheet that they were shown, and pressing
 // again fails.

@@ -5,7 +5,7 @@ import server/backend { Tx }
 import ../share/game { Game }
 import ./access
 import ./cards { Version }
-import ./deciding { as_seen }
+import ./deciding { as_seen, only_drops_entry }
 import ./event_row { Remark }
 import ./history
 import ./match_row { Entry, Match }
@@ -29,6 +29,8 @@ export mutation enter(edit db: State, edit tx: Tx, seen: Seen<Version>, game: Ga
 }
 
 export mutation withdraw(edit db: State, edit tx: Tx, seen: Seen<Version>) {
+  claim if succeeds { only_drops_entry(old db, db, seen) }
+
   saved = access.match_to_change(db, tx, seen, :withdraw)
   changed = Match { ..saved, waiting: none }
   history.save(edit db, tx, seen, changed, :withdrew(saved.game_number()))
@@ -50,6 +52,14 @@ export mutation confirm(edit db: State, edit tx: Tx, seen: Seen<Version>) {
 }
 
 export mutation dispute(edit db: State, edit tx: Tx, seen: Seen<Version>, reason: Remark) {
+  // The game doesn't count, and goes on waiting for the owner.
+  claim if succeeds {
+    as_seen(old db, seen) is some(was)
+      and db.matches.row(seen.value.id) is some(now)
+      and now.sheet == was.sheet
+      and now.waiting?.is_disputed == true
+  }
+
   saved = access.match_to_change(db, tx, seen, :dispute)
   entry = saved.waiting else panic("only a waiting game can be disputed")
   changed = Match { ..saved, waiting: Entry { ..entry, is_disputed: true } }

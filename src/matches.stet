@@ -18,6 +18,12 @@ export query opponents(user: User) -> List<Player> {
 
 // Returns the new match's id.
 export mutation start(edit db: State, edit tx: Tx, opponent_id: Text, length: Length) -> Text {
+  claim if succeeds {
+    db.matches.row(result) is some(started)
+      and started.black_id == opponent_id
+      and started.sheet.length == length
+  }
+
   begin(edit db, edit tx, opponent_id, length)
 }
 

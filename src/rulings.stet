@@ -6,7 +6,7 @@ import server/backend { Tx }
 import ../share/game { Game }
 import ./access
 import ./cards { Version }
-import ./deciding { as_seen }
+import ./deciding { as_seen, only_drops_entry }
 import ./event_row { Remark }
 import ./history
 import ./match_row { Match }
@@ -32,6 +32,8 @@ export mutation correct(
 }
 
 export mutation throw_out(edit db: State, edit tx: Tx, seen: Seen<Version>, reason: Remark) {
+  claim if succeeds { only_drops_entry(old db, db, seen) }
+
   saved = access.match_to_change(db, tx, seen, :throw_out)
   changed = Match { ..saved, waiting: none }
   history.save(edit db, tx, seen, changed, :threw_out(saved.game_number()), remark: reason)
