@@ -48,9 +48,9 @@ These are checked again as each change is saved. They say nothing of rows that a
 **What's said in a dispute:**
 - Apart from the rules above, only one function can open a line of history. It takes the signed-in user, whom a query can't make up, and opens the line exactly for that match's players and the owners.
 - For anyone else, rewriting a line changes no reply and no refusal about a match, the match book, the desk, the ranking or a player. The history's own query sends only lines that the user may open.
-- The reason for a dispute or a ruling makes no difference to any table but the history.
+- The reason for a dispute or a ruling makes no difference to any table but the history, and the mutations that take one write nothing to the log.
 
-The last two cover the exports named in src/privacy.stet, so a new one has to be added there. They don't cover timing. Anyone can see that a game is disputed, and how many changes a match has had.
+The last two cover the exports named in src/privacy.stet, so a new one has to be added there. One that isn't could leak a reason, or test a guess at one, since lines can be compared without opening them. They don't cover timing. Anyone can see that a game is disputed, and how many changes a match has had.
 
 **Roles:** apart from the owner whom the settings add, only one function sets a role, and only for a caller who is an owner.
 

@@ -139,6 +139,10 @@ pub fn profile_tells_nothing(
 pub type Saying = dispute | correct(Game) | throw_out | take_back | call_off
 
 fn say(edit db: State, edit tx: Tx, seen: Seen<Version>, saying: Saying, reason: Remark) {
+  // Whoever runs the server may be neither a player nor an owner.
+  claim never uses Log
+  claim never uses Console
+
   match saying {
     :dispute => games.dispute(edit db, edit tx, seen, reason)
     :correct(game) => rulings.correct(edit db, edit tx, seen, game, reason)
