@@ -5,10 +5,14 @@ Each has the answer that the app gives today.
 
 1. **What does an accepted double "gain or cost"?** The points won or lost in that game, compared with the stake that refusing would have paid. Accept at 1 and win 2, and you've gained 3. Lose 2, and it cost 1. Someone who accepts twice in a game is measured once, from their first chance to refuse. The plain points won and lost are shown too.
 2. **Do points beyond the end of a match count?** Yes. A match to 5 can end 8–3, and the figures for doubles use the whole 8.
-3. **May the owner rule on a match that they play in?** No. There they're a player like any other. A second owner can settle it, or the two players can agree.
+3. **May the owner rule on a match that they play in?** No. There they're a player like any other. A second owner can settle it, or the two players can agree. **With only one owner, nobody can,** though the page still says that the owner will, and a match of theirs whose opponent has left can't be finished or called off. The alternatives are to appoint a second owner, or to let a sole owner rule on their own.
 4. **Can anyone double in a match to 1 point?** No. Both begin within a point of winning, so its only game is the one without doubling.
 5. **Is there a triple win (a "backgammon")?** No. The spec names only the gammon, so it's entered as one.
 6. **What becomes of open invitations when an owner is demoted or disabled?** Each becomes a regular's, whoever sent it, and an owner can give the role back under People. Lowering only the removed owner's would mean recording who sent each. Anyone who has accepted already keeps their role, so look through People after removing an owner.
+7. **May a player call off a match alone, before any game counts?** Yes, whenever none is waiting. So whoever has just lost the first game can call the match off before it's entered, or enter a false result, withdraw it when it's disputed, and call it off then. The winner has to start another match and enter it again. The alternative is to need the opponent or an owner.
+8. **May anyone with an email address join?** Yes. So someone with two accounts can confirm their own games and top the ranking, and an owner can rule on their own match from a second one. Made-up matches have to be called off one at a time. The alternative is to admit only invited people, by one line in share/joining.stet.
+9. **How much may one account save?** Only its unfinished matches are limited. A script can still add finished matches, or lines to a match's history, until it's disabled or the server's memory is full, and nothing is ever deleted. The alternatives are a daily quota, or admitting only invited people.
+10. **Should letters of different alphabets count as the same in a name?** No. "Аnn" with a Cyrillic А is accepted beside "Ann", and looks the same. The alternative is to refuse a word that mixes alphabets.
 
 ## Rules that must always hold
 
@@ -35,7 +39,7 @@ Each has the answer that the app gives today.
 - **A visitor** sees no match and no name. They can join, sign in or reset their password.
 - **A regular** sees everyone's name, every score sheet, the ranking and the figures for doubles. They start their own matches, and in those they enter, withdraw, confirm and dispute games.
 - A match's history, with what was said in a dispute, is only for its two players and the owners.
-- **Staff** are regulars who can also see email addresses, invite regulars and disable them. They have no say in a match.
+- **Staff** are regulars who can also see email addresses, invite regulars, and disable or enable them, even one whom an owner disabled. They have no say in a match.
 - **An owner** can do all that staff can, gives out roles, and confirms, corrects or throws out games in other people's matches.
 - Nobody changes their own role or disables themselves, so an owner is always left. A new role applies from the next request.
 - Once an owner is demoted or disabled, no open invitation carries a role that they gave.

@@ -60,6 +60,7 @@ The last two cover the exports named in src/privacy.stet, so a new one has to be
 
 ## What's only tested
 - Players' rivals and lists, the badges, and that a history is shown whole and in order. src/model.tests compares these, and which actions are accepted, with a paper match book over generated evenings.
+- Which names count as alike.
 - Rematches, the match book's search, and the order of names in a tie.
 - Races, lost replies, crashes and restarts.
 - That a role takes effect, and ends, at the next request, that nobody changes their own, that an owner is always left, and that removing one lowers the open invitations.
@@ -72,7 +73,7 @@ The last two cover the exports named in src/privacy.stet, so a new one has to be
 - share/doubling_spec.stet, and standings_spec.stet, deciding.stet and privacy.stet in src/, are only for proofs. proofs/ keeps the ones that took a long search.
 - site/ is the page, which starts in site/src/app.stet.
 
-The page uses Stet's look, data_table, dialog, combobox, menus, toasts, relative_time, avatar and icons. It leaves out tabs, since each section is a screen with its own address. Stet has no part for charts, so the scoreboard and the bars are drawn here.
+The page uses Stet's look, data_table, dialog, combobox, menus, toasts, relative_time, avatar and icons. It leaves out tabs, since each section is a screen with its own address, and drafts.Autosave, since a game's form is a row of presses and not fields, so a storage slot keeps it. Stet has no part for charts, so the scoreboard and the bars are drawn here.
 
 ## Putting it online
 Stet's pages are experimental, and `stet doc KNOWN.pages` lists their known bugs.
