@@ -3,16 +3,9 @@
 ## Open questions about the spec
 Each has the answer that the app gives today.
 
-1. **What does an accepted double "gain or cost"?** The points won or lost in that game, compared with the stake that refusing would have paid. Accept at 1 and win 2, and you've gained 3. Lose 2, and it cost 1. Someone who accepts twice in a game is measured once, from their first chance to refuse. The plain points won and lost are shown too.
 2. **Do points beyond the end of a match count?** Yes. A match to 5 can end 8–3, and the figures for doubles use the whole 8.
 3. **May the owner rule on a match that they play in?** No. There they're a player like any other. A second owner can settle it, or the two players can agree. **With only one owner, nobody can,** though the page still says that the owner will, and a match of theirs whose opponent has left can't be finished or called off. The alternatives are to appoint a second owner, or to let a sole owner rule on their own.
-4. **Can anyone double in a match to 1 point?** No. Both begin within a point of winning, so its only game is the one without doubling.
-5. **Is there a triple win (a "backgammon")?** No. The spec names only the gammon, so it's entered as one.
-6. **What becomes of open invitations when an owner is demoted or disabled?** Each becomes a regular's, whoever sent it, and an owner can give the role back under People. Lowering only the removed owner's would mean recording who sent each. Anyone who has accepted already keeps their role, so look through People after removing an owner.
 7. **May a player call off a match alone, before any game counts?** Yes, whenever none is waiting. So whoever has just lost the first game can call the match off before it's entered, or enter a false result, withdraw it when it's disputed, and call it off then. The winner has to start another match and enter it again. The alternative is to need the opponent or an owner.
-8. **May anyone with an email address join?** Yes. So someone with two accounts can confirm their own games and top the ranking, and an owner can rule on their own match from a second one. Made-up matches have to be called off one at a time. The alternative is to admit only invited people, by one line in share/joining.stet.
-9. **How much may one account save?** Only its unfinished matches are limited. A script can still add finished matches, or lines to a match's history, until it's disabled or the server's memory is full, and nothing is ever deleted. The alternatives are a daily quota, or admitting only invited people.
-10. **Should letters of different alphabets count as the same in a name?** No. "Аnn" with a Cyrillic А is accepted beside "Ann", and looks the same. The alternative is to refuse a word that mixes alphabets.
 
 ## Rules that must always hold
 
@@ -47,6 +40,8 @@ Each has the answer that the app gives today.
 ## Other rules that a user would notice
 - A match is to between 1 and 25 points, and the stake stops at 64, as the cube does.
 - A player can have up to 100 unfinished matches that they started. Those that others start with them don't count.
+- Nobody doubles in a match to 1 point. Both players begin within a point of winning, so its only game is the Crawford game.
+- There's no triple win. A "backgammon" is entered as a gammon.
 - A match has one unconfirmed game at a time, since the score decides whether the next may be doubled.
 - A game's form is kept on the device as it's filled in, until the match changes or the player signs out.
 - If a match has changed since the page first offered Confirm, the first press is stopped, and asks for another look.
@@ -57,9 +52,16 @@ Each has the answer that the app gives today.
 - Only a match's last game can be taken back, and not while another is waiting. That reopens a finished match.
 - A match that's called off counts for nothing, and nor do its games.
 - Games count toward the figures for doubles as soon as they're confirmed, even if their match isn't over.
+- The gain from accepting compares a game's result with refusing the first double that the player faced. Accept at 1 and win 2, and you've gained 3. Lose 2, and it cost 1. Someone who accepts twice in a game is measured once. The plain points won and lost are shown too.
 - Players who have won as many matches share a place. Among them, whoever has lost fewer is listed first. A player is ranked once they have a game that counts.
 - A search of the match book can be up to 500 bytes long.
 - A player's screen lists the latest 100 games in which they faced a double. Their totals cover every game.
 - Nobody can take a name that differs from another's only in capitals, spacing, hidden characters or the form of a letter, such as a wide "Ａ". Anyone can change their own.
 - A name has to show something, and can't hold a control character or a mark that changes the text's direction.
 - Nobody can start a match with someone who is disabled, or who hasn't accepted their invitation. A disabled player's matches still count.
+- When an owner is demoted or disabled, every open invitation becomes a regular's, whoever sent it, and an owner can give the role back under People. Anyone who has accepted already keeps their role.
+
+### Known limits
+- Anyone with an email address may join. So someone with two accounts can confirm their own games and top the ranking, and an owner can rule on their own match from a second one. Made-up matches have to be called off one at a time.
+- Only an account's unfinished matches are limited. A script can add finished matches, or lines to a match's history, until it's disabled or the server's memory is full, and nothing is ever deleted.
+- Letters of different alphabets are different in a name. "Аnn" with a Cyrillic А is accepted beside "Ann", and looks the same.
