@@ -1,5 +1,5 @@
 import test_tabs { css }
-import server/scenarios { Reply, TestClient, wait }
+import server/scenarios { Reply, TestClient, kill, start, wait }
 import ../share/game { played }
 import ./access { Action }
 import ./account { joined, signed_in }
@@ -46,6 +46,62 @@ test "a player can't escape a match by calling it off, once a game has been ente
 
     expect board.black.send(Server.matches.cancel(board.seen())) fails e
       and e.message == "Once a match has a game in it, only the owner can call it off."
+  })
+}
+
+fn expect_no_calling_off(board: Board, player: TestClient) {
+  expect not player.open_tab(board.address()).is_visible("Call off")
+  expect player.send(Server.matches.cancel(board.seen())) fails e
+    and e.kind is :forbidden
+    and e.message
+      == "Your opponent has entered, confirmed or disputed a game in this match, so you can't call it off."
+}
+
+test "a loser can't make a disputed match vanish by withdrawing the game" with test_tabs {
+  play(() => {
+    board = ann_and_bo(1)
+    board.black.send(Server.games.enter(board.seen(), played("", :black)))
+    board.white.send(Server.games.dispute(board.seen(), "I won that."))
+    board.black.send(Server.games.withdraw(board.seen()))
+    for player in [copy board.black, copy board.white] { expect_no_calling_off(board, player) }
+
+    kill()
+    start([])
+    for player in [copy board.black, copy board.white] { expect_no_calling_off(board, player) }
+
+    board.enter(played("", :white))
+    signed_in("owner").send(Server.games.confirm(board.seen()))
+    expect board.card().sheet.winner() == :white
+  })
+}
+
+test "a withdrawn game stops only the opponent from calling off, and only that match"
+    with test_tabs {
+  play(() => {
+    board = ann_and_bo()
+    (ann, bo) = (copy board.white, copy board.black)
+    board.enter(played("", :white))
+    ann.send(Server.games.withdraw(board.seen()))
+    expect_no_calling_off(board, bo)
+    expect ann.open_tab(board.address()).is_visible("Call off")
+    ann.send(Server.matches.cancel(board.seen()))
+
+    for player in [copy ann, copy bo] {
+      player.send(Server.matches.cancel(start_match(ann, bo, 5).seen()))
+    }
+  })
+}
+
+test "once the only game is taken back, the owner can call the match off and the players can't"
+    with test_tabs {
+  play(() => {
+    (board, owner) = (ann_and_bo(), signed_in("owner"))
+    board.play([played("", :white)])
+    owner.send(Server.rulings.take_back(board.seen(), "Wrong match."))
+    for player in [copy board.black, copy board.white] { expect_no_calling_off(board, player) }
+
+    owner.send(Server.rulings.call_off(board.seen(), "They asked me to."))
+    expect board.card().stage is :called_off
   })
 }
 
