@@ -28,7 +28,14 @@ pub fn save(
   proved require as_seen(db, seen) is not none
 
   (id, revision) = (seen.value.id, changed.revision + 1)
-  db.matches.put(id, Match { ..changed, revision, changed_at: tx.now })
+  actor = if deed is :entered(..) | :confirmed(_) | :disputed(_) { changed.side_of(tx.user_id) } else { none }
+  db.matches.put(id, Match {
+    ..changed,
+    has_white_acted: changed.has_white_acted or actor == :white,
+    has_black_acted: changed.has_black_acted or actor == :black,
+    revision,
+    changed_at: tx.now,
+  })
   db.history.insert((id, revision), Private(id, Event { by: tx.user_id, at: tx.now, deed, remark }))
 }
 

@@ -13,6 +13,11 @@ pub data Match {
   sheet: Sheet,
   waiting: Entry? = none,
   is_called_off: Bool = false,
+
+  // Whether each player has ever entered, confirmed or disputed a game here, whatever became of it.
+  has_white_acted: Bool = false,
+  has_black_acted: Bool = false,
+
   revision: Int = 0,
   changed_at: Moment,
 }

@@ -52,11 +52,31 @@ pub fn Change.keeps_counted_games(self) -> Bool {
   begins_with(@now.sheet.games, was.sheet.games) or @is_by_referee()
 }
 
+// A player has acted from when they first enter, confirm or dispute a game, and for ever after.
+pub fn Change.remembers_who_acted(self) -> Bool {
+  was = @was else return not @now.has_white_acted and not @now.has_black_acted
+  enters = was.waiting is none and @now.waiting is not none
+  confirms = @now.sheet.games.size > was.sheet.games.size
+  disputes = was.waiting?.is_disputed != true and @now.waiting?.is_disputed == true
+  acts = enters or confirms or disputes
+  @now.has_white_acted == (was.has_white_acted or (acts and @user_id == was.white_id))
+    and @now.has_black_acted == (was.has_black_acted or (acts and @user_id == was.black_id))
+}
+
 pub fn Change.is_called_off_fairly(self) -> Bool {
   was = @was else return true
   if was.is_called_off { return @now == was }
   is_unplayed = was.sheet.games.is_empty() and was.waiting is none
   not @now.is_called_off or @is_by_referee() or (@is_by_player() and is_unplayed)
+}
+
+// Otherwise a loser could empty a match, by withdrawing their own entry, and then call it off.
+pub fn Change.keeps_opponents_match(self) -> Bool {
+  was = @was else return true
+  not @now.is_called_off
+    or was.is_called_off
+    or not ((@user_id == was.white_id and was.has_black_acted)
+      or (@user_id == was.black_id and was.has_white_acted))
 }
 
 // Otherwise a player could make each of their losses disappear.

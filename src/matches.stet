@@ -4,6 +4,7 @@ import server/backend { Tx, User }
 import ../share/sheet { Length, Sheet }
 import ./access
 import ./cards { MatchCard, Player, Version }
+import ./deciding { as_seen }
 import ./history
 import ./match_row { Match, max_unfinished }
 import ./state { database, Matches, State }
@@ -55,6 +56,14 @@ fn begin(edit db: State, edit tx: Tx, opponent_id: Str, length: Length) -> Text 
 
 // Calls off a match that was started by mistake.
 export mutation cancel(edit db: State, edit tx: Tx, seen: Seen<Version>) {
+  claim succeeds
+    == (as_seen(old db, seen) is some(was)
+      and not was.is_called_off
+      and was.sheet.games.is_empty()
+      and was.waiting is none
+      and ((old tx.user_id == was.white_id and not was.has_black_acted)
+        or (old tx.user_id == was.black_id and not was.has_white_acted)))
+
   saved = access.match_to_change(db, tx, seen, :cancel)
   history.save(edit db, tx, seen, Match { ..saved, is_called_off: true }, :called_off)
 }

@@ -72,6 +72,10 @@ fn Page.can_take(self, next: Game) -> Bool {
   not @is_over() and (next.doubles.is_empty() or has_had_crawford or not scores.has(@length - 1))
 }
 
+fn Page.has_acted(self, person: Person) -> Bool {
+  @notes.any(it => it.by == person and it.deed is :entered(..) | :confirmed(_) | :disputed(_))
+}
+
 // Returns the page as the action leaves it, or none if that isn't allowed.
 fn Page.after(self, by: Person, is_owner: Bool, action: Action, game: Game) -> Page? {
   if @is_called_off { return none }
@@ -100,7 +104,7 @@ fn Page.after(self, by: Person, is_owner: Bool, action: Action, game: Game) -> P
       _ = page.games.pop()
       :took_back(number - 1)
     }
-    (:cancel, none) if plays and number == 1 => :called_off
+    (:cancel, none) if plays and number == 1 and not @has_acted(@rival(by)) => :called_off
     (:call_off, _) if rules => :called_off
     else => return none
   }
@@ -276,7 +280,8 @@ fn Cafe.take_a_step(edit self) {
     }
     2..=13 if @pages[at].waiting is some(entry) => {
       settling = sim.one_of([Action.withdraw, :confirm, :correct, :throw_out])
-      _ = @attempt(at, if settling is :withdraw { entry.by } else { :owner }, settling)
+      is_settled = @attempt(at, if settling is :withdraw { entry.by } else { :owner }, settling)
+      if is_settled and @pages[0].games.is_empty() { _ = @attempt(0, player, :cancel) }
     }
     2..=13 => {
       opponent = @pages[at].rival(player)

@@ -150,6 +150,13 @@ pub State is saved_state.Stored {
       tx.keeps_rule("a player can only call off an unplayed match, and that's final", is_fair_end)
     proved require kept_end
 
+    keeps_match = every_change(before, after, tx, change => change.keeps_opponents_match())
+    kept_match = tx.keeps_rule(
+      "a player can't call off a match in which their opponent has acted",
+      keeps_match,
+    )
+    proved require kept_match
+
     keeps_entry = every_change(before, after, tx, change => change.keeps_opponents_entry())
     kept_entry = tx.keeps_rule("a player can't discard their opponent's entry", keeps_entry)
     proved require kept_entry
@@ -158,6 +165,13 @@ pub State is saved_state.Stored {
     kept_disputes =
       tx.keeps_rule("only the opponent disputes a game, and it stays disputed", is_fair_dispute)
     proved require kept_disputes
+
+    remembers = every_change(before, after, tx, change => change.remembers_who_acted())
+    kept_actors = tx.keeps_rule(
+      "a match remembers who has entered, confirmed or disputed a game in it",
+      remembers,
+    )
+    proved require kept_actors
 
     is_next = every_change(before, after, tx, change => change.takes_next_revision())
     kept_revisions = tx.keeps_rule("each change gives a match its next revision", is_next)

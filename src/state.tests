@@ -12,6 +12,8 @@ fn ann_and_bo() -> Match {
     black_id: "bo",
     sheet: sheet_of(5, [played("", :black)]),
     waiting: entry_by("ann"),
+    has_white_acted: true,
+    has_black_acted: true,
     changed_at: Moment.epoch(),
   }
 }
@@ -34,7 +36,14 @@ fn corrected() -> Match {
   Match { ..confirmed(), sheet: sheet_of(5, [played("", :black), played("", :black)]) }
 }
 
-fn unplayed() -> Match { Match { ..between_games(), sheet: sheet_of(5, []) } }
+// Their only game has been taken back.
+fn emptied() -> Match { Match { ..between_games(), sheet: sheet_of(5, []) } }
+
+fn with_actors(saved: Match, has_white_acted: Bool, has_black_acted: Bool) -> Match {
+  Match { ..saved, has_white_acted, has_black_acted }
+}
+
+fn unplayed() -> Match { with_actors(emptied(), false, false) }
 
 fn line(by: Str, deed: Deed, has_reason: Bool = false) -> Private<Event> {
   remark: Remark? = if has_reason { "Why" } else { none }
@@ -139,7 +148,7 @@ test "a match is started by one of its players, with no games, and then keeps it
   fresh = unplayed()
   expect is_allowed("ann", none, fresh)
   expect is_refused(each("bo", "cy"), none, fresh, role: :owner)
-  expect is_refused("ann", none, between_games())
+  expect is_refused("ann", none, with_actors(between_games(), false, false))
   expect is_refused("ann", fresh, Match { ..fresh, black_id: "cy" })
   expect is_refused("ann", fresh, Match { ..fresh, sheet: sheet_of(3, []) })
   expect is_refused("cy", fresh, none, role: :owner)
@@ -217,8 +226,39 @@ test "a player can only call off an unplayed match, and that's final" {
 
   called_off = Match { ..between_games(), is_called_off: true }
   expect is_refused("ann", between_games(), called_off)
+  expect is_refused(
+    "ann",
+    with_actors(between_games(), true, false),
+    with_actors(called_off, true, false),
+  )
   expect is_allowed("cy", between_games(), called_off, role: :owner)
   expect is_refused("cy", called_off, between_games(), role: :owner)
+}
+
+test "a player can't call off a match in which their opponent has acted" {
+  (has_ann_acted, has_bo_acted) = (each(true, false), each(true, false))
+  was = with_actors(emptied(), has_ann_acted, has_bo_acted)
+  now = Match { ..was, is_called_off: true }
+  expect is_refused("ann", was, now, role: each(Role.regular, Role.owner)) == has_bo_acted
+  expect is_refused("bo", was, now) == has_ann_acted
+  expect is_allowed("cy", was, now, role: :owner)
+}
+
+test "a match remembers who has entered, confirmed or disputed a game in it" {
+  (user_id, was, now, actors) = each(
+    ("ann", between_games(), ann_and_bo(), (true, false)),
+    ("bo", ann_and_bo(), confirmed(), (false, true)),
+    ("bo", ann_and_bo(), disputed(), (false, true)),
+    ("ann", disputed(), between_games(), (false, false)),
+    ("cy", ann_and_bo(), confirmed(), (false, false)),
+  )
+  (white, black) = (each(true, false), each(true, false))
+  role = if user_id == "cy" { Role.owner } else { Role.regular }
+  after = with_actors(now, white, black)
+  expect is_allowed(user_id, with_actors(was, false, false), after, role: role)
+    == ((white, black) == actors)
+  expect is_allowed(user_id, was, after, role: role) == (white and black)
+  expect is_allowed("ann", none, with_actors(unplayed(), white, black)) == not (white or black)
 }
 
 // ## History
@@ -309,8 +349,8 @@ test "a line can't name someone else or another time, or belong to another match
 }
 
 test "no line covers two games taken back, one taken from under an entry, or a change of nothing" {
-  expect true_lines("cy", confirmed(), unplayed()).is_empty()
-  expect true_lines("cy", ann_and_bo(), Match { ..unplayed(), waiting: entry_by("ann") }).is_empty()
+  expect true_lines("cy", confirmed(), emptied()).is_empty()
+  expect true_lines("cy", ann_and_bo(), Match { ..emptied(), waiting: entry_by("ann") }).is_empty()
   same = each(unplayed(), between_games(), ann_and_bo(), disputed())
   expect true_lines(each("ann", "bo", "cy"), same, same).is_empty()
 }
