@@ -11,6 +11,8 @@ Open http://127.0.0.1:8081. Those two settings add the owner, and the server als
 
 Anyone with an email address can join, so someone with two accounts could confirm their own games. The owner can call those matches off and disable the account, or admit only invited people by changing share/joining.stet.
 
+Until a game is entered, the app can't tell a lost game from a match that was started by mistake, so either player can still call the match off. A winner should enter their game at once.
+
     stet prove              # proves the claims
     stet test --scripts     # runs the tests, and opens the built app in Chromium
     stet accept             # records the saved types, after they change
@@ -35,6 +37,7 @@ The proofs are about the server and the rules in share/, and about calls that re
 - A game counts only when the opponent confirms just what was entered, or an owner who isn't playing confirms or corrects it. That uses the entry up.
 - Only a match's players enter games, each in their own name. A player can't alter an entry or discard the opponent's, and only the opponent can dispute it.
 - Only an owner who isn't playing takes back a game, which is the last, or calls off a match that has one. A match that's called off never changes again, and no match changes its players or length.
+- A player can't call off a match once their opponent has entered, confirmed or disputed a game in it, whatever became of that game.
 - Each change raises the match's revision by one, and adds one line to its history. The line belongs to that match, and has the right person, time, deed, game and game's number. It has a reason exactly when it's a dispute or a ruling, though it's only tested that the reason is the one that was typed. No other line is added, and none is edited or removed.
 
 These are checked again as each change is saved. They say nothing of rows that an earlier release saved.
@@ -43,7 +46,7 @@ These are checked again as each change is saved. They say nothing of rows that a
 - Each of today's mutations changes a match only at the revision that the request names, and so will any new one that saves through history.save.
 - If Confirm works, it adds the game that the person was sent to the sheet that they were sent, and sending it again fails. The sheet comes with each side's own name. That the page draws that game, sends back its revision, and stops a press just after a change, is only tested.
 - Starting a match saves the opponent and the length that were asked for. Disputing, withdrawing or throwing out a game never changes the score.
-- An entry or a confirmation is accepted exactly when it's allowed and up to date. An entry or a correction saves the game that was sent. That the other actions are accepted when they should be is only tested.
+- An entry, a confirmation or a player's calling off is accepted exactly when it's allowed and up to date. An entry or a correction saves the game that was sent. That the other actions are accepted when they should be is only tested.
 
 **What's said in a dispute:**
 - Apart from the rules above, only one function can open a line of history. It takes the signed-in user, whom a query can't make up, and opens the line exactly for that match's players and the owners.

@@ -151,7 +151,13 @@ pub fn refusal(caller: Caller, saved: Match, action: Action) -> Str? {
   }
 
   if part_refusal(action, part_in(saved, caller)) is some(reason) { return reason }
-  stage_refusal(action, saved.stage(), has_games: not saved.sheet.games.is_empty())
+  has_games = not saved.sheet.games.is_empty()
+  if stage_refusal(action, saved.stage(), has_games) is some(reason) { return reason }
+  if action is :cancel and saved.has_acted(saved.opponent_of(caller.id)) {
+    return "Your opponent has entered, confirmed or disputed a game in this match, so you can't call it off."
+  }
+
+  none
 }
 
 // In both tables, the first row that matches wins.

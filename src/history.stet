@@ -28,14 +28,15 @@ pub fn save(
   proved require as_seen(db, seen) is not none
 
   (id, revision) = (seen.value.id, changed.revision + 1)
-  actor = if deed is :entered(..) | :confirmed(_) | :disputed(_) { changed.side_of(tx.user_id) } else { none }
+  acts = deed is :entered(..) | :confirmed(_) | :disputed(_)
   db.matches.put(id, Match {
     ..changed,
-    has_white_acted: changed.has_white_acted or actor == :white,
-    has_black_acted: changed.has_black_acted or actor == :black,
+    has_white_acted: changed.has_white_acted or (acts and tx.user_id == changed.white_id),
+    has_black_acted: changed.has_black_acted or (acts and tx.user_id == changed.black_id),
     revision,
     changed_at: tx.now,
   })
+
   db.history.insert((id, revision), Private(id, Event { by: tx.user_id, at: tx.now, deed, remark }))
 }
 

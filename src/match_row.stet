@@ -36,6 +36,10 @@ pub fn Match.opponent_of(self, id: Str) -> Text {
   if id == @white_id { @black_id } else { @white_id }
 }
 
+pub fn Match.has_acted(self, id: Str) -> Bool {
+  (id == @white_id and @has_white_acted) or (id == @black_id and @has_black_acted)
+}
+
 // The number of the game that's being played, or is waiting.
 pub fn Match.game_number(self) -> Int { @sheet.games.size + 1 }
 
