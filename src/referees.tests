@@ -1,15 +1,16 @@
 // Nobody rules on their own match, so the words about a match depend on who the owners are.
-import test_tabs { css }
-import server/scenarios { anonymous, becomes_true, checkpoint }
+import test_tabs { BrowserTab, css }
+import server/scenarios { TestClient, anonymous, becomes_true, checkpoint }
 import ../share/game { played }
+import ./access { Action }
 import ./account { joined, mailed_code, signed_in }
-import ./cafe { start_match }
+import ./cafe { Board, start_match }
 import ./games
 import ./main { play }
 import ./matches
-import ./people
+import ./people { invited }
 import ./reset
-import ./rulings
+import ./rulings { send_action }
 
 with scenarios, test_tabs
 
@@ -48,6 +49,103 @@ test "the only owner's match promises a ruling just while there's another owner 
     } else {
       signed_in("Cy").send(Server.rulings.correct(board.seen(), played("", :white), "I saw it."))
       expect board.score() == (1, 0)
+    }
+  })
+}
+
+// ## All that's said about a match
+
+// The first owner plays Bo. This is who else the café has.
+table Others     | can_rule: Bool {
+  nobody         | false
+  staff          | false
+  invited_owner  | false
+  disabled_owner | false
+  demoted_owner  | false
+  bo_as_owner    | false
+  owner          | true
+  enabled_owner  | true
+}
+
+fn owner_and_bo(others: Others) -> Board {
+  (owner, (bo, bo_id)) = (signed_in("owner"), invited("Bo"))
+  match others {
+    :nobody => {}
+    :staff => _ = invited("Cy", :staff)
+    :invited_owner => _ = owner.send(Server.people.invite("Cy", "cy@example.com", :owner))
+    :demoted_owner => owner.send(Server.people.set_role(invited("Cy", :owner).1, :staff))
+    :bo_as_owner => owner.send(Server.people.set_role(bo_id, :owner))
+    :owner => _ = invited("Cy", :owner)
+    :disabled_owner | :enabled_owner => {
+      cy_id = invited("Cy", :owner).1
+      owner.send(Server.people.set_disabled(cy_id, true))
+      if others is :enabled_owner { owner.send(Server.people.set_disabled(cy_id, false)) }
+    }
+  }
+
+  start_match(owner, bo, 3)
+}
+
+// Each line of the match's screen and the first screen, with all that opens on them, and each
+// refusal that this person could get.
+fn all_told(board: Board, client: TestClient, tab: BrowserTab) -> List<Text> {
+  var told = List<Text>()
+  for address in [board.address(), "/"] {
+    tab.visit(address)
+    for label in ["House rules", "History"] {
+      if tab.is_visible(label) { tab.click(label) }
+    }
+
+    told.append(tab.screen().lines().map(it => Text(it)))
+    if tab.is_visible("Dispute") {
+      tab.click("Dispute")
+      told.append(tab.texts(css("dialog :is(p, small)")))
+      tab.click("Cancel")
+    }
+  }
+
+  allowed = client.send(Server.matches.one(board.id)).allowed
+  for action in Action.all.filter(it => not allowed.has(it)) {
+    told.push(send_action(client, board.seen(), action, played("", :white)).body)
+  }
+
+  told
+}
+
+// Any mention of an owner counts, apart from these.
+fn is_promise(line: Str) -> Bool {
+  harmless: [Str] = [
+    must_agree,
+    "Only the two players and the owner can",
+    "Only an owner who isn't playing can do that.",
+  ]
+
+  var rest = Text(line)
+  for words in harmless { rest = rest.replace(words, "") }
+  rest.contains("owner")
+}
+
+test "nobody is promised an owner's help with a match unless an owner could give it" {
+  others = each(Others.all)
+  play(() => {
+    board = owner_and_bo(others)
+    clients = [copy board.white, copy board.black, joined("Di")]
+    tabs = clients.map(it => it.open_tab("/"))
+    steps: [(Int, Action)] = [
+      (1, :enter), (0, :dispute), (1, :withdraw), (0, :enter), (1, :confirm), (0, :enter),
+      (1, :confirm),
+    ]
+    for (by, action) in steps {
+      expect send_action(clients[by], board.seen(), action, played("", :white, :gammon)).status()
+        == 200
+      for i, client in clients {
+        told = all_told(board, client, tabs[i])
+        if others.can_rule {
+          expect told.any(is_promise) and not told.any(it => it.contains(must_agree))
+        } else {
+          expect told.filter(is_promise) == []
+        }
+      }
     }
   })
 }
