@@ -4,7 +4,6 @@
 Each has the answer that the app gives today.
 
 2. **Do points beyond the end of a match count?** Yes. A match to 5 can end 8–3, and the figures for doubles use the whole 8.
-3. **May the owner rule on a match that they play in?** No. There they're a player like any other. A second owner can settle it, or the two players can agree. **With only one owner, nobody can,** though the page still says that the owner will, and a match of theirs whose opponent has left can't be finished or called off. The alternatives are to appoint a second owner, or to let a sole owner rule on their own.
 
 ## Rules that must always hold
 
@@ -23,6 +22,7 @@ Each has the answer that the app gives today.
 - A game counts only once the opponent or an owner confirms it. Until then it's in no score, ranking or figure.
 - Nobody confirms a game that they entered, and only a match's two players enter its games.
 - What's confirmed is what the person was looking at, and no game counts twice.
+- Nobody rules on their own match. There an owner is a player like any other.
 - Only an owner who isn't playing can settle a dispute over the players' heads, take back a game that counts, or call off a match that has a game in it.
 - Once a player's opponent has entered, confirmed or disputed a game in their match, that player can't call it off, even if the game is withdrawn, thrown out or taken back.
 - A match's players and length never change, and a match that's called off stays that way.
@@ -48,6 +48,7 @@ Each has the answer that the app gives today.
 - Whoever entered a game can withdraw it until it counts. Whoever disputed it can still confirm it.
 - A player can call off a match that has no game in it, counted or waiting, if their opponent has never entered, confirmed or disputed one. An owner who isn't playing can call off any match.
 - A rematch is to the same number of points. If the two already have a match going, Rematch opens that one.
+- When every owner is playing in a match, no screen or refusal about it promises an owner's confirmation, ruling or calling off. The Dispute dialog and a disputed game say that the two players have to agree, unless another owner is appointed. An owner who is disabled, or hasn't accepted their invitation, doesn't count. An open screen follows a change of roles within a few seconds.
 - An owner gives a reason for correcting, throwing out or taking back a game, and for calling off a match.
 - Only a match's last game can be taken back, and not while another is waiting. That reopens a finished match.
 - A match that's called off counts for nothing, and nor do its games.
@@ -62,6 +63,7 @@ Each has the answer that the app gives today.
 - When an owner is demoted or disabled, every open invitation becomes a regular's, whoever sent it, and an owner can give the role back under People. Anyone who has accepted already keeps their role.
 
 ### Known limits
+- If every owner is playing in a match and one player has left, it can't be finished or called off until another owner is appointed.
 - In a match that was started before the app kept track of who has acted, only what's been done since stops a player from calling it off.
 - Anyone with an email address may join. So someone with two accounts can confirm their own games and top the ranking, and an owner can rule on their own match from a second one. Made-up matches have to be called off one at a time.
 - Only an account's unfinished matches are limited. A script can add finished matches, or lines to a match's history, until it's disabled or the server's memory is full, and nothing is ever deleted.

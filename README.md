@@ -64,6 +64,7 @@ The last two cover the exports named in src/privacy.stet, so a new one has to be
 ## What's only tested
 - Players' rivals and lists, the badges, and that a history is shown whole and in order. src/model.tests compares these, and which actions are accepted, with a paper match book over generated evenings.
 - Which names count as alike.
+- That no screen or refusal promises an owner's help with a match in which every owner is playing. The function that decides it is proved to say yes exactly when one of the accounts that it's given could rule.
 - Rematches, the match book's search, and the order of names in a tie.
 - Races, lost replies, crashes and restarts.
 - That a role takes effect, and ends, at the next request, that nobody changes their own, that an owner is always left, and that removing one lowers the open invitations.

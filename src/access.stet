@@ -22,6 +22,10 @@ pub fn check_owner(caller: Caller) {
   }
 }
 
+pub fn is_acting_owner(member: Member) -> Bool {
+  member.role >= Role.owner.rank() and not member.invited and not member.disabled
+}
+
 // ## Starting a match
 
 // Returns why `user_id` may not start a match with this member, or none if they may.
@@ -46,8 +50,8 @@ pub fn any_player(names: Names, id: Str) -> Player {
   Player { id, name: names.get(id) else fail calls.not_found("There's no such player.") }
 }
 
-pub fn any_match(db: State, id: Str) -> Match {
-  db.matches.get(id) else fail calls.not_found("There's no such match.")
+pub fn any_match(matches: Matches, id: Str) -> Match {
+  matches.get(id) else fail calls.not_found("There's no such match.")
 }
 
 pub fn matches_of(matches: Matches, player_id: Str) -> List<(Text, Match)> {
@@ -134,8 +138,26 @@ fn part_in(saved: Match, caller: Caller) -> Part {
   if saved.waiting?.entered_by == caller.id { :author } else { :player }
 }
 
-// Returns why `caller` may not do this now, or none if they may.
-pub fn refusal(caller: Caller, saved: Match, action: Action) -> Str? {
+// Whether anyone could rule on this match. Nothing may promise an owner's help unless they could.
+pub fn has_referee(everyone: [Member], saved: Match) -> Bool {
+  claim if not saved.is_called_off {
+    result == any member in everyone {
+      not member.invited
+        and not member.disabled
+        and refusal(
+          Caller { id: member.id, is_owner: member.role >= Role.owner.rank() },
+          saved,
+          :call_off,
+        ) is none
+    }
+  }
+
+  everyone.any(member => is_acting_owner(member) and not saved.has_player(member.id))
+}
+
+// Returns why `caller` may not do this now, or none if they may. `can_appeal` changes only the
+// words, which may then point to an owner.
+pub fn refusal(caller: Caller, saved: Match, action: Action, can_appeal: Bool = false) -> Str? {
   // A waiting game can always be confirmed by the opponent or an owner, and by nobody else.
   claim if action is :confirm {
     (result is none)
@@ -152,7 +174,7 @@ pub fn refusal(caller: Caller, saved: Match, action: Action) -> Str? {
 
   if part_refusal(action, part_in(saved, caller)) is some(reason) { return reason }
   has_games = not saved.sheet.games.is_empty()
-  if stage_refusal(action, saved.stage(), has_games) is some(reason) { return reason }
+  if stage_refusal(action, saved.stage(), has_games, can_appeal) is some(reason) { return reason }
   if action is :cancel and saved.has_acted(saved.opponent_of(caller.id)) {
     return "Your opponent has entered, confirmed or disputed a game in this match, so you can't call it off."
   }
@@ -175,22 +197,23 @@ table part_refusal(action: Action, part: Part) -> Str? {
   _                             | _         => "Only an owner who isn't playing can do that."
 }
 
-table stage_refusal(action: Action, stage: Stage, has_games: Bool) -> Str? {
-  _          | :called_off           | _     => "This match has been called off."
-  :call_off  | _                     | _     => none
-  :cancel    | :playing              | false => none
-  :cancel    | _                     | _     => "Once a match has a game in it, only the owner can call it off."
-  :rematch   | :finished             | _     => none
-  :rematch   | _                     | _     => "This match isn't over yet."
-  :enter     | :playing              | _     => none
-  :enter     | :finished             | _     => "This match is over."
-  :enter     | _                     | _     => "A game has been entered already, and has to be confirmed first."
-  :take_back | _                     | false => "No game counts yet."
-  :take_back | :playing or :finished | _     => none
-  :take_back | _                     | _     => "Settle the game that's waiting first."
-  _          | :playing or :finished | _     => "No game is waiting. Someone may have just dealt with it."
-  :dispute   | :disputed             | _     => "This game has been disputed already."
-  _          | _                     | _     => none
+table stage_refusal(action: Action, stage: Stage, has_games: Bool, can_appeal: Bool) -> Str? {
+  _          | :called_off           | _     | _     => "This match has been called off."
+  :call_off  | _                     | _     | _     => none
+  :cancel    | :playing              | false | _     => none
+  :cancel    | _                     | _     | true  => "Once a match has a game in it, only the owner can call it off."
+  :cancel    | _                     | _     | false => "Once a match has a game in it, neither player can call it off."
+  :rematch   | :finished             | _     | _     => none
+  :rematch   | _                     | _     | _     => "This match isn't over yet."
+  :enter     | :playing              | _     | _     => none
+  :enter     | :finished             | _     | _     => "This match is over."
+  :enter     | _                     | _     | _     => "A game has been entered already, and has to be confirmed first."
+  :take_back | _                     | false | _     => "No game counts yet."
+  :take_back | :playing or :finished | _     | _     => none
+  :take_back | _                     | _     | _     => "Settle the game that's waiting first."
+  _          | :playing or :finished | _     | _     => "No game is waiting. Someone may have just dealt with it."
+  :dispute   | :disputed             | _     | _     => "This game has been disputed already."
+  _          | _                     | _     | _     => none
 }
 
 // The page offers just these.
@@ -207,8 +230,14 @@ pub fn waiting_for(db: State, caller: Caller, action: Action) -> List<(Text, Mat
 // Returns the match if the caller may do `action` to it, and it's still as they saw it.
 pub fn match_to_change(db: State, tx: Tx, seen: Seen<Version>, action: Action) -> Match {
   (id, caller) = (seen.value.id, Caller { id: tx.user_id, is_owner: tx.role >= Role.owner.rank() })
-  saved = any_match(db, id)
-  if refusal(caller, saved, action) is some(reason) { fail calls.forbidden(reason) }
+  saved = any_match(db.matches, id)
+
+  // No other refusal points to an owner, and finding one reads every account.
+  can_appeal = action is :cancel and has_referee(tx.members.list().items, saved)
+  if refusal(caller, saved, action, can_appeal: can_appeal) is some(reason) {
+    fail calls.forbidden(reason)
+  }
+
   seen.check_unchanged(
     Version { id, revision: saved.revision },
     message: "This match has changed since you saw it. Have another look.",

@@ -25,6 +25,7 @@ test "each route keeps users apart" with scenarios {
     :shared("/_calls/matches/start"),
     :shared("/_calls/players/*"),
     :shared("/_calls/ranking/*"),
+    :shared("/_calls/referees/has_one"),
   ])
 }
 

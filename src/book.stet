@@ -18,7 +18,7 @@ export query page(user: User, db: State, query: Query) -> ServerPage<MatchCard> 
   short = ShortQuery.of(query) else fail calls.invalid("That search is too long.")
   found = search(db.matches, db.names, short)
   ids = query.page_of(found)
-  rows = ids.rows.map(id => cards.card(db, user, id, access.any_match(db, id)))
+  rows = ids.rows.map(id => cards.card(db, user, id, access.any_match(db.matches, id)))
   ServerPage { rows, total: ids.total, query }
 }
 

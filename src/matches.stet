@@ -69,7 +69,7 @@ export mutation cancel(edit db: State, edit tx: Tx, seen: Seen<Version>) {
 }
 
 export query one(user: User, db: State, id: Text) -> MatchCard {
-  cards.card(db, user, id, access.any_match(db, id))
+  cards.card(db, user, id, access.any_match(db.matches, id))
 }
 
 // The matches that the user has going, with the last one that changed first.
@@ -77,7 +77,7 @@ export query mine(user: User, db: State) -> List<MatchCard> {
   cards.all(db, user, going(db.matches, user.id))
 }
 
-fn going(matches: Matches, player_id: Str) -> List<(Text, Match)> {
+pub fn going(matches: Matches, player_id: Str) -> List<(Text, Match)> {
   claim every (match_id, saved) in result { matches.row(match_id) == saved }
 
   access.latest_of(matches, player_id).filter(((_, saved)) => saved.stage().is_going())

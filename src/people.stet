@@ -7,6 +7,7 @@
 import server/backend { After, Staff, Tx }
 import server/members
 import server/password_reset
+import ./access
 import ./account
 import ./account { UserName }
 import ./account_mail
@@ -129,7 +130,7 @@ export mutation set_disabled(
 
 fn is_acting_owner(tx: Tx, id: Str) -> Bool {
   member = tx.members.get(id) else return false
-  member.role >= Role.owner.rank() and not member.invited and not member.disabled
+  access.is_acting_owner(member)
 }
 
 // An owner who is removed may have invited another address of their own. Nothing records who sent

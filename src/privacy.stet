@@ -1,6 +1,6 @@
 // Proves that someone who is neither a player of a match nor an owner can't learn what its history
 // says. None of this code runs. Add a function here for each new query that makes cards or figures.
-// history.of_match has a claim of its own.
+// history.of_match has a claim of its own, and referees.stet takes only the matches from the State.
 import calls { Seen }
 import extra/data_table { Query }
 import server/backend { Tx, User }

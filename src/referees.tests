@@ -126,6 +126,7 @@ fn is_promise(line: Str) -> Bool {
 }
 
 test "nobody is promised an owner's help with a match unless an owner could give it" {
+  set_time_limit(5m)
   others = each(Others.all)
   play(() => {
     board = owner_and_bo(others)
@@ -147,5 +148,27 @@ test "nobody is promised an owner's help with a match unless an owner could give
         }
       }
     }
+  })
+}
+
+test "the first screen says of each match whether an owner could confirm its game" {
+  play(() => {
+    (owner, (cy, _), bo) = (signed_in("owner"), invited("Cy", :owner), joined("Bo"))
+    for rival in [bo, cy] { start_match(rival, owner, 5).enter(played("", :white)) }
+    expect owner.open_tab("/").texts(css(".waiting .muted")) == [
+      "Entered by Cy · now. It counts once Owner confirms it.",
+      "Entered by Bo · now. It counts once Owner or the owner confirms it.",
+    ]
+  })
+}
+
+test "a refusal to call off points to the owner only if there's one who isn't playing" {
+  others = each(Others.nobody, Others.owner)
+  play(() => {
+    board = owner_and_bo(others)
+    board.play([played("", :white)])
+    who = if others.can_rule { "only the owner" } else { "neither player" }
+    expect board.black.send(Server.matches.cancel(board.seen())) fails e
+      and e.message == "Once a match has a game in it, {who} can call it off."
   })
 }

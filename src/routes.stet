@@ -11,6 +11,7 @@ import ./matches
 import ./people
 import ./players
 import ./ranking
+import ./referees
 import ./reset
 import ./rulings
 import ./state { database }
@@ -33,6 +34,7 @@ pub fn add(edit router: backend.Router) {
   people.add_routes(edit router)
   players.add_routes(edit router)
   ranking.add_routes(edit router)
+  referees.add_routes(edit router)
   reset.add_routes(edit router)
   rulings.add_routes(edit router)
   backend.add_sign_out(edit router, database)

@@ -7,6 +7,7 @@ view DisputesScreen() at "/disputes" in Shell {
   live unsettled = await Server.desk.unsettled()
   live disputed = @unsettled.filter(card => card.stage is :disputed)
   live unanswered = @unsettled.filter(card => card.stage is :waiting)
+  live refereed = @unsettled.map(card => card.version.id)  // The reader can rule on them all.
 
   <title>"Disputes"</title>
   <header>
@@ -20,13 +21,13 @@ view DisputesScreen() at "/disputes" in Shell {
   if @disputed.is_empty() {
     <p class="empty">"All is peaceful. Nobody is disputing a game."</p>
   } else {
-    <WaitingCards cards={@disputed} aria-label="Disputed games"/>
+    <WaitingCards cards={@disputed} refereed={@refereed} aria-label="Disputed games"/>
   }
   if not @unanswered.is_empty() {
     <section class="stack">
       <h2>"Not answered yet"</h2>
       <p class="muted">"If the opponent has gone home, you can confirm these for them."</p>
-      <WaitingCards cards={@unanswered} aria-label="Unanswered games"/>
+      <WaitingCards cards={@unanswered} refereed={@refereed} aria-label="Unanswered games"/>
     </section>
   }
 }

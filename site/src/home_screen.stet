@@ -3,6 +3,7 @@ import ../../src/account
 import ../../src/cards { MatchCard }
 import ../../src/matches
 import ../../src/ranking
+import ../../src/referees
 import ../../src/standings { Standing }
 import ./match_tiles { MatchTiles }
 import ./new_match { NewMatchButton }
@@ -13,6 +14,7 @@ import ./waiting_game { WaitingCards }
 view HomeScreen() at "/" in Shell {
   live name = await Server.account.my_name()
   live mine = await Server.matches.mine()
+  live refereed = await Server.referees.among_mine()
   live latest = await Server.matches.latest_results()
   live everyone = await Server.ranking.everyone()
 
@@ -22,7 +24,7 @@ view HomeScreen() at "/" in Shell {
   </header>
   <div class="home">
     <div class="stack">
-      <OwnMatches cards={@mine}/>
+      <OwnMatches cards={@mine} refereed={@refereed}/>
       <section class="stack">
         <h2>"Latest results"</h2>
         if @latest.is_empty() {
@@ -36,14 +38,14 @@ view HomeScreen() at "/" in Shell {
   </div>
 }
 
-view OwnMatches(cards: List<MatchCard>) {
+view OwnMatches(cards: List<MatchCard>, refereed: List<Text>) {
   live to_answer = cards.filter(card => needs_answer(card))
   live others = cards.filter(card => not needs_answer(card))
 
   if not @to_answer.is_empty() {
     <section class="stack">
       <h2>"Is this right?"</h2>
-      <WaitingCards cards={@to_answer} aria-label="Games to confirm"/>
+      <WaitingCards cards={@to_answer} refereed={refereed} aria-label="Games to confirm"/>
     </section>
   }
   if cards.is_empty() or not @others.is_empty() {

@@ -1,6 +1,7 @@
 // The scoring, for someone who is new to it.
+import ./wording
 
-pub view HouseRules() {
+pub view HouseRules(has_referee: Bool) {
   <details class="house-rules">
     <summary>"House rules"</summary>
     <ul>
@@ -12,7 +13,11 @@ pub view HouseRules() {
         "When someone first comes within a point of winning, nobody may double for one game. That's the Crawford game."
       </li>
       <li>
-        "A game counts once the opponent or the owner confirms it. The owner settles disputes."
+        if has_referee {
+          "A game counts once the opponent or the owner confirms it. The owner settles disputes."
+        } else {
+          "A game counts once the opponent confirms it. Nobody rules on their own match. {wording.must_agree}"
+        }
       </li>
     </ul>
   </details>

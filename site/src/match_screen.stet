@@ -1,6 +1,7 @@
 // One match: its score, what happens next, and the games so far.
 import ../../src/history
 import ../../src/matches
+import ../../src/referees
 import ./game_form { NextGameForm }
 import ./history_list { HistoryList }
 import ./house_rules { HouseRules }
@@ -15,6 +16,7 @@ import ./wording
 view MatchScreen(id: Text) at "/matches/{id}" in Shell {
   live card = await Server.matches.one(id)
   live lines = await Server.history.of_match(id)
+  live has_referee = await Server.referees.has_one(id)
   live number = @card.sheet.games.size + 1
 
   <title>{wording.pairing(@card)}</title>
@@ -43,7 +45,7 @@ view MatchScreen(id: Text) at "/matches/{id}" in Shell {
     if @card.waiting is some(waiting) {
       <section class="card stack">
         <h2>"Game {@number} is {@card.stage.name}"</h2>
-        <WaitingPanel card={@card} waiting={waiting}/>
+        <WaitingPanel card={@card} waiting={waiting} has_referee={@has_referee}/>
       </section>
     } else if @card.allowed.has(:enter) {
       <section class="card stack">
@@ -55,7 +57,7 @@ view MatchScreen(id: Text) at "/matches/{id}" in Shell {
       <h2>"Score sheet"</h2>
       <ScoreSheet card={@card}/>
       if not @lines.is_empty() { <HistoryList card={@card} lines={@lines}/> }
-      <HouseRules/>
+      <HouseRules has_referee={@has_referee}/>
     </section>
   </div>
 }

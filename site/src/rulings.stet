@@ -56,7 +56,7 @@ view CorrectionDialog(card: MatchCard, seen: Seen<Version>, on.close) {
   </dialog.AlertDialog>
 }
 
-// For the match as a whole. A player gets only the last of these, and only before any game.
+// For the match as a whole. A player gets only the last of these, and only while it's empty.
 pub view MatchRulings(card: MatchCard) {
   live decision = calls.deciding_on(card.version)
 

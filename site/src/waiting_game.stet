@@ -8,8 +8,9 @@ import ./reason_button { ReasonButton }
 import ./rulings { GameRulings }
 import ./wording
 
-pub view WaitingPanel(card: MatchCard, waiting: WaitingGame) {
+pub view WaitingPanel(card: MatchCard, waiting: WaitingGame, has_referee: Bool) {
   live decision = calls.deciding_on(card.version)
+  live or_owner = if has_referee { " or the owner" } else { "" }
 
   <div class="waiting stack">
     <div class="result">
@@ -23,13 +24,14 @@ pub view WaitingPanel(card: MatchCard, waiting: WaitingGame) {
     <p class="muted">
       "Entered by {waiting.entered_by.name} · "
       <RelativeTime at={waiting.entered_at} is_past={true}/>
-      ". It counts once {wording.confirmer(card, waiting)} or the owner confirms it."
+      ". It counts once {wording.confirmer(card, waiting)}{@or_owner} confirms it."
     </p>
     if card.stage is :disputed {
       <div class="alert warning">
         <div>
           <strong>"{wording.confirmer(card, waiting)} disputes this game."</strong>
           if card.remark is some(remark) { <q>{remark}</q> }
+          <p>{wording.settlement(waiting, has_referee)}</p>
         </div>
       </div>
     }
@@ -45,7 +47,7 @@ pub view WaitingPanel(card: MatchCard, waiting: WaitingGame) {
           accept="Dispute this game"
           on.decide={await Server.games.dispute(@decision.seen, value)}
         >
-          "Say what really happened. The owner will settle it, unless {waiting.entered_by.name} withdraws the game first."
+          "Say what really happened. {wording.settlement(waiting, has_referee)}"
         </ReasonButton>
       }
       <GameRulings key={card.sheet.games.size} card={card} seen={@decision.seen}/>
@@ -81,8 +83,9 @@ view ConfirmButton(version: Version, seen: Seen<Version>) {
   <button class="primary" on.click={await confirm()}>"Confirm"</button>
 }
 
-// The waiting games of several matches.
-pub view WaitingCards(cards: List<MatchCard>, ...ul) {
+// The waiting games of several matches. `refereed` has the ids of those that an owner could rule
+// on.
+pub view WaitingCards(cards: List<MatchCard>, refereed: List<Text>, ...ul) {
   <ul class="tiles roomy" ...>
     for card in cards key card.version.id {
       waiting = card.waiting else continue
@@ -93,7 +96,7 @@ pub view WaitingCards(cards: List<MatchCard>, ...ul) {
             "Game {card.sheet.games.size + 1} of a match to {card.sheet.length}, at {wording.score_of(card)}"
           </p>
         </hgroup>
-        <WaitingPanel card={card} waiting={waiting}/>
+        <WaitingPanel card={card} waiting={waiting} has_referee={refereed.has(card.version.id)}/>
       </li>
     }
   </ul>

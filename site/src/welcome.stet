@@ -14,7 +14,7 @@ pub view Welcome() {
     </div>
     <div class="door stack">
       <SignInForm/>
-      <HouseRules/>
+      <HouseRules has_referee={true}/>
     </div>
   </main>
 }

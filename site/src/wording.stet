@@ -78,3 +78,12 @@ pub fn consequence(card: MatchCard, played: Game) -> Text {
 pub fn confirmer(card: MatchCard, waiting: WaitingGame) -> Text {
   if waiting.entered_by.id == card.white.id { card.black.name } else { card.white.name }
 }
+
+// For a match in which every owner is playing.
+pub const must_agree = "The two players have to agree, unless another owner is appointed."
+
+// How a dispute over this game will end.
+pub fn settlement(waiting: WaitingGame, has_referee: Bool) -> Text {
+  if not has_referee { return must_agree }
+  "The owner will settle it, unless {waiting.entered_by.name} withdraws the game first."
+}
