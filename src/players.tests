@@ -2,7 +2,7 @@ import test_tabs { css }
 import server/scenarios { wait }
 import ../share/game { played }
 import ./account { joined, signed_in }
-import ./cafe { ann_and_bo, start_match }
+import ./cafe { Board, ann_and_bo, start_match }
 import ./main { play }
 import ./people
 import ./players
@@ -35,6 +35,61 @@ test "a game in which someone accepted and then refused says both" {
     tab.click("Bo")
     expect tab.texts(css("td"))
       == ["Game 1 v Ann", "Accepted rather than pay 1, later refused", "−4", "−3"]
+  })
+}
+
+// The points and the gain in the only game where each accepted a double, with Ann's first. It's the
+// same on each screen that shows them.
+fn accepted_in(board: Board) -> List<Text> {
+  (card, tab) = (board.card(), board.white.open_tab("/"))
+  var found = List<Text>()
+  for player in [card.white, card.black] {
+    tab.visit("/players/{player.id}")
+    [points, gain] = tab.texts(css("td .signed")) else continue
+    expect tab.texts(css(".stats .signed")) == [gain]
+
+    row = `tr:has([href="/players/` + player.id + `"]) .signed`
+    tab.visit("/doubles")
+    expect tab.texts(css(row)) == [points, gain]
+    tab.visit("/ranking")
+    expect tab.texts(css(row)) == [gain]
+    found.push("{player.name}: {points} points, gain {gain}")
+  }
+
+  found
+}
+
+test "a gammon at 64 in a match to 3 gains only what the match needed" {
+  play(() => {
+    board = ann_and_bo(3)
+    board.play([played("wbwbwb", :white, :gammon)])
+    expect board.score() == (128, 0)
+    expect accepted_in(board) == ["Ann: +128 points, gain +5", "Bo: −128 points, gain −2"]
+  })
+}
+
+test "a gain goes by what was needed at the score before the game" {
+  play(() => {
+    board = ann_and_bo(5)
+    board.play(List.filled(3, played("", :white)) + [played("b", :white, :gammon)])
+    expect board.score() == (7, 0) and accepted_in(board) == ["Ann: +4 points, gain +3"]
+  })
+}
+
+test "a lost game gains 0 when refusing would have lost the match too" {
+  play(() => {
+    board = ann_and_bo(5)
+    board.play(List.filled(2, played("", :white, :gammon)) + [played("", :black)])
+    board.play([played("bw", :white)])
+    expect accepted_in(board) == ["Ann: +4 points, gain +2", "Bo: −4 points, gain 0"]
+  })
+}
+
+test "a game that ends short of the match gains its points and the stake" {
+  play(() => {
+    board = ann_and_bo(7)
+    board.play([played("w", :black)])
+    expect accepted_in(board) == ["Bo: +2 points, gain +3"]
   })
 }
 
