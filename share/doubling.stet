@@ -1,7 +1,8 @@
 // What doubles have gained or cost a player.
 import fields
-import ./doubling_spec { Figure, in_game, value_of }
+import ./doubling_spec { Figure, in_game, in_sheet, lead_within_match, value_of }
 import ./game { Game, Side, Stake, stake_after }
+import ./sheet { Sheet, score }
 
 // A game in which a player accepted a double. `stake` is what refusing their first would have paid,
 // and `points` is what they went on to win, or a negative number for what they lost.
@@ -15,14 +16,26 @@ pub fn net_points(game: Game, side: Side) -> Int {
   game.points_for(side) - game.points_for(side.other())
 }
 
-// Returns none if `side` accepted no double in this game.
-pub fn acceptance(game: Game, side: Side) -> Acceptance? {
-  claim (result is none) == every i in 0..game.accepted_count() { game.doubles[i] == side }
+// Returns none if `side` accepted no double in the sheet's game at `index`.
+pub fn acceptance(sheet: Sheet, index: Size, side: Side) -> Acceptance? {
+  require index < sheet.games.size
+  spec played = sheet.games[index]
+  claim (result is none) == every i in 0..played.accepted_count() { played.doubles[i] == side }
 
-  // Accepting never shows a loss for a game that was won, or a gain for one that was lost.
+  // Accepting always shows a gain for a game that was won, and never for one that was lost.
+  claim if result is some(found) { (found.gain() > 0) == (played.winner == side) }
+
+  // A lost game costs nothing just when refusing would have lost the match too.
   claim if result is some(found) {
-    (found.gain() > 0) == (game.winner == side) and found.gain() != 0
+    (found.gain() == 0)
+      == (played.winner != side
+        and score(sheet.games[..index], side.other()) + found.stake >= sheet.length)
   }
+
+  // No game can swamp the others, however high the cube went.
+  claim if result is some(found) { -sheet.length < found.gain() <= 2 * sheet.length }
+
+  game = sheet.games[index]
 
   // The sides take turns, so the first double that a side faces is the game's first or second.
   first_faced = if game.doubles.first() == side { 1 } else { 0 }
@@ -30,14 +43,21 @@ pub fn acceptance(game: Game, side: Side) -> Acceptance? {
   Acceptance { stake: stake_after(first_faced), points: net_points(game, side) }
 }
 
-// The gain is the difference between the game as it was played, and the same game cut short by
-// refusing the first double that the player faced.
-pub proof fn gain_compares_with_refusing(played: Game, cut_short: Game, side: Side) {
+// The gain is how much further ahead the player was after the game as it was played, than after the
+// same game cut short by refusing the first double that they faced.
+pub proof fn gain_compares_with_refusing(sheet: Sheet, index: Size, cut_short: Game, side: Side) {
+  require index < sheet.games.size
+
+  spec played = sheet.games[index]
+
   require cut_short.ending is :refused and cut_short.winner != side
   require cut_short.doubles.size <= played.accepted_count()
   require cut_short.doubles == played.doubles[..cut_short.doubles.size]
   require every i in 0..cut_short.doubles.size - 1 { cut_short.doubles[i] == side }
-  claim acceptance(played, side)?.gain() == net_points(played, side) - net_points(cut_short, side)
+
+  claim acceptance(sheet, index, side)?.gain()
+    == lead_within_match(sheet, index, played, side)
+      - lead_within_match(sheet, index, cut_short, side)
 }
 
 // A player's figures over any number of games.
@@ -53,14 +73,16 @@ pub data Figures {
 
 pub Figures is fields.Fields
 
-pub fn Figures.add(edit self, game: Game, side: Side) {
+fn Figures.add_game(edit self, sheet: Sheet, index: Size, side: Side) {
+  require index < sheet.games.size
   claim every figure: Figure {
-    value_of(figure, self) == value_of(figure, old self) + in_game(figure, game, side)
+    value_of(figure, self) == value_of(figure, old self) + in_game(figure, sheet, index, side)
   }
 
+  game = sheet.games[index]
   @offered += game.doubles.count(offerer => offerer == side)
   @accepted += game.doubles[..game.accepted_count()].count(offerer => offerer != side)
-  if acceptance(game, side) is some(found) {
+  if acceptance(sheet, index, side) is some(found) {
     @points += found.points
     @gain += found.gain()
   }
@@ -74,11 +96,10 @@ pub fn Figures.add(edit self, game: Game, side: Side) {
   }
 }
 
-pub fn Figures.add_games(edit self, games: [Game], side: Side) {
+pub fn Figures.add_games(edit self, sheet: Sheet, side: Side) {
   claim every figure: Figure {
-    value_of(figure, self)
-      == value_of(figure, old self) + games.sum(it => in_game(figure, it, side))
+    value_of(figure, self) == value_of(figure, old self) + in_sheet(figure, sheet, side)
   }
 
-  for game in games { @add(game, side) }
+  for index in 0..sheet.games.size { @add_game(sheet, index, side) }
 }

@@ -114,8 +114,14 @@ fn Page.after(self, by: Person, is_owner: Bool, action: Action, game: Game) -> P
   page
 }
 
-// Follows the cube through one game, a double at a time.
-fn count_doubles(edit figures: Figures, game: Game, side: Side) {
+// What this side still needed when the game at `index` began.
+fn Page.needed(self, index: Int, side: Side) -> Int {
+  @length - @games[..index].filter(it => it.winner == side).sum(worth)
+}
+
+// Follows the cube through one game, a double at a time. Returns the gain, if they accepted any.
+fn count_doubles(edit figures: Figures, page: Page, index: Int, side: Side) -> Int? {
+  game = page.games[index]
   var stake = 1, first_chance: Int? = none
   for i, offerer in game.doubles {
     is_refused = game.ending is :refused and i == game.doubles.size - 1
@@ -133,11 +139,13 @@ fn count_doubles(edit figures: Figures, game: Game, side: Side) {
     stake *= 2
   }
 
-  if first_chance is some(price) {
-    points = if game.winner == side { worth(game) } else { -worth(game) }
-    figures.points += points
-    figures.gain += points + price
-  }
+  price = try first_chance
+  sign = if game.winner == side { 1 } else { -1 }
+  gain = sign * min(worth(game), page.needed(index, game.winner))
+    + min(price, page.needed(index, side.other()))
+  figures.points += sign * worth(game)
+  figures.gain += gain
+  gain
 }
 
 // ## An evening
@@ -222,18 +230,21 @@ fn Cafe.wins(self, person: Person) -> Int { @pages_of(person).count(it => it.has
 
 fn Cafe.compare_record(self, person: Person) {
   (client, id, theirs) = (@client(person), @ids[Int(person)], @pages_of(person))
-  var doubles = Figures {}, faced = List<(Text, Int, Int)>()
+  var doubles = Figures {}, faced = List<(Text, Int, Int, Int?)>()
   for page in theirs {
     for i, game in reverse page.games {
-      count_doubles(edit doubles, game, page.seat(person))
+      gain = count_doubles(edit doubles, page, i, page.seat(person))
       points = if game.winner == page.seat(person) { worth(game) } else { -worth(game) }
-      if game.doubles.any(it => it != page.seat(person)) { faced.push((page.id, i + 1, points)) }
+      if game.doubles.any(it => it != page.seat(person)) {
+        faced.push((page.id, i + 1, points, gain))
+      }
     }
   }
 
   profile = client.send(Server.players.profile(id))
   expect profile.matches.map(it => it.version.id) == theirs[..min(8, theirs.size)].map(it => it.id)
-  expect profile.doubled_games.map(it => (it.match_id, it.number, it.points)) == faced
+  expect profile.doubled_games.map(it => (it.match_id, it.number, it.points, it.acceptance?.gain()))
+    == faced
   for rival in Person.all.filter(it => it != person) {
     between = theirs.filter(it => it.has(rival))
     shown = profile.rivalries.first_where(it => it.opponent.id == @ids[Int(rival)])

@@ -97,7 +97,7 @@ fn doubled_games(names: Names, id: Str, latest: [(Text, Match)]) -> List<Doubled
         match_id,
         number: i + 1,
         opponent: cards.player(names, saved.opponent_of(id)).name,
-        acceptance: doubling.acceptance(game, side),
+        acceptance: doubling.acceptance(saved.sheet, i, side),
         has_refused: game.ending is :refused and game.winner != side,
         points: doubling.net_points(game, side),
       })

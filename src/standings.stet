@@ -25,7 +25,7 @@ pub fn record_of(player_id: Str, matches: [Match]) -> Record {
     if saved.sheet.winner() == side { record.won += 1 }
     if saved.sheet.winner() == side.other() { record.lost += 1 }
     record.games += saved.sheet.games.size
-    record.doubles.add_games(saved.sheet.games, side)
+    record.doubles.add_games(saved.sheet, side)
   }
 
   record

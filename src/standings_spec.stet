@@ -1,6 +1,6 @@
 // What a player's record has to be, as NOTES.md puts it. Claims hold standings.stet and
 // ranking.stet to this, so it calls nothing in them.
-import ../share/doubling_spec { Figure, in_game, value_of }
+import ../share/doubling_spec { Figure, in_sheet, value_of }
 import ../share/game { Side }
 import ./match_row { Match }
 import ./standings { Record }
@@ -44,5 +44,5 @@ pub spec fn games_played(player_id: Str, saved: Match) -> Int {
 // This reads only the sheet, where a waiting, disputed or taken-back game isn't.
 pub spec fn in_match(figure: Figure, player_id: Str, saved: Match) -> Int {
   if not counts_for(player_id, saved) { return 0 }
-  saved.sheet.games.sum(game => in_game(figure, game, side_in(player_id, saved)))
+  in_sheet(figure, saved.sheet, side_in(player_id, saved))
 }
