@@ -1,9 +1,7 @@
 # Notes
 
 ## Open questions about the spec
-Each has the answer that the app gives today.
-
-2. **Do points beyond the end of a match count?** Yes. A match to 5 can end 8–3, and the figures for doubles use the whole 8.
+None.
 
 ## Rules that must always hold
 
@@ -15,6 +13,7 @@ Each has the answer that the app gives today.
 - The first player to reach the match's points wins it, and no game is added after that.
 
 ### Ranking
+- Accepting always shows a gain for a game that was won, and never for one that was lost. Neither result behind a gain counts points beyond the end of the match.
 - A player's wins, losses and figures for doubles cover every game of theirs that counts, once, and no other.
 - Everyone who has a match has a name, and is ranked once if they have a game that counts.
 
@@ -54,6 +53,8 @@ Each has the answer that the app gives today.
 - A match that's called off counts for nothing, and nor do its games.
 - Games count toward the figures for doubles as soon as they're confirmed, even if their match isn't over.
 - The gain from accepting compares a game's result with refusing the first double that the player faced. Accept at 1 and win 2, and you've gained 3. Lose 2, and it cost 1. Someone who accepts twice in a game is measured once. The plain points won and lost are shown too.
+- In a gain, each of the two results counts only up to the points that its winner still needed, at the score before that game. So a lost game shows 0 when refusing would have lost the match too. The doubles screen and a player's screen say so.
+- A score can pass the match's length, so a match to 5 can end 8–3. The score sheet, the points in games with an accepted double, and what refusals paid and collected all use the whole 8.
 - Players who have won as many matches share a place. Among them, whoever has lost fewer is listed first. A player is ranked once they have a game that counts.
 - A search of the match book can be up to 500 bytes long.
 - A player's screen lists the latest 100 games in which they faced a double. Their totals cover every game.

@@ -1,6 +1,6 @@
 # Backgammon Café
 
-A café's match book. Regulars play matches to a set number of points, enter each game with its doubles, and confirm each other's entries. The app keeps the score, bars doubling in the Crawford game, ranks players by matches won, and shows who profits from accepting or refusing a double. The owner settles disputes. NOTES.md has the rules, and the questions that the spec left open.
+A café's match book. Regulars play matches to a set number of points, enter each game with its doubles, and confirm each other's entries. The app keeps the score, bars doubling in the Crawford game, ranks players by matches won, and shows who profits from accepting or refusing a double. The owner settles disputes. NOTES.md has the rules and the known limits.
 
 ## Starting it
 It's written in Stet, and its tests and `stet run` need Node 22.15 or later.
@@ -25,7 +25,7 @@ The proofs are about the server and the rules in share/, and about calls that re
 - A game is worth its stake, and a gammon twice that. A refused double pays the stake from before the offer.
 - A game can be added exactly when the match isn't over and the game isn't a doubled Crawford game. It adds its points to its winner alone, and both players can't win a match.
 - The Crawford game is the one after someone first comes within a point. There's never a second, and a player who is one point short has had one or is about to.
-- The gain from accepting is the game's result, less the result of refusing the first double faced. It's positive for a game that was won, and negative for one that was lost.
+- The gain from accepting is the game's result, less the result of refusing the first double faced, with neither counted beyond the end of the match. It's positive for a game that was won. For one that was lost it's negative, or 0 if refusing would have lost the match too.
 
 **The ranking and the figures for doubles,** for any saved matches:
 - A player's wins, losses, games and seven figures for doubles are the totals over the score sheets of all their matches, leaving out those called off. A waiting or disputed game makes no difference, and taking a game back removes it from the sheet.

@@ -6,10 +6,11 @@ import ./sheet { Sheet, score }
 
 // A game in which a player accepted a double. `stake` is what refusing their first would have paid,
 // and `points` is what they went on to win, or a negative number for what they lost.
-pub data Acceptance { stake: Stake, points: Int }
+// Each is also given as it counts, which is up to the points that its winner still needed.
+pub data Acceptance { stake: Stake, points: Int, counted_stake: Int, counted_points: Int }
 
 // How much better off they were than if they'd refused.
-pub fn Acceptance.gain(self) -> Int { @points + @stake }
+pub fn Acceptance.gain(self) -> Int { @counted_points + @counted_stake }
 
 // The points that a side won in a game, less those that it lost.
 pub fn net_points(game: Game, side: Side) -> Int {
@@ -32,6 +33,12 @@ pub fn acceptance(sheet: Sheet, index: Size, side: Side) -> Acceptance? {
         and score(sheet.games[..index], side.other()) + found.stake >= sheet.length)
   }
 
+  // Neither result takes anyone's score beyond the end of the match.
+  claim if result is some(found) {
+    score(sheet.games[..index], played.winner) + found.counted_points.abs() <= sheet.length
+      and score(sheet.games[..index], side.other()) + found.counted_stake <= sheet.length
+  }
+
   // No game can swamp the others, however high the cube went.
   claim if result is some(found) { -sheet.length < found.gain() <= 2 * sheet.length }
 
@@ -40,7 +47,15 @@ pub fn acceptance(sheet: Sheet, index: Size, side: Side) -> Acceptance? {
   // The sides take turns, so the first double that a side faces is the game's first or second.
   first_faced = if game.doubles.first() == side { 1 } else { 0 }
   if first_faced >= game.accepted_count() { return none }
-  Acceptance { stake: stake_after(first_faced), points: net_points(game, side) }
+  (stake, points) = (stake_after(first_faced), net_points(game, side))
+  needed = sheet.length - score(sheet.games[..index], side)
+  opponent_needed = sheet.length - score(sheet.games[..index], side.other())
+  Acceptance {
+    stake,
+    points,
+    counted_stake: min(stake, opponent_needed),
+    counted_points: if points > 0 { min(points, needed) } else { -min(-points, opponent_needed) },
+  }
 }
 
 // The gain is how much further ahead the player was after the game as it was played, than after the

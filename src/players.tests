@@ -15,10 +15,10 @@ test "a player's screen has their record, each double that they faced, and their
     tab = an_evening().open_tab("/ranking")
     tab.click(css(".me"))
     expect tab.texts(css(".stats dd"))
-      == ["1", "2–1", "won and lost", "+6", "on 1 double", "3", "on 2 doubles"]
+      == ["1", "2–1", "won and lost", "+5", "on 1 double", "3", "on 2 doubles"]
     expect tab.texts(css("td")).chunks(4).map(row => row.join("|")) == [
       "Game 1 v Cy|Refused|−2|",
-      "Game 2 v Bo|Accepted rather than pay 2|+4|+6",
+      "Game 2 v Bo|Accepted rather than pay 2 Up to the end of the match: 3 won, where refusing would have paid 2.|+4|+5",
       "Game 1 v Bo|Refused|−1|",
     ]
     expect tab.texts(css(".rivalries :is(.player > :last-child, .end)"))
@@ -65,6 +65,24 @@ test "a gammon at 64 in a match to 3 gains only what the match needed" {
     board.play([played("wbwbwb", :white, :gammon)])
     expect board.score() == (128, 0)
     expect accepted_in(board) == ["Ann: +128 points, gain +5", "Bo: −128 points, gain −2"]
+  })
+}
+
+test "the page says why a gain isn't just the points and the stake" {
+  play(() => {
+    board = ann_and_bo(5)
+    board.play(
+      List.filled(2, played("", :white, :gammon)) + [played("", :black), played("bw", :white)]
+    )
+    (card, tab) = (board.card(), board.white.open_tab("/doubles"))
+    rule = "count only up to the points that their winner still needed for the match"
+    expect tab.screen().contains(rule)
+    for (id, counted) in [(card.white.id, "1 won"), (card.black.id, "1 lost")] {
+      tab.visit("/players/{id}")
+      expect tab.screen().contains(rule)
+      expect tab.texts(css("td small"))
+        == ["Up to the end of the match: {counted}, where refusing would have paid 1."]
+    }
   })
 }
 

@@ -36,8 +36,8 @@ test "only confirmed games count, and none from a match that was called off" {
     expect table.map(it => "{it.place} {it.name} {it.record.won}–{it.record.lost}")
       == ["1 Ann 2–1", "2 Cy 1–1", "2 Bo 1–2"]
     expect table.map(it => it.record.doubles) == [
-      Figures { accepted: 1, points: 4, gain: 6, refused: 2, paid: 3, offered: 4, collected: 0 },
-      Figures { accepted: 2, points: -2, gain: 0, refused: 0, paid: 0, offered: 2, collected: 3 },
+      Figures { accepted: 1, points: 4, gain: 5, refused: 2, paid: 3, offered: 4, collected: 0 },
+      Figures { accepted: 2, points: -2, gain: 1, refused: 0, paid: 0, offered: 2, collected: 3 },
       Figures { accepted: 2, points: 0, gain: 2, refused: 1, paid: 1, offered: 2, collected: 1 },
     ]
   })
@@ -73,7 +73,7 @@ test "the ranking shows each player's matches, and what accepting gained them" w
     tab = an_evening().open_tab("/ranking")
     expect tab.texts(css(".place")) == ["1", "2", "2"]
     expect tab.texts(css(".player > :last-child")) == ["Ann", "Cy", "Bo"]
-    expect tab.texts(css("td:nth-child(n + 2)")).join(" ") == "2 1 1 +6 1 1 2 0 1 2 2 +2"
+    expect tab.texts(css("td:nth-child(n + 2)")).join(" ") == "2 1 1 +5 1 1 2 +1 1 2 2 +2"
     expect tab.texts(css(".me > :last-child")) == ["Ann"]
   })
 }
@@ -83,20 +83,21 @@ test "the doubles screen has the café's totals, a bar for each player, and ever
   play(() => {
     tab = an_evening().open_tab("/doubles")
     expect tab.texts(css(".stats dd")) == ["8", "5", "3", "for 4 points", "+8", "across the café"]
-    expect tab.texts(css("[aria-label=Accepting] :is(a, .signed)")).join(" ") == "Ann +6 Bo +2 Cy 0"
+    expect tab.texts(css("[aria-label=Accepting] :is(a, .signed)")).join(" ")
+      == "Ann +5 Bo +2 Cy +1"
     expect tab.texts(css("[aria-label=Refusals] :is(a, .signed)")).join(" ") == "Cy +3 Bo 0 Ann −3"
 
     // The longest bar fills its half of the track, and only Ann's refusals go to the left.
     expect tab.attribute(css("[aria-label=Accepting] li:nth-child(1) .bar"), "style")
       == "width: 50%;"
     expect tab.attribute(css("[aria-label=Accepting] li:nth-child(2) .bar"), "style")
-      == "width: 16%;"
+      == "width: 20%;"
     expect tab.count(css(".loss")) == 1
       and tab.count(css("[aria-label=Refusals] li:last-child .loss")) == 1
 
     expect tab.texts(css("td .player > :last-child")) == ["Ann", "Bo", "Cy"]
     expect tab.texts(css("td:nth-child(n + 2)")).chunks(7).map(row => row.join(" "))
-      == ["1 +4 +6 2 3 4 0", "2 0 +2 1 1 2 1", "2 −2 0 0 0 2 3"]
+      == ["1 +4 +5 2 3 4 0", "2 0 +2 1 1 2 1", "2 −2 +1 0 0 2 3"]
   })
 }
 

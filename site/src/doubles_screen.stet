@@ -30,6 +30,7 @@ view DoublesScreen() at "/doubles" in Shell {
       <p class="muted">
         "Points gained, compared with refusing. Refusing a first double pays 1, so accepting it and winning 2 gains 3, and losing 2 costs only 1."
       </p>
+      <p class="muted">{wording.gain_limit}</p>
       <BalanceChart
         balances={from_accepting(@rows)}
         empty="Nobody has accepted a double yet."

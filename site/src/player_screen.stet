@@ -6,6 +6,7 @@ import ../../src/standings { Standing }
 import ./match_tiles { MatchTiles }
 import ./pieces { PlayerLink, Signed }
 import ./shell { Shell }
+import ./wording
 
 view PlayerScreen(id: Text) at "/players/{id}" in Shell {
   live profile = await Server.players.profile(id)
@@ -18,6 +19,7 @@ view PlayerScreen(id: Text) at "/players/{id}" in Shell {
     <div class="columns">
       <section class="wide stack">
         <h2>"Latest doubles faced"</h2>
+        <p class="muted">{wording.gain_limit}</p>
         <DoubledGames games={@profile.doubled_games}/>
       </section>
       <Rivalries rivalries={@profile.rivalries}/>
@@ -68,7 +70,7 @@ view Rivalries(rivalries: List<Rivalry>) {
   </section>
 }
 
-data Row { match_id: Text, game: Text, answer: Text, points: Int, gain: Int? }
+data Row { match_id: Text, game: Text, answer: Text, note: Text?, points: Int, gain: Int? }
 
 Row is fields.Fields
 
@@ -77,6 +79,7 @@ fn Row.new(faced: DoubledGame) -> Row {
     match_id: faced.match_id,
     game: "Game {faced.number} v {faced.opponent}",
     answer: answer_in(faced),
+    note: note_on(faced),
     points: faced.points,
     gain: faced.acceptance?.gain(),
   }
@@ -88,11 +91,22 @@ fn answer_in(faced: DoubledGame) -> Text {
   "Accepted rather than pay {accepted.stake}{then}"
 }
 
+// What's behind the gain, where the end of the match cut either result short.
+fn note_on(faced: DoubledGame) -> Text? {
+  accepted = try faced.acceptance
+  if (accepted.counted_points, accepted.counted_stake) == (accepted.points, accepted.stake) {
+    return none
+  }
+
+  verb = if accepted.points > 0 { "won" } else { "lost" }
+  "Up to the end of the match: {accepted.counted_points.abs()} {verb}, where refusing would have paid {accepted.counted_stake}."
+}
+
 view DoubledGames(games: List<DoubledGame>) {
   var query = data_table.Query { page_size: 10 }
   live columns = [
     data_table.column("game", "Game", sortable: false, cell_class: "card-top"),
-    data_table.column("answer", "Answer"),
+    data_table.column("answer", "Answer", cell_class: "wrap"),
     data_table.column("points", "Points"),
     data_table.column("gain", "Gain over refusing"),
   ]
@@ -110,7 +124,10 @@ view DoubledGames(games: List<DoubledGame>) {
         "game" => <a class="row-link" href="/matches/{row.match_id}">{row.game}</a>
         "points" => <Signed number={row.points}/>
         "gain" => if row.gain is some(gain) { <Signed number={gain}/> }
-        else => "{row.answer}"
+        else => <div>
+          "{row.answer}"
+          if row.note is some(note) { <div><small class="muted">{note}</small></div> }
+        </div>
       }
     }
   </data_table.Table>

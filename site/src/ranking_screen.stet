@@ -41,7 +41,7 @@ view RankingScreen() at "/ranking" in Shell {
     <hgroup>
       <h1>"Ranking"</h1>
       <p>
-        "By matches won. The gain is how many points better off accepting doubles left a player than refusing them would have. "
+        "By matches won. The gain is how many points better off accepting doubles left a player than refusing them would have, up to the end of each match. "
         <a href="/doubles">"More about doubles"</a>
       </p>
     </hgroup>
