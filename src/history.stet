@@ -7,8 +7,9 @@ import ./account
 import ./cards { Version }
 import ./deciding { as_seen }
 import ./event_row { Deed, Event, Remark }
+import ./history_rules { is_deed_of }
 import ./match_row { Match }
-import ./state { State }
+import ./state { State, change_by }
 
 pub fn add(edit db: State, tx: Tx, id: Str, started: Match) {
   db.matches.insert(id, started)
@@ -26,6 +27,12 @@ pub fn save(
 ) {
   // Every caller has to show that the match is still as the person saw it.
   proved require as_seen(db, seen) is not none
+
+  // And that the deed is what was done, which is a step toward the last of `State.rules`.
+  proved require is_deed_of(change_by(tx, as_seen(db, seen), changed), deed)
+  claim db.matches.row(seen.value.id) is some(now)
+    and is_deed_of(change_by(tx, as_seen(old db, seen), now), deed)
+  claim db.matches.differs_only_at(old db.matches, seen.value.id)
 
   (id, revision) = (seen.value.id, changed.revision + 1)
   acts = deed is :entered(..) | :confirmed(_) | :disputed(_)

@@ -225,6 +225,6 @@ fn every_change(before: State, after: State, tx: saved_state.Tx, rule: fn(Change
   })
 }
 
-fn change_by(tx: saved_state.Tx, was: Match?, now: Match) -> Change {
+pub fn change_by(tx: saved_state.Tx, was: Match?, now: Match) -> Change {
   Change { was, now, user_id: tx.user_id, is_by_owner: tx.role >= Role.owner.rank() }
 }
