@@ -49,6 +49,22 @@ test "of four decisions on one game at once, exactly one takes effect" {
   })
 }
 
+test "when one player calls off as the other enters a game, exactly one takes effect" {
+  play(() => {
+    board = ann_and_bo(1)
+    seen = board.seen()
+    simulate(only: [], () => {
+      replies = tasks.map_index(2, i => match i {
+        0 => board.white.post_call(Server.games.enter(seen, played("", :white)))
+        else => board.black.post_call(Server.matches.cancel(seen))
+      })
+
+      expect replies.map(reply => reply.status()).sorted() == [200, 403]
+      expect board.card().stage == if replies[0].status() == 200 { :waiting } else { :called_off }
+    })
+  })
+}
+
 test "two requests for a rematch at once start one match" {
   play(() => {
     board = ann_and_bo(1)
