@@ -64,7 +64,7 @@ None.
 - When an owner is demoted or disabled, every open invitation becomes a regular's, whoever sent it, and an owner can give the role back under People. Anyone who has accepted already keeps their role.
 
 ### Known limits
-- If every owner is playing in a match and one player has left, it can't be finished or called off until another owner is appointed.
+- If every owner is playing in a match and one player has left, it can't be finished until another owner is appointed. Nor can it be called off, unless a player may do that alone.
 - In a match that was started before the app kept track of who has acted, only what's been done since stops a player from calling it off.
 - Anyone with an email address may join. So someone with two accounts can confirm their own games and top the ranking, and an owner can rule on their own match from a second one. Made-up matches have to be called off one at a time.
 - Only an account's unfinished matches are limited. A script can add finished matches, or lines to a match's history, until it's disabled or the server's memory is full, and nothing is ever deleted.

@@ -37,7 +37,7 @@ The proofs are about the server and the rules in share/, and about calls that re
 - A game counts only when the opponent confirms just what was entered, or an owner who isn't playing confirms or corrects it. That uses the entry up.
 - Only a match's players enter games, each in their own name. A player can't alter an entry or discard the opponent's, and only the opponent can dispute it.
 - Only an owner who isn't playing takes back a game, which is the last, or calls off a match that has one. A match that's called off never changes again, and no match changes its players or length.
-- A player can't call off a match once their opponent has entered, confirmed or disputed a game in it, whatever became of that game.
+- A player can't call off a match once their opponent has entered, confirmed or disputed a game in it, whatever became of that game. That covers what's been done since the app began to keep track.
 - Each change raises the match's revision by one, and adds one line to its history. The line belongs to that match, and has the right person, time, deed, game and game's number. It has a reason exactly when it's a dispute or a ruling, though it's only tested that the reason is the one that was typed. No other line is added, and none is edited or removed.
 
 These are checked again as each change is saved. They say nothing of rows that an earlier release saved.
@@ -64,7 +64,7 @@ The last two cover the exports named in src/privacy.stet, so a new one has to be
 ## What's only tested
 - Players' rivals and lists, the badges, and that a history is shown whole and in order. src/model.tests compares these, and which actions are accepted, with a paper match book over generated evenings.
 - Which names count as alike.
-- That no screen or refusal promises an owner's help with a match in which every owner is playing. The function that decides it is proved to say yes exactly when one of the accounts that it's given could rule.
+- That no screen or refusal promises an owner's help with a match in which every owner is playing. Unless the match is called off, the function that decides it is proved to say yes exactly when one of the accounts that it's given could rule.
 - Rematches, the match book's search, and the order of names in a tie.
 - Races, lost replies, crashes and restarts.
 - That a role takes effect, and ends, at the next request, that nobody changes their own, that an owner is always left, and that removing one lowers the open invitations.

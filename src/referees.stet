@@ -1,5 +1,5 @@
 // Which matches have an owner who could rule on them. A query that takes `db` can't read anyone's
-// role, so a match's card doesn't say. These tell nobody who the owners are.
+// role, so a match's card doesn't say. Only the answer is sent, and not who the owners are.
 import server/backend { User }
 import ./access
 import ./matches
