@@ -11,6 +11,7 @@ None.
 - Either player may double first. After that, only the player who accepted the last double may offer the next.
 - Nobody doubles in the one game after someone first comes within a point of winning (the Crawford game). Doubling is allowed in every other game.
 - The first player to reach the match's points wins it, and no game is added after that.
+- A match's counted games, followed by its waiting ones, always make a legal match.
 
 ### Ranking
 - Accepting always shows a gain for a game that was won, and never for one that was lost. Neither result behind a gain counts points beyond the end of the match.
@@ -20,7 +21,8 @@ None.
 ### Confirming
 - A game counts only once the opponent or an owner confirms it. Until then it's in no score, ranking or figure.
 - Nobody confirms a game that they entered, and only a match's two players enter its games.
-- What's confirmed is what the person was looking at, and no game counts twice.
+- A game counts only after all before it, once, and just as the opponent or an owner who isn't playing saw it when they confirmed or corrected it.
+- A player can never rewrite or discard a game that the opponent entered.
 - Nobody rules on their own match. There an owner is a player like any other.
 - Only an owner who isn't playing can settle a dispute over the players' heads, take back a game that counts, or call off a match that has a game in it.
 - Once a player's opponent has entered, confirmed or disputed a game in their match, that player can't call it off, even if the game is withdrawn, thrown out or taken back.
@@ -29,7 +31,7 @@ None.
 
 ### Who sees and does what
 - **A visitor** sees no match and no name. They can join, sign in or reset their password.
-- **A regular** sees everyone's name, every score sheet, the ranking and the figures for doubles. They start their own matches, and in those they enter, withdraw, confirm and dispute games.
+- **A regular** sees everyone's name, every score sheet, the ranking and the figures for doubles. They start their own matches, and in those they enter, replace, withdraw, confirm and dispute games.
 - A match's history, with what was said in a dispute, is only for its two players and the owners.
 - **Staff** are regulars who can also see email addresses, invite regulars, and disable or enable them, even one whom an owner disabled. They have no say in a match.
 - **An owner** can do all that staff can, gives out roles, and confirms, corrects or throws out games in other people's matches.
@@ -41,16 +43,23 @@ None.
 - A player can have up to 100 unfinished matches that they started. Those that others start with them don't count.
 - Nobody doubles in a match to 1 point. Both players begin within a point of winning, so its only game is the Crawford game.
 - There's no triple win. A "backgammon" is entered as a gammon.
-- A match has one unconfirmed game at a time, since the score decides whether the next may be doubled.
-- A game's form is kept on the device as it's filled in, until the match changes or the player signs out.
+- Either player can enter the next game while others wait, even disputed ones. Waiting games keep their order, and a new one is checked as if they all counted. So it can't be doubled if it would be the Crawford game, and none can be entered once they would end the match.
+- A game's form is kept on the device as it's filled in, until the player signs out or the match changes. Confirming or disputing a game doesn't clear it.
+- One press confirms every waiting game up to a chosen one, and the page begins with all that the person can confirm. It's refused whole if it includes a game that they entered. A disputed game can only be confirmed on its own, when it's first.
 - If a match has changed since the page first offered Confirm, the first press is stopped, and asks for another look.
-- Whoever entered a game can withdraw it until it counts. Whoever disputed it can still confirm it.
+- A player can dispute any waiting game that the opponent entered, and can still confirm it afterwards. Each dispute has its own reason, which stays with its game when that moves up.
+- Whoever entered a waiting game can withdraw it, and the later ones move up. The page asks first if there are any. They can also replace it where it stands, even with the same result, and it then waits afresh, undisputed. Either is refused if it would make a waiting game impossible, and the refusal names the first such game by its present number.
+- An owner corrects or throws out only the first waiting game. Later games go on waiting, with their disputes. If the ruling makes one impossible, that game and all after it are thrown out too, and the owner is shown which before deciding.
+- A line of history gives each game the number that it had then. It spells out each game that was withdrawn, was thrown out, or went with a ruling or a calling off, and says which games moved up. Lines from before several games could wait give only the number.
+- The match screen lists every waiting game with its number, result, doubles, who entered it, and the score that it would make. The scoreboard keeps the confirmed score, shows as unconfirmed the score if they all count, and warns of the Crawford game when that's the next to be played.
+- The first screen and the owner's desk show a match once, with its waiting games. A match is disputed while any of its games is. The desk begins with the match whose game has waited longest.
+- The badges count matches. An owner's counts those that are disputed, apart from their own, and a player's those whose first waiting game is the opponent's and undisputed.
 - A player can call off a match that has no game in it, counted or waiting, if their opponent has never entered, confirmed or disputed one. An owner who isn't playing can call off any match.
 - A rematch is to the same number of points. If the two already have a match going, Rematch opens that one.
 - When every owner is playing in a match, no screen or refusal about it promises an owner's confirmation, ruling or calling off. The Dispute dialog and a disputed game say that the two players have to agree, unless another owner is appointed. An owner who is disabled, or hasn't accepted their invitation, doesn't count. An open screen follows a change of roles within a few seconds.
 - An owner gives a reason for correcting, throwing out or taking back a game, and for calling off a match.
 - Only a match's last game can be taken back, and not while another is waiting. That reopens a finished match.
-- A match that's called off counts for nothing, and nor do its games.
+- A match that's called off counts for nothing, and nor do its games. All its waiting games are dropped.
 - Games count toward the figures for doubles as soon as they're confirmed, even if their match isn't over.
 - The gain from accepting compares a game's result with refusing the first double that the player faced. Accept at 1 and win 2, and you've gained 3. Lose 2, and it cost 1. Someone who accepts twice in a game is measured once. The plain points won and lost are shown too.
 - In a gain, each of the two results counts only up to the points that its winner still needed, at the score before that game. So a lost game shows 0 when refusing would have lost the match too. The doubles screen and a player's screen say so.
