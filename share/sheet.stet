@@ -39,6 +39,31 @@ pub fn objection(length: Length, earlier: [Game], next: Game) -> Objection? {
   none
 }
 
+// Whether each of these games could be played after the ones before it.
+pub fn is_legal(length: Length, games: [Game]) -> Bool {
+  every i in 0..games.size { objection(length, games[..i], games[i]) is none }
+}
+
+// The first game of a list that couldn't be played, and why.
+pub data Obstacle { index: Size, objection: Objection }
+
+pub fn first_obstacle(length: Length, games: [Game]) -> Obstacle? {
+  claim (result is none) == is_legal(length, games)
+  claim if result is some(found) {
+    found.index < games.size
+      and is_legal(length, games[..found.index])
+      and objection(length, games[..found.index], games[found.index]) == found.objection
+  }
+
+  for index, next in games {
+    if objection(length, games[..index], next) is some(reason) {
+      return Obstacle { index, objection: reason }
+    }
+  }
+
+  none
+}
+
 pub fn Sheet.score(self, side: Side) -> Int { score(@games, side) }
 pub fn Sheet.is_crawford_next(self) -> Bool { is_crawford(@length, @games) }
 pub fn Sheet.objection_to(self, next: Game) -> Objection? { objection(@length, @games, next) }
@@ -63,6 +88,17 @@ pub fn Sheet.with_game(self, next: Game) -> Sheet {
 
   if @objection_to(next) is some(reason) { fail reason }
   Sheet { length: @length, games: @games + [next] }
+}
+
+// The sheet as it would be if these games counted too.
+pub fn Sheet.followed_by(self, later: [Game]) -> Sheet {
+  Sheet { length: @length, games: @games + later }
+}
+
+// How many of these games could follow the sheet's, before one that's impossible.
+pub fn Sheet.room_for(self, later: [Game]) -> Size {
+  found = first_obstacle(@length, @games + later) else return later.size
+  found.index - @games.size
 }
 
 pub fn Sheet.without_last_game(self) -> Sheet {

@@ -45,6 +45,20 @@ test "the only game of a match to 1 is the Crawford game" {
   expect Sheet { length: 1 }.with_game(played("w", :white)) fails Objection.doubled_in_crawford
 }
 
+test "games can follow a sheet up to the first that's doubled in the Crawford game or is too late" {
+  (sheet, plain, doubled) = (sheet_of(5, to_match_point()), played("", :black), played("b", :black))
+  expect sheet.room_for([]) == 0 and sheet.room_for([doubled, plain]) == 0
+  expect sheet.room_for([plain, doubled, plain]) == 3
+  expect sheet.room_for([plain, doubled, plain, plain]) == 3
+  expect sheet.followed_by([plain, doubled, plain]).winner() == :black
+
+  expect first_obstacle(5, to_match_point() + [plain, doubled]) is none
+  expect first_obstacle(5, to_match_point() + [doubled, doubled, doubled])
+    == Obstacle { index: 2, objection: :doubled_in_crawford }
+  expect first_obstacle(4, to_match_point() + [doubled, plain])
+    == Obstacle { index: 2, objection: :match_is_over }
+}
+
 type Step { first_doubler: Side, doubles: u8, winner: Side, ending: Ending }
 type ShortLength = Int where 1 <= it <= 9
 
