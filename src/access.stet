@@ -135,7 +135,7 @@ fn part_in(saved: Match, caller: Caller) -> Part {
     return if caller.is_owner { :referee } else { :onlooker }
   }
 
-  if saved.waiting?.entered_by == caller.id { :author } else { :player }
+  if saved.waiting.first()?.entered_by == caller.id { :author } else { :player }
 }
 
 // Whether anyone could rule on this match. Nothing may promise an owner's help unless they could.
@@ -161,7 +161,7 @@ pub fn refusal(caller: Caller, saved: Match, action: Action, can_appeal: Bool = 
   // A waiting game can always be confirmed by the opponent or an owner, and by nobody else.
   claim if action is :confirm {
     (result is none)
-      == (saved.waiting is some(entry)
+      == (saved.waiting.first() is some(entry)
         and not saved.is_called_off
         and entry.entered_by != caller.id
         and (saved.has_player(caller.id) or caller.is_owner))

@@ -30,6 +30,8 @@ pub fn Board.score(self) -> (Int, Int) {
   (card.sheet.score(:white), card.sheet.score(:black))
 }
 
+pub fn Board.waiting(self) -> List<Game> { @card().waiting.map(it => it.game) }
+
 // White enters the game.
 pub fn Board.enter(self, game: Game) { @white.send(Server.games.enter(@seen(), game)) }
 

@@ -15,7 +15,15 @@ pub fn player(names: Names, id: Str) -> Player { Player { id, name: account.name
 // The page passes this back with each decision, to say what the person was looking at.
 pub data Version { id: Text, revision: Int }
 
-pub data WaitingGame { game: Game, entered_by: Player, entered_at: Moment }
+pub data WaitingGame {
+  key entered_in: Int,
+  number: Int,
+  game: Game,
+  entered_by: Player,
+  entered_at: Moment,
+  is_disputed: Bool,
+  reason: Text?,  // Why it's disputed, if this person may read that.
+}
 
 // What every regular may know about a match, and what this one may do to it.
 pub data MatchCard {
@@ -23,10 +31,11 @@ pub data MatchCard {
   white: Player,
   black: Player,
   sheet: Sheet,
-  waiting: WaitingGame?,
+  waiting: List<WaitingGame>,
   stage: Stage,
   changed_at: Moment,
-  remark: Text?,  // Why it was last changed, if this person may read that.
+  // The owner's reason, if a ruling was the last change and this person may read it.
+  ruling: Text?,
   allowed: List<Action>,
 }
 
@@ -37,22 +46,39 @@ pub fn card(db: State, user: User, id: Str, saved: Match) -> MatchCard {
   claim (result.white.id, result.black.id) == (saved.white_id, saved.black_id)
   claim result.white.name == (db.names.row(saved.white_id) else "")
   claim result.black.name == (db.names.row(saved.black_id) else "")
-  claim result.sheet == saved.sheet and result.waiting?.game == saved.waiting?.game
+  claim result.sheet == saved.sheet and result.waiting.size == saved.waiting.size
+  claim every i, shown in result.waiting {
+    shown.game == saved.waiting[i].game and shown.number == saved.sheet.games.size + 1 + i
+  }
 
+  was_last_disputed = saved.waiting.any(entry => entry.disputed_in == saved.revision)
   MatchCard {
     version: Version { id, revision: saved.revision },
     white: player(db.names, saved.white_id),
     black: player(db.names, saved.black_id),
     sheet: saved.sheet,
-    waiting: saved.waiting.map(entry => WaitingGame {
-      game: entry.game,
-      entered_by: player(db.names, entry.entered_by),
-      entered_at: entry.entered_at,
-    }),
+    waiting: List.filled_by(saved.waiting.size, i => waiting_game(db, user, id, saved, i)),
     stage: saved.stage(),
     changed_at: saved.changed_at,
-    remark: history.last_remark(db, user, id, saved),
+    ruling: if was_last_disputed { none } else { history.remark_in(db, user, id, saved.revision) },
     allowed: access.allowed(Caller(user), saved),
+  }
+}
+
+fn waiting_game(db: State, user: User, id: Str, saved: Match, index: Size) -> WaitingGame {
+  entry = saved.waiting[index]
+  WaitingGame {
+    entered_in: entry.entered_in,
+    number: saved.game_number() + index,
+    game: entry.game,
+    entered_by: player(db.names, entry.entered_by),
+    entered_at: entry.entered_at,
+    is_disputed: entry.is_disputed(),
+    reason: if entry.disputed_in is some(revision) {
+      history.remark_in(db, user, id, revision)
+    } else {
+      none
+    },
   }
 }
 

@@ -18,7 +18,7 @@ pub spec fn only_drops_entry(before: State, after: State, seen: Seen<Version>) -
   as_seen(before, seen) is some(was)
     and after.matches.row(seen.value.id) is some(now)
     and now.sheet == was.sheet
-    and now.waiting is none
+    and now.waiting.is_empty()
     and not now.is_called_off
 }
 
@@ -39,7 +39,7 @@ pub fn confirms_what_was_shown(
 
   seen = Seen.of(card.version)
   games.confirm(edit now, edit tx, seen) catch _ { return proof_only(true) }
-  shown = card.waiting else return proof_only(false)
+  shown = card.waiting.first() else return proof_only(false)
   saved = now.matches.get(id) else return proof_only(false)
   games.confirm(edit now, edit tx, seen) catch _ {
     return proof_only(saved.sheet.games == card.sheet.games + [shown.game])

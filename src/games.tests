@@ -17,7 +17,7 @@ test "a game counts once the opponent or the owner confirms it, and not before" 
 
     confirmer = if each(true, false) { copy board.black } else { signed_in("owner") }
     confirmer.send(Server.games.confirm(board.seen()))
-    expect board.score() == (4, 0) and board.card().waiting is none
+    expect board.score() == (4, 0) and board.card().waiting.is_empty()
   })
 }
 
@@ -98,7 +98,7 @@ test "a caller who skips the page can't enter a game that couldn't be played" {
       .replace("DOUBLES", doubles)
       .replace("ENDING", ending)
     expect board.white.post("/_calls/games/enter", body).status() == status
-    expect (board.card().waiting is not none) == (status == 200)
+    expect (not board.card().waiting.is_empty()) == (status == 200)
   })
 }
 
@@ -150,7 +150,7 @@ test "a refused double ends the game at the earlier stake, whatever else was tic
     expect tab.texts(css(".cube-steps .cube")) == ["2"]
     expect tab.is_visible("Bo wins 2 points on a refused double. That would level it at 2–2.")
     tab.click("Enter the game")
-    expect board.card().waiting?.game == played("wb", :black, :refused)
+    expect board.waiting() == [played("wb", :black, :refused)]
     tab.click("Withdraw it")
     expect tab.is_visible("Enter game 2")
   })
@@ -164,7 +164,7 @@ test "a double that was noted during the game is still there after a reload" wit
     tab.reload()
     tab.click("Ann won")
     tab.click("Enter the game")
-    expect board.card().waiting?.game == played("w", :white)
+    expect board.waiting() == [played("w", :white)]
   })
 }
 
@@ -277,7 +277,7 @@ test "a game is entered and counted once, whatever the network does" with test_t
     bo.set_network(trouble)
     bo.click("Confirm")
     wait(45s)
-    expect board.score() == (1, 0) and board.card().waiting is none
+    expect board.score() == (1, 0) and board.card().waiting.is_empty()
     expect bo.count(css("[role=alert]")) == 0
   })
 }
@@ -331,9 +331,9 @@ test "wherever it's pressed, Confirm is stopped once after any change by someone
     wait(3s)
 
     tab.click("Confirm")
-    expect board.card().waiting is not none and tab.has_text(css("body"), "changed")
+    expect board.card().waiting.size == 1 and tab.has_text(css("body"), "changed")
     tab.click("Confirm")
-    expect board.card().waiting is none
+    expect board.card().waiting.is_empty()
   })
 }
 

@@ -29,27 +29,32 @@ pub fn save(
   proved require as_seen(db, seen) is not none
 
   // And that the deed is what was done, which is a step toward the last of `State.rules`.
-  proved require is_deed_of(change_by(tx, as_seen(db, seen), changed), deed)
+  proved require is_deed_of(
+    change_by(tx, as_seen(db, seen), Match { ..changed, revision: changed.revision + 1 }),
+    deed,
+  )
   claim db.matches.row(seen.value.id) is some(now)
     and is_deed_of(change_by(tx, as_seen(old db, seen), now), deed)
   claim db.matches.differs_only_at(old db.matches, seen.value.id)
 
   (id, revision) = (seen.value.id, changed.revision + 1)
   acts = deed is :entered(..) | :confirmed(_) | :disputed(_)
+  keeps_games = deed is :confirmed(_) | :disputed(_)
   db.matches.put(id, Match {
     ..changed,
     has_white_acted: changed.has_white_acted or (acts and tx.user_id == changed.white_id),
     has_black_acted: changed.has_black_acted or (acts and tx.user_id == changed.black_id),
     revision,
+    games_changed_in: if keeps_games { changed.games_changed_in } else { revision },
     changed_at: tx.now,
   })
 
   db.history.insert((id, revision), Private(id, Event { by: tx.user_id, at: tx.now, deed, remark }))
 }
 
-// What was said with the match's last change, if anything was and the user may read it.
-pub fn last_remark(db: State, user: User, id: Str, saved: Match) -> Text? {
-  stored = try db.history.get((id, saved.revision))
+// What was said with the change that gave a match this revision, if the user may read it.
+pub fn remark_in(db: State, user: User, id: Str, revision: Int) -> Text? {
+  stored = try db.history.get((id, revision))
   try access.event(db, user, stored)?.remark
 }
 

@@ -2,54 +2,63 @@
 // change to this.
 import ../share/game { Game }
 import ./event_row { Deed, Event }
-import ./match_row { Match }
+import ./match_row { Entry }
 import ./match_rules { Change }
-
-// The parts of a match that a deed can change.
-data Position { games: List<Game>, waiting: Game?, is_disputed: Bool, is_called_off: Bool }
-
-fn position_of(saved: Match) -> Position {
-  Position {
-    games: saved.sheet.games,
-    waiting: saved.waiting?.game,
-    is_disputed: saved.waiting?.is_disputed == true,
-    is_called_off: saved.is_called_off,
-  }
-}
 
 // Whether the deed, with its game and that game's number, is just what was done.
 pub fn is_deed_of(change: Change, deed: Deed) -> Bool {
-  now = position_of(change.now)
-  saved = change.was
+  (games, waiting) = (change.now.sheet.games, change.now.waiting)
+  was = change.was
     else return deed is :started
-      and now == Position { games: [], waiting: none, is_disputed: false, is_called_off: false }
+      and games.is_empty()
+      and waiting.is_empty()
+      and not change.now.is_called_off
 
-  was = position_of(saved)
-  cleared = Position { ..was, waiting: none, is_disputed: false }
-  waiting_number = if was.waiting is none { none } else { some(was.games.size + 1) }
+  (had, waited, first) = (was.sheet.games, was.waiting, was.sheet.games.size + 1)
+  if was.is_called_off or change.now.is_called_off != (deed is :called_off) { return false }
   match deed {
     :started => false
-    :entered(number, game) => number == was.games.size + 1
-      and was.waiting is none
-      and now == Position { ..was, waiting: game }
-    :withdrew(number) =>
-      number == waiting_number and now == cleared and saved.waiting?.entered_by == change.user_id
-    :confirmed(number) => number == waiting_number
-      and was.waiting is some(game)
-      and now == Position { ..cleared, games: was.games + [game] }
-    :disputed(number) => number == waiting_number
-      and not was.is_disputed
-      and now == Position { ..was, is_disputed: true }
-    :corrected(number, game) => number == waiting_number
-      and now == Position { ..cleared, games: was.games + [game] }
+    :entered(number, game) => number == first + waited.size
+      and games == had
+      and waiting.last() is some(entry)
+      and is_fresh(change, entry, game)
+      and waiting == waited + [entry]
+    :withdrew(number) => number == first
+      and waited.first()?.entered_by == change.user_id
+      and games == had
+      and waiting == waited[1..]
+    :confirmed(number) => number == first
+      and waited.first() is some(entry)
+      and games == had + [entry.game]
+      and waiting == waited[1..]
+    :disputed(number) => number == first
+      and waited.first() is some(entry)
+      and entry.disputed_in is none
+      and games == had
+      and waiting == [Entry { ..entry, disputed_in: change.now.revision }] + waited[1..]
+    :corrected(number, game) => number == first
       and change.is_by_referee()
-    :threw_out(number) => number == waiting_number and now == cleared and change.is_by_referee()
-    :took_back(number) => number == was.games.size
+      and not waited.is_empty()
+      and games == had + [game]
+      and waiting == waited[1..]
+    :threw_out(number) => number == first
+      and change.is_by_referee()
+      and not waited.is_empty()
+      and games == had
+      and waiting == waited[1..]
+    :took_back(number) => number == had.size
       and number > 0
-      and was.waiting is none
-      and now == Position { ..was, games: was.games[..number - 1] }
-    :called_off => not was.is_called_off and now == Position { ..cleared, is_called_off: true }
+      and games == had[..number - 1]
+      and waited.is_empty()
+      and waiting.is_empty()
+    :called_off => games == had and waiting.is_empty()
   }
+}
+
+// Whether this change is the one that entered `game`.
+fn is_fresh(change: Change, entry: Entry, game: Game) -> Bool {
+  (entry.game, entry.entered_by, entry.entered_in) == (game, change.user_id, change.now.revision)
+    and entry.disputed_in is none
 }
 
 // A dispute and an owner's ruling come with a reason, and nothing else does.

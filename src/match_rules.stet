@@ -1,7 +1,7 @@
 // How a saved match may change. `State.rules` holds every change to these. They share no code with
 // access.stet, so that a slip there can't excuse itself here.
 import ../share/game { Game }
-import ./match_row { Match }
+import ./match_row { Entry, Match }
 
 // One change to one match. `was` is none for a match that's being started.
 pub data Change { was: Match?, now: Match, user_id: Text, is_by_owner: Bool }
@@ -21,13 +21,24 @@ pub fn Change.takes_next_revision(self) -> Bool {
   was.revision < @now.revision and @now.revision - 1 == was.revision
 }
 
-pub fn Change.is_entered_by_player(self) -> Bool {
-  entry = @now.waiting else return true
-  if @was?.waiting is some(earlier) {
-    return (entry.game, entry.entered_by) == (earlier.game, earlier.entered_by)
-  }
+fn Change.was_waiting(self) -> [Entry] {
+  was = @was else return []
+  was.waiting
+}
 
-  entry.entered_by == @user_id and @is_by_player()
+// A dispute leaves an entry the same.
+fn has_entry(entries: [Entry], entry: Entry) -> Bool {
+  entries.any(it => {
+    (it.game, it.entered_by, it.entered_at, it.entered_in)
+      == (entry.game, entry.entered_by, entry.entered_at, entry.entered_in)
+  })
+}
+
+pub fn Change.is_entered_by_player(self) -> Bool {
+  @now.waiting.all(entry => {
+    has_entry(@was_waiting(), entry)
+      or (@is_by_player() and entry.entered_by == @user_id and entry.entered_in == @now.revision)
+  })
 }
 
 fn begins_with(games: [Game], start: [Game]) -> Bool {
@@ -39,11 +50,11 @@ pub fn Change.counts_only_confirmed_games(self) -> Bool {
   if begins_with(was.sheet.games, @now.sheet.games) { return true }
 
   // The entry is used up, so it can't count a second time.
-  entry = was.waiting else return false
+  entry = was.waiting.first() else return false
   added = @now.sheet.games.last() else return false
   is_agreed = @is_by_player() and entry.entered_by != @user_id and added == entry.game
   @now.sheet.games == was.sheet.games + [added]
-    and @now.waiting is none
+    and @now.waiting == was.waiting[1..]
     and (is_agreed or @is_by_referee())
 }
 
@@ -55,10 +66,9 @@ pub fn Change.keeps_counted_games(self) -> Bool {
 // A player has acted from when they first enter, confirm or dispute a game, and for ever after.
 pub fn Change.remembers_who_acted(self) -> Bool {
   was = @was else return not @now.has_white_acted and not @now.has_black_acted
-  enters = was.waiting is none and @now.waiting is not none
   confirms = @now.sheet.games.size > was.sheet.games.size
-  disputes = was.waiting?.is_disputed != true and @now.waiting?.is_disputed == true
-  acts = enters or confirms or disputes
+  enters_or_disputes = @now.waiting.any(entry => not was.waiting.has(entry))
+  acts = confirms or enters_or_disputes
   @now.has_white_acted == (was.has_white_acted or (acts and @user_id == was.white_id))
     and @now.has_black_acted == (was.has_black_acted or (acts and @user_id == was.black_id))
 }
@@ -66,7 +76,7 @@ pub fn Change.remembers_who_acted(self) -> Bool {
 pub fn Change.is_called_off_fairly(self) -> Bool {
   was = @was else return true
   if was.is_called_off { return @now == was }
-  is_unplayed = was.sheet.games.is_empty() and was.waiting is none
+  is_unplayed = was.sheet.games.is_empty() and was.waiting.is_empty()
   not @now.is_called_off or @is_by_referee() or (@is_by_player() and is_unplayed)
 }
 
@@ -80,17 +90,22 @@ pub fn Change.keeps_opponents_match(self) -> Bool {
 }
 
 // Otherwise a player could make each of their losses disappear.
-pub fn Change.keeps_opponents_entry(self) -> Bool {
+pub fn Change.keeps_opponents_entries(self) -> Bool {
   was = @was else return true
-  entry = was.waiting else return true
-  @now.waiting is not none
-    or @now.sheet.games.size > was.sheet.games.size
-    or entry.entered_by == @user_id
-    or @is_by_referee()
+  counted = @now.sheet.games.size - was.sheet.games.size
+  @is_by_referee() or every i, entry in was.waiting {
+    i < counted or entry.entered_by == @user_id or has_entry(@now.waiting, entry)
+  }
 }
 
+// A dispute stays with its game, and keeps the line of history that has its reason.
 pub fn Change.is_disputed_by_opponent(self) -> Bool {
-  entry = @now.waiting else return true
-  if @was?.waiting?.is_disputed == true { return entry.is_disputed }
-  not entry.is_disputed or (@is_by_player() and entry.entered_by != @user_id)
+  @now.waiting.all(entry => {
+    @was_waiting().has(entry)
+      or (entry.disputed_in is none and entry.entered_in == @now.revision)
+      or (entry.disputed_in == @now.revision
+        and @is_by_player()
+        and entry.entered_by != @user_id
+        and @was_waiting().has(Entry { ..entry, disputed_in: none }))
+  })
 }

@@ -60,7 +60,7 @@ export mutation cancel(edit db: State, edit tx: Tx, seen: Seen<Version>) {
     == (as_seen(old db, seen) is some(was)
       and not was.is_called_off
       and was.sheet.games.is_empty()
-      and was.waiting is none
+      and was.waiting.is_empty()
       and ((old tx.user_id == was.white_id and not was.has_black_acted)
         or (old tx.user_id == was.black_id and not was.has_white_acted)))
 

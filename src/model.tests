@@ -204,7 +204,7 @@ fn Cafe.compare(self, viewer: Person) {
   client = @client(viewer)
   for page in @pages {
     card = client.send(Server.matches.one(page.id))
-    expect card.sheet.games == page.games and card.waiting?.game == page.waiting?.game
+    expect card.sheet.games == page.games and card.waiting.first()?.game == page.waiting?.game
     lines = client.send(Server.history.of_match(page.id)).reversed()
     expect lines.map(it => (it.name.lower_ascii(), it.deed))
       == if page.has(viewer) or @is_owner(viewer) {

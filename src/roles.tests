@@ -24,7 +24,7 @@ test "someone settles disputes and reads them only while they're an owner" {
       board.quarrel(played("", :white), reason: "I won.")
       is_owner = role is :owner
       expect cy.send(Server.history.of_match(board.id)).is_empty() != is_owner
-      expect (cy.send(Server.matches.one(board.id)).remark is none) != is_owner
+      expect (cy.send(Server.matches.one(board.id)).waiting[0].reason is none) != is_owner
 
       status = if is_owner { 200 } else { 403 }
       expect cy.post_call(Server.desk.unsettled()).status() == status

@@ -27,7 +27,7 @@ export mutation correct(
 
   saved = access.match_to_change(db, tx, seen, :correct)
   sheet = saved.sheet.with_game(game) catch objection { fail calls.invalid(objection.message) }
-  changed = Match { ..saved, sheet, waiting: none }
+  changed = Match { ..saved, sheet, waiting: [] }
   history.save(edit db, tx, seen, changed, :corrected(saved.game_number(), game), remark: reason)
 }
 
@@ -35,7 +35,7 @@ export mutation throw_out(edit db: State, edit tx: Tx, seen: Seen<Version>, reas
   claim if succeeds { only_drops_entry(old db, db, seen) }
 
   saved = access.match_to_change(db, tx, seen, :throw_out)
-  changed = Match { ..saved, waiting: none }
+  changed = Match { ..saved, waiting: [] }
   history.save(edit db, tx, seen, changed, :threw_out(saved.game_number()), remark: reason)
 }
 
@@ -58,6 +58,6 @@ export mutation call_off(edit db: State, edit tx: Tx, seen: Seen<Version>, reaso
   claim if succeeds { db.matches.row(seen.value.id)?.is_called_off == true }
 
   saved = access.match_to_change(db, tx, seen, :call_off)
-  changed = Match { ..saved, waiting: none, is_called_off: true }
+  changed = Match { ..saved, waiting: [], is_called_off: true }
   history.save(edit db, tx, seen, changed, :called_off, remark: reason)
 }

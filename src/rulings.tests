@@ -267,7 +267,7 @@ test "a correction that was begun for one game isn't applied to the next" with t
       if tab.is_visible("Count this instead") { tab.click("Count this instead") }
     }
 
-    expect board.score() == (2, 0) and board.card().waiting?.game == played("", :white)
+    expect board.score() == (2, 0) and board.waiting() == [played("", :white)]
   })
 }
 

@@ -157,7 +157,7 @@ pub State is saved_state.Stored {
     )
     proved require kept_match
 
-    keeps_entry = every_change(before, after, tx, change => change.keeps_opponents_entry())
+    keeps_entry = every_change(before, after, tx, change => change.keeps_opponents_entries())
     kept_entry = tx.keeps_rule("a player can't discard their opponent's entry", keeps_entry)
     proved require kept_entry
 

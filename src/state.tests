@@ -11,25 +11,30 @@ fn ann_and_bo() -> Match {
     white_id: "ann",
     black_id: "bo",
     sheet: sheet_of(5, [played("", :black)]),
-    waiting: entry_by("ann"),
+    waiting: [entry_by("ann")],
     has_white_acted: true,
     has_black_acted: true,
     changed_at: Moment.epoch(),
   }
 }
 
-fn entry_by(user_id: Str) -> Entry {
-  Entry { game: played("w", :white), entered_by: user_id, entered_at: Moment.epoch() }
+// `rule_against` gives a change revision 1, so by default an entry is from before that.
+fn entry_by(user_id: Str, entered_in: Int = 0) -> Entry {
+  Entry { game: played("w", :white), entered_by: user_id, entered_at: Moment.epoch(), entered_in }
 }
 
-fn between_games() -> Match { Match { ..ann_and_bo(), waiting: none } }
+fn just_entered() -> Match {
+  Match { ..ann_and_bo(), waiting: [entry_by("ann", entered_in: 1)] }
+}
+
+fn between_games() -> Match { Match { ..ann_and_bo(), waiting: [] } }
 
 fn confirmed() -> Match {
   Match { ..between_games(), sheet: sheet_of(5, [played("", :black), played("w", :white)]) }
 }
 
 fn disputed() -> Match {
-  Match { ..ann_and_bo(), waiting: Entry { ..entry_by("ann"), is_disputed: true } }
+  Match { ..ann_and_bo(), waiting: [Entry { ..entry_by("ann"), disputed_in: 1 }] }
 }
 
 fn corrected() -> Match {
@@ -172,12 +177,12 @@ test "nobody starts more unfinished matches than the limit" {
 }
 
 test "a game is entered by a player in their own name, and not altered" {
-  expect is_allowed("ann", between_games(), ann_and_bo())
-  expect is_refused("bo", between_games(), ann_and_bo())
-  expect is_refused("cy", between_games(), ann_and_bo(), role: :owner)
+  expect is_allowed("ann", between_games(), just_entered())
+  expect is_refused("bo", between_games(), just_entered())
+  expect is_refused("cy", between_games(), just_entered(), role: :owner)
 
   altered = Entry { ..entry_by("ann"), game: played("w", :white, :gammon) }
-  expect is_refused("ann", ann_and_bo(), Match { ..ann_and_bo(), waiting: altered })
+  expect is_refused("ann", ann_and_bo(), Match { ..ann_and_bo(), waiting: [altered] })
 }
 
 test "a game counts only once the opponent or an owner confirms it" {
@@ -186,7 +191,7 @@ test "a game counts only once the opponent or an owner confirms it" {
   expect is_refused("cy", ann_and_bo(), confirmed(), role: :staff)
   expect is_refused("ann", ann_and_bo(), confirmed(), role: each(Role.regular, Role.owner))
   expect is_refused("bo", between_games(), confirmed())
-  expect is_refused("bo", ann_and_bo(), Match { ..confirmed(), waiting: entry_by("ann") })
+  expect is_refused("bo", ann_and_bo(), Match { ..confirmed(), waiting: [entry_by("ann")] })
 
   another_game = sheet_of(5, [played("", :black), played("", :black)])
   expect is_refused("bo", ann_and_bo(), Match { ..confirmed(), sheet: another_game })
@@ -246,7 +251,7 @@ test "a player can't call off a match in which their opponent has acted" {
 
 test "a match remembers who has entered, confirmed or disputed a game in it" {
   (user_id, was, now, actors) = each(
-    ("ann", between_games(), ann_and_bo(), (true, false)),
+    ("ann", between_games(), just_entered(), (true, false)),
     ("bo", ann_and_bo(), confirmed(), (false, true)),
     ("bo", ann_and_bo(), disputed(), (false, true)),
     ("ann", disputed(), between_games(), (false, false)),
@@ -314,7 +319,7 @@ fn true_lines(user_id: Str, was: Match?, now: Match) -> List<Private<Event>> {
 test "only the line with the right deed, game, number and reason records a change" {
   (entered, other) = (played("w", :white), played("", :black))
   expect true_lines("ann", none, unplayed()) == [line("ann", :started)]
-  expect true_lines("ann", between_games(), ann_and_bo()) == [line("ann", :entered(2, entered))]
+  expect true_lines("ann", between_games(), just_entered()) == [line("ann", :entered(2, entered))]
   expect true_lines("ann", disputed(), between_games()) == [line("ann", :withdrew(2))]
   expect true_lines("bo", disputed(), confirmed()) == [line("bo", :confirmed(2))]
   expect true_lines("bo", ann_and_bo(), disputed()) == [line("bo", :disputed(2), has_reason: true)]
@@ -350,7 +355,8 @@ test "a line can't name someone else or another time, or belong to another match
 
 test "no line covers two games taken back, one taken from under an entry, or a change of nothing" {
   expect true_lines("cy", confirmed(), emptied()).is_empty()
-  expect true_lines("cy", ann_and_bo(), Match { ..emptied(), waiting: entry_by("ann") }).is_empty()
+  expect true_lines("cy", ann_and_bo(), Match { ..emptied(), waiting: [entry_by("ann")] })
+    .is_empty()
   same = each(unplayed(), between_games(), ann_and_bo(), disputed())
   expect true_lines(each("ann", "bo", "cy"), same, same).is_empty()
 }

@@ -22,8 +22,8 @@ test "when both players enter the same game at once, one entry is kept" {
     simulate(only: [], () => {
       replies = tasks.map_index(2, i => players[i].post_call(entering))
       expect replies.map(reply => reply.status()).sorted() == [200, 403]
-      expect board.card().waiting?.entered_by.name
-        == if replies[0].status() == 200 { "Ann" } else { "Bo" }
+      expect board.card().waiting.map(it => it.entered_by.name)
+        == [if replies[0].status() == 200 { "Ann" } else { "Bo" }]
     })
   })
 }
@@ -85,7 +85,7 @@ test "a game counts once, even if the server crashes or its disk fails as it's c
       (board.black.with_header("idempotency-key", "k1"), Server.games.confirm(board.seen()))
     _ = simulate(() => bo.post_call(confirming))
     bo.send(confirming)
-    expect board.score() == (2, 0) and board.card().waiting is none
+    expect board.score() == (2, 0) and board.card().waiting.is_empty()
     expect board.black.send(Server.history.of_match(board.id)).size == 3
   })
 }

@@ -32,17 +32,17 @@ view MatchScreen(id: Text) at "/matches/{id}" in Shell {
     <div class="alert warning">
       <div>
         <strong>"This match was called off, so nothing in it counts."</strong>
-        if @card.remark is some(remark) { <q>{remark}</q> }
+        if @card.ruling is some(remark) { <q>{remark}</q> }
       </div>
     </div>
-  } else if @card.stage is :playing | :finished and @card.remark is some(remark) {
+  } else if @card.ruling is some(remark) {
     <div class="alert">
       <div><strong>"The owner has made a ruling."</strong> <q>{remark}</q></div>
     </div>
   }
   <Scoreboard card={@card}/>
   <div class="columns match-columns">
-    if @card.waiting is some(waiting) {
+    if @card.waiting.first() is some(waiting) {
       <section class="card stack">
         <h2>"Game {@number} is {@card.stage.name}"</h2>
         <WaitingPanel card={@card} waiting={waiting} has_referee={@has_referee}/>

@@ -31,7 +31,7 @@ pub view GameRulings(card: MatchCard, seen: Seen<Version>) {
 }
 
 view CorrectionDialog(card: MatchCard, seen: Seen<Version>, on.close) {
-  var draft = card.waiting.map(it => Draft.of(it.game)) else Draft {}
+  var draft = card.waiting.first().map(it => Draft.of(it.game)) else Draft {}
   var typed = ""
 
   fn correct(played: Game) {

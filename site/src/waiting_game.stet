@@ -30,7 +30,7 @@ pub view WaitingPanel(card: MatchCard, waiting: WaitingGame, has_referee: Bool) 
       <div class="alert warning">
         <div>
           <strong>"{wording.confirmer(card, waiting)} disputes this game."</strong>
-          if card.remark is some(remark) { <q>{remark}</q> }
+          if waiting.reason is some(remark) { <q>{remark}</q> }
           <p>{wording.settlement(waiting, has_referee)}</p>
         </div>
       </div>
@@ -88,7 +88,7 @@ view ConfirmButton(version: Version, seen: Seen<Version>) {
 pub view WaitingCards(cards: List<MatchCard>, refereed: List<Text>, ...ul) {
   <ul class="tiles roomy" ...>
     for card in cards key card.version.id {
-      waiting = card.waiting else continue
+      waiting = card.waiting.first() else continue
       <li class="card stack">
         <hgroup>
           <h3><a href="/matches/{card.version.id}">{wording.pairing(card)}</a></h3>
