@@ -7,6 +7,9 @@ pub type Length = Int where 1 <= it <= 25, "Play to between 1 and 25 points."
 pub data Sheet { length: Length, games: List<Game> = [] }
   where every i in 0..games.size { objection(length, games[..i], games[i]) is none }
 
+// A game's place in its match, whether it counts or is waiting.
+pub type GameNumber = Int where 1 <= it
+
 pub fn score(games: [Game], side: Side) -> Int {
   claim result == games.sum(game => if game.winner == side { game.points() } else { 0 })
 

@@ -4,6 +4,7 @@ import calls { Seen }
 import server/backend { Tx, User }
 import server/members { Member }
 import server/private_rows { Private }
+import ../share/sheet { GameNumber }
 import ./cards { Player, Version }
 import ./event_row { Event }
 import ./match_row { Match, Stage }
@@ -126,16 +127,16 @@ pub type Action =
   | take_back
   | call_off
 
-// The `author` is the player who entered the game that's waiting. A `referee` is an owner who isn't
-// playing.
+// The `author` is the player who entered the waiting game at `index`. A `referee` is an owner who
+// isn't playing.
 type Part = author | player | referee | onlooker
 
-fn part_in(saved: Match, caller: Caller) -> Part {
+fn part_in(saved: Match, caller: Caller, index: Int = 0) -> Part {
   if not saved.has_player(caller.id) {
     return if caller.is_owner { :referee } else { :onlooker }
   }
 
-  if saved.waiting.first()?.entered_by == caller.id { :author } else { :player }
+  if saved.waiting.get(index)?.entered_by == caller.id { :author } else { :player }
 }
 
 // Whether anyone could rule on this match. Nothing may promise an owner's help unless they could.
@@ -155,15 +156,24 @@ pub fn has_referee(everyone: [Member], saved: Match) -> Bool {
   everyone.any(member => is_acting_owner(member) and not saved.has_player(member.id))
 }
 
-// Returns why `caller` may not do this now, or none if they may. `can_appeal` changes only the
-// words, which may then point to an owner.
-pub fn refusal(caller: Caller, saved: Match, action: Action, can_appeal: Bool = false) -> Str? {
-  // A waiting game can always be confirmed by the opponent or an owner, and by nobody else.
+// Returns why `caller` may not do this now, or none if they may. `index` picks one of the waiting
+// games, and a confirmation takes in all before it. `can_appeal` changes only the words, which may
+// then point to an owner.
+pub fn refusal(
+  caller: Caller,
+  saved: Match,
+  action: Action,
+  index: Int = 0,
+  can_appeal: Bool = false,
+) -> Str? {
+  // Waiting games can always be confirmed by the opponent or an owner, and by nobody else. One
+  // that's disputed has to be alone.
   claim if action is :confirm {
     (result is none)
-      == (saved.waiting.first() is some(entry)
+      == (0 <= index < saved.waiting.size
         and not saved.is_called_off
-        and entry.entered_by != caller.id
+        and (every i in 0..=index { saved.waiting[i].entered_by != caller.id })
+        and (index == 0 or every i in 0..=index { saved.waiting[i].disputed_in is none })
         and (saved.has_player(caller.id) or caller.is_owner))
   }
 
@@ -172,11 +182,36 @@ pub fn refusal(caller: Caller, saved: Match, action: Action, can_appeal: Bool = 
     caller.is_owner and caller.id != saved.white_id and caller.id != saved.black_id
   }
 
-  if part_refusal(action, part_in(saved, caller)) is some(reason) { return reason }
+  if part_refusal(action, part_in(saved, caller, index: index)) is some(reason) { return reason }
   has_games = not saved.sheet.games.is_empty()
   if stage_refusal(action, saved.stage(), has_games, can_appeal) is some(reason) { return reason }
   if action is :cancel and saved.has_acted(saved.opponent_of(caller.id)) {
     return "Your opponent has entered, confirmed or disputed a game in this match, so you can't call it off."
+  }
+
+  if action is :enter
+      and not saved.waiting.is_empty()
+      and saved.sheet_if_all_count().winner() is not none {
+    return "The games that are waiting would end this match, so no more can be entered."
+  }
+
+  if action is :confirm | :dispute { answer_refusal(caller, saved, action, index) } else { none }
+}
+
+fn answer_refusal(caller: Caller, saved: Match, action: Action, index: Int) -> Str? {
+  entry = saved.waiting.get(index)
+    else return "That game isn't waiting. Someone may have just dealt with it."
+  if action is :dispute {
+    return if entry.is_disputed() { "This game has been disputed already." } else { none }
+  }
+
+  together = saved.waiting[..index + 1]
+  if together.any(it => it.entered_by == caller.id) {
+    return "You can't confirm a game that you entered."
+  }
+
+  if together.size > 1 and together.any(it => it.is_disputed()) {
+    return "A disputed game can only be confirmed on its own, when it's first."
   }
 
   none
@@ -189,7 +224,6 @@ table part_refusal(action: Action, part: Part) -> Str? {
   :enter or :cancel or :rematch | _         => none
   :withdraw                     | :author   => none
   :withdraw                     | _         => "Only the player who entered a game can withdraw it."
-  :confirm                      | :author   => "You can't confirm a game that you entered."
   :confirm                      | _         => none
   :dispute                      | :player   => none
   :dispute                      | _         => "Only the opponent can dispute a game."
@@ -205,36 +239,48 @@ table stage_refusal(action: Action, stage: Stage, has_games: Bool, can_appeal: B
   :cancel    | _                     | _     | false => "Once a match has a game in it, neither player can call it off."
   :rematch   | :finished             | _     | _     => none
   :rematch   | _                     | _     | _     => "This match isn't over yet."
-  :enter     | :playing              | _     | _     => none
   :enter     | :finished             | _     | _     => "This match is over."
-  :enter     | _                     | _     | _     => "A game has been entered already, and has to be confirmed first."
+  :enter     | _                     | _     | _     => none
   :take_back | _                     | false | _     => "No game counts yet."
   :take_back | :playing or :finished | _     | _     => none
-  :take_back | _                     | _     | _     => "Settle the game that's waiting first."
+  :take_back | _                     | _     | _     => "Settle every game that's waiting first."
   _          | :playing or :finished | _     | _     => "No game is waiting. Someone may have just dealt with it."
-  :dispute   | :disputed             | _     | _     => "This game has been disputed already."
   _          | _                     | _     | _     => none
 }
 
-// The page offers just these.
+// The page offers just these. Those that are about a waiting game are about the first.
 pub fn allowed(caller: Caller, saved: Match) -> List<Action> {
   Action.all.filter(action => refusal(caller, saved, action) is none)
 }
 
-// The matches with a waiting game that the caller may do this to, oldest game first.
+// What the caller may do to one of the waiting games.
+pub fn allowed_on(caller: Caller, saved: Match, index: Size) -> List<Action> {
+  about_one_game: [Action] = [:withdraw, :confirm, :dispute]
+  about_one_game.filter(action => refusal(caller, saved, action, index: index) is none)
+}
+
+// The matches whose first waiting game the caller may do this to, by their oldest waiting game.
 pub fn waiting_for(db: State, caller: Caller, action: Action) -> List<(Text, Match)> {
   waiting = db.matches.all_by(it => it.waiting_since).to_list()
   waiting.filter(((_, saved)) => refusal(caller, saved, action) is none)
 }
 
-// Returns the match if the caller may do `action` to it, and it's still as they saw it.
-pub fn match_to_change(db: State, tx: Tx, seen: Seen<Version>, action: Action) -> Match {
+// Returns the match if the caller may do `action` to it, and it's still as they saw it. `number`
+// is for an action that may be about any of the waiting games.
+pub fn match_to_change(
+  db: State,
+  tx: Tx,
+  seen: Seen<Version>,
+  action: Action,
+  number: GameNumber? = none,
+) -> Match {
   (id, caller) = (seen.value.id, Caller { id: tx.user_id, is_owner: tx.role >= Role.owner.rank() })
   saved = any_match(db.matches, id)
 
   // No other refusal points to an owner, and finding one reads every account.
   can_appeal = action is :cancel and has_referee(tx.members.list().items, saved)
-  if refusal(caller, saved, action, can_appeal: can_appeal) is some(reason) {
+  index = if number is some(chosen) { saved.index_of(chosen) } else { 0 }
+  if refusal(caller, saved, action, index: index, can_appeal: can_appeal) is some(reason) {
     fail calls.forbidden(reason)
   }
 

@@ -77,6 +77,10 @@ fn set_up_users(name: Str) -> Customer {
   start_match(user, rival, 5).play([played("", :white)])
   start_match(leaver, user, 5).enter(played("", :white))
 
+  mended = start_match(user, rival, 5)
+  mended.enter_all([played("", :white), played("", :black), played("w", :white)])
+  user.send(Server.games.withdraw(mended.seen(), 2))
+
   finished = start_match(user, regular, 1)
   finished.play([played("", :white)])
   _ = user.send(Server.matches.rematch(finished.seen()))
@@ -103,7 +107,7 @@ fn set_up_for_search(name: Str) -> Customer {
   board = start_match(user, rival, 3)
   board.play([played("", :black)])
   board.enter(played("", :white))
-  user.send(Server.games.withdraw(board.seen()))
+  user.send(Server.games.withdraw(board.seen(), board.first()))
   board.enter(played("", :white))
   owner.send(Server.rulings.throw_out(board.seen(), "{name} played no such game"))
   owner.send(Server.rulings.take_back(board.seen(), "{name} asked"))

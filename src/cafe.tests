@@ -1,7 +1,7 @@
 // What the scenes share: people at a table, and the calls that their pages would make.
 import calls { Seen }
 import server/scenarios { TestClient }
-import ../share/game { Game }
+import ../share/game { Game, played }
 import ../share/sheet { Length }
 import ./account { joined }
 import ./cards { MatchCard, Version }
@@ -30,21 +30,46 @@ pub fn Board.score(self) -> (Int, Int) {
   (card.sheet.score(:white), card.sheet.score(:black))
 }
 
+// The number of the first game that doesn't count.
+pub fn Board.first(self) -> Int { @card().sheet.games.size + 1 }
+
 pub fn Board.waiting(self) -> List<Game> { @card().waiting.map(it => it.game) }
 
 // White enters the game.
 pub fn Board.enter(self, game: Game) { @white.send(Server.games.enter(@seen(), game)) }
 
+// White enters each game, and nobody answers.
+pub fn Board.enter_all(self, results: [Game]) {
+  for game in results { @enter(game) }
+}
+
+// Ann has entered a whole match to 5, which would go 2–0, 2–1, 4–1, 4–2 and 6–2.
+pub fn five_waiting() -> Board {
+  board = ann_and_bo(5)
+  board.enter_all(five_games())
+  board
+}
+
+pub fn five_games() -> List<Game> {
+  [
+    played("w", :white),
+    played("b", :black, :refused),
+    played("", :white, :gammon),
+    played("", :black),
+    played("b", :white),
+  ]
+}
+
 // White enters the game, and Black disputes it.
 pub fn Board.quarrel(self, game: Game, reason: Str = "That's not what happened.") {
   @enter(game)
-  @black.send(Server.games.dispute(@seen(), reason))
+  @black.send(Server.games.dispute(@seen(), @first(), reason))
 }
 
 // White enters each game, and Black confirms it.
 pub fn Board.play(self, results: [Game]) {
   for game in results {
     @enter(game)
-    @black.send(Server.games.confirm(@seen()))
+    @black.send(Server.games.confirm(@seen(), @first()))
   }
 }

@@ -23,6 +23,7 @@ pub data WaitingGame {
   entered_at: Moment,
   is_disputed: Bool,
   reason: Text?,  // Why it's disputed, if this person may read that.
+  allowed: List<Action>,
 }
 
 // What every regular may know about a match, and what this one may do to it.
@@ -79,6 +80,7 @@ fn waiting_game(db: State, user: User, id: Str, saved: Match, index: Size) -> Wa
     } else {
       none
     },
+    allowed: access.allowed_on(Caller(user), saved, index),
   }
 }
 

@@ -1,6 +1,7 @@
 // Proves that a decision is about what the person was looking at. None of this code runs.
 import calls { Seen }
 import server/backend { Tx, User }
+import ../share/sheet { GameNumber }
 import ./cards { Version }
 import ./games
 import ./match_row { Match }
@@ -13,24 +14,16 @@ pub spec fn as_seen(db: State, seen: Seen<Version>) -> Match? {
   if saved.revision == seen.value.revision { saved } else { none }
 }
 
-// Whether the match goes on with the same score, and with no game waiting.
-pub spec fn only_drops_entry(before: State, after: State, seen: Seen<Version>) -> Bool {
-  as_seen(before, seen) is some(was)
-    and after.matches.row(seen.value.id) is some(now)
-    and now.sheet == was.sheet
-    and now.waiting.is_empty()
-    and not now.is_called_off
-}
-
 // Someone opens a match when the data is `then`, and presses Confirm when it's `now`. If that
-// works, the game that they were shown is added to the sheet that they were shown, and pressing
-// again fails.
+// works, the games that they were shown up to number `last` are added to the sheet that they were
+// shown, and pressing again fails.
 pub fn confirms_what_was_shown(
   user: User,
   then: State,
   edit now: State,
   edit tx: Tx,
   id: Text,
+  last: GameNumber,
 ) -> ProofOnly<Bool> fails nothing {
   claim result
 
@@ -38,11 +31,12 @@ pub fn confirms_what_was_shown(
   if not is_same_or_later(then.matches.get(id), now.matches.get(id)) { return proof_only(true) }
 
   seen = Seen.of(card.version)
-  games.confirm(edit now, edit tx, seen) catch _ { return proof_only(true) }
-  shown = card.waiting.first() else return proof_only(false)
+  games.confirm(edit now, edit tx, seen, last) catch _ { return proof_only(true) }
+  index = card.waiting.find_where(it => it.number == last) else return proof_only(false)
+  shown = card.waiting[..index + 1].map(it => it.game)
   saved = now.matches.get(id) else return proof_only(false)
-  games.confirm(edit now, edit tx, seen) catch _ {
-    return proof_only(saved.sheet.games == card.sheet.games + [shown.game])
+  games.confirm(edit now, edit tx, seen, last) catch _ {
+    return proof_only(saved.sheet.games == card.sheet.games + shown)
   }
 
   proof_only(false)

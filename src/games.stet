@@ -1,14 +1,15 @@
-// Entering a game, and confirming or disputing it. Each mutation takes the version of the match
+// Entering games, and confirming or disputing them. Each mutation takes the version of the match
 // that the person was looking at, and is refused if the match has changed since.
 import calls { Seen }
 import server/backend { Tx }
 import ../share/game { Game }
+import ../share/sheet { GameNumber, first_obstacle }
 import ./access
 import ./cards { Version }
-import ./deciding { as_seen, only_drops_entry }
-import ./event_row { Remark }
+import ./deciding { as_seen }
+import ./event_row { Deed, Remark }
 import ./history
-import ./match_row { Entry, Match }
+import ./match_row { Entry, Match, games_of }
 import ./roles { Role }
 import ./state { State }
 
@@ -17,51 +18,95 @@ export mutation enter(edit db: State, edit tx: Tx, seen: Seen<Version>, game: Ga
     == (as_seen(old db, seen) is some(was)
       and was.has_player(old tx.user_id)
       and not was.is_called_off
-      and was.waiting.is_empty()
-      and was.sheet.objection_to(game) is none)
+      and was.sheet_if_all_count().objection_to(game) is none)
   claim if succeeds { db.matches.row(seen.value.id)?.waiting.last()?.game == game }
 
   saved = access.match_to_change(db, tx, seen, :enter)
-  if saved.sheet.objection_to(game) is some(objection) { fail calls.invalid(objection.message) }
-  entry = Entry { game, entered_by: tx.user_id, entered_at: tx.now, entered_in: saved.revision + 1 }
-  changed = Match { ..saved, waiting: [entry] }
-  history.save(edit db, tx, seen, changed, :entered(saved.game_number(), game))
+  if saved.sheet_if_all_count().objection_to(game) is some(objection) {
+    fail calls.invalid(objection.message)
+  }
+
+  changed = Match { ..saved, waiting: saved.waiting + [new_entry(tx, saved, game)] }
+  history.save(edit db, tx, seen, changed, :entered(saved.game_number() + saved.waiting.size, game))
 }
 
-export mutation withdraw(edit db: State, edit tx: Tx, seen: Seen<Version>) {
-  claim if succeeds { only_drops_entry(old db, db, seen) }
-
-  saved = access.match_to_change(db, tx, seen, :withdraw)
-  changed = Match { ..saved, waiting: [] }
-  history.save(edit db, tx, seen, changed, :withdrew(saved.game_number()))
+fn new_entry(tx: Tx, saved: Match, game: Game) -> Entry {
+  Entry { game, entered_by: tx.user_id, entered_at: tx.now, entered_in: saved.revision + 1 }
 }
 
-export mutation confirm(edit db: State, edit tx: Tx, seen: Seen<Version>) {
+export mutation withdraw(edit db: State, edit tx: Tx, seen: Seen<Version>, number: GameNumber) {
+  // The match goes on with the same score, and with all its other waiting games.
+  claim if succeeds {
+    as_seen(old db, seen) is some(was)
+      and db.matches.row(seen.value.id) is some(now)
+      and now.sheet == was.sheet
+      and now.waiting
+        == was.waiting[..was.index_of(number)] + was.waiting[was.index_of(number) + 1..]
+      and not now.is_called_off
+  }
+
+  saved = access.match_to_change(db, tx, seen, :withdraw, number: number)
+  index = saved.index_of(number)
+  waiting = saved.waiting[..index] + saved.waiting[index + 1..]
+  check_possible(saved, waiting)
+  history.save(edit db, tx, seen, Match { ..saved, waiting }, :withdrew(number))
+}
+
+// Refuses a change to the waiting games that would make one impossible. Only one that's at or after
+// the change can be, so if a game is withdrawn, it's one that would move up.
+fn check_possible(saved: Match, waiting: [Entry]) {
+  found = first_obstacle(saved.sheet.length, saved.sheet.games + games_of(waiting)) else return
+  present_number = found.index + 1 + (saved.waiting.size - waiting.size)
+  why = match found.objection {
+    :match_is_over => "follow the end of the match"
+    :doubled_in_crawford => "be a doubled Crawford game"
+  }
+
+  fail calls.invalid("That would make game {present_number} impossible, since it would {why}.")
+}
+
+// Counts every waiting game up to and including number `last`.
+export mutation confirm(edit db: State, edit tx: Tx, seen: Seen<Version>, last: GameNumber) {
   claim succeeds
     == (as_seen(old db, seen) is some(was)
-      and was.waiting.first() is some(waiting)
-      and waiting.entered_by != old tx.user_id
+      and 0 <= was.index_of(last) < was.waiting.size
+      and (every i in 0..=was.index_of(last) {
+        was.waiting[i].entered_by != old tx.user_id
+          and (was.waiting[i].disputed_in is none or was.index_of(last) == 0)
+      })
       and not was.is_called_off
       and (was.has_player(old tx.user_id) or old tx.role >= Role.owner.rank()))
 
-  saved = access.match_to_change(db, tx, seen, :confirm)
-  entry = saved.waiting.first() else panic("only a waiting game can be confirmed")
-  sheet = saved.sheet.with_game(entry.game) catch _ { panic("it was checked when it was entered") }
-  changed = Match { ..saved, sheet, waiting: [] }
-  history.save(edit db, tx, seen, changed, :confirmed(saved.game_number()))
+  saved = access.match_to_change(db, tx, seen, :confirm, number: last)
+  count = saved.index_of(last) + 1
+  sheet = saved.sheet.followed_by(games_of(saved.waiting[..count]))
+  changed = Match { ..saved, sheet, waiting: saved.waiting[count..] }
+  deed: Deed = if count == 1 {
+    :confirmed(last)
+  } else {
+    :confirmed_several(saved.game_number(), last)
+  }
+
+  history.save(edit db, tx, seen, changed, deed)
 }
 
-export mutation dispute(edit db: State, edit tx: Tx, seen: Seen<Version>, reason: Remark) {
+export mutation dispute(
+  edit db: State,
+  edit tx: Tx,
+  seen: Seen<Version>,
+  number: GameNumber,
+  reason: Remark,
+) {
   // The game doesn't count, and goes on waiting for the owner.
   claim if succeeds {
     as_seen(old db, seen) is some(was)
       and db.matches.row(seen.value.id) is some(now)
       and now.sheet == was.sheet
-      and now.waiting.first()?.is_disputed() == true
+      and now.waiting.get(was.index_of(number))?.disputed_in == now.revision
   }
 
-  saved = access.match_to_change(db, tx, seen, :dispute)
-  entry = saved.waiting.first() else panic("only a waiting game can be disputed")
-  changed = Match { ..saved, waiting: [Entry { ..entry, disputed_in: saved.revision + 1 }] }
-  history.save(edit db, tx, seen, changed, :disputed(saved.game_number()), remark: reason)
+  saved = access.match_to_change(db, tx, seen, :dispute, number: number)
+  var waiting = copy saved.waiting
+  waiting[saved.index_of(number)].disputed_in = saved.revision + 1
+  history.save(edit db, tx, seen, Match { ..saved, waiting }, :disputed(number), remark: reason)
 }

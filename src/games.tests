@@ -16,7 +16,7 @@ test "a game counts once the opponent or the owner confirms it, and not before" 
     expect board.score() == (0, 0)
 
     confirmer = if each(true, false) { copy board.black } else { signed_in("owner") }
-    confirmer.send(Server.games.confirm(board.seen()))
+    confirmer.send(Server.games.confirm(board.seen(), board.first()))
     expect board.score() == (4, 0) and board.card().waiting.is_empty()
   })
 }
@@ -31,7 +31,7 @@ test "nobody else can confirm a game, or enter one" {
       and e.message == "Only the two players can do that."
 
     board.white.send(entering)
-    confirming = Server.games.confirm(board.seen())
+    confirming = Server.games.confirm(board.seen(), board.first())
     expect outsider.send(confirming) fails e and e.kind is :forbidden
     expect board.white.send(confirming) fails e
       and e.message == "You can't confirm a game that you entered."
@@ -42,7 +42,8 @@ test "an owner can't confirm their own entry" {
   play(() => {
     board = start_match(signed_in("owner"), joined("Bo"), 5)
     board.enter(played("", :white))
-    expect board.white.send(Server.games.confirm(board.seen())) fails e and e.kind is :forbidden
+    expect board.white.send(Server.games.confirm(board.seen(), board.first())) fails e
+      and e.kind is :forbidden
   })
 }
 
@@ -62,10 +63,10 @@ test "a game that was withdrawn and entered afresh isn't confirmed unseen" {
     board = ann_and_bo()
     board.enter(played("", :white))
     as_bo_saw_it = board.seen()
-    expect board.black.send(Server.games.withdraw(as_bo_saw_it)) fails e and e.kind is :forbidden
-    board.white.send(Server.games.withdraw(board.seen()))
+    expect board.black.send(Server.games.withdraw(as_bo_saw_it, 1)) fails e and e.kind is :forbidden
+    board.white.send(Server.games.withdraw(board.seen(), board.first()))
     board.enter(played("wb", :white, :gammon))
-    expect board.black.send(Server.games.confirm(as_bo_saw_it)) fails e
+    expect board.black.send(Server.games.confirm(as_bo_saw_it, 1)) fails e
       and e.message == "This match has changed since you saw it. Have another look."
     expect board.score() == (0, 0)
   })
@@ -76,8 +77,8 @@ test "a game that the opponent has already recorded isn't entered again from an 
     board = ann_and_bo()
     late_entry = Server.games.enter(board.seen(), played("", :white))
     board.enter(played("", :white))
-    expect board.black.send(late_entry) fails e and e.message.contains("entered already")
-    signed_in("owner").send(Server.games.confirm(board.seen()))
+    expect board.black.send(late_entry) fails e and e.code == "changed_elsewhere"
+    signed_in("owner").send(Server.games.confirm(board.seen(), board.first()))
     expect board.black.send(late_entry) fails e and e.code == "changed_elsewhere"
   })
 }
@@ -211,7 +212,7 @@ test "the form is as it was left after any absence, at any step, until its game 
     }
 
     tab.click("Enter the game")
-    board.black.send(Server.games.confirm(board.seen()))
+    board.black.send(Server.games.confirm(board.seen(), board.first()))
     tab.reload()
     expect board.score() == (0, 2) and tab.texts(css(".game-form")) == blank
   })
@@ -236,7 +237,7 @@ test "Confirm is stopped once if the game was swapped while the screen was away"
     board.enter(played("", :white))
     tab = board.black.open_tab(board.address())
     tab.hide()
-    board.white.send(Server.games.withdraw(board.seen()))
+    board.white.send(Server.games.withdraw(board.seen(), board.first()))
     board.enter(played("w", :white, :gammon))
     tab.show()
     tab.click("Confirm")
@@ -252,7 +253,7 @@ test "Confirm is stopped once if the game was swapped while the screen followed 
     board = ann_and_bo()
     board.enter(played("", :white))
     tab = board.black.open_tab(board.address())
-    board.white.send(Server.games.withdraw(board.seen()))
+    board.white.send(Server.games.withdraw(board.seen(), board.first()))
     expect becomes_true(15s, () => not tab.is_visible("Confirm"))
     board.enter(played("wb", :white, :gammon))
     expect becomes_true(15s, () => tab.is_visible("Confirm"))
@@ -299,14 +300,14 @@ type Switch = swapped | swapped_twice | next_game | disputed
 // The pauses let a screen that's following draw each step.
 fn switch_game(board: Board, switch: Switch) {
   if switch is :disputed {
-    return board.black.send(Server.games.dispute(board.seen(), "No."))
+    return board.black.send(Server.games.dispute(board.seen(), board.first(), "No."))
   }
 
   for _ in 0..if switch is :swapped_twice { 2 } else { 1 } {
     if switch is :next_game {
-      board.black.send(Server.games.confirm(board.seen()))
+      board.black.send(Server.games.confirm(board.seen(), board.first()))
     } else {
-      board.white.send(Server.games.withdraw(board.seen()))
+      board.white.send(Server.games.withdraw(board.seen(), board.first()))
     }
 
     wait(3s)

@@ -38,14 +38,14 @@ pub fn save(
   claim db.matches.differs_only_at(old db.matches, seen.value.id)
 
   (id, revision) = (seen.value.id, changed.revision + 1)
-  acts = deed is :entered(..) | :confirmed(_) | :disputed(_)
-  keeps_games = deed is :confirmed(_) | :disputed(_)
+  is_answer = deed is :confirmed(_) | :confirmed_several(..) | :disputed(_)
+  acts = is_answer or deed is :entered(..)
   db.matches.put(id, Match {
     ..changed,
     has_white_acted: changed.has_white_acted or (acts and tx.user_id == changed.white_id),
     has_black_acted: changed.has_black_acted or (acts and tx.user_id == changed.black_id),
     revision,
-    games_changed_in: if keeps_games { changed.games_changed_in } else { revision },
+    games_changed_in: if is_answer { changed.games_changed_in } else { revision },
     changed_at: tx.now,
   })
 

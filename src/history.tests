@@ -47,17 +47,17 @@ test "only the opponent disputes a game, once, and can still confirm it" {
     board = ann_and_bo()
     board.enter(played("", :white))
     for client in [copy board.white, joined("Cy"), signed_in("owner")] {
-      expect client.send(Server.games.dispute(board.seen(), "No.")) fails e and e.kind is :forbidden
+      expect client.send(Server.games.dispute(board.seen(), board.first(), "No.")) fails e
+        and e.kind is :forbidden
     }
 
-    board.black.send(Server.games.dispute(board.seen(), "No."))
-    expect board.black.send(Server.games.dispute(board.seen(), "No!")) fails e
+    board.black.send(Server.games.dispute(board.seen(), board.first(), "No."))
+    expect board.black.send(Server.games.dispute(board.seen(), board.first(), "No!")) fails e
       and e.message == "This game has been disputed already."
-    expect board.enter(played("", :white)) fails e and e.kind is :forbidden
 
-    board.black.send(Server.games.confirm(board.seen()))
+    board.black.send(Server.games.confirm(board.seen(), board.first()))
     expect board.score() == (1, 0)
-    expect board.black.send(Server.games.dispute(board.seen(), "No.")) fails e
+    expect board.black.send(Server.games.dispute(board.seen(), board.first(), "No.")) fails e
       and e.message.starts_with("No game is waiting.")
   })
 }
@@ -80,8 +80,8 @@ test "nobody else can tell what was said in a dispute" {
     _ = worlds.secretly_either(
       owner: board.black,
       outsiders: [copy cy, copy di, anonymous()],
-      () => board.black.post_call(Server.games.dispute(seen, "She moved twice")),
-      () => board.black.post_call(Server.games.dispute(seen, "I won that")),
+      () => board.black.post_call(Server.games.dispute(seen, 1, "She moved twice")),
+      () => board.black.post_call(Server.games.dispute(seen, 1, "I won that")),
     )
 
     correcting = Server.rulings.correct(board.seen(), played("", :black), "Why")

@@ -2,7 +2,7 @@
 // change to this.
 import ../share/game { Game }
 import ./event_row { Deed, Event }
-import ./match_row { Entry }
+import ./match_row { Entry, Match }
 import ./match_rules { Change }
 
 // Whether the deed, with its game and that game's number, is just what was done.
@@ -23,29 +23,22 @@ pub fn is_deed_of(change: Change, deed: Deed) -> Bool {
       and waiting.last() is some(entry)
       and is_fresh(change, entry, game)
       and waiting == waited + [entry]
-    :withdrew(number) => number == first
-      and waited.first()?.entered_by == change.user_id
+    :withdrew(number) => first <= number < first + waited.size
+      and waited[number - first].entered_by == change.user_id
       and games == had
-      and waiting == waited[1..]
-    :confirmed(number) => number == first
-      and waited.first() is some(entry)
-      and games == had + [entry.game]
-      and waiting == waited[1..]
-    :disputed(number) => number == first
-      and waited.first() is some(entry)
-      and entry.disputed_in is none
+      and waiting == waited[..number - first] + waited[number - first + 1..]
+    :confirmed(number) => number == first and confirms(was, change.now, 1)
+    :confirmed_several(from, last) =>
+      from == first and first < last and confirms(was, change.now, last - first + 1)
+    :disputed(number) => first <= number < first + waited.size
+      and waited[number - first].disputed_in is none
       and games == had
-      and waiting == [Entry { ..entry, disputed_in: change.now.revision }] + waited[1..]
-    :corrected(number, game) => number == first
-      and change.is_by_referee()
-      and not waited.is_empty()
-      and games == had + [game]
-      and waiting == waited[1..]
-    :threw_out(number) => number == first
-      and change.is_by_referee()
-      and not waited.is_empty()
-      and games == had
-      and waiting == waited[1..]
+      and swaps_only(waited, waiting, number - first)
+      and waiting[number - first]
+        == Entry { ..waited[number - first], disputed_in: change.now.revision }
+    :corrected(number, game) =>
+      number == first and games == had + [game] and rules_on_first(change, waited)
+    :threw_out(number) => number == first and games == had and rules_on_first(change, waited)
     :took_back(number) => number == had.size
       and number > 0
       and games == had[..number - 1]
@@ -61,10 +54,26 @@ fn is_fresh(change: Change, entry: Entry, game: Game) -> Bool {
     and entry.disputed_in is none
 }
 
+fn confirms(was: Match, now: Match, count: Int) -> Bool {
+  count <= was.waiting.size
+    and now.sheet.games == was.sheet.games + was.waiting[..count].map(entry => entry.game)
+    and now.waiting == was.waiting[count..]
+}
+
+fn swaps_only(waited: [Entry], waiting: [Entry], index: Int) -> Bool {
+  waiting.size == waited.size and every i, entry in waited { i == index or waiting[i] == entry }
+}
+
+// The games after the first go on waiting as they were, up to any that went with the ruling.
+fn rules_on_first(change: Change, waited: [Entry]) -> Bool {
+  waiting = change.now.waiting
+  change.is_by_referee() and waiting.size < waited.size and waiting == waited[1..waiting.size + 1]
+}
+
 // A dispute and an owner's ruling come with a reason, and nothing else does.
 pub fn has_due_reason(change: Change, event: Event) -> Bool {
   needs_one = match event.deed {
-    :started | :entered(..) | :withdrew(_) | :confirmed(_) => false
+    :started | :entered(..) | :withdrew(_) | :confirmed(_) | :confirmed_several(..) => false
     :disputed(_) | :corrected(..) | :threw_out(_) | :took_back(_) => true
     :called_off => change.is_by_referee()
   }

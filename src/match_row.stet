@@ -1,7 +1,7 @@
 // A match as it's saved.
 import server/store
 import ../share/game { Game, Side }
-import ../share/sheet { Sheet, is_legal }
+import ../share/sheet { GameNumber, Sheet, is_legal }
 import ./old_match_row { MatchV1 }
 
 // A game that a player has entered. It isn't on the sheet, so it doesn't count yet. Its number can
@@ -87,6 +87,11 @@ pub fn Match.has_acted(self, id: Str) -> Bool {
 
 // The number of the first game that doesn't count yet.
 pub fn Match.game_number(self) -> Int { @sheet.games.size + 1 }
+
+// Where that game is among the waiting ones, if it's one of them.
+pub fn Match.index_of(self, number: GameNumber) -> Int { number - @game_number() }
+
+pub fn Match.sheet_if_all_count(self) -> Sheet { @sheet.followed_by(games_of(@waiting)) }
 
 pub type Stage = playing | waiting | disputed | finished | called_off
 

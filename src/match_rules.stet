@@ -1,6 +1,5 @@
 // How a saved match may change. `State.rules` holds every change to these. They share no code with
 // access.stet, so that a slip there can't excuse itself here.
-import ../share/game { Game }
 import ./match_row { Entry, Match }
 
 // One change to one match. `was` is none for a match that's being started.
@@ -41,21 +40,27 @@ pub fn Change.is_entered_by_player(self) -> Bool {
   })
 }
 
-fn begins_with(games: [Game], start: [Game]) -> Bool {
-  start.size <= games.size and games[..start.size] == start
+fn begins_with<T: Equal>(whole: [T], start: [T]) -> Bool {
+  start.size <= whole.size and whole[..start.size] == start
 }
 
 pub fn Change.counts_only_confirmed_games(self) -> Bool {
   was = @was else return @now.sheet.games.is_empty()
   if begins_with(was.sheet.games, @now.sheet.games) { return true }
 
-  // The entry is used up, so it can't count a second time.
-  entry = was.waiting.first() else return false
-  added = @now.sheet.games.last() else return false
-  is_agreed = @is_by_player() and entry.entered_by != @user_id and added == entry.game
-  @now.sheet.games == was.sheet.games + [added]
-    and @now.waiting == was.waiting[1..]
-    and (is_agreed or @is_by_referee())
+  count = @now.sheet.games.size - was.sheet.games.size
+  if not begins_with(@now.sheet.games, was.sheet.games) or count > was.waiting.size { return false }
+
+  // The entries are used up, so they can't count a second time.
+  (used, rest) = (was.waiting[..count], was.waiting[count..])
+  if not begins_with(rest, @now.waiting) { return false }
+  if @is_by_referee() and count == 1 { return true }  // That may be a correction.
+
+  (@is_by_player() or @is_by_referee()) and every i, entry in used {
+    @now.sheet.games[was.sheet.games.size + i] == entry.game
+      and entry.entered_by != @user_id
+      and (count == 1 or entry.disputed_in is none)
+  }
 }
 
 pub fn Change.keeps_counted_games(self) -> Bool {

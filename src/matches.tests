@@ -65,7 +65,7 @@ test "a match's screen has the score, and how each game came to it" with test_ta
     ) == (14, 1, 6)
     expect tab.is_visible("Game 4 is the Crawford game: no doubling")
 
-    board.black.send(Server.games.confirm(board.seen()))
+    board.black.send(Server.games.confirm(board.seen(), board.first()))
     board.play([played("w", :black)])
     tab.reload()
     expect tab.is_visible("Bo wins the match") and tab.texts(css(".score")) == ["3", "8"]

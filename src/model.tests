@@ -32,7 +32,7 @@ data Page {
   black: Person,
   length: Int,
   games: List<Game> = [],
-  waiting: Unconfirmed? = none,
+  waiting: List<Unconfirmed> = [],
   is_called_off: Bool = false,
   notes: List<Note>,
 }
@@ -73,42 +73,78 @@ fn Page.can_take(self, next: Game) -> Bool {
 }
 
 fn Page.has_acted(self, person: Person) -> Bool {
-  @notes.any(it => it.by == person and it.deed is :entered(..) | :confirmed(_) | :disputed(_))
+  @notes.any(
+    it => it.by == person
+      and it.deed is :entered(..) | :confirmed(_) | :confirmed_several(..) | :disputed(_)
+  )
 }
 
-// Returns the page as the action leaves it, or none if that isn't allowed.
-fn Page.after(self, by: Person, is_owner: Bool, action: Action, game: Game) -> Page? {
+// How many of the waiting games could be played in turn.
+fn Page.possible(self) -> Int {
+  var trial = copy self
+  for i, entry in @waiting {
+    if not trial.can_take(entry.game) { return i }
+    trial.games.push(entry.game)
+  }
+
+  @waiting.size
+}
+
+// Returns the page as the action leaves it, or none if that isn't allowed. `number` is the game
+// that it's about, if there's a choice.
+fn Page.after(self, by: Person, is_owner: Bool, action: Action, number: Int, game: Game) -> Page? {
   if @is_called_off { return none }
-  (plays, rules, number) = (@has(by), is_owner and not @has(by), @games.size + 1)
-  var page = Page { ..self, waiting: none }
-  deed: Deed = match (action, @waiting) {
-    (:enter, none) if plays and @can_take(game) => {
-      page.waiting = Unconfirmed { by, game }
-      :entered(number, game)
+  (plays, rules, first) = (@has(by), is_owner and not @has(by), @games.size + 1)
+  (at, is_waiting) = (number - first, not @waiting.is_empty())
+  var page = copy self
+  deed: Deed = match (action, @waiting.get(at)) {
+    (:enter, _) if plays => {
+      page.waiting.push(Unconfirmed { by, game })
+      :entered(first + @waiting.size, game)
     }
-    (:withdraw, some(entry)) if entry.by == by => :withdrew(number)
-    (:confirm, some(entry)) if rules or (plays and entry.by != by) => {
-      page.games.push(entry.game)
-      :confirmed(number)
+    (:withdraw, some(entry)) if entry.by == by => {
+      page.waiting.remove(at)
+      :withdrew(number)
+    }
+    (:confirm, some(_)) if rules or plays => {
+      for _ in first..=number {
+        entry = page.waiting.remove(0)
+        if entry.by == by or (entry.is_disputed and number != first) { return none }
+        page.games.push(entry.game)
+      }
+
+      if number == first { :confirmed(number) } else { :confirmed_several(first, number) }
     }
     (:dispute, some(entry)) if plays and entry.by != by and not entry.is_disputed => {
-      page.waiting = Unconfirmed { ..entry, is_disputed: true }
+      page.waiting[at].is_disputed = true
       :disputed(number)
     }
-    (:correct, some(_)) if rules and @can_take(game) => {
+    (:correct, _) if rules and is_waiting and @can_take(game) => {
+      page.waiting.remove(0)
       page.games.push(game)
-      :corrected(number, game)
+      :corrected(first, game)
     }
-    (:throw_out, some(_)) if rules => :threw_out(number)
-    (:take_back, none) if rules and number > 1 => {
+    (:throw_out, _) if rules and is_waiting => {
+      page.waiting.remove(0)
+      :threw_out(first)
+    }
+    (:take_back, _) if rules and not is_waiting and first > 1 => {
       _ = page.games.pop()
-      :took_back(number - 1)
+      :took_back(first - 1)
     }
-    (:cancel, none) if plays and number == 1 and not @has_acted(@rival(by)) => :called_off
-    (:call_off, _) if rules => :called_off
+    (:cancel, _) if plays and not is_waiting and first == 1 and not @has_acted(@rival(by)) =>
+      :called_off
+    (:call_off, _) if rules => {
+      page.waiting.clear()
+      :called_off
+    }
     else => return none
   }
 
+  // A ruling takes impossible games with it, and a player can't leave any.
+  possible = page.possible()
+  if possible < page.waiting.size and not rules { return none }
+  page.waiting.truncate(possible)
   page.is_called_off = deed is :called_off
   page.notes.push(Note { by, deed })
   page
@@ -187,9 +223,16 @@ fn Cafe.attempt(edit self, at: Int, by: Person, action: Action, is_stale: Bool =
     return true
   }
 
-  game = draw_game()
-  status = rulings.send_action(client, seen, action, game).status()
-  if not is_stale and page.after(by, @is_owner(by), action, game) is some(changed) {
+  // Now and then the number is of a game that isn't waiting.
+  (game, first) = (draw_game(), page.games.size + 1)
+  number = if Sim.below(8) == 0 {
+    Sim.below(first + page.waiting.size) + 1
+  } else {
+    first + Sim.below(max(1, page.waiting.size))
+  }
+
+  status = rulings.send_action(client, seen, action, number, game).status()
+  if not is_stale and page.after(by, @is_owner(by), action, number, game) is some(changed) {
     expect status == 200
     @pages.remove(at)
     @pages.insert(0, changed)
@@ -204,7 +247,18 @@ fn Cafe.compare(self, viewer: Person) {
   client = @client(viewer)
   for page in @pages {
     card = client.send(Server.matches.one(page.id))
-    expect card.sheet.games == page.games and card.waiting.first()?.game == page.waiting?.game
+    expect card.sheet.games == page.games
+    expect card.waiting.map(it => (it.game, it.entered_by.id, it.is_disputed))
+      == page.waiting.map(it => (it.game, @ids[Int(it.by)], it.is_disputed))
+    for shown in card.waiting {
+      may_read = page.has(viewer) or @is_owner(viewer)
+      expect (shown.reason is not none) == (shown.is_disputed and may_read)
+      for action in [Action.confirm, :dispute] {
+        expect shown.allowed.has(action)
+          == (page.after(viewer, @is_owner(viewer), action, shown.number, shown.game) is not none)
+      }
+    }
+
     lines = client.send(Server.history.of_match(page.id)).reversed()
     expect lines.map(it => (it.name.lower_ascii(), it.deed))
       == if page.has(viewer) or @is_owner(viewer) {
@@ -219,9 +273,9 @@ fn Cafe.compare(self, viewer: Person) {
     == theirs.filter(it => not it.is_over()).map(it => it.id)
   counts = client.send(Server.desk.counts())
   expect counts.to_confirm == theirs.count(
-    it => it.waiting is some(entry) and entry.by != viewer and not entry.is_disputed
+    it => it.waiting.first() is some(entry) and entry.by != viewer and not entry.is_disputed
   )
-  disputes = @pages.count(it => not it.has(viewer) and it.waiting?.is_disputed == true)
+  disputes = @pages.count(it => not it.has(viewer) and it.waiting.any(entry => entry.is_disputed))
   expect counts.disputes == if @is_owner(viewer) { some(disputes) } else { none }
   @compare_record(viewer)
 }
@@ -289,16 +343,25 @@ fn Cafe.take_a_step(edit self) {
       @client(:owner).send(Server.people.set_role(@ids[Int(person)], role))
       @roles[Int(person)] = role
     }
-    2..=13 if @pages[at].waiting is some(entry) => {
-      settling = sim.one_of([Action.withdraw, :confirm, :correct, :throw_out])
-      is_settled = @attempt(at, if settling is :withdraw { entry.by } else { :owner }, settling)
+    2..=4 => {
+      // One player keeps the score for a while.
+      var place = at
+      for _ in 0..sim.one_of([2, 3, 6]) {
+        if @attempt(place, player, :enter) { place = 0 }
+      }
+    }
+    5..=13 if not @pages[at].waiting.is_empty() => {
+      settling =
+        sim.one_of([Action.withdraw, :confirm, :confirm, :confirm, :dispute, :correct, :throw_out])
+      is_ruling = settling is :correct | :throw_out or kind == 5
+      is_settled = @attempt(at, if is_ruling { :owner } else { player }, settling)
       if is_settled and @pages[0].games.is_empty() { _ = @attempt(0, player, :cancel) }
     }
-    2..=13 => {
+    5..=13 => {
       opponent = @pages[at].rival(player)
       if not @attempt(at, player, :enter) { return }
       if kind < 12 {
-        _ = @attempt(0, opponent, if kind < 10 { :confirm } else { :dispute })
+        _ = @attempt(0, opponent, if kind < 11 { :confirm } else { :dispute })
       }
     }
     else => {

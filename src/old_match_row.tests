@@ -51,7 +51,7 @@ test "a game that was waiting or disputed in an old book stays so, with its reas
       == [("Bo", 1), ("Ann", 0)]
     expect board.white.open_tab(board.address()).texts(css(".waiting q")) == ["I never accepted."]
 
-    board.black.send(Server.games.confirm(board.seen()))
+    board.black.send(Server.games.confirm(board.seen(), board.first()))
     kill()
     start([])
     expect board.score() == (3, 0) and board.white.send(Server.matches.mine()).has(mine[0])

@@ -6,6 +6,7 @@ import extra/data_table { Query }
 import server/backend { Tx, User }
 import server/private_rows { Private }
 import ../share/game { Game }
+import ../share/sheet { GameNumber }
 import ./book
 import ./cards { Version }
 import ./desk
@@ -136,7 +137,7 @@ pub fn profile_tells_nothing(
 // ## Writing
 
 // Each mutation that takes a reason.
-pub type Saying = dispute | correct(Game) | throw_out | take_back | call_off
+pub type Saying = dispute(GameNumber) | correct(Game) | throw_out | take_back | call_off
 
 fn say(edit db: State, edit tx: Tx, seen: Seen<Version>, saying: Saying, reason: Remark) {
   // Whoever runs the server may be neither a player nor an owner.
@@ -144,7 +145,7 @@ fn say(edit db: State, edit tx: Tx, seen: Seen<Version>, saying: Saying, reason:
   claim never uses Console
 
   match saying {
-    :dispute => games.dispute(edit db, edit tx, seen, reason)
+    :dispute(number) => games.dispute(edit db, edit tx, seen, number, reason)
     :correct(game) => rulings.correct(edit db, edit tx, seen, game, reason)
     :throw_out => rulings.throw_out(edit db, edit tx, seen, reason)
     :take_back => rulings.take_back(edit db, edit tx, seen, reason)

@@ -106,7 +106,7 @@ fn all_told(board: Board, client: TestClient, tab: BrowserTab) -> List<Text> {
 
   allowed = client.send(Server.matches.one(board.id)).allowed
   for action in Action.all.filter(it => not allowed.has(it)) {
-    told.push(send_action(client, board.seen(), action, played("", :white)).body)
+    told.push(send_action(client, board.seen(), action, board.first(), played("", :white)).body)
   }
 
   told
@@ -137,8 +137,13 @@ test "nobody is promised an owner's help with a match unless an owner could give
       (1, :confirm),
     ]
     for (by, action) in steps {
-      expect send_action(clients[by], board.seen(), action, played("", :white, :gammon)).status()
-        == 200
+      expect send_action(
+        clients[by],
+        board.seen(),
+        action,
+        board.first(),
+        played("", :white, :gammon),
+      ).status() == 200
       for i, client in clients {
         told = all_told(board, client, tabs[i])
         if others.can_rule {

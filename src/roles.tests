@@ -28,9 +28,11 @@ test "someone settles disputes and reads them only while they're an owner" {
 
       status = if is_owner { 200 } else { 403 }
       expect cy.post_call(Server.desk.unsettled()).status() == status
-      expect cy.post_call(Server.games.confirm(board.seen())).status() == status
+      expect cy.post_call(Server.games.confirm(board.seen(), board.first())).status() == status
       expect cy.post_call(Server.rulings.take_back(board.seen(), "Why")).status() == status
-      if not is_owner { board.white.send(Server.games.withdraw(board.seen())) }
+      if not is_owner {
+        board.white.send(Server.games.withdraw(board.seen(), board.first()))
+      }
     }
   })
 }

@@ -4,15 +4,16 @@
 import calls { Seen }
 import server/backend { Tx }
 import ../share/game { Game }
+import ../share/sheet { Sheet }
 import ./access
 import ./cards { Version }
-import ./deciding { as_seen, only_drops_entry }
+import ./deciding { as_seen }
 import ./event_row { Remark }
 import ./history
-import ./match_row { Match }
+import ./match_row { Entry, Match, games_of }
 import ./state { State }
 
-// Counts `game` in place of the one that's waiting.
+// Counts `game` in place of the first that's waiting.
 export mutation correct(
   edit db: State,
   edit tx: Tx,
@@ -27,16 +28,27 @@ export mutation correct(
 
   saved = access.match_to_change(db, tx, seen, :correct)
   sheet = saved.sheet.with_game(game) catch objection { fail calls.invalid(objection.message) }
-  changed = Match { ..saved, sheet, waiting: [] }
+  changed = Match { ..saved, sheet, waiting: still_possible(sheet, saved.waiting[1..]) }
   history.save(edit db, tx, seen, changed, :corrected(saved.game_number(), game), remark: reason)
 }
 
+// Throws out the first game that's waiting.
 export mutation throw_out(edit db: State, edit tx: Tx, seen: Seen<Version>, reason: Remark) {
-  claim if succeeds { only_drops_entry(old db, db, seen) }
+  claim if succeeds {
+    as_seen(old db, seen) is some(was)
+      and db.matches.row(seen.value.id) is some(now)
+      and now.sheet == was.sheet
+      and not now.is_called_off
+  }
 
   saved = access.match_to_change(db, tx, seen, :throw_out)
-  changed = Match { ..saved, waiting: [] }
+  changed = Match { ..saved, waiting: still_possible(saved.sheet, saved.waiting[1..]) }
   history.save(edit db, tx, seen, changed, :threw_out(saved.game_number()), remark: reason)
+}
+
+// If a ruling makes a later game impossible, that game and all after it are thrown out too.
+fn still_possible(sheet: Sheet, later: [Entry]) -> List<Entry> {
+  later[..sheet.room_for(games_of(later))]
 }
 
 // For a game that was confirmed by mistake.

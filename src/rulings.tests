@@ -61,8 +61,8 @@ test "a loser can't make a disputed match vanish by withdrawing the game" with t
   play(() => {
     board = ann_and_bo(1)
     board.black.send(Server.games.enter(board.seen(), played("", :black)))
-    board.white.send(Server.games.dispute(board.seen(), "I won that."))
-    board.black.send(Server.games.withdraw(board.seen()))
+    board.white.send(Server.games.dispute(board.seen(), board.first(), "I won that."))
+    board.black.send(Server.games.withdraw(board.seen(), board.first()))
     for player in [copy board.black, copy board.white] { expect_no_calling_off(board, player) }
 
     kill()
@@ -70,7 +70,7 @@ test "a loser can't make a disputed match vanish by withdrawing the game" with t
     for player in [copy board.black, copy board.white] { expect_no_calling_off(board, player) }
 
     board.enter(played("", :white))
-    signed_in("owner").send(Server.games.confirm(board.seen()))
+    signed_in("owner").send(Server.games.confirm(board.seen(), board.first()))
     expect board.card().sheet.winner() == :white
   })
 }
@@ -81,7 +81,7 @@ test "a withdrawn game stops only the opponent from calling off, and only that m
     board = ann_and_bo()
     (ann, bo) = (copy board.white, copy board.black)
     board.enter(played("", :white))
-    ann.send(Server.games.withdraw(board.seen()))
+    ann.send(Server.games.withdraw(board.seen(), board.first()))
     expect_no_calling_off(board, bo)
     expect ann.open_tab(board.address()).is_visible("Call off")
     ann.send(Server.matches.cancel(board.seen()))
@@ -117,13 +117,19 @@ test "an owner can't rule on their own match, and a second owner can" {
   })
 }
 
-// Only `enter` and `correct` use the game.
-pub fn send_action(client: TestClient, seen: Seen<Version>, action: Action, game: Game) -> Reply {
+// Only `enter` and `correct` use the game. `number` picks one of those that are waiting.
+pub fn send_action(
+  client: TestClient,
+  seen: Seen<Version>,
+  action: Action,
+  number: Int,
+  game: Game,
+) -> Reply {
   match action {
     :enter => client.post_call(Server.games.enter(seen, game))
-    :withdraw => client.post_call(Server.games.withdraw(seen))
-    :confirm => client.post_call(Server.games.confirm(seen))
-    :dispute => client.post_call(Server.games.dispute(seen, "Why"))
+    :withdraw => client.post_call(Server.games.withdraw(seen, number))
+    :confirm => client.post_call(Server.games.confirm(seen, number))
+    :dispute => client.post_call(Server.games.dispute(seen, number, "Why"))
     :cancel => client.post_call(Server.matches.cancel(seen))
     :rematch => client.post_call(Server.matches.rematch(seen))
     :correct => client.post_call(Server.rulings.correct(seen, game, "Why"))
@@ -146,9 +152,9 @@ table permitted(seat: Seat, scene: Scene) -> Str {
   _      | :unplayed             => "enter cancel"
   _      | :playing              => "enter"
   _      | :finished             => "rematch"
-  :ann   | _                     => "withdraw"
-  :bo    | :waiting              => "confirm dispute"
-  :bo    | :disputed             => "confirm"
+  :ann   | _                     => "enter withdraw"
+  :bo    | :waiting              => "enter confirm dispute"
+  :bo    | :disputed             => "enter confirm"
 }
 
 fn bring_to(board: Board, scene: Scene) {
@@ -178,7 +184,7 @@ test "at each stage, each person is offered just what the server lets them do" {
       bring_to(board, scene)
       is_permitted = permitted(seat, scene).words().list().has(action.name)
       expect client.send(Server.matches.one(board.id)).allowed.has(action) == is_permitted
-      expect send_action(client, board.seen(), action, played("", :black)).status()
+      expect send_action(client, board.seen(), action, board.first(), played("", :black)).status()
         == if is_permitted { 200 } else { 403 }
     }
   })
@@ -242,7 +248,7 @@ test "a correction begins from a refused double that Black entered" with test_ta
   play(() => {
     board = ann_and_bo()
     board.black.send(Server.games.enter(board.seen(), played("wb", :black, :refused)))
-    board.white.send(Server.games.dispute(board.seen(), "Bo never redoubled."))
+    board.white.send(Server.games.dispute(board.seen(), board.first(), "Bo never redoubled."))
     tab = signed_in("owner").open_tab(board.address())
     expect tab.is_visible("Ann disputes this game.")
     tab.click("Correct it")
@@ -259,7 +265,7 @@ test "a correction that was begun for one game isn't applied to the next" with t
     tab.click("Bo won")
     tab.type("Reason", "Bo won the first game.")
     tab.hide()
-    board.black.send(Server.games.confirm(board.seen()))
+    board.black.send(Server.games.confirm(board.seen(), board.first()))
     board.enter(played("", :white))
     tab.show()
     wait(3s)
@@ -285,7 +291,7 @@ test "each dialog about one game closes when the match moves on, and quotes what
 
     if is_hidden { tab.hide() }
     if not is_waiting { board.enter(played("", :white)) }
-    board.black.send(Server.games.confirm(board.seen()))
+    board.black.send(Server.games.confirm(board.seen(), board.first()))
     if is_waiting { board.enter(played("", :black)) }
     tab.show()
     wait(3s)

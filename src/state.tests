@@ -58,9 +58,10 @@ fn line(by: Str, deed: Deed, has_reason: Bool = false) -> Private<Event> {
 // Every line that a user could write about the matches above, whether it's true or not.
 fn possible_lines(by: Str) -> List<Private<Event>> {
   var deeds: List<Deed> = [:started, :called_off]
-  for number in 0..=3 {
+  for number in 0..=4 {
     deeds.extend([:withdrew(number), :confirmed(number), :disputed(number)])
     deeds.extend([:threw_out(number), :took_back(number)])
+    deeds.extend(List.filled_by(5, last => :confirmed_several(number, last)))
     for game in [played("w", :white), played("", :black)] {
       deeds.extend([:entered(number, game), :corrected(number, game)])
     }
@@ -359,4 +360,75 @@ test "no line covers two games taken back, one taken from under an entry, or a c
     .is_empty()
   same = each(unplayed(), between_games(), ann_and_bo(), disputed())
   expect true_lines(each("ann", "bo", "cy"), same, same).is_empty()
+}
+
+// ## Several waiting games
+
+// After Bo's first game, each of these has entered a win of 1 for Ann. Each entry is different.
+fn queue(authors: [Str]) -> Match {
+  waiting = List.filled_by(authors.size, i => Entry {
+    ..entry_by(authors[i], entered_in: i - 9),
+    game: played("", :white),
+  })
+
+  Match { ..between_games(), waiting }
+}
+
+fn with_counted(saved: Match, count: Int) -> Match {
+  sheet = saved.sheet.followed_by(saved.waiting[..count].map(it => it.game))
+  Match { ..saved, sheet, waiting: saved.waiting[count..] }
+}
+
+fn with_only(saved: Match, indexes: [Int]) -> Match {
+  Match { ..saved, waiting: indexes.map(i => saved.waiting[i]) }
+}
+
+fn with_dispute(saved: Match, index: Int, disputed_in: Int? = 1) -> Match {
+  var waiting = copy saved.waiting
+  waiting[index].disputed_in = disputed_in
+  Match { ..saved, waiting }
+}
+
+test "games count together only in order, once, undisputed, and not for whoever entered one" {
+  was = queue(["ann", "ann", "bo"])
+  expect true_lines("bo", was, with_counted(was, 2)) == [line("bo", :confirmed_several(2, 3))]
+  expect true_lines("cy", was, with_counted(was, 3)) == [line("cy", :confirmed_several(2, 4))]
+  expect is_refused(each("ann", "bo"), was, with_counted(was, 3))
+  expect is_refused("bo", was, Match { ..with_counted(was, 2), waiting: was.waiting[1..] })
+  expect is_refused("ann", was, Match { ..with_counted(was, 1), waiting: was.waiting[..2] })
+
+  quarrel = with_dispute(was, each(0, 1), disputed_in: 0)
+  expect is_refused(each("bo", "cy"), quarrel, with_counted(quarrel, 2), role: :owner)
+
+  altered = was.sheet.followed_by([played("", :white), played("", :black)])
+  expect is_refused(
+    each("bo", "cy"),
+    was,
+    Match { ..with_counted(was, 2), sheet: altered },
+    role: :owner,
+  )
+}
+
+test "a player can't discard the opponent's game along with their own, or with a confirmation" {
+  was = queue(["ann", "bo", "ann"])
+  expect true_lines("ann", was, with_only(was, [0, 1])) == [line("ann", :withdrew(4))]
+  expect is_refused("ann", was, each(with_only(was, [0, 2]), with_only(was, [0])))
+  expect is_refused("bo", was, Match { ..with_counted(was, 1), waiting: was.waiting[1..2] })
+}
+
+test "no line covers waiting games that are shuffled or repeated" {
+  was = queue(["ann", "bo", "ann"])
+  now = each(with_only(was, [1, 0, 2]), with_only(was, [0, 1, 1]), with_only(was, [2]))
+  expect true_lines(each("ann", "bo", "cy"), was, now).is_empty()
+}
+
+test "a dispute stays with its game, and keeps its reason" {
+  was = queue(["ann", "bo", "ann"])
+  expect true_lines("bo", was, with_dispute(was, 2)) == [line("bo", :disputed(4), has_reason: true)]
+  expect is_refused("bo", was, each(with_dispute(was, 1), with_dispute(was, 2, disputed_in: 0)))
+
+  quarrel = with_dispute(was, 2, disputed_in: 0)
+  expect is_allowed("cy", quarrel, with_only(quarrel, [1, 2]), role: :owner)
+  expect is_refused("cy", quarrel, with_only(was, [1, 2]), role: :owner)
+  expect is_refused("bo", quarrel, with_dispute(was, 2))
 }

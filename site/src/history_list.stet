@@ -28,6 +28,7 @@ fn deed_text(card: MatchCard, line: HistoryLine) -> Text {
     :entered(number, played) => "entered game {number}: {wording.account_of(card, played)}"
     :withdrew(number) => "withdrew game {number}."
     :confirmed(number) => "confirmed game {number}."
+    :confirmed_several(first, last) => "confirmed {wording.games(first, last)}."
     :disputed(number) => "disputed game {number}."
     :corrected(number, played) => "corrected game {number}: {wording.account_of(card, played)}"
     :threw_out(number) => "threw out game {number}."

@@ -37,7 +37,7 @@ pub view WaitingPanel(card: MatchCard, waiting: WaitingGame, has_referee: Bool) 
     }
     <div class="row">
       if card.allowed.has(:confirm) {
-        <ConfirmButton version={card.version} seen={@decision.seen}/>
+        <ConfirmButton version={card.version} seen={@decision.seen} last={waiting.number}/>
       }
       // By their keys, a dialog that was opened for one game doesn't stay open for the next.
       if card.allowed.has(:dispute) {
@@ -45,7 +45,7 @@ pub view WaitingPanel(card: MatchCard, waiting: WaitingGame, has_referee: Bool) 
           key={card.sheet.games.size}
           label="Dispute"
           accept="Dispute this game"
-          on.decide={await Server.games.dispute(@decision.seen, value)}
+          on.decide={await Server.games.dispute(@decision.seen, waiting.number, value)}
         >
           "Say what really happened. {wording.settlement(waiting, has_referee)}"
         </ReasonButton>
@@ -53,7 +53,9 @@ pub view WaitingPanel(card: MatchCard, waiting: WaitingGame, has_referee: Bool) 
       <GameRulings key={card.sheet.games.size} card={card} seen={@decision.seen}/>
       if card.allowed.has(:withdraw) {
         // allow(unchecked-edit): a dispute that has just arrived is no reason to ask them twice.
-        <button on.click={await Server.games.withdraw(Seen.of(card.version))}>"Withdraw it"</button>
+        <button on.click={await Server.games.withdraw(Seen.of(card.version), waiting.number)}>
+          "Withdraw it"
+        </button>
       }
     </div>
   </div>
@@ -64,7 +66,7 @@ var offered = Map<Text, Int>()
 
 // `deciding_on` only notices changes while its panel is drawn. A game that's withdrawn and entered
 // afresh gets a new panel in the same place, so this stops the first press there too.
-view ConfirmButton(version: Version, seen: Seen<Version>) {
+view ConfirmButton(version: Version, seen: Seen<Version>, last: Int) {
   var is_replacement = @offered.get(version.id) is some(first) and first != version.revision
 
   task remember { _ = @offered.get_or_insert(version.id, version.revision) }
@@ -76,7 +78,7 @@ view ConfirmButton(version: Version, seen: Seen<Version>) {
     }
 
     id = copy version.id
-    await Server.games.confirm(seen)
+    await Server.games.confirm(seen, last)
     _ = @offered.swap_remove(id)
   }
 

@@ -23,6 +23,12 @@ pub table stage_label(stage: Stage) -> Str {
 
 pub fn points(count: Int) -> Text { count.with_noun("point", "points") }
 
+// As in "game 3", "games 3 and 4" or "games 3 to 5".
+pub fn games(first: Int, last: Int) -> Text {
+  if first == last { return "game {first}" }
+  "games {first} {if last - first == 1 { "and" } else { "to" }} {last}"
+}
+
 // As in "Ann wins 4 points with a gammon".
 pub fn result_of(card: MatchCard, played: Game) -> Text {
   manner = match played.ending {
