@@ -44,7 +44,6 @@ main :is(h1, h3, p, li, q), .result, .alert { overflow-wrap: anywhere }
 
 .match-columns { --column-width: 24rem; align-items: start }
 .waiting { --gap: 0.6rem }
-.waiting .result strong { font-size: 1.15rem }
 
 q { display: block; font-style: italic; white-space: pre-line }
 .house-rules ul { display: grid; gap: 0.4rem; padding-inline-start: 1.2rem; list-style: disc }

@@ -121,12 +121,12 @@ test "a player follows the cube, and the opponent sees the game arrive and confi
     ann.click("Gammon, worth twice as much")
     expect ann.is_visible("Ann wins 8 points with a gammon. That would make it 8–0 to Ann.")
     ann.click("Enter the game")
-    expect ann.is_visible("Withdraw it") and not ann.is_visible("Confirm")
+    expect ann.is_visible("Withdraw game 1") and not ann.is_visible("Confirm")
 
     expect becomes_true(15s, () => bo.is_visible("Ann wins 8 points with a gammon"))
     expect bo.is_visible("Bo doubled to 2, and Ann accepted. Ann redoubled to 4, and Bo accepted.")
     expect bo.has_text(css(".waiting"), "It counts once Bo or the owner confirms it.")
-    expect bo.texts(css(".score")) == ["0", "0"] and not bo.is_visible("Withdraw it")
+    expect bo.texts(css(".score")) == ["0", "0"] and not bo.is_visible("Withdraw game 1")
     bo.click("Confirm")
     expect becomes_true(15s, () => ann.texts(css(".score")) == ["8", "0"])
     expect ann.is_visible("Enter game 2") and ann.is_disabled("Enter the game")
@@ -152,7 +152,7 @@ test "a refused double ends the game at the earlier stake, whatever else was tic
     expect tab.is_visible("Bo wins 2 points on a refused double. That would level it at 2–2.")
     tab.click("Enter the game")
     expect board.waiting() == [played("wb", :black, :refused)]
-    tab.click("Withdraw it")
+    tab.click("Withdraw game 2")
     expect tab.is_visible("Enter game 2")
   })
 }
@@ -295,12 +295,17 @@ fn open_place(board: Board, place: Place) -> BrowserTab {
   }
 }
 
-type Switch = swapped | swapped_twice | next_game | disputed
+type Switch = swapped | swapped_twice | next_game | disputed | added | added_to_several
 
 // The pauses let a screen that's following draw each step.
 fn switch_game(board: Board, switch: Switch) {
   if switch is :disputed {
     return board.black.send(Server.games.dispute(board.seen(), board.first(), "No."))
+  }
+
+  if switch is :added | :added_to_several {
+    board.enter(played("wb", :white, :gammon))
+    return wait(3s)
   }
 
   for _ in 0..if switch is :swapped_twice { 2 } else { 1 } {
@@ -325,14 +330,18 @@ test "wherever it's pressed, Confirm is stopped once after any change by someone
   play(() => {
     board = ann_and_bo(25)
     board.enter(played("", :white))
+    if switch is :added_to_several { board.enter(played("", :white)) }
     tab = open_place(board, place)
     if is_hidden { tab.hide() }
     switch_game(board, switch)
     tab.show()
     wait(3s)
 
+    waiting = board.waiting()
     tab.click("Confirm")
-    expect board.card().waiting.size == 1 and tab.has_text(css("body"), "changed")
+    expect not waiting.is_empty()
+      and board.waiting() == waiting
+      and tab.has_text(css("body"), "changed")
     tab.click("Confirm")
     expect board.card().waiting.is_empty()
   })

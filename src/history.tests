@@ -17,17 +17,17 @@ test "a dispute reaches the other player, who withdraws the game, and all of it 
     board = ann_and_bo()
     board.enter(played("b", :white, :gammon))
     (ann, bo) = (board.white.open_tab(board.address()), board.black.open_tab(board.address()))
-    bo.click("Dispute")
+    bo.click("Dispute game 1")
     bo.type("Reason", " ")
     bo.click(css("dialog .primary"))
     expect bo.is_visible("Say why, in up to 500 characters.")
     bo.type("Reason", "I had a checker off.")
     bo.click(css("dialog .primary"))
-    expect bo.is_visible("Game 1 is disputed") and not bo.is_visible("Dispute")
+    expect bo.is_visible("Game 1 is disputed") and not bo.is_visible("Dispute game 1")
 
     expect becomes_true(15s, () => ann.is_visible("Bo disputes this game."))
     expect ann.texts(css(".waiting q")) == ["I had a checker off."] and board.score() == (0, 0)
-    ann.click("Withdraw it")
+    ann.click("Withdraw game 1")
     board.play([played("b", :white)])
     ann.reload()
     ann.click("History")

@@ -27,8 +27,9 @@ test "the only owner's match promises a ruling just while there's another owner 
       expect tab.has_text(css(".waiting"), "It counts once Owner confirms it.")
     }
 
-    tabs[0].click("Dispute")
-    expect tabs[0].texts(css("dialog p")) == ["Say what really happened. {must_agree}"]
+    tabs[0].click("Dispute game 1")
+    expect tabs[0].texts(css("dialog p"))
+      == ["Game 1: Bo wins 1 point. Say what really happened. {must_agree}"]
     tabs[0].type("Reason", "I won that.")
     tabs[0].click("Dispute this game")
     expect becomes_true(3s, () => tabs.all(it => it.is_visible(must_agree)))
@@ -97,8 +98,9 @@ fn all_told(board: Board, client: TestClient, tab: BrowserTab) -> List<Text> {
     }
 
     told.append(tab.screen().lines().map(it => Text(it)))
-    if tab.is_visible("Dispute") {
-      tab.click("Dispute")
+    for number in 1..=3 {
+      if not tab.is_visible("Dispute game {number}") { continue }
+      tab.click("Dispute game {number}")
       told.append(tab.texts(css("dialog :is(p, small)")))
       tab.click("Cancel")
     }
@@ -133,7 +135,7 @@ test "nobody is promised an owner's help with a match unless an owner could give
     clients = [copy board.white, copy board.black, joined("Di")]
     tabs = clients.map(it => it.open_tab("/"))
     steps: [(Int, Action)] = [
-      (1, :enter), (0, :dispute), (1, :withdraw), (0, :enter), (1, :confirm), (0, :enter),
+      (1, :enter), (0, :dispute), (1, :withdraw), (0, :enter), (0, :enter), (1, :confirm),
       (1, :confirm),
     ]
     for (by, action) in steps {
@@ -161,8 +163,10 @@ test "the first screen says of each match whether an owner could confirm its gam
     (owner, (cy, _), bo) = (signed_in("owner"), invited("Cy", :owner), joined("Bo"))
     for rival in [bo, cy] { start_match(rival, owner, 5).enter(played("", :white)) }
     expect owner.open_tab("/").texts(css(".waiting .muted")) == [
-      "Entered by Cy · now. It counts once Owner confirms it.",
-      "Entered by Bo · now. It counts once Owner or the owner confirms it.",
+      "Entered by Cy · now",
+      "It counts once Owner confirms it.",
+      "Entered by Bo · now",
+      "It counts once Owner or the owner confirms it.",
     ]
   })
 }

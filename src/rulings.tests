@@ -279,13 +279,15 @@ test "a correction that was begun for one game isn't applied to the next" with t
 
 test "each dialog about one game closes when the match moves on, and quotes what was typed"
     with test_tabs {
-  label = each("Dispute", "Correct it", "Throw it out", "Take back game 1")
+  label = each("Dispute game 2", "Correct it", "Throw it out", "Take back game 1")
   is_hidden = each(true, false)
   play(() => {
     (board, owner, is_waiting) = (ann_and_bo(), signed_in("owner"), label != "Take back game 1")
     board.play([played("", :white)])
     if is_waiting { board.enter(played("", :white)) }
-    tab = (if label == "Dispute" { copy board.black } else { copy owner }).open_tab(board.address())
+    tab = (if label == "Dispute game 2" { copy board.black } else { copy owner }).open_tab(
+      board.address()
+    )
     tab.click(label)
     tab.type("Reason", "It was under the saucer.")
 

@@ -14,7 +14,7 @@ view DisputesScreen() at "/disputes" in Shell {
     <hgroup>
       <h1>"Disputes"</h1>
       <p>
-        "Confirm a game as it was entered, correct it, or throw it out. Your own matches aren't here."
+        "Confirm games as they were entered, or correct or throw out the first that's waiting. Your own matches aren't here."
       </p>
     </hgroup>
   </header>

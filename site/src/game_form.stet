@@ -5,6 +5,7 @@ import icons { Icon }
 import json { Json }
 import storage
 import ../../share/game { Doubles, Game, Side, may_double, stake_after }
+import ../../share/sheet { Sheet }
 import ../../src/cards { MatchCard }
 import ../../src/games
 import ./pieces { Checker, Cube }
@@ -77,15 +78,18 @@ pub view NextGameForm(card: MatchCard) {
   // allow(unchecked-edit): by its key, the form starts over whenever the match changes.
   <GameForm
     card={card}
+    before={wording.sheet_with(card, card.waiting.size)}
     submit="Enter the game"
     draft={edit @draft}
     on.finish={await Server.games.enter(Seen.of(card.version), value)}
   />
 }
 
-// `children` has any further fields, and `submit` is the button's label.
+// `before` has the games that this one follows. `children` has any further fields, and `submit` is
+// the button's label.
 pub view GameForm(
   card: MatchCard,
+  before: Sheet,
   submit: Str,
   edit draft: Draft,
   children: view(),
@@ -96,7 +100,7 @@ pub view GameForm(
   <form class="game-form" on.submit={if @finished is some(played) { await on.finish(played) }}>
     <fieldset>
       <legend>"Doubles"</legend>
-      if card.sheet.is_crawford_next() {
+      if before.is_crawford_next() {
         <p class="alert warning">
           "Nobody may double in this game, since it's the first with a player one point from winning."
         </p>
@@ -109,7 +113,7 @@ pub view GameForm(
     <div class="outcome">
       <p role="status">
         if @finished is some(played) {
-          "{wording.result_of(card, played)}. {wording.consequence(card, played)}"
+          "{wording.result_of(card, played)}. {wording.consequence(card, before, played)}"
         }
       </p>
       <button class="primary" disabled={@finished is none}>{submit}</button>

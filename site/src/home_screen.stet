@@ -60,7 +60,7 @@ view OwnMatches(cards: List<MatchCard>, refereed: List<Text>) {
   }
 }
 
-// A game that the user could still dispute is one that they haven't answered.
+// If the user could still dispute the first waiting game, they haven't answered it.
 fn needs_answer(card: MatchCard) -> Bool { card.allowed.has(:dispute) }
 
 view Leaders(leaders: List<Standing>) {

@@ -17,7 +17,7 @@ view MatchScreen(id: Text) at "/matches/{id}" in Shell {
   live card = await Server.matches.one(id)
   live lines = await Server.history.of_match(id)
   live has_referee = await Server.referees.has_one(id)
-  live number = @card.sheet.games.size + 1
+  live next_number = @card.sheet.games.size + @card.waiting.size + 1
 
   <title>{wording.pairing(@card)}</title>
   <header>
@@ -42,16 +42,24 @@ view MatchScreen(id: Text) at "/matches/{id}" in Shell {
   }
   <Scoreboard card={@card}/>
   <div class="columns match-columns">
-    if @card.waiting.first() is some(waiting) {
-      <section class="card stack">
-        <h2>"Game {@number} is {@card.stage.name}"</h2>
-        <WaitingPanel card={@card} waiting={waiting} has_referee={@has_referee}/>
-      </section>
-    } else if @card.allowed.has(:enter) {
-      <section class="card stack">
-        <h2>"Enter game {@number}"</h2>
-        <NextGameForm key={@card.version.revision} card={@card}/>
-      </section>
+    if not @card.waiting.is_empty() or @card.allowed.has(:enter) {
+      <div class="stack">
+        if not @card.waiting.is_empty() {
+          <section class="card stack">
+            <h2>
+              "{wording.waiting_games(@card)} "
+              if @card.waiting.size == 1 { "is {@card.stage.name}" } else { "are waiting" }
+            </h2>
+            <WaitingPanel card={@card} has_referee={@has_referee}/>
+          </section>
+        }
+        if @card.allowed.has(:enter) {
+          <section class="card stack">
+            <h2>"Enter game {@next_number}"</h2>
+            <NextGameForm key={@card.version.revision} card={@card}/>
+          </section>
+        }
+      </div>
     }
     <section class="stack">
       <h2>"Score sheet"</h2>

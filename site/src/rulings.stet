@@ -9,12 +9,12 @@ import ../../src/rulings
 import ./game_form { Draft, GameForm }
 import ./reason_button { ReasonButton, ReasonField }
 
-// For a game that's waiting.
+// For the first game that's waiting.
 pub view GameRulings(card: MatchCard, seen: Seen<Version>) {
   var is_correcting = false
 
   if card.allowed.has(:correct) {
-    <button on.click={@is_correcting = true}>"Correct it"</button>
+    <button class="small" on.click={@is_correcting = true}>"Correct it"</button>
     if @is_correcting {
       <CorrectionDialog card={card} seen={seen} on.close={@is_correcting = false}/>
     }
@@ -22,6 +22,7 @@ pub view GameRulings(card: MatchCard, seen: Seen<Version>) {
   if card.allowed.has(:throw_out) {
     <ReasonButton
       label="Throw it out"
+      class="small"
       accept="Throw out this game"
       on.decide={await Server.rulings.throw_out(seen, value)}
     >
@@ -47,6 +48,7 @@ view CorrectionDialog(card: MatchCard, seen: Seen<Version>, on.close) {
     </header>
     <GameForm
       card={card}
+      before={card.sheet}
       submit="Count this instead"
       draft={edit @draft}
       on.finish={await correct(value)}

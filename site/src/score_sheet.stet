@@ -2,7 +2,6 @@
 import fields
 import extra/data_table
 import ../../share/game { Side }
-import ../../share/sheet { is_crawford, score }
 import ../../src/cards { MatchCard }
 import ./pieces { Checker }
 import ./wording
@@ -17,15 +16,9 @@ fn lines_of(card: MatchCard) -> List<Line> {
     number: "{i + 1}",
     winner: games[i].winner,
     result: wording.result_of(card, games[i]),
-    doubles: doubles_in(card, i),
-    score: "{score(games[..i + 1], :white)}–{score(games[..i + 1], :black)}",
+    doubles: wording.doubles_at(card, card.sheet, i),
+    score: wording.score_after(card.sheet, i + 1),
   })
-}
-
-fn doubles_in(card: MatchCard, index: Size) -> Text {
-  games = card.sheet.games
-  if is_crawford(card.sheet.length, games[..index]) { return "Crawford game, so no doubling." }
-  wording.doubles_in(card, games[index])
 }
 
 // The longest match has 49 games, so they all fit on one page.

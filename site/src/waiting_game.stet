@@ -1,6 +1,8 @@
-// A game that has been entered and doesn't count yet, with the buttons that decide it.
+// The games that have been entered and don't count yet, with the buttons that decide them.
 import calls { Seen }
+import widgets/dialog
 import widgets/relative_time { RelativeTime }
+import ../../share/sheet { Sheet }
 import ../../src/cards { MatchCard, Version, WaitingGame }
 import ../../src/games
 import ./pieces { Checker }
@@ -8,81 +10,154 @@ import ./reason_button { ReasonButton }
 import ./rulings { GameRulings }
 import ./wording
 
-pub view WaitingPanel(card: MatchCard, waiting: WaitingGame, has_referee: Bool) {
+// By match, the revision that this tab has asked the person to confirm, until they do.
+var offered = Map<Text, Int>()
+
+pub view WaitingPanel(card: MatchCard, has_referee: Bool) {
   live decision = calls.deciding_on(card.version)
-  live or_owner = if has_referee { " or the owner" } else { "" }
+  live whole = wording.sheet_with(card, card.waiting.size)
+
+  // `deciding_on` only notices changes while its panel is drawn. A game that's withdrawn and
+  // entered afresh may get a new panel in the same place, so this stops the first press there too.
+  var has_changed = @offered.get(card.version.id) is some(first) and first != card.version.revision
 
   <div class="waiting stack">
+    <ol class="list">
+      for waiting in card.waiting {
+        <WaitingRow
+          card={card}
+          waiting={waiting}
+          whole={@whole}
+          seen={@decision.seen}
+          has_referee={has_referee}
+        />
+      }
+    </ol>
+    <p class="muted">{wording.awaited(card, has_referee)}</p>
+    if card.allowed.has(:confirm) {
+      <Confirmation card={card} seen={@decision.seen} has_changed={edit @has_changed}/>
+    } else {
+      <p>{wording.prospect(card, @whole)}</p>
+    }
+  </div>
+}
+
+// `whole` is the sheet as it would be if every waiting game counted.
+view WaitingRow(
+  card: MatchCard,
+  waiting: WaitingGame,
+  whole: Sheet,
+  seen: Seen<Version>,
+  has_referee: Bool,
+) {
+  live number = waiting.number
+
+  fn withdraw() {
+    (version, withdrawn) = (copy card.version, @number)
+
+    // It couldn't be put back in its place, and a second press would land on the next game.
+    if withdrawn < whole.games.size {
+      detail = "The games after it will move up."
+      if not await dialog.confirm(
+        "Withdraw game {withdrawn}?",
+        detail: detail,
+        accept: "Withdraw it",
+      ) {
+        return
+      }
+    }
+
+    // allow(unchecked-edit): a dispute that has just arrived is no reason to ask them twice.
+    await Server.games.withdraw(Seen.of(version), withdrawn)
+  }
+
+  <li class="game">
+    <span class="game-number"><span class="sr-only">"Game "</span>"{@number}"</span>
     <div class="result">
       <Checker side={waiting.game.winner}/>
       <div>
         <strong>{wording.result_of(card, waiting.game)}</strong>
-        <small>{wording.doubles_in(card, waiting.game)}</small>
+        <small>{wording.doubles_at(card, whole, @number - 1)}</small>
       </div>
     </div>
-    <p class="consequence">"{wording.consequence(card, waiting.game)}"</p>
-    <p class="muted">
-      "Entered by {waiting.entered_by.name} · "
-      <RelativeTime at={waiting.entered_at} is_past={true}/>
-      ". It counts once {wording.confirmer(card, waiting)}{@or_owner} confirms it."
-    </p>
-    if card.stage is :disputed {
+    <strong class="would-make">
+      <span class="sr-only">"It would make it "</span>{wording.score_after(whole, @number)}
+    </strong>
+    if waiting.is_disputed {
       <div class="alert warning">
         <div>
           <strong>"{wording.confirmer(card, waiting)} disputes this game."</strong>
-          if waiting.reason is some(remark) { <q>{remark}</q> }
+          if waiting.reason is some(reason) { <q>{reason}</q> }
           <p>{wording.settlement(waiting, has_referee)}</p>
         </div>
       </div>
     }
     <div class="row">
-      if card.allowed.has(:confirm) {
-        <ConfirmButton version={card.version} seen={@decision.seen} last={waiting.number}/>
-      }
-      // By their keys, a dialog that was opened for one game doesn't stay open for the next.
-      if card.allowed.has(:dispute) {
+      <small class="muted">
+        "Entered by {waiting.entered_by.name} · "
+        <RelativeTime at={waiting.entered_at} is_past={true}/>
+      </small>
+      if waiting.allowed.has(:dispute) {
         <ReasonButton
-          key={card.sheet.games.size}
           label="Dispute"
+          aria-label="Dispute game {@number}"
+          class="small"
           accept="Dispute this game"
-          on.decide={await Server.games.dispute(@decision.seen, waiting.number, value)}
+          on.decide={await Server.games.dispute(seen, @number, value)}
         >
+          "Game {@number}: {wording.result_of(card, waiting.game)}. "
           "Say what really happened. {wording.settlement(waiting, has_referee)}"
         </ReasonButton>
       }
-      <GameRulings key={card.sheet.games.size} card={card} seen={@decision.seen}/>
-      if card.allowed.has(:withdraw) {
-        // allow(unchecked-edit): a dispute that has just arrived is no reason to ask them twice.
-        <button on.click={await Server.games.withdraw(Seen.of(card.version), waiting.number)}>
-          "Withdraw it"
+      if waiting.allowed.has(:withdraw) {
+        <button class="small" aria-label="Withdraw game {@number}" on.click={await withdraw()}>
+          "Withdraw"
         </button>
       }
+      if @number == card.sheet.games.size + 1 { <GameRulings card={card} seen={seen}/> }
     </div>
-  </div>
+  </li>
 }
 
-// By match, the revision that this tab has asked the person to confirm, until they do.
-var offered = Map<Text, Int>()
+// The button's label mustn't follow the games, since `deciding_on` lets a new label through.
+view Confirmation(card: MatchCard, seen: Seen<Version>, edit has_changed: Bool) {
+  live first = card.sheet.games.size + 1
+  live most = @first + card.waiting.count(it => it.allowed.has(:confirm)) - 1
 
-// `deciding_on` only notices changes while its panel is drawn. A game that's withdrawn and entered
-// afresh gets a new panel in the same place, so this stops the first press there too.
-view ConfirmButton(version: Version, seen: Seen<Version>, last: Int) {
-  var is_replacement = @offered.get(version.id) is some(first) and first != version.revision
+  // A choice outlasts other people's changes, so that it doesn't grow to games that weren't meant.
+  var chosen: Int? = none
+  live last = if @chosen is some(number) and @first <= number <= @most { number } else { @most }
 
-  task remember { _ = @offered.get_or_insert(version.id, version.revision) }
+  task remember {
+    restart on @offered.has(card.version.id)
+
+    _ = @offered.get_or_insert(card.version.id, card.version.revision)
+  }
 
   fn confirm() {
-    if @is_replacement {
-      @is_replacement = false
+    if @has_changed {
+      @has_changed = false
       fail calls.invalid("This match has changed since you first saw it. Have another look.")
     }
 
-    id = copy version.id
-    await Server.games.confirm(seen, last)
+    id = copy card.version.id
+    await Server.games.confirm(seen, @last)
     _ = @offered.swap_remove(id)
   }
 
-  <button class="primary" on.click={await confirm()}>"Confirm"</button>
+  <div class="row">
+    <button class="primary" on.click={await confirm()}>"Confirm"</button>
+    if @most > @first {
+      <select aria-label="Which games" value={@last} on.change={@chosen = value}>
+        for number in reverse @first..=@most {
+          <option value={number}>{wording.games(@first, number)}</option>
+        }
+      </select>
+    } else if card.waiting.size > 1 {
+      <span>{wording.games(@first, @first)}</span>
+    }
+  </div>
+  <p>{wording.prospect(card, wording.sheet_with(card, @last - @first + 1))}</p>
 }
 
 // The waiting games of several matches. `refereed` has the ids of those that an owner could rule
@@ -90,15 +165,14 @@ view ConfirmButton(version: Version, seen: Seen<Version>, last: Int) {
 pub view WaitingCards(cards: List<MatchCard>, refereed: List<Text>, ...ul) {
   <ul class="tiles roomy" ...>
     for card in cards key card.version.id {
-      waiting = card.waiting.first() else continue
       <li class="card stack">
         <hgroup>
           <h3><a href="/matches/{card.version.id}">{wording.pairing(card)}</a></h3>
           <p>
-            "Game {card.sheet.games.size + 1} of a match to {card.sheet.length}, at {wording.score_of(card)}"
+            "{wording.waiting_games(card)} of a match to {card.sheet.length}, at {wording.score_of(card)}"
           </p>
         </hgroup>
-        <WaitingPanel card={card} waiting={waiting} has_referee={refereed.has(card.version.id)}/>
+        <WaitingPanel card={card} has_referee={refereed.has(card.version.id)}/>
       </li>
     }
   </ul>

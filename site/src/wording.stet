@@ -1,5 +1,6 @@
 // Games and matches, put into words.
 import ../../share/game { Game, Side, stake_after }
+import ../../share/sheet { Sheet, is_crawford, score }
 import ../../src/cards { MatchCard, Player, WaitingGame }
 import ../../src/match_row { Stage }
 
@@ -12,6 +13,16 @@ pub fn name_on(card: MatchCard, side: Side) -> Text { player_on(card, side).name
 pub fn pairing(card: MatchCard) -> Text { "{card.white.name} v {card.black.name}" }
 
 pub fn score_of(card: MatchCard) -> Text { "{card.sheet.score(:white)}–{card.sheet.score(:black)}" }
+
+// The score once the first `count` games of `sheet` are played.
+pub fn score_after(sheet: Sheet, count: Size) -> Text {
+  "{score(sheet.games[..count], :white)}–{score(sheet.games[..count], :black)}"
+}
+
+// The sheet as it would be if the first `count` waiting games counted.
+pub fn sheet_with(card: MatchCard, count: Size) -> Sheet {
+  card.sheet.followed_by(card.waiting[..count].map(it => it.game))
+}
 
 pub table stage_label(stage: Stage) -> Str {
   :playing    => "Playing"
@@ -27,6 +38,13 @@ pub fn points(count: Int) -> Text { count.with_noun("point", "points") }
 pub fn games(first: Int, last: Int) -> Text {
   if first == last { return "game {first}" }
   "games {first} {if last - first == 1 { "and" } else { "to" }} {last}"
+}
+
+// The same, to begin a sentence.
+pub fn games_at_start(first: Int, last: Int) -> Text { "G{games(first, last)[1..]}" }
+
+pub fn waiting_games(card: MatchCard) -> Text {
+  games_at_start(card.sheet.games.size + 1, card.sheet.games.size + card.waiting.size)
 }
 
 // As in "Ann wins 4 points with a gammon".
@@ -61,28 +79,45 @@ pub fn doubles_in(card: MatchCard, played: Game) -> Text {
   sentences.join(" ")
 }
 
+// The same for a game on a sheet, which may be its Crawford game.
+pub fn doubles_at(card: MatchCard, sheet: Sheet, index: Size) -> Text {
+  if is_crawford(sheet.length, sheet.games[..index]) { return "Crawford game, so no doubling." }
+  doubles_in(card, sheet.games[index])
+}
+
 // All that was entered for a game.
 pub fn account_of(card: MatchCard, played: Game) -> Text {
   "{result_of(card, played)}. {doubles_in(card, played)}"
 }
 
-// What the score would be if this game counted.
-pub fn consequence(card: MatchCard, played: Game) -> Text {
-  after = card.sheet.with_game(played) catch objection { return objection.message }
+// What the score would be if this game counted after those of `before`.
+pub fn consequence(card: MatchCard, before: Sheet, played: Game) -> Text {
+  prospect(card, before.with_game(played) catch objection { return objection.message })
+}
+
+pub fn prospect(card: MatchCard, after: Sheet) -> Text {
   (white, black) = (after.score(:white), after.score(:black))
-  score = "{max(white, black)}–{min(white, black)}"
-  if white == black { return "That would level it at {score}." }
+  both = "{max(white, black)}–{min(white, black)}"
+  if white == black { return "That would level it at {both}." }
   leader = name_on(card, if white > black { :white } else { :black })
   if after.winner() is none {
-    "That would make it {score} to {leader}."
+    "That would make it {both} to {leader}."
   } else {
-    "That would win {leader} the match, {score}."
+    "That would win {leader} the match, {both}."
   }
 }
 
 // The player who didn't enter the game.
 pub fn confirmer(card: MatchCard, waiting: WaitingGame) -> Text {
   if waiting.entered_by.id == card.white.id { card.black.name } else { card.white.name }
+}
+
+// Whom the waiting games are waiting for.
+pub fn awaited(card: MatchCard, has_referee: Bool) -> Text {
+  first = card.waiting.first() else return ""
+  who = "{confirmer(card, first)}{if has_referee { " or the owner" } else { "" }}"
+  if card.waiting.size == 1 { return "It counts once {who} confirms it." }
+  "They count in order, starting when {who} confirms game {first.number}."
 }
 
 // For a match in which every owner is playing.

@@ -1,0 +1,186 @@
+// Several games waiting at once, as people see them.
+import test_tabs { BrowserTab, css }
+import server/scenarios { becomes_true, wait }
+import ../share/game { played }
+import ./account { joined, signed_in }
+import ./cafe { ann_and_bo, five_games, five_waiting }
+import ./games
+import ./main { play }
+
+with scenarios, test_tabs
+
+// Each waiting game's number, and the score that it would make.
+fn prospects(tab: BrowserTab) -> Text {
+  tab.texts(css(".game-number, .would-make"))
+    .join(" ")
+    .replace("Game ", "")
+    .replace("It would make it ", "at ")
+}
+
+test "one player keeps the score all evening, and the other checks it and confirms with one press" {
+  play(() => {
+    board = ann_and_bo(5)
+    ann = board.white.open_tab(board.address())
+    presses: [[Str]] = [
+      ["Ann doubles to 2", "Bo accepts", "Ann won"],
+      ["Bo doubles to 2", "Ann refuses"],
+      ["Ann won", "Gammon, worth twice as much"],
+      ["Bo won"],
+      ["Bo doubles to 2", "Ann accepts", "Ann won"],
+    ]
+    for i, labels in presses {
+      expect ann.is_visible("Enter game {i + 1}")
+      expect ann.has_text(css("form"), "Nobody may double") == (i == 3)
+      expect ann.is_visible("Bo doubles to 2") == (i != 3)
+      for label in labels { ann.click(label) }
+      if i == 3 {
+        expect ann.is_visible("Bo wins 1 point. That would make it 4–2 to Ann.")
+      }
+
+      ann.click("Enter the game")
+    }
+
+    expect board.waiting() == five_games()
+    expect not ann.is_visible("Enter the game") and not ann.is_visible("Confirm")
+
+    bo = board.black.open_tab(board.address())
+    expect bo.is_visible("Games 1 to 5 are waiting")
+    expect prospects(bo) == "1 at 2–0 2 at 2–1 3 at 4–1 4 at 4–2 5 at 6–2"
+    expect bo.texts(css(".game .result :is(strong, small)")) == [
+      "Ann wins 2 points", "Ann doubled to 2, and Bo accepted.",
+      "Bo wins 1 point on a refused double", "Bo doubled to 2, and Ann refused.",
+      "Ann wins 2 points with a gammon", "No doubles.",
+      "Bo wins 1 point", "Crawford game, so no doubling.",
+      "Ann wins 2 points", "Bo doubled to 2, and Ann accepted.",
+    ]
+    expect bo.count(css(".game small", text: "Entered by Ann · now")) == 5
+    expect bo.texts(css(".score")) == ["0", "0"] and bo.texts(css(".count")) == ["1 to confirm"]
+    expect bo.is_visible("That would win Ann the match, 6–2.")
+    bo.click("Confirm")
+    expect bo.is_visible("Ann wins the match") and bo.texts(css(".score")) == ["6", "2"]
+    bo.click("History")
+    expect bo.texts(css(".history li span"))[0] == "Bo confirmed games 1 to 5."
+  })
+}
+
+test "Confirm stops short of a disputed game, which the owner then confirms on its own" {
+  play(() => {
+    board = five_waiting()
+    bo = board.black.open_tab(board.address())
+    bo.click("Dispute game 3")
+    bo.type("Reason", "I had a checker off.")
+    bo.click("Dispute this game")
+    expect bo.texts(css("option")) == ["games 1 and 2", "game 1"]
+    expect bo.is_visible("That would make it 2–1 to Ann.")
+    bo.click("Confirm")
+    expect board.score() == (2, 1) and prospects(bo) == "3 at 4–1 4 at 4–2 5 at 6–2"
+
+    desk = signed_in("owner").open_tab("/disputes")
+    expect desk.texts(css("h3")) == ["Ann v Bo"]
+      and desk.is_visible("Games 3 to 5 of a match to 5, at 2–1")
+    expect desk.is_visible("game 3") and desk.count(css("select")) == 0
+    desk.click("Confirm")
+    expect board.score() == (4, 1)
+    desk.click("Confirm")
+    expect board.score() == (6, 2)
+  })
+}
+
+test "a player confirms up to a chosen game, and the choice doesn't grow when another is entered" {
+  address = each("/", "match")
+  play(() => {
+    board = ann_and_bo(5)
+    board.enter_all(five_games()[..4])
+    bo = board.black.open_tab(if address == "/" { "/" } else { board.address() })
+    bo.type("Which games", "games 1 and 2")
+    board.enter(five_games()[4])
+    wait(3s)
+    bo.click("Confirm")
+    expect board.score() == (0, 0) and bo.has_text(css("body"), "changed")
+    bo.click("Confirm")
+    expect board.score() == (2, 1)
+    bo.click("Confirm")
+    expect board.score() == (6, 2)
+  })
+}
+
+test "after some games are confirmed, Confirm is still stopped if the rest are swapped" {
+  play(() => {
+    board = ann_and_bo(11)
+    board.enter_all([played("", :white), played("", :white)])
+    bo = board.black.open_tab(board.address())
+    bo.type("Which games", "game 1")
+    bo.click("Confirm")
+    board.white.send(Server.games.withdraw(board.seen(), 2))
+    wait(3s)
+    board.enter(played("wb", :white, :gammon))
+    wait(3s)
+    bo.click("Confirm")
+    expect board.score() == (1, 0) and bo.has_text(css("body"), "changed")
+    bo.click("Confirm")
+    expect board.score() == (9, 0)
+  })
+}
+
+test "withdrawing a game from the middle asks first, and says if it can't be done" {
+  play(() => {
+    board = five_waiting()
+    ann = board.white.open_tab(board.address())
+    ann.click("Withdraw game 2")
+    ann.click("Cancel")
+    ann.click("Withdraw game 4")
+    ann.click("Withdraw it")
+    expect ann.has_text(css("body"), "That would make game 5 impossible")
+    expect board.waiting() == five_games()
+
+    ann.click("Withdraw game 2")
+    ann.click("Withdraw it")
+    expect prospects(ann) == "1 at 2–0 2 at 4–0 3 at 4–1 4 at 6–1"
+  })
+}
+
+test "a game isn't withdrawn by a number that has gone to another while the question was open" {
+  play(() => {
+    board = ann_and_bo(11)
+    board.enter_all([played("", :white), played("", :black), played("w", :white)])
+    ann = board.white.open_tab(board.address())
+    ann.click("Withdraw game 2")
+    board.white.send(Server.games.withdraw(board.seen(), 1))
+    wait(3s)
+    if ann.is_visible("Withdraw it") { ann.click("Withdraw it") }
+    expect board.waiting() == [played("", :black), played("w", :white)]
+  })
+}
+
+test "a dispute that's being typed stays with its game when that moves up" {
+  play(() => {
+    board = five_waiting()
+    bo = board.black.open_tab(board.address())
+    bo.click("Dispute game 3")
+    bo.type("Reason", "I had a checker off.")
+    board.white.send(Server.games.withdraw(board.seen(), 2))
+    wait(3s)
+    expect bo.has_text(css("dialog"), "Game 2: Ann wins 2 points with a gammon.")
+    for _ in 0..2 { bo.click("Dispute this game") }
+    expect board.card().waiting.map(it => it.is_disputed) == [false, true, false, false]
+  })
+}
+
+test "each reason is shown beside its own game, and not to a regular" {
+  play(() => {
+    board = ann_and_bo(7)
+    board.quarrel(played("", :white), reason: "Bo's reason")
+    board.enter(played("", :white))
+    board.black.send(Server.games.enter(board.seen(), played("", :black)))
+    board.white.send(Server.games.dispute(board.seen(), 3, "Ann's reason"))
+    for client in [copy board.white, copy board.black, signed_in("owner")] {
+      expect client.open_tab(board.address()).texts(css(".game-number, .game q"))
+        == ["Game 1", "Bo's reason", "Game 2", "Game 3", "Ann's reason"]
+    }
+
+    cy = joined("Cy").open_tab(board.address())
+    expect cy.texts(css(".game .alert strong"))
+      == ["Bo disputes this game.", "Ann disputes this game."]
+    expect cy.count(css("q")) == 0 and cy.count(css(".waiting button")) == 0
+  })
+}
