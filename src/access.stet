@@ -117,6 +117,7 @@ pub fn event(db: State, user: User, stored: Private<Event>) -> read Event? {
 
 pub type Action =
   | enter
+  | replace
   | withdraw
   | confirm
   | dispute
@@ -222,7 +223,8 @@ table part_refusal(action: Action, part: Part) -> Str? {
   _                             | :onlooker => "You aren't playing in this match."
   :enter or :cancel or :rematch | :referee  => "Only the two players can do that."
   :enter or :cancel or :rematch | _         => none
-  :withdraw                     | :author   => none
+  :replace or :withdraw         | :author   => none
+  :replace                      | _         => "Only the player who entered a game can replace it."
   :withdraw                     | _         => "Only the player who entered a game can withdraw it."
   :confirm                      | _         => none
   :dispute                      | :player   => none
@@ -255,7 +257,7 @@ pub fn allowed(caller: Caller, saved: Match) -> List<Action> {
 
 // What the caller may do to one of the waiting games.
 pub fn allowed_on(caller: Caller, saved: Match, index: Size) -> List<Action> {
-  about_one_game: [Action] = [:withdraw, :confirm, :dispute]
+  about_one_game: [Action] = [:replace, :withdraw, :confirm, :dispute]
   about_one_game.filter(action => refusal(caller, saved, action, index: index) is none)
 }
 

@@ -46,6 +46,7 @@ test "only staff can tell what a member's email address is" with scenarios {
 
     board.enter(played("", :white))
     expect bo.send(Server.rulings.correct(board.seen(), played("", :white), "Why")) fails _
+    bo.send(Server.games.replace(board.seen(), 1, played("", :black)))
   })
 }
 
@@ -79,6 +80,7 @@ fn set_up_users(name: Str) -> Customer {
 
   mended = start_match(user, rival, 5)
   mended.enter_all([played("", :white), played("", :black), played("w", :white)])
+  user.send(Server.games.replace(mended.seen(), 1, played("b", :white)))
   user.send(Server.games.withdraw(mended.seen(), 2))
 
   finished = start_match(user, regular, 1)

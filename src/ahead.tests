@@ -84,6 +84,37 @@ test "a disputed game is confirmed only on its own, and holds up only the games 
   })
 }
 
+test "a game that's replaced waits afresh, and isn't confirmed from an earlier look" {
+  play(() => {
+    board = five_waiting()
+    board.dispute(board.black, 3)
+    as_bo_saw_it = board.seen()
+    board.white.send(Server.games.replace(board.seen(), 3, played("", :white)))
+    expect board.card().stage is :waiting and board.card().waiting.all(it => it.reason is none)
+    expect board.prospects() == [(2, 0), (2, 1), (3, 1), (3, 2), (5, 2)]
+    expect board.black.send(Server.games.confirm(as_bo_saw_it, 2)) fails e
+      and e.code == "changed_elsewhere"
+    board.confirm(board.black, 5)
+    expect board.score() == (5, 2) and board.card().sheet.winner() == :white
+  })
+}
+
+test "a replacement is refused for the first game that it would make impossible" {
+  (number, game, named, why) = each(
+    (1, played("w", :white, :gammon), 2, "be a doubled Crawford game"),
+    (4, played("b", :black), 4, "be a doubled Crawford game"),
+    (3, played("w", :white, :gammon), 4, "follow the end of the match"),
+  )
+  play(() => {
+    board = five_waiting()
+    if number > 1 { board.confirm(board.black, 1) }
+    before = board.card()
+    expect board.white.send(Server.games.replace(board.seen(), number, game)) fails e
+      and e.message == "That would make game {named} impossible, since it would {why}."
+    expect board.card() == before
+  })
+}
+
 test "a game can be withdrawn unless that makes a later one impossible" {
   play(() => {
     board = five_waiting()
@@ -138,6 +169,8 @@ test "when both players enter games, each confirms the other's in turn, or the o
     }
 
     expect bo.send(Server.games.withdraw(board.seen(), 1)) fails e and e.kind is :forbidden
+    expect bo.send(Server.games.replace(board.seen(), 1, played("", :black))) fails e
+      and e.kind is :forbidden
     expect board.confirm(ann, 3) fails e and e.message == own_game
     expect (badge(ann), badge(bo)) == (0, 1) and board.score() == (0, 0)
 
@@ -187,6 +220,8 @@ test "a game that counts already, or that nobody has entered, can't be picked" {
     expect board.confirm(board.black, number) fails e and e.message == message
     expect board.dispute(board.black, number) fails e and e.message == message
     expect board.white.send(Server.games.withdraw(board.seen(), number)) fails e
+      and e.kind is :forbidden
+    expect board.white.send(Server.games.replace(board.seen(), number, played("", :white))) fails e
       and e.kind is :forbidden
   })
 }

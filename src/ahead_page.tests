@@ -122,6 +122,61 @@ test "after some games are confirmed, Confirm is still stopped if the rest are s
   })
 }
 
+test "a player replaces a disputed game, and the opponent is asked to look again" {
+  play(() => {
+    board = five_waiting()
+    board.black.send(Server.games.dispute(board.seen(), 3, "I had a checker off."))
+    (ann, bo) = (board.white.open_tab(board.address()), board.black.open_tab(board.address()))
+    ann.click("Replace game 3")
+    expect ann.is_visible("Ann wins 2 points with a gammon. That would make it 4–1 to Ann.")
+    ann.click("Gammon, worth twice as much")
+    ann.click("Replace the game")
+    expect ann.count(css("dialog, .game .alert")) == 0
+    expect becomes_true(15s, () => prospects(bo) == "1 at 2–0 2 at 2–1 3 at 3–1 4 at 3–2 5 at 5–2")
+
+    bo.click("Confirm")
+    expect board.score() == (0, 0) and bo.has_text(css("body"), "changed")
+    bo.click("Confirm")
+    expect bo.is_visible("Ann wins the match") and board.score() == (5, 2)
+    bo.click("History")
+    expect bo.texts(css(".history li span"))[1]
+      == "Ann replaced game 3: Ann wins 1 point. No doubles."
+  })
+}
+
+test "a replacement's dialog follows the Crawford rule where its game stands, and says what's refused" {
+  play(() => {
+    board = five_waiting()
+    ann = board.white.open_tab(board.address())
+    ann.click("Replace game 4")
+    expect ann.has_text(css("dialog"), "Nobody may double")
+      and not ann.is_visible("Bo doubles to 2")
+    ann.click("Cancel")
+
+    ann.click("Replace game 1")
+    ann.click("Gammon, worth twice as much")
+    ann.click("Replace the game")
+    expect ann.has_text(css("dialog"), "That would make game 2 impossible")
+    expect board.waiting() == five_games()
+  })
+}
+
+test "a double can be undone in a replacement that has become the Crawford game" {
+  play(() => {
+    board = ann_and_bo(3)
+    board.black.send(Server.games.enter(board.seen(), played("", :black)))
+    board.enter(played("", :white))
+    ann = board.white.open_tab(board.address())
+    ann.click("Replace game 2")
+    for label in ["Ann doubles to 2", "Bo accepts"] { ann.click(css("dialog button", text: label)) }
+    board.black.send(Server.games.replace(board.seen(), 1, played("", :black, :gammon)))
+    expect becomes_true(15s, () => ann.has_text(css("dialog"), "Nobody may double"))
+    for label in ["Undo", "Bo won"] { ann.click(css("dialog button", text: label)) }
+    ann.click("Replace the game")
+    expect board.waiting() == [played("", :black, :gammon), played("", :black)]
+  })
+}
+
 test "withdrawing a game from the middle asks first, and says if it can't be done" {
   play(() => {
     board = five_waiting()

@@ -8,6 +8,7 @@ pub type Remark = Text
 pub type Deed =
   | started
   | entered(number: Int, game: Game)
+  | replaced(number: Int, game: Game)
   | withdrew(number: Int)
   | confirmed(number: Int)
   | confirmed_several(first: Int, last: Int)

@@ -34,6 +34,30 @@ fn new_entry(tx: Tx, saved: Match, game: Game) -> Entry {
   Entry { game, entered_by: tx.user_id, entered_at: tx.now, entered_in: saved.revision + 1 }
 }
 
+// The game waits afresh in the same place, with no dispute.
+export mutation replace(
+  edit db: State,
+  edit tx: Tx,
+  seen: Seen<Version>,
+  number: GameNumber,
+  game: Game,
+) {
+  claim if succeeds {
+    as_seen(old db, seen) is some(was)
+      and db.matches.row(seen.value.id) is some(now)
+      and now.sheet == was.sheet
+      and now.waiting.get(was.index_of(number)) is some(entry)
+      and entry.game == game
+      and entry.disputed_in is none
+  }
+
+  saved = access.match_to_change(db, tx, seen, :replace, number: number)
+  var waiting = copy saved.waiting
+  waiting[saved.index_of(number)] = new_entry(tx, saved, game)
+  check_possible(saved, waiting)
+  history.save(edit db, tx, seen, Match { ..saved, waiting }, :replaced(number, game))
+}
+
 export mutation withdraw(edit db: State, edit tx: Tx, seen: Seen<Version>, number: GameNumber) {
   // The match goes on with the same score, and with all its other waiting games.
   claim if succeeds {

@@ -39,7 +39,7 @@ pub fn save(
 
   (id, revision) = (seen.value.id, changed.revision + 1)
   is_answer = deed is :confirmed(_) | :confirmed_several(..) | :disputed(_)
-  acts = is_answer or deed is :entered(..)
+  acts = is_answer or deed is :entered(..) | :replaced(..)
   db.matches.put(id, Match {
     ..changed,
     has_white_acted: changed.has_white_acted or (acts and tx.user_id == changed.white_id),

@@ -85,7 +85,9 @@ test "nobody else can tell what was said in a dispute" {
     )
 
     correcting = Server.rulings.correct(board.seen(), played("", :black), "Why")
+    replacing = Server.games.replace(board.seen(), 1, played("", :black))
     for outsider in [cy, di] {
+      expect outsider.send(replacing) fails e and e.kind is :forbidden
       expect outsider.send(correcting) fails e and e.kind is :forbidden
     }
   })

@@ -23,6 +23,11 @@ pub fn is_deed_of(change: Change, deed: Deed) -> Bool {
       and waiting.last() is some(entry)
       and is_fresh(change, entry, game)
       and waiting == waited + [entry]
+    :replaced(number, game) => first <= number < first + waited.size
+      and waited[number - first].entered_by == change.user_id
+      and games == had
+      and swaps_only(waited, waiting, number - first)
+      and is_fresh(change, waiting[number - first], game)
     :withdrew(number) => first <= number < first + waited.size
       and waited[number - first].entered_by == change.user_id
       and games == had
@@ -73,7 +78,8 @@ fn rules_on_first(change: Change, waited: [Entry]) -> Bool {
 // A dispute and an owner's ruling come with a reason, and nothing else does.
 pub fn has_due_reason(change: Change, event: Event) -> Bool {
   needs_one = match event.deed {
-    :started | :entered(..) | :withdrew(_) | :confirmed(_) | :confirmed_several(..) => false
+    :started | :entered(..) | :replaced(..) | :withdrew(_) => false
+    :confirmed(_) | :confirmed_several(..) => false
     :disputed(_) | :corrected(..) | :threw_out(_) | :took_back(_) => true
     :called_off => change.is_by_referee()
   }

@@ -102,6 +102,10 @@ fn Page.after(self, by: Person, is_owner: Bool, action: Action, number: Int, gam
       page.waiting.push(Unconfirmed { by, game })
       :entered(first + @waiting.size, game)
     }
+    (:replace, some(entry)) if entry.by == by => {
+      page.waiting[at] = Unconfirmed { by, game }
+      :replaced(number, game)
+    }
     (:withdraw, some(entry)) if entry.by == by => {
       page.waiting.remove(at)
       :withdrew(number)
@@ -253,7 +257,7 @@ fn Cafe.compare(self, viewer: Person) {
     for shown in card.waiting {
       may_read = page.has(viewer) or @is_owner(viewer)
       expect (shown.reason is not none) == (shown.is_disputed and may_read)
-      for action in [Action.confirm, :dispute] {
+      for action in [Action.replace, :confirm, :dispute] {
         expect shown.allowed.has(action)
           == (page.after(viewer, @is_owner(viewer), action, shown.number, shown.game) is not none)
       }
@@ -351,8 +355,16 @@ fn Cafe.take_a_step(edit self) {
       }
     }
     5..=13 if not @pages[at].waiting.is_empty() => {
-      settling =
-        sim.one_of([Action.withdraw, :confirm, :confirm, :confirm, :dispute, :correct, :throw_out])
+      settling = sim.one_of([
+        Action.replace,
+        :withdraw,
+        :confirm,
+        :confirm,
+        :confirm,
+        :dispute,
+        :correct,
+        :throw_out,
+      ])
       is_ruling = settling is :correct | :throw_out or kind == 5
       is_settled = @attempt(at, if is_ruling { :owner } else { player }, settling)
       if is_settled and @pages[0].games.is_empty() { _ = @attempt(0, player, :cancel) }

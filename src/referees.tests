@@ -39,7 +39,7 @@ test "the only owner's match promises a ruling just while there's another owner 
     expect scenarios.consistently(5s, () => tabs.all(it => it.is_visible(must_agree)))
 
     anonymous().send(Server.reset.set_password(mailed_code("Cy", since), "a-password"))
-    promise = "The owner will settle it, unless Bo withdraws the game first."
+    promise = "The owner will settle it, unless Bo withdraws or replaces the game first."
     expect becomes_true(3s, () => tabs.all(it => it.is_visible(promise)))
     expect not tabs.any(it => it.is_visible(must_agree))
 

@@ -117,7 +117,7 @@ test "an owner can't rule on their own match, and a second owner can" {
   })
 }
 
-// Only `enter` and `correct` use the game. `number` picks one of those that are waiting.
+// Only `enter`, `replace` and `correct` use the game. `number` picks one of those that are waiting.
 pub fn send_action(
   client: TestClient,
   seen: Seen<Version>,
@@ -127,6 +127,7 @@ pub fn send_action(
 ) -> Reply {
   match action {
     :enter => client.post_call(Server.games.enter(seen, game))
+    :replace => client.post_call(Server.games.replace(seen, number, game))
     :withdraw => client.post_call(Server.games.withdraw(seen, number))
     :confirm => client.post_call(Server.games.confirm(seen, number))
     :dispute => client.post_call(Server.games.dispute(seen, number, "Why"))
@@ -152,7 +153,7 @@ table permitted(seat: Seat, scene: Scene) -> Str {
   _      | :unplayed             => "enter cancel"
   _      | :playing              => "enter"
   _      | :finished             => "rematch"
-  :ann   | _                     => "enter withdraw"
+  :ann   | _                     => "enter replace withdraw"
   :bo    | :waiting              => "enter confirm dispute"
   :bo    | :disputed             => "enter confirm"
 }

@@ -63,7 +63,7 @@ fn possible_lines(by: Str) -> List<Private<Event>> {
     deeds.extend([:threw_out(number), :took_back(number)])
     deeds.extend(List.filled_by(5, last => :confirmed_several(number, last)))
     for game in [played("w", :white), played("", :black)] {
-      deeds.extend([:entered(number, game), :corrected(number, game)])
+      deeds.extend([:entered(number, game), :replaced(number, game), :corrected(number, game)])
     }
   }
 
@@ -414,6 +414,19 @@ test "a player can't discard the opponent's game along with their own, or with a
   expect true_lines("ann", was, with_only(was, [0, 1])) == [line("ann", :withdrew(4))]
   expect is_refused("ann", was, each(with_only(was, [0, 2]), with_only(was, [0])))
   expect is_refused("bo", was, Match { ..with_counted(was, 1), waiting: was.waiting[1..2] })
+}
+
+test "only whoever entered a game replaces it, and it then waits afresh where it stood" {
+  was = with_dispute(queue(["ann", "bo", "ann"]), 1, disputed_in: 0)
+  (user_id, author) = (each("ann", "bo", "cy"), each("ann", "bo"))
+  fresh = Entry { ..entry_by(author, entered_in: 1), game: played("", :black) }
+  now = Match { ..was, waiting: [was.waiting[0], fresh, was.waiting[2]] }
+  if (user_id, author) == ("bo", "bo") {
+    expect true_lines("bo", was, now) == [line("bo", :replaced(3, fresh.game))]
+    expect is_refused("bo", was, with_dispute(now, 1, disputed_in: each(0, 1)))
+  } else {
+    expect is_refused(user_id, was, now, role: :owner)
+  }
 }
 
 test "no line covers waiting games that are shuffled or repeated" {

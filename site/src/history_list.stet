@@ -26,6 +26,7 @@ fn deed_text(card: MatchCard, line: HistoryLine) -> Text {
   match line.deed {
     :started => "started the match."
     :entered(number, played) => "entered game {number}: {wording.account_of(card, played)}"
+    :replaced(number, played) => "replaced game {number}: {wording.account_of(card, played)}"
     :withdrew(number) => "withdrew game {number}."
     :confirmed(number) => "confirmed game {number}."
     :confirmed_several(first, last) => "confirmed {wording.games(first, last)}."

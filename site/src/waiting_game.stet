@@ -5,6 +5,7 @@ import widgets/relative_time { RelativeTime }
 import ../../share/sheet { Sheet }
 import ../../src/cards { MatchCard, Version, WaitingGame }
 import ../../src/games
+import ./game_form { ReplaceButton }
 import ./pieces { Checker }
 import ./reason_button { ReasonButton }
 import ./rulings { GameRulings }
@@ -109,6 +110,7 @@ view WaitingRow(
           "Say what really happened. {wording.settlement(waiting, has_referee)}"
         </ReasonButton>
       }
+      if waiting.allowed.has(:replace) { <ReplaceButton card={card} waiting={waiting}/> }
       if waiting.allowed.has(:withdraw) {
         <button class="small" aria-label="Withdraw game {@number}" on.click={await withdraw()}>
           "Withdraw"

@@ -126,7 +126,7 @@ pub const must_agree = "The two players have to agree, unless another owner is a
 // How a dispute over this game will end.
 pub fn settlement(waiting: WaitingGame, has_referee: Bool) -> Text {
   if not has_referee { return must_agree }
-  "The owner will settle it, unless {waiting.entered_by.name} withdraws the game first."
+  "The owner will settle it, unless {waiting.entered_by.name} withdraws or replaces the game first."
 }
 
 pub const gain_limit = "In a gain, the game's result and what refusing would have paid each count only up to the points that their winner still needed for the match. So a lost game shows 0 if refusing would have lost the match too."
