@@ -47,6 +47,7 @@ main :is(h1, h3, p, li, q), .result, .alert { overflow-wrap: anywhere }
 
 q { display: block; font-style: italic; white-space: pre-line }
 .house-rules ul { display: grid; gap: 0.4rem; padding-inline-start: 1.2rem; list-style: disc }
+.history small { display: block }
 .history time { flex: none; font-size: 0.85em }
 
 .correction { width: 36rem }

@@ -6,6 +6,7 @@ import ./account { joined, signed_in }
 import ./cafe { ann_and_bo, five_games, five_waiting }
 import ./games
 import ./main { play }
+import ./rulings
 
 with scenarios, test_tabs
 
@@ -15,6 +16,11 @@ fn prospects(tab: BrowserTab) -> Text {
     .join(" ")
     .replace("Game ", "")
     .replace("It would make it ", "at ")
+}
+
+fn last_line(tab: BrowserTab) -> List<Text> {
+  tab.click("History")
+  tab.texts(css(".history li:first-child :is(span, small)"))
 }
 
 test "one player keeps the score all evening, and the other checks it and confirms with one press" {
@@ -191,6 +197,11 @@ test "withdrawing a game from the middle asks first, and says if it can't be don
     ann.click("Withdraw game 2")
     ann.click("Withdraw it")
     expect prospects(ann) == "1 at 2–0 2 at 4–0 3 at 4–1 4 at 6–1"
+    expect last_line(ann) == [
+      "Ann withdrew game 2.",
+      "It was: Bo wins 1 point on a refused double. Bo doubled to 2, and Ann refused.",
+      "Games 3 to 5 became games 2 to 4.",
+    ]
   })
 }
 
@@ -237,5 +248,86 @@ test "each reason is shown beside its own game, and not to a regular" {
     expect cy.texts(css(".game .alert strong"))
       == ["Bo disputes this game.", "Ann disputes this game."]
     expect cy.count(css("q")) == 0 and cy.count(css(".waiting button")) == 0
+  })
+}
+
+test "the owner is shown which games a correction takes with it, and the history keeps them" {
+  is_bos_gammon = each(true, false)
+  play(() => {
+    board = five_waiting()
+    board.black.send(Server.games.confirm(board.seen(), 2))
+    board.black.send(Server.games.dispute(board.seen(), 3, "That's not what happened."))
+    tab = signed_in("owner").open_tab("/disputes")
+    tab.click("Correct it")
+    expect tab.texts(css(".later-games")) == ["Games 4 and 5 will go on waiting."]
+    labels: [Str] = if is_bos_gammon { ["Bo won"] } else { ["Ann doubles to 2", "Bo accepts"] }
+    for label in labels { tab.click(label) }
+    expect tab.texts(css(".later-games"))
+      == if is_bos_gammon {
+        ["This makes game 5 impossible, so game 5 will be thrown out too."]
+      } else {
+        ["This makes game 4 impossible, so games 4 and 5 will be thrown out too."]
+      }
+
+    tab.type("Reason", "I saw it.")
+    tab.click("Count this instead")
+    ann = board.white.open_tab(board.address())
+    expect ann.texts(css(".alert q")) == ["I saw it."]
+      and ann.has_text(css("main"), "The history has each game that was thrown out")
+    fifth = "Game 5 went with the ruling: Ann wins 2 points. Bo doubled to 2, and Ann accepted."
+    if is_bos_gammon {
+      expect ann.texts(css(".score")) == ["2", "3"] and prospects(ann) == "4 at 2–4"
+      expect last_line(ann)
+        == ["Owner corrected game 3: Bo wins 2 points with a gammon. No doubles.", fifth]
+    } else {
+      expect ann.texts(css(".score")) == ["6", "1"] and ann.is_visible("Ann wins the match")
+      expect last_line(ann)[1..]
+        == ["Game 4 went with the ruling: Bo wins 1 point. No doubles.", fifth]
+    }
+  })
+}
+
+test "the same goes for throwing a game out, and a game that arrives meanwhile isn't lost unseen" {
+  play(() => {
+    board = ann_and_bo(5)
+    board.enter_all([
+      played("", :white), played("w", :white), played("", :black), played("", :white),
+    ])
+    board.enter(played("", :black))
+    board.black.send(Server.games.confirm(board.seen(), 4))
+    tab = signed_in("owner").open_tab(board.address())
+    tab.click("Throw it out")
+    tab.type("Reason", "It wasn't played.")
+    board.enter_all([played("b", :black), played("", :black)])
+    wait(3s)
+    expect tab.has_text(
+      css("dialog"),
+      "This makes game 6 impossible, so games 6 and 7 will be thrown out too.",
+    )
+    tab.click("Throw out this game")
+    expect board.waiting().size == 3 and tab.has_text(css("body"), "changed")
+    tab.click("Throw out this game")
+    expect board.waiting().is_empty()
+      and last_line(tab) == [
+        "Owner threw out game 5.",
+        "It was: Bo wins 1 point. No doubles.",
+        "Game 6 went with the ruling: Bo wins 2 points. Bo doubled to 2, and Ann accepted.",
+        "Game 7 went with the ruling: Bo wins 1 point. No doubles.",
+      ]
+  })
+}
+
+test "calling a match off drops every waiting game, and the history says which" {
+  play(() => {
+    board = five_waiting()
+    board.black.send(Server.games.confirm(board.seen(), 3))
+    signed_in("owner").send(Server.rulings.call_off(board.seen(), "They went home."))
+    ann = board.white.open_tab(board.address())
+    expect prospects(ann) == ""
+      and last_line(ann) == [
+        "Owner called off the match.",
+        "Game 4 was still waiting: Bo wins 1 point. No doubles.",
+        "Game 5 was still waiting: Ann wins 2 points. Bo doubled to 2, and Ann accepted.",
+      ]
   })
 }

@@ -18,4 +18,16 @@ pub type Deed =
   | took_back(number: Int)
   | called_off
 
-pub data Event { by: Text, at: Moment, deed: Deed, remark: Remark? = none }
+pub data NumberedGame { number: Int, game: Game }
+
+// What else a deed did to the waiting games. `dropped` has those that went without counting, and
+// `moved_up` is how many of those after the deed's own game took the number before theirs.
+pub data Aftermath { dropped: List<NumberedGame> = [], moved_up: Int = 0 }
+
+pub data Event {
+  by: Text,
+  at: Moment,
+  deed: Deed,
+  remark: Remark? = none,
+  aftermath: Aftermath = Aftermath {},
+}

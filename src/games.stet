@@ -7,7 +7,7 @@ import ../share/sheet { GameNumber, first_obstacle }
 import ./access
 import ./cards { Version }
 import ./deciding { as_seen }
-import ./event_row { Deed, Remark }
+import ./event_row { Aftermath, Deed, Remark }
 import ./history
 import ./match_row { Entry, Match, games_of }
 import ./roles { Role }
@@ -73,7 +73,19 @@ export mutation withdraw(edit db: State, edit tx: Tx, seen: Seen<Version>, numbe
   index = saved.index_of(number)
   waiting = saved.waiting[..index] + saved.waiting[index + 1..]
   check_possible(saved, waiting)
-  history.save(edit db, tx, seen, Match { ..saved, waiting }, :withdrew(number))
+  aftermath = Aftermath {
+    dropped: [saved.numbered_waiting()[index]],
+    moved_up: waiting.size - index,
+  }
+
+  history.save(
+    edit db,
+    tx,
+    seen,
+    Match { ..saved, waiting },
+    :withdrew(number),
+    aftermath: aftermath,
+  )
 }
 
 // Refuses a change to the waiting games that would make one impossible. Only one that's at or after

@@ -6,7 +6,7 @@ import ./access
 import ./account
 import ./cards { Version }
 import ./deciding { as_seen }
-import ./event_row { Deed, Event, Remark }
+import ./event_row { Aftermath, Deed, Event, Remark }
 import ./history_rules { is_deed_of }
 import ./match_row { Match }
 import ./state { State, change_by }
@@ -24,6 +24,7 @@ pub fn save(
   changed: Match,
   deed: Deed,
   remark: Remark? = none,
+  aftermath: Aftermath = Aftermath {},
 ) {
   // Every caller has to show that the match is still as the person saw it.
   proved require as_seen(db, seen) is not none
@@ -49,7 +50,8 @@ pub fn save(
     changed_at: tx.now,
   })
 
-  db.history.insert((id, revision), Private(id, Event { by: tx.user_id, at: tx.now, deed, remark }))
+  event = Event { by: tx.user_id, at: tx.now, deed, remark, aftermath }
+  db.history.insert((id, revision), Private(id, event))
 }
 
 // What was said with the change that gave a match this revision, if the user may read it.
@@ -58,7 +60,14 @@ pub fn remark_in(db: State, user: User, id: Str, revision: Int) -> Text? {
   try access.event(db, user, stored)?.remark
 }
 
-pub data HistoryLine { key revision: Int, name: Text, at: Moment, deed: Deed, remark: Text? }
+pub data HistoryLine {
+  key revision: Int,
+  name: Text,
+  at: Moment,
+  deed: Deed,
+  remark: Text?,
+  aftermath: Aftermath,
+}
 
 // The newest line comes first. The list is empty for someone who may not read it.
 export query of_match(user: User, db: State, id: Text) -> List<HistoryLine> {
@@ -67,6 +76,7 @@ export query of_match(user: User, db: State, id: Text) -> List<HistoryLine> {
     db.history.row((id, line.revision)) is some(saved)
       and access.event(db, user, saved) is some(told)
       and (line.at, line.deed, line.remark) == (told.at, told.deed, told.remark)
+      and line.aftermath == told.aftermath
       and line.name == account.name_of(db.names, told.by)
   }
 
@@ -80,6 +90,7 @@ export query of_match(user: User, db: State, id: Text) -> List<HistoryLine> {
       at: event.at,
       deed: event.deed,
       remark: event.remark,
+      aftermath: event.aftermath,
     })
   }
 

@@ -1,7 +1,7 @@
 // What a line of history has to say about the change that it records. `State.rules` holds every
 // change to this.
 import ../share/game { Game }
-import ./event_row { Deed, Event }
+import ./event_row { Aftermath, Deed, Event, NumberedGame }
 import ./match_row { Entry, Match }
 import ./match_rules { Change }
 
@@ -73,6 +73,29 @@ fn swaps_only(waited: [Entry], waiting: [Entry], index: Int) -> Bool {
 fn rules_on_first(change: Change, waited: [Entry]) -> Bool {
   waiting = change.now.waiting
   change.is_by_referee() and waiting.size < waited.size and waiting == waited[1..waiting.size + 1]
+}
+
+// Whether this lists just the waiting games that went without counting, and says how many moved up.
+pub fn is_aftermath_of(change: Change, deed: Deed, told: Aftermath) -> Bool {
+  was = change.was else return told == Aftermath {}
+  (first, left) = (was.sheet.games.size + 1, change.now.waiting.size)
+  waited = List.filled_by(was.waiting.size, i => NumberedGame {
+    number: first + i,
+    game: was.waiting[i].game,
+  })
+
+  match deed {
+    :withdrew(number) => first <= number < first + waited.size
+      and told.dropped == [waited[number - first]]
+      and told.moved_up == left - (number - first)
+    :corrected(..) =>
+      left < waited.size and told.dropped == waited[left + 1..] and told.moved_up == 0
+    :threw_out(_) => left < waited.size
+      and told.dropped == waited[..1] + waited[left + 1..]
+      and told.moved_up == left
+    :called_off => told.dropped == waited and told.moved_up == 0
+    else => told == Aftermath {}
+  }
 }
 
 // A dispute and an owner's ruling come with a reason, and nothing else does.

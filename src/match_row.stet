@@ -2,6 +2,7 @@
 import server/store
 import ../share/game { Game, Side }
 import ../share/sheet { GameNumber, Sheet, is_legal }
+import ./event_row { NumberedGame }
 import ./old_match_row { MatchV1 }
 
 // A game that a player has entered. It isn't on the sheet, so it doesn't count yet. Its number can
@@ -90,6 +91,13 @@ pub fn Match.game_number(self) -> Int { @sheet.games.size + 1 }
 
 // Where that game is among the waiting ones, if it's one of them.
 pub fn Match.index_of(self, number: GameNumber) -> Int { number - @game_number() }
+
+pub fn Match.numbered_waiting(self) -> List<NumberedGame> {
+  List.filled_by(@waiting.size, i => NumberedGame {
+    number: @game_number() + i,
+    game: @waiting[i].game,
+  })
+}
 
 pub fn Match.sheet_if_all_count(self) -> Sheet { @sheet.followed_by(games_of(@waiting)) }
 

@@ -9,7 +9,7 @@ import ./access { Action }
 import ./account { joined, signed_in }
 import ./cards { Version }
 import ./desk
-import ./event_row { Deed }
+import ./event_row { Aftermath, Deed, NumberedGame }
 import ./history
 import ./main { play }
 import ./matches
@@ -23,8 +23,10 @@ import ./rulings
 
 type Person = ann | bo | cy | owner
 
-data Note { by: Person, deed: Deed }
-data Unconfirmed { by: Person, game: Game, is_disputed: Bool = false }
+data Note { by: Person, deed: Deed, aftermath: Aftermath = Aftermath {} }
+
+// `note` is the one that entered it.
+data Unconfirmed { by: Person, game: Game, note: Int, is_disputed: Bool = false }
 
 data Page {
   id: Text,
@@ -99,11 +101,11 @@ fn Page.after(self, by: Person, is_owner: Bool, action: Action, number: Int, gam
   var page = copy self
   deed: Deed = match (action, @waiting.get(at)) {
     (:enter, _) if plays => {
-      page.waiting.push(Unconfirmed { by, game })
+      page.waiting.push(Unconfirmed { by, game, note: @notes.size })
       :entered(first + @waiting.size, game)
     }
     (:replace, some(entry)) if entry.by == by => {
-      page.waiting[at] = Unconfirmed { by, game }
+      page.waiting[at] = Unconfirmed { by, game, note: @notes.size }
       :replaced(number, game)
     }
     (:withdraw, some(entry)) if entry.by == by => {
@@ -150,8 +152,23 @@ fn Page.after(self, by: Person, is_owner: Bool, action: Action, number: Int, gam
   if possible < page.waiting.size and not rules { return none }
   page.waiting.truncate(possible)
   page.is_called_off = deed is :called_off
-  page.notes.push(Note { by, deed })
+  page.notes.push(Note { by, deed, aftermath: @aftermath(page, deed) })
   page
+}
+
+// Finds what has become of each waiting game, once `deed` has left the page as `after`.
+fn Page.aftermath(self, after: Page, deed: Deed) -> Aftermath {
+  var found = Aftermath {}
+  for i, entry in @waiting {
+    number = @games.size + 1 + i
+    if after.waiting.find_where(it => it.note == entry.note) is some(place) {
+      if after.games.size + 1 + place < number { found.moved_up += 1 }
+    } else if number > after.games.size and deed is not :replaced(..) {
+      found.dropped.push(NumberedGame { number, game: entry.game })
+    }
+  }
+
+  found
 }
 
 // What this side still needed when the game at `index` began.
@@ -264,9 +281,9 @@ fn Cafe.compare(self, viewer: Person) {
     }
 
     lines = client.send(Server.history.of_match(page.id)).reversed()
-    expect lines.map(it => (it.name.lower_ascii(), it.deed))
+    expect lines.map(it => (it.name.lower_ascii(), it.deed, it.aftermath))
       == if page.has(viewer) or @is_owner(viewer) {
-        page.notes.map(it => (Text(it.by.name), it.deed))
+        page.notes.map(it => (Text(it.by.name), it.deed, it.aftermath))
       } else {
         []
       }

@@ -8,7 +8,7 @@ import ../share/sheet { Sheet }
 import ./access
 import ./cards { Version }
 import ./deciding { as_seen }
-import ./event_row { Remark }
+import ./event_row { Aftermath, Deed, Remark }
 import ./history
 import ./match_row { Entry, Match, games_of }
 import ./state { State }
@@ -29,7 +29,9 @@ export mutation correct(
   saved = access.match_to_change(db, tx, seen, :correct)
   sheet = saved.sheet.with_game(game) catch objection { fail calls.invalid(objection.message) }
   changed = Match { ..saved, sheet, waiting: still_possible(sheet, saved.waiting[1..]) }
-  history.save(edit db, tx, seen, changed, :corrected(saved.game_number(), game), remark: reason)
+  aftermath = Aftermath { dropped: saved.numbered_waiting()[changed.waiting.size + 1..] }
+  deed: Deed = :corrected(saved.game_number(), game)
+  history.save(edit db, tx, seen, changed, deed, remark: reason, aftermath: aftermath)
 }
 
 // Throws out the first game that's waiting.
@@ -43,7 +45,10 @@ export mutation throw_out(edit db: State, edit tx: Tx, seen: Seen<Version>, reas
 
   saved = access.match_to_change(db, tx, seen, :throw_out)
   changed = Match { ..saved, waiting: still_possible(saved.sheet, saved.waiting[1..]) }
-  history.save(edit db, tx, seen, changed, :threw_out(saved.game_number()), remark: reason)
+  (waited, kept) = (saved.numbered_waiting(), changed.waiting.size)
+  aftermath = Aftermath { dropped: waited[..1] + waited[kept + 1..], moved_up: kept }
+  deed: Deed = :threw_out(saved.game_number())
+  history.save(edit db, tx, seen, changed, deed, remark: reason, aftermath: aftermath)
 }
 
 // If a ruling makes a later game impossible, that game and all after it are thrown out too.
@@ -71,5 +76,6 @@ export mutation call_off(edit db: State, edit tx: Tx, seen: Seen<Version>, reaso
 
   saved = access.match_to_change(db, tx, seen, :call_off)
   changed = Match { ..saved, waiting: [], is_called_off: true }
-  history.save(edit db, tx, seen, changed, :called_off, remark: reason)
+  aftermath = Aftermath { dropped: saved.numbered_waiting() }
+  history.save(edit db, tx, seen, changed, :called_off, remark: reason, aftermath: aftermath)
 }

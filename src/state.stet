@@ -207,6 +207,7 @@ pub State is saved_state.Stored {
       event.by == tx.user_id
         and event.at == tx.now
         and history_rules.is_deed_of(change, event.deed)
+        and history_rules.is_aftermath_of(change, event.deed, event.aftermath)
         and history_rules.has_due_reason(change, event)
     })
 

@@ -2,7 +2,7 @@
 // would notice if a rule were weakened or removed.
 import ../share/game { played }
 import ../share/sheet { sheet_of }
-import ./event_row { Deed, Remark }
+import ./event_row { Aftermath, Deed, NumberedGame, Remark }
 import ./match_row { Entry }
 
 // Ann and Bo are playing. Bo won the first game, and Ann has entered a win in the second.
@@ -50,13 +50,23 @@ fn with_actors(saved: Match, has_white_acted: Bool, has_black_acted: Bool) -> Ma
 
 fn unplayed() -> Match { with_actors(emptied(), false, false) }
 
-fn line(by: Str, deed: Deed, has_reason: Bool = false) -> Private<Event> {
+fn line(
+  by: Str,
+  deed: Deed,
+  has_reason: Bool = false,
+  aftermath: Aftermath = Aftermath {},
+) -> Private<Event> {
   remark: Remark? = if has_reason { "Why" } else { none }
-  Private("1", Event { by, at: Moment.epoch(), deed, remark })
+  Private("1", Event { by, at: Moment.epoch(), deed, remark, aftermath })
 }
 
-// Every line that a user could write about the matches above, whether it's true or not.
-fn possible_lines(by: Str) -> List<Private<Event>> {
+// Says that the games with these numbers went, from those that were waiting in `was`.
+fn dropping(was: Match, numbers: [Int], moved_up: Int = 0) -> Aftermath {
+  Aftermath { dropped: was.numbered_waiting().filter(it => numbers.has(it.number)), moved_up }
+}
+
+// Every line that a user could write about a change to `was`, whether it's true or not.
+fn possible_lines(by: Str, was: Match?) -> List<Private<Event>> {
   var deeds: List<Deed> = [:started, :called_off]
   for number in 0..=4 {
     deeds.extend([:withdrew(number), :confirmed(number), :disputed(number)])
@@ -67,7 +77,20 @@ fn possible_lines(by: Str) -> List<Private<Event>> {
     }
   }
 
-  deeds.map(deed => line(by, deed)) + deeds.map(deed => line(by, deed, has_reason: true))
+  waited = was.map(it => it.numbered_waiting()) else []
+  var choices: List<List<NumberedGame>> = [[]], lines = List<Private<Event>>()
+  for game in waited { choices = choices + choices.map(chosen => chosen + [game]) }
+  for deed in deeds {
+    for dropped in choices {
+      for moved_up in 0..max(1, waited.size) {
+        aftermath = Aftermath { dropped, moved_up }
+        lines.push(line(by, deed, aftermath: aftermath))
+        lines.push(line(by, deed, has_reason: true, aftermath: aftermath))
+      }
+    }
+  }
+
+  lines
 }
 
 fn with_names() -> State {
@@ -102,7 +125,7 @@ fn rule_against(
 
 // Whether the rules let this user turn one match into another.
 fn is_allowed(user_id: Str, was: Match?, now: Match?, role: Role = :regular) -> Bool {
-  possible_lines(user_id).any(it => rule_against(user_id, role, was, now, it) is none)
+  possible_lines(user_id, was).any(it => rule_against(user_id, role, was, now, it) is none)
 }
 
 // Whether they refuse that for its own sake. The rules about history come last, and would otherwise
@@ -314,14 +337,16 @@ test "history has no line for something that didn't happen" {
 // Cy is an owner.
 fn true_lines(user_id: Str, was: Match?, now: Match) -> List<Private<Event>> {
   role = if user_id == "cy" { Role.owner } else { Role.regular }
-  possible_lines(user_id).filter(it => rule_against(user_id, role, was, now, it) is none)
+  possible_lines(user_id, was).filter(it => rule_against(user_id, role, was, now, it) is none)
 }
 
 test "only the line with the right deed, game, number and reason records a change" {
   (entered, other) = (played("w", :white), played("", :black))
   expect true_lines("ann", none, unplayed()) == [line("ann", :started)]
   expect true_lines("ann", between_games(), just_entered()) == [line("ann", :entered(2, entered))]
-  expect true_lines("ann", disputed(), between_games()) == [line("ann", :withdrew(2))]
+  gone = Aftermath { dropped: [NumberedGame { number: 2, game: entered }] }
+  expect true_lines("ann", disputed(), between_games())
+    == [line("ann", :withdrew(2), aftermath: gone)]
   expect true_lines("bo", disputed(), confirmed()) == [line("bo", :confirmed(2))]
   expect true_lines("bo", ann_and_bo(), disputed()) == [line("bo", :disputed(2), has_reason: true)]
   expect true_lines("bo", unplayed(), Match { ..unplayed(), is_called_off: true })
@@ -330,11 +355,11 @@ test "only the line with the right deed, game, number and reason records a chang
   ruling: Deed = :corrected(2, other)
   expect true_lines("cy", disputed(), corrected()) == [line("cy", ruling, has_reason: true)]
   expect true_lines("cy", disputed(), between_games())
-    == [line("cy", :threw_out(2), has_reason: true)]
+    == [line("cy", :threw_out(2), has_reason: true, aftermath: gone)]
   expect true_lines("cy", confirmed(), between_games())
     == [line("cy", :took_back(2), has_reason: true)]
   expect true_lines("cy", disputed(), Match { ..between_games(), is_called_off: true })
-    == [line("cy", :called_off, has_reason: true)]
+    == [line("cy", :called_off, has_reason: true, aftermath: gone)]
 
   // An owner can let a game stand in either way.
   expect true_lines("cy", disputed(), confirmed())
@@ -411,7 +436,8 @@ test "games count together only in order, once, undisputed, and not for whoever 
 
 test "a player can't discard the opponent's game along with their own, or with a confirmation" {
   was = queue(["ann", "bo", "ann"])
-  expect true_lines("ann", was, with_only(was, [0, 1])) == [line("ann", :withdrew(4))]
+  expect true_lines("ann", was, with_only(was, [0, 1]))
+    == [line("ann", :withdrew(4), aftermath: dropping(was, [4]))]
   expect is_refused("ann", was, each(with_only(was, [0, 2]), with_only(was, [0])))
   expect is_refused("bo", was, Match { ..with_counted(was, 1), waiting: was.waiting[1..2] })
 }
@@ -433,6 +459,19 @@ test "no line covers waiting games that are shuffled or repeated" {
   was = queue(["ann", "bo", "ann"])
   now = each(with_only(was, [1, 0, 2]), with_only(was, [0, 1, 1]), with_only(was, [2]))
   expect true_lines(each("ann", "bo", "cy"), was, now).is_empty()
+}
+
+test "only the line that lists each game that went, and counts those that moved up, records a change" {
+  was = queue(["ann", "bo", "ann"])
+  expect true_lines("ann", was, with_only(was, [1, 2]))
+    == [line("ann", :withdrew(2), aftermath: dropping(was, [2], moved_up: 2))]
+  expect true_lines("cy", was, with_only(was, [1]))
+    == [line("cy", :threw_out(2), has_reason: true, aftermath: dropping(was, [2, 4], moved_up: 1))]
+  expect true_lines("cy", was, Match { ..corrected(), waiting: was.waiting[1..2] }) == [
+    line("cy", :corrected(2, played("", :black)), has_reason: true, aftermath: dropping(was, [4])),
+  ]
+  expect true_lines("cy", was, Match { ..between_games(), is_called_off: true })
+    == [line("cy", :called_off, has_reason: true, aftermath: dropping(was, [2, 3, 4]))]
 }
 
 test "a dispute stays with its game, and keeps its reason" {

@@ -32,7 +32,7 @@ pub fn Draft.of(played: Game) -> Draft {
 }
 
 // Returns none until the draft says how the game ended.
-fn Draft.to_game(self) -> Game? {
+pub fn Draft.to_game(self) -> Game? {
   doubles = try Doubles.of(@offers)
   match @answer {
     :unanswered => none

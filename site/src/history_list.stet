@@ -14,6 +14,12 @@ pub view HistoryList(card: MatchCard, lines: List<HistoryLine>) {
           <div>
             <span>"{line.name} {deed_text(card, line)}"</span>
             if line.remark is some(remark) { <q>{remark}</q> }
+            for dropped in line.aftermath.dropped key dropped.number {
+              <small>
+                "{fate(line, dropped.number)}: {wording.account_of(card, dropped.game)}"
+              </small>
+            }
+            if moved_up(line) is some(sentence) { <small>{sentence}</small> }
           </div>
           <RelativeTime at={line.at} is_past={true} class="muted"/>
         </li>
@@ -36,4 +42,19 @@ fn deed_text(card: MatchCard, line: HistoryLine) -> Text {
     :took_back(number) => "took back game {number}."
     :called_off => "called off the match."
   }
+}
+
+fn fate(line: HistoryLine, number: Int) -> Text {
+  match line.deed {
+    :withdrew(own) | :threw_out(own) if own == number => "It was"
+    :called_off => "Game {number} was still waiting"
+    else => "Game {number} went with the ruling"
+  }
+}
+
+fn moved_up(line: HistoryLine) -> Text? {
+  :withdrew(number) | :threw_out(number) = line.deed else return none
+  count = line.aftermath.moved_up
+  if count == 0 { return none }
+  "{wording.games_at_start(number + 1, number + count)} became {wording.games(number, number + count - 1)}."
 }

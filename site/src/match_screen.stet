@@ -37,7 +37,15 @@ view MatchScreen(id: Text) at "/matches/{id}" in Shell {
     </div>
   } else if @card.ruling is some(remark) {
     <div class="alert">
-      <div><strong>"The owner has made a ruling."</strong> <q>{remark}</q></div>
+      <div>
+        <strong>"The owner has made a ruling."</strong>
+        <q>{remark}</q>
+        if @lines.first()?.aftermath.dropped.is_empty() == false {
+          <p>
+            "The history has each game that was thrown out, in case it should be entered again."
+          </p>
+        }
+      </div>
     </div>
   }
   <Scoreboard card={@card}/>

@@ -2,12 +2,14 @@
 import calls { Seen }
 import widgets/dialog
 import ../../share/game { Game }
+import ../../share/sheet { Sheet }
 import ../../src/cards { MatchCard, Version }
 import ../../src/event_row { Remark }
 import ../../src/matches
 import ../../src/rulings
 import ./game_form { Draft, GameForm }
 import ./reason_button { ReasonButton, ReasonField }
+import ./wording
 
 // For the first game that's waiting.
 pub view GameRulings(card: MatchCard, seen: Seen<Version>) {
@@ -26,14 +28,26 @@ pub view GameRulings(card: MatchCard, seen: Seen<Version>) {
       accept="Throw out this game"
       on.decide={await Server.rulings.throw_out(seen, value)}
     >
-      "It won't count, and the players can enter the game afresh."
+      "It won't count, and the players can enter the game afresh. "
+      {later_games(card, card.sheet)}
     </ReasonButton>
   }
+}
+
+// What would become of the later games, if a ruling on the first left this sheet.
+fn later_games(card: MatchCard, ruled: Sheet) -> Text {
+  if card.waiting.size <= 1 { return "" }
+  later = card.waiting[1..]
+  first_lost = later.get(ruled.room_for(later.map(it => it.game)))
+    else return "{wording.games_at_start(later[0].number, later[later.size - 1].number)} will go on waiting."
+  lost = wording.games(first_lost.number, later[later.size - 1].number)
+  "This makes game {first_lost.number} impossible, so {lost} will be thrown out too."
 }
 
 view CorrectionDialog(card: MatchCard, seen: Seen<Version>, on.close) {
   var draft = card.waiting.first().map(it => Draft.of(it.game)) else Draft {}
   var typed = ""
+  live corrected = @draft.to_game().map(played => card.sheet.followed_by([played]))
 
   fn correct(played: Game) {
     reason = Remark.of(@typed)
@@ -53,6 +67,9 @@ view CorrectionDialog(card: MatchCard, seen: Seen<Version>, on.close) {
       draft={edit @draft}
       on.finish={await correct(value)}
     >
+      if card.waiting.size > 1 and @corrected is some(sheet) {
+        <p class="alert later-games" role="status">{later_games(card, sheet)}</p>
+      }
       <ReasonField value={edit @typed}/>
     </GameForm>
   </dialog.AlertDialog>
