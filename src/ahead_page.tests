@@ -69,6 +69,39 @@ test "one player keeps the score all evening, and the other checks it and confir
   })
 }
 
+type Change = confirmed | confirmed_several | disputed | entered | replaced | withdrawn
+
+test "a form that's being filled in outlasts a confirmation or a dispute, and no other change" {
+  (change, is_reloaded) = (each(Change.all), each(false, true))
+  play(() => {
+    board = ann_and_bo(7)
+    board.enter_all([played("", :white), played("", :black)])
+    ann = board.white.open_tab(board.address())
+    for label in ["Ann doubles to 2", "Bo accepts", "Ann won"] { ann.click(label) }
+    left = ann.texts(css(".game-form"))
+
+    (seen, game) = (board.seen(), played("", :black, :gammon))
+    match change {
+      :confirmed => board.black.send(Server.games.confirm(seen, 1))
+      :confirmed_several => board.black.send(Server.games.confirm(seen, 2))
+      :disputed => board.black.send(Server.games.dispute(seen, 2, "No."))
+      :entered => board.black.send(Server.games.enter(seen, game))
+      :replaced => board.white.send(Server.games.replace(seen, 1, game))
+      :withdrawn => board.white.send(Server.games.withdraw(seen, 1))
+    }
+
+    wait(3s)
+    if is_reloaded { ann.reload() }
+    if change is :entered | :replaced | :withdrawn {
+      expect ann.is_disabled("Enter the game") and ann.is_visible("Ann doubles to 2")
+    } else {
+      expect ann.texts(css(".game-form")) == left
+      ann.click("Enter the game")
+      expect board.waiting().last() == played("w", :white) and ann.is_disabled("Enter the game")
+    }
+  })
+}
+
 test "Confirm stops short of a disputed game, which the owner then confirms on its own" {
   play(() => {
     board = five_waiting()

@@ -35,6 +35,7 @@ pub data MatchCard {
   waiting: List<WaitingGame>,
   stage: Stage,
   changed_at: Moment,
+  games_changed_in: Int,
   // The owner's reason, if a ruling was the last change and this person may read it.
   ruling: Text?,
   allowed: List<Action>,
@@ -61,6 +62,7 @@ pub fn card(db: State, user: User, id: Str, saved: Match) -> MatchCard {
     waiting: List.filled_by(saved.waiting.size, i => waiting_game(db, user, id, saved, i)),
     stage: saved.stage(),
     changed_at: saved.changed_at,
+    games_changed_in: saved.games_changed_in,
     ruling: if was_last_disputed { none } else { history.remark_in(db, user, id, saved.revision) },
     allowed: access.allowed(Caller(user), saved),
   }

@@ -7,10 +7,12 @@ import server/scenarios { kill, start, wait }
 import ../share/game { played }
 import ./account { signed_in }
 import ./cafe { Board }
+import ./desk
 import ./games
 import ./main { play_on }
 import ./matches
 import ./ranking
+import ./rulings
 
 with scenarios, test_tabs
 
@@ -55,5 +57,30 @@ test "a game that was waiting or disputed in an old book stays so, with its reas
     kill()
     start([])
     expect board.score() == (3, 0) and board.white.send(Server.matches.mine()).has(mine[0])
+  })
+}
+
+test "a match from an old book goes on with games entered ahead" {
+  play_on_old_book(board => {
+    ann = board.white.open_tab(board.address())
+    for label in ["Bo won", "Enter the game", "Bo doubles to 2", "Ann accepts", "Bo won"] {
+      ann.click(label)
+    }
+
+    expect ann.texts(css(".game-number, .game q")) == ["Game 2", "I never accepted.", "Game 3"]
+    left = ann.texts(css(".game-form"))
+
+    board.black.send(Server.games.confirm(board.seen(), 2))
+    wait(3s)
+    expect ann.texts(css(".score")) == ["3", "0"] and ann.texts(css(".game-form")) == left
+    ann.click("Enter the game")
+    expect board.waiting() == [played("", :black), played("b", :black)]
+
+    owner = signed_in("owner")
+    expect owner.send(Server.rulings.take_back(board.seen(), "Bo asked.")) fails e
+      and e.message == "Settle every game that's waiting first."
+    owner.send(Server.rulings.call_off(board.seen(), "They went home."))
+    expect board.card().stage is :called_off and board.waiting().is_empty()
+    expect owner.send(Server.desk.unsettled()).map(it => it.sheet.length) == [3]
   })
 }

@@ -49,7 +49,7 @@ fn Draft.accepted_count(self) -> Int {
   if @answer is :accepted { @offers.size } else { @offers.size - 1 }
 }
 
-// A draft, and the revision of the match that it's for.
+// A draft, and the match's `games_changed_in` when it was begun.
 data Kept { revision: Int = 0, draft: Draft = Draft {} }
 
 Answer is Json
@@ -57,10 +57,10 @@ Draft is Json
 Kept is Json
 
 // A phone may drop the tab during a game, so the draft is kept on the device. Key this by the
-// match's revision, and it starts over whenever the match changes.
+// match's `games_changed_in`, and it starts over at any change but a confirmation or a dispute.
 pub view NextGameForm(card: MatchCard) {
   live kept = storage.slot("next game in {card.version.id}", Kept {})
-  live kept_draft = if @kept.value.revision == card.version.revision {
+  live kept_draft = if @kept.value.revision == card.games_changed_in {
     @kept.value.draft
   } else {
     Draft {}
@@ -72,11 +72,11 @@ pub view NextGameForm(card: MatchCard) {
     restart on @draft
 
     if @draft != @kept_draft {
-      @kept.set(Kept { revision: card.version.revision, draft: @draft })
+      @kept.set(Kept { revision: card.games_changed_in, draft: @draft })
     }
   }
 
-  // allow(unchecked-edit): by its key, the form starts over whenever the match changes.
+  // allow(unchecked-edit): by its key, the form starts over whenever the games before it change.
   <GameForm
     card={card}
     before={wording.sheet_with(card, card.waiting.size)}

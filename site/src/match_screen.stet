@@ -64,7 +64,7 @@ view MatchScreen(id: Text) at "/matches/{id}" in Shell {
         if @card.allowed.has(:enter) {
           <section class="card stack">
             <h2>"Enter game {@next_number}"</h2>
-            <NextGameForm key={@card.version.revision} card={@card}/>
+            <NextGameForm key={@card.games_changed_in} card={@card}/>
           </section>
         }
       </div>
