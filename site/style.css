@@ -47,7 +47,9 @@ main :is(h1, h3, p, li, q), .result, .alert { overflow-wrap: anywhere }
 
 q { display: block; font-style: italic; white-space: pre-line }
 .house-rules ul { display: grid; gap: 0.4rem; padding-inline-start: 1.2rem; list-style: disc }
-.history small { display: block }
+
+/* The look cuts a list's small print short, and these have to be read to the end. */
+.history .list small, .waiting .list small { display: block; white-space: normal }
 .history time { flex: none; font-size: 0.85em }
 
 .correction { width: 36rem }

@@ -36,6 +36,7 @@ test "one player keeps the score all evening, and the other checks it and confir
     ]
     for i, labels in presses {
       expect ann.is_visible("Enter game {i + 1}")
+      expect ann.is_visible("Game 4 is the Crawford game: no doubling") == (i == 3)
       expect ann.has_text(css("form"), "Nobody may double") == (i == 3)
       expect ann.is_visible("Bo doubles to 2") == (i != 3)
       for label in labels { ann.click(label) }
@@ -61,11 +62,42 @@ test "one player keeps the score all evening, and the other checks it and confir
     ]
     expect bo.count(css(".game small", text: "Entered by Ann · now")) == 5
     expect bo.texts(css(".score")) == ["0", "0"] and bo.texts(css(".count")) == ["1 to confirm"]
+    expect bo.texts(css(".bar p"))
+      == ["The last game is waiting to count", "Unconfirmed: Ann 6, Bo 2"]
     expect bo.is_visible("That would win Ann the match, 6–2.")
     bo.click("Confirm")
     expect bo.is_visible("Ann wins the match") and bo.texts(css(".score")) == ["6", "2"]
+    expect bo.count(css(".unconfirmed")) == 0
     bo.click("History")
     expect bo.texts(css(".history li span"))[0] == "Bo confirmed games 1 to 5."
+  })
+}
+
+test "the first screen and the desk show a match once, with its waiting games" {
+  play(() => {
+    board = ann_and_bo(7)
+    board.enter_all([played("", :white), played("", :white, :gammon)])
+    board.black.send(Server.games.enter(board.seen(), played("", :black)))
+    board.white.send(Server.games.dispute(board.seen(), 3, "No."))
+    board.black.send(Server.games.dispute(board.seen(), 2, "No."))
+
+    (bo, desk) = (board.black.open_tab("/"), signed_in("owner").open_tab("/disputes"))
+    for tab in [bo, desk] {
+      expect tab.texts(css("h3, .tile")) == ["Ann v Bo"]
+      expect prospects(tab) == "1 at 1–0 2 at 3–0 3 at 3–1"
+    }
+
+    expect bo.texts(css(".count")) == ["1 to confirm"]
+    expect desk.texts(css(".count")) == ["1 to settle"]
+
+    // Ann has nothing to answer until Bo's game is first.
+    ann = board.white.open_tab("/")
+    expect ann.count(css("h3, .count")) == 0 and ann.texts(css(".tile .badge")) == ["Disputed"]
+    expect ann.texts(css(".tile li")) == [
+      "Game 1: Ann wins 1 point",
+      "Game 2: Ann wins 2 points with a gammon (disputed)",
+      "Game 3: Bo wins 1 point (disputed)",
+    ]
   })
 }
 

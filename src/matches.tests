@@ -54,6 +54,9 @@ test "a match's screen has the score, and how each game came to it" with test_ta
     expect tab.is_visible("No games count yet.")
 
     board.play([played("wb", :black, :refused), played("", :white), played("w", :black, :gammon)])
+    tab.reload()
+    expect tab.texts(css(".bar p")) == ["Game 4 is the Crawford game: no doubling"]
+
     board.enter(played("", :white, :gammon))
     tab.reload()
     expect tab.texts(css(".score")) == ["1", "6"]
@@ -63,7 +66,7 @@ test "a match's screen has the score, and how each game came to it" with test_ta
       tab.count(css(".point .white")),
       tab.count(css(".point .black")),
     ) == (14, 1, 6)
-    expect tab.is_visible("Game 4 is the Crawford game: no doubling")
+    expect tab.texts(css(".bar p")) == ["Game 5", "Unconfirmed: Ann 3, Bo 6"]
 
     board.black.send(Server.games.confirm(board.seen(), board.first()))
     board.play([played("w", :black)])
@@ -157,6 +160,8 @@ test "the longest names and the longest match fit on a phone" with test_tabs {
     _ = bo.send(Server.account.rename(Edit.of("Bo", "Bo ".repeat(13))))
     board = start_match(ann, bo, 25)
     board.play([played("wb", :black, :refused)])
+    board.enter_all(List.filled(10, played("b", :black, :refused)))
+    bo.send(Server.games.dispute(board.seen(), 9, "No".repeat(250)))
     start_match(bo, ann, 3).play([played("w", :black, :gammon)])
     start_match(bo, ann, 3).enter(played("w", :white))
 
@@ -166,6 +171,14 @@ test "the longest names and the longest match fit on a phone" with test_tabs {
     for address in [board.address(), profile, "/", "/matches", "/ranking", "/doubles"] {
       tab.visit(address)
       expect not tab.overflows_horizontally(css("html"))
+    }
+
+    // Nothing that has to be checked or entered again is cut short.
+    ann.send(Server.games.withdraw(board.seen(), 2))
+    tab.visit(board.address())
+    tab.click("History")
+    for text in [".game:first-child .result small", ".history li:first-child small:first-of-type"] {
+      expect not tab.overflows_horizontally(css(text))
     }
   })
 }

@@ -54,7 +54,7 @@ view OwnMatches(cards: List<MatchCard>, refereed: List<Text>) {
       if cards.is_empty() {
         <p class="empty">"You have no match going. Find an opponent, and set up the board."</p>
       } else {
-        <MatchTiles cards={@others} aria-label="Your matches"/>
+        <MatchTiles cards={@others} lists_waiting={true} aria-label="Your matches"/>
       }
     </section>
   }

@@ -13,6 +13,9 @@ pub view HouseRules(has_referee: Bool) {
         "When someone first comes within a point of winning, nobody may double for one game. That's the Crawford game."
       </li>
       <li>
+        "One player can enter several games, and the other confirm them together afterwards. They count in order."
+      </li>
+      <li>
         if has_referee {
           "A game counts once the opponent or the owner confirms it. The owner settles disputes."
         } else {

@@ -5,7 +5,7 @@ import ../../src/cards { MatchCard }
 import ./pieces { Checker, StageBadge }
 import ./wording
 
-pub view MatchTiles(cards: List<MatchCard>, ...ul) {
+pub view MatchTiles(cards: List<MatchCard>, lists_waiting: Bool = false, ...ul) {
   <ul class="tiles" ...>
     for card in cards key card.version.id {
       <li>
@@ -17,6 +17,7 @@ pub view MatchTiles(cards: List<MatchCard>, ...ul) {
               <strong>"{card.sheet.score(side)}"</strong>
             </span>
           }
+          if lists_waiting and not card.waiting.is_empty() { <WaitingLines card={card}/> }
           <span class="foot">
             if card.stage is :playing and card.sheet.is_crawford_next() {
               <span class="badge primary">"Crawford game"</span>
@@ -31,4 +32,16 @@ pub view MatchTiles(cards: List<MatchCard>, ...ul) {
       </li>
     }
   </ul>
+}
+
+view WaitingLines(card: MatchCard) {
+  <small>"Not counted yet:"</small>
+  <ol class="waiting-lines">
+    for waiting in card.waiting {
+      <li>
+        "Game {waiting.number}: {wording.result_of(card, waiting.game)}"
+        if waiting.is_disputed { <span class="danger">" (disputed)"</span> }
+      </li>
+    }
+  </ol>
 }

@@ -16,6 +16,8 @@
 .who small { color: inherit; opacity: 0.85 }
 
 .bar { max-width: none; margin: 0; padding: 0.4rem 1rem; background: var(--walnut); font-weight: 600; text-align: center }
+.bar p { max-width: none; margin: 0 }
+.unconfirmed { color: var(--point-light); font-style: italic }
 
 .points { display: flex; justify-content: end; gap: 2px; height: var(--reach) }
 .black .points { align-self: end }

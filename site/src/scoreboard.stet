@@ -1,23 +1,35 @@
 // A match's score, drawn as a board. Each player has a point for each that they need, and a checker
 // on those that they've won.
 import ../../share/game { Side }
+import ../../share/sheet { Sheet }
 import ../../src/cards { MatchCard }
 import ./pieces { Checker }
 import ./wording
 
 pub view Scoreboard(card: MatchCard) {
+  live whole = wording.sheet_with(card, card.waiting.size)
+
   <div class="scoreboard">
     <Half card={card} side={:white}/>
-    <p class="bar">{state_of(card)}</p>
+    <div class="bar">
+      <p>{state_of(card, @whole)}</p>
+      if not card.waiting.is_empty() {
+        <p class="unconfirmed">
+          "Unconfirmed: {card.white.name} {@whole.score(:white)}, {card.black.name} {@whole.score(:black)}"
+        </p>
+      }
+    </div>
     <Half card={card} side={:black}/>
   </div>
 }
 
-fn state_of(card: MatchCard) -> Text {
+// `whole` has the waiting games too, since they decide what's played next.
+fn state_of(card: MatchCard, whole: Sheet) -> Text {
   if card.stage is :called_off { return "Called off" }
   if card.sheet.winner() is some(side) { return "{wording.name_on(card, side)} wins the match" }
-  number = card.sheet.games.size + 1
-  if card.sheet.is_crawford_next() {
+  if whole.winner() is not none { return "The last game is waiting to count" }
+  number = whole.games.size + 1
+  if whole.is_crawford_next() {
     "Game {number} is the Crawford game: no doubling"
   } else {
     "Game {number}"
