@@ -4,10 +4,9 @@ import calls { Seen }
 import icons { Icon }
 import json { Json }
 import storage
-import widgets/dialog
 import ../../share/game { Doubles, Game, Side, may_double, stake_after }
 import ../../share/sheet { Sheet }
-import ../../src/cards { MatchCard, WaitingGame }
+import ../../src/cards { MatchCard }
 import ../../src/games
 import ./pieces { Checker, Cube }
 import ./wording
@@ -84,37 +83,6 @@ pub view NextGameForm(card: MatchCard) {
     draft={edit @draft}
     on.finish={await Server.games.enter(Seen.of(card.version), value)}
   />
-}
-
-// For whoever entered a waiting game.
-pub view ReplaceButton(card: MatchCard, waiting: WaitingGame) {
-  var is_open = false
-
-  <button class="small" aria-label="Replace game {waiting.number}" on.click={@is_open = true}>
-    "Replace"
-  </button>
-  if @is_open {
-    <ReplacementDialog card={card} waiting={waiting} on.close={@is_open = false}/>
-  }
-}
-
-view ReplacementDialog(card: MatchCard, waiting: WaitingGame, on.close) {
-  var draft = Draft.of(waiting.game)
-
-  <dialog.AlertDialog aria-label="Replace this game" class="correction" on.close={on.close()}>
-    <header class="row">
-      <h2>"What happened in game {waiting.number}?"</h2>
-      <button class="ghost end" on.click={on.close()}>"Cancel"</button>
-    </header>
-    // allow(unchecked-edit): it's their own game, and the dialog goes if that does.
-    <GameForm
-      card={card}
-      before={wording.sheet_with(card, waiting.number - card.sheet.games.size - 1)}
-      submit="Replace the game"
-      draft={edit @draft}
-      on.finish={await Server.games.replace(Seen.of(card.version), waiting.number, value)}
-    />
-  </dialog.AlertDialog>
 }
 
 // `before` has the games that this one follows. `children` has any further fields, and `submit` is

@@ -5,9 +5,9 @@ import widgets/relative_time { RelativeTime }
 import ../../share/sheet { Sheet }
 import ../../src/cards { MatchCard, Version, WaitingGame }
 import ../../src/games
-import ./game_form { ReplaceButton }
 import ./pieces { Checker }
 import ./reason_button { ReasonButton }
+import ./replacement { ReplaceButton }
 import ./rulings { GameRulings }
 import ./wording
 

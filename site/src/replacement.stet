@@ -1,0 +1,37 @@
+// The button with which a player replaces a waiting game that they entered.
+import calls { Seen }
+import widgets/dialog
+import ../../src/cards { MatchCard, WaitingGame }
+import ../../src/games
+import ./game_form { Draft, GameForm }
+import ./wording
+
+pub view ReplaceButton(card: MatchCard, waiting: WaitingGame) {
+  var is_open = false
+
+  <button class="small" aria-label="Replace game {waiting.number}" on.click={@is_open = true}>
+    "Replace"
+  </button>
+  if @is_open {
+    <ReplacementDialog card={card} waiting={waiting} on.close={@is_open = false}/>
+  }
+}
+
+view ReplacementDialog(card: MatchCard, waiting: WaitingGame, on.close) {
+  var draft = Draft.of(waiting.game)
+
+  <dialog.AlertDialog aria-label="Replace this game" class="correction" on.close={on.close()}>
+    <header class="row">
+      <h2>"Replace game {waiting.number}"</h2>
+      <button class="ghost end" on.click={on.close()}>"Cancel"</button>
+    </header>
+    // allow(unchecked-edit): it's their own game, and the dialog goes if that does.
+    <GameForm
+      card={card}
+      before={wording.sheet_with(card, waiting.number - card.sheet.games.size - 1)}
+      submit="Replace the game"
+      draft={edit @draft}
+      on.finish={await Server.games.replace(Seen.of(card.version), waiting.number, value)}
+    />
+  </dialog.AlertDialog>
+}
