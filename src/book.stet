@@ -16,9 +16,16 @@ type ShortQuery = Query where it.search.size <= 500 and it.filter.size <= 500
 // The last match to change comes first. The query can search by name, and filter by "stage".
 export query page(user: User, db: State, query: Query) -> ServerPage<MatchCard> {
   short = ShortQuery.of(query) else fail calls.invalid("That search is too long.")
-  found = search(db.matches, db.names, short)
-  ids = query.page_of(found)
-  rows = ids.rows.map(id => cards.card(db, user, id, access.any_match(db.matches, id)))
+  found = find_page(db.matches, db.names, short)
+  ServerPage { rows: cards.all(db, user, found.rows), total: found.total, query }
+}
+
+fn find_page(matches: Matches, names: Names, query: ShortQuery) -> ServerPage<(Text, Match)> {
+  claim every (id, saved) in result.rows { matches.row(id) == saved }
+
+  ids = query.page_of(search(matches, names, query))
+  rows =
+    ids.rows.map(id => (id, access.any_match(matches, id) catch _ { panic("it was just found") }))
   ServerPage { rows, total: ids.total, query }
 }
 

@@ -50,16 +50,20 @@ pub fn card(db: State, user: User, id: Str, saved: Match) -> MatchCard {
   claim result.black.name == (db.names.row(saved.black_id) else "")
   claim result.sheet == saved.sheet and result.waiting.size == saved.waiting.size
   claim every i, shown in result.waiting {
-    shown.game == saved.waiting[i].game and shown.number == saved.sheet.games.size + 1 + i
+    shown.game == saved.waiting[i].game
+      and shown.number == saved.sheet.games.size + 1 + i
+      and shown.entered_by.id == saved.waiting[i].entered_by
+      and shown.is_disputed == (saved.waiting[i].disputed_in is not none)
   }
 
+  reasons = reasons_in(db, user, id, saved)
   was_last_disputed = saved.waiting.any(entry => entry.disputed_in == saved.revision)
   MatchCard {
     version: Version { id, revision: saved.revision },
     white: player(db.names, saved.white_id),
     black: player(db.names, saved.black_id),
     sheet: saved.sheet,
-    waiting: List.filled_by(saved.waiting.size, i => waiting_game(db, user, id, saved, i)),
+    waiting: waiting_games(db.names, Caller(user), saved, reasons),
     stage: saved.stage(),
     changed_at: saved.changed_at,
     games_changed_in: saved.games_changed_in,
@@ -68,22 +72,29 @@ pub fn card(db: State, user: User, id: Str, saved: Match) -> MatchCard {
   }
 }
 
-fn waiting_game(db: State, user: User, id: Str, saved: Match, index: Size) -> WaitingGame {
-  entry = saved.waiting[index]
-  WaitingGame {
-    entered_in: entry.entered_in,
-    number: saved.game_number() + index,
-    game: entry.game,
-    entered_by: player(db.names, entry.entered_by),
-    entered_at: entry.entered_at,
-    is_disputed: entry.is_disputed(),
-    reason: if entry.disputed_in is some(revision) {
-      history.remark_in(db, user, id, revision)
-    } else {
-      none
-    },
-    allowed: access.allowed_on(Caller(user), saved, index),
-  }
+pub fn reasons_in(db: State, user: User, id: Str, saved: Match) -> List<Text?> {
+  saved.waiting.map(entry => history.remark_in(db, user, id, try entry.disputed_in))
+}
+
+fn waiting_games(
+  names: Names,
+  caller: Caller,
+  saved: Match,
+  reasons: [Text?],
+) -> List<WaitingGame> {
+  List.filled_by(saved.waiting.size, i => {
+    entry = saved.waiting[i]
+    WaitingGame {
+      entered_in: entry.entered_in,
+      number: saved.game_number() + i,
+      game: entry.game,
+      entered_by: player(names, entry.entered_by),
+      entered_at: entry.entered_at,
+      is_disputed: entry.is_disputed(),
+      reason: reasons[i],
+      allowed: access.allowed_on(caller, saved, i),
+    }
+  })
 }
 
 pub fn all(db: State, user: User, rows: [(Text, Match)]) -> List<MatchCard> {

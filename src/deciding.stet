@@ -1,7 +1,8 @@
 // Proves that a decision is about what the person was looking at. None of this code runs.
 import calls { Seen }
 import server/backend { Tx, User }
-import ../share/sheet { GameNumber }
+import ../share/game { Game }
+import ../share/sheet { GameNumber, is_legal, objection }
 import ./cards { Version }
 import ./games
 import ./match_row { Match }
@@ -12,6 +13,42 @@ import ./state { State }
 pub spec fn as_seen(db: State, seen: Seen<Version>) -> Match? {
   saved = db.matches.row(seen.value.id) else return none
   if saved.revision == seen.value.revision { saved } else { none }
+}
+
+// Whether this user entered that waiting game, and the match would be legal with `instead` in its
+// place.
+pub spec fn may_mend(
+  db: State,
+  seen: Seen<Version>,
+  user_id: Str,
+  number: Int,
+  instead: [Game],
+) -> Bool {
+  was = as_seen(db, seen) else return false
+  (index, waiting) = (number - was.sheet.games.size - 1, was.waiting.map(entry => entry.game))
+  not was.is_called_off
+    and 0 <= index < waiting.size
+    and was.waiting[index].entered_by == user_id
+    and is_legal(
+      was.sheet.length,
+      was.sheet.games + waiting[..index] + instead + waiting[index + 1..],
+    )
+}
+
+// Whether a ruling on the first waiting game left the later ones as they were, as far as the first
+// that couldn't now be played.
+pub spec fn keeps_later_games(before: State, after: State, seen: Seen<Version>) -> Bool {
+  was = as_seen(before, seen) else return false
+  now = after.matches.row(seen.value.id) else return false
+  kept = now.waiting.size
+  kept < was.waiting.size
+    and now.waiting == was.waiting[1..kept + 1]
+    and (was.waiting.get(kept + 1) is not some(lost)
+      or objection(
+        now.sheet.length,
+        now.sheet.games + now.waiting.map(entry => entry.game),
+        lost.game,
+      ) is not none)
 }
 
 // Someone opens a match when the data is `then`, and presses Confirm when it's `now`. If that

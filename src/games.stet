@@ -6,7 +6,7 @@ import ../share/game { Game }
 import ../share/sheet { GameNumber, first_obstacle }
 import ./access
 import ./cards { Version }
-import ./deciding { as_seen }
+import ./deciding { as_seen, may_mend }
 import ./event_row { Aftermath, Deed, Remark }
 import ./history
 import ./match_row { Entry, Match, games_of }
@@ -42,6 +42,7 @@ export mutation replace(
   number: GameNumber,
   game: Game,
 ) {
+  claim succeeds == may_mend(old db, seen, old tx.user_id, number, [game])
   claim if succeeds {
     as_seen(old db, seen) is some(was)
       and db.matches.row(seen.value.id) is some(now)
@@ -59,6 +60,8 @@ export mutation replace(
 }
 
 export mutation withdraw(edit db: State, edit tx: Tx, seen: Seen<Version>, number: GameNumber) {
+  claim succeeds == may_mend(old db, seen, old tx.user_id, number, [])
+
   // The match goes on with the same score, and with all its other waiting games.
   claim if succeeds {
     as_seen(old db, seen) is some(was)

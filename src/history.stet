@@ -7,7 +7,7 @@ import ./account
 import ./cards { Version }
 import ./deciding { as_seen }
 import ./event_row { Aftermath, Deed, Event, Remark }
-import ./history_rules { is_deed_of }
+import ./history_rules { is_aftermath_of, is_deed_of }
 import ./match_row { Match }
 import ./state { State, change_by }
 
@@ -29,13 +29,23 @@ pub fn save(
   // Every caller has to show that the match is still as the person saw it.
   proved require as_seen(db, seen) is not none
 
-  // And that the deed is what was done, which is a step toward the last of `State.rules`.
-  proved require is_deed_of(
-    change_by(tx, as_seen(db, seen), Match { ..changed, revision: changed.revision + 1 }),
-    deed,
-  )
+  // And that the line tells what was done, which is a step toward the last of `State.rules`.
+  proved require if changed.revision < Int.max_value() {
+    is_deed_of(
+      change_by(tx, as_seen(db, seen), Match {
+        ..changed,
+        revision: changed.revision + 1,
+        changed_at: tx.now,
+      }),
+      deed,
+    )
+  }
+
+  proved require is_aftermath_of(change_by(tx, as_seen(db, seen), changed), deed, aftermath)
   claim db.matches.row(seen.value.id) is some(now)
     and is_deed_of(change_by(tx, as_seen(old db, seen), now), deed)
+  claim db.matches.row(seen.value.id) is some(now)
+    and is_aftermath_of(change_by(tx, as_seen(old db, seen), now), deed, aftermath)
   claim db.matches.differs_only_at(old db.matches, seen.value.id)
 
   (id, revision) = (seen.value.id, changed.revision + 1)

@@ -20,14 +20,11 @@ pub fn is_deed_of(change: Change, deed: Deed) -> Bool {
     :started => false
     :entered(number, game) => number == first + waited.size
       and games == had
-      and waiting.last() is some(entry)
-      and is_fresh(change, entry, game)
-      and waiting == waited + [entry]
+      and waiting == waited + [fresh_entry(change, game)]
     :replaced(number, game) => first <= number < first + waited.size
       and waited[number - first].entered_by == change.user_id
       and games == had
-      and swaps_only(waited, waiting, number - first)
-      and is_fresh(change, waiting[number - first], game)
+      and waiting == with_entry(waited, number - first, fresh_entry(change, game))
     :withdrew(number) => first <= number < first + waited.size
       and waited[number - first].entered_by == change.user_id
       and games == had
@@ -38,9 +35,10 @@ pub fn is_deed_of(change: Change, deed: Deed) -> Bool {
     :disputed(number) => first <= number < first + waited.size
       and waited[number - first].disputed_in is none
       and games == had
-      and swaps_only(waited, waiting, number - first)
-      and waiting[number - first]
-        == Entry { ..waited[number - first], disputed_in: change.now.revision }
+      and waiting == with_entry(waited, number - first, Entry {
+        ..waited[number - first],
+        disputed_in: change.now.revision,
+      })
     :corrected(number, game) =>
       number == first and games == had + [game] and rules_on_first(change, waited)
     :threw_out(number) => number == first and games == had and rules_on_first(change, waited)
@@ -53,10 +51,9 @@ pub fn is_deed_of(change: Change, deed: Deed) -> Bool {
   }
 }
 
-// Whether this change is the one that entered `game`.
-fn is_fresh(change: Change, entry: Entry, game: Game) -> Bool {
-  (entry.game, entry.entered_by, entry.entered_in) == (game, change.user_id, change.now.revision)
-    and entry.disputed_in is none
+fn fresh_entry(change: Change, game: Game) -> Entry {
+  now = change.now
+  Entry { game, entered_by: change.user_id, entered_at: now.changed_at, entered_in: now.revision }
 }
 
 fn confirms(was: Match, now: Match, count: Int) -> Bool {
@@ -65,8 +62,8 @@ fn confirms(was: Match, now: Match, count: Int) -> Bool {
     and now.waiting == was.waiting[count..]
 }
 
-fn swaps_only(waited: [Entry], waiting: [Entry], index: Int) -> Bool {
-  waiting.size == waited.size and every i, entry in waited { i == index or waiting[i] == entry }
+fn with_entry(entries: [Entry], index: Int, entry: Entry) -> List<Entry> {
+  entries[..index] + [entry] + entries[index + 1..]
 }
 
 // The games after the first go on waiting as they were, up to any that went with the ruling.

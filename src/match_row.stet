@@ -90,7 +90,11 @@ pub fn Match.has_acted(self, id: Str) -> Bool {
 pub fn Match.game_number(self) -> Int { @sheet.games.size + 1 }
 
 // Where that game is among the waiting ones, if it's one of them.
-pub fn Match.index_of(self, number: GameNumber) -> Int { number - @game_number() }
+pub fn Match.index_of(self, number: GameNumber) -> Int {
+  claim number == @sheet.games.size + 1 + result
+
+  number - @game_number()
+}
 
 pub fn Match.numbered_waiting(self) -> List<NumberedGame> {
   List.filled_by(@waiting.size, i => NumberedGame {
@@ -99,7 +103,12 @@ pub fn Match.numbered_waiting(self) -> List<NumberedGame> {
   })
 }
 
-pub fn Match.sheet_if_all_count(self) -> Sheet { @sheet.followed_by(games_of(@waiting)) }
+pub fn Match.sheet_if_all_count(self) -> Sheet {
+  claim result.length == @sheet.length
+  claim result.games == @sheet.games + @waiting.map(entry => entry.game)
+
+  @sheet.followed_by(games_of(@waiting))
+}
 
 pub type Stage = playing | waiting | disputed | finished | called_off
 

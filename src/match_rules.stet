@@ -72,7 +72,9 @@ pub fn Change.keeps_counted_games(self) -> Bool {
 pub fn Change.remembers_who_acted(self) -> Bool {
   was = @was else return not @now.has_white_acted and not @now.has_black_acted
   confirms = @now.sheet.games.size > was.sheet.games.size
-  enters_or_disputes = @now.waiting.any(entry => not was.waiting.has(entry))
+
+  // Every other change to the waiting games leaves fewer of them.
+  enters_or_disputes = not @now.waiting.is_empty() and @now.waiting.size >= was.waiting.size
   acts = confirms or enters_or_disputes
   @now.has_white_acted == (was.has_white_acted or (acts and @user_id == was.white_id))
     and @now.has_black_acted == (was.has_black_acted or (acts and @user_id == was.black_id))

@@ -13,6 +13,7 @@ import ./desk
 import ./event_row { Event, Remark }
 import ./games
 import ./history
+import ./match_row { Match }
 import ./matches
 import ./players
 import ./ranking
@@ -45,6 +46,28 @@ fn Rewrite.is_secret_from(self, db: State, user: User) -> Bool {
     and user.role < Role.owner.rank()
 }
 
+// A card has nothing from the history but what `remark_in` gives.
+proof fn keeps_cards(was: State, now: State, user: User) {
+  require identical(was.names, now.names) and identical(was.matches, now.matches)
+  require every id: Text {
+    every revision: Int {
+      history.remark_in(was, user, id, revision) == history.remark_in(now, user, id, revision)
+    }
+  }
+
+  claim every id: Text {
+    if was.matches.row(id) is some(saved) {
+      identical(cards.card(was, user, id, saved), cards.card(now, user, id, saved))
+    }
+  }
+
+  prove every id: Text {
+    every saved: Match {
+      identical(cards.reasons_in(was, user, id, saved), cards.reasons_in(now, user, id, saved))
+    }
+  }
+}
+
 // Whether an outsider gets the same reply or refusal after the rewrite.
 fn is_hidden<T: Owned, E: Owned>(
   edit db: State,
@@ -55,7 +78,9 @@ fn is_hidden<T: Owned, E: Owned>(
   if not rewrite.is_secret_from(db, user) { return proof_only(true) }
 
   before = outcome(() => query(db))
+  spec was = db
   rewrite.apply(edit db)
+  proof keeps_cards(was, db, user)
   after = outcome(() => query(db))
   proof_only(identical(before, after))
 }
@@ -125,7 +150,9 @@ pub fn profile_tells_nothing(
 
   before = outcome(() => players.profile(user, db, id))
   cards_before = cards.all(db, user, players.latest_few(db.matches, id))
+  spec was = db
   rewrite.apply(edit db)
+  proof keeps_cards(was, db, user)
   after = outcome(() => players.profile(user, db, id))
   cards_after = cards.all(db, user, players.latest_few(db.matches, id))
 

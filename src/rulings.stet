@@ -7,7 +7,7 @@ import ../share/game { Game }
 import ../share/sheet { Sheet }
 import ./access
 import ./cards { Version }
-import ./deciding { as_seen }
+import ./deciding { as_seen, keeps_later_games }
 import ./event_row { Aftermath, Deed, Remark }
 import ./history
 import ./match_row { Entry, Match, games_of }
@@ -26,6 +26,8 @@ export mutation correct(
       and db.matches.row(seen.value.id)?.sheet.games == was.sheet.games + [game]
   }
 
+  claim if succeeds { keeps_later_games(old db, db, seen) }
+
   saved = access.match_to_change(db, tx, seen, :correct)
   sheet = saved.sheet.with_game(game) catch objection { fail calls.invalid(objection.message) }
   changed = Match { ..saved, sheet, waiting: still_possible(sheet, saved.waiting[1..]) }
@@ -42,6 +44,8 @@ export mutation throw_out(edit db: State, edit tx: Tx, seen: Seen<Version>, reas
       and now.sheet == was.sheet
       and not now.is_called_off
   }
+
+  claim if succeeds { keeps_later_games(old db, db, seen) }
 
   saved = access.match_to_change(db, tx, seen, :throw_out)
   changed = Match { ..saved, waiting: still_possible(saved.sheet, saved.waiting[1..]) }
@@ -72,7 +76,9 @@ export mutation take_back(edit db: State, edit tx: Tx, seen: Seen<Version>, reas
 }
 
 export mutation call_off(edit db: State, edit tx: Tx, seen: Seen<Version>, reason: Remark) {
-  claim if succeeds { db.matches.row(seen.value.id)?.is_called_off == true }
+  claim if succeeds {
+    db.matches.row(seen.value.id) is some(now) and now.is_called_off and now.waiting.is_empty()
+  }
 
   saved = access.match_to_change(db, tx, seen, :call_off)
   changed = Match { ..saved, waiting: [], is_called_off: true }
