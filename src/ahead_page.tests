@@ -396,3 +396,14 @@ test "calling a match off drops every waiting game, and the history says which" 
       ]
   })
 }
+
+test "all 49 games of the longest match can wait, and be confirmed with one press" {
+  play(() => {
+    board = ann_and_bo(25)
+    board.enter_all(List.filled_by(49, i => played("", if i % 2 == 0 { :white } else { :black })))
+    bo = board.black.open_tab("/")
+    expect bo.count(css(".game")) == 49 and prospects(bo).ends_with("48 at 24–24 49 at 25–24")
+    bo.click("Confirm")
+    expect board.score() == (25, 24) and board.card().stage is :finished
+  })
+}
