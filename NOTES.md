@@ -46,7 +46,7 @@ None.
 - Either player can enter the next game while others wait, even disputed ones. Waiting games keep their order, and a new one is checked as if they all counted. So it can't be doubled if it would be the Crawford game, and none can be entered once they would end the match.
 - A game's form is kept on the device as it's filled in, until the player signs out or the match changes. Confirming or disputing a game doesn't clear it.
 - One press confirms every waiting game up to a chosen one, and the page begins with all that the person can confirm. It's refused whole if it includes a game that they entered. A disputed game can only be confirmed on its own, when it's first.
-- If a match has changed since the page first offered Confirm, the first press is stopped, and asks for another look.
+- If a match has changed since the page first offered Confirm, even by another game being entered, the first press is stopped, and asks for another look.
 - A player can dispute any waiting game that the opponent entered, and can still confirm it afterwards. Each dispute has its own reason, which stays with its game when that moves up.
 - Whoever entered a waiting game can withdraw it, and the later ones move up. The page asks first if there are any. They can also replace it where it stands, even with the same result, and it then waits afresh, undisputed. Either is refused if it would make a waiting game impossible, and the refusal names the first such game by its present number.
 - An owner corrects or throws out only the first waiting game. Later games go on waiting, with their disputes. If the ruling makes one impossible, that game and all after it are thrown out too, and the owner is shown which before deciding.
@@ -77,4 +77,5 @@ None.
 - In a match that was started before the app kept track of who has acted, only what's been done since stops a player from calling it off.
 - Anyone with an email address may join. So someone with two accounts can confirm their own games and top the ranking, and an owner can rule on their own match from a second one. Made-up matches have to be called off one at a time.
 - Only an account's unfinished matches are limited. A script can add finished matches, or lines to a match's history, until it's disabled or the server's memory is full, and nothing is ever deleted.
+- A match can have up to 49 waiting games, and the first screen and the desk list them all. So someone who starts their 100 matches with one player can make that player's first screen very long, until an owner calls them off.
 - Letters of different alphabets are different in a name. "Аnn" with a Cyrillic А is accepted beside "Ann", and looks the same.

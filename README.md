@@ -1,6 +1,6 @@
 # Backgammon Café
 
-A café's match book. Regulars play matches to a set number of points, enter each game with its doubles, and confirm each other's entries. The app keeps the score, bars doubling in the Crawford game, ranks players by matches won, and shows who profits from accepting or refusing a double. The owner settles disputes. NOTES.md has the rules and the known limits.
+A café's match book. Regulars play matches to a set number of points, enter each game with its doubles, and confirm each other's entries. One player can keep the score all evening, and the other confirm it afterwards with one press. The app keeps the score, bars doubling in the Crawford game, ranks players by matches won, and shows who profits from accepting or refusing a double. The owner settles disputes. NOTES.md has the rules and the known limits.
 
 ## Starting it
 It's written in Stet, and its tests and `stet run` need Node 22.15 or later.
@@ -34,35 +34,38 @@ The proofs are about the server and the rules in share/, and about calls that re
 - A player's screen is sent that same record. The place shown there, and its lists of rivals, games and matches, are only tested.
 
 **Every change that the server can save:**
-- A game counts only when the opponent confirms just what was entered, or an owner who isn't playing confirms or corrects it. That uses the entry up.
-- Only a match's players enter games, each in their own name. A player can't alter an entry or discard the opponent's, and only the opponent can dispute it.
-- Only an owner who isn't playing takes back a game, which is the last, or calls off a match that has one. A match that's called off never changes again, and no match changes its players or length.
+- Waiting games keep their order, and count in it. A game counts only when the opponent confirms just what was entered, or an owner who isn't playing confirms or corrects it. That uses the entry up. A disputed game never counts together with another.
+- Only a match's players enter games, each in their own name. A player can replace or withdraw only their own, and can't alter or discard the opponent's. Only the opponent can dispute a game, and the dispute stays with it until it counts, goes or is replaced.
+- Only an owner who isn't playing takes back a game, which is the last and has none waiting after it, or calls off a match that has one. A match that's called off never changes again, and no match changes its players or length.
 - A player can't call off a match once their opponent has entered, confirmed or disputed a game in it, whatever became of that game. That covers what's been done since the app began to keep track.
-- Each change raises the match's revision by one, and adds one line to its history. The line belongs to that match, and has the right person, time, deed, game and game's number. It has a reason exactly when it's a dispute or a ruling, though it's only tested that the reason is the one that was typed. No other line is added, and none is edited or removed.
+- Each change raises the match's revision by one, and adds one line to its history. The line belongs to that match, and has the right person, time, deed, game and game's number. It lists just the waiting games that were withdrawn, thrown out or called off, and says how many moved up. It has a reason exactly when it's a dispute or a ruling, though it's only tested that the reason is the one that was typed. No other line is added, and none is edited or removed.
 
 These are checked again as each change is saved. They say nothing of rows that an earlier release saved.
 
 **Decisions:**
 - Each of today's mutations changes a match only at the revision that the request names, and so will any new one that saves through history.save.
-- If Confirm works, it adds the game that the person was sent to the sheet that they were sent, and sending it again fails. The sheet comes with each side's own name. That the page draws that game, sends back its revision, and stops a press just after a change, is only tested.
-- Starting a match saves the opponent and the length that were asked for. Disputing, withdrawing or throwing out a game never changes the score.
-- An entry, a confirmation or a player's calling off is accepted exactly when it's allowed and up to date. An entry or a correction saves the game that was sent. That the other actions are accepted when they should be is only tested.
+- If Confirm works, it adds the games that the person was sent, up to the chosen one, to the sheet that they were sent, and sending it again fails. The sheet comes with each side's own name. That the page draws those games, sends back their revision and the chosen number, and stops a press just after a change, is only tested.
+- Starting a match saves the opponent and the length that were asked for. Disputing, replacing, withdrawing or throwing out a game never changes the score.
+- An entry, a replacement, a withdrawal, a confirmation or a player's calling off is accepted exactly when it's allowed and up to date. For the first three, that includes leaving a legal match if every waiting game counted. An entry, a replacement or a correction saves the game that was sent. That the other actions are accepted when they should be, and that a refusal names the right game, is only tested.
+- After a correction or a throwing out, the later games go on waiting as they were, up to the first that has become impossible. That the owner is shown the same games beforehand is only tested.
 
 **What's said in a dispute:**
 - Apart from the rules above, only one function can open a line of history. It takes the signed-in user, whom a query can't make up, and opens the line exactly for that match's players and the owners.
 - For anyone else, rewriting a line changes no reply and no refusal about a match, the match book, the desk, the ranking or a player. The history's own query sends only lines that the user may open.
 - The reason for a dispute or a ruling makes no difference to any table but the history, and the mutations that take one write nothing to the log.
 
-The last two cover the exports named in src/privacy.stet, so a new one has to be added there. One that isn't could leak a reason, or test a guess at one, since lines can be compared without opening them. They don't cover timing. Anyone can see that a game is disputed, and how many changes a match has had.
+The last two cover the exports named in src/privacy.stet, so a new one has to be added there. One that isn't could leak a reason, or test a guess at one, since lines can be compared without opening them. They don't cover timing. Anyone can see that a game is disputed, how many changes a match has had, and which of them entered each waiting game.
 
 **Roles:** apart from the owner whom the settings add, only one function sets a role, and only for a caller who is an owner.
 
 ## What's checked as it runs
 - Whenever a game is made, received or read back: players take turns with the cube, up to 64, and a refused double is won by whoever offered it.
+- Whenever a match is made, changed or read back: its counted games, followed by its waiting ones, make a legal match.
 - On every change: only an owner sets a role, only staff set someone else's name, a new name is legible and isn't like another's, everyone who has a match has a name, and nobody starts more than 100 unfinished matches.
 
 ## What's only tested
 - Players' rivals and lists, the badges, and that a history is shown whole and in order. src/model.tests compares these, and which actions are accepted, with a paper match book over generated evenings.
+- That a waiting game is shown with its own dispute's reason, and that a book from before several games could wait opens with its disputes. src/old_book/ is one that that release saved.
 - Which names count as alike.
 - That no screen or refusal promises an owner's help with a match in which every owner is playing. Unless the match is called off, the function that decides it is proved to say yes exactly when one of the accounts that it's given could rule.
 - Rematches, the match book's search, and the order of names in a tie.
@@ -77,7 +80,7 @@ The last two cover the exports named in src/privacy.stet, so a new one has to be
 - share/doubling_spec.stet, and standings_spec.stet, deciding.stet and privacy.stet in src/, are only for proofs. proofs/ keeps the ones that took a long search.
 - site/ is the page, which starts in site/src/app.stet.
 
-The page uses Stet's look, data_table, dialog, combobox, menus, toasts, relative_time, avatar and icons. It leaves out tabs, since each section is a screen with its own address, and drafts.Autosave, since a game's form is a row of presses and not fields, so a storage slot keeps it. Stet has no part for charts, so the scoreboard and the bars are drawn here.
+The page uses Stet's look, data_table, dialog, combobox, menus, toasts, relative_time, avatar and icons. It leaves out tabs, since each section is a screen with its own address, and drafts.Autosave, since a game's form is a row of presses and not fields, so a storage slot keeps it. The waiting games are a list and not a data_table, since a reason and the buttons need a row's whole width on a phone. Stet has no part for charts, so the scoreboard and the bars are drawn here.
 
 ## Putting it online
 Stet's pages are experimental, and `stet doc KNOWN.pages` lists their known bugs.
