@@ -1,7 +1,7 @@
 # Notes
 
 ## Open questions about the spec
-None.
+- Should a regular be able to search the reasons in other people's matches? The ticket "Find a match by what was said in it" has the search look at reasons, and doesn't say whose. But what was said is only for a match's two players and the owners, and the form that takes a reason promises that. So an owner searches every reason, and anyone else, staff included, only those in their own matches.
 
 ## Rules that must always hold
 
@@ -29,10 +29,14 @@ None.
 - A match's players and length never change, and a match that's called off stays that way.
 - Everything that's done to a match goes in its history, which is never rewritten. Each line says truly who did what to which game, and when, and there's none for anything else.
 
+### Searching the match book
+- A search lists each match once, and its count is the number of matches on all its pages.
+- A match whose players' names hold every word of a search is found, whoever is searching.
+
 ### Who sees and does what
 - **A visitor** sees no match and no name. They can join, sign in or reset their password.
 - **A regular** sees everyone's name, every score sheet, the ranking and the figures for doubles. They start their own matches, and in those they enter, replace, withdraw, confirm and dispute games.
-- A match's history, with what was said in a dispute, is only for its two players and the owners.
+- A match's history, with what was said in a dispute, is only for its two players and the owners. Nobody else can learn of it from a search's rows, count or pages.
 - **Staff** are regulars who can also see email addresses, invite regulars, and disable or enable them, even one whom an owner disabled. They have no say in a match.
 - **An owner** can do all that staff can, gives out roles, and confirms, corrects or throws out games in other people's matches.
 - Nobody changes their own role or disables themselves, so an owner is always left. A new role applies from the next request.
@@ -65,7 +69,9 @@ None.
 - In a gain, each of the two results counts only up to the points that its winner still needed, at the score before that game. So a lost game shows 0 when refusing would have lost the match too. The doubles screen and a player's screen say so.
 - A score can pass the match's length, so a match to 5 can end 8–3. The score sheet, the points in games with an accepted double, and what refusals paid and collected all use the whole 8.
 - Players who have won as many matches share a place. Among them, whoever has lost fewer is listed first. A player is ranked once they have a game that counts.
-- A search of the match book can be up to 500 bytes long.
+- A search of the match book can be up to 500 bytes long. Each of its words has to be in a player's name, or in one of the match's reasons that the person may read, and they needn't be in the same place. Capitals and accents are ignored, and part of a word will do.
+- A reason is what someone typed to dispute, correct, throw out or take back a game, or to call off a match. It can be found for good, whatever becomes of its game or its match. The app's own wording isn't searched, and nor is the name of an owner who gave a reason.
+- A row of the match book shows the newest reason that the person may read and that holds any of the words, even one that's in a name too. It's shown whole, with the present name of whoever gave it. With no such reason, or an empty search, the row shows none.
 - A player's screen lists the latest 100 games in which they faced a double. Their totals cover every game.
 - Nobody can take a name that differs from another's only in capitals, spacing, hidden characters or the form of a letter, such as a wide "Ａ". Anyone can change their own.
 - A name has to show something, and can't hold a control character or a mark that changes the text's direction.
