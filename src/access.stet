@@ -83,18 +83,17 @@ pub fn latest_of(matches: Matches, player_id: Str) -> List<(Text, Match)> {
   oldest_first.reversed()
 }
 
-// The ids of the matches that are wanted, with the last one that changed first.
-pub fn find_matches(matches: Matches, is_wanted: fn(Match) -> Bool) -> List<Text> {
-  var ids = List<Text>()
-  for row in matches.all_by(it => it.changed_at).reversed() {
-    if is_wanted(row.value()) { ids.push(row.key()) }
-  }
-
-  ids
+// The id of every match, with the last one that changed first.
+pub fn newest_first(matches: Matches) -> List<Text> {
+  matches.all_by(it => it.changed_at).reversed().keys()
 }
 
 pub fn latest_finished(db: State, count: Size) -> List<(Text, Match)> {
   db.matches.all_by(it => it.finished_at).reversed().limit(count).to_list()
+}
+
+pub fn may_read_history(user: User, saved: Match) -> Bool {
+  part_in(saved, Caller(user)) is not :onlooker
 }
 
 // Returns none unless the user may read this line of history, whose `owner` is its match's id. It
@@ -109,7 +108,7 @@ pub fn event(db: State, user: User, stored: Private<Event>) -> read Event? {
         or user.role >= Role.owner.rank()))
 
   saved = try db.matches.get(stored.owner)
-  if part_in(saved, Caller(user)) is :onlooker { return none }
+  if not may_read_history(user, saved) { return none }
   stored.read(private_rows.read_as(stored.owner))
 }
 

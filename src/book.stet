@@ -6,6 +6,7 @@ import server/backend { User }
 import ./access
 import ./account
 import ./cards { MatchCard }
+import ./history
 import ./match_row { Match }
 import ./state { Matches, Names, State }
 
@@ -13,28 +14,34 @@ import ./state { Matches, Names, State }
 // match. This has room for two of the longest names in any script, and every state.
 type ShortQuery = Query where it.search.size <= 500 and it.filter.size <= 500
 
-// The last match to change comes first. The query can search by name, and filter by "stage".
+// The last match to change comes first. The query can search names and reasons, and filter by
+// "stage".
 export query page(user: User, db: State, query: Query) -> ServerPage<MatchCard> {
   short = ShortQuery.of(query) else fail calls.invalid("That search is too long.")
-  found = find_page(db.matches, db.names, short)
-  ServerPage { rows: cards.all(db, user, found.rows), total: found.total, query }
-}
-
-fn find_page(matches: Matches, names: Names, query: ShortQuery) -> ServerPage<(Text, Match)> {
-  claim every (id, saved) in result.rows { matches.row(id) == saved }
-
-  ids = query.page_of(search(matches, names, query))
-  rows =
-    ids.rows.map(id => (id, access.any_match(matches, id) catch _ { panic("it was just found") }))
+  ids = short.page_of(search(db, user, short.search_words(), short.filter_values("stage")))
+  rows = ids.rows.map(id => cards.card(db, user, id, listed(db.matches, id)))
   ServerPage { rows, total: ids.total, query }
 }
 
-fn search(matches: Matches, names: Names, query: ShortQuery) -> List<Text> {
-  (words, stages) = (query.search_words(), query.filter_values("stage"))
-  access.find_matches(matches, saved => {
-    (stages.is_empty() or stages.has(saved.stage().name))
-      and words.all(word => has_name(names, saved, word))
+fn search(db: State, user: User, words: [Text], stages: [Text]) -> List<Text> {
+  access.newest_first(db.matches).filter(id => {
+    saved = listed(db.matches, id)
+    (stages.is_empty() or stages.has(saved.stage().name)) and has_words(db, user, id, saved, words)
   })
+}
+
+fn listed(matches: Matches, id: Str) -> Match {
+  access.any_match(matches, id) catch _ { panic("it was just found") }
+}
+
+fn has_words(db: State, user: User, id: Str, saved: Match, words: [Text]) -> Bool {
+  first = words.find_where(word => not has_name(db.names, saved, word)) else return true
+
+  // The words are folded already, and each reason is folded once for them all.
+  said = history.reasons(db, user, id, saved).map(reason => text_search.fold(reason.text))
+  words[first..].all(
+    word => said.any(text => text.contains(word)) or has_name(db.names, saved, word)
+  )
 }
 
 fn has_name(names: Names, saved: Match, word: Str) -> Bool {

@@ -70,6 +70,29 @@ pub fn remark_in(db: State, user: User, id: Str, revision: Int) -> Text? {
   try access.event(db, user, stored)?.remark
 }
 
+// What someone typed with a dispute or a ruling, and their name.
+pub data Reason { name: Text, text: Text }
+
+// Every reason that has been given in a match, with the newest first, if the user may read them.
+pub fn reasons(db: State, user: User, id: Str, saved: Match) -> List<Reason> {
+  // This spares a regular's search from going through other people's lines.
+  if not access.may_read_history(user, saved) { return [] }
+
+  var found = List<Reason>()
+  for revision in reverse 0..=saved.revision {
+    if reason_in(db, user, id, revision) is some(reason) { found.push(reason) }
+  }
+
+  found
+}
+
+pub fn reason_in(db: State, user: User, id: Str, revision: Int) -> Reason? {
+  stored = try db.history.get((id, revision))
+  event = try access.event(db, user, stored)
+  text = try event.remark
+  Reason { name: account.name_of(db.names, event.by), text }
+}
+
 pub data HistoryLine {
   key revision: Int,
   name: Text,

@@ -8,6 +8,7 @@ import ./games
 import ./main { play }
 import ./people { invited }
 import ./rulings
+import ./search { count_found }
 
 with scenarios
 
@@ -89,6 +90,7 @@ test "nobody else can tell what was said in a dispute" {
     for outsider in [cy, di] {
       expect outsider.send(replacing) fails e and e.kind is :forbidden
       expect outsider.send(correcting) fails e and e.kind is :forbidden
+      expect ["twice", "won", "bo twice", "bo"].map(it => count_found(outsider, it)) == [0, 0, 0, 1]
     }
   })
 }

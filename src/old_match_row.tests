@@ -21,7 +21,7 @@ const second_file: [u8] = embed "old_book/state.1"
 const end_file: [u8] = embed "old_book/state.end"
 
 // The scene is given the match to 7.
-fn play_on_old_book(scene: fn(Board)) {
+pub fn play_on_old_book(scene: fn(Board)) {
   files: [(Str, [u8])] = [
     ("data/state.0", first_file),
     ("data/state.1", second_file),
