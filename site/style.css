@@ -52,6 +52,12 @@ q { display: block; font-style: italic; white-space: pre-line }
 .history .list small, .waiting .list small { display: block; white-space: normal }
 .history time { flex: none; font-size: 0.85em }
 
+/* The match book's cells keep to one line, but a reason wraps, and the score stays beside the names. */
+.found-reason { margin-block: 0.2rem; font-weight: 400; white-space: normal }
+.found-reason q { display: inline }
+tr:has(.found-reason) > td { align-self: baseline; vertical-align: baseline }
+td:has(.found-reason) { padding-block-start: 0.3rem }
+
 .correction { width: 36rem }
 
 .count {

@@ -6,7 +6,7 @@ import server/backend { User }
 import ./access
 import ./account
 import ./cards { MatchCard }
-import ./history
+import ./history { Reason }
 import ./match_row { Match }
 import ./state { Matches, Names, State }
 
@@ -14,13 +14,29 @@ import ./state { Matches, Names, State }
 // match. This has room for two of the longest names in any script, and every state.
 type ShortQuery = Query where it.search.size <= 500 and it.filter.size <= 500
 
+// A match in the book, and the newest of its reasons that holds any of the search's words.
+pub data Listing { card: MatchCard, reason: Reason? }
+
 // The last match to change comes first. The query can search names and reasons, and filter by
 // "stage".
-export query page(user: User, db: State, query: Query) -> ServerPage<MatchCard> {
+export query page(user: User, db: State, query: Query) -> ServerPage<Listing> {
   short = ShortQuery.of(query) else fail calls.invalid("That search is too long.")
-  ids = short.page_of(search(db, user, short.search_words(), short.filter_values("stage")))
-  rows = ids.rows.map(id => cards.card(db, user, id, listed(db.matches, id)))
-  ServerPage { rows, total: ids.total, query }
+  words = short.search_words()
+  ids = short.page_of(search(db, user, words, short.filter_values("stage")))
+  ServerPage { rows: ids.rows.map(id => listing(db, user, id, words)), total: ids.total, query }
+}
+
+fn listing(db: State, user: User, id: Str, words: [Text]) -> Listing {
+  saved = listed(db.matches, id)
+  Listing { card: cards.card(db, user, id, saved), reason: newest_with(db, user, id, saved, words) }
+}
+
+fn newest_with(db: State, user: User, id: Str, saved: Match, words: [Text]) -> Reason? {
+  if words.is_empty() { return none }
+  history.reasons(db, user, id, saved).first_where(reason => {
+    said = text_search.fold(reason.text)
+    words.any(word => said.contains(word))
+  })
 }
 
 fn search(db: State, user: User, words: [Text], stages: [Text]) -> List<Text> {

@@ -39,7 +39,7 @@ test "the second page starts where the first ends, and a match moves up when it'
     wait(1m)
     boards[1].enter(played("", :white))
     pages = [1, 2].map(page => ann.send(Server.book.page(Query { page, page_size: 3 })))
-    expect pages.map(it => it.rows.map(card => Int(card.sheet.length))) == [[2, 5, 4], [3, 1]]
+    expect pages.map(it => it.rows.map(row => Int(row.card.sheet.length))) == [[2, 5, 4], [3, 1]]
     expect pages[1].total == 5
   })
 }

@@ -2,8 +2,7 @@
 import fields
 import locale
 import extra/data_table { FilterOption, Query }
-import ../../src/book
-import ../../src/cards { MatchCard }
+import ../../src/book { Listing }
 import ../../src/match_row { Stage }
 import ./new_match { NewMatchButton }
 import ./pieces { StageBadge }
@@ -13,6 +12,8 @@ import ./wording
 data Row {
   id: Text,
   players: Text,
+  reason: Text,  // Empty if there's none to show.
+  given_by: Text,
   score: Text,
   length: Int,
   winner: Text,
@@ -22,11 +23,14 @@ data Row {
 
 Row is fields.Fields
 
-fn Row.new(card: MatchCard) -> Row {
+fn Row.new(listing: Listing) -> Row {
+  Listing { card, reason } = listing
   winner = if card.stage is :finished { card.sheet.winner() } else { none }
   Row {
     id: card.version.id,
     players: wording.pairing(card),
+    reason: reason?.text else "",
+    given_by: reason?.name else "",
     score: wording.score_of(card),
     length: card.sheet.length,
     winner: winner.map(side => wording.name_on(card, side)) else "",
@@ -63,7 +67,7 @@ view BookScreen(
   })
 
   live table = data_table.table(
-    @found.rows.map(card => Row(card)),
+    @found.rows.map(listing => Row(listing)),
     row => row.id,
     columns(),
     @query,
@@ -78,10 +82,16 @@ view BookScreen(
     <h1>"Match book"</h1>
     <NewMatchButton/>
   </header>
+  <p class="muted">"Search by name, or by a reason. Only a match's players and the owner can search its reasons."</p>
   <data_table.DataTable table={@table} label="Matches" empty="No match has been started yet.">
     view cell(row, field) {
       match field {
-        "players" => <a class="row-link" href="/matches/{row.id}">{row.players}</a>
+        "players" => {
+          <a class="row-link" href="/matches/{row.id}">{row.players}</a>
+          if not row.reason.is_empty() {
+            <p class="found-reason"><span class="muted">"{row.given_by}: "</span><q>{row.reason}</q></p>
+          }
+        }
         "stage" => if Stage.from_name(row.stage) is some(stage) { <StageBadge stage={stage}/> }
         "changed_at" => "{locale.moment_date(row.changed_at)}"
         else => "{@table.cell_text(row, field)}"
