@@ -2,11 +2,13 @@
 // book is written from NOTES.md, and calls none of the server's rules or sums.
 import calls { Seen }
 import sim
+import extra/data_table { Query }
 import server/scenarios { TestClient, kill, start, wait }
 import ../share/doubling { Figures }
 import ../share/game { Ending, Game, Side, played }
 import ./access { Action }
 import ./account { joined, signed_in }
+import ./book
 import ./cards { Version }
 import ./desk
 import ./event_row { Aftermath, Deed, NumberedGame }
@@ -23,7 +25,7 @@ import ./rulings
 
 type Person = ann | bo | cy | owner
 
-data Note { by: Person, deed: Deed, aftermath: Aftermath = Aftermath {} }
+data Note { by: Person, deed: Deed, aftermath: Aftermath = Aftermath {}, reason: Text? = none }
 
 // `note` is the one that entered it.
 data Unconfirmed { by: Person, game: Game, note: Int, is_disputed: Bool = false }
@@ -171,6 +173,16 @@ fn Page.aftermath(self, after: Page, deed: Deed) -> Aftermath {
   found
 }
 
+fn plain(text: Str) -> Text { text.replace("é", "e").replace("É", "e").lower_ascii() }
+
+fn Note.says(self, word: Str) -> Bool {
+  @reason is some(said) and plain(said).contains(plain(word))
+}
+
+fn Page.names(self, word: Str) -> Bool {
+  @white.name.contains(plain(word)) or @black.name.contains(plain(word))
+}
+
 // What this side still needed when the game at `index` began.
 fn Page.needed(self, index: Int, side: Side) -> Int {
   @length - @games[..index].filter(it => it.winner == side).sum(worth)
@@ -252,11 +264,16 @@ fn Cafe.attempt(edit self, at: Int, by: Person, action: Action, is_stale: Bool =
     first + Sim.below(max(1, page.waiting.size))
   }
 
-  status = rulings.send_action(client, seen, action, number, game).status()
+  reason =
+    "{sim.one_of(["Cocked die", "No gammon", "Both cannot", "At the café"])}, {page.notes.size}"
+  status = rulings.send_action(client, seen, action, number, game, reason: reason).status()
   if not is_stale and page.after(by, @is_owner(by), action, number, game) is some(changed) {
     expect status == 200
     @pages.remove(at)
     @pages.insert(0, changed)
+    if action is :dispute | :correct | :throw_out | :take_back | :call_off {
+      @pages[0].notes[page.notes.size].reason = reason
+    }
   } else {
     expect status is 400 | 403 or (is_stale and status == 409)
   }
@@ -299,6 +316,40 @@ fn Cafe.compare(self, viewer: Person) {
   disputes = @pages.count(it => not it.has(viewer) and it.waiting.any(entry => entry.is_disputed))
   expect counts.disputes == if @is_owner(viewer) { some(disputes) } else { none }
   @compare_record(viewer)
+
+  // Some of these are in both a name and a reason, and some only in the app's own wording.
+  known: [Str] = [
+    "ann", "BO", "cy", "own", "cock", "die", "gammon", "CAFE", "thé", "1", "2", "game",
+  ]
+  for size in [0, 1, 1, 2, 2, 3] {
+    @compare_search(viewer, List.filled_by(size, _ => Text(sim.one_of(known))))
+  }
+}
+
+// Reads every page of a search, three matches at a time.
+fn Cafe.compare_search(self, viewer: Person, words: [Text]) {
+  var wanted = List<(Text, (Text, Text?)?)>()
+  for page in @pages {
+    notes = page.notes.filter(_ => page.has(viewer) or @is_owner(viewer))
+    if words.all(word => page.names(word) or notes.any(note => note.says(word))) {
+      newest = notes.last_where(note => words.any(word => note.says(word)))
+      wanted.push((page.id, newest.map(note => (Text(note.by.name), note.reason))))
+    }
+  }
+
+  var shown = List<(Text, (Text, Text?)?)>()
+  for page in 1..=max(1, wanted.size.ceil_div(3)) {
+    query = Query { search: words.join(" "), page, page_size: 3 }
+    found = @client(viewer).send(Server.book.page(query))
+    expect found.total == wanted.size
+    for row in found.rows {
+      shown.push(
+        (row.card.version.id, row.reason.map(it => (it.name.lower_ascii(), some(it.text))))
+      )
+    }
+  }
+
+  expect shown == wanted
 }
 
 fn Cafe.wins(self, person: Person) -> Int { @pages_of(person).count(it => it.has_won(person)) }

@@ -124,19 +124,20 @@ pub fn send_action(
   action: Action,
   number: Int,
   game: Game,
+  reason: Str = "Why",
 ) -> Reply {
   match action {
     :enter => client.post_call(Server.games.enter(seen, game))
     :replace => client.post_call(Server.games.replace(seen, number, game))
     :withdraw => client.post_call(Server.games.withdraw(seen, number))
     :confirm => client.post_call(Server.games.confirm(seen, number))
-    :dispute => client.post_call(Server.games.dispute(seen, number, "Why"))
+    :dispute => client.post_call(Server.games.dispute(seen, number, reason))
     :cancel => client.post_call(Server.matches.cancel(seen))
     :rematch => client.post_call(Server.matches.rematch(seen))
-    :correct => client.post_call(Server.rulings.correct(seen, game, "Why"))
-    :throw_out => client.post_call(Server.rulings.throw_out(seen, "Why"))
-    :take_back => client.post_call(Server.rulings.take_back(seen, "Why"))
-    :call_off => client.post_call(Server.rulings.call_off(seen, "Why"))
+    :correct => client.post_call(Server.rulings.correct(seen, game, reason))
+    :throw_out => client.post_call(Server.rulings.throw_out(seen, reason))
+    :take_back => client.post_call(Server.rulings.take_back(seen, reason))
+    :call_off => client.post_call(Server.rulings.call_off(seen, reason))
   }
 }
 
