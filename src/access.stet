@@ -85,6 +85,8 @@ pub fn latest_of(matches: Matches, player_id: Str) -> List<(Text, Match)> {
 
 // The id of every match, with the last one that changed first.
 pub fn newest_first(matches: Matches) -> List<Text> {
+  claim every id: Text { result.has(id) == (matches.row(id) is not none) }
+
   matches.all_by(it => it.changed_at).reversed().keys()
 }
 
@@ -93,6 +95,9 @@ pub fn latest_finished(db: State, count: Size) -> List<(Text, Match)> {
 }
 
 pub fn may_read_history(user: User, saved: Match) -> Bool {
+  claim result
+    == (user.id == saved.white_id or user.id == saved.black_id or user.role >= Role.owner.rank())
+
   part_in(saved, Caller(user)) is not :onlooker
 }
 

@@ -20,18 +20,38 @@ pub data Listing { card: MatchCard, reason: Reason? }
 // The last match to change comes first. The query can search names and reasons, and filter by
 // "stage".
 export query page(user: User, db: State, query: Query) -> ServerPage<Listing> {
-  short = ShortQuery.of(query) else fail calls.invalid("That search is too long.")
-  words = short.search_words()
-  ids = short.page_of(search(db, user, words, short.filter_values("stage")))
-  ServerPage { rows: ids.rows.map(id => listing(db, user, id, words)), total: ids.total, query }
+  // The count is of all that the search finds, and each row is one of those.
+  spec wanted = search(db, user, query.search_words(), query.filter_values("stage"))
+  claim if succeeds {
+    result.total == wanted.size and every row in result.rows { wanted.has(row.card.version.id) }
+  }
+
+  if ShortQuery.of(query) is none { fail calls.invalid("That search is too long.") }
+  words = query.search_words()
+  found = find_page(db.matches, search(db, user, words, query.filter_values("stage")), query)
+  ServerPage { rows: listings(db, user, found.rows, words), total: found.total, query }
 }
 
-fn listing(db: State, user: User, id: Str, words: [Text]) -> Listing {
-  saved = listed(db.matches, id)
-  Listing { card: cards.card(db, user, id, saved), reason: newest_with(db, user, id, saved, words) }
+pub fn find_page(matches: Matches, found: [Text], query: Query) -> ServerPage<(Text, Match)> {
+  claim every (id, saved) in result.rows { matches.row(id) == saved }
+  claim result.total == found.size and every (id, _) in result.rows { found.has(id) }
+
+  ids = query.page_of(found)
+  rows =
+    ids.rows.map(id => (id, access.any_match(matches, id) catch _ { panic("it was just found") }))
+  ServerPage { rows, total: ids.total, query }
 }
 
-fn newest_with(db: State, user: User, id: Str, saved: Match, words: [Text]) -> Reason? {
+pub fn listings(db: State, user: User, rows: [(Text, Match)], words: [Text]) -> List<Listing> {
+  proved require every (id, saved) in rows { db.matches.row(id) == saved }
+
+  rows.map(((id, saved)) => Listing {
+    card: cards.card(db, user, id, saved),
+    reason: newest_with(db, user, id, saved, words),
+  })
+}
+
+pub fn newest_with(db: State, user: User, id: Str, saved: Match, words: [Text]) -> Reason? {
   if words.is_empty() { return none }
   history.reasons(db, user, id, saved).first_where(reason => {
     said = text_search.fold(reason.text)
@@ -39,25 +59,42 @@ fn newest_with(db: State, user: User, id: Str, saved: Match, words: [Text]) -> R
   })
 }
 
-fn search(db: State, user: User, words: [Text], stages: [Text]) -> List<Text> {
-  access.newest_first(db.matches).filter(id => {
-    saved = listed(db.matches, id)
-    (stages.is_empty() or stages.has(saved.stage().name)) and has_words(db, user, id, saved, words)
-  })
+pub fn search(db: State, user: User, words: [Text], stages: [Text]) -> List<Text> {
+  claim every id: Text { result.has(id) == is_wanted(db, user, id, words, stages) }
+
+  // The prover knows which rows an index gives, but not that it gives each once.
+  tested claim result.all_distinct(id => id)
+
+  // Reasons only ever add to what the names find.
+  claim every id: Text {
+    if db.matches.row(id) is some(saved)
+        and (stages.is_empty() or stages.has(saved.stage().name))
+        and (every word in words { has_name(db.names, saved, word) }) {
+      result.has(id)
+    }
+  }
+
+  access.newest_first(db.matches).filter(id => is_wanted(db, user, id, words, stages))
 }
 
-fn listed(matches: Matches, id: Str) -> Match {
-  access.any_match(matches, id) catch _ { panic("it was just found") }
-}
+// Each word has to be in a name, or in a reason that the user may read.
+pub fn is_wanted(db: State, user: User, id: Str, words: [Text], stages: [Text]) -> Bool {
+  claim result
+    == (db.matches.row(id) is some(saved)
+      and (stages.is_empty() or stages.has(saved.stage().name))
+      and every word in words {
+        has_name(db.names, saved, word) or any reason in history.reasons(db, user, id, saved) {
+          text_search.fold(reason.text).contains(word)
+        }
+      })
 
-fn has_words(db: State, user: User, id: Str, saved: Match, words: [Text]) -> Bool {
-  first = words.find_where(word => not has_name(db.names, saved, word)) else return true
+  saved = db.matches.get(id) else return false
+  if not (stages.is_empty() or stages.has(saved.stage().name)) { return false }
+  if words.all(word => has_name(db.names, saved, word)) { return true }
 
   // The words are folded already, and each reason is folded once for them all.
   said = history.reasons(db, user, id, saved).map(reason => text_search.fold(reason.text))
-  words[first..].all(
-    word => said.any(text => text.contains(word)) or has_name(db.names, saved, word)
-  )
+  words.all(word => said.any(text => text.contains(word)) or has_name(db.names, saved, word))
 }
 
 fn has_name(names: Names, saved: Match, word: Str) -> Bool {

@@ -75,18 +75,21 @@ pub data Reason { name: Text, text: Text }
 
 // Every reason that has been given in a match, with the newest first, if the user may read them.
 pub fn reasons(db: State, user: User, id: Str, saved: Match) -> List<Reason> {
+  claim every reason: Reason {
+    result.has(reason)
+      == (access.may_read_history(user, saved)
+        and any revision in 0..=saved.revision { reason_in(db, user, id, revision) == reason })
+  }
+
   // This spares a regular's search from going through other people's lines.
   if not access.may_read_history(user, saved) { return [] }
 
-  var found = List<Reason>()
-  for revision in reverse 0..=saved.revision {
-    if reason_in(db, user, id, revision) is some(reason) { found.push(reason) }
-  }
-
-  found
+  saved.revisions().filter_map(revision => reason_in(db, user, id, revision))
 }
 
 pub fn reason_in(db: State, user: User, id: Str, revision: Int) -> Reason? {
+  claim result?.text == remark_in(db, user, id, revision)
+
   stored = try db.history.get((id, revision))
   event = try access.event(db, user, stored)
   text = try event.remark

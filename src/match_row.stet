@@ -86,6 +86,16 @@ pub fn Match.has_acted(self, id: Str) -> Bool {
   (id == @white_id and @has_white_acted) or (id == @black_id and @has_black_acted)
 }
 
+// Each revision that the match has had, and so each line of its history, with the newest first.
+pub fn Match.revisions(self) -> List<Int> {
+  claim every revision: Int { result.has(revision) == (0 <= revision <= @revision) }
+  claim every i, revision in result { revision == @revision - i }
+
+  var all = List<Int>()
+  for revision in reverse 0..=@revision { all.push(revision) }
+  all
+}
+
 // The number of the first game that doesn't count yet.
 pub fn Match.game_number(self) -> Int { @sheet.games.size + 1 }
 

@@ -7,6 +7,7 @@ import server/backend { Tx, User }
 import server/private_rows { Private }
 import ../share/game { Game }
 import ../share/sheet { GameNumber }
+import ./access
 import ./book
 import ./cards { Version }
 import ./desk
@@ -68,6 +69,66 @@ proof fn keeps_cards(was: State, now: State, user: User) {
   }
 }
 
+// Whether the user is given the same reason from each line of history.
+spec fn has_same_reasons(was: State, now: State, user: User) -> Bool {
+  identical(was.names, now.names) and identical(was.matches, now.matches) and every id: Text {
+    every revision: Int {
+      identical(
+        history.reason_in(was, user, id, revision),
+        history.reason_in(now, user, id, revision),
+      )
+    }
+  }
+}
+
+proof fn keeps_reasons(was: State, now: State, user: User, id: Text, saved: Match) {
+  require has_same_reasons(was, now, user)
+  claim identical(history.reasons(was, user, id, saved), history.reasons(now, user, id, saved))
+
+  spec revisions = saved.revisions()
+  proof map_same(
+    revisions,
+    it => history.reason_in(was, user, id, it),
+    it => history.reason_in(now, user, id, it),
+  )
+  prove identical(
+    revisions.filter_map(it => history.reason_in(was, user, id, it)),
+    revisions.filter_map(it => history.reason_in(now, user, id, it)),
+  )
+}
+
+// A search has nothing from the history but what `reason_in` gives.
+proof fn keeps_search(was: State, now: State, user: User, words: List<Text>, stages: List<Text>) {
+  require has_same_reasons(was, now, user)
+  claim identical(book.search(was, user, words, stages), book.search(now, user, words, stages))
+  claim every id: Text {
+    every saved: Match {
+      identical(
+        book.newest_with(was, user, id, saved, words),
+        book.newest_with(now, user, id, saved, words),
+      )
+    }
+  }
+
+  prove every id: Text {
+    every saved: Match {
+      identical(history.reasons(was, user, id, saved), history.reasons(now, user, id, saved))
+    }
+  } by {
+    keeps_reasons(was, now, user, id, saved)
+  }
+
+  prove every id: Text {
+    book.is_wanted(was, user, id, words, stages) == book.is_wanted(now, user, id, words, stages)
+  }
+
+  proof filter_same(
+    access.newest_first(was.matches),
+    id => book.is_wanted(was, user, id, words, stages),
+    id => book.is_wanted(now, user, id, words, stages),
+  )
+}
+
 // Whether an outsider gets the same reply or refusal after the rewrite.
 fn is_hidden<T: Owned, E: Owned>(
   edit db: State,
@@ -114,7 +175,21 @@ pub fn book_tells_nothing(
 ) -> ProofOnly<Bool> fails nothing {
   claim result
 
-  is_hidden(edit db, user, rewrite, it => book.page(user, it, query))
+  if not rewrite.is_secret_from(db, user) { return proof_only(true) }
+
+  // This is `is_hidden` with the steps that a search needs.
+  (words, stages) = (query.search_words(), query.filter_values("stage"))
+  rows = book.find_page(db.matches, book.search(db, user, words, stages), query).rows
+  listings_before = book.listings(db, user, rows, words)
+  before = outcome(() => book.page(user, db, query))
+  spec was = db
+  rewrite.apply(edit db)
+  proof keeps_cards(was, db, user)
+  proof keeps_search(was, db, user, words, stages)
+  listings_after = book.listings(db, user, rows, words)
+  prove identical(listings_before, listings_after)
+  after = outcome(() => book.page(user, db, query))
+  proof_only(identical(before, after))
 }
 
 pub fn unsettled_tells_nothing(edit db: State, user: User, rewrite: Rewrite) -> ProofOnly<Bool>

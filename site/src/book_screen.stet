@@ -82,14 +82,18 @@ view BookScreen(
     <h1>"Match book"</h1>
     <NewMatchButton/>
   </header>
-  <p class="muted">"Search by name, or by a reason. Only a match's players and the owner can search its reasons."</p>
+  <p class="muted">
+    "Search by name, or by a reason. Only a match's players and the owner can search its reasons."
+  </p>
   <data_table.DataTable table={@table} label="Matches" empty="No match has been started yet.">
     view cell(row, field) {
       match field {
         "players" => {
           <a class="row-link" href="/matches/{row.id}">{row.players}</a>
           if not row.reason.is_empty() {
-            <p class="found-reason"><span class="muted">"{row.given_by}: "</span><q>{row.reason}</q></p>
+            <p class="found-reason">
+              <span class="muted">"{row.given_by}: "</span><q>{row.reason}</q>
+            </p>
           }
         }
         "stage" => if Stage.from_name(row.stage) is some(stage) { <StageBadge stage={stage}/> }
