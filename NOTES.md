@@ -84,4 +84,6 @@
 - Anyone with an email address may join. So someone with two accounts can confirm their own games and top the ranking, and an owner can rule on their own match from a second one. Made-up matches have to be called off one at a time.
 - Only an account's unfinished matches are limited. A script can add finished matches, or lines to a match's history, until it's disabled or the server's memory is full, and nothing is ever deleted.
 - A match can have up to 49 waiting games, and the first screen and the desk list them all. So someone who starts their 100 matches with one player can make that player's first screen very long, until an owner calls them off.
+- A search reads the history of every match that the person may read and whose names don't hold all the words. So an owner's takes longer as the book grows, or if a script adds lines to it.
+- A player's "Find the rest in the match book" link is a search for their name, so it also finds matches whose reasons hold that name, even inside a longer word.
 - Letters of different alphabets are different in a name. "Аnn" with a Cyrillic А is accepted beside "Ann", and looks the same.

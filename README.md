@@ -1,6 +1,6 @@
 # Backgammon Café
 
-A café's match book. Regulars play matches to a set number of points, enter each game with its doubles, and confirm each other's entries. One player can keep the score all evening, and the other confirm it afterwards with one press. The app keeps the score, bars doubling in the Crawford game, ranks players by matches won, and shows who profits from accepting or refusing a double. The owner settles disputes. NOTES.md has the rules and the known limits.
+A café's match book. Regulars play matches to a set number of points, enter each game with its doubles, and confirm each other's entries. One player can keep the score all evening, and the other confirm it afterwards with one press. The app keeps the score, bars doubling in the Crawford game, ranks players by matches won, and shows who profits from accepting or refusing a double. The owner settles disputes. The match book's search finds a match by its players' names, and for those players and the owner, by the reasons that were given in it. NOTES.md has the rules and the known limits.
 
 ## Starting it
 It's written in Stet, and its tests and `stet run` need Node 22.15 or later.
@@ -49,9 +49,13 @@ These are checked again as each change is saved. They say nothing of rows that a
 - An entry, a replacement, a withdrawal, a confirmation or a player's calling off is accepted exactly when it's allowed and up to date. For the first three, that includes leaving a legal match if every waiting game counted. An entry, a replacement or a correction saves the game that was sent. That the other actions are accepted when they should be, and that a refusal names the right game, is only tested.
 - After a correction or a throwing out, the later games go on waiting as they were, up to the first that has become impossible. That the owner is shown the same games beforehand is only tested.
 
+**The match book's search,** for any saved matches:
+- It finds a match exactly when that passes the State filter, and each word is in a player's name or in one of its reasons that the person may read. So one that's found by names alone is always found. What counts as holding a word, with capitals and accents ignored, is only tested.
+- The count is the length of that list, and every row is from it. That the list is in order and has no match twice, that the pages cover it, and which reason a row shows, are only tested.
+
 **What's said in a dispute:**
 - Apart from the rules above, only one function can open a line of history. It takes the signed-in user, whom a query can't make up, and opens the line exactly for that match's players and the owners.
-- For anyone else, rewriting a line changes no reply and no refusal about a match, the match book, the desk, the ranking or a player. The history's own query sends only lines that the user may open.
+- For anyone else, rewriting a line changes no reply and no refusal about a match, the match book, the desk, the ranking or a player. That includes any search's rows and count. The history's own query sends only lines that the user may open.
 - The reason for a dispute or a ruling makes no difference to any table but the history, and the mutations that take one write nothing to the log.
 
 The last two cover the exports named in src/privacy.stet, so a new one has to be added there. One that isn't could leak a reason, or test a guess at one, since lines can be compared without opening them. They don't cover timing. Anyone can see that a game is disputed, how many changes a match has had, and which of them entered each waiting game.
@@ -68,7 +72,8 @@ The last two cover the exports named in src/privacy.stet, so a new one has to be
 - That a waiting game is shown with its own dispute's reason, and that a book from before several games could wait opens with its disputes. src/old_book/ is one that that release saved.
 - Which names count as alike.
 - That no screen or refusal promises an owner's help with a match in which every owner is playing. Unless the match is called off, the function that decides it is proved to say yes exactly when one of the accounts that it's given could rule.
-- Rematches, the match book's search, and the order of names in a tie.
+- A search's order, pages and shown reasons, which src/model.tests also compares for players, onlookers and owners, and that a reason in an old book is found.
+- Rematches, and the order of names in a tie.
 - Races, lost replies, crashes and restarts.
 - That a role takes effect, and ends, at the next request, that nobody changes their own, that an owner is always left, and that removing one lowers the open invitations.
 - That only staff can learn an email address.
