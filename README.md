@@ -51,7 +51,7 @@ These are checked again as each change is saved. They say nothing of rows that a
 
 **The match book's search,** for any saved matches:
 - It finds a match exactly when that passes the State filter, and each word is in a player's name or in one of its reasons that the person may read. So one that's found by names alone is always found. What counts as holding a word, with capitals and accents ignored, is only tested.
-- The count is the length of that list, and every row is from it. That the list is in order and has no match twice, that the pages cover it, and which reason a row shows, are only tested.
+- The count is the length of the list that it finds, and every row is from that list. That the list is in order and has no match twice, that the pages cover it, and which reason a row shows, are only tested.
 
 **What's said in a dispute:**
 - Apart from the rules above, only one function can open a line of history. It takes the signed-in user, whom a query can't make up, and opens the line exactly for that match's players and the owners.
