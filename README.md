@@ -19,48 +19,58 @@ Until a game is entered, the app can't tell a lost game from a match that was st
     stet release            # writes the server, with the page in it, to out/
 
 ## What's proved
-The proofs are about the server and the rules in share/, and about calls that return. They take Stet's word for its store and for who is signed in. None covers the page.
+The proofs are about the server and the rules in share/. These limits apply to them all:
+- None covers the page.
+- They take Stet's word for its store and for who is signed in. A person here means an account, and someone may have two.
+- They say what a call does if it returns. That a request is accepted when it should be is only tested, except where a rule below says "accepted exactly when".
 
 **Scoring,** for every game and score sheet:
 - A game is worth its stake, and a gammon twice that. A refused double pays the stake from before the offer.
-- A game can be added exactly when the match isn't over and the game isn't a doubled Crawford game. It adds its points to its winner alone, and both players can't win a match.
-- The Crawford game is the one after someone first comes within a point. There's never a second, and a player who is one point short has had one or is about to.
-- The gain from accepting is the game's result, less the result of refusing the first double faced, with neither counted beyond the end of the match. It's positive for a game that was won. For one that was lost it's negative, or 0 if refusing would have lost the match too.
+- A game can be added exactly when the match isn't over and the game isn't a doubled Crawford game. Its points go to its winner alone, and a match never has two winners.
+- The Crawford game is the one after someone first comes within a point of winning. It's never skipped, and there's never a second.
+- The gain from accepting is the game's result, less the result of refusing the first double faced. Neither counts points beyond the end of the match. A game that was won shows a gain. One that was lost shows a loss, or 0 if refusing would have lost the match too.
 
 **The ranking and the figures for doubles,** for any saved matches:
-- A player's wins, losses, games and seven figures for doubles are the totals over the score sheets of all their matches, leaving out those called off. A waiting or disputed game makes no difference, and taking a game back removes it from the sheet.
+- A player's wins, losses, games and figures for doubles are the totals over all their matches that aren't called off. A game that's waiting, disputed or taken back is in none of them.
 - In any game, each double that one player offered, the other accepted or refused, and what one collected, the other paid.
-- The ranking lists each named person who has a game that counts, once, with their own record, and nobody else. It's in order of wins, and a place is one more than the number of players with more. The sort puts fewer losses first in a tie.
+- The ranking lists each person who has a name and a game that counts, once, with their own record, and nobody else. It's in order of wins, and a place is one more than the number of players with more. The sort puts fewer losses first in a tie.
 - A player's screen is sent that same record. The place shown there, and its lists of rivals, games and matches, are only tested.
 
 **Every change that the server can save:**
-- Waiting games keep their order, and count in it. A game counts only when the opponent confirms just what was entered, or an owner who isn't playing confirms or corrects it. That uses the entry up. A disputed game never counts together with another.
-- Only a match's players enter games, each in their own name. A player can replace or withdraw only their own, and can't alter or discard the opponent's. Only the opponent can dispute a game, and the dispute stays with it until it counts, goes or is replaced.
-- Only an owner who isn't playing takes back a game, which is the last and has none waiting after it, or calls off a match that has one. A match that's called off never changes again, and no match changes its players or length.
-- A player can't call off a match once their opponent has entered, confirmed or disputed a game in it, whatever became of that game. That covers what's been done since the app began to keep track.
-- Each change raises the match's revision by one, and adds one line to its history. The line belongs to that match, and has the right person, time, deed, game and game's number. It lists just the waiting games that were withdrawn, thrown out or called off, and says how many moved up. It has a reason exactly when it's a dispute or a ruling, though it's only tested that the reason is the one that was typed. No other line is added, and none is edited or removed.
+- Waiting games keep their order, and count in that order, once each. A game counts only when the opponent confirms just what was entered, or an owner who isn't playing confirms or corrects it. A disputed game never counts together with another.
+- Only a match's players enter games, each in their own name. A player can replace or withdraw only their own, and can't alter or discard the opponent's.
+- Only the opponent can dispute a game. The dispute stays with the game until that counts, goes or is replaced.
+- Only an owner who isn't playing can take back a game, and then only the last, while none is waiting.
+- Only an owner who isn't playing can call off a match that has a game in it. Nor can a player call one off once their opponent has entered, confirmed or disputed a game in it, whatever became of that game. In an old match, that covers only what's been done since the app began to keep track.
+- A match that's called off never changes again, and no match changes its players or length.
+- Each change adds one line to that match's history. No other line is added, and none is edited or removed.
+- The line says truly who did what, to which game, and when. It lists just the waiting games that were withdrawn, thrown out or called off, and says how many moved up.
+- A dispute or a ruling has a reason, and no other line does. That it's the one that was typed is only tested.
 
-These are checked again as each change is saved. They say nothing of rows that an earlier release saved.
+These are checked again as each change is saved. They say nothing of what an earlier release saved.
 
 **Decisions:**
-- Each of today's mutations changes a match only at the revision that the request names, and so will any new one that saves through history.save.
-- If Confirm works, it adds the games that the person was sent, up to the chosen one, to the sheet that they were sent, and sending it again fails. The sheet comes with each side's own name. That the page draws those games, sends back their revision and the chosen number, and stops a press just after a change, is only tested.
-- Starting a match saves the opponent and the length that were asked for. Disputing, replacing, withdrawing or throwing out a game never changes the score.
-- An entry, a replacement, a withdrawal, a confirmation or a player's calling off is accepted exactly when it's allowed and up to date. For the first three, that includes leaving a legal match if every waiting game counted. An entry, a replacement or a correction saves the game that was sent. That the other actions are accepted when they should be, and that a refusal names the right game, is only tested.
+- Each change gives a match its next revision number. A request names the revision that it's about, and can't change a match that has moved on from that. A new kind of request is held to this too, if it saves through history.save.
+- If Confirm works, it counts just the games that the page was sent at that revision, up to the chosen one, and sending it again fails. The page is sent the right score sheet, with each side's own name.
+- It isn't proved that the person saw those games, since the page refreshes by itself. Drawing them, and stopping the first press after a change, are only tested, and REVIEWS.md has cases in which a press gets through.
+- Starting a match saves the opponent and the length that were asked for. An entry, a replacement or a correction saves the game that was sent.
+- Disputing, replacing, withdrawing or throwing out a game never changes the score.
+- An entry, a replacement, a withdrawal, a confirmation or a player's calling off is accepted exactly when it's allowed and names the match's present revision. The first three also have to leave a match that would be legal if every waiting game counted. That a refusal names the right game is only tested.
 - After a correction or a throwing out, the later games go on waiting as they were, up to the first that has become impossible. That the owner is shown the same games beforehand is only tested.
 
 **The match book's search,** for any saved matches:
-- It finds a match exactly when that passes the State filter, and each word is in a player's name or in one of its reasons that the person may read. So one that's found by names alone is always found. What counts as holding a word, with capitals and accents ignored, is only tested.
-- The count is the length of the list that it finds, and every row is from that list. That the list is in order and has no match twice, that the pages cover it, and which reason a row shows, are only tested.
+- It finds a match exactly when that passes the State filter, and each word is in a player's name or in a reason that the person may read. So searching reasons never loses a match that the names alone would find.
+- Its count is the number of results, and every row is one of them.
+- The parts of that rule are only tested: which state a match is in, that both players' names are looked at, and that capitals and accents are ignored. So are the order, that no match is listed twice, that the pages cover every result, and which reason a row shows.
 
-**What's said in a dispute:**
-- Apart from the rules above, only one function can open a line of history. It takes the signed-in user, whom a query can't make up, and opens the line exactly for that match's players and the owners.
-- For anyone else, rewriting a line changes no reply and no refusal about a match, the match book, the desk, the ranking or a player. That includes any search's rows and count. The history's own query sends only lines that the user may open.
-- The reason for a dispute or a ruling makes no difference to any table but the history, and the mutations that take one write nothing to the log.
+**What's said in a dispute or a ruling:**
+- A line of history can be opened by its match's players and the owners, and by nobody else. Apart from the checks as it's saved, just one function opens it, and that goes by who is signed in. A match's history is sent with only the lines that the person may open.
+- What a line says makes no difference to what anyone else is sent when they look at a match, the match book, the desk, the ranking or a player. That includes any search's rows and count.
+- A reason is saved only in the history, and the requests that take one write nothing to the log.
 
-The last two cover the exports named in src/privacy.stet, so a new one has to be added there. One that isn't could leak a reason, or test a guess at one, since lines can be compared without opening them. They don't cover timing. Anyone can see that a game is disputed, how many changes a match has had, and which of them entered each waiting game.
+The last two cover only the requests that src/privacy.stet lists. A new one has to be added there, or it could give a reason away. They don't cover how long a reply takes. Any regular can see that a game is disputed, how many changes a match has had, and when and by whom each waiting game was entered.
 
-**Roles:** apart from the owner whom the settings add, only one function sets a role, and only for a caller who is an owner.
+**Roles:** only an owner can set anyone's role, apart from the owner whom the settings add.
 
 ## What's checked as it runs
 - Whenever a game is made, received or read back: players take turns with the cube, up to 64, and a refused double is won by whoever offered it.
@@ -70,7 +80,7 @@ The last two cover the exports named in src/privacy.stet, so a new one has to be
 ## What's only tested
 - Players' rivals and lists, the badges, and that a history is shown whole and in order. src/model.tests compares these, and which actions are accepted, with a paper match book over generated evenings.
 - That a waiting game is shown with its own dispute's reason, and that a book from before several games could wait opens with its disputes. src/old_book/ is one that that release saved.
-- Which names count as alike.
+- Which names count as alike or as showing nothing. REVIEWS.md has some that get through.
 - That no screen or refusal promises an owner's help with a match in which every owner is playing. Unless the match is called off, the function that decides it is proved to say yes exactly when one of the accounts that it's given could rule.
 - A search's order, pages and shown reasons, which src/model.tests also compares for players, onlookers and owners, and that a reason in an old book is found.
 - Rematches, and the order of names in a tie.
