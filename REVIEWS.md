@@ -39,3 +39,49 @@ README.md or NOTES.md names each of these, and some you've accepted before. Each
 - **One regular can swamp a first screen and the owner's desk.** With 99 matches of 49 waiting games, each took over 5 seconds to open on a fast computer, and was over 400,000 pixels long at a phone's width. The matches have to be called off one at a time.
 - **Doubles that are noted during a game are cleared if the opponent replaces an earlier game,** even with the same result.
 - **A search for a name also finds other people's matches.** The owner's search for "Ann", which is what her "Find the rest in the match book" link opens, found Bo v Cy by the reason "That cannot be."
+
+## 2027-01-09, second review, at 52006c2
+
+The code is as it was for the review above, so its bugs stand, and the numbers go on from there.
+
+**Tried on the built server:** a mail relay that's down or refuses some addresses, with a restart meanwhile; restarts with other owner settings; data files that were cut short or damaged, and a second server on the same folder; and changes sent by an owner who was removed halfway through the request. With 20,400 matches of 25 games, the ranking took 0.1 s and the owner's search 0.9 s, and the ranking was the same after a restart.
+
+**Tried in Chromium and in scenes:** joining; sessions that end on an open screen; signing out on a shared device; a script that loads late; typing on as a dialog closes, held keys and double taps; sorting and paging 60 players' figures; the match book on a slow line; picking an opponent; markup in a reason; right-to-left names; and a swapped game followed by each other thing that the opponent might do before Confirm.
+
+No bug was found in the scoring, the figures, the accounts or the saved data. Bugs 5 to 7 are three more ways past NOTES.md's rule that "If a match has changed since the page first offered Confirm … the first press is stopped".
+
+### Bugs
+
+**5. After signing in again, Confirm counts a swapped game at the first press.**
+- Input: Ann has entered a win of 1 in a match to 7, and Bo's screen offers Confirm. His session ends, as it does 30 days after he signed in, or when he changes his password on another device. While "Your session has ended" covers the screen, Ann replaces her game with a gammon at a stake of 4. Bo signs in there, and presses Confirm.
+- Right answer: the press is stopped. It's the same page, which hasn't been reloaded, and the press is stopped if he was offline or on another screen instead.
+- What it did: the game counted with no warning, and Ann won 8–0. Seen in Chromium on the built server, and in scenes on the match's screen, the first screen and the owner's desk.
+
+**6. So it does if the swap comes while Bo is saving something in another match.**
+- Input: Bo's first screen offers Confirm for Ann's win of 1 in a match to 7. It also has his match with Cy, in which Cy entered game 1 and Bo game 2. He presses "Withdraw game 2" there, which takes two seconds to arrive (`:late_request(2s)`), and meanwhile Ann replaces her game with a gammon at a stake of 4. Eleven seconds later he presses Confirm on Ann's game.
+- Right answer: the press is stopped. Unlike in bug 2, no reply was lost, and he had done nothing in Ann's match.
+- What it did: the game counted with no warning, and Ann won 8–0. Seen in a scene.
+
+**7. Disputing one game uses up the warning about another.**
+- Input: Ann has entered two wins of 1 in a match to 7. While Bo types his reason in "Dispute game 2", Ann replaces game 1 with a gammon at a stake of 2. He presses "Dispute this game", and is told that "this has changed". The dialog shows only game 2, which is as it was, so he presses again. Then he presses Confirm for game 1.
+- Right answer: that first press of Confirm is stopped. It is if he enters, replaces or withdraws a game in between instead.
+- What it did: game 1 counted as 4 points. His only warning was the one in the dialog about game 2. Seen in Chromium on the built server, and in a scene.
+
+**8. New match says that a regular doesn't exist if a space follows their name.**
+- Input: under New match, type "Bo " as the opponent, as a phone's keyboard does when a suggested word is tapped. Or type "Cy Lee" for someone whose name was saved with two spaces, which the page shows as one.
+- Right answer: that player is offered. By NOTES.md, spacing doesn't make a name different.
+- What it did: it listed nobody, and said "No regular has that name." With "Bo ", Start the match was refused with "Choose one of the regulars." Seen in Chromium on the built server.
+
+**9. A Hebrew name garbles the line that says who entered a game.** This one is only about looks.
+- Input: a player called "דוד" enters a game, and the opponent looks at it a minute later.
+- Right answer: "Entered by", the name, and then "1 minute ago".
+- What it did: from left to right, it drew "Entered by 1 ·", the name, and then "minute ago". Seen in Chromium on the built server.
+
+### For the owner to decide
+Each of these was tried, and could hurt someone. NOTES.md allows them, or can be read to.
+- **A player can wipe out a dispute by sending the same result again.** Bo disputed Ann's gammon, and she replaced it with the very same game. The owner's badge went to 0, and the desk said "All is peaceful" and listed the game under "Not answered yet", with no sign of Bo's reason. One press of Confirm there counted it.
+- **A script can hold off a ruling.** While Ann's script replaced her game once a second, eight presses of the owner's "Call off the match" were all refused, since the match had changed. The owner would have to disable her first.
+- **A reload forgets what Confirm was first offered for.** Ann swapped a win of 1 for one of 8, Bo's page was reloaded, and his first press counted it. A phone can reload a tab by itself.
+- **A slow double tap confirms two matches.** On the first screen, the next match's Confirm moves to where the first one's was. Taps 0.6 seconds apart counted both games, and taps 0.3 seconds apart only one. Whoever mends bug 3 should try this too.
+- **The only owner's own match can be stuck for good.** Once Bo had disputed the owner's win, nobody could settle it or call it off. But an owner can invite another address of their own as an owner, and one such account confirmed its holder's win.
+- **One regular can add to a history without limit.** A script added 100,000 lines to one match in under 20 seconds. Its history was then 18 MB, and the owner's screen for it took 7 seconds to open on a fast computer.
