@@ -1,7 +1,9 @@
 // When a press of Confirm counts, and when it's stopped so that the person looks again.
+import sim
+import test_server { NetworkMode }
 import test_tabs { BrowserTab, css }
 import server/scenarios { TestClient, wait }
-import ../share/game { played }
+import ../share/game { Side, played }
 import ./account { joined, sign_in_by_form, signed_in }
 import ./cafe { Board, ann_and_bo, start_match }
 import ./games
@@ -21,10 +23,10 @@ fn entered_against(bo: TestClient, name: Str) -> Board {
   board
 }
 
-// The target for a button of this match, on a screen that lists several.
-fn Board.button(self, label: Str = "Confirm") -> Text {
-  css(`li:has(> hgroup [href="` + @address() + `"]) button`, text: label)
-}
+// The selector for this match, on a screen that lists several.
+fn Board.listed(self) -> Text { `li:has(> hgroup [href="` + @address() + `"])` }
+
+fn Board.button(self, label: Str = "Confirm") -> Text { css("{@listed()} button", text: label) }
 
 fn Board.expect_stop(self, tab: BrowserTab, button: Str) {
   before = @card()
@@ -72,8 +74,9 @@ test "the warning outlasts a lost reply to a Confirm of an earlier game" {
   })
 }
 
-fn end_session(client: TestClient, tab: BrowserTab) {
-  expect client.post("/_calls/sign_out", "").status() == 204
+// A change of password on another device ends every other session.
+fn end_session(name: Str, tab: BrowserTab) {
+  signed_in(name).send(Server.account.change_password("a-password", "a-password"))
   tab.hide()
   tab.show()
   wait(3s)
@@ -84,7 +87,7 @@ test "the warning outlasts signing in again" {
   play(() => {
     board = entered_against(joined("Bo"), "Ann")
     tab = board.black.open_tab("/")
-    end_session(board.black, tab)
+    end_session("Bo", tab)
     board.swap()
     sign_in_by_form(tab, "Bo", "a-password")
     wait(2s)
@@ -241,5 +244,142 @@ test "a person's own change stops nothing, so long as it's made on the screen th
     first = board.first()
     tab.click("Confirm")
     expect board.first() > first
+  })
+}
+
+// ## Any evening
+
+// What an open page owes its reader in one match, by the words of NOTES.md alone.
+data Watched {
+  board: Board,
+  was_offered: Bool = false,
+  is_owed_a_stop: Bool = false,
+  has_own_change: Bool = false,  // That may stop a press, if they've left its screen since.
+}
+
+// Bo or the owner has one tab open, and two matches to look after.
+data Evening { name: Text, tab: BrowserTab, matches: List<Watched> }
+
+// The selector for what the screen has of a match's waiting games.
+fn Evening.panel(self, at: Int) -> Text {
+  board = @matches[at].board
+  if @tab.address() == board.address() { ".waiting" } else { board.listed() }
+}
+
+fn Evening.confirm_button(self, at: Int) -> Text { css("{@panel(at)} button", text: "Confirm") }
+
+// Lets the page catch up, and notes where it offers Confirm.
+fn Evening.settle(edit self, time: Duration) {
+  wait(time)
+  for at in 0..@matches.size {
+    if @tab.is_visible(@confirm_button(at)) { @matches[at].was_offered = true }
+  }
+}
+
+// The opponent enters, withdraws or replaces a game.
+fn Evening.meddle(edit self, at: Int) {
+  board = copy @matches[at].board
+  count = board.waiting().size
+  number = board.first() + Sim.below(max(1, count))
+  if count == 0 or (count < 3 and Sim.below(2) == 0) {
+    board.enter(played("", :white))
+  } else if Sim.below(4) == 0 or board.card().stage is :disputed {
+    board.white.send(Server.games.withdraw(board.seen(), number))
+  } else {
+    board.white.send(Server.games.replace(board.seen(), number, played("", sim.one_of(Side.all))))
+  }
+
+  if @matches[at].was_offered { @matches[at].is_owed_a_stop = true }
+}
+
+// Presses a button, and returns whether that changed the match. The reply may be lost or late, and
+// an opponent then changes either match before it comes.
+fn Evening.press(edit self, at: Int, button: Str) -> Bool {
+  (board, is_slow) = (copy @matches[at].board, Sim.below(2) == 0)
+  before = board.card()
+  if is_slow {
+    @tab.set_network(sim.one_of([NetworkMode.lost_reply(1), :late_reply(1500ms)]))
+  }
+
+  @tab.click(button)
+  is_saved = board.card() != before
+  if is_saved and is_slow { @meddle(Sim.below(2)) }
+  @settle(10s)
+  @tab.set_network(:ok)
+  is_saved
+}
+
+fn Evening.confirm(edit self, at: Int) {
+  if not @tab.is_visible(@confirm_button(at)) { return }
+  was = copy @matches[at]
+  @matches[at] = Watched { board: was.board, was_offered: true }
+  has_counted = @press(at, @confirm_button(at))
+  if was.is_owed_a_stop {
+    expect not has_counted and @tab.has_text(css("[role=alert]"), "changed")
+  } else {
+    expect has_counted or was.has_own_change
+  }
+
+  if was.board.waiting().is_empty() { @matches[at].was_offered = false }
+}
+
+// The owner throws out the first game, or Bo disputes the last, pressing again if they're asked to.
+fn Evening.object(edit self, at: Int) {
+  (opener, accept) = if @name == "owner" {
+    (css("{@panel(at)} button", text: "Throw it out"), "Throw out this game")
+  } else {
+    (css("{@panel(at)} .game:last-child button", text: "Dispute"), "Dispute this game")
+  }
+
+  if not @tab.is_visible(opener) { return }
+  @tab.click(opener)
+  @tab.type("Reason", "I saw it.")
+  expect @press(at, accept) or @press(at, accept)
+  @matches[at].has_own_change = true
+}
+
+// Goes by links, so that the page isn't loaded again.
+fn Evening.open_list(self) {
+  @tab.click(css(if @name == "owner" { `nav [href="/disputes"]` } else { `nav [href="/"]` }))
+}
+
+fn Evening.take_a_step(edit self) {
+  at = Sim.below(2)
+  match Sim.below(16) {
+    0..=3 => @meddle(at)
+    4..=8 => @confirm(at)
+    9 | 10 => @object(at)
+    11 => wait(11m)
+    12 => {
+      end_session(@name, @tab)
+      @meddle(at)
+      sign_in_by_form(@tab, @name, "a-password")
+    }
+    13 => {
+      @tab.click("Matches")
+      @tab.click(css(`[href="` + @matches[at].board.address() + `"]`))
+    }
+    14 => {
+      @tab.click("Ranking")
+      @meddle(at)
+      @open_list()
+    }
+    else => @open_list()
+  }
+
+  @settle(3s)
+}
+
+test "whatever comes between, Confirm is stopped just once after someone else's change" (
+  _seed: sim.Seed,
+) {
+  set_time_limit(5m)
+  play(() => {
+    bo = joined("Bo")
+    matches = ["Ann", "Cy"].map(name => Watched { board: start_match(joined(name), bo, 25) })
+    name = sim.one_of(["Bo", "owner"])
+    var evening = Evening { name, tab: signed_in(name).open_tab("/"), matches }
+    evening.open_list()
+    for _ in 0..30 { evening.take_a_step() }
   })
 }
