@@ -22,6 +22,7 @@
 - A game counts only once the opponent or an owner confirms it. Until then it's in no score, ranking or figure.
 - Nobody confirms a game that they entered, and only a match's two players enter its games.
 - A game counts only after all before it, once, and just as the opponent or an owner who isn't playing saw it when they confirmed or corrected it.
+- On an open page, a game that someone else changed after Confirm was first offered never counts until a press of Confirm in that match has been stopped.
 - A player can never rewrite or discard a game that the opponent entered.
 - Nobody rules on their own match. There an owner is a player like any other.
 - Only an owner who isn't playing can settle a dispute over the players' heads, take back a game that counts, or call off a match that has a game in it.
@@ -50,7 +51,8 @@
 - Either player can enter the next game while others wait, even disputed ones. Waiting games keep their order, and a new one is checked as if they all counted. So it can't be doubled if it would be the Crawford game, and none can be entered once they would end the match.
 - A game's form is kept on the device as it's filled in, until the player signs out or the match changes. Confirming or disputing a game doesn't clear it.
 - One press confirms every waiting game up to a chosen one, and the page begins with all that the person can confirm. It's refused whole if it includes a game that they entered. A disputed game can only be confirmed on its own, when it's first.
-- If a match has changed since the page first offered Confirm, even by another game being entered, the first press is stopped, and asks for another look.
+- If someone else has changed a match since the page first offered Confirm for it, even by entering another game, the first press is stopped on every screen, and asks for another look. Neither time nor anything else that the person does uses up that warning, and a double click or tap is one press. Once they've confirmed every waiting game, the next is a first offer again.
+- A person's own change stops nothing if they make it beside the Confirm that they then press. If they made it in another tab, or the games have left the screen and come back since, it stops the first press too.
 - A player can dispute any waiting game that the opponent entered, and can still confirm it afterwards. Each dispute has its own reason, which stays with its game when that moves up.
 - Whoever entered a waiting game can withdraw it, and the later ones move up. The page asks first if there are any. They can also replace it where it stands, even with the same result, and it then waits afresh, undisputed. Either is refused if it would make a waiting game impossible, and the refusal names the first such game by its present number.
 - An owner corrects or throws out only the first waiting game. Later games go on waiting, with their disputes. If the ruling makes one impossible, that game and all after it are thrown out too, and the owner is shown which before deciding.

@@ -13,6 +13,8 @@ Anyone with an email address can join, so someone with two accounts could confir
 
 Until a game is entered, the app can't tell a lost game from a match that was started by mistake, so either player can still call the match off. A winner should enter their game at once.
 
+If someone else changes a match after a page has offered Confirm for it, the first press is stopped and asks for another look. A page that's reloaded starts afresh, and a phone can reload one by itself. So a game that was swapped before a reload counts at the first press.
+
     stet prove              # proves the claims
     stet test --scripts     # runs the tests, and opens the built app in Chromium
     stet accept             # records the saved types, after they change
@@ -20,7 +22,7 @@ Until a game is entered, the app can't tell a lost game from a match that was st
 
 ## What's proved
 The proofs are about the server and the rules in share/. These limits apply to them all:
-- None covers the page.
+- None covers the page, apart from one under Decisions.
 - They take Stet's word for its store and for who is signed in. A person here means an account, and someone may have two.
 - They say what a call does if it returns. That a request is accepted when it should be is only tested, except where a rule below says "accepted exactly when".
 
@@ -52,7 +54,7 @@ These are checked again as each change is saved. They say nothing of what an ear
 **Decisions:**
 - Each change gives a match its next revision number. A request names the revision that it's about, and can't change a match that has moved on from that. A new kind of request is held to this too, if it saves through history.save.
 - If Confirm works, it counts just the games that the page was sent at that revision, up to the chosen one, and sending it again fails. The page is sent the right score sheet, with each side's own name.
-- It isn't proved that the person saw those games, since the page refreshes by itself. Drawing them, and stopping the first press after a change, are only tested, and REVIEWS.md has cases in which a press gets through.
+- It isn't proved that the person saw those games, since the page refreshes by itself. No screen can send Confirm without first checking whether the match has changed. That the check gives the right answer, and that the games are drawn, are only tested.
 - Starting a match saves the opponent and the length that were asked for. An entry, a replacement or a correction saves the game that was sent.
 - Disputing, replacing, withdrawing or throwing out a game never changes the score.
 - An entry, a replacement, a withdrawal, a confirmation or a player's calling off is accepted exactly when it's allowed and names the match's present revision. The first three also have to leave a match that would be legal if every waiting game counted. That a refusal names the right game is only tested.
@@ -83,6 +85,7 @@ The last two cover only the requests that src/privacy.stet lists. A new one has 
 - Which names count as alike or as showing nothing. REVIEWS.md has some that get through.
 - That no screen or refusal promises an owner's help with a match in which every owner is playing. Unless the match is called off, the function that decides it is proved to say yes exactly when one of the accounts that it's given could rule.
 - A search's order, pages and shown reasons, which src/model.tests also compares for players, onlookers and owners, and that a reason in an old book is found.
+- That the first press of Confirm is stopped after someone else's change, and the next counts. src/confirming.tests tries generated evenings, with lost replies, ended sessions and other decisions in between.
 - Rematches, and the order of names in a tie.
 - Races, lost replies, crashes and restarts.
 - That a role takes effect, and ends, at the next request, that nobody changes their own, that an owner is always left, and that removing one lowers the open invitations.

@@ -31,14 +31,14 @@ fn Board.button(self, label: Str = "Confirm") -> Text { css("{@listed()} button"
 fn Board.expect_stop(self, tab: BrowserTab, button: Str) {
   before = @card()
   tab.click(button)
-  expect @card() == before and tab.has_text(css("[role=alert]"), "changed")
+  expect @card() == before and tab.has_text(css("[role=alert]"), "another look")
 }
 
 // The first press counts nothing, and the next makes it `score`.
 fn Board.expect_one_stop(self, tab: BrowserTab, button: Str, score: (Int, Int)) {
   @expect_stop(tab, button)
   tab.click(button)
-  expect @score() == score
+  expect @score() == score and tab.count(css("[role=alert]")) == 0
 }
 
 // ## Someone else's change
@@ -148,6 +148,20 @@ test "both halves of a double click or tap are the one press that's stopped" {
     expect board.score() == (0, 0)
     wait(1s)
     tab.click("Confirm")
+    expect board.score() == (8, 0)
+  })
+}
+
+test "the keyboard stays on a Confirm that was stopped" {
+  play(() => {
+    board = entered_against(joined("Bo"), "Ann")
+    tab = board.black.open_tab(board.address())
+    board.swap()
+    wait(3s)
+    tab.press_in("Confirm", "enter")
+    expect board.score() == (0, 0)
+    wait(1s)
+    tab.press("enter")
     expect board.score() == (8, 0)
   })
 }
@@ -315,7 +329,7 @@ fn Evening.confirm(edit self, at: Int) {
   @matches[at] = Watched { board: was.board, was_offered: true }
   has_counted = @press(at, @confirm_button(at))
   if was.is_owed_a_stop {
-    expect not has_counted and @tab.has_text(css("[role=alert]"), "changed")
+    expect not has_counted and @tab.has_text(css("[role=alert]"), "another look")
   } else {
     expect has_counted or was.has_own_change
   }

@@ -2,6 +2,7 @@
 // import that file here.
 import calls { CallError }
 import site
+import ../../src/games
 import ./layout { Layout }
 import ./account_screen
 import ./book_screen
@@ -9,11 +10,15 @@ import ./disputes_screen
 import ./doubles_screen
 import ./home_screen
 import ./match_screen
+import ./offers
 import ./people_screen
 import ./player_screen
 import ./ranking_screen
 import ./reset_screens
 import ./welcome { Welcome }
+
+// Whichever screen it's on, Confirm asks first whether the match has changed.
+claim before Server.games.confirm() { offers.needs_another_look returned false }
 
 // The page's settings.
 const config = site.Config {}

@@ -8,6 +8,7 @@ import ../../share/game { Doubles, Game, Side, may_double, stake_after }
 import ../../share/sheet { Sheet }
 import ../../src/cards { MatchCard }
 import ../../src/games
+import ./offers
 import ./pieces { Checker, Cube }
 import ./wording
 
@@ -81,7 +82,9 @@ pub view NextGameForm(card: MatchCard) {
     before={wording.sheet_with(card, card.waiting.size)}
     submit="Enter the game"
     draft={edit @draft}
-    on.finish={await Server.games.enter(Seen.of(card.version), value)}
+    on.finish={
+      await offers.own_change(Seen.of(card.version), seen => await Server.games.enter(seen, value))
+    }
   />
 }
 

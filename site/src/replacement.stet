@@ -4,6 +4,7 @@ import widgets/dialog
 import ../../src/cards { MatchCard, WaitingGame }
 import ../../src/games
 import ./game_form { Draft, GameForm }
+import ./offers
 import ./wording
 
 pub view ReplaceButton(card: MatchCard, waiting: WaitingGame) {
@@ -31,7 +32,12 @@ view ReplacementDialog(card: MatchCard, waiting: WaitingGame, on.close) {
       before={wording.sheet_with(card, waiting.number - card.sheet.games.size - 1)}
       submit="Replace the game"
       draft={edit @draft}
-      on.finish={await Server.games.replace(Seen.of(card.version), waiting.number, value)}
+      on.finish={
+        await offers.own_change(
+          Seen.of(card.version),
+          seen => await Server.games.replace(seen, waiting.number, value),
+        )
+      }
     />
   </dialog.AlertDialog>
 }

@@ -5,42 +5,45 @@ import widgets/relative_time { RelativeTime }
 import ../../share/sheet { Sheet }
 import ../../src/cards { MatchCard, Version, WaitingGame }
 import ../../src/games
+import ./offers
 import ./pieces { Checker }
 import ./reason_button { ReasonButton }
 import ./replacement { ReplaceButton }
 import ./rulings { GameRulings }
 import ./wording
 
-// By match, the revision that this tab has asked the person to confirm, until they do.
-var offered = Map<Text, Int>()
-
 pub view WaitingPanel(card: MatchCard, has_referee: Bool) {
-  live decision = calls.deciding_on(card.version)
   live whole = wording.sheet_with(card, card.waiting.size)
+  var shown_since = card.version.revision
 
-  // `deciding_on` only notices changes while its panel is drawn. A game that's withdrawn and
-  // entered afresh may get a new panel in the same place, so this stops the first press there too.
-  var has_changed = @offered.get(card.version.id) is some(first) and first != card.version.revision
+  // The rows start over when Confirm is stopped, so that their buttons don't give the same warning.
+  var stops = 0
 
   <div class="waiting stack">
-    <ol class="list">
-      for waiting in card.waiting {
-        <WaitingRow
-          card={card}
-          waiting={waiting}
-          whole={@whole}
-          seen={@decision.seen}
-          has_referee={has_referee}
-        />
-      }
-    </ol>
+    <WaitingRows key={@stops} card={card} whole={@whole} has_referee={has_referee}/>
     <p class="muted">{wording.awaited(card, has_referee)}</p>
     if card.allowed.has(:confirm) {
-      <Confirmation card={card} seen={@decision.seen} has_changed={edit @has_changed}/>
+      <Confirmation card={card} shown_since={@shown_since} stops={edit @stops}/>
     } else {
       <p>{wording.prospect(card, @whole)}</p>
     }
   </div>
+}
+
+view WaitingRows(card: MatchCard, whole: Sheet, has_referee: Bool) {
+  live decision = calls.deciding_on(card.version)
+
+  <ol class="list">
+    for waiting in card.waiting {
+      <WaitingRow
+        card={card}
+        waiting={waiting}
+        whole={whole}
+        seen={@decision.seen}
+        has_referee={has_referee}
+      />
+    }
+  </ol>
 }
 
 // `whole` is the sheet as it would be if every waiting game counted.
@@ -69,7 +72,7 @@ view WaitingRow(
     }
 
     // allow(unchecked-edit): a dispute that has just arrived is no reason to ask them twice.
-    await Server.games.withdraw(Seen.of(version), withdrawn)
+    await offers.own_change(Seen.of(version), it => await Server.games.withdraw(it, withdrawn))
   }
 
   <li class="game">
@@ -104,7 +107,9 @@ view WaitingRow(
           aria-label="Dispute game {@number}"
           class="small"
           accept="Dispute this game"
-          on.decide={await Server.games.dispute(seen, @number, value)}
+          on.decide={
+            await offers.own_change(seen, it => await Server.games.dispute(it, @number, value))
+          }
         >
           "Game {@number}: {wording.result_of(card, waiting.game)}. "
           "Say what really happened. {wording.settlement(waiting, has_referee)}"
@@ -121,8 +126,7 @@ view WaitingRow(
   </li>
 }
 
-// The button's label mustn't follow the games, since `deciding_on` lets a new label through.
-view Confirmation(card: MatchCard, seen: Seen<Version>, edit has_changed: Bool) {
+view Confirmation(card: MatchCard, shown_since: Int, edit stops: Int) {
   live first = card.sheet.games.size + 1
   live most = @first + card.waiting.count(it => it.allowed.has(:confirm)) - 1
 
@@ -131,24 +135,35 @@ view Confirmation(card: MatchCard, seen: Seen<Version>, edit has_changed: Bool) 
   live last = if @chosen is some(number) and @first <= number <= @most { number } else { @most }
 
   task remember {
-    restart on @offered.has(card.version.id)
+    restart on card.version
 
-    _ = @offered.get_or_insert(card.version.id, card.version.revision)
+    offers.note_drawn(card.version)
   }
 
   fn confirm() {
-    if @has_changed {
-      @has_changed = false
+    (version, is_every_game) = (copy card.version, @last == card.waiting.last()?.number)
+    if offers.needs_another_look(version, shown_since) {
+      offers.note_stopped(version)
+      @stops += 1
       fail calls.invalid("This match has changed since you first saw it. Have another look.")
     }
 
-    id = copy card.version.id
-    await Server.games.confirm(seen, @last)
-    _ = @offered.swap_remove(id)
+    // allow(unchecked-edit): `offers` has just checked it.
+    await Server.games.confirm(Seen.of(version), @last) catch error {
+      // The page was behind, and has caught up. The server's refusal is the warning.
+      if error.code == "changed_elsewhere" { offers.note_stopped(card.version) }
+      fail error
+    }
+
+    await next_draw()
+    offers.note_confirmed(version, is_every_game)
   }
 
   <div class="row">
-    <button class="primary" on.click={await confirm()}>"Confirm"</button>
+    // Stet drops the rest of a double press if its first half puts a new button in its place.
+    <button key={@stops} class="primary" autofocus={@stops > 0} on.click={await confirm()}>
+      "Confirm"
+    </button>
     if @most > @first {
       <select aria-label="Which games" value={@last} on.change={@chosen = value}>
         for number in reverse @first..=@most {
