@@ -1,5 +1,6 @@
 // What the scenes share: people at a table, and the calls that their pages would make.
 import calls { Seen }
+import test_tabs { css }
 import server/scenarios { TestClient }
 import ../share/game { Game, played }
 import ../share/sheet { Length }
@@ -73,3 +74,20 @@ pub fn Board.play(self, results: [Game]) {
     @black.send(Server.games.confirm(@seen(), @first()))
   }
 }
+
+// White replaces one of their games with a gammon at a stake of 4, which is worth 8.
+pub fn Board.swap(self, number: Int = 1) {
+  @white.send(Server.games.replace(@seen(), number, played("wb", :white, :gammon)))
+}
+
+// A match to 7 with Bo, in which his opponent has entered a win of 1.
+pub fn entered_against(bo: TestClient, name: Str) -> Board {
+  board = start_match(joined(name), bo, 7)
+  board.enter(played("", :white))
+  board
+}
+
+// The selector for this match, on a screen that lists several.
+pub fn Board.listed(self) -> Text { `li:has(> hgroup [href="` + @address() + `"])` }
+
+pub fn Board.button(self, label: Str = "Confirm") -> Text { css("{@listed()} button", text: label) }

@@ -2,31 +2,14 @@
 import sim
 import test_server { NetworkMode }
 import test_tabs { BrowserTab, css }
-import server/scenarios { TestClient, wait }
+import server/scenarios { wait }
 import ../share/game { Side, played }
 import ./account { joined, sign_in_by_form, signed_in }
-import ./cafe { Board, ann_and_bo, start_match }
+import ./cafe { Board, ann_and_bo, entered_against, start_match }
 import ./games
 import ./main { play }
 
 with scenarios, test_tabs
-
-// White replaces one of their games with a gammon at a stake of 4, which is worth 8.
-fn Board.swap(self, number: Int = 1) {
-  @white.send(Server.games.replace(@seen(), number, played("wb", :white, :gammon)))
-}
-
-// A match to 7 with Bo, in which his opponent has entered a win of 1.
-fn entered_against(bo: TestClient, name: Str) -> Board {
-  board = start_match(joined(name), bo, 7)
-  board.enter(played("", :white))
-  board
-}
-
-// The selector for this match, on a screen that lists several.
-fn Board.listed(self) -> Text { `li:has(> hgroup [href="` + @address() + `"])` }
-
-fn Board.button(self, label: Str = "Confirm") -> Text { css("{@listed()} button", text: label) }
 
 fn Board.expect_stop(self, tab: BrowserTab, button: Str) {
   before = @card()

@@ -1,0 +1,109 @@
+// A press on a Confirm that has only just appeared or moved may have been meant for another match.
+import test_tabs { BrowserTab, css }
+import server/scenarios { TestClient, becomes_true, wait }
+import ../share/game { played }
+import ./account { joined, signed_in }
+import ./cafe { Board, entered_against, start_match }
+import ./main { play }
+
+with scenarios, test_tabs
+
+// A match to 1 with Bo, which his opponent says that they've won.
+fn claimed_against(bo: TestClient, name: Str) -> Board {
+  board = start_match(joined(name), bo, 1)
+  board.enter(played("", :white))
+  board
+}
+
+fn open_on_phone(client: TestClient, address: Str) -> BrowserTab {
+  tab = client.open_tab(address)
+  tab.resize(390, 800)
+  tab
+}
+
+test "a Confirm that arrives where another was counts nothing for a second" {
+  play(() => {
+    bo = joined("Bo")
+    anns = entered_against(bo, "Ann")
+    cys = start_match(joined("Cy"), bo, 1)
+    tab = open_on_phone(bo, "/")
+    spot = tab.bounding_box("Confirm")
+    cys.enter(played("", :white))
+    expect becomes_true(3s, () => tab.is_visible(cys.button()))
+    expect tab.bounding_box(cys.button()) == spot
+    wait(100ms)
+    tab.tap(cys.button())
+    expect (anns.score(), cys.score()) == ((0, 0), (0, 0))
+    expect tab.has_text(css("[role=alert]"), "another look")
+    wait(2s)
+    tab.tap(cys.button())
+    expect anns.score() == (0, 0) and cys.card().sheet.winner() == :white
+  })
+}
+
+test "a slow double tap counts one match's game" {
+  is_at_desk = each(false, true)
+  play(() => {
+    bo = joined("Bo")
+    (anns, cys) = (claimed_against(bo, "Ann"), claimed_against(bo, "Cy"))
+    tab = if is_at_desk {
+      open_on_phone(signed_in("owner"), "/disputes")
+    } else {
+      open_on_phone(bo, "/")
+    }
+
+    top = css(".roomy > :first-child button", text: "Confirm")
+    tab.tap(top)
+    wait(600ms)
+    tab.tap(top)
+    expect (anns.score(), cys.score())
+      == if is_at_desk { ((1, 0), (0, 0)) } else { ((0, 0), (1, 0)) }
+    expect tab.has_text(css("[role=alert]"), "another look")
+  })
+}
+
+test "so it does at the foot of the desk, where the match above slides down as the page shrinks" {
+  play(() => {
+    bo = joined("Bo")
+    boards = ["Ann", "Cy", "Di", "Eve"].map(name => claimed_against(bo, name))
+    tab = open_on_phone(signed_in("owner"), "/disputes")
+    tab.scroll_by(css("h1"), 0.0, 5000.0)
+    wait(2s)
+    spot = tab.bounding_box(boards[3].button())
+    tab.tap(boards[3].button())
+    wait(600ms)
+    expect (tab.bounding_box(boards[2].button()).y - spot.y).abs() < 2.0
+    tab.tap(boards[2].button())
+    expect boards.map(it => it.score().0) == [0, 0, 0, 1]
+  })
+}
+
+test "a Confirm that arrives as Back brings the screen up to date counts nothing either" {
+  play(() => {
+    bo = joined("Bo")
+    anns = entered_against(bo, "Ann")
+    tab = bo.open_tab("/")
+    tab.click("Ranking")
+    cys = claimed_against(bo, "Cy")
+    tab.set_network(:late_reply(1500ms), only: "/_calls/matches/mine")
+    tab.back()
+    expect tab.is_visible(anns.button()) and not tab.is_visible(cys.button())
+    expect becomes_true(5s, () => tab.is_visible(cys.button()))
+    tab.click(cys.button())
+    expect cys.score() == (0, 0)
+  })
+}
+
+test "opening the screen stops nothing, and nor does a match that comes or goes below" {
+  play(() => {
+    bo = joined("Bo")
+    (anns, cys) = (claimed_against(bo, "Ann"), claimed_against(bo, "Cy"))
+    tab = signed_in("owner").open_tab("/ranking")
+    tab.click(css(`nav [href="/disputes"]`))
+    tab.click(cys.button())
+    dis = claimed_against(bo, "Di")
+    expect becomes_true(3s, () => tab.is_visible(dis.button()))
+    tab.click(anns.button())
+    expect (anns.score(), cys.score()) == ((1, 0), (1, 0))
+  })
+}
