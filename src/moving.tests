@@ -5,6 +5,7 @@ import ../share/game { played }
 import ./account { joined, signed_in }
 import ./cafe { Board, entered_against, start_match }
 import ./main { play }
+import ./games
 
 with scenarios, test_tabs
 
@@ -105,5 +106,60 @@ test "opening the screen stops nothing, and nor does a match that comes or goes 
     expect becomes_true(3s, () => tab.is_visible(dis.button()))
     tab.click(anns.button())
     expect (anns.score(), cys.score()) == ((1, 0), (1, 0))
+  })
+}
+
+// ## Any change to a list
+
+type ListChange = arrives | leaves | grows | is_swapped | is_disputed
+
+fn change_list(board: Board, change: ListChange) {
+  match change {
+    :arrives | :grows => board.enter(played("", :white))
+    :leaves => board.white.send(Server.games.withdraw(board.seen(), 1))
+    :is_swapped => board.swap()
+    :is_disputed => board.black.send(Server.games.dispute(board.seen(), 1, "No."))
+  }
+}
+
+fn spot_of(tab: BrowserTab, board: Board) -> (F64, F64)? {
+  if tab.count(board.button()) == 0 { return none }
+  box = tab.bounding_box(board.button())
+  (box.x.round(), box.y.round())
+}
+
+test "after any change to a list, a press counts only if that Confirm has stayed where it was" {
+  (is_at_desk, change) = (each(false, true), each(ListChange.all))
+  (width, scroll) = each((390, 0.0), (390, 5000.0), (1280, 0.0))
+  play(() => {
+    bo = joined("Bo")
+    var others: List<Board> = [entered_against(bo, "Ann")]
+    changing = start_match(joined("Cy"), bo, 7)
+    if change is not :arrives { changing.enter(played("", :white)) }
+    others.push(entered_against(bo, "Di"))
+
+    tab = if is_at_desk { signed_in("owner").open_tab("/disputes") } else { bo.open_tab("/") }
+    tab.resize(width, 700)
+    tab.scroll_by(css("h1"), 0.0, scroll)
+    wait(2s)
+
+    // Any other change to Cy's match stops a press for its own sake.
+    boards = if change is :arrives { others + [changing] } else { others }
+    (screen, before) = (tab.screen(), boards.map(board => spot_of(tab, board)))
+    change_list(changing, change)
+    expect becomes_true(3s, () => tab.screen() != screen)
+    after = boards.map(board => spot_of(tab, board))
+
+    for i, board in boards {
+      if after[i] == before[i] { continue }
+      tab.click(board.button())
+      expect board.score() == (0, 0) and tab.has_text(css("[role=alert]"), "another look")
+    }
+
+    // If none has stayed, they only have to wait for the second to pass.
+    stayed = List.filled_by(boards.size, i => i).first_where(i => after[i] == before[i])
+    if stayed is none { wait(1s) }
+    tab.click(boards[stayed else 0].button())
+    expect boards[stayed else 0].score() == (1, 0)
   })
 }
