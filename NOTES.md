@@ -53,6 +53,7 @@
 - One press confirms every waiting game up to a chosen one, and the page begins with all that the person can confirm. It's refused whole if it includes a game that they entered. A disputed game can only be confirmed on its own, when it's first.
 - If someone else has changed a match since the page first offered Confirm for it, even by entering another game, the first press is stopped on every screen, and asks for another look. Neither time nor anything else that the person does uses up that warning, and a double click or tap is one press. Once they've confirmed every waiting game, the next is a first offer again.
 - A person's own change stops nothing if they make it beside the Confirm that they then press. If they made it in another tab, or the games have left the screen and come back since, it stops the first press too.
+- On the first screen and the owner's desk, when the list changes so that a match's Confirm appears or moves in the window, a press on it within one second counts nothing, and asks for another look. That goes for the person's own changes too. Opening the screen isn't such a change. If someone else has also changed that match, the press gets that warning instead, with the players' names.
 - A player can dispute any waiting game that the opponent entered, and can still confirm it afterwards. Each dispute has its own reason, which stays with its game when that moves up.
 - Whoever entered a waiting game can withdraw it, and the later ones move up. The page asks first if there are any. They can also replace it where it stands, even with the same result, and it then waits afresh, undisputed. Either is refused if it would make a waiting game impossible, and the refusal names the first such game by its present number.
 - An owner corrects or throws out only the first waiting game. Later games go on waiting, with their disputes. If the ruling makes one impossible, that game and all after it are thrown out too, and the owner is shown which before deciding.

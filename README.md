@@ -16,7 +16,7 @@ Until a game is entered, the app can't tell a lost game from a match that was st
 If someone else changes a match after a page has offered Confirm for it, the first press is stopped and asks for another look. A page that's reloaded starts afresh, and a phone can reload one by itself. So a game that was swapped before a reload counts at the first press.
 
     stet prove              # proves the claims
-    stet test --scripts     # runs the tests, and opens the built app in Chromium
+    stet test --scripts     # runs the tests, many of which need Chromium, and opens the built app
     stet accept             # records the saved types, after they change
     stet release            # writes the server, with the page in it, to out/
 
@@ -86,6 +86,7 @@ The last two cover only the requests that src/privacy.stet lists. A new one has 
 - That no screen or refusal promises an owner's help with a match in which every owner is playing. Unless the match is called off, the function that decides it is proved to say yes exactly when one of the accounts that it's given could rule.
 - A search's order, pages and shown reasons, which src/model.tests also compares for players, onlookers and owners, and that a reason in an old book is found.
 - That the first press of Confirm is stopped after someone else's change, and the next counts. src/confirming.tests tries generated evenings, with lost replies, ended sessions and other decisions in between.
+- That a press on a Confirm which has just appeared or moved counts nothing. src/moving.tests compares that with where Chromium draws each button.
 - Rematches, and the order of names in a tie.
 - Races, lost replies, crashes and restarts.
 - That a role takes effect, and ends, at the next request, that nobody changes their own, that an owner is always left, and that removing one lowers the open invitations.

@@ -152,6 +152,7 @@ test "Confirm stops short of a disputed game, which the owner then confirms on i
     expect desk.is_visible("game 3") and desk.count(css("select")) == 0
     desk.click("Confirm")
     expect board.score() == (4, 1)
+    wait(1s)  // The match has moved to the other list.
     desk.click("Confirm")
     expect board.score() == (6, 2)
   })
@@ -170,6 +171,7 @@ test "a player confirms up to a chosen game, and the choice doesn't grow when an
     expect board.score() == (0, 0) and bo.has_text(css("body"), "changed")
     bo.click("Confirm")
     expect board.score() == (2, 1)
+    if address == "/" { wait(1s) }  // Confirm has moved up the list.
     bo.click("Confirm")
     expect board.score() == (6, 2)
   })

@@ -22,6 +22,18 @@ fn open_on_phone(client: TestClient, address: Str) -> BrowserTab {
   tab
 }
 
+// `becomes_true` takes steps that are too long for a rule about one second.
+fn wait_to_see(tab: BrowserTab, change: fn()) {
+  before = tab.screen()
+  change()
+  for _ in 0..100 {
+    if tab.screen() != before { return }
+    wait(20ms)
+  }
+
+  panic("the screen didn't change")
+}
+
 test "a Confirm that arrives where another was counts nothing for a second" {
   play(() => {
     bo = joined("Bo")
@@ -29,8 +41,7 @@ test "a Confirm that arrives where another was counts nothing for a second" {
     cys = start_match(joined("Cy"), bo, 1)
     tab = open_on_phone(bo, "/")
     spot = tab.bounding_box("Confirm")
-    cys.enter(played("", :white))
-    expect becomes_true(3s, () => tab.is_visible(cys.button()))
+    wait_to_see(tab, () => cys.enter(played("", :white)))
     expect tab.bounding_box(cys.button()) == spot
     wait(100ms)
     tab.tap(cys.button())
@@ -95,6 +106,39 @@ test "a Confirm that arrives as Back brings the screen up to date counts nothing
   })
 }
 
+test "a press on a match that has both moved and changed says which match that is" {
+  play(() => {
+    bo = joined("Bo")
+    (anns, _) = (entered_against(bo, "Ann"), entered_against(bo, "Cy"))
+    tab = bo.open_tab("/")
+    wait_to_see(tab, () => anns.swap())
+    expect tab.texts(css("h3")) == ["Ann v Bo", "Cy v Bo"]
+    tab.click(anns.button())
+    expect tab.has_text(css("[role=alert]"), "Ann v Bo has changed since you first saw it.")
+    wait(900ms)
+    tab.click(anns.button())
+    expect anns.score() == (0, 0)
+    wait(200ms)
+    tab.click(anns.button())
+    expect anns.score() == (8, 0)
+  })
+}
+
+test "the first Confirm to arrive on a screen counts nothing for a second" {
+  is_at_desk = each(false, true)
+  play(() => {
+    bo = joined("Bo")
+    tab = if is_at_desk { signed_in("owner").open_tab("/disputes") } else { bo.open_tab("/") }
+    anns = entered_against(bo, "Ann")
+    expect becomes_true(3s, () => tab.is_visible("Confirm"))
+    tab.click("Confirm")
+    expect anns.score() == (0, 0)
+    tab.click("Ann v Bo")
+    tab.click("Confirm")
+    expect anns.score() == (1, 0)
+  })
+}
+
 test "opening the screen stops nothing, and nor does a match that comes or goes below" {
   play(() => {
     bo = joined("Bo")
@@ -145,9 +189,8 @@ test "after any change to a list, a press counts only if that Confirm has stayed
 
     // Any other change to Cy's match stops a press for its own sake.
     boards = if change is :arrives { others + [changing] } else { others }
-    (screen, before) = (tab.screen(), boards.map(board => spot_of(tab, board)))
-    change_list(changing, change)
-    expect becomes_true(3s, () => tab.screen() != screen)
+    before = boards.map(board => spot_of(tab, board))
+    wait_to_see(tab, () => change_list(changing, change))
     after = boards.map(board => spot_of(tab, board))
 
     for i, board in boards {

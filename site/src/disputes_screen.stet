@@ -1,5 +1,6 @@
 // The owner's desk. For anyone else the query is refused, and they get the error page.
 import ../../src/desk
+import ./moves
 import ./shell { Shell }
 import ./waiting_game { WaitingCards }
 
@@ -8,9 +9,10 @@ view DisputesScreen() at "/disputes" in Shell {
   live disputed = @unsettled.filter(card => card.stage is :disputed)
   live unanswered = @unsettled.filter(card => card.stage is :waiting)
   live refereed = @unsettled.map(card => card.version.id)  // The reader can rule on them all.
+  live watcher = moves.watch("desk", @unsettled)
 
   <title>"Disputes"</title>
-  <header>
+  <header id="desk">
     <hgroup>
       <h1>"Disputes"</h1>
       <p>
@@ -21,13 +23,23 @@ view DisputesScreen() at "/disputes" in Shell {
   if @disputed.is_empty() {
     <p class="empty">"All is peaceful. Nobody is disputing a game."</p>
   } else {
-    <WaitingCards cards={@disputed} refereed={@refereed} aria-label="Disputed games"/>
+    <WaitingCards
+      cards={@disputed}
+      refereed={@refereed}
+      watcher={@watcher}
+      aria-label="Disputed games"
+    />
   }
   if not @unanswered.is_empty() {
     <section class="stack">
       <h2>"Not answered yet"</h2>
       <p class="muted">"If the opponent has gone home, you can confirm these for them."</p>
-      <WaitingCards cards={@unanswered} refereed={@refereed} aria-label="Unanswered games"/>
+      <WaitingCards
+        cards={@unanswered}
+        refereed={@refereed}
+        watcher={@watcher}
+        aria-label="Unanswered games"
+      />
     </section>
   }
 }

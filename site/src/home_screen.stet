@@ -6,6 +6,7 @@ import ../../src/ranking
 import ../../src/referees
 import ../../src/standings { Standing }
 import ./match_tiles { MatchTiles }
+import ./moves
 import ./new_match { NewMatchButton }
 import ./pieces { Place, PlayerLink }
 import ./shell { Shell }
@@ -17,14 +18,15 @@ view HomeScreen() at "/" in Shell {
   live refereed = await Server.referees.among_mine()
   live latest = await Server.matches.latest_results()
   live everyone = await Server.ranking.everyone()
+  live watcher = moves.watch("first-screen", @mine)
 
   <header>
     <h1>"Hello, {@name}"</h1>
     <NewMatchButton/>
   </header>
-  <div class="home">
+  <div id="first-screen" class="home">
     <div class="stack">
-      <OwnMatches cards={@mine} refereed={@refereed}/>
+      <OwnMatches cards={@mine} refereed={@refereed} watcher={@watcher}/>
       <section class="stack">
         <h2>"Latest results"</h2>
         if @latest.is_empty() {
@@ -38,14 +40,19 @@ view HomeScreen() at "/" in Shell {
   </div>
 }
 
-view OwnMatches(cards: List<MatchCard>, refereed: List<Text>) {
+view OwnMatches(cards: List<MatchCard>, refereed: List<Text>, watcher: moves.watch) {
   live to_answer = cards.filter(card => needs_answer(card))
   live others = cards.filter(card => not needs_answer(card))
 
   if not @to_answer.is_empty() {
     <section class="stack">
       <h2>"Is this right?"</h2>
-      <WaitingCards cards={@to_answer} refereed={refereed} aria-label="Games to confirm"/>
+      <WaitingCards
+        cards={@to_answer}
+        refereed={refereed}
+        watcher={watcher}
+        aria-label="Games to confirm"
+      />
     </section>
   }
   if cards.is_empty() or not @others.is_empty() {

@@ -5,6 +5,7 @@ import widgets/relative_time { RelativeTime }
 import ../../share/sheet { Sheet }
 import ../../src/cards { MatchCard, Version, WaitingGame }
 import ../../src/games
+import ./moves
 import ./offers
 import ./pieces { Checker }
 import ./reason_button { ReasonButton }
@@ -12,7 +13,7 @@ import ./replacement { ReplaceButton }
 import ./rulings { GameRulings }
 import ./wording
 
-pub view WaitingPanel(card: MatchCard, has_referee: Bool) {
+pub view WaitingPanel(card: MatchCard, has_referee: Bool, has_just_moved: Bool = false) {
   live whole = wording.sheet_with(card, card.waiting.size)
   var shown_since = card.version.revision
 
@@ -23,7 +24,12 @@ pub view WaitingPanel(card: MatchCard, has_referee: Bool) {
     <WaitingRows key={@stops} card={card} whole={@whole} has_referee={has_referee}/>
     <p class="muted">{wording.awaited(card, has_referee)}</p>
     if card.allowed.has(:confirm) {
-      <Confirmation card={card} shown_since={@shown_since} stops={edit @stops}/>
+      <Confirmation
+        card={card}
+        shown_since={@shown_since}
+        has_just_moved={has_just_moved}
+        stops={edit @stops}
+      />
     } else {
       <p>{wording.prospect(card, @whole)}</p>
     }
@@ -126,7 +132,7 @@ view WaitingRow(
   </li>
 }
 
-view Confirmation(card: MatchCard, shown_since: Int, edit stops: Int) {
+view Confirmation(card: MatchCard, shown_since: Int, has_just_moved: Bool, edit stops: Int) {
   live first = card.sheet.games.size + 1
   live most = @first + card.waiting.count(it => it.allowed.has(:confirm)) - 1
 
@@ -145,7 +151,14 @@ view Confirmation(card: MatchCard, shown_since: Int, edit stops: Int) {
     if offers.needs_another_look(version, shown_since) {
       offers.note_stopped(version)
       @stops += 1
-      fail calls.invalid("This match has changed since you first saw it. Have another look.")
+
+      // The press may have been meant for another match, so it's told which one this is about.
+      which = if has_just_moved { wording.pairing(card) } else { "This match" }
+      fail calls.invalid("{which} has changed since you first saw it. Have another look.")
+    }
+
+    if has_just_moved {
+      fail calls.invalid("The list has just changed, so nothing was confirmed. Have another look.")
     }
 
     // allow(unchecked-edit): `offers` has just checked it.
@@ -161,7 +174,13 @@ view Confirmation(card: MatchCard, shown_since: Int, edit stops: Int) {
 
   <div class="row">
     // Stet drops the rest of a double press if its first half puts a new button in its place.
-    <button key={@stops} class="primary" autofocus={@stops > 0} on.click={await confirm()}>
+    <button
+      data-confirms={card.version.id}
+      key={@stops}
+      class="primary"
+      autofocus={@stops > 0}
+      on.click={await confirm()}
+    >
       "Confirm"
     </button>
     if @most > @first {
@@ -179,7 +198,7 @@ view Confirmation(card: MatchCard, shown_since: Int, edit stops: Int) {
 
 // The waiting games of several matches. `refereed` has the ids of those that an owner could rule
 // on.
-pub view WaitingCards(cards: List<MatchCard>, refereed: List<Text>, ...ul) {
+pub view WaitingCards(cards: List<MatchCard>, refereed: List<Text>, watcher: moves.watch, ...ul) {
   <ul class="tiles roomy" ...>
     for card in cards key card.version.id {
       <li class="card stack">
@@ -189,7 +208,11 @@ pub view WaitingCards(cards: List<MatchCard>, refereed: List<Text>, ...ul) {
             "{wording.waiting_games(card)} of a match to {card.sheet.length}, at {wording.score_of(card)}"
           </p>
         </hgroup>
-        <WaitingPanel card={card} has_referee={refereed.has(card.version.id)}/>
+        <WaitingPanel
+          card={card}
+          has_referee={refereed.has(card.version.id)}
+          has_just_moved={watcher.has_just_moved(card.version.id)}
+        />
       </li>
     }
   </ul>
