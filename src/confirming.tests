@@ -1,5 +1,5 @@
 // When a press of Confirm counts, and when it's stopped so that the person looks again.
-import sim
+import random
 import test_server { NetworkMode }
 import test_tabs { BrowserTab, css }
 import server/scenarios { wait }
@@ -251,11 +251,11 @@ data Watched {
   board: Board,
   was_offered: Bool = false,
   is_owed_a_stop: Bool = false,
-  has_own_change: Bool = false,  // That may stop a press, if they've left its screen since.
+  may_be_stopped: Bool = false,
 }
 
 // Bo or the owner has one tab open, and two matches to look after.
-data Evening { name: Text, tab: BrowserTab, matches: List<Watched> }
+data Evening { name: Text, tab: BrowserTab, matches: List<Watched>, dice: random.Rng }
 
 // The selector for what the screen has of a match's waiting games.
 fn Evening.panel(self, at: Int) -> Text {
@@ -277,13 +277,15 @@ fn Evening.settle(edit self, time: Duration) {
 fn Evening.meddle(edit self, at: Int) {
   board = copy @matches[at].board
   count = board.waiting().size
-  number = board.first() + Sim.below(max(1, count))
-  if count == 0 or (count < 3 and Sim.below(2) == 0) {
+  number = board.first() + @dice.below(max(1, count))
+  if count == 0 or (count < 3 and @dice.below(2) == 0) {
     board.enter(played("", :white))
-  } else if Sim.below(4) == 0 or board.card().stage is :disputed {
+  } else if @dice.below(4) == 0 or board.card().stage is :disputed {
     board.white.send(Server.games.withdraw(board.seen(), number))
   } else {
-    board.white.send(Server.games.replace(board.seen(), number, played("", sim.one_of(Side.all))))
+    board.white.send(
+      Server.games.replace(board.seen(), number, played("", Side.all[@dice.below(2)]))
+    )
   }
 
   if @matches[at].was_offered { @matches[at].is_owed_a_stop = true }
@@ -292,15 +294,16 @@ fn Evening.meddle(edit self, at: Int) {
 // Presses a button, and returns whether that changed the match. The reply may be lost or late, and
 // an opponent then changes either match before it comes.
 fn Evening.press(edit self, at: Int, button: Str) -> Bool {
-  (board, is_slow) = (copy @matches[at].board, Sim.below(2) == 0)
+  (board, is_slow) = (copy @matches[at].board, @dice.below(2) == 0)
   before = board.card()
   if is_slow {
-    @tab.set_network(sim.one_of([NetworkMode.lost_reply(1), :late_reply(1500ms)]))
+    trouble = [NetworkMode.lost_reply(1), :late_reply(1500ms)][@dice.below(2)]
+    @tab.set_network(trouble, optional: true)  // A press that's stopped sends nothing.
   }
 
   @tab.click(button)
   is_saved = board.card() != before
-  if is_saved and is_slow { @meddle(Sim.below(2)) }
+  if is_saved and is_slow { @meddle(@dice.below(2)) }
   @settle(10s)
   @tab.set_network(:ok)
   is_saved
@@ -309,15 +312,21 @@ fn Evening.press(edit self, at: Int, button: Str) -> Bool {
 fn Evening.confirm(edit self, at: Int) {
   if not @tab.is_visible(@confirm_button(at)) { return }
   was = copy @matches[at]
+  beyond_waiting = was.board.first() + was.board.waiting().size
   @matches[at] = Watched { board: was.board, was_offered: true }
   has_counted = @press(at, @confirm_button(at))
   if was.is_owed_a_stop {
     expect not has_counted and @tab.has_text(css("[role=alert]"), "another look")
   } else {
-    expect has_counted or was.has_own_change
+    expect has_counted or was.may_be_stopped
   }
 
-  if was.board.waiting().is_empty() { @matches[at].was_offered = false }
+  // They've confirmed every game, so the next is a first offer. But if that was entered before the
+  // reply came, the page may never have shown the match without Confirm.
+  if was.board.first() == beyond_waiting {
+    is_offered = @tab.is_visible(@confirm_button(at))
+    @matches[at] = Watched { board: was.board, was_offered: is_offered, may_be_stopped: is_offered }
+  }
 }
 
 // The owner throws out the first game, or Bo disputes the last, pressing again if they're asked to.
@@ -332,7 +341,7 @@ fn Evening.object(edit self, at: Int) {
   @tab.click(opener)
   @tab.type("Reason", "I saw it.")
   expect @press(at, accept) or @press(at, accept)
-  @matches[at].has_own_change = true
+  @matches[at].may_be_stopped = true  // It is if they leave this screen first.
 }
 
 // Goes by links, so that the page isn't loaded again.
@@ -341,8 +350,8 @@ fn Evening.open_list(self) {
 }
 
 fn Evening.take_a_step(edit self) {
-  at = Sim.below(2)
-  match Sim.below(16) {
+  at = @dice.below(2)
+  match @dice.below(16) {
     0..=3 => @meddle(at)
     4..=8 => @confirm(at)
     9 | 10 => @object(at)
@@ -367,15 +376,20 @@ fn Evening.take_a_step(edit self) {
   @settle(3s)
 }
 
-test "whatever comes between, Confirm is stopped just once after someone else's change" (
-  _seed: sim.Seed,
-) {
+// The seeds are few because an evening takes some seconds in Chromium, where the page has a layout.
+test "whatever comes between, Confirm is stopped just once after someone else's change" {
   set_time_limit(5m)
+  (name, seed) = (each("Bo", "owner"), each(0..10))
   play(() => {
     bo = joined("Bo")
-    matches = ["Ann", "Cy"].map(name => Watched { board: start_match(joined(name), bo, 25) })
-    name = sim.one_of(["Bo", "owner"])
-    var evening = Evening { name, tab: signed_in(name).open_tab("/"), matches }
+    matches = ["Ann", "Cy"].map(it => Watched { board: start_match(joined(it), bo, 25) })
+    var evening = Evening {
+      name,
+      tab: signed_in(name).open_tab("/"),
+      matches,
+      dice: random.new(u64(seed)),
+    }
+
     evening.open_list()
     for _ in 0..30 { evening.take_a_step() }
   })
