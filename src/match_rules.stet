@@ -116,3 +116,12 @@ pub fn Change.is_disputed_by_opponent(self) -> Bool {
         and @was_waiting().has(Entry { ..entry, disputed_in: none }))
   })
 }
+
+// Otherwise a player could wipe out a dispute by sending the same result again. Games keep their
+// places in any change that leaves as many waiting.
+pub fn Change.keeps_dispute_of_same_game(self) -> Bool {
+  (waited, waiting) = (@was_waiting(), @now.waiting)
+  waiting.size != waited.size or every i, entry in waited {
+    entry.disputed_in is none or waiting[i].disputed_in is not none or waiting[i].game != entry.game
+  }
+}

@@ -106,7 +106,8 @@ fn Page.after(self, by: Person, is_owner: Bool, action: Action, number: Int, gam
       page.waiting.push(Unconfirmed { by, game, note: @notes.size })
       :entered(first + @waiting.size, game)
     }
-    (:replace, some(entry)) if entry.by == by => {
+    (:replace, some(entry))
+        if entry.by == by and not (entry.is_disputed and entry.game == game) => {
       page.waiting[at] = Unconfirmed { by, game, note: @notes.size }
       :replaced(number, game)
     }
@@ -257,11 +258,19 @@ fn Cafe.attempt(edit self, at: Int, by: Person, action: Action, is_stale: Bool =
   }
 
   // Now and then the number is of a game that isn't waiting.
-  (game, first) = (draw_game(), page.games.size + 1)
+  first = page.games.size + 1
   number = if Sim.below(8) == 0 {
     Sim.below(first + page.waiting.size) + 1
   } else {
     first + Sim.below(max(1, page.waiting.size))
+  }
+
+  // A game that's drawn blindly would seldom be the one that it replaces.
+  is_repeat = action is :replace and Sim.below(2) == 0
+  game = if is_repeat and page.waiting.get(number - first) is some(entry) {
+    entry.game
+  } else {
+    draw_game()
   }
 
   reason =
@@ -291,7 +300,8 @@ fn Cafe.compare(self, viewer: Person) {
     for shown in card.waiting {
       may_read = page.has(viewer) or @is_owner(viewer)
       expect (shown.reason is not none) == (shown.is_disputed and may_read)
-      for action in [Action.replace, :confirm, :dispute] {
+      expect shown.allowed.has(:replace) == (shown.entered_by.id == @ids[Int(viewer)])
+      for action in [Action.confirm, :dispute] {
         expect shown.allowed.has(action)
           == (page.after(viewer, @is_owner(viewer), action, shown.number, shown.game) is not none)
       }

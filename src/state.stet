@@ -166,6 +166,13 @@ pub State is saved_state.Stored {
       tx.keeps_rule("only the opponent disputes a game, and it stays disputed", is_fair_dispute)
     proved require kept_disputes
 
+    is_new_result = every_change(before, after, tx, change => change.keeps_dispute_of_same_game())
+    kept_objections = tx.keeps_rule(
+      "replacing a disputed game ends its dispute only if the game is different",
+      is_new_result,
+    )
+    proved require kept_objections
+
     remembers = every_change(before, after, tx, change => change.remembers_who_acted())
     kept_actors = tx.keeps_rule(
       "a match remembers who has entered, confirmed or disputed a game in it",

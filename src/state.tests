@@ -455,6 +455,23 @@ test "only whoever entered a game replaces it, and it then waits afresh where it
   }
 }
 
+test "replacing a disputed game ends its dispute only if the game is different" {
+  (index, is_disputed) = (each(0, 1), each(true, false))
+  was = with_dispute(queue(["ann", "ann"]), index, disputed_in: if is_disputed { 0 } else { none })
+  game =
+    each(played("", :white), played("", :black), played("", :white, :gammon), played("b", :white))
+  var now = copy was
+  now.waiting[index] = Entry { ..entry_by("ann", entered_in: 1), game }
+  expected: Text? = if is_disputed and game == played("", :white) {
+    "replacing a disputed game ends its dispute only if the game is different"
+  } else {
+    none
+  }
+
+  expect rule_against("ann", :regular, was, now, line("ann", :replaced(2 + index, game)))
+    == expected
+}
+
 test "no line covers waiting games that are shuffled or repeated" {
   was = queue(["ann", "bo", "ann"])
   now = each(with_only(was, [1, 0, 2]), with_only(was, [0, 1, 1]), with_only(was, [2]))
