@@ -24,6 +24,7 @@
 - A game counts only after all before it, once, and just as the opponent or an owner who isn't playing saw it when they confirmed or corrected it.
 - On an open page, a game that someone else changed after Confirm was first offered never counts until a press of Confirm in that match has been stopped.
 - A player can never rewrite or discard a game that the opponent entered.
+- Replacing a disputed game ends its dispute only if the game is different.
 - Nobody rules on their own match. There an owner is a player like any other.
 - Only an owner who isn't playing can settle a dispute over the players' heads, take back a game that counts, or call off a match that has a game in it.
 - Once a player's opponent has entered, confirmed or disputed a game in their match, that player can't call it off, even if the game is withdrawn, thrown out or taken back.
@@ -55,7 +56,8 @@
 - A person's own change stops nothing if they make it beside the Confirm that they then press. If they made it in another tab, or the games have left the screen and come back since, it stops the first press too.
 - On the first screen and the owner's desk, when the list changes so that a match's Confirm appears or moves in the window, a press on it within one second counts nothing, and asks for another look. That goes for the person's own changes too. Opening the screen isn't such a change. If someone else has also changed that match, the press gets that warning instead, with the players' names.
 - A player can dispute any waiting game that the opponent entered, and can still confirm it afterwards. Each dispute has its own reason, which stays with its game when that moves up.
-- Whoever entered a waiting game can withdraw it, and the later ones move up. The page asks first if there are any. They can also replace it where it stands, even with the same result, and it then waits afresh, undisputed. Either is refused if it would make a waiting game impossible, and the refusal names the first such game by its present number.
+- Whoever entered a waiting game can withdraw it, and the later ones move up. The page asks first if there are any. They can also replace it where it stands, and it then waits afresh, undisputed. Either is refused if it would make a waiting game impossible, and the refusal names the first such game by its present number.
+- Replacing a disputed game with one that has the same doubles, winner and ending is refused, and the refusal says that this is the result that's disputed. An undisputed game can be replaced with the same result.
 - An owner corrects or throws out only the first waiting game. Later games go on waiting, with their disputes. If the ruling makes one impossible, that game and all after it are thrown out too, and the owner is shown which before deciding.
 - A line of history gives each game the number that it had then. It spells out each game that was withdrawn, was thrown out, or went with a ruling or a calling off, and says which games moved up. Lines from before several games could wait give only the number.
 - The match screen lists every waiting game with its number, result, doubles, who entered it, and the score that it would make. The scoreboard keeps the confirmed score, shows as unconfirmed the score if they all count, and warns of the Crawford game when that's the next to be played.

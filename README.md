@@ -15,6 +15,8 @@ Until a game is entered, the app can't tell a lost game from a match that was st
 
 If someone else changes a match after a page has offered Confirm for it, the first press is stopped and asks for another look. A page that's reloaded starts afresh, and a phone can reload one by itself. So a game that was swapped before a reload counts at the first press.
 
+A disputed game can't be replaced with the same result. But one that's withdrawn and entered again, or changed and changed back, waits afresh with no dispute, and the desk lists it as not answered yet. The match's history still has the dispute and its reason.
+
     stet prove              # proves the claims
     stet test --scripts     # runs the tests, many of which need Chromium, and opens the built app
     stet accept             # records the saved types, after they change
@@ -41,7 +43,7 @@ The proofs are about the server and the rules in share/. These limits apply to t
 **Every change that the server can save:**
 - Waiting games keep their order, and count in that order, once each. A game counts only when the opponent confirms just what was entered, or an owner who isn't playing confirms or corrects it. A disputed game never counts together with another.
 - Only a match's players enter games, each in their own name. A player can replace or withdraw only their own, and can't alter or discard the opponent's.
-- Only the opponent can dispute a game. The dispute stays with the game until that counts, goes or is replaced.
+- Only the opponent can dispute a game. The dispute stays with the game until that counts, goes or is replaced with a different one.
 - Only an owner who isn't playing can take back a game, and then only the last, while none is waiting.
 - Only an owner who isn't playing can call off a match that has a game in it. Nor can a player call one off once their opponent has entered, confirmed or disputed a game in it, whatever became of that game. In an old match, that covers only what's been done since the app began to keep track.
 - A match that's called off never changes again, and no match changes its players or length.
@@ -57,7 +59,7 @@ These are checked again as each change is saved. They say nothing of what an ear
 - It isn't proved that the person saw those games, since the page refreshes by itself. No screen can send Confirm without first checking whether the match has changed. That the check gives the right answer, and that the games are drawn, are only tested.
 - Starting a match saves the opponent and the length that were asked for. An entry, a replacement or a correction saves the game that was sent.
 - Disputing, replacing, withdrawing or throwing out a game never changes the score.
-- An entry, a replacement, a withdrawal, a confirmation or a player's calling off is accepted exactly when it's allowed and names the match's present revision. The first three also have to leave a match that would be legal if every waiting game counted. That a refusal names the right game is only tested.
+- An entry, a replacement, a withdrawal, a confirmation or a player's calling off is accepted exactly when it's allowed and names the match's present revision. The first three also have to leave a match that would be legal if every waiting game counted, and a disputed game's replacement has to differ in its doubles, winner or ending. That a refusal names the right game is only tested.
 - After a correction or a throwing out, the later games go on waiting as they were, up to the first that has become impossible. That the owner is shown the same games beforehand is only tested.
 
 **The match book's search,** for any saved matches:

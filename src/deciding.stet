@@ -35,6 +35,15 @@ pub spec fn may_mend(
     )
 }
 
+// Whether that waiting game is disputed, and has the same doubles, winner and ending as `game`.
+pub spec fn is_disputed_result(db: State, seen: Seen<Version>, number: Int, game: Game) -> Bool {
+  was = as_seen(db, seen) else return false
+  entry = was.waiting.get(number - was.sheet.games.size - 1) else return false
+  entry.disputed_in is not none
+    and entry.game.doubles == game.doubles
+    and (entry.game.winner, entry.game.ending) == (game.winner, game.ending)
+}
+
 // Whether a ruling on the first waiting game left the later ones as they were, as far as the first
 // that couldn't now be played.
 pub spec fn keeps_later_games(before: State, after: State, seen: Seen<Version>) -> Bool {

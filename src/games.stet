@@ -6,7 +6,7 @@ import ../share/game { Game }
 import ../share/sheet { GameNumber, first_obstacle }
 import ./access
 import ./cards { Version }
-import ./deciding { as_seen, may_mend }
+import ./deciding { as_seen, is_disputed_result, may_mend }
 import ./event_row { Aftermath, Deed, Remark }
 import ./history
 import ./match_row { Entry, Match, games_of }
@@ -34,7 +34,7 @@ fn new_entry(tx: Tx, saved: Match, game: Game) -> Entry {
   Entry { game, entered_by: tx.user_id, entered_at: tx.now, entered_in: saved.revision + 1 }
 }
 
-// The game waits afresh in the same place, with no dispute.
+// The game waits afresh in the same place, with no dispute. So a disputed one has to be different.
 export mutation replace(
   edit db: State,
   edit tx: Tx,
@@ -42,7 +42,7 @@ export mutation replace(
   number: GameNumber,
   game: Game,
 ) {
-  claim succeeds == may_mend(old db, seen, old tx.user_id, number, [game])
+  claim succeeds == (may_mend(old db, seen, old tx.user_id, number, [game]) and not is_disputed_result(old db, seen, number, game))
   claim if succeeds {
     as_seen(old db, seen) is some(was)
       and db.matches.row(seen.value.id) is some(now)
@@ -53,8 +53,13 @@ export mutation replace(
   }
 
   saved = access.match_to_change(db, tx, seen, :replace, number: number)
+  index = saved.index_of(number)
+  if saved.waiting[index].is_disputed() and saved.waiting[index].game == game {
+    fail calls.invalid("This is the result that's disputed. To replace it, enter a different one.")
+  }
+
   var waiting = copy saved.waiting
-  waiting[saved.index_of(number)] = new_entry(tx, saved, game)
+  waiting[index] = new_entry(tx, saved, game)
   check_possible(saved, waiting)
   history.save(edit db, tx, seen, Match { ..saved, waiting }, :replaced(number, game))
 }
