@@ -225,3 +225,21 @@ test "only the matches that someone has started and not finished count toward th
     boards[0].play([played("", :black)])
   })
 }
+
+// ## Finding an opponent
+
+test "a space round a name, or a second one in it, doesn't hide an opponent" with test_tabs {
+  (typed, name) = each(("Bo ", "Bo"), (" Bo", "Bo"), ("Bo", "Bo"), ("Cy Lee", "Cy Lee"))
+  play(() => {
+    (tab, _, cy) = (joined("Ann").open_tab("/"), joined("Bo"), joined("Cy"))
+    _ = cy.send(Server.account.rename(Edit.of("Cy", "Cy  Lee")))
+    tab.click("New match")
+    tab.type("Opponent", "Zed ")
+    expect tab.is_visible("No regular has that name.")
+    tab.type("Opponent", typed)
+    expect tab.texts(css("[role=option]")) == [name]
+    tab.click(css("[role=option]"))
+    tab.click("Start the match")
+    expect tab.texts(css("h1")) == ["Ann v {name}"]
+  })
+}
