@@ -243,3 +243,32 @@ test "a space round a name, or a second one in it, doesn't hide an opponent" wit
     expect tab.texts(css("h1")) == ["Ann v {name}"]
   })
 }
+
+// The last has no-break spaces, which look the same.
+const spacings: [Str] = ["Cy Lee", " Cy Lee", "Cy Lee  ", "Cy   Lee", "\u{a0}Cy\u{a0}Lee\u{a0}"]
+
+test "however a name was spaced when it was saved or typed, the same people are offered and chosen"
+    with test_tabs {
+  (saved, is_clicked) = (each(spacings), each(true, false))
+  play(() => {
+    (ann, cy, other) = (joined("Ann"), joined("Cy"), joined("Di"))
+    _ = cy.send(Server.account.rename(Edit.of("Cy", Text(saved))))
+    _ = other.send(Server.account.rename(Edit.of("Di", "Lucy Leeds")))
+    _ = joined("CyLee")
+    tab = ann.open_tab("/")
+    for i, typed in spacings {
+      tab.click("New match")
+      tab.type("Opponent", "  ")
+      expect tab.count(css("[role=option]")) == 4
+      tab.type("Opponent", typed)
+      expect tab.count(css("[role=option]")) == 2
+
+      // Typing someone's whole name chooses them too.
+      if is_clicked { tab.click(css("[role=option]:first-of-type")) }
+      tab.type("Points to win", "7")
+      tab.click("Start the match")
+      expect cy.send(Server.matches.mine()).size == i + 1
+      tab.back()
+    }
+  })
+}
