@@ -80,6 +80,7 @@
 - A player's screen lists the latest 100 games in which they faced a double. Their totals cover every game.
 - Nobody can take a name that differs from another's only in capitals, spacing, hidden characters or the form of a letter, such as a wide "Ａ". Anyone can change their own.
 - A name has to show something, and can't hold a control character or a mark that changes the text's direction.
+- Under New match, spaces before or after what's typed, and how many stand between words in that or in a name, make no difference to who is offered or can be chosen.
 - Nobody can start a match with someone who is disabled, or who hasn't accepted their invitation. A disabled player's matches still count.
 - When an owner is demoted or disabled, every open invitation becomes a regular's, whoever sent it, and an owner can give the role back under People. Anyone who has accepted already keeps their role.
 

@@ -89,7 +89,7 @@ The last two cover only the requests that src/privacy.stet lists. A new one has 
 - A search's order, pages and shown reasons, which src/model.tests also compares for players, onlookers and owners, and that a reason in an old book is found.
 - That the first press of Confirm is stopped after someone else's change, and the next counts. src/confirming.tests tries generated evenings, with lost replies, ended sessions and other decisions in between.
 - That a press on a Confirm which has just appeared or moved counts nothing. src/moving.tests compares that with where Chromium draws each button.
-- Rematches, and the order of names in a tie.
+- Rematches, who New match offers for what's typed, and the order of names in a tie.
 - Races, lost replies, crashes and restarts.
 - That a role takes effect, and ends, at the next request, that nobody changes their own, that an owner is always left, and that removing one lowers the open invitations.
 - That only staff can learn an email address.

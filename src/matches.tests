@@ -245,7 +245,14 @@ test "a space round a name, or a second one in it, doesn't hide an opponent" wit
 }
 
 // The last has no-break spaces, which look the same.
-const spacings: [Str] = ["Cy Lee", " Cy Lee", "Cy Lee  ", "Cy   Lee", "\u{a0}Cy\u{a0}Lee\u{a0}"]
+const spacings: [Str] = [
+  "Cy Lee",
+  " Cy Lee",
+  "Cy Lee  ",
+  "Cy   Lee",
+  "cy  lee ",
+  "\u{a0}Cy\u{a0}Lee\u{a0}",
+]
 
 test "however a name was spaced when it was saved or typed, the same people are offered and chosen"
     with test_tabs {

@@ -3,6 +3,7 @@ import calls
 import locale
 import router
 import text_search
+import unicode
 import widgets/combobox
 import widgets/dialog
 import ../../src/cards { MatchCard, Player }
@@ -54,9 +55,29 @@ view NewMatchDialog(on.close) {
 }
 
 fn options(players: [Player], search: Str) -> List<combobox.Option> {
-  var found = players.filter(player => text_search.contains(player.name, search))
-  locale.sort_by(edit found, player => player.name)
-  found.map(player => combobox.Option { value: player.id, label: player.name })
+  wanted = evenly_spaced(search)
+  var found = players.filter(player => text_search.contains(evenly_spaced(player.name), wanted))
+  locale.sort_by(edit found, player => evenly_spaced(player.name))
+  found.map(player => combobox.Option { value: player.id, label: label_for(player.name, search) })
+}
+
+fn evenly_spaced(text: Str) -> Text { unicode.words(text).join(" ") }
+
+// Typing an option's whole label chooses it, so a name that's typed in full takes the typed spacing.
+fn label_for(name: Str, typed: Str) -> Text {
+  if not text_search.equals_no_case(evenly_spaced(name), evenly_spaced(typed)) {
+    return evenly_spaced(name)
+  }
+
+  words = unicode.words(name)
+  var label = "", rest = typed.trim()
+  for i, typed_word in unicode.words(typed) {
+    (gap, after) = rest.cut_text(typed_word)
+    label.add("{gap}{words[i]}")
+    rest = after else panic("it's one of those words")
+  }
+
+  label + rest
 }
 
 pub view RematchButton(card: MatchCard) {
