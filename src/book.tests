@@ -1,9 +1,9 @@
 import calls { Edit }
-import test_tabs { css }
+import test_tabs { BrowserTab, css }
 import extra/data_table { Query }
 import server/scenarios { wait }
 import ../share/game { played }
-import ./account { joined }
+import ./account { joined, signed_in }
 import ./cafe { start_match }
 import ./main { play }
 import ./ranking { an_evening }
@@ -62,5 +62,47 @@ test "the longest search that anyone needs is answered, and a longer one says wh
     filter = match_row.Stage.all.map(it => "stage:{it.name}").join(",")
     expect ann.send(Server.book.page(Query { search: "{first} {second}", filter })).total == 1
     expect ann.open_tab("/matches?search={"a".repeat(501)}").is_visible("That search is too long.")
+  })
+}
+
+// ## One player's matches
+
+const find_the_rest = "Find the rest in the match book"
+
+fn pairings(tab: BrowserTab) -> List<Text> { tab.texts(css(".row-link")) }
+
+test "the link on a player's screen lists just their matches" with test_tabs {
+  is_owner = each(true, false)
+  play(() => {
+    (ann, bo, cy) = (joined("Ann"), joined("Bo"), joined("Cy"))
+    for i in 0..30 {
+      board = if i % 2 == 0 { start_match(ann, bo, 7) } else { start_match(bo, ann, 7) }
+      if i < 4 { board.play([played("wb", :white, :gammon)]) }
+    }
+
+    _ = start_match(joined("Joanna"), cy, 7)
+    start_match(cy, joined("Eve"), 7).quarrel(played("", :white), reason: "That cannot be right.")
+
+    reader = if is_owner { signed_in("owner") } else { cy }
+    tab = reader.open_tab("/players/{ann.send(Server.account.my_id())}")
+    tab.click(find_the_rest)
+    newest_first = List.filled_by(30, i => Text(if i % 2 == 0 { "Bo v Ann" } else { "Ann v Bo" }))
+    expect pairings(tab) == newest_first[..25]
+    expect tab.has_text(css("main"), "Ann's matches") and tab.has_text(css("main"), "of 30")
+    tab.click("Next page")
+    expect pairings(tab) == newest_first[25..]
+    tab.reload()
+    expect pairings(tab) == newest_first[25..] and tab.has_text(css("main"), "Ann's matches")
+
+    tab.click("Filter by State")
+    tab.click("Finished")
+    tab.press("escape")
+    expect pairings(tab).size == 4
+
+    tab.click("Show everyone's matches")
+    expect tab.has_text(css("main"), "of 32") and not tab.has_text(css("main"), "Ann's matches")
+    tab.type(css("input[type=search]"), "ann")
+    wait(2s)
+    expect tab.has_text(css("main"), "of 32")
   })
 }
