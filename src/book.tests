@@ -1,4 +1,5 @@
 import calls { Edit }
+import random
 import test_tabs { BrowserTab, css }
 import extra/data_table { Query }
 import server/scenarios { wait }
@@ -6,7 +7,9 @@ import ../share/game { played }
 import ./account { joined, signed_in }
 import ./cafe { start_match }
 import ./main { play }
+import ./match_row { Stage }
 import ./ranking { an_evening }
+import ./rulings
 
 with scenarios
 
@@ -59,7 +62,7 @@ test "the longest search that anyone needs is answered, and a longer one says wh
     _ = ann.send(Server.account.rename(Edit.of("Ann", first)))
     _ = bo.send(Server.account.rename(Edit.of("Bo", second)))
     _ = start_match(ann, bo, 5)
-    filter = match_row.Stage.all.map(it => "stage:{it.name}").join(",")
+    filter = Stage.all.map(it => "stage:{it.name}").join(",")
     expect ann.send(Server.book.page(Query { search: "{first} {second}", filter })).total == 1
     expect ann.open_tab("/matches?search={"a".repeat(501)}").is_visible("That search is too long.")
   })
@@ -104,5 +107,64 @@ test "the link on a player's screen lists just their matches" with test_tabs {
     tab.type(css("input[type=search]"), "ann")
     wait(2s)
     expect tab.has_text(css("main"), "of 32")
+  })
+}
+
+// A match to `length`, which no other match has. `players` are in order of joining.
+data Played { length: Int, players: [Int; 2], stage: Stage, has_reason: Bool }
+
+// The length of each match on every page of a list, three to a page.
+fn lengths_listed(tab: BrowserTab, address: Str) -> List<Text> {
+  tab.visit("{address}&page_size=3")
+  var found = tab.texts(css("td:nth-child(3)"))
+  while tab.is_visible("Next page") and not tab.is_disabled("Next page") {
+    tab.click("Next page")
+    found += tab.texts(css("td:nth-child(3)"))
+  }
+
+  found
+}
+
+test "a player's list has every match of theirs, once, and nobody else's" with test_tabs {
+  var dice = random.new(each(0..4))
+  play(() => {
+    // Each name is part of another, or of the reason.
+    (owner, people) = (signed_in("owner"), ["Ann", "Joanna", "Jo", "Not"].map(name => joined(name)))
+    var newest_first = List<Played>()
+    for length in 2..=16 {
+      white = length % 4
+      black = (white + 1 + dice.below(3)) % 4
+      board = start_match(people[white], people[black], length)
+      stage = if length < 6 { :playing } else { Stage.all[dice.below(Stage.all.size)] }
+      match stage {
+        :playing => {}
+        :waiting => board.enter(played("", :white))
+        :disputed => board.quarrel(played("", :white), reason: "That cannot be right.")
+        :finished => board.play([played("wbw", :white, :gammon)])
+        :called_off => owner.send(Server.rulings.call_off(board.seen(), "That cannot be right."))
+      }
+
+      has_reason = stage is :disputed | :called_off
+      newest_first.insert(0, Played { length, players: [white, black], stage, has_reason })
+    }
+
+    for player, person in people {
+      reader = dice.below(5)  // The last is the owner.
+      tab = (people.get(reader) else owner).open_tab(
+        "/players/{person.send(Server.account.my_id())}"
+      )
+      tab.click(find_the_rest)
+      (address, theirs) = (tab.address(), newest_first.filter(it => it.players.has(player)))
+      expect lengths_listed(tab, address) == theirs.map(it => "{it.length}")
+
+      stage = Stage.all[dice.below(Stage.all.size)]
+      expect lengths_listed(tab, "{address}&filter=stage:{stage.name}")
+        == theirs.filter(it => it.stage == stage).map(it => "{it.length}")
+      expect lengths_listed(tab, "{address}&search=right")
+        == theirs
+          .filter(it => it.has_reason and (reader == 4 or it.players.has(reader)))
+          .map(it => "{it.length}")
+      tab.close()
+    }
   })
 }
