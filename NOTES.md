@@ -1,7 +1,7 @@
 # Notes
 
 ## Open questions about the spec
-- Should a regular be able to search the reasons in other people's matches? The ticket "Find a match by what was said in it" has the search look at reasons, and doesn't say whose. But what was said is only for a match's two players and the owners, and the form that takes a reason promises that. So an owner searches every reason, and anyone else, staff included, only those in their own matches.
+None.
 
 ## Rules that must always hold
 
@@ -33,7 +33,8 @@
 
 ### Searching the match book
 - A search lists each match once, and its count is the number of matches on all its pages.
-- A match whose players' names hold every word of a search is found, whoever is searching.
+- A match whose players' names hold every word of a search is found, whoever is searching, unless the list is of another player's matches.
+- A player's list in the match book has every match of theirs, once, and nobody else's.
 
 ### Who sees and does what
 - **A visitor** sees no match and no name. They can join, sign in or reset their password.
@@ -77,6 +78,7 @@
 - A search of the match book can be up to 500 bytes long. Each of its words has to be in a player's name, or in one of the match's reasons that the person may read, and they needn't be in the same place. Capitals and accents are ignored, and part of a word will do.
 - A reason is what someone typed to dispute, correct, throw out or take back a game, or to call off a match. It can be found for good, whatever becomes of its game or its match. The app's own wording isn't searched, and nor is the name of an owner who gave a reason.
 - A row of the match book shows the newest reason that the person may read and that holds any of the words, even one that's in a name too. It's shown whole, with the present name of whoever gave it. With no such reason, or an empty search, the row shows none.
+- "Find the rest in the match book", on a player's screen, opens the book with just their matches, called-off ones too, in its usual order. The book says whose they are. The count, pages, State filter and search work within them, and a reload or Reset keeps them. "Show everyone's matches" opens the whole book, with no search or filter.
 - A player's screen lists the latest 100 games in which they faced a double. Their totals cover every game.
 - Nobody can take a name that differs from another's only in capitals, spacing, hidden characters or the form of a letter, such as a wide "Ａ". Anyone can change their own.
 - A name has to show something, and can't hold a control character or a mark that changes the text's direction.
@@ -91,5 +93,4 @@
 - Only an account's unfinished matches are limited. A script can add finished matches, or lines to a match's history, until it's disabled or the server's memory is full, and nothing is ever deleted.
 - A match can have up to 49 waiting games, and the first screen and the desk list them all. So someone who starts their 100 matches with one player can make that player's first screen very long, until an owner calls them off.
 - A search reads the history of every match that the person may read and whose names don't hold all the words. So an owner's takes longer as the book grows, or if a script adds lines to it.
-- A player's "Find the rest in the match book" link is a search for their name, so it also finds matches whose reasons hold that name, even inside a longer word.
 - Letters of different alphabets are different in a name. "Аnn" with a Cyrillic А is accepted beside "Ann", and looks the same.

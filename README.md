@@ -1,6 +1,6 @@
 # Backgammon Café
 
-A café's match book. Regulars play matches to a set number of points, enter each game with its doubles, and confirm each other's entries. One player can keep the score all evening, and the other confirm it afterwards with one press. The app keeps the score, bars doubling in the Crawford game, ranks players by matches won, and shows who profits from accepting or refusing a double. The owner settles disputes. The match book's search finds a match by its players' names, and for those players and the owner, by the reasons that were given in it. NOTES.md has the rules and the known limits.
+A café's match book. Regulars play matches to a set number of points, enter each game with its doubles, and confirm each other's entries. One player can keep the score all evening, and the other confirm it afterwards with one press. The app keeps the score, bars doubling in the Crawford game, ranks players by matches won, and shows who profits from accepting or refusing a double. The owner settles disputes. The match book's search finds a match by its players' names, and for those players and the owner, by the reasons that were given in it. The book can also list one player's matches. NOTES.md has the rules and the known limits.
 
 ## Starting it
 It's written in Stet, and its tests and `stet run` need Node 22.15 or later.
@@ -63,7 +63,8 @@ These are checked again as each change is saved. They say nothing of what an ear
 - After a correction or a throwing out, the later games go on waiting as they were, up to the first that has become impossible. That the owner is shown the same games beforehand is only tested.
 
 **The match book's search,** for any saved matches:
-- It finds a match exactly when that passes the State filter, and each word is in a player's name or in a reason that the person may read. So searching reasons never loses a match that the names alone would find.
+- It finds a match exactly when that passes the State filter, is the chosen player's if there is one, and each word is in a player's name or in a reason that the person may read. So searching reasons never loses a match that the names alone would find.
+- With no search or filter, a player's list finds every match of theirs. It never has a row of anyone else's. That the link on their screen opens it is only tested.
 - Its count is the number of results, and every row is one of them.
 - The parts of that rule are only tested: which state a match is in, that both players' names are looked at, and that capitals and accents are ignored. So are the order, that no match is listed twice, that the pages cover every result, and which reason a row shows.
 

@@ -24,7 +24,7 @@ section:not(.card) { border-top-color: var(--point-light) }
 [role=combobox] { width: 100% }
 
 /* Any of these may hold a long name. */
-main :is(h1, h3, p, li, q), .result, .alert { overflow-wrap: anywhere }
+main :is(h1, h2, h3, p, li, q), .result, .alert { overflow-wrap: anywhere }
 
 .brand { font-family: var(--font-heading); font-size: 1.2rem }
 

@@ -5,7 +5,7 @@ import extra/data_table { Query, ServerPage }
 import server/backend { User }
 import ./access
 import ./account
-import ./cards { MatchCard }
+import ./cards { MatchCard, Player }
 import ./history { Reason }
 import ./match_row { Match }
 import ./state { Matches, Names, State }
@@ -17,19 +17,30 @@ type ShortQuery = Query where it.search.size <= 500 and it.filter.size <= 500
 // A match in the book, and the newest of its reasons that holds any of the search's words.
 pub data Listing { card: MatchCard, reason: Reason? }
 
+// `total` counts the rows of every page, and `player` says whose they are, if not everyone's.
+pub data BookPage { rows: List<Listing>, total: Int, query: Query, player: Player? }
+
 // The last match to change comes first. The query can search names and reasons, and filter by
-// "stage".
-export query page(user: User, db: State, query: Query) -> ServerPage<Listing> {
+// "stage". With a `player_id`, it does so within that player's matches.
+export query page(user: User, db: State, query: Query, player_id: Text? = none) -> BookPage {
   // The count is of all that the search finds, and each row is one of those.
-  spec wanted = search(db, user, query.search_words(), query.filter_values("stage"))
+  spec wanted = search(db, user, player_id, query.search_words(), query.filter_values("stage"))
   claim if succeeds {
     result.total == wanted.size and every row in result.rows { wanted.has(row.card.version.id) }
   }
 
+  // Every row is a match of the player whom the page names.
+  claim if succeeds and player_id is some(id) {
+    result.player?.id == id
+      and every row in result.rows { row.card.white.id == id or row.card.black.id == id }
+  }
+
   if ShortQuery.of(query) is none { fail calls.invalid("That search is too long.") }
+  player = if player_id is some(id) { some(access.any_player(db.names, id)) } else { none }
   words = query.search_words()
-  found = find_page(db.matches, search(db, user, words, query.filter_values("stage")), query)
-  ServerPage { rows: listings(db, user, found.rows, words), total: found.total, query }
+  found =
+    find_page(db.matches, search(db, user, player_id, words, query.filter_values("stage")), query)
+  BookPage { rows: listings(db, user, found.rows, words), total: found.total, query, player }
 }
 
 pub fn find_page(matches: Matches, found: [Text], query: Query) -> ServerPage<(Text, Match)> {
@@ -59,28 +70,54 @@ pub fn newest_with(db: State, user: User, id: Str, saved: Match, words: [Text]) 
   })
 }
 
-pub fn search(db: State, user: User, words: [Text], stages: [Text]) -> List<Text> {
-  claim every id: Text { result.has(id) == is_wanted(db, user, id, words, stages) }
+pub fn search(
+  db: State,
+  user: User,
+  player_id: Text?,
+  words: [Text],
+  stages: [Text],
+) -> List<Text> {
+  claim every id: Text {
+    result.has(id) == is_wanted(db, user, id, player_id, words, stages)
+  }
 
   // The prover knows which rows an index gives, but not that it gives each once.
   tested claim result.all_distinct(id => id)
 
+  // With no words or filter, a player's list has every match of theirs, and nobody else's.
+  claim if player_id is some(player) and words.is_empty() and stages.is_empty() {
+    every id: Text {
+      result.has(id)
+        == (db.matches.row(id) is some(saved)
+          and (saved.white_id == player or saved.black_id == player))
+    }
+  }
+
   // Reasons only ever add to what the names find.
   claim every id: Text {
     if db.matches.row(id) is some(saved)
+        and (player_id is none or player_id == saved.white_id or player_id == saved.black_id)
         and (stages.is_empty() or stages.has(saved.stage().name))
         and (every word in words { has_name(db.names, saved, word) }) {
       result.has(id)
     }
   }
 
-  access.newest_first(db.matches).filter(id => is_wanted(db, user, id, words, stages))
+  access.newest_first(db.matches).filter(id => is_wanted(db, user, id, player_id, words, stages))
 }
 
 // Each word has to be in a name, or in a reason that the user may read.
-pub fn is_wanted(db: State, user: User, id: Str, words: [Text], stages: [Text]) -> Bool {
+pub fn is_wanted(
+  db: State,
+  user: User,
+  id: Str,
+  player_id: Text?,
+  words: [Text],
+  stages: [Text],
+) -> Bool {
   claim result
     == (db.matches.row(id) is some(saved)
+      and (player_id is none or player_id == saved.white_id or player_id == saved.black_id)
       and (stages.is_empty() or stages.has(saved.stage().name))
       and every word in words {
         has_name(db.names, saved, word) or any reason in history.reasons(db, user, id, saved) {
@@ -89,6 +126,7 @@ pub fn is_wanted(db: State, user: User, id: Str, words: [Text], stages: [Text]) 
       })
 
   saved = db.matches.get(id) else return false
+  if player_id is some(player) and not saved.has_player(player) { return false }
   if not (stages.is_empty() or stages.has(saved.stage().name)) { return false }
   if words.all(word => has_name(db.names, saved, word)) { return true }
 

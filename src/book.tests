@@ -5,7 +5,7 @@ import extra/data_table { Query }
 import server/scenarios { wait }
 import ../share/game { played }
 import ./account { joined, signed_in }
-import ./cafe { start_match }
+import ./cafe { ann_and_bo, start_match }
 import ./main { play }
 import ./match_row { Stage }
 import ./ranking { an_evening }
@@ -107,6 +107,16 @@ test "the link on a player's screen lists just their matches" with test_tabs {
     tab.type(css("input[type=search]"), "ann")
     wait(2s)
     expect tab.has_text(css("main"), "of 32")
+  })
+}
+
+test "a list says so if its player has no match, or doesn't exist" with test_tabs {
+  play(() => {
+    (board, cy) = (ann_and_bo(), joined("Cy"))
+    tab = board.white.open_tab("/matches?player={cy.send(Server.account.my_id())}")
+    expect tab.is_visible("Cy's matches") and tab.is_visible("They have no match yet.")
+    tab.visit("/matches?player=nobody")
+    expect tab.is_visible("There's no such player.")
   })
 }
 

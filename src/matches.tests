@@ -167,8 +167,9 @@ test "the longest names and the longest match fit on a phone" with test_tabs {
 
     tab = ann.open_tab("/")
     tab.resize(360, 740)
-    profile = "/players/{board.card().white.id}"
-    for address in [board.address(), profile, "/", "/matches", "/ranking", "/doubles"] {
+    id = board.card().white.id
+    (profile, list) = ("/players/{id}", "/matches?player={id}")
+    for address in [board.address(), profile, list, "/", "/matches", "/ranking", "/doubles"] {
       tab.visit(address)
       expect not tab.overflows_horizontally(css("html"))
     }

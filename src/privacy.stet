@@ -98,9 +98,9 @@ proof fn keeps_reasons(was: State, now: State, user: User, id: Text, saved: Matc
 }
 
 // A search has nothing from the history but what `reason_in` gives.
-proof fn keeps_search(was: State, now: State, user: User, words: List<Text>, stages: List<Text>) {
+proof fn keeps_search(was: State, now: State, user: User, player_id: Text?, words: List<Text>, stages: List<Text>) {
   require has_same_reasons(was, now, user)
-  claim identical(book.search(was, user, words, stages), book.search(now, user, words, stages))
+  claim identical(book.search(was, user, player_id, words, stages), book.search(now, user, player_id, words, stages))
   claim every id: Text {
     every saved: Match {
       identical(
@@ -119,13 +119,13 @@ proof fn keeps_search(was: State, now: State, user: User, words: List<Text>, sta
   }
 
   prove every id: Text {
-    book.is_wanted(was, user, id, words, stages) == book.is_wanted(now, user, id, words, stages)
+    book.is_wanted(was, user, id, player_id, words, stages) == book.is_wanted(now, user, id, player_id, words, stages)
   }
 
   proof filter_same(
     access.newest_first(was.matches),
-    id => book.is_wanted(was, user, id, words, stages),
-    id => book.is_wanted(now, user, id, words, stages),
+    id => book.is_wanted(was, user, id, player_id, words, stages),
+    id => book.is_wanted(now, user, id, player_id, words, stages),
   )
 }
 
@@ -172,6 +172,7 @@ pub fn book_tells_nothing(
   user: User,
   rewrite: Rewrite,
   query: Query,
+  player_id: Text?,
 ) -> ProofOnly<Bool> fails nothing {
   claim result
 
@@ -179,16 +180,16 @@ pub fn book_tells_nothing(
 
   // This is `is_hidden` with the steps that a search needs.
   (words, stages) = (query.search_words(), query.filter_values("stage"))
-  rows = book.find_page(db.matches, book.search(db, user, words, stages), query).rows
+  rows = book.find_page(db.matches, book.search(db, user, player_id, words, stages), query).rows
   listings_before = book.listings(db, user, rows, words)
-  before = outcome(() => book.page(user, db, query))
+  before = outcome(() => book.page(user, db, query, player_id: player_id))
   spec was = db
   rewrite.apply(edit db)
   proof keeps_cards(was, db, user)
-  proof keeps_search(was, db, user, words, stages)
+  proof keeps_search(was, db, user, player_id, words, stages)
   listings_after = book.listings(db, user, rows, words)
   prove identical(listings_before, listings_after)
-  after = outcome(() => book.page(user, db, query))
+  after = outcome(() => book.page(user, db, query, player_id: player_id))
   proof_only(identical(before, after))
 }
 

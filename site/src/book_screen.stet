@@ -1,4 +1,5 @@
-// Every match that the café has played. The search, the filter and the page are in the address.
+// Every match that the café has played, or one player's. The player, the search, the filter and the
+// page are in the address.
 import fields
 import locale
 import extra/data_table { FilterOption, Query }
@@ -53,6 +54,7 @@ fn columns() -> List<data_table.Column> {
 }
 
 view BookScreen(
+  player: Text? = none,
   edit search: Text = "",
   edit filter: Text = "",
   edit page: Int = 1,
@@ -64,7 +66,7 @@ view BookScreen(
     filter: @filter,
     page: @page,
     page_size: @page_size,
-  })
+  }, player_id: player)
 
   live table = data_table.table(
     @found.rows.map(listing => Row(listing)),
@@ -82,10 +84,16 @@ view BookScreen(
     <h1>"Match book"</h1>
     <NewMatchButton/>
   </header>
+  if @found.player is some(whose) {
+    <div class="row">
+      <h2><bdi>{whose.name}</bdi>"'s matches"</h2>
+      <a href="/matches">"Show everyone's matches"</a>
+    </div>
+  }
   <p class="muted">
     "Search by name, or by a reason. Only a match's players and the owner can search its reasons."
   </p>
-  <data_table.DataTable table={@table} label="Matches" empty="No match has been started yet.">
+  <data_table.DataTable table={@table} label="Matches" empty={if @found.player is none { "No match has been started yet." } else { "They have no match yet." }}>
     view cell(row, field) {
       match field {
         "players" => {

@@ -31,7 +31,7 @@ view PlayerScreen(id: Text) at "/players/{id}" in Shell {
     <section class="stack">
       <h2>"Latest matches"</h2>
       <MatchTiles cards={@profile.matches}/>
-      <a href="/matches?search={@name}">"Find the rest in the match book"</a>
+      <a href="/matches?player={id}">"Find the rest in the match book"</a>
     </section>
   }
 }
