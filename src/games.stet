@@ -42,7 +42,9 @@ export mutation replace(
   number: GameNumber,
   game: Game,
 ) {
-  claim succeeds == (may_mend(old db, seen, old tx.user_id, number, [game]) and not is_disputed_result(old db, seen, number, game))
+  claim succeeds
+    == (may_mend(old db, seen, old tx.user_id, number, [game])
+      and not is_disputed_result(old db, seen, number, game))
   claim if succeeds {
     as_seen(old db, seen) is some(was)
       and db.matches.row(seen.value.id) is some(now)

@@ -98,9 +98,19 @@ proof fn keeps_reasons(was: State, now: State, user: User, id: Text, saved: Matc
 }
 
 // A search has nothing from the history but what `reason_in` gives.
-proof fn keeps_search(was: State, now: State, user: User, player_id: Text?, words: List<Text>, stages: List<Text>) {
+proof fn keeps_search(
+  was: State,
+  now: State,
+  user: User,
+  player_id: Text?,
+  words: List<Text>,
+  stages: List<Text>,
+) {
   require has_same_reasons(was, now, user)
-  claim identical(book.search(was, user, player_id, words, stages), book.search(now, user, player_id, words, stages))
+  claim identical(
+    book.search(was, user, player_id, words, stages),
+    book.search(now, user, player_id, words, stages),
+  )
   claim every id: Text {
     every saved: Match {
       identical(
@@ -119,7 +129,8 @@ proof fn keeps_search(was: State, now: State, user: User, player_id: Text?, word
   }
 
   prove every id: Text {
-    book.is_wanted(was, user, id, player_id, words, stages) == book.is_wanted(now, user, id, player_id, words, stages)
+    book.is_wanted(was, user, id, player_id, words, stages)
+      == book.is_wanted(now, user, id, player_id, words, stages)
   }
 
   proof filter_same(

@@ -61,12 +61,10 @@ view BookScreen(
   edit page_size: Int = 25,
 ) at "/matches" in Shell {
   live query = Query { search: @search, filter: @filter, page: @page, page_size: @page_size }
-  live found = await Server.book.page(Query {
-    search: @search,
-    filter: @filter,
-    page: @page,
-    page_size: @page_size,
-  }, player_id: player)
+  live found = await Server.book.page(
+    Query { search: @search, filter: @filter, page: @page, page_size: @page_size },
+    player_id: player,
+  )
 
   live table = data_table.table(
     @found.rows.map(listing => Row(listing)),
@@ -93,7 +91,17 @@ view BookScreen(
   <p class="muted">
     "Search by name, or by a reason. Only a match's players and the owner can search its reasons."
   </p>
-  <data_table.DataTable table={@table} label="Matches" empty={if @found.player is none { "No match has been started yet." } else { "They have no match yet." }}>
+  <data_table.DataTable
+    table={@table}
+    label="Matches"
+    empty={
+      if @found.player is none {
+        "No match has been started yet."
+      } else {
+        "They have no match yet."
+      }
+    }
+  >
     view cell(row, field) {
       match field {
         "players" => {

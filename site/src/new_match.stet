@@ -63,7 +63,8 @@ fn options(players: [Player], search: Str) -> List<combobox.Option> {
 
 fn evenly_spaced(text: Str) -> Text { unicode.words(text).join(" ") }
 
-// Typing an option's whole label chooses it, so a name that's typed in full takes the typed spacing.
+// Typing an option's whole label chooses it, so a name that's typed in full takes the typed
+// spacing.
 fn label_for(name: Str, typed: Str) -> Text {
   if not text_search.equals_no_case(evenly_spaced(name), evenly_spaced(typed)) {
     return evenly_spaced(name)
