@@ -93,4 +93,5 @@ None.
 - Only an account's unfinished matches are limited. A script can add finished matches, or lines to a match's history, until it's disabled or the server's memory is full, and nothing is ever deleted.
 - A match can have up to 49 waiting games, and the first screen and the desk list them all. So someone who starts their 100 matches with one player can make that player's first screen very long, until an owner calls them off.
 - A search reads the history of every match that the person may read and whose names don't hold all the words. So an owner's takes longer as the book grows, or if a script adds lines to it.
+- Only Confirm's warning is kept whatever happens. Dispute and an owner's rulings are stopped after someone else's change too, but that warning can lapse after ten minutes, or with another decision. A correction counts the game that its own dialog shows.
 - Letters of different alphabets are different in a name. "Аnn" with a Cyrillic А is accepted beside "Ann", and looks the same.

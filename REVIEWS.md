@@ -1,5 +1,7 @@
 # Reviews
 
+Each review tells of the program as it was then. Of the numbered bugs, only 4 and 9 are still open.
+
 ## 2027-01-09, at c5d690a
 
 **Tried on the built server:** 5,600 random matches from eight callers at once, whose wins, losses, gains and refusals agreed with a separate model, also after `kill -9`. A search over them gave each of its 1,686 matches once across its pages, in under 100 ms. Visitors and onlookers got no reason, and none was in the log. Impossible game numbers and doubled Crawford games were refused.
