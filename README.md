@@ -1,6 +1,6 @@
 # Backgammon Café
 
-A café's match book. Regulars play matches to a set number of points, enter each game with its doubles, and confirm each other's entries. One player can keep the score all evening, and the other confirm it afterwards with one press. The app keeps the score, bars doubling in the Crawford game, ranks players by matches won, and shows who profits from accepting or refusing a double. The owner settles disputes. The match book's search finds a match by its players' names, and for those players and the owner, by the reasons that were given in it. The book can also list one player's matches. NOTES.md has the rules and the known limits.
+A café's match book. Regulars play matches to a set number of points, enter each game with its doubles, and confirm each other's entries. One player can keep the score all evening, and the other confirm it afterwards with one press. The app keeps the score, bars doubling in the Crawford game, ranks players by matches won, and shows who profits from accepting or refusing a double. The owner settles disputes. The match book's search finds a match by its players' names, and for those players and the owner, by the reasons that were given in it. The book can also list one player's matches. NOTES.md has the rules.
 
 ## Starting it
 It's written in Stet, and its tests and `stet run` need Node 22.15 or later.
@@ -8,14 +8,6 @@ It's written in Stet, and its tests and `stet run` need Node 22.15 or later.
     ADMIN_EMAIL=you@example.com ADMIN_PASSWORD=a-long-password stet run --watch
 
 Open http://127.0.0.1:8081. Those two settings add the owner, and the server also starts without them. Regulars join with a code that's mailed to them, which `stet run` prints. The owner gives out roles under People, and any owner can demote or disable another.
-
-Anyone with an email address can join, so someone with two accounts could confirm their own games. The owner can call those matches off and disable the account, or admit only invited people by changing share/joining.stet.
-
-Until a game is entered, the app can't tell a lost game from a match that was started by mistake, so either player can still call the match off. A winner should enter their game at once.
-
-If someone else changes a match after a page has offered Confirm for it, the first press is stopped and asks for another look. A page that's reloaded starts afresh, and a phone can reload one by itself. So a game that was swapped before a reload counts at the first press.
-
-A disputed game can't be replaced with the same result. But one that's withdrawn and entered again, or changed and changed back, waits afresh with no dispute, and the desk lists it as not answered yet. The match's history still has the dispute and its reason.
 
     stet prove              # proves the claims
     stet test --scripts     # runs the tests, many of which need Chromium, and opens the built app
@@ -85,7 +77,7 @@ The last two cover only the requests that src/privacy.stet lists. A new one has 
 ## What's only tested
 - Players' rivals and lists, the badges, and that a history is shown whole and in order. src/model.tests compares these, and which actions are accepted, with a paper match book over generated evenings.
 - That a waiting game is shown with its own dispute's reason, and that a book from before several games could wait opens with its disputes. src/old_book/ is one that that release saved.
-- Which names count as alike or as showing nothing. REVIEWS.md has some that get through.
+- Which names count as alike or as showing nothing. The known limits give some that get through.
 - That no screen or refusal promises an owner's help with a match in which every owner is playing. Unless the match is called off, the function that decides it is proved to say yes exactly when one of the accounts that it's given could rule.
 - A search's order, pages and shown reasons, which src/model.tests also compares for players, onlookers and owners, and that a reason in an old book is found.
 - That the first press of Confirm is stopped after someone else's change, and the next counts. src/confirming.tests tries generated evenings, with lost replies, ended sessions and other decisions in between.
@@ -95,6 +87,31 @@ The last two cover only the requests that src/privacy.stet lists. A new one has 
 - That a role takes effect, and ends, at the next request, that nobody changes their own, that an owner is always left, and that removing one lowers the open invitations.
 - That only staff can learn an email address.
 - Accounts, invitations, and everything on the page.
+
+## Known limits
+
+### Who can be trusted
+- Anyone with an email address can join. So someone with two accounts can confirm their own games and top the ranking, and an owner can rule on their own match from a second one. The owner can disable the account and call its matches off, one at a time, or admit only invited people by changing share/joining.stet.
+- Staff and owners can disable their own opponent.
+- If every owner is playing in a match and one player has left, it can't be finished until another owner is appointed. Nor can it be called off, unless a player may do that alone.
+- Until a game is entered, the app can't tell a lost game from a match that was started by mistake, so either player can still call the match off. A winner should enter their game at once.
+- In a match that was started before the app kept track of who has acted, only what's been done since stops a player from calling it off.
+
+### Entering, confirming and disputing
+- If someone else changes a match after a page has offered Confirm for it, the first press is stopped and asks for another look. But a page that's reloaded starts afresh, and a phone can reload one by itself. So a game that was swapped before a reload counts at the first press.
+- Dispute and an owner's rulings are stopped after someone else's change too, but that warning can lapse after ten minutes, or with another decision. A correction counts the game that its own dialog shows.
+- A disputed game can't be replaced with the same result. But one that's withdrawn and entered again, or changed and changed back, waits afresh with no dispute, and the desk lists it as not answered yet. The match's history still has the dispute and its reason.
+- Replacing an earlier game clears the doubles that the opponent has noted for the next.
+
+### Names
+- Some names look like another's, and are still accepted. U+FFFC, U+FFF9 or a hair space can make a second "Ann", and so can a letter from another alphabet, as in "Аnn" with a Cyrillic А. U+FFFC alone is a blank name.
+- A right-to-left name garbles the "Entered by" line and the unconfirmed score.
+
+### Scripts and large books
+- A script that keeps changing its match holds off a ruling until its account is disabled.
+- Only an account's unfinished matches are limited. A script can add finished matches, or lines to a match's history, until it's disabled or the server's memory is full, and nothing is ever deleted.
+- A match can have up to 49 waiting games, and the first screen and the desk list them all. So someone who starts their 100 matches with one player can make that player's first screen very long, until an owner calls them off.
+- A search reads the history of every match that the person may read and whose names don't hold all the words. So an owner's takes longer as the book grows, or if a script adds lines to it.
 
 ## Where things are
 - share/ has the rules of backgammon, which the server and the page both use. Start with game.stet and sheet.stet.
