@@ -5,7 +5,6 @@ import server/two_worlds
 import ./account { joined, signed_in }
 import ../share/game { played }
 import ./cafe { start_match }
-import ./games
 import ./main { play }
 import ./matches
 import ./people { invited }
@@ -46,7 +45,7 @@ test "only staff can tell what a member's email address is" with scenarios {
 
     board.enter(played("", :white))
     expect bo.send(Server.rulings.correct(board.seen(), played("", :white), "Why")) fails _
-    bo.send(Server.games.replace(board.seen(), 1, played("", :black)))
+    board.replace(bo, 1, played("", :black))
   })
 }
 
@@ -80,8 +79,8 @@ fn set_up_users(name: Str) -> Customer {
 
   mended = start_match(user, rival, 5)
   mended.enter_all([played("", :white), played("", :black), played("w", :white)])
-  user.send(Server.games.replace(mended.seen(), 1, played("b", :white)))
-  user.send(Server.games.withdraw(mended.seen(), 2))
+  mended.replace(user, 1, played("b", :white))
+  mended.withdraw(user, 2)
 
   finished = start_match(user, regular, 1)
   finished.play([played("", :white)])
@@ -109,7 +108,7 @@ fn set_up_for_search(name: Str) -> Customer {
   board = start_match(user, rival, 3)
   board.play([played("", :black)])
   board.enter(played("", :white))
-  user.send(Server.games.withdraw(board.seen(), board.first()))
+  board.withdraw(user, board.first())
   board.enter(played("", :white))
   owner.send(Server.rulings.throw_out(board.seen(), "{name} played no such game"))
   owner.send(Server.rulings.take_back(board.seen(), "{name} asked"))

@@ -15,14 +15,6 @@ with scenarios
 const on_its_own = "A disputed game can only be confirmed on its own, when it's first."
 const own_game = "You can't confirm a game that you entered."
 
-fn Board.confirm(self, client: TestClient, last: Int) {
-  client.send(Server.games.confirm(@seen(), last))
-}
-
-fn Board.dispute(self, client: TestClient, number: Int, reason: Str = "No.") {
-  client.send(Server.games.dispute(@seen(), number, reason))
-}
-
 // The score that each waiting game would make.
 fn Board.prospects(self) -> List<(Int, Int)> {
   (sheet, waiting) = (@card().sheet, @waiting())
@@ -89,7 +81,7 @@ test "a game that's replaced waits afresh, and isn't confirmed from an earlier l
     board = five_waiting()
     board.dispute(board.black, 3)
     as_bo_saw_it = board.seen()
-    board.white.send(Server.games.replace(board.seen(), 3, played("", :white)))
+    board.replace(board.white, 3, played("", :white))
     expect board.card().stage is :waiting and board.card().waiting.all(it => it.reason is none)
     expect board.prospects() == [(2, 0), (2, 1), (3, 1), (3, 2), (5, 2)]
     expect board.black.send(Server.games.confirm(as_bo_saw_it, 2)) fails e
@@ -109,7 +101,7 @@ test "a replacement is refused for the first game that it would make impossible"
     board = five_waiting()
     if number > 1 { board.confirm(board.black, 1) }
     before = board.card()
-    expect board.white.send(Server.games.replace(board.seen(), number, game)) fails e
+    expect board.replace(board.white, number, game) fails e
       and e.message == "That would make game {named} impossible, since it would {why}."
     expect board.card() == before
   })
@@ -119,12 +111,12 @@ test "a game can be withdrawn unless that makes a later one impossible" {
   play(() => {
     board = five_waiting()
     before = board.card()
-    expect board.white.send(Server.games.withdraw(board.seen(), 4)) fails e
+    expect board.withdraw(board.white, 4) fails e
       and e.message
         == "That would make game 5 impossible, since it would be a doubled Crawford game."
     expect board.card() == before
 
-    board.white.send(Server.games.withdraw(board.seen(), 2))
+    board.withdraw(board.white, 2)
     expect board.prospects() == [(2, 0), (4, 0), (4, 1), (6, 1)]
     expect board.card().waiting.map(it => it.number) == [1, 2, 3, 4]
   })
@@ -168,9 +160,8 @@ test "when both players enter games, each confirms the other's in turn, or the o
       expect board.confirm(bo, last) fails e and e.message == own_game
     }
 
-    expect bo.send(Server.games.withdraw(board.seen(), 1)) fails e and e.kind is :forbidden
-    expect bo.send(Server.games.replace(board.seen(), 1, played("", :black))) fails e
-      and e.kind is :forbidden
+    expect board.withdraw(bo, 1) fails e and e.kind is :forbidden
+    expect board.replace(bo, 1, played("", :black)) fails e and e.kind is :forbidden
     expect board.confirm(ann, 3) fails e and e.message == own_game
     expect (badge(ann), badge(bo)) == (0, 1) and board.score() == (0, 0)
 
@@ -219,9 +210,7 @@ test "a game that counts already, or that nobody has entered, can't be picked" {
     message = "That game isn't waiting. Someone may have just dealt with it."
     expect board.confirm(board.black, number) fails e and e.message == message
     expect board.dispute(board.black, number) fails e and e.message == message
-    expect board.white.send(Server.games.withdraw(board.seen(), number)) fails e
-      and e.kind is :forbidden
-    expect board.white.send(Server.games.replace(board.seen(), number, played("", :white))) fails e
-      and e.kind is :forbidden
+    expect board.withdraw(board.white, number) fails e and e.kind is :forbidden
+    expect board.replace(board.white, number, played("", :white)) fails e and e.kind is :forbidden
   })
 }

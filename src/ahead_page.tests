@@ -78,8 +78,8 @@ test "the first screen and the desk show a match once, with its waiting games" {
     board = ann_and_bo(7)
     board.enter_all([played("", :white), played("", :white, :gammon)])
     board.black.send(Server.games.enter(board.seen(), played("", :black)))
-    board.white.send(Server.games.dispute(board.seen(), 3, "No."))
-    board.black.send(Server.games.dispute(board.seen(), 2, "No."))
+    board.dispute(board.white, 3)
+    board.dispute(board.black, 2)
 
     (bo, desk) = (board.black.open_tab("/"), signed_in("owner").open_tab("/disputes"))
     for tab in [bo, desk] {
@@ -184,7 +184,7 @@ test "after some games are confirmed, Confirm is still stopped if the rest are s
     bo = board.black.open_tab(board.address())
     bo.type("Which games", "game 1")
     bo.click("Confirm")
-    board.white.send(Server.games.withdraw(board.seen(), 2))
+    board.withdraw(board.white, 2)
     wait(3s)
     board.enter(played("wb", :white, :gammon))
     wait(3s)
@@ -198,7 +198,7 @@ test "after some games are confirmed, Confirm is still stopped if the rest are s
 test "a player replaces a disputed game, and the opponent is asked to look again" {
   play(() => {
     board = five_waiting()
-    board.black.send(Server.games.dispute(board.seen(), 3, "I had a checker off."))
+    board.dispute(board.black, 3, reason: "I had a checker off.")
     (ann, bo) = (board.white.open_tab(board.address()), board.black.open_tab(board.address()))
     ann.click("Replace game 3")
     expect ann.is_visible("Ann wins 2 points with a gammon. That would make it 4–1 to Ann.")
@@ -242,7 +242,7 @@ test "a double can be undone in a replacement that has become the Crawford game"
     ann = board.white.open_tab(board.address())
     ann.click("Replace game 2")
     for label in ["Ann doubles to 2", "Bo accepts"] { ann.click(css("dialog button", text: label)) }
-    board.black.send(Server.games.replace(board.seen(), 1, played("", :black, :gammon)))
+    board.replace(board.black, 1, played("", :black, :gammon))
     expect becomes_true(15s, () => ann.has_text(css("dialog"), "Nobody may double"))
     for label in ["Undo", "Bo won"] { ann.click(css("dialog button", text: label)) }
     ann.click("Replace the game")
@@ -278,7 +278,7 @@ test "a game isn't withdrawn by a number that has gone to another while the ques
     board.enter_all([played("", :white), played("", :black), played("w", :white)])
     ann = board.white.open_tab(board.address())
     ann.click("Withdraw game 2")
-    board.white.send(Server.games.withdraw(board.seen(), 1))
+    board.withdraw(board.white, 1)
     wait(3s)
     if ann.is_visible("Withdraw it") { ann.click("Withdraw it") }
     expect board.waiting() == [played("", :black), played("w", :white)]
@@ -291,7 +291,7 @@ test "a dispute that's being typed stays with its game when that moves up" {
     bo = board.black.open_tab(board.address())
     bo.click("Dispute game 3")
     bo.type("Reason", "I had a checker off.")
-    board.white.send(Server.games.withdraw(board.seen(), 2))
+    board.withdraw(board.white, 2)
     wait(3s)
     expect bo.has_text(css("dialog"), "Game 2: Ann wins 2 points with a gammon.")
     for _ in 0..2 { bo.click("Dispute this game") }
@@ -305,7 +305,7 @@ test "each reason is shown beside its own game, and not to a regular" {
     board.quarrel(played("", :white), reason: "Bo's reason")
     board.enter(played("", :white))
     board.black.send(Server.games.enter(board.seen(), played("", :black)))
-    board.white.send(Server.games.dispute(board.seen(), 3, "Ann's reason"))
+    board.dispute(board.white, 3, reason: "Ann's reason")
     for client in [copy board.white, copy board.black, signed_in("owner")] {
       expect client.open_tab(board.address()).texts(css(".game-number, .game q"))
         == ["Game 1", "Bo's reason", "Game 2", "Game 3", "Ann's reason"]
@@ -322,8 +322,8 @@ test "the owner is shown which games a correction takes with it, and the history
   is_bos_gammon = each(true, false)
   play(() => {
     board = five_waiting()
-    board.black.send(Server.games.confirm(board.seen(), 2))
-    board.black.send(Server.games.dispute(board.seen(), 3, "That's not what happened."))
+    board.confirm(board.black, 2)
+    board.dispute(board.black, 3, reason: "That's not what happened.")
     tab = signed_in("owner").open_tab("/disputes")
     tab.click("Correct it")
     expect tab.texts(css(".later-games")) == ["Games 4 and 5 will go on waiting."]
@@ -361,7 +361,7 @@ test "the same goes for throwing a game out, and a game that arrives meanwhile i
       played("", :white), played("w", :white), played("", :black), played("", :white),
     ])
     board.enter(played("", :black))
-    board.black.send(Server.games.confirm(board.seen(), 4))
+    board.confirm(board.black, 4)
     tab = signed_in("owner").open_tab(board.address())
     tab.click("Throw it out")
     tab.type("Reason", "It wasn't played.")
@@ -387,7 +387,7 @@ test "the same goes for throwing a game out, and a game that arrives meanwhile i
 test "calling a match off drops every waiting game, and the history says which" {
   play(() => {
     board = five_waiting()
-    board.black.send(Server.games.confirm(board.seen(), 3))
+    board.confirm(board.black, 3)
     signed_in("owner").send(Server.rulings.call_off(board.seen(), "They went home."))
     ann = board.white.open_tab(board.address())
     expect prospects(ann) == ""

@@ -39,6 +39,23 @@ pub fn Board.waiting(self) -> List<Game> { @card().waiting.map(it => it.game) }
 // White enters the game.
 pub fn Board.enter(self, game: Game) { @white.send(Server.games.enter(@seen(), game)) }
 
+// Each of these is sent by someone who has just looked at the match.
+pub fn Board.confirm(self, client: TestClient, last: Int) {
+  client.send(Server.games.confirm(@seen(), last))
+}
+
+pub fn Board.dispute(self, client: TestClient, number: Int, reason: Str = "No.") {
+  client.send(Server.games.dispute(@seen(), number, reason))
+}
+
+pub fn Board.replace(self, client: TestClient, number: Int, game: Game) {
+  client.send(Server.games.replace(@seen(), number, game))
+}
+
+pub fn Board.withdraw(self, client: TestClient, number: Int) {
+  client.send(Server.games.withdraw(@seen(), number))
+}
+
 // White enters each game, and nobody answers.
 pub fn Board.enter_all(self, results: [Game]) {
   for game in results { @enter(game) }
@@ -64,21 +81,19 @@ pub fn five_games() -> List<Game> {
 // White enters the game, and Black disputes it.
 pub fn Board.quarrel(self, game: Game, reason: Str = "That's not what happened.") {
   @enter(game)
-  @black.send(Server.games.dispute(@seen(), @first(), reason))
+  @dispute(@black, @first(), reason: reason)
 }
 
 // White enters each game, and Black confirms it.
 pub fn Board.play(self, results: [Game]) {
   for game in results {
     @enter(game)
-    @black.send(Server.games.confirm(@seen(), @first()))
+    @confirm(@black, @first())
   }
 }
 
 // White replaces one of their games with a gammon at a stake of 4, which is worth 8.
-pub fn Board.swap(self, number: Int = 1) {
-  @white.send(Server.games.replace(@seen(), number, played("wb", :white, :gammon)))
-}
+pub fn Board.swap(self, number: Int = 1) { @replace(@white, number, played("wb", :white, :gammon)) }
 
 // A match to 7 with Bo, in which his opponent has entered a win of 1.
 pub fn entered_against(bo: TestClient, name: Str) -> Board {

@@ -102,7 +102,7 @@ test "the warning outlasts a dispute of another game" {
     tab = board.black.open_tab(if is_on_first_screen { "/" } else { board.address() })
     tab.click("Dispute game 2")
     tab.type("Reason", "I had a checker off.")
-    board.white.send(Server.games.replace(board.seen(), 1, played("w", :white, :gammon)))
+    board.replace(board.white, 1, played("w", :white, :gammon))
     wait(3s)
     for _ in 0..2 { tab.click("Dispute this game") }
     expect board.card().stage is :disputed
@@ -281,11 +281,9 @@ fn Evening.meddle(edit self, at: Int) {
   if count == 0 or (count < 3 and @dice.below(2) == 0) {
     board.enter(played("", :white))
   } else if @dice.below(4) == 0 or board.card().stage is :disputed {
-    board.white.send(Server.games.withdraw(board.seen(), number))
+    board.withdraw(board.white, number)
   } else {
-    board.white.send(
-      Server.games.replace(board.seen(), number, played("", Side.all[@dice.below(2)]))
-    )
+    board.replace(board.white, number, played("", Side.all[@dice.below(2)]))
   }
 
   if @matches[at].was_offered { @matches[at].is_owed_a_stop = true }

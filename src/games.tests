@@ -16,7 +16,7 @@ test "a game counts once the opponent or the owner confirms it, and not before" 
     expect board.score() == (0, 0)
 
     confirmer = if each(true, false) { copy board.black } else { signed_in("owner") }
-    confirmer.send(Server.games.confirm(board.seen(), board.first()))
+    board.confirm(confirmer, board.first())
     expect board.score() == (4, 0) and board.card().waiting.is_empty()
   })
 }
@@ -42,8 +42,7 @@ test "an owner can't confirm their own entry" {
   play(() => {
     board = start_match(signed_in("owner"), joined("Bo"), 5)
     board.enter(played("", :white))
-    expect board.white.send(Server.games.confirm(board.seen(), board.first())) fails e
-      and e.kind is :forbidden
+    expect board.confirm(board.white, board.first()) fails e and e.kind is :forbidden
   })
 }
 
@@ -64,7 +63,7 @@ test "a game that was withdrawn and entered afresh isn't confirmed unseen" {
     board.enter(played("", :white))
     as_bo_saw_it = board.seen()
     expect board.black.send(Server.games.withdraw(as_bo_saw_it, 1)) fails e and e.kind is :forbidden
-    board.white.send(Server.games.withdraw(board.seen(), board.first()))
+    board.withdraw(board.white, board.first())
     board.enter(played("wb", :white, :gammon))
     expect board.black.send(Server.games.confirm(as_bo_saw_it, 1)) fails e
       and e.message == "This match has changed since you saw it. Have another look."
@@ -78,7 +77,7 @@ test "a game that the opponent has already recorded isn't entered again from an 
     late_entry = Server.games.enter(board.seen(), played("", :white))
     board.enter(played("", :white))
     expect board.black.send(late_entry) fails e and e.code == "changed_elsewhere"
-    signed_in("owner").send(Server.games.confirm(board.seen(), board.first()))
+    board.confirm(signed_in("owner"), board.first())
     expect board.black.send(late_entry) fails e and e.code == "changed_elsewhere"
   })
 }
@@ -212,7 +211,7 @@ test "the form is as it was left after any absence, at any step, until its game 
     }
 
     tab.click("Enter the game")
-    board.black.send(Server.games.confirm(board.seen(), board.first()))
+    board.confirm(board.black, board.first())
     tab.reload()
     expect board.score() == (0, 2) and tab.texts(css(".game-form")) == blank
   })
@@ -237,7 +236,7 @@ test "Confirm is stopped once if the game was swapped while the screen was away"
     board.enter(played("", :white))
     tab = board.black.open_tab(board.address())
     tab.hide()
-    board.white.send(Server.games.withdraw(board.seen(), board.first()))
+    board.withdraw(board.white, board.first())
     board.enter(played("w", :white, :gammon))
     tab.show()
     tab.click("Confirm")
@@ -253,7 +252,7 @@ test "Confirm is stopped once if the game was swapped while the screen followed 
     board = ann_and_bo()
     board.enter(played("", :white))
     tab = board.black.open_tab(board.address())
-    board.white.send(Server.games.withdraw(board.seen(), board.first()))
+    board.withdraw(board.white, board.first())
     expect becomes_true(15s, () => not tab.is_visible("Confirm"))
     board.enter(played("wb", :white, :gammon))
     expect becomes_true(15s, () => tab.is_visible("Confirm"))
@@ -299,9 +298,7 @@ type Switch = swapped | swapped_twice | next_game | disputed | added | added_to_
 
 // The pauses let a screen that's following draw each step.
 fn switch_game(board: Board, switch: Switch) {
-  if switch is :disputed {
-    return board.black.send(Server.games.dispute(board.seen(), board.first(), "No."))
-  }
+  if switch is :disputed { return board.dispute(board.black, board.first()) }
 
   if switch is :added | :added_to_several {
     board.enter(played("wb", :white, :gammon))
@@ -310,9 +307,9 @@ fn switch_game(board: Board, switch: Switch) {
 
   for _ in 0..if switch is :swapped_twice { 2 } else { 1 } {
     if switch is :next_game {
-      board.black.send(Server.games.confirm(board.seen(), board.first()))
+      board.confirm(board.black, board.first())
     } else {
-      board.white.send(Server.games.withdraw(board.seen(), board.first()))
+      board.withdraw(board.white, board.first())
     }
 
     wait(3s)

@@ -48,17 +48,16 @@ test "only the opponent disputes a game, once, and can still confirm it" {
     board = ann_and_bo()
     board.enter(played("", :white))
     for client in [copy board.white, joined("Cy"), signed_in("owner")] {
-      expect client.send(Server.games.dispute(board.seen(), board.first(), "No.")) fails e
-        and e.kind is :forbidden
+      expect board.dispute(client, board.first()) fails e and e.kind is :forbidden
     }
 
-    board.black.send(Server.games.dispute(board.seen(), board.first(), "No."))
-    expect board.black.send(Server.games.dispute(board.seen(), board.first(), "No!")) fails e
+    board.dispute(board.black, board.first())
+    expect board.dispute(board.black, board.first(), reason: "No!") fails e
       and e.message == "This game has been disputed already."
 
-    board.black.send(Server.games.confirm(board.seen(), board.first()))
+    board.confirm(board.black, board.first())
     expect board.score() == (1, 0)
-    expect board.black.send(Server.games.dispute(board.seen(), board.first(), "No.")) fails e
+    expect board.dispute(board.black, board.first()) fails e
       and e.message.starts_with("No game is waiting.")
   })
 }

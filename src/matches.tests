@@ -7,7 +7,6 @@ import ./cafe { ann_and_bo, start_match }
 import ./ranking { an_evening }
 import ./main { play }
 import ./people { id_of, invited }
-import ./games
 import ./rulings
 
 with scenarios
@@ -68,7 +67,7 @@ test "a match's screen has the score, and how each game came to it" with test_ta
     ) == (14, 1, 6)
     expect tab.texts(css(".bar p")) == ["Game 5", "Unconfirmed: Ann 3, Bo 6"]
 
-    board.black.send(Server.games.confirm(board.seen(), board.first()))
+    board.confirm(board.black, board.first())
     board.play([played("w", :black)])
     tab.reload()
     expect tab.is_visible("Bo wins the match") and tab.texts(css(".score")) == ["3", "8"]
@@ -161,7 +160,7 @@ test "the longest names and the longest match fit on a phone" with test_tabs {
     board = start_match(ann, bo, 25)
     board.play([played("wb", :black, :refused)])
     board.enter_all(List.filled(10, played("b", :black, :refused)))
-    bo.send(Server.games.dispute(board.seen(), 9, "No".repeat(250)))
+    board.dispute(bo, 9, reason: "No".repeat(250))
     start_match(bo, ann, 3).play([played("w", :black, :gammon)])
     start_match(bo, ann, 3).enter(played("w", :white))
 
@@ -175,7 +174,7 @@ test "the longest names and the longest match fit on a phone" with test_tabs {
     }
 
     // Nothing that has to be checked or entered again is cut short.
-    ann.send(Server.games.withdraw(board.seen(), 2))
+    board.withdraw(ann, 2)
     tab.visit(board.address())
     tab.click("History")
     for text in [".game:first-child .result small", ".history li:first-child small:first-of-type"] {

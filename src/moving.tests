@@ -5,7 +5,6 @@ import ../share/game { played }
 import ./account { joined, signed_in }
 import ./cafe { Board, entered_against, start_match }
 import ./main { play }
-import ./games
 
 with scenarios, test_tabs
 
@@ -160,9 +159,9 @@ type ListChange = arrives | leaves | grows | is_swapped | is_disputed
 fn change_list(board: Board, change: ListChange) {
   match change {
     :arrives | :grows => board.enter(played("", :white))
-    :leaves => board.white.send(Server.games.withdraw(board.seen(), 1))
+    :leaves => board.withdraw(board.white, 1)
     :is_swapped => board.swap()
-    :is_disputed => board.black.send(Server.games.dispute(board.seen(), 1, "No."))
+    :is_disputed => board.dispute(board.black, 1)
   }
 }
 

@@ -8,7 +8,6 @@ import ../share/game { played }
 import ./account { signed_in }
 import ./cafe { Board }
 import ./desk
-import ./games
 import ./main { play_on }
 import ./matches
 import ./ranking
@@ -53,7 +52,7 @@ test "a game that was waiting or disputed in an old book stays so, with its reas
       == [("Bo", 1), ("Ann", 0)]
     expect board.white.open_tab(board.address()).texts(css(".waiting q")) == ["I never accepted."]
 
-    board.black.send(Server.games.confirm(board.seen(), board.first()))
+    board.confirm(board.black, board.first())
     kill()
     start([])
     expect board.score() == (3, 0) and board.white.send(Server.matches.mine()).has(mine[0])
@@ -70,7 +69,7 @@ test "a match from an old book goes on with games entered ahead" {
     expect ann.texts(css(".game-number, .game q")) == ["Game 2", "I never accepted.", "Game 3"]
     left = ann.texts(css(".game-form"))
 
-    board.black.send(Server.games.confirm(board.seen(), 2))
+    board.confirm(board.black, 2)
     wait(3s)
     expect ann.texts(css(".score")) == ["3", "0"] and ann.texts(css(".game-form")) == left
     ann.click("Enter the game")

@@ -30,9 +30,7 @@ test "someone settles disputes and reads them only while they're an owner" {
       expect cy.post_call(Server.desk.unsettled()).status() == status
       expect cy.post_call(Server.games.confirm(board.seen(), board.first())).status() == status
       expect cy.post_call(Server.rulings.take_back(board.seen(), "Why")).status() == status
-      if not is_owner {
-        board.white.send(Server.games.withdraw(board.seen(), board.first()))
-      }
+      if not is_owner { board.withdraw(board.white, board.first()) }
     }
   })
 }

@@ -61,8 +61,8 @@ test "a loser can't make a disputed match vanish by withdrawing the game" with t
   play(() => {
     board = ann_and_bo(1)
     board.black.send(Server.games.enter(board.seen(), played("", :black)))
-    board.white.send(Server.games.dispute(board.seen(), board.first(), "I won that."))
-    board.black.send(Server.games.withdraw(board.seen(), board.first()))
+    board.dispute(board.white, board.first(), reason: "I won that.")
+    board.withdraw(board.black, board.first())
     for player in [copy board.black, copy board.white] { expect_no_calling_off(board, player) }
 
     kill()
@@ -70,7 +70,7 @@ test "a loser can't make a disputed match vanish by withdrawing the game" with t
     for player in [copy board.black, copy board.white] { expect_no_calling_off(board, player) }
 
     board.enter(played("", :white))
-    signed_in("owner").send(Server.games.confirm(board.seen(), board.first()))
+    board.confirm(signed_in("owner"), board.first())
     expect board.card().sheet.winner() == :white
   })
 }
@@ -81,7 +81,7 @@ test "a withdrawn game stops only the opponent from calling off, and only that m
     board = ann_and_bo()
     (ann, bo) = (copy board.white, copy board.black)
     board.enter(played("", :white))
-    ann.send(Server.games.withdraw(board.seen(), board.first()))
+    board.withdraw(ann, board.first())
     expect_no_calling_off(board, bo)
     expect ann.open_tab(board.address()).is_visible("Call off")
     ann.send(Server.matches.cancel(board.seen()))
@@ -250,7 +250,7 @@ test "a correction begins from a refused double that Black entered" with test_ta
   play(() => {
     board = ann_and_bo()
     board.black.send(Server.games.enter(board.seen(), played("wb", :black, :refused)))
-    board.white.send(Server.games.dispute(board.seen(), board.first(), "Bo never redoubled."))
+    board.dispute(board.white, board.first(), reason: "Bo never redoubled.")
     tab = signed_in("owner").open_tab(board.address())
     expect tab.is_visible("Ann disputes this game.")
     tab.click("Correct it")
@@ -267,7 +267,7 @@ test "a correction that was begun for one game isn't applied to the next" with t
     tab.click("Bo won")
     tab.type("Reason", "Bo won the first game.")
     tab.hide()
-    board.black.send(Server.games.confirm(board.seen(), board.first()))
+    board.confirm(board.black, board.first())
     board.enter(played("", :white))
     tab.show()
     wait(3s)
@@ -295,7 +295,7 @@ test "each dialog about one game closes when the match moves on, and quotes what
 
     if is_hidden { tab.hide() }
     if not is_waiting { board.enter(played("", :white)) }
-    board.black.send(Server.games.confirm(board.seen(), board.first()))
+    board.confirm(board.black, board.first())
     if is_waiting { board.enter(played("", :black)) }
     tab.show()
     wait(3s)

@@ -7,7 +7,6 @@ import ../share/game { played }
 import ./account { joined, signed_in }
 import ./book
 import ./cafe { Board, ann_and_bo, start_match }
-import ./games
 import ./history { Reason }
 import ./main { play }
 import ./old_match_row { play_on_old_book }
@@ -35,8 +34,8 @@ fn quarrels() -> Quarrels {
 
   b = start_match(ann, cy, 7)
   b.quarrel(played("", :white, :gammon), reason: "No gammon, I had a checker off.")
-  ann.send(Server.games.replace(b.seen(), 1, played("", :white)))
-  cy.send(Server.games.confirm(b.seen(), 1))
+  b.replace(ann, 1, played("", :white))
+  b.confirm(cy, 1)
 
   c = start_match(cy, eve, 7)
   c.quarrel(played("", :white), reason: "Your die landed cocked.")
@@ -148,7 +147,7 @@ test "each kind of reason is found, whatever has become of its game or its match
   play(() => {
     (board, owner) = (ann_and_bo(3), signed_in("owner"))
     board.quarrel(played("", :white), reason: "Apple")
-    board.white.send(Server.games.withdraw(board.seen(), 1))
+    board.withdraw(board.white, 1)
     board.quarrel(played("", :white), reason: "Cherry")
     owner.send(Server.rulings.correct(board.seen(), played("", :black), "Damson"))
     owner.send(Server.rulings.take_back(board.seen(), "Fig"))
