@@ -5,10 +5,9 @@ import extra/data_table { Query }
 import server/scenarios { wait }
 import ../share/game { played }
 import ./account { joined, signed_in }
-import ./cafe { ann_and_bo, start_match }
+import ./cafe { an_evening, ann_and_bo, start_match }
 import ./main { play }
 import ./match_row { Stage }
-import ./ranking { an_evening }
 import ./rulings
 
 with scenarios

@@ -1,13 +1,17 @@
 // What the scenes share: people at a table, and the calls that their pages would make.
 import calls { Seen }
 import test_tabs { css }
-import server/scenarios { TestClient }
+import extra/data_table { Query }
+import server/scenarios { Reply, TestClient }
 import ../share/game { Game, played }
 import ../share/sheet { Length }
-import ./account { joined }
+import ./access { Action }
+import ./account { joined, signed_in }
+import ./book
 import ./cards { MatchCard, Version }
 import ./games
 import ./matches
+import ./rulings
 
 // A match, and a client for each of its players.
 pub data Board { id: Text, white: TestClient, black: TestClient }
@@ -18,9 +22,6 @@ pub fn start_match(white: TestClient, black: TestClient, length: Length) -> Boar
     else panic("they aren't listed")
   Board { id: white.send(Server.matches.start(opponent.id, length)), white, black }
 }
-
-// Ann plays white.
-pub fn ann_and_bo(length: Length = 5) -> Board { start_match(joined("Ann"), joined("Bo"), length) }
 
 pub fn Board.card(self) -> MatchCard { @white.send(Server.matches.one(@id)) }
 pub fn Board.seen(self) -> Seen<Version> { Seen.of(@card().version) }
@@ -35,6 +36,8 @@ pub fn Board.score(self) -> (Int, Int) {
 pub fn Board.first(self) -> Int { @card().sheet.games.size + 1 }
 
 pub fn Board.waiting(self) -> List<Game> { @card().waiting.map(it => it.game) }
+
+// ## Calls
 
 // White enters the game.
 pub fn Board.enter(self, game: Game) { @white.send(Server.games.enter(@seen(), game)) }
@@ -61,23 +64,6 @@ pub fn Board.enter_all(self, results: [Game]) {
   for game in results { @enter(game) }
 }
 
-// Ann has entered a whole match to 5, which would go 2–0, 2–1, 4–1, 4–2 and 6–2.
-pub fn five_waiting() -> Board {
-  board = ann_and_bo(5)
-  board.enter_all(five_games())
-  board
-}
-
-pub fn five_games() -> List<Game> {
-  [
-    played("w", :white),
-    played("b", :black, :refused),
-    played("", :white, :gammon),
-    played("", :black),
-    played("b", :white),
-  ]
-}
-
 // White enters the game, and Black disputes it.
 pub fn Board.quarrel(self, game: Game, reason: Str = "That's not what happened.") {
   @enter(game)
@@ -95,12 +81,85 @@ pub fn Board.play(self, results: [Game]) {
 // White replaces one of their games with a gammon at a stake of 4, which is worth 8.
 pub fn Board.swap(self, number: Int = 1) { @replace(@white, number, played("wb", :white, :gammon)) }
 
-// A match to 7 with Bo, in which his opponent has entered a win of 1.
-pub fn entered_against(bo: TestClient, name: Str) -> Board {
-  board = start_match(joined(name), bo, 7)
+// Only `enter`, `replace` and `correct` use the game. `number` picks one of those that are waiting.
+pub fn send_action(
+  client: TestClient,
+  seen: Seen<Version>,
+  action: Action,
+  number: Int,
+  game: Game,
+  reason: Str = "Why",
+) -> Reply {
+  match action {
+    :enter => client.post_call(Server.games.enter(seen, game))
+    :replace => client.post_call(Server.games.replace(seen, number, game))
+    :withdraw => client.post_call(Server.games.withdraw(seen, number))
+    :confirm => client.post_call(Server.games.confirm(seen, number))
+    :dispute => client.post_call(Server.games.dispute(seen, number, reason))
+    :cancel => client.post_call(Server.matches.cancel(seen))
+    :rematch => client.post_call(Server.matches.rematch(seen))
+    :correct => client.post_call(Server.rulings.correct(seen, game, reason))
+    :throw_out => client.post_call(Server.rulings.throw_out(seen, reason))
+    :take_back => client.post_call(Server.rulings.take_back(seen, reason))
+    :call_off => client.post_call(Server.rulings.call_off(seen, reason))
+  }
+}
+
+pub fn count_found(client: TestClient, search: Str) -> Int {
+  client.send(Server.book.page(Query { search })).total
+}
+
+// ## Matches to start from
+
+// Ann plays white.
+pub fn ann_and_bo(length: Length = 5) -> Board { start_match(joined("Ann"), joined("Bo"), length) }
+
+// A match with Bo, in which his opponent has entered a win of 1.
+pub fn entered_against(bo: TestClient, name: Str, length: Length = 7) -> Board {
+  board = start_match(joined(name), bo, length)
   board.enter(played("", :white))
   board
 }
+
+// Ann has entered a whole match to 5, which would go 2–0, 2–1, 4–1, 4–2 and 6–2.
+pub fn five_waiting() -> Board {
+  board = ann_and_bo(5)
+  board.enter_all(five_games())
+  board
+}
+
+pub fn five_games() -> List<Game> {
+  [
+    played("w", :white),
+    played("b", :black, :refused),
+    played("", :white, :gammon),
+    played("", :black),
+    played("b", :white),
+  ]
+}
+
+// An evening with something of everything, which leaves Ann on 2–1, Cy on 1–1 and Bo on 1–2. It
+// returns Ann.
+pub fn an_evening() -> TestClient {
+  (ann, bo, cy, di) = (joined("Ann"), joined("Bo"), joined("Cy"), joined("Di"))
+  start_match(ann, bo, 3).play([played("b", :black, :refused), played("wb", :white)])
+  start_match(cy, ann, 3).play([played("b", :black, :gammon)])
+  start_match(ann, bo, 3).play([played("w", :black, :gammon)])
+  start_match(bo, cy, 2).play([played("b", :black, :refused), played("", :black)])
+
+  // This match is unfinished. Its first game counts, but not the second, which would win it.
+  unfinished = start_match(cy, ann, 7)
+  unfinished.play([played("bw", :white, :refused)])
+  unfinished.enter(played("bw", :white, :gammon))
+
+  // Di's only match is called off.
+  called_off = start_match(di, ann, 3)
+  called_off.play([played("b", :white, :gammon)])
+  signed_in("owner").send(Server.rulings.call_off(called_off.seen(), "Loaded dice."))
+  ann
+}
+
+// ## The page
 
 // The selector for this match, on a screen that lists several.
 pub fn Board.listed(self) -> Text { `li:has(> hgroup [href="` + @address() + `"])` }

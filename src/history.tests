@@ -3,12 +3,11 @@ import server/scenarios { anonymous, becomes_true }
 import server/two_worlds
 import ../share/game { played }
 import ./account { joined, signed_in }
-import ./cafe { ann_and_bo }
+import ./cafe { ann_and_bo, count_found }
 import ./games
 import ./main { play }
 import ./people { invited }
 import ./rulings
-import ./search { count_found }
 
 with scenarios
 

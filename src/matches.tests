@@ -3,8 +3,7 @@ import test_tabs { css }
 import server/scenarios { anonymous, wait }
 import ./account { joined, signed_in }
 import ../share/game { played }
-import ./cafe { ann_and_bo, start_match }
-import ./ranking { an_evening }
+import ./cafe { an_evening, ann_and_bo, start_match }
 import ./main { play }
 import ./people { id_of, invited }
 import ./rulings

@@ -9,6 +9,7 @@ import ../share/game { Ending, Game, Side, played }
 import ./access { Action }
 import ./account { joined, signed_in }
 import ./book
+import ./cafe { send_action }
 import ./cards { Version }
 import ./desk
 import ./event_row { Aftermath, Deed, NumberedGame }
@@ -19,7 +20,6 @@ import ./people
 import ./players
 import ./ranking
 import ./roles { Role }
-import ./rulings
 
 // ## The paper book
 
@@ -275,7 +275,7 @@ fn Cafe.attempt(edit self, at: Int, by: Person, action: Action, is_stale: Bool =
 
   reason =
     "{sim.one_of(["Cocked die", "No gammon", "Both cannot", "At the café"])}, {page.notes.size}"
-  status = rulings.send_action(client, seen, action, number, game, reason: reason).status()
+  status = send_action(client, seen, action, number, game, reason: reason).status()
   if not is_stale and page.after(by, @is_owner(by), action, number, game) is some(changed) {
     expect status == 200
     @pages.remove(at)

@@ -8,13 +8,6 @@ import ./main { play }
 
 with scenarios, test_tabs
 
-// A match to 1 with Bo, which his opponent says that they've won.
-fn claimed_against(bo: TestClient, name: Str) -> Board {
-  board = start_match(joined(name), bo, 1)
-  board.enter(played("", :white))
-  board
-}
-
 fn open_on_phone(client: TestClient, address: Str) -> BrowserTab {
   tab = client.open_tab(address)
   tab.resize(390, 800)
@@ -56,7 +49,7 @@ test "a slow double tap counts one match's game" {
   is_at_desk = each(false, true)
   play(() => {
     bo = joined("Bo")
-    (anns, cys) = (claimed_against(bo, "Ann"), claimed_against(bo, "Cy"))
+    (anns, cys) = (entered_against(bo, "Ann", length: 1), entered_against(bo, "Cy", length: 1))
     tab = if is_at_desk {
       open_on_phone(signed_in("owner"), "/disputes")
     } else {
@@ -76,7 +69,7 @@ test "a slow double tap counts one match's game" {
 test "so it does at the foot of the desk, where the match above slides down as the page shrinks" {
   play(() => {
     bo = joined("Bo")
-    boards = ["Ann", "Cy", "Di", "Eve"].map(name => claimed_against(bo, name))
+    boards = ["Ann", "Cy", "Di", "Eve"].map(name => entered_against(bo, name, length: 1))
     tab = open_on_phone(signed_in("owner"), "/disputes")
     tab.scroll_by(css("h1"), 0.0, 5000.0)
     wait(2s)
@@ -95,7 +88,7 @@ test "a Confirm that arrives as Back brings the screen up to date counts nothing
     anns = entered_against(bo, "Ann")
     tab = bo.open_tab("/")
     tab.click("Ranking")
-    cys = claimed_against(bo, "Cy")
+    cys = entered_against(bo, "Cy", length: 1)
     tab.set_network(:late_reply(1500ms), only: "/_calls/matches/mine")
     tab.back()
     expect tab.is_visible(anns.button()) and not tab.is_visible(cys.button())
@@ -141,11 +134,11 @@ test "the first Confirm to arrive on a screen counts nothing for a second" {
 test "opening the screen stops nothing, and nor does a match that comes or goes below" {
   play(() => {
     bo = joined("Bo")
-    (anns, cys) = (claimed_against(bo, "Ann"), claimed_against(bo, "Cy"))
+    (anns, cys) = (entered_against(bo, "Ann", length: 1), entered_against(bo, "Cy", length: 1))
     tab = signed_in("owner").open_tab("/ranking")
     tab.click(css(`nav [href="/disputes"]`))
     tab.click(cys.button())
-    dis = claimed_against(bo, "Di")
+    dis = entered_against(bo, "Di", length: 1)
     expect becomes_true(3s, () => tab.is_visible(dis.button()))
     tab.click(anns.button())
     expect (anns.score(), cys.score()) == ((1, 0), (1, 0))

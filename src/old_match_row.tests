@@ -3,11 +3,14 @@
 // - a match to 3, in which the gammon that he entered is waiting;
 // - a match to 1, which he won.
 import test_tabs { css }
+import extra/data_table { Query }
 import server/scenarios { kill, start, wait }
 import ../share/game { played }
 import ./account { signed_in }
+import ./book
 import ./cafe { Board }
 import ./desk
+import ./history { Reason }
 import ./main { play_on }
 import ./matches
 import ./ranking
@@ -20,7 +23,7 @@ const second_file: [u8] = embed "old_book/state.1"
 const end_file: [u8] = embed "old_book/state.end"
 
 // The scene is given the match to 7.
-pub fn play_on_old_book(scene: fn(Board)) {
+fn play_on_old_book(scene: fn(Board)) {
   files: [(Str, [u8])] = [
     ("data/state.0", first_file),
     ("data/state.1", second_file),
@@ -81,5 +84,13 @@ test "a match from an old book goes on with games entered ahead" {
     owner.send(Server.rulings.call_off(board.seen(), "They went home."))
     expect board.card().stage is :called_off and board.waiting().is_empty()
     expect owner.send(Server.desk.unsettled()).map(it => it.sheet.length) == [3]
+  })
+}
+
+test "a reason that was already in an old book is found" {
+  play_on_old_book(board => {
+    found = board.white.send(Server.book.page(Query { search: "never accepted" }))
+    expect found.rows.map(row => (row.card.version.id, row.reason))
+      == [(board.id, some(Reason { name: "Bo", text: "I never accepted." }))]
   })
 }

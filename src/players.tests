@@ -2,11 +2,11 @@ import test_tabs { css }
 import server/scenarios { wait }
 import ../share/game { played }
 import ./account { joined, signed_in }
-import ./cafe { Board, ann_and_bo, start_match }
+import ./cafe { Board, an_evening, ann_and_bo, start_match }
 import ./main { play }
 import ./people
 import ./players
-import ./ranking { an_evening }
+import ./ranking
 
 with scenarios, test_tabs
 

@@ -3,32 +3,10 @@ import server/scenarios { TestClient }
 import ../share/doubling { Figures }
 import ../share/game { played }
 import ./account { joined, signed_in }
-import ./cafe { ann_and_bo, start_match }
+import ./cafe { an_evening, ann_and_bo, start_match }
 import ./main { play }
-import ./rulings
 
 with scenarios
-
-// An evening with something of everything, which leaves Ann on 2–1, Cy on 1–1 and Bo on 1–2. It
-// returns Ann.
-pub fn an_evening() -> TestClient {
-  (ann, bo, cy, di) = (joined("Ann"), joined("Bo"), joined("Cy"), joined("Di"))
-  start_match(ann, bo, 3).play([played("b", :black, :refused), played("wb", :white)])
-  start_match(cy, ann, 3).play([played("b", :black, :gammon)])
-  start_match(ann, bo, 3).play([played("w", :black, :gammon)])
-  start_match(bo, cy, 2).play([played("b", :black, :refused), played("", :black)])
-
-  // This match is unfinished. Its first game counts, but not the second, which would win it.
-  unfinished = start_match(cy, ann, 7)
-  unfinished.play([played("bw", :white, :refused)])
-  unfinished.enter(played("bw", :white, :gammon))
-
-  // Di's only match is called off.
-  called_off = start_match(di, ann, 3)
-  called_off.play([played("b", :white, :gammon)])
-  signed_in("owner").send(Server.rulings.call_off(called_off.seen(), "Loaded dice."))
-  ann
-}
 
 test "only confirmed games count, and none from a match that was called off" {
   play(() => {

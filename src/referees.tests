@@ -4,13 +4,13 @@ import server/scenarios { TestClient, anonymous, becomes_true, checkpoint }
 import ../share/game { played }
 import ./access { Action }
 import ./account { joined, mailed_code, signed_in }
-import ./cafe { Board, start_match }
+import ./cafe { Board, send_action, start_match }
 import ./games
 import ./main { play }
 import ./matches
 import ./people { invited }
 import ./reset
-import ./rulings { send_action }
+import ./rulings
 
 with scenarios, test_tabs
 

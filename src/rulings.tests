@@ -3,7 +3,7 @@ import server/scenarios { Reply, TestClient, kill, start, wait }
 import ../share/game { played }
 import ./access { Action }
 import ./account { joined, signed_in }
-import ./cafe { Board, ann_and_bo, start_match }
+import ./cafe { Board, ann_and_bo, send_action, start_match }
 import ./games
 import ./main { play }
 import ./matches
@@ -115,30 +115,6 @@ test "an owner can't rule on their own match, and a second owner can" {
     invited("Di", :owner).0.send(correcting)
     expect board.score() == (2, 0)
   })
-}
-
-// Only `enter`, `replace` and `correct` use the game. `number` picks one of those that are waiting.
-pub fn send_action(
-  client: TestClient,
-  seen: Seen<Version>,
-  action: Action,
-  number: Int,
-  game: Game,
-  reason: Str = "Why",
-) -> Reply {
-  match action {
-    :enter => client.post_call(Server.games.enter(seen, game))
-    :replace => client.post_call(Server.games.replace(seen, number, game))
-    :withdraw => client.post_call(Server.games.withdraw(seen, number))
-    :confirm => client.post_call(Server.games.confirm(seen, number))
-    :dispute => client.post_call(Server.games.dispute(seen, number, reason))
-    :cancel => client.post_call(Server.matches.cancel(seen))
-    :rematch => client.post_call(Server.matches.rematch(seen))
-    :correct => client.post_call(Server.rulings.correct(seen, game, reason))
-    :throw_out => client.post_call(Server.rulings.throw_out(seen, reason))
-    :take_back => client.post_call(Server.rulings.take_back(seen, reason))
-    :call_off => client.post_call(Server.rulings.call_off(seen, reason))
-  }
 }
 
 type Scene = unplayed | playing | waiting | disputed | finished | called_off

@@ -6,10 +6,8 @@ import server/scenarios { TestClient, kill, start, wait }
 import ../share/game { played }
 import ./account { joined, signed_in }
 import ./book
-import ./cafe { Board, ann_and_bo, start_match }
-import ./history { Reason }
+import ./cafe { Board, ann_and_bo, count_found, start_match }
 import ./main { play }
-import ./old_match_row { play_on_old_book }
 import ./people { invited }
 import ./rulings
 
@@ -65,10 +63,6 @@ const a_thrown_out: Text = "A Owner: Cocked dice are rolled again."
 const b_disputed: Text = "B Cy: No gammon, I had a checker off."
 const c_disputed: Text = "C Eve: Your die landed cocked."
 const d_called_off: Text = "D Owner: Started by mistake at the café."
-
-pub fn count_found(client: TestClient, search: Str) -> Int {
-  client.send(Server.book.page(Query { search })).total
-}
 
 test "a word in a reason finds its match once, in any capitals, and after a restart" {
   play(() => {
@@ -157,14 +151,6 @@ test "each kind of reason is found, whatever has become of its game or its match
 
     owner.send(Server.rulings.call_off(board.seen(), "Grape"))
     expect count_found(board.black, "apple cherry damson fig grape") == 1
-  })
-}
-
-test "a reason that was already in an old book is found" {
-  play_on_old_book(board => {
-    found = board.white.send(Server.book.page(Query { search: "never accepted" }))
-    expect found.rows.map(row => (row.card.version.id, row.reason))
-      == [(board.id, some(Reason { name: "Bo", text: "I never accepted." }))]
   })
 }
 

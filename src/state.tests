@@ -6,7 +6,7 @@ import ./event_row { Aftermath, Deed, NumberedGame, Remark }
 import ./match_row { Entry }
 
 // Ann and Bo are playing. Bo won the first game, and Ann has entered a win in the second.
-fn ann_and_bo() -> Match {
+fn one_waiting() -> Match {
   Match {
     white_id: "ann",
     black_id: "bo",
@@ -24,17 +24,17 @@ fn entry_by(user_id: Str, entered_in: Int = 0) -> Entry {
 }
 
 fn just_entered() -> Match {
-  Match { ..ann_and_bo(), waiting: [entry_by("ann", entered_in: 1)] }
+  Match { ..one_waiting(), waiting: [entry_by("ann", entered_in: 1)] }
 }
 
-fn between_games() -> Match { Match { ..ann_and_bo(), waiting: [] } }
+fn between_games() -> Match { Match { ..one_waiting(), waiting: [] } }
 
 fn confirmed() -> Match {
   Match { ..between_games(), sheet: sheet_of(5, [played("", :black), played("w", :white)]) }
 }
 
 fn disputed() -> Match {
-  Match { ..ann_and_bo(), waiting: [Entry { ..entry_by("ann"), disputed_in: 1 }] }
+  Match { ..one_waiting(), waiting: [Entry { ..entry_by("ann"), disputed_in: 1 }] }
 }
 
 fn corrected() -> Match {
@@ -184,7 +184,7 @@ test "a match is started by one of its players, with no games, and then keeps it
 }
 
 test "nobody starts more unfinished matches than the limit" {
-  (earlier, count) = (each(unplayed(), ann_and_bo(), disputed()), each(99, 100))
+  (earlier, count) = (each(unplayed(), one_waiting(), disputed()), each(99, 100))
   var before = with_names(), after = just_started()
   for i in 0..count {
     before.matches.put("old {i}", earlier)
@@ -206,36 +206,36 @@ test "a game is entered by a player in their own name, and not altered" {
   expect is_refused("cy", between_games(), just_entered(), role: :owner)
 
   altered = Entry { ..entry_by("ann"), game: played("w", :white, :gammon) }
-  expect is_refused("ann", ann_and_bo(), Match { ..ann_and_bo(), waiting: [altered] })
+  expect is_refused("ann", one_waiting(), Match { ..one_waiting(), waiting: [altered] })
 }
 
 test "a game counts only once the opponent or an owner confirms it" {
-  expect is_allowed("bo", ann_and_bo(), confirmed())
-  expect is_allowed("cy", ann_and_bo(), confirmed(), role: :owner)
-  expect is_refused("cy", ann_and_bo(), confirmed(), role: :staff)
-  expect is_refused("ann", ann_and_bo(), confirmed(), role: each(Role.regular, Role.owner))
+  expect is_allowed("bo", one_waiting(), confirmed())
+  expect is_allowed("cy", one_waiting(), confirmed(), role: :owner)
+  expect is_refused("cy", one_waiting(), confirmed(), role: :staff)
+  expect is_refused("ann", one_waiting(), confirmed(), role: each(Role.regular, Role.owner))
   expect is_refused("bo", between_games(), confirmed())
-  expect is_refused("bo", ann_and_bo(), Match { ..confirmed(), waiting: [entry_by("ann")] })
+  expect is_refused("bo", one_waiting(), Match { ..confirmed(), waiting: [entry_by("ann")] })
 
   another_game = sheet_of(5, [played("", :black), played("", :black)])
-  expect is_refused("bo", ann_and_bo(), Match { ..confirmed(), sheet: another_game })
+  expect is_refused("bo", one_waiting(), Match { ..confirmed(), sheet: another_game })
 }
 
 test "a player can't discard their opponent's entry" {
-  expect is_allowed("ann", ann_and_bo(), between_games())
-  expect is_refused(each("bo", "cy"), ann_and_bo(), between_games())
+  expect is_allowed("ann", one_waiting(), between_games())
+  expect is_refused(each("bo", "cy"), one_waiting(), between_games())
 }
 
 test "only the opponent disputes a game, and it stays disputed" {
-  expect is_allowed("bo", ann_and_bo(), disputed())
-  expect is_refused(each("ann", "cy"), ann_and_bo(), disputed())
-  expect is_refused("ann", disputed(), ann_and_bo())
+  expect is_allowed("bo", one_waiting(), disputed())
+  expect is_refused(each("ann", "cy"), one_waiting(), disputed())
+  expect is_refused("ann", disputed(), one_waiting())
 }
 
 test "only an owner who isn't playing corrects, throws out or takes back a game" {
   (was, now) = each(
-    (ann_and_bo(), corrected()),
-    (ann_and_bo(), between_games()),
+    (one_waiting(), corrected()),
+    (one_waiting(), between_games()),
     (confirmed(), between_games()),
   )
   expect is_allowed("cy", was, now, role: :owner)
@@ -276,10 +276,10 @@ test "a player can't call off a match in which their opponent has acted" {
 test "a match remembers who has entered, confirmed or disputed a game in it" {
   (user_id, was, now, actors) = each(
     ("ann", between_games(), just_entered(), (true, false)),
-    ("bo", ann_and_bo(), confirmed(), (false, true)),
-    ("bo", ann_and_bo(), disputed(), (false, true)),
+    ("bo", one_waiting(), confirmed(), (false, true)),
+    ("bo", one_waiting(), disputed(), (false, true)),
     ("ann", disputed(), between_games(), (false, false)),
-    ("cy", ann_and_bo(), confirmed(), (false, false)),
+    ("cy", one_waiting(), confirmed(), (false, false)),
   )
   (white, black) = (each(true, false), each(true, false))
   role = if user_id == "cy" { Role.owner } else { Role.regular }
@@ -348,7 +348,7 @@ test "only the line with the right deed, game, number and reason records a chang
   expect true_lines("ann", disputed(), between_games())
     == [line("ann", :withdrew(2), aftermath: gone)]
   expect true_lines("bo", disputed(), confirmed()) == [line("bo", :confirmed(2))]
-  expect true_lines("bo", ann_and_bo(), disputed()) == [line("bo", :disputed(2), has_reason: true)]
+  expect true_lines("bo", one_waiting(), disputed()) == [line("bo", :disputed(2), has_reason: true)]
   expect true_lines("bo", unplayed(), Match { ..unplayed(), is_called_off: true })
     == [line("bo", :called_off)]
 
@@ -368,22 +368,22 @@ test "only the line with the right deed, game, number and reason records a chang
 
 test "a line can't name someone else or another time, or belong to another match" {
   event = Event { by: "bo", at: Moment.epoch(), deed: :confirmed(2) }
-  expect rule_against("bo", :regular, ann_and_bo(), confirmed(), Private("1", event)) is none
+  expect rule_against("bo", :regular, one_waiting(), confirmed(), Private("1", event)) is none
 
   forged = each(
     Private("1", Event { ..event, by: "ann" }),
     Private("1", Event { ..event, at: Moment.epoch() + 1s }),
     Private("2", event),
   )
-  expect rule_against("bo", :regular, ann_and_bo(), confirmed(), forged)
+  expect rule_against("bo", :regular, one_waiting(), confirmed(), forged)
     == "a line of history belongs to its match, and says who did what and when"
 }
 
 test "no line covers two games taken back, one taken from under an entry, or a change of nothing" {
   expect true_lines("cy", confirmed(), emptied()).is_empty()
-  expect true_lines("cy", ann_and_bo(), Match { ..emptied(), waiting: [entry_by("ann")] })
+  expect true_lines("cy", one_waiting(), Match { ..emptied(), waiting: [entry_by("ann")] })
     .is_empty()
-  same = each(unplayed(), between_games(), ann_and_bo(), disputed())
+  same = each(unplayed(), between_games(), one_waiting(), disputed())
   expect true_lines(each("ann", "bo", "cy"), same, same).is_empty()
 }
 

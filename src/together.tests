@@ -4,12 +4,12 @@ import tasks
 import server/scenarios { kill, start }
 import ../share/game { played }
 import ./account { signed_in }
-import ./cafe { ann_and_bo, five_waiting }
+import ./cafe { an_evening, ann_and_bo, five_waiting }
 import ./games
 import ./history
 import ./main { play }
 import ./matches
-import ./ranking { an_evening }
+import ./ranking
 import ./rulings
 
 with scenarios
