@@ -158,43 +158,6 @@ test "Confirm stops short of a disputed game, which the owner then confirms on i
   })
 }
 
-test "a player confirms up to a chosen game, and the choice doesn't grow when another is entered" {
-  address = each("/", "match")
-  play(() => {
-    board = ann_and_bo(5)
-    board.enter_all(five_games()[..4])
-    bo = board.black.open_tab(if address == "/" { "/" } else { board.address() })
-    bo.type("Which games", "games 1 and 2")
-    board.enter(five_games()[4])
-    wait(3s)
-    bo.click("Confirm")
-    expect board.score() == (0, 0) and bo.has_text(css("body"), "changed")
-    bo.click("Confirm")
-    expect board.score() == (2, 1)
-    if address == "/" { wait(1s) }  // Confirm has moved up the list.
-    bo.click("Confirm")
-    expect board.score() == (6, 2)
-  })
-}
-
-test "after some games are confirmed, Confirm is still stopped if the rest are swapped" {
-  play(() => {
-    board = ann_and_bo(11)
-    board.enter_all([played("", :white), played("", :white)])
-    bo = board.black.open_tab(board.address())
-    bo.type("Which games", "game 1")
-    bo.click("Confirm")
-    board.withdraw(board.white, 2)
-    wait(3s)
-    board.enter(played("wb", :white, :gammon))
-    wait(3s)
-    bo.click("Confirm")
-    expect board.score() == (1, 0) and bo.has_text(css("body"), "changed")
-    bo.click("Confirm")
-    expect board.score() == (9, 0)
-  })
-}
-
 test "a player replaces a disputed game, and the opponent is asked to look again" {
   play(() => {
     board = five_waiting()

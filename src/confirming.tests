@@ -1,11 +1,12 @@
 // When a press of Confirm counts, and when it's stopped so that the person looks again.
+// moving.tests has the presses that come just after the button has moved.
 import random
 import test_server { NetworkMode }
 import test_tabs { BrowserTab, css }
-import server/scenarios { wait }
+import server/scenarios { becomes_true, wait }
 import ../share/game { Side, played }
 import ./account { joined, sign_in_by_form, signed_in }
-import ./cafe { Board, ann_and_bo, entered_against, start_match }
+import ./cafe { Board, ann_and_bo, entered_against, five_games, start_match }
 import ./games
 import ./main { play }
 
@@ -25,6 +26,75 @@ fn Board.expect_one_stop(self, tab: BrowserTab, button: Str, score: (Int, Int)) 
 }
 
 // ## Someone else's change
+
+test "Confirm is stopped once if the game was swapped while the screen was away" {
+  play(() => {
+    board = ann_and_bo()
+    board.enter(played("", :white))
+    tab = board.black.open_tab(board.address())
+    tab.hide()
+    board.withdraw(board.white, board.first())
+    board.enter(played("w", :white, :gammon))
+    tab.show()
+    tab.click("Confirm")
+    expect tab.has_text(css("body"), "changed") and board.score() == (0, 0)
+    tab.click("Confirm")
+    expect board.score() == (4, 0)
+  })
+}
+
+test "Confirm is stopped once if the game was swapped while the screen followed along" {
+  play(() => {
+    board = ann_and_bo()
+    board.enter(played("", :white))
+    tab = board.black.open_tab(board.address())
+    board.withdraw(board.white, board.first())
+    expect becomes_true(15s, () => not tab.is_visible("Confirm"))
+    board.enter(played("wb", :white, :gammon))
+    expect becomes_true(15s, () => tab.is_visible("Confirm"))
+    tab.click("Confirm")
+    expect board.score() == (0, 0) and tab.has_text(css("body"), "changed")
+    tab.click("Confirm")
+    expect board.score() == (8, 0)
+  })
+}
+
+test "a player confirms up to a chosen game, and the choice doesn't grow when another is entered" {
+  address = each("/", "match")
+  play(() => {
+    board = ann_and_bo(5)
+    board.enter_all(five_games()[..4])
+    bo = board.black.open_tab(if address == "/" { "/" } else { board.address() })
+    bo.type("Which games", "games 1 and 2")
+    board.enter(five_games()[4])
+    wait(3s)
+    bo.click("Confirm")
+    expect board.score() == (0, 0) and bo.has_text(css("body"), "changed")
+    bo.click("Confirm")
+    expect board.score() == (2, 1)
+    if address == "/" { wait(1s) }  // Confirm has moved up the list.
+    bo.click("Confirm")
+    expect board.score() == (6, 2)
+  })
+}
+
+test "after some games are confirmed, Confirm is still stopped if the rest are swapped" {
+  play(() => {
+    board = ann_and_bo(11)
+    board.enter_all([played("", :white), played("", :white)])
+    bo = board.black.open_tab(board.address())
+    bo.type("Which games", "game 1")
+    bo.click("Confirm")
+    board.withdraw(board.white, 2)
+    wait(3s)
+    board.enter(played("wb", :white, :gammon))
+    wait(3s)
+    bo.click("Confirm")
+    expect board.score() == (1, 0) and bo.has_text(css("body"), "changed")
+    bo.click("Confirm")
+    expect board.score() == (9, 0)
+  })
+}
 
 test "the warning outlasts eleven minutes and a Confirm in another match" {
   is_at_desk = each(false, true)
@@ -188,6 +258,82 @@ test "a reloaded page starts afresh" {
     tab.reload()
     tab.click("Confirm")
     expect board.score() == (8, 0)
+  })
+}
+
+// ## Every place that has a Confirm
+
+type Place = opponents_match | opponents_home | owners_match | owners_desk
+
+fn open_place(board: Board, place: Place) -> BrowserTab {
+  match place {
+    :opponents_match => board.black.open_tab(board.address())
+    :opponents_home => board.black.open_tab("/")
+    :owners_match => signed_in("owner").open_tab(board.address())
+    :owners_desk => signed_in("owner").open_tab("/disputes")
+  }
+}
+
+type Switch = swapped | swapped_twice | next_game | disputed | added | added_to_several
+
+// The pauses let a screen that's following draw each step.
+fn switch_game(board: Board, switch: Switch) {
+  if switch is :disputed { return board.dispute(board.black, board.first()) }
+
+  if switch is :added | :added_to_several {
+    board.enter(played("wb", :white, :gammon))
+    return wait(3s)
+  }
+
+  for _ in 0..if switch is :swapped_twice { 2 } else { 1 } {
+    if switch is :next_game {
+      board.confirm(board.black, board.first())
+    } else {
+      board.withdraw(board.white, board.first())
+    }
+
+    wait(3s)
+    board.enter(played("wb", :white, :gammon))
+    wait(3s)
+  }
+}
+
+test "wherever it's pressed, Confirm is stopped once after any change by someone else" {
+  (place, switch, is_hidden) = (each(Place.all), each(Switch.all), each(false, true))
+
+  // A disputed game leaves the first screen.
+  if place is :opponents_home and switch is :disputed { return }
+  play(() => {
+    board = ann_and_bo(25)
+    board.enter(played("", :white))
+    if switch is :added_to_several { board.enter(played("", :white)) }
+    tab = open_place(board, place)
+    if is_hidden { tab.hide() }
+    switch_game(board, switch)
+    tab.show()
+    wait(3s)
+
+    waiting = board.waiting()
+    tab.click("Confirm")
+    expect not waiting.is_empty()
+      and board.waiting() == waiting
+      and tab.has_text(css("body"), "changed")
+    tab.click("Confirm")
+    expect board.card().waiting.is_empty()
+  })
+}
+
+test "and one press is enough for each game that nobody changes" {
+  place = each(Place.all)
+  play(() => {
+    board = ann_and_bo()
+    tab = open_place(board, place)
+    for points in 1..=3 {
+      board.enter(played("", :white))
+      wait(3s)
+      tab.click("Confirm")
+      expect board.score() == (points, 0)
+    }
   })
 }
 

@@ -230,39 +230,6 @@ test "the form has no cube in the Crawford game, and has it back in the next" wi
   })
 }
 
-test "Confirm is stopped once if the game was swapped while the screen was away" with test_tabs {
-  play(() => {
-    board = ann_and_bo()
-    board.enter(played("", :white))
-    tab = board.black.open_tab(board.address())
-    tab.hide()
-    board.withdraw(board.white, board.first())
-    board.enter(played("w", :white, :gammon))
-    tab.show()
-    tab.click("Confirm")
-    expect tab.has_text(css("body"), "changed") and board.score() == (0, 0)
-    tab.click("Confirm")
-    expect board.score() == (4, 0)
-  })
-}
-
-test "Confirm is stopped once if the game was swapped while the screen followed along"
-    with test_tabs {
-  play(() => {
-    board = ann_and_bo()
-    board.enter(played("", :white))
-    tab = board.black.open_tab(board.address())
-    board.withdraw(board.white, board.first())
-    expect becomes_true(15s, () => not tab.is_visible("Confirm"))
-    board.enter(played("wb", :white, :gammon))
-    expect becomes_true(15s, () => tab.is_visible("Confirm"))
-    tab.click("Confirm")
-    expect board.score() == (0, 0) and tab.has_text(css("body"), "changed")
-    tab.click("Confirm")
-    expect board.score() == (8, 0)
-  })
-}
-
 test "a game is entered and counted once, whatever the network does" with test_tabs {
   play(() => {
     board = ann_and_bo()
@@ -279,81 +246,5 @@ test "a game is entered and counted once, whatever the network does" with test_t
     wait(45s)
     expect board.score() == (1, 0) and board.card().waiting.is_empty()
     expect bo.count(css("[role=alert]")) == 0
-  })
-}
-
-// Each place that has a Confirm button.
-type Place = opponents_match | opponents_home | owners_match | owners_desk
-
-fn open_place(board: Board, place: Place) -> BrowserTab {
-  match place {
-    :opponents_match => board.black.open_tab(board.address())
-    :opponents_home => board.black.open_tab("/")
-    :owners_match => signed_in("owner").open_tab(board.address())
-    :owners_desk => signed_in("owner").open_tab("/disputes")
-  }
-}
-
-type Switch = swapped | swapped_twice | next_game | disputed | added | added_to_several
-
-// The pauses let a screen that's following draw each step.
-fn switch_game(board: Board, switch: Switch) {
-  if switch is :disputed { return board.dispute(board.black, board.first()) }
-
-  if switch is :added | :added_to_several {
-    board.enter(played("wb", :white, :gammon))
-    return wait(3s)
-  }
-
-  for _ in 0..if switch is :swapped_twice { 2 } else { 1 } {
-    if switch is :next_game {
-      board.confirm(board.black, board.first())
-    } else {
-      board.withdraw(board.white, board.first())
-    }
-
-    wait(3s)
-    board.enter(played("wb", :white, :gammon))
-    wait(3s)
-  }
-}
-
-test "wherever it's pressed, Confirm is stopped once after any change by someone else"
-    with test_tabs {
-  (place, switch, is_hidden) = (each(Place.all), each(Switch.all), each(false, true))
-
-  // A disputed game leaves the first screen.
-  if place is :opponents_home and switch is :disputed { return }
-  play(() => {
-    board = ann_and_bo(25)
-    board.enter(played("", :white))
-    if switch is :added_to_several { board.enter(played("", :white)) }
-    tab = open_place(board, place)
-    if is_hidden { tab.hide() }
-    switch_game(board, switch)
-    tab.show()
-    wait(3s)
-
-    waiting = board.waiting()
-    tab.click("Confirm")
-    expect not waiting.is_empty()
-      and board.waiting() == waiting
-      and tab.has_text(css("body"), "changed")
-    tab.click("Confirm")
-    expect board.card().waiting.is_empty()
-  })
-}
-
-test "and one press is enough for each game that nobody changes" with test_tabs {
-  place = each(Place.all)
-  play(() => {
-    board = ann_and_bo()
-    tab = open_place(board, place)
-    for points in 1..=3 {
-      board.enter(played("", :white))
-      wait(3s)
-      tab.click("Confirm")
-      expect board.score() == (points, 0)
-    }
   })
 }
