@@ -2,7 +2,7 @@
 import server/scenarios { TestClient, kill, start }
 import ../share/game { played }
 import ./account { joined, signed_in }
-import ./cafe { Board, ann_and_bo, five_games, five_waiting }
+import ./cafe { Board, ann_and_bo, badge, five_games, five_waiting }
 import ./desk
 import ./games
 import ./main { play }
@@ -14,17 +14,6 @@ with scenarios
 
 const on_its_own = "A disputed game can only be confirmed on its own, when it's first."
 const own_game = "You can't confirm a game that you entered."
-
-// The score that each waiting game would make.
-fn Board.prospects(self) -> List<(Int, Int)> {
-  (sheet, waiting) = (@card().sheet, @waiting())
-  List.filled_by(waiting.size, i => {
-    after = sheet.followed_by(waiting[..i + 1])
-    (after.score(:white), after.score(:black))
-  })
-}
-
-fn badge(client: TestClient) -> Int { client.send(Server.desk.counts()).to_confirm }
 
 test "one player enters a whole match, which counts for nothing until the other confirms it" {
   play(() => {
@@ -73,52 +62,6 @@ test "a disputed game is confirmed only on its own, and holds up only the games 
     board.confirm(owner, 3)
     board.confirm(owner, 5)
     expect board.score() == (6, 2) and board.card().stage is :finished
-  })
-}
-
-test "a game that's replaced waits afresh, and isn't confirmed from an earlier look" {
-  play(() => {
-    board = five_waiting()
-    board.dispute(board.black, 3)
-    as_bo_saw_it = board.seen()
-    board.replace(board.white, 3, played("", :white))
-    expect board.card().stage is :waiting and board.card().waiting.all(it => it.reason is none)
-    expect board.prospects() == [(2, 0), (2, 1), (3, 1), (3, 2), (5, 2)]
-    expect board.black.send(Server.games.confirm(as_bo_saw_it, 2)) fails e
-      and e.code == "changed_elsewhere"
-    board.confirm(board.black, 5)
-    expect board.score() == (5, 2) and board.card().sheet.winner() == :white
-  })
-}
-
-test "a replacement is refused for the first game that it would make impossible" {
-  (number, game, named, why) = each(
-    (1, played("w", :white, :gammon), 2, "be a doubled Crawford game"),
-    (4, played("b", :black), 4, "be a doubled Crawford game"),
-    (3, played("w", :white, :gammon), 4, "follow the end of the match"),
-  )
-  play(() => {
-    board = five_waiting()
-    if number > 1 { board.confirm(board.black, 1) }
-    before = board.card()
-    expect board.replace(board.white, number, game) fails e
-      and e.message == "That would make game {named} impossible, since it would {why}."
-    expect board.card() == before
-  })
-}
-
-test "a game can be withdrawn unless that makes a later one impossible" {
-  play(() => {
-    board = five_waiting()
-    before = board.card()
-    expect board.withdraw(board.white, 4) fails e
-      and e.message
-        == "That would make game 5 impossible, since it would be a doubled Crawford game."
-    expect board.card() == before
-
-    board.withdraw(board.white, 2)
-    expect board.prospects() == [(2, 0), (4, 0), (4, 1), (6, 1)]
-    expect board.card().waiting.map(it => it.number) == [1, 2, 3, 4]
   })
 }
 

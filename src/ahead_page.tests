@@ -3,25 +3,12 @@ import test_tabs { BrowserTab, css }
 import server/scenarios { becomes_true, wait }
 import ../share/game { played }
 import ./account { joined, signed_in }
-import ./cafe { ann_and_bo, five_games, five_waiting }
+import ./cafe { ann_and_bo, five_games, five_waiting, last_line, prospects_shown }
 import ./games
 import ./main { play }
 import ./rulings
 
 with scenarios, test_tabs
-
-// Each waiting game's number, and the score that it would make.
-fn prospects(tab: BrowserTab) -> Text {
-  tab.texts(css(".game-number, .would-make"))
-    .join(" ")
-    .replace("Game ", "")
-    .replace("It would make it ", "at ")
-}
-
-fn last_line(tab: BrowserTab) -> List<Text> {
-  tab.click("History")
-  tab.texts(css(".history li:first-child :is(span, small)"))
-}
 
 test "one player keeps the score all evening, and the other checks it and confirms with one press" {
   play(() => {
@@ -52,7 +39,7 @@ test "one player keeps the score all evening, and the other checks it and confir
 
     bo = board.black.open_tab(board.address())
     expect bo.is_visible("Games 1 to 5 are waiting")
-    expect prospects(bo) == "1 at 2–0 2 at 2–1 3 at 4–1 4 at 4–2 5 at 6–2"
+    expect prospects_shown(bo) == "1 at 2–0 2 at 2–1 3 at 4–1 4 at 4–2 5 at 6–2"
     expect bo.texts(css(".game .result :is(strong, small)")) == [
       "Ann wins 2 points", "Ann doubled to 2, and Bo accepted.",
       "Bo wins 1 point on a refused double", "Bo doubled to 2, and Ann refused.",
@@ -84,7 +71,7 @@ test "the first screen and the desk show a match once, with its waiting games" {
     (bo, desk) = (board.black.open_tab("/"), signed_in("owner").open_tab("/disputes"))
     for tab in [bo, desk] {
       expect tab.texts(css("h3, .tile")) == ["Ann v Bo"]
-      expect prospects(tab) == "1 at 1–0 2 at 3–0 3 at 3–1"
+      expect prospects_shown(tab) == "1 at 1–0 2 at 3–0 3 at 3–1"
     }
 
     expect bo.texts(css(".count")) == ["1 to confirm"]
@@ -144,7 +131,7 @@ test "Confirm stops short of a disputed game, which the owner then confirms on i
     expect bo.texts(css("option")) == ["games 1 and 2", "game 1"]
     expect bo.is_visible("That would make it 2–1 to Ann.")
     bo.click("Confirm")
-    expect board.score() == (2, 1) and prospects(bo) == "3 at 4–1 4 at 4–2 5 at 6–2"
+    expect board.score() == (2, 1) and prospects_shown(bo) == "3 at 4–1 4 at 4–2 5 at 6–2"
 
     desk = signed_in("owner").open_tab("/disputes")
     expect desk.texts(css("h3")) == ["Ann v Bo"]
@@ -155,96 +142,6 @@ test "Confirm stops short of a disputed game, which the owner then confirms on i
     wait(1s)  // The match has moved to the other list.
     desk.click("Confirm")
     expect board.score() == (6, 2)
-  })
-}
-
-test "a player replaces a disputed game, and the opponent is asked to look again" {
-  play(() => {
-    board = five_waiting()
-    board.dispute(board.black, 3, reason: "I had a checker off.")
-    (ann, bo) = (board.white.open_tab(board.address()), board.black.open_tab(board.address()))
-    ann.click("Replace game 3")
-    expect ann.is_visible("Ann wins 2 points with a gammon. That would make it 4–1 to Ann.")
-    ann.click("Gammon, worth twice as much")
-    ann.click("Replace the game")
-    expect ann.count(css("dialog, .game .alert")) == 0
-    expect becomes_true(15s, () => prospects(bo) == "1 at 2–0 2 at 2–1 3 at 3–1 4 at 3–2 5 at 5–2")
-
-    bo.click("Confirm")
-    expect board.score() == (0, 0) and bo.has_text(css("body"), "changed")
-    bo.click("Confirm")
-    expect bo.is_visible("Ann wins the match") and board.score() == (5, 2)
-    bo.click("History")
-    expect bo.texts(css(".history li span"))[1]
-      == "Ann replaced game 3: Ann wins 1 point. No doubles."
-  })
-}
-
-test "a replacement's dialog follows the Crawford rule where its game stands, and says what's refused" {
-  play(() => {
-    board = five_waiting()
-    ann = board.white.open_tab(board.address())
-    ann.click("Replace game 4")
-    expect ann.has_text(css("dialog"), "Nobody may double")
-      and not ann.is_visible("Bo doubles to 2")
-    ann.click("Cancel")
-
-    ann.click("Replace game 1")
-    ann.click("Gammon, worth twice as much")
-    ann.click("Replace the game")
-    expect ann.has_text(css("dialog"), "That would make game 2 impossible")
-    expect board.waiting() == five_games()
-  })
-}
-
-test "a double can be undone in a replacement that has become the Crawford game" {
-  play(() => {
-    board = ann_and_bo(3)
-    board.black.send(Server.games.enter(board.seen(), played("", :black)))
-    board.enter(played("", :white))
-    ann = board.white.open_tab(board.address())
-    ann.click("Replace game 2")
-    for label in ["Ann doubles to 2", "Bo accepts"] { ann.click(css("dialog button", text: label)) }
-    board.replace(board.black, 1, played("", :black, :gammon))
-    expect becomes_true(15s, () => ann.has_text(css("dialog"), "Nobody may double"))
-    for label in ["Undo", "Bo won"] { ann.click(css("dialog button", text: label)) }
-    ann.click("Replace the game")
-    expect board.waiting() == [played("", :black, :gammon), played("", :black)]
-  })
-}
-
-test "withdrawing a game from the middle asks first, and says if it can't be done" {
-  play(() => {
-    board = five_waiting()
-    ann = board.white.open_tab(board.address())
-    ann.click("Withdraw game 2")
-    ann.click("Cancel")
-    ann.click("Withdraw game 4")
-    ann.click("Withdraw it")
-    expect ann.has_text(css("body"), "That would make game 5 impossible")
-    expect board.waiting() == five_games()
-
-    ann.click("Withdraw game 2")
-    ann.click("Withdraw it")
-    expect prospects(ann) == "1 at 2–0 2 at 4–0 3 at 4–1 4 at 6–1"
-    expect last_line(ann) == [
-      "Ann withdrew game 2.",
-      "It was: Bo wins 1 point on a refused double. Bo doubled to 2, and Ann refused.",
-      "Games 3 to 5 became games 2 to 4.",
-    ]
-  })
-}
-
-test "a game isn't withdrawn by a number that has gone to another while the question was open" {
-  play(() => {
-    board = ann_and_bo(11)
-    board.enter_all([played("", :white), played("", :black), played("w", :white)])
-    ann = board.white.open_tab(board.address())
-    ann.click("Withdraw game 2")
-    board.withdraw(board.white, 1)
-    wait(3s)
-    if ann.is_visible("Withdraw it") { ann.click("Withdraw it") }
-    expect board.waiting() == [played("", :black), played("w", :white)]
   })
 }
 
@@ -306,7 +203,7 @@ test "the owner is shown which games a correction takes with it, and the history
       and ann.has_text(css("main"), "The history has each game that was thrown out")
     fifth = "Game 5 went with the ruling: Ann wins 2 points. Bo doubled to 2, and Ann accepted."
     if is_bos_gammon {
-      expect ann.texts(css(".score")) == ["2", "3"] and prospects(ann) == "4 at 2–4"
+      expect ann.texts(css(".score")) == ["2", "3"] and prospects_shown(ann) == "4 at 2–4"
       expect last_line(ann)
         == ["Owner corrected game 3: Bo wins 2 points with a gammon. No doubles.", fifth]
     } else {
@@ -353,7 +250,7 @@ test "calling a match off drops every waiting game, and the history says which" 
     board.confirm(board.black, 3)
     signed_in("owner").send(Server.rulings.call_off(board.seen(), "They went home."))
     ann = board.white.open_tab(board.address())
-    expect prospects(ann) == ""
+    expect prospects_shown(ann) == ""
       and last_line(ann) == [
         "Owner called off the match.",
         "Game 4 was still waiting: Bo wins 1 point. No doubles.",
@@ -367,7 +264,7 @@ test "all 49 games of the longest match can wait, and be confirmed with one pres
     board = ann_and_bo(25)
     board.enter_all(List.filled_by(49, i => played("", if i % 2 == 0 { :white } else { :black })))
     bo = board.black.open_tab("/")
-    expect bo.count(css(".game")) == 49 and prospects(bo).ends_with("48 at 24–24 49 at 25–24")
+    expect bo.count(css(".game")) == 49 and prospects_shown(bo).ends_with("48 at 24–24 49 at 25–24")
     bo.click("Confirm")
     expect board.score() == (25, 24) and board.card().stage is :finished
   })

@@ -1,6 +1,6 @@
 // What the scenes share: people at a table, and the calls that their pages would make.
 import calls { Seen }
-import test_tabs { css }
+import test_tabs { BrowserTab, css }
 import extra/data_table { Query }
 import server/scenarios { Reply, TestClient }
 import ../share/game { Game, played }
@@ -9,6 +9,7 @@ import ./access { Action }
 import ./account { joined, signed_in }
 import ./book
 import ./cards { MatchCard, Version }
+import ./desk
 import ./games
 import ./matches
 import ./rulings
@@ -36,6 +37,15 @@ pub fn Board.score(self) -> (Int, Int) {
 pub fn Board.first(self) -> Int { @card().sheet.games.size + 1 }
 
 pub fn Board.waiting(self) -> List<Game> { @card().waiting.map(it => it.game) }
+
+// The score that each waiting game would make.
+pub fn Board.prospects(self) -> List<(Int, Int)> {
+  (sheet, waiting) = (@card().sheet, @waiting())
+  List.filled_by(waiting.size, i => {
+    after = sheet.followed_by(waiting[..i + 1])
+    (after.score(:white), after.score(:black))
+  })
+}
 
 // ## Calls
 
@@ -109,6 +119,9 @@ pub fn count_found(client: TestClient, search: Str) -> Int {
   client.send(Server.book.page(Query { search })).total
 }
 
+// The number on a player's badge.
+pub fn badge(client: TestClient) -> Int { client.send(Server.desk.counts()).to_confirm }
+
 // ## Matches to start from
 
 // Ann plays white.
@@ -165,3 +178,17 @@ pub fn an_evening() -> TestClient {
 pub fn Board.listed(self) -> Text { `li:has(> hgroup [href="` + @address() + `"])` }
 
 pub fn Board.button(self, label: Str = "Confirm") -> Text { css("{@listed()} button", text: label) }
+
+// Each waiting game's number, and the score that it would make.
+pub fn prospects_shown(tab: BrowserTab) -> Text {
+  tab.texts(css(".game-number, .would-make"))
+    .join(" ")
+    .replace("Game ", "")
+    .replace("It would make it ", "at ")
+}
+
+// Opens the match's history, and reads its newest line.
+pub fn last_line(tab: BrowserTab) -> List<Text> {
+  tab.click("History")
+  tab.texts(css(".history li:first-child :is(span, small)"))
+}

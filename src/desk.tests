@@ -4,7 +4,6 @@ import ../share/game { played }
 import ./account { joined, signed_in }
 import ./cafe { start_match }
 import ./main { play }
-import ./history
 
 with scenarios, test_tabs
 
@@ -35,29 +34,5 @@ test "a regular has no desk" {
     ann = joined("Ann")
     expect not ann.open_tab("/").is_visible("Disputes")
     expect ann.open_tab("/disputes").is_visible("Only the café's owner settles disputes.")
-  })
-}
-
-test "a disputed game can't be replaced with the same result, though an undisputed one can" {
-  play(() => {
-    board = start_match(joined("Ann"), joined("Bo"), 7)
-    board.quarrel(played("", :white, :gammon), reason: "I had a checker off.")
-    (ann, desk) = (board.white.open_tab(board.address()), signed_in("owner").open_tab("/disputes"))
-    (card, lines) = (board.card(), board.white.send(Server.history.of_match(board.id)))
-    ann.click("Replace game 1")
-    ann.click("Replace the game")
-    expect ann.has_text(css("dialog"), "This is the result that's disputed.")
-    wait(3s)
-    expect desk.texts(css(".count, q")) == ["1 to settle", "I had a checker off."]
-    expect board.card() == card and board.white.send(Server.history.of_match(board.id)) == lines
-
-    ann.click(css("dialog input"))  // It wasn't a gammon.
-    ann.click("Replace the game")
-    expect board.waiting() == [played("", :white)] and board.card().stage is :waiting
-
-    ann.click("Replace game 1")
-    ann.click("Replace the game")
-    expect ann.count(css("dialog")) == 0
-    expect board.white.send(Server.history.of_match(board.id)).size == lines.size + 2
   })
 }
