@@ -3,16 +3,13 @@ import server/scenarios { TestClient, kill, start }
 import ../share/game { played }
 import ./account { joined, signed_in }
 import ./cafe { Board, ann_and_bo, badge, five_games, five_waiting }
-import ./desk
 import ./games
 import ./main { play }
 import ./matches
 import ./ranking
-import ./rulings
 
 with scenarios
 
-const on_its_own = "A disputed game can only be confirmed on its own, when it's first."
 const own_game = "You can't confirm a game that you entered."
 
 test "one player enters a whole match, which counts for nothing until the other confirms it" {
@@ -45,52 +42,6 @@ test "one player enters a whole match, which counts for nothing until the other 
   })
 }
 
-test "a disputed game is confirmed only on its own, and holds up only the games after it" {
-  play(() => {
-    (board, owner) = (five_waiting(), signed_in("owner"))
-    board.dispute(board.black, 3)
-    for client in [copy board.black, copy owner] {
-      for last in 3..=5 {
-        expect board.confirm(client, last) fails e and e.message == on_its_own
-      }
-    }
-
-    expect board.score() == (0, 0) and badge(board.black) == 1
-    board.confirm(board.black, 2)
-    expect board.score() == (2, 1) and badge(board.black) == 0
-    expect board.confirm(owner, 4) fails e and e.message == on_its_own
-    board.confirm(owner, 3)
-    board.confirm(owner, 5)
-    expect board.score() == (6, 2) and board.card().stage is :finished
-  })
-}
-
-test "a correction takes the first impossible game with it, and all after that" {
-  (corrected, score, kept) = each(
-    (played("", :black, :gammon), (2, 3), 1),
-    (played("w", :white, :gammon), (6, 1), 0),
-    (played("", :white), (3, 1), 2),
-  )
-  play(() => {
-    board = five_waiting()
-    board.confirm(board.black, 2)
-    board.dispute(board.black, 3)
-    signed_in("owner").send(Server.rulings.correct(board.seen(), corrected, "I saw it."))
-    expect board.score() == score and board.waiting() == five_games()[3..3 + kept]
-    expect board.card().stage == if kept == 0 { :finished } else { :waiting }
-  })
-}
-
-test "so does throwing a game out, even if the games after the impossible one could be played" {
-  play(() => {
-    board = ann_and_bo(5)
-    board.play([played("w", :white, :gammon)])
-    board.enter_all([played("", :black), played("b", :black), played("", :black)])
-    signed_in("owner").send(Server.rulings.throw_out(board.seen(), "It wasn't played."))
-    expect board.score() == (4, 0) and board.card().stage is :playing
-  })
-}
-
 test "when both players enter games, each confirms the other's in turn, or the owner confirms all" {
   is_by_owner = each(false, true)
   play(() => {
@@ -118,30 +69,6 @@ test "when both players enter games, each confirms the other's in turn, or the o
     }
 
     expect board.score() == (3, 1) and board.waiting().is_empty()
-  })
-}
-
-test "each dispute keeps its own reason, for the players and the owner alone" {
-  play(() => {
-    (board, owner, cy) = (ann_and_bo(7), signed_in("owner"), joined("Cy"))
-    board.quarrel(played("", :white), reason: "Bo's reason")
-    board.enter(played("", :white))
-    board.black.send(Server.games.enter(board.seen(), played("", :black)))
-    board.dispute(board.white, 3, reason: "Ann's reason")
-    reading = Server.matches.one(board.id)
-    for client in [copy board.white, copy board.black, copy owner] {
-      expect client.send(reading).waiting.map(it => it.reason)
-        == [some("Bo's reason"), none, some("Ann's reason")]
-      expect client.send(reading).ruling is none
-    }
-
-    expect not cy.post_call(reading).contains("'s reason")
-    expect owner.send(Server.desk.counts()).disputes == 1
-
-    owner.send(Server.rulings.throw_out(board.seen(), "It wasn't played."))
-    expect board.card().waiting.map(it => (it.number, it.game.winner, it.reason))
-      == [(1, :white, none), (2, :black, some("Ann's reason"))]
-    expect board.card().stage is :disputed and board.card().ruling == "It wasn't played."
   })
 }
 

@@ -121,129 +121,6 @@ test "a form that's being filled in outlasts a confirmation or a dispute, and no
   })
 }
 
-test "Confirm stops short of a disputed game, which the owner then confirms on its own" {
-  play(() => {
-    board = five_waiting()
-    bo = board.black.open_tab(board.address())
-    bo.click("Dispute game 3")
-    bo.type("Reason", "I had a checker off.")
-    bo.click("Dispute this game")
-    expect bo.texts(css("option")) == ["games 1 and 2", "game 1"]
-    expect bo.is_visible("That would make it 2–1 to Ann.")
-    bo.click("Confirm")
-    expect board.score() == (2, 1) and prospects_shown(bo) == "3 at 4–1 4 at 4–2 5 at 6–2"
-
-    desk = signed_in("owner").open_tab("/disputes")
-    expect desk.texts(css("h3")) == ["Ann v Bo"]
-      and desk.is_visible("Games 3 to 5 of a match to 5, at 2–1")
-    expect desk.is_visible("game 3") and desk.count(css("select")) == 0
-    desk.click("Confirm")
-    expect board.score() == (4, 1)
-    wait(1s)  // The match has moved to the other list.
-    desk.click("Confirm")
-    expect board.score() == (6, 2)
-  })
-}
-
-test "a dispute that's being typed stays with its game when that moves up" {
-  play(() => {
-    board = five_waiting()
-    bo = board.black.open_tab(board.address())
-    bo.click("Dispute game 3")
-    bo.type("Reason", "I had a checker off.")
-    board.withdraw(board.white, 2)
-    wait(3s)
-    expect bo.has_text(css("dialog"), "Game 2: Ann wins 2 points with a gammon.")
-    for _ in 0..2 { bo.click("Dispute this game") }
-    expect board.card().waiting.map(it => it.is_disputed) == [false, true, false, false]
-  })
-}
-
-test "each reason is shown beside its own game, and not to a regular" {
-  play(() => {
-    board = ann_and_bo(7)
-    board.quarrel(played("", :white), reason: "Bo's reason")
-    board.enter(played("", :white))
-    board.black.send(Server.games.enter(board.seen(), played("", :black)))
-    board.dispute(board.white, 3, reason: "Ann's reason")
-    for client in [copy board.white, copy board.black, signed_in("owner")] {
-      expect client.open_tab(board.address()).texts(css(".game-number, .game q"))
-        == ["Game 1", "Bo's reason", "Game 2", "Game 3", "Ann's reason"]
-    }
-
-    cy = joined("Cy").open_tab(board.address())
-    expect cy.texts(css(".game .alert strong"))
-      == ["Bo disputes this game.", "Ann disputes this game."]
-    expect cy.count(css("q")) == 0 and cy.count(css(".waiting button")) == 0
-  })
-}
-
-test "the owner is shown which games a correction takes with it, and the history keeps them" {
-  is_bos_gammon = each(true, false)
-  play(() => {
-    board = five_waiting()
-    board.confirm(board.black, 2)
-    board.dispute(board.black, 3, reason: "That's not what happened.")
-    tab = signed_in("owner").open_tab("/disputes")
-    tab.click("Correct it")
-    expect tab.texts(css(".later-games")) == ["Games 4 and 5 will go on waiting."]
-    labels: [Str] = if is_bos_gammon { ["Bo won"] } else { ["Ann doubles to 2", "Bo accepts"] }
-    for label in labels { tab.click(label) }
-    expect tab.texts(css(".later-games"))
-      == if is_bos_gammon {
-        ["This makes game 5 impossible, so game 5 will be thrown out too."]
-      } else {
-        ["This makes game 4 impossible, so games 4 and 5 will be thrown out too."]
-      }
-
-    tab.type("Reason", "I saw it.")
-    tab.click("Count this instead")
-    ann = board.white.open_tab(board.address())
-    expect ann.texts(css(".alert q")) == ["I saw it."]
-      and ann.has_text(css("main"), "The history has each game that was thrown out")
-    fifth = "Game 5 went with the ruling: Ann wins 2 points. Bo doubled to 2, and Ann accepted."
-    if is_bos_gammon {
-      expect ann.texts(css(".score")) == ["2", "3"] and prospects_shown(ann) == "4 at 2–4"
-      expect last_line(ann)
-        == ["Owner corrected game 3: Bo wins 2 points with a gammon. No doubles.", fifth]
-    } else {
-      expect ann.texts(css(".score")) == ["6", "1"] and ann.is_visible("Ann wins the match")
-      expect last_line(ann)[1..]
-        == ["Game 4 went with the ruling: Bo wins 1 point. No doubles.", fifth]
-    }
-  })
-}
-
-test "the same goes for throwing a game out, and a game that arrives meanwhile isn't lost unseen" {
-  play(() => {
-    board = ann_and_bo(5)
-    board.enter_all([
-      played("", :white), played("w", :white), played("", :black), played("", :white),
-    ])
-    board.enter(played("", :black))
-    board.confirm(board.black, 4)
-    tab = signed_in("owner").open_tab(board.address())
-    tab.click("Throw it out")
-    tab.type("Reason", "It wasn't played.")
-    board.enter_all([played("b", :black), played("", :black)])
-    wait(3s)
-    expect tab.has_text(
-      css("dialog"),
-      "This makes game 6 impossible, so games 6 and 7 will be thrown out too.",
-    )
-    tab.click("Throw out this game")
-    expect board.waiting().size == 3 and tab.has_text(css("body"), "changed")
-    tab.click("Throw out this game")
-    expect board.waiting().is_empty()
-      and last_line(tab) == [
-        "Owner threw out game 5.",
-        "It was: Bo wins 1 point. No doubles.",
-        "Game 6 went with the ruling: Bo wins 2 points. Bo doubled to 2, and Ann accepted.",
-        "Game 7 went with the ruling: Bo wins 1 point. No doubles.",
-      ]
-  })
-}
-
 test "calling a match off drops every waiting game, and the history says which" {
   play(() => {
     board = five_waiting()

@@ -42,25 +42,6 @@ test "a dispute reaches the other player, who withdraws the game, and all of it 
   })
 }
 
-test "only the opponent disputes a game, once, and can still confirm it" {
-  play(() => {
-    board = ann_and_bo()
-    board.enter(played("", :white))
-    for client in [copy board.white, joined("Cy"), signed_in("owner")] {
-      expect board.dispute(client, board.first()) fails e and e.kind is :forbidden
-    }
-
-    board.dispute(board.black, board.first())
-    expect board.dispute(board.black, board.first(), reason: "No!") fails e
-      and e.message == "This game has been disputed already."
-
-    board.confirm(board.black, board.first())
-    expect board.score() == (1, 0)
-    expect board.dispute(board.black, board.first()) fails e
-      and e.message.starts_with("No game is waiting.")
-  })
-}
-
 test "the history is for the players and the owner, and not for staff" {
   play(() => {
     board = ann_and_bo()

@@ -3,7 +3,9 @@ import server/scenarios { Reply, TestClient, kill, start, wait }
 import ../share/game { played }
 import ./access { Action }
 import ./account { joined, signed_in }
-import ./cafe { Board, ann_and_bo, send_action, start_match }
+import ./cafe {
+  Board, ann_and_bo, five_games, five_waiting, last_line, prospects_shown, send_action, start_match,
+}
 import ./games
 import ./main { play }
 import ./matches
@@ -21,6 +23,32 @@ test "the owner's correction counts at once, and has to obey the Crawford rule t
     board.quarrel(played("", :white))
     expect owner.send(Server.rulings.correct(board.seen(), played("w", :white), "No.")) fails e
       and e.message.starts_with("Nobody may double")
+  })
+}
+
+test "a correction takes the first impossible game with it, and all after that" {
+  (corrected, score, kept) = each(
+    (played("", :black, :gammon), (2, 3), 1),
+    (played("w", :white, :gammon), (6, 1), 0),
+    (played("", :white), (3, 1), 2),
+  )
+  play(() => {
+    board = five_waiting()
+    board.confirm(board.black, 2)
+    board.dispute(board.black, 3)
+    signed_in("owner").send(Server.rulings.correct(board.seen(), corrected, "I saw it."))
+    expect board.score() == score and board.waiting() == five_games()[3..3 + kept]
+    expect board.card().stage == if kept == 0 { :finished } else { :waiting }
+  })
+}
+
+test "so does throwing a game out, even if the games after the impossible one could be played" {
+  play(() => {
+    board = ann_and_bo(5)
+    board.play([played("w", :white, :gammon)])
+    board.enter_all([played("", :black), played("b", :black), played("", :black)])
+    signed_in("owner").send(Server.rulings.throw_out(board.seen(), "It wasn't played."))
+    expect board.score() == (4, 0) and board.card().stage is :playing
   })
 }
 
@@ -219,6 +247,74 @@ test "a player calls off a match that was started by mistake" with test_tabs {
     tab.click("Call it off")
     expect tab.is_visible("This match was called off, so nothing in it counts.")
     expect not tab.is_visible("Enter the game")
+  })
+}
+
+test "the owner is shown which games a correction takes with it, and the history keeps them"
+    with test_tabs {
+  is_bos_gammon = each(true, false)
+  play(() => {
+    board = five_waiting()
+    board.confirm(board.black, 2)
+    board.dispute(board.black, 3, reason: "That's not what happened.")
+    tab = signed_in("owner").open_tab("/disputes")
+    tab.click("Correct it")
+    expect tab.texts(css(".later-games")) == ["Games 4 and 5 will go on waiting."]
+    labels: [Str] = if is_bos_gammon { ["Bo won"] } else { ["Ann doubles to 2", "Bo accepts"] }
+    for label in labels { tab.click(label) }
+    expect tab.texts(css(".later-games"))
+      == if is_bos_gammon {
+        ["This makes game 5 impossible, so game 5 will be thrown out too."]
+      } else {
+        ["This makes game 4 impossible, so games 4 and 5 will be thrown out too."]
+      }
+
+    tab.type("Reason", "I saw it.")
+    tab.click("Count this instead")
+    ann = board.white.open_tab(board.address())
+    expect ann.texts(css(".alert q")) == ["I saw it."]
+      and ann.has_text(css("main"), "The history has each game that was thrown out")
+    fifth = "Game 5 went with the ruling: Ann wins 2 points. Bo doubled to 2, and Ann accepted."
+    if is_bos_gammon {
+      expect ann.texts(css(".score")) == ["2", "3"] and prospects_shown(ann) == "4 at 2–4"
+      expect last_line(ann)
+        == ["Owner corrected game 3: Bo wins 2 points with a gammon. No doubles.", fifth]
+    } else {
+      expect ann.texts(css(".score")) == ["6", "1"] and ann.is_visible("Ann wins the match")
+      expect last_line(ann)[1..]
+        == ["Game 4 went with the ruling: Bo wins 1 point. No doubles.", fifth]
+    }
+  })
+}
+
+test "the same goes for throwing a game out, and a game that arrives meanwhile isn't lost unseen"
+    with test_tabs {
+  play(() => {
+    board = ann_and_bo(5)
+    board.enter_all([
+      played("", :white), played("w", :white), played("", :black), played("", :white),
+    ])
+    board.enter(played("", :black))
+    board.confirm(board.black, 4)
+    tab = signed_in("owner").open_tab(board.address())
+    tab.click("Throw it out")
+    tab.type("Reason", "It wasn't played.")
+    board.enter_all([played("b", :black), played("", :black)])
+    wait(3s)
+    expect tab.has_text(
+      css("dialog"),
+      "This makes game 6 impossible, so games 6 and 7 will be thrown out too.",
+    )
+    tab.click("Throw out this game")
+    expect board.waiting().size == 3 and tab.has_text(css("body"), "changed")
+    tab.click("Throw out this game")
+    expect board.waiting().is_empty()
+      and last_line(tab) == [
+        "Owner threw out game 5.",
+        "It was: Bo wins 1 point. No doubles.",
+        "Game 6 went with the ruling: Bo wins 2 points. Bo doubled to 2, and Ann accepted.",
+        "Game 7 went with the ruling: Bo wins 1 point. No doubles.",
+      ]
   })
 }
 
