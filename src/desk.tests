@@ -2,7 +2,8 @@ import test_tabs { css }
 import server/scenarios { wait }
 import ../share/game { played }
 import ./account { joined, signed_in }
-import ./cafe { start_match }
+import ./cafe { ann_and_bo, prospects_shown, start_match }
+import ./games
 import ./main { play }
 
 with scenarios, test_tabs
@@ -34,5 +35,33 @@ test "a regular has no desk" {
     ann = joined("Ann")
     expect not ann.open_tab("/").is_visible("Disputes")
     expect ann.open_tab("/disputes").is_visible("Only the café's owner settles disputes.")
+  })
+}
+
+test "the first screen and the desk show a match once, with its waiting games" {
+  play(() => {
+    board = ann_and_bo(7)
+    board.enter_all([played("", :white), played("", :white, :gammon)])
+    board.black.send(Server.games.enter(board.seen(), played("", :black)))
+    board.dispute(board.white, 3)
+    board.dispute(board.black, 2)
+
+    (bo, desk) = (board.black.open_tab("/"), signed_in("owner").open_tab("/disputes"))
+    for tab in [bo, desk] {
+      expect tab.texts(css("h3, .tile")) == ["Ann v Bo"]
+      expect prospects_shown(tab) == "1 at 1–0 2 at 3–0 3 at 3–1"
+    }
+
+    expect bo.texts(css(".count")) == ["1 to confirm"]
+    expect desk.texts(css(".count")) == ["1 to settle"]
+
+    // Ann has nothing to answer until Bo's game is first.
+    ann = board.white.open_tab("/")
+    expect ann.count(css("h3, .count")) == 0 and ann.texts(css(".tile .badge")) == ["Disputed"]
+    expect ann.texts(css(".tile li")) == [
+      "Game 1: Ann wins 1 point",
+      "Game 2: Ann wins 2 points with a gammon (disputed)",
+      "Game 3: Bo wins 1 point (disputed)",
+    ]
   })
 }

@@ -1,13 +1,9 @@
 // A player disputes a game that the opponent entered. rulings.tests has how an owner settles it.
-import calls { Seen }
-import test_tabs { BrowserTab, css }
-import server/scenarios { TestClient, becomes_true, kill, start, wait }
+import test_tabs { css }
+import server/scenarios { wait }
 import ../share/game { played }
 import ./account { joined, signed_in }
-import ./cafe {
-  Board, ann_and_bo, badge, five_games, five_waiting, last_line, prospects_shown, send_action,
-  start_match,
-}
+import ./cafe { ann_and_bo, badge, five_waiting, prospects_shown }
 import ./desk
 import ./games
 import ./main { play }

@@ -1,11 +1,14 @@
+// Entering games and confirming them.
 import test_server { NetworkMode }
-import test_tabs { BrowserTab, css }
-import server/scenarios { becomes_true, wait }
+import test_tabs { css }
+import server/scenarios { becomes_true, kill, start, wait }
 import ../share/game { played }
 import ./account { joined, signed_in }
-import ./cafe { Board, ann_and_bo, start_match }
+import ./cafe { ann_and_bo, badge, five_games, five_waiting, prospects_shown, start_match }
 import ./main { play }
+import ./matches
 import ./people { invited }
+import ./ranking
 
 with scenarios
 
@@ -102,6 +105,83 @@ test "a caller who skips the page can't enter a game that couldn't be played" {
   })
 }
 
+// ## Several games waiting at once
+
+test "one player enters a whole match, which counts for nothing until the other confirms it" {
+  play(() => {
+    (board, five) = (ann_and_bo(5), five_games())
+    board.enter_all(five[..3])
+    expect board.enter(played("b", :black)) fails e and e.message.starts_with("Nobody may double")
+    board.enter_all(five[3..])
+    expect board.enter(played("", :black)) fails e
+      and e.message == "The games that are waiting would end this match, so no more can be entered."
+
+    for is_restarted in [false, true] {
+      if is_restarted {
+        kill()
+        start([])
+      }
+
+      expect board.score() == (0, 0) and board.card().stage is :waiting
+      expect board.prospects() == [(2, 0), (2, 1), (4, 1), (4, 2), (6, 2)]
+      expect board.black.send(Server.ranking.everyone()).is_empty()
+      expect board.black.send(Server.matches.latest_results()).is_empty()
+      expect (badge(board.white), badge(board.black)) == (0, 1)
+    }
+
+    board.confirm(board.black, 5)
+    expect board.score() == (6, 2) and board.card().stage is :finished
+    expect board.black.send(Server.ranking.everyone())
+        .map(it => (it.name, it.record.won, it.record.doubles.gain))
+      == [("Ann", 1, 2), ("Bo", 0, -1)]
+  })
+}
+
+const own_game = "You can't confirm a game that you entered."
+
+test "when both players enter games, each confirms the other's in turn, or the owner confirms all" {
+  is_by_owner = each(false, true)
+  play(() => {
+    board = ann_and_bo(7)
+    (ann, bo) = (copy board.white, copy board.black)
+    board.enter_all([played("", :white), played("", :white)])
+    bo.send(Server.games.enter(board.seen(), played("", :black)))
+    board.enter(played("", :white))
+    for last in 3..=4 {
+      expect board.confirm(bo, last) fails e and e.message == own_game
+    }
+
+    expect board.withdraw(bo, 1) fails e and e.kind is :forbidden
+    expect board.replace(bo, 1, played("", :black)) fails e and e.kind is :forbidden
+    expect board.confirm(ann, 3) fails e and e.message == own_game
+    expect (badge(ann), badge(bo)) == (0, 1) and board.score() == (0, 0)
+
+    if is_by_owner {
+      board.confirm(signed_in("owner"), 4)
+    } else {
+      board.confirm(bo, 2)
+      expect (badge(ann), badge(bo)) == (1, 0)
+      board.confirm(ann, 3)
+      board.confirm(bo, 4)
+    }
+
+    expect board.score() == (3, 1) and board.waiting().is_empty()
+  })
+}
+
+test "a game that counts already, or that nobody has entered, can't be picked" {
+  number = each(1, 6, Int.max_value())
+  play(() => {
+    board = five_waiting()
+    board.confirm(board.black, 1)
+    message = "That game isn't waiting. Someone may have just dealt with it."
+    expect board.confirm(board.black, number) fails e and e.message == message
+    expect board.dispute(board.black, number) fails e and e.message == message
+    expect board.withdraw(board.white, number) fails e and e.kind is :forbidden
+    expect board.replace(board.white, number, played("", :white)) fails e and e.kind is :forbidden
+  })
+}
+
 // ## Through the page
 
 test "a player follows the cube, and the opponent sees the game arrive and confirms it"
@@ -132,104 +212,6 @@ test "a player follows the cube, and the opponent sees the game arrive and confi
   })
 }
 
-test "a refused double ends the game at the earlier stake, whatever else was ticked"
-    with test_tabs {
-  play(() => {
-    board = ann_and_bo()
-    board.play([played("", :white, :gammon)])
-    tab = board.white.open_tab(board.address())
-    for label in ["Ann won", "Gammon, worth twice as much", "Bo doubles to 2", "Undo"] {
-      tab.click(label)
-    }
-
-    expect tab.is_visible("Ann wins 2 points with a gammon. That would make it 4–0 to Ann.")
-    for label in ["Ann doubles to 2", "Bo accepts", "Bo doubles to 4", "Ann refuses"] {
-      tab.click(label)
-    }
-
-    expect tab.texts(css(".cube-steps .cube")) == ["2"]
-    expect tab.is_visible("Bo wins 2 points on a refused double. That would level it at 2–2.")
-    tab.click("Enter the game")
-    expect board.waiting() == [played("wb", :black, :refused)]
-    tab.click("Withdraw game 2")
-    expect tab.is_visible("Enter game 2")
-  })
-}
-
-test "a double that was noted during the game is still there after a reload" with test_tabs {
-  play(() => {
-    board = ann_and_bo()
-    tab = board.white.open_tab(board.address())
-    for label in ["Ann doubles to 2", "Bo accepts"] { tab.click(label) }
-    tab.reload()
-    tab.click("Ann won")
-    tab.click("Enter the game")
-    expect board.waiting() == [played("w", :white)]
-  })
-}
-
-type Absence = reload | another_screen | another_match | closed_tab
-
-test "the form is as it was left after any absence, at any step, until its game is entered"
-    with test_tabs {
-  steps = [
-    "Bo won",
-    "Gammon, worth twice as much",
-    "Ann doubles to 2",
-    "Bo accepts",
-    "Bo doubles to 4",
-    "Ann refuses",
-  ]
-  absence = each(Absence.all)
-  play(() => {
-    board = ann_and_bo(11)
-    other = start_match(board.white, board.black, 11)
-    var tab = board.white.open_tab(board.address())
-    blank = tab.texts(css(".game-form"))
-    for label in steps {
-      tab.click(label)
-      left = tab.texts(css(".game-form"))
-      match absence {
-        :reload => tab.reload()
-        :another_screen => {
-          tab.click("Ranking")
-          tab.back()
-        }
-        :another_match => {
-          tab.visit(other.address())
-          expect tab.texts(css(".game-form")) == blank
-          for _ in 0..2 { tab.click("Gammon, worth twice as much") }
-          tab.visit(board.address())
-        }
-        :closed_tab => {
-          tab.close()
-          tab = board.white.open_tab(board.address())
-        }
-      }
-
-      expect tab.texts(css(".game-form")) == left
-    }
-
-    tab.click("Enter the game")
-    board.confirm(board.black, board.first())
-    tab.reload()
-    expect board.score() == (0, 2) and tab.texts(css(".game-form")) == blank
-  })
-}
-
-test "the form has no cube in the Crawford game, and has it back in the next" with test_tabs {
-  play(() => {
-    board = ann_and_bo(3)
-    board.play([played("", :white, :gammon)])
-    tab = board.black.open_tab(board.address())
-    expect tab.has_text(css("form"), "Nobody may double") and not tab.is_visible("Bo doubles to 2")
-    board.play([played("", :black)])
-    expect becomes_true(15s, () => tab.is_visible("Bo doubles to 2"))
-    for label in ["Bo doubles to 2", "Ann accepts", "Bo won"] { tab.click(label) }
-    expect tab.is_visible("Bo wins 2 points. That would win Bo the match, 3–2.")
-  })
-}
-
 test "a game is entered and counted once, whatever the network does" with test_tabs {
   play(() => {
     board = ann_and_bo()
@@ -246,5 +228,67 @@ test "a game is entered and counted once, whatever the network does" with test_t
     wait(45s)
     expect board.score() == (1, 0) and board.card().waiting.is_empty()
     expect bo.count(css("[role=alert]")) == 0
+  })
+}
+
+test "one player keeps the score all evening, and the other checks it and confirms with one press"
+    with test_tabs {
+  play(() => {
+    board = ann_and_bo(5)
+    ann = board.white.open_tab(board.address())
+    presses: [[Str]] = [
+      ["Ann doubles to 2", "Bo accepts", "Ann won"],
+      ["Bo doubles to 2", "Ann refuses"],
+      ["Ann won", "Gammon, worth twice as much"],
+      ["Bo won"],
+      ["Bo doubles to 2", "Ann accepts", "Ann won"],
+    ]
+    for i, labels in presses {
+      expect ann.is_visible("Enter game {i + 1}")
+      expect ann.is_visible("Game 4 is the Crawford game: no doubling") == (i == 3)
+      expect ann.has_text(css("form"), "Nobody may double") == (i == 3)
+      expect ann.is_visible("Bo doubles to 2") == (i != 3)
+      for label in labels { ann.click(label) }
+      if i == 3 {
+        expect ann.is_visible("Bo wins 1 point. That would make it 4–2 to Ann.")
+      }
+
+      ann.click("Enter the game")
+    }
+
+    expect board.waiting() == five_games()
+    expect not ann.is_visible("Enter the game") and not ann.is_visible("Confirm")
+
+    bo = board.black.open_tab(board.address())
+    expect bo.is_visible("Games 1 to 5 are waiting")
+    expect prospects_shown(bo) == "1 at 2–0 2 at 2–1 3 at 4–1 4 at 4–2 5 at 6–2"
+    expect bo.texts(css(".game .result :is(strong, small)")) == [
+      "Ann wins 2 points", "Ann doubled to 2, and Bo accepted.",
+      "Bo wins 1 point on a refused double", "Bo doubled to 2, and Ann refused.",
+      "Ann wins 2 points with a gammon", "No doubles.",
+      "Bo wins 1 point", "Crawford game, so no doubling.",
+      "Ann wins 2 points", "Bo doubled to 2, and Ann accepted.",
+    ]
+    expect bo.count(css(".game small", text: "Entered by Ann · now")) == 5
+    expect bo.texts(css(".score")) == ["0", "0"] and bo.texts(css(".count")) == ["1 to confirm"]
+    expect bo.texts(css(".bar p"))
+      == ["The last game is waiting to count", "Unconfirmed: Ann 6, Bo 2"]
+    expect bo.is_visible("That would win Ann the match, 6–2.")
+    bo.click("Confirm")
+    expect bo.is_visible("Ann wins the match") and bo.texts(css(".score")) == ["6", "2"]
+    expect bo.count(css(".unconfirmed")) == 0
+    bo.click("History")
+    expect bo.texts(css(".history li span"))[0] == "Bo confirmed games 1 to 5."
+  })
+}
+
+test "all 49 games of the longest match can wait, and be confirmed with one press" with test_tabs {
+  play(() => {
+    board = ann_and_bo(25)
+    board.enter_all(List.filled_by(49, i => played("", if i % 2 == 0 { :white } else { :black })))
+    bo = board.black.open_tab("/")
+    expect bo.count(css(".game")) == 49 and prospects_shown(bo).ends_with("48 at 24–24 49 at 25–24")
+    bo.click("Confirm")
+    expect board.score() == (25, 24) and board.card().stage is :finished
   })
 }

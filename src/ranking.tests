@@ -1,9 +1,9 @@
 import test_tabs { css }
-import server/scenarios { TestClient }
+import server/scenarios
 import ../share/doubling { Figures }
 import ../share/game { played }
-import ./account { joined, signed_in }
-import ./cafe { an_evening, ann_and_bo, start_match }
+import ./account { joined }
+import ./cafe { an_evening, ann_and_bo }
 import ./main { play }
 
 with scenarios

@@ -1,13 +1,9 @@
 // A player replaces or withdraws a waiting game that they entered.
-import calls { Seen }
-import test_tabs { BrowserTab, css }
-import server/scenarios { TestClient, becomes_true, kill, start, wait }
+import test_tabs { css }
+import server/scenarios { becomes_true, wait }
 import ../share/game { played }
 import ./account { joined, signed_in }
-import ./cafe {
-  Board, ann_and_bo, badge, five_games, five_waiting, last_line, prospects_shown, send_action,
-  start_match,
-}
+import ./cafe { ann_and_bo, five_games, five_waiting, last_line, prospects_shown, start_match }
 import ./games
 import ./history
 import ./main { play }

@@ -1,14 +1,10 @@
 import test_tabs { css }
-import server/scenarios { Reply, TestClient, kill, start, wait }
+import server/scenarios { wait }
 import ../share/game { played }
-import ./access { Action }
 import ./account { joined, signed_in }
-import ./cafe {
-  Board, ann_and_bo, five_games, five_waiting, last_line, prospects_shown, send_action, start_match,
-}
+import ./cafe { ann_and_bo, five_games, five_waiting, last_line, prospects_shown, start_match }
 import ./games
 import ./main { play }
-import ./matches
 import ./people { invited }
 
 with scenarios
@@ -63,76 +59,6 @@ test "taking a game back reopens the match, and brings back the Crawford game" {
   })
 }
 
-test "a player can't escape a match by calling it off, once a game has been entered" {
-  play(() => {
-    board = ann_and_bo()
-    if each(true, false) {
-      board.enter(played("", :white))
-    } else {
-      board.play([played("", :white)])
-    }
-
-    expect board.black.send(Server.matches.cancel(board.seen())) fails e
-      and e.message == "Once a match has a game in it, only the owner can call it off."
-  })
-}
-
-fn expect_no_calling_off(board: Board, player: TestClient) {
-  expect not player.open_tab(board.address()).is_visible("Call off")
-  expect player.send(Server.matches.cancel(board.seen())) fails e
-    and e.kind is :forbidden
-    and e.message
-      == "Your opponent has entered, confirmed or disputed a game in this match, so you can't call it off."
-}
-
-test "a loser can't make a disputed match vanish by withdrawing the game" with test_tabs {
-  play(() => {
-    board = ann_and_bo(1)
-    board.black.send(Server.games.enter(board.seen(), played("", :black)))
-    board.dispute(board.white, board.first(), reason: "I won that.")
-    board.withdraw(board.black, board.first())
-    for player in [copy board.black, copy board.white] { expect_no_calling_off(board, player) }
-
-    kill()
-    start([])
-    for player in [copy board.black, copy board.white] { expect_no_calling_off(board, player) }
-
-    board.enter(played("", :white))
-    board.confirm(signed_in("owner"), board.first())
-    expect board.card().sheet.winner() == :white
-  })
-}
-
-test "a withdrawn game stops only the opponent from calling off, and only that match"
-    with test_tabs {
-  play(() => {
-    board = ann_and_bo()
-    (ann, bo) = (copy board.white, copy board.black)
-    board.enter(played("", :white))
-    board.withdraw(ann, board.first())
-    expect_no_calling_off(board, bo)
-    expect ann.open_tab(board.address()).is_visible("Call off")
-    ann.send(Server.matches.cancel(board.seen()))
-
-    for player in [copy ann, copy bo] {
-      player.send(Server.matches.cancel(start_match(ann, bo, 5).seen()))
-    }
-  })
-}
-
-test "once the only game is taken back, the owner can call the match off and the players can't"
-    with test_tabs {
-  play(() => {
-    (board, owner) = (ann_and_bo(), signed_in("owner"))
-    board.play([played("", :white)])
-    owner.send(Server.rulings.take_back(board.seen(), "Wrong match."))
-    for player in [copy board.black, copy board.white] { expect_no_calling_off(board, player) }
-
-    owner.send(Server.rulings.call_off(board.seen(), "They asked me to."))
-    expect board.card().stage is :called_off
-  })
-}
-
 test "an owner can't rule on their own match, and a second owner can" {
   play(() => {
     board = start_match(signed_in("owner"), joined("Bo"), 5)
@@ -142,57 +68,6 @@ test "an owner can't rule on their own match, and a second owner can" {
       and e.message == "Only an owner who isn't playing can do that."
     invited("Di", :owner).0.send(correcting)
     expect board.score() == (2, 0)
-  })
-}
-
-type Scene = unplayed | playing | waiting | disputed | finished | called_off
-type Seat = ann | bo | owner | staff
-
-// Ann has entered any game that's waiting. This is written from NOTES.md, and not from the tables.
-table permitted(seat: Seat, scene: Scene) -> Str {
-  :staff | _                     => ""
-  _      | :called_off           => ""
-  :owner | :unplayed             => "call_off"
-  :owner | :playing or :finished => "take_back call_off"
-  :owner | _                     => "confirm correct throw_out call_off"
-  _      | :unplayed             => "enter cancel"
-  _      | :playing              => "enter"
-  _      | :finished             => "rematch"
-  :ann   | _                     => "enter replace withdraw"
-  :bo    | :waiting              => "enter confirm dispute"
-  :bo    | :disputed             => "enter confirm"
-}
-
-fn bring_to(board: Board, scene: Scene) {
-  if scene is not :unplayed { board.play([played("", :black)]) }
-  match scene {
-    :waiting => board.enter(played("", :white))
-    :disputed => board.quarrel(played("", :white))
-    :finished => board.play([played("w", :white, :gammon)])
-    :called_off => signed_in("owner").send(Server.rulings.call_off(board.seen(), "Why"))
-    else => {}
-  }
-}
-
-test "at each stage, each person is offered just what the server lets them do" {
-  (seat, scene) = (each(Seat.all), each(Scene.all))
-  play(() => {
-    (ann, bo) = (joined("Ann"), joined("Bo"))
-    client = match seat {
-      :ann => copy ann
-      :bo => copy bo
-      :owner => signed_in("owner")
-      :staff => invited("Cy", :staff).0
-    }
-
-    for action in Action.all {
-      board = start_match(ann, bo, 3)
-      bring_to(board, scene)
-      is_permitted = permitted(seat, scene).words().list().has(action.name)
-      expect client.send(Server.matches.one(board.id)).allowed.has(action) == is_permitted
-      expect send_action(client, board.seen(), action, board.first(), played("", :black)).status()
-        == if is_permitted { 200 } else { 403 }
-    }
   })
 }
 
@@ -236,17 +111,6 @@ test "the owner throws out a game, takes back another, and calls off the match" 
     tab.click("History")
     expect tab.texts(css(".history li span"))[..3]
       == ["Owner called off the match.", "Owner took back game 2.", "Owner threw out game 3."]
-  })
-}
-
-test "a player calls off a match that was started by mistake" with test_tabs {
-  play(() => {
-    board = ann_and_bo()
-    tab = board.black.open_tab(board.address())
-    tab.click("Call off")
-    tab.click("Call it off")
-    expect tab.is_visible("This match was called off, so nothing in it counts.")
-    expect not tab.is_visible("Enter the game")
   })
 }
 

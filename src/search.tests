@@ -6,7 +6,7 @@ import server/scenarios { TestClient, kill, start, wait }
 import ../share/game { played }
 import ./account { joined, signed_in }
 import ./book
-import ./cafe { Board, ann_and_bo, count_found, start_match }
+import ./cafe { ann_and_bo, count_found, start_match }
 import ./main { play }
 import ./people { invited }
 import ./rulings
