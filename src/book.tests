@@ -109,6 +109,21 @@ test "the link on a player's screen lists just their matches" with test_tabs {
   })
 }
 
+test "a search works within a player's list, and Reset keeps the list" with test_tabs {
+  play(() => {
+    (ann, bo, cy) = (joined("Ann"), joined("Bo"), joined("Cy"))
+    _ = (start_match(ann, bo, 7), start_match(cy, ann, 7), start_match(bo, cy, 7))
+    tab = cy.open_tab("/players/{ann.send(Server.account.my_id())}")
+    tab.click(find_the_rest)
+    tab.type(css("input[type=search]"), "bo")
+    wait(2s)
+    expect pairings(tab) == ["Ann v Bo"]
+    tab.click("Reset")
+    wait(2s)
+    expect pairings(tab) == ["Cy v Ann", "Ann v Bo"] and tab.is_visible("Ann's matches")
+  })
+}
+
 test "a list says so if its player has no match, or doesn't exist" with test_tabs {
   play(() => {
     (board, cy) = (ann_and_bo(), joined("Cy"))

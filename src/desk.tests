@@ -30,6 +30,25 @@ test "the desk has other people's unsettled games, oldest first, and the badges 
   })
 }
 
+test "a match's place on the desk goes by the oldest game that's still waiting" {
+  play(() => {
+    (anns, cys) = (ann_and_bo(7), start_match(joined("Cy"), joined("Di"), 7))
+    for board in [copy anns, copy cys, copy anns] {
+      board.enter(played("", :white))
+      wait(1m)
+    }
+
+    tab = signed_in("owner").open_tab("/disputes")
+    expect tab.texts(css("h3")) == ["Ann v Bo", "Cy v Di"]
+    anns.confirm(anns.black, 1)
+    wait(1m)
+    expect tab.texts(css("h3")) == ["Cy v Di", "Ann v Bo"]
+    cys.replace(cys.white, 1, played("", :black))
+    wait(3s)
+    expect tab.texts(css("h3")) == ["Ann v Bo", "Cy v Di"]
+  })
+}
+
 test "a regular has no desk" {
   play(() => {
     ann = joined("Ann")

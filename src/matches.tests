@@ -139,6 +139,24 @@ test "both players ask for a rematch, and get the same one" with test_tabs {
   })
 }
 
+test "a rematch is refused while the opponent is disabled" with test_tabs {
+  play(() => {
+    (board, owner) = (ann_and_bo(1), signed_in("owner"))
+    board.play([played("", :white)])
+    bo_id = board.card().black.id
+    owner.send(Server.people.set_disabled(bo_id, true))
+    tab = board.white.open_tab(board.address())
+    tab.click("Rematch")
+    expect tab.has_text(css("[role=alert]"), "They no longer play here.")
+    expect board.white.send(Server.matches.mine()).is_empty()
+
+    owner.send(Server.people.set_disabled(bo_id, false))
+    tab.click("Rematch")
+    expect tab.address() != board.address()
+    expect tab.title() == "Ann v Bo" and tab.is_visible("Match to 1 point")
+  })
+}
+
 test "the latest results are the last six matches to finish" with test_tabs {
   play(() => {
     (ann, bo) = (joined("Ann"), joined("Bo"))

@@ -27,6 +27,20 @@ test "a player's screen has their record, each double that they faced, and their
   })
 }
 
+test "Head to head begins with the most finished matches, then goes by name" {
+  play(() => {
+    (ann, bo, cy, di) = (joined("Ann"), joined("Bo"), joined("Cy"), joined("Di"))
+    start_match(ann, cy, 1).play([played("", :white)])
+    start_match(ann, bo, 1).play([played("", :black)])
+    start_match(ann, di, 1).play([played("", :white)])
+    start_match(ann, di, 1).play([played("", :black)])
+    start_match(ann, joined("Eve"), 7).play([played("", :white)])
+    tab = ann.open_tab("/players/{ann.send(Server.account.my_id())}")
+    expect tab.texts(css(".rivalries :is(.player > :last-child, .end)"))
+      == ["Di", "won 1, lost 1", "Bo", "won 0, lost 1", "Cy", "won 1, lost 0"]
+  })
+}
+
 test "a game in which someone accepted and then refused says both" {
   play(() => {
     board = ann_and_bo()

@@ -2,8 +2,8 @@ import test_tabs { css }
 import server/scenarios
 import ../share/doubling { Figures }
 import ../share/game { played }
-import ./account { joined }
-import ./cafe { an_evening, ann_and_bo }
+import ./account { joined, signed_in }
+import ./cafe { an_evening, ann_and_bo, start_match }
 import ./main { play }
 
 with scenarios
@@ -95,5 +95,22 @@ test "a medal takes at least one match won" with test_tabs {
     board.play([played("", :black)])
     tab = board.white.open_tab("/ranking")
     expect tab.texts(css(".place")) == ["1", "2"] and tab.texts(css("[data-medal]")) == ["1"]
+  })
+}
+
+test "of six who share first place, the first screen has five and the ranking has all"
+    with test_tabs {
+  play(() => {
+    owner = signed_in("owner")
+    for name in ["Flo", "Eve", "Di", "Cy", "Bo", "Ann"] {
+      start_match(joined(name), owner, 1).play([played("", :white)])
+    }
+
+    tab = owner.open_tab("/")
+    expect tab.texts(css(".leaders :is(.place, .player > :last-child)")).join(" ")
+      == "1 Ann 1 Bo 1 Cy 1 Di 1 Eve"
+    tab.click("The whole ranking")
+    expect tab.texts(css(".place, .player > :last-child")).join(" ")
+      == "1 Ann 1 Bo 1 Cy 1 Di 1 Eve 1 Flo 7 Owner"
   })
 }

@@ -3,7 +3,9 @@ import test_tabs { css }
 import server/scenarios { becomes_true, wait }
 import ../share/game { played }
 import ./account { joined, signed_in }
-import ./cafe { ann_and_bo, five_games, five_waiting, last_line, prospects_shown, start_match }
+import ./cafe {
+  ann_and_bo, count_found, five_games, five_waiting, last_line, prospects_shown, start_match,
+}
 import ./games
 import ./history
 import ./main { play }
@@ -177,5 +179,23 @@ test "a game isn't withdrawn by a number that has gone to another while the ques
     wait(3s)
     if ann.is_visible("Withdraw it") { ann.click("Withdraw it") }
     expect board.waiting() == [played("", :black), played("w", :white)]
+  })
+}
+
+test "a disputed game that's withdrawn and entered again waits afresh, and its reason is kept"
+    with test_tabs {
+  play(() => {
+    (board, owner, gammon) = (ann_and_bo(7), signed_in("owner"), played("", :white, :gammon))
+    board.quarrel(gammon, reason: "I had a checker off.")
+    board.withdraw(board.white, 1)
+    board.enter(gammon)
+
+    tab = owner.open_tab("/disputes")
+    expect tab.is_visible("Not answered yet") and tab.count(css(".count, q")) == 0
+    expect tab.texts(css(`[aria-label="Unanswered games"] h3`)) == ["Ann v Bo"]
+    tab.click("Ann v Bo")
+    tab.click("History")
+    expect tab.texts(css(".history q")) == ["I had a checker off."]
+    expect count_found(owner, "checker") == 1
   })
 }

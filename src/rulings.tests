@@ -95,6 +95,41 @@ test "the owner corrects a disputed game, and the players read why" with test_ta
   })
 }
 
+test "a correction's reason can have 500 characters, however many bytes they take" with test_tabs {
+  play(() => {
+    board = ann_and_bo(7)
+    board.enter(played("", :white))
+    tab = signed_in("owner").open_tab(board.address())
+    tab.click("Correct it")
+    tab.click("Bo won")
+    tab.type("Reason", "a".repeat(501))
+    tab.click("Count this instead")
+    expect tab.has_text(css("dialog"), "Say why, in up to 500 characters.")
+    expect board.score() == (0, 0)
+    tab.type("Reason", "\u{e9}".repeat(500))
+    tab.click("Count this instead")
+    expect board.score() == (0, 1)
+  })
+}
+
+test "the players see a ruling until the match next changes, and then in its history"
+    with test_tabs {
+  play(() => {
+    (board, notice) = (ann_and_bo(7), "The owner has made a ruling.")
+    board.enter(played("", :white))
+    signed_in("owner").send(Server.rulings.throw_out(board.seen(), "Wrong match."))
+    (bo, cy) = (board.black.open_tab(board.address()), joined("Cy").open_tab(board.address()))
+    expect bo.is_visible(notice) and bo.texts(css(".alert q")) == ["Wrong match."]
+    expect not cy.is_visible(notice) and not cy.screen().contains("Wrong match.")
+
+    board.enter(played("", :white))
+    wait(3s)
+    expect not bo.is_visible(notice) and bo.count(css(".alert q")) == 0
+    bo.click("History")
+    expect bo.texts(css(".history q")) == ["Wrong match."]
+  })
+}
+
 test "the owner throws out a game, takes back another, and calls off the match" with test_tabs {
   play(() => {
     board = ann_and_bo()
