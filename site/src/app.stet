@@ -6,11 +6,11 @@ import ../../src/games
 import ./layout { Layout }
 import ./account_screen
 import ./book_screen
+import ./confirming
 import ./disputes_screen
 import ./doubles_screen
 import ./home_screen
 import ./match_screen
-import ./offers
 import ./people_screen
 import ./player_screen
 import ./ranking_screen
@@ -18,7 +18,7 @@ import ./reset_screens
 import ./welcome { Welcome }
 
 // Whichever screen it's on, Confirm asks first whether the match has changed.
-claim before Server.games.confirm() { offers.needs_another_look returned false }
+claim before Server.games.confirm() { confirming.needs_another_look returned false }
 
 // The page's settings.
 const config = site.Config {}

@@ -1,6 +1,6 @@
 // The owner's desk. For anyone else the query is refused, and they get the error page.
 import ../../src/desk
-import ./moves
+import ./confirming
 import ./shell { Shell }
 import ./waiting_game { WaitingCards }
 
@@ -9,10 +9,12 @@ view DisputesScreen() at "/disputes" in Shell {
   live disputed = @unsettled.filter(card => card.stage is :disputed)
   live unanswered = @unsettled.filter(card => card.stage is :waiting)
   live refereed = @unsettled.map(card => card.version.id)  // The reader can rule on them all.
-  live watcher = moves.watch("desk", @unsettled)
+  live watcher = confirming.watch_moves("desk", @unsettled)
 
   <title>"Disputes"</title>
-  <header id="desk">
+
+  // By this id, the watcher tells a change to the list from the screen being opened.
+  <header id={@watcher.marker_id}>
     <hgroup>
       <h1>"Disputes"</h1>
       <p>

@@ -8,7 +8,7 @@ import ../../share/game { Doubles, Game, Side, may_double, stake_after }
 import ../../share/sheet { Sheet }
 import ../../src/cards { MatchCard }
 import ../../src/games
-import ./offers
+import ./confirming
 import ./pieces { Checker, Cube }
 import ./wording
 
@@ -83,7 +83,10 @@ pub view NextGameForm(card: MatchCard) {
     submit="Enter the game"
     draft={edit @draft}
     on.finish={
-      await offers.own_change(Seen.of(card.version), seen => await Server.games.enter(seen, value))
+      await confirming.own_change(
+        Seen.of(card.version),
+        seen => await Server.games.enter(seen, value),
+      )
     }
   />
 }

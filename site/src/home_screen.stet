@@ -5,8 +5,8 @@ import ../../src/matches
 import ../../src/ranking
 import ../../src/referees
 import ../../src/standings { Standing }
+import ./confirming
 import ./match_tiles { MatchTiles }
-import ./moves
 import ./new_match { NewMatchButton }
 import ./pieces { Place, PlayerLink }
 import ./shell { Shell }
@@ -18,13 +18,15 @@ view HomeScreen() at "/" in Shell {
   live refereed = await Server.referees.among_mine()
   live latest = await Server.matches.latest_results()
   live everyone = await Server.ranking.everyone()
-  live watcher = moves.watch("first-screen", @mine)
+  live watcher = confirming.watch_moves("first-screen", @mine)
 
   <header>
     <h1>"Hello, {@name}"</h1>
     <NewMatchButton/>
   </header>
-  <div id="first-screen" class="home">
+
+  // By this id, the watcher tells a change to the list from the screen being opened.
+  <div id={@watcher.marker_id} class="home">
     <div class="stack">
       <OwnMatches cards={@mine} refereed={@refereed} watcher={@watcher}/>
       <section class="stack">
@@ -40,7 +42,7 @@ view HomeScreen() at "/" in Shell {
   </div>
 }
 
-view OwnMatches(cards: List<MatchCard>, refereed: List<Text>, watcher: moves.watch) {
+view OwnMatches(cards: List<MatchCard>, refereed: List<Text>, watcher: confirming.watch_moves) {
   live to_answer = cards.filter(card => needs_answer(card))
   live others = cards.filter(card => not needs_answer(card))
 

@@ -3,8 +3,8 @@ import calls { Seen }
 import widgets/dialog
 import ../../src/cards { MatchCard, WaitingGame }
 import ../../src/games
+import ./confirming
 import ./game_form { Draft, GameForm }
-import ./offers
 import ./wording
 
 pub view ReplaceButton(card: MatchCard, waiting: WaitingGame) {
@@ -33,7 +33,7 @@ view ReplacementDialog(card: MatchCard, waiting: WaitingGame, on.close) {
       submit="Replace the game"
       draft={edit @draft}
       on.finish={
-        await offers.own_change(
+        await confirming.own_change(
           Seen.of(card.version),
           seen => await Server.games.replace(seen, waiting.number, value),
         )

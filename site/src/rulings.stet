@@ -7,8 +7,8 @@ import ../../src/cards { MatchCard, Version }
 import ../../src/event_row { Remark }
 import ../../src/matches
 import ../../src/rulings
+import ./confirming
 import ./game_form { Draft, GameForm }
-import ./offers
 import ./reason_button { ReasonButton, ReasonField }
 import ./wording
 
@@ -27,7 +27,7 @@ pub view GameRulings(card: MatchCard, seen: Seen<Version>) {
       label="Throw it out"
       class="small"
       accept="Throw out this game"
-      on.decide={await offers.own_change(seen, it => await Server.rulings.throw_out(it, value))}
+      on.decide={await confirming.own_change(seen, it => await Server.rulings.throw_out(it, value))}
     >
       "It won't count, and the players can enter the game afresh. "
       {later_games(card, card.sheet)}
@@ -53,7 +53,7 @@ view CorrectionDialog(card: MatchCard, seen: Seen<Version>, on.close) {
   fn correct(played: Game) {
     reason = Remark.of(@typed)
       else fail calls.invalid("Say why, in up to 500 characters.", field: "reason")
-    await offers.own_change(seen, it => await Server.rulings.correct(it, played, reason))
+    await confirming.own_change(seen, it => await Server.rulings.correct(it, played, reason))
   }
 
   <dialog.AlertDialog aria-label="Correct this game" class="correction" on.close={on.close()}>

@@ -5,8 +5,7 @@ import widgets/relative_time { RelativeTime }
 import ../../share/sheet { Sheet }
 import ../../src/cards { MatchCard, Version, WaitingGame }
 import ../../src/games
-import ./moves
-import ./offers
+import ./confirming { ConfirmButton }
 import ./pieces { Checker }
 import ./reason_button { ReasonButton }
 import ./replacement { ReplaceButton }
@@ -15,21 +14,14 @@ import ./wording
 
 pub view WaitingPanel(card: MatchCard, has_referee: Bool, has_just_moved: Bool = false) {
   live whole = wording.sheet_with(card, card.waiting.size)
-  var shown_since = card.version.revision
-
-  // The rows start over when Confirm is stopped, so that their buttons don't give the same warning.
-  var stops = 0
+  live showing = confirming.track_showing(card.version)
 
   <div class="waiting stack">
-    <WaitingRows key={@stops} card={card} whole={@whole} has_referee={has_referee}/>
+    // The rows start over when Confirm warns, so that their buttons don't give the same warning.
+    <WaitingRows key={@showing.fresh_key} card={card} whole={@whole} has_referee={has_referee}/>
     <p class="muted">{wording.awaited(card, has_referee)}</p>
     if card.allowed.has(:confirm) {
-      <Confirmation
-        card={card}
-        shown_since={@shown_since}
-        has_just_moved={has_just_moved}
-        stops={edit @stops}
-      />
+      <Confirmation card={card} showing={@showing} has_just_moved={has_just_moved}/>
     } else {
       <p>{wording.prospect(card, @whole)}</p>
     }
@@ -78,7 +70,7 @@ view WaitingRow(
     }
 
     // allow(unchecked-edit): a dispute that has just arrived is no reason to ask them twice.
-    await offers.own_change(Seen.of(version), it => await Server.games.withdraw(it, withdrawn))
+    await confirming.own_change(Seen.of(version), it => await Server.games.withdraw(it, withdrawn))
   }
 
   <li class="game">
@@ -114,7 +106,7 @@ view WaitingRow(
           class="small"
           accept="Dispute this game"
           on.decide={
-            await offers.own_change(seen, it => await Server.games.dispute(it, @number, value))
+            await confirming.own_change(seen, it => await Server.games.dispute(it, @number, value))
           }
         >
           "Game {@number}: {wording.result_of(card, waiting.game)}. "
@@ -132,7 +124,8 @@ view WaitingRow(
   </li>
 }
 
-view Confirmation(card: MatchCard, shown_since: Int, has_just_moved: Bool, edit stops: Int) {
+// Confirm, with a choice of how many games it covers.
+view Confirmation(card: MatchCard, showing: confirming.track_showing, has_just_moved: Bool) {
   live first = card.sheet.games.size + 1
   live most = @first + card.waiting.count(it => it.allowed.has(:confirm)) - 1
 
@@ -140,49 +133,8 @@ view Confirmation(card: MatchCard, shown_since: Int, has_just_moved: Bool, edit 
   var chosen: Int? = none
   live last = if @chosen is some(number) and @first <= number <= @most { number } else { @most }
 
-  task remember {
-    restart on card.version
-
-    offers.note_drawn(card.version)
-  }
-
-  fn confirm() {
-    (version, is_every_game) = (copy card.version, @last == card.waiting.last()?.number)
-    if offers.needs_another_look(version, shown_since) {
-      offers.note_stopped(version)
-      @stops += 1
-
-      // The press may have been meant for another match, so it's told which one this is about.
-      which = if has_just_moved { wording.pairing(card) } else { "This match" }
-      fail calls.invalid("{which} has changed since you first saw it. Have another look.")
-    }
-
-    if has_just_moved {
-      fail calls.invalid("The list has just changed, so nothing was confirmed. Have another look.")
-    }
-
-    // allow(unchecked-edit): `offers` has just checked it.
-    await Server.games.confirm(Seen.of(version), @last) catch error {
-      // The page was behind, and has caught up. The server's refusal is the warning.
-      if error.code == "changed_elsewhere" { offers.note_stopped(card.version) }
-      fail error
-    }
-
-    await next_draw()
-    offers.note_confirmed(version, is_every_game)
-  }
-
   <div class="row">
-    // Stet drops the rest of a double press if its first half puts a new button in its place.
-    <button
-      data-confirms={card.version.id}
-      key={@stops}
-      class="primary"
-      autofocus={@stops > 0}
-      on.click={await confirm()}
-    >
-      "Confirm"
-    </button>
+    <ConfirmButton card={card} last={@last} showing={showing} has_just_moved={has_just_moved}/>
     if @most > @first {
       <select aria-label="Which games" value={@last} on.change={@chosen = value}>
         for number in reverse @first..=@most {
@@ -198,7 +150,12 @@ view Confirmation(card: MatchCard, shown_since: Int, has_just_moved: Bool, edit 
 
 // The waiting games of several matches. `refereed` has the ids of those that an owner could rule
 // on.
-pub view WaitingCards(cards: List<MatchCard>, refereed: List<Text>, watcher: moves.watch, ...ul) {
+pub view WaitingCards(
+  cards: List<MatchCard>,
+  refereed: List<Text>,
+  watcher: confirming.watch_moves,
+  ...ul,
+) {
   <ul class="tiles roomy" ...>
     for card in cards key card.version.id {
       <li class="card stack">
