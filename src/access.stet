@@ -117,6 +117,31 @@ pub fn event(db: State, user: User, stored: Private<Event>) -> read Event? {
   stored.read(private_rows.read_as(stored.owner))
 }
 
+// ## Who is being waited for
+
+// Whether the caller's opponent entered the first waiting game, and the caller hasn't disputed it.
+pub fn awaits_answer(caller: Caller, saved: Match) -> Bool {
+  // So a player is asked about a game just while they could still either confirm or dispute it.
+  claim result
+    == (refusal(caller, saved, :confirm) is none and refusal(caller, saved, :dispute) is none)
+
+  first = saved.waiting.first() else return false
+  part_in(saved, caller) is :player and not first.is_disputed() and not saved.is_called_off
+}
+
+// Whether games are waiting in a match where the caller is an owner who isn't playing.
+pub fn is_on_desk(caller: Caller, saved: Match) -> Bool {
+  // So the desk has just the matches that its reader could rule on.
+  claim result == (refusal(caller, saved, :correct) is none)
+
+  part_in(saved, caller) is :referee and not saved.waiting.is_empty() and not saved.is_called_off
+}
+
+// The matches that have waiting games, beginning with the one whose game has waited longest.
+pub fn longest_waiting(matches: Matches) -> List<(Text, Match)> {
+  matches.all_by(it => it.waiting_since).to_list()
+}
+
 // ## Changing a match
 
 pub type Action =
@@ -131,6 +156,12 @@ pub type Action =
   | throw_out
   | take_back
   | call_off
+
+// Each action is about either a whole match or one of its waiting games.
+pub type MatchAction = Action where it is :enter | :cancel | :rematch | :take_back | :call_off
+
+pub type GameAction = Action
+  where it is :replace | :withdraw | :confirm | :dispute | :correct | :throw_out
 
 // The `author` is the player who entered the waiting game at `index`. A `referee` is an owner who
 // isn't playing.
@@ -254,21 +285,17 @@ table stage_refusal(action: Action, stage: Stage, has_games: Bool, can_appeal: B
   _          | _                     | _     | _     => none
 }
 
-// The page offers just these. Those that are about a waiting game are about the first.
-pub fn allowed(caller: Caller, saved: Match) -> List<Action> {
-  Action.all.filter(action => refusal(caller, saved, action) is none)
+// The page offers just what these two give.
+pub fn allowed_on_match(caller: Caller, saved: Match) -> List<MatchAction> {
+  actions: [MatchAction] = [:enter, :cancel, :rematch, :take_back, :call_off]
+  actions.filter(action => refusal(caller, saved, action) is none)
 }
 
-// What the caller may do to one of the waiting games.
-pub fn allowed_on(caller: Caller, saved: Match, index: Size) -> List<Action> {
-  about_one_game: [Action] = [:replace, :withdraw, :confirm, :dispute]
-  about_one_game.filter(action => refusal(caller, saved, action, index: index) is none)
-}
-
-// The matches whose first waiting game the caller may do this to, by their oldest waiting game.
-pub fn waiting_for(db: State, caller: Caller, action: Action) -> List<(Text, Match)> {
-  waiting = db.matches.all_by(it => it.waiting_since).to_list()
-  waiting.filter(((_, saved)) => refusal(caller, saved, action) is none)
+// An owner rules only on the first waiting game.
+pub fn allowed_on_game(caller: Caller, saved: Match, index: Size) -> List<GameAction> {
+  var actions: List<GameAction> = [:replace, :withdraw, :confirm, :dispute]
+  if index == 0 { actions.extend([:correct, :throw_out]) }
+  actions.filter(action => refusal(caller, saved, action, index: index) is none)
 }
 
 // Returns the match if the caller may do `action` to it, and it's still as they saw it. `number`

@@ -119,6 +119,15 @@ pub fn count_found(client: TestClient, search: Str) -> Int {
   client.send(Server.book.page(Query { search })).total
 }
 
+// What this person is offered, for the match and for its first waiting game.
+pub fn Board.offered(self, client: TestClient) -> List<Action> {
+  card = client.send(Server.matches.one(@id))
+  on_first = card.waiting.first()?.allowed else []
+  Action.all.filter(
+    action => card.allowed_on_match.any(it => it == action) or on_first.any(it => it == action)
+  )
+}
+
 // The number on a player's badge.
 pub fn badge(client: TestClient) -> Int { client.send(Server.desk.counts()).to_confirm }
 

@@ -2,7 +2,7 @@
 import server/backend { User }
 import ../share/game { Game }
 import ../share/sheet { Sheet }
-import ./access { Action, Caller }
+import ./access { Caller, GameAction, MatchAction }
 import ./account
 import ./history
 import ./match_row { Match, Stage }
@@ -23,7 +23,7 @@ pub data WaitingGame {
   entered_at: Moment,
   is_disputed: Bool,
   reason: Text?,  // Why it's disputed, if this person may read that.
-  allowed: List<Action>,
+  allowed: List<GameAction>,
 }
 
 // What every regular may know about a match, and what this one may do to it.
@@ -38,7 +38,8 @@ pub data MatchCard {
   games_changed_in: Int,
   // The owner's reason, if a ruling was the last change and this person may read it.
   ruling: Text?,
-  allowed: List<Action>,
+  awaits_answer: Bool,  // From this person, about the first waiting game.
+  allowed_on_match: List<MatchAction>,
 }
 
 pub fn card(db: State, user: User, id: Str, saved: Match) -> MatchCard {
@@ -68,7 +69,8 @@ pub fn card(db: State, user: User, id: Str, saved: Match) -> MatchCard {
     changed_at: saved.changed_at,
     games_changed_in: saved.games_changed_in,
     ruling: if was_last_disputed { none } else { history.remark_in(db, user, id, saved.revision) },
-    allowed: access.allowed(Caller(user), saved),
+    awaits_answer: access.awaits_answer(Caller(user), saved),
+    allowed_on_match: access.allowed_on_match(Caller(user), saved),
   }
 }
 
@@ -92,7 +94,7 @@ fn waiting_games(
       entered_at: entry.entered_at,
       is_disputed: entry.is_disputed(),
       reason: reasons[i],
-      allowed: access.allowed_on(caller, saved, i),
+      allowed: access.allowed_on_game(caller, saved, i),
     }
   })
 }

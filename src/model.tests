@@ -6,7 +6,7 @@ import extra/data_table { Query }
 import server/scenarios { TestClient, kill, start, wait }
 import ../share/doubling { Figures }
 import ../share/game { Ending, Game, Side, played }
-import ./access { Action }
+import ./access { Action, GameAction }
 import ./account { joined, signed_in }
 import ./book
 import ./cafe { send_action }
@@ -301,10 +301,14 @@ fn Cafe.compare(self, viewer: Person) {
       may_read = page.has(viewer) or @is_owner(viewer)
       expect (shown.reason is not none) == (shown.is_disputed and may_read)
       expect shown.allowed.has(:replace) == (shown.entered_by.id == @ids[Int(viewer)])
-      for action in [Action.confirm, :dispute] {
+      answers: [GameAction] = [:confirm, :dispute]
+      for action in answers {
         expect shown.allowed.has(action)
           == (page.after(viewer, @is_owner(viewer), action, shown.number, shown.game) is not none)
       }
+
+      may_rule = @is_owner(viewer) and not page.has(viewer) and shown.number == page.games.size + 1
+      expect shown.allowed.has(:correct) == may_rule and shown.allowed.has(:throw_out) == may_rule
     }
 
     lines = client.send(Server.history.of_match(page.id)).reversed()

@@ -5,7 +5,6 @@ import ./access { Action }
 import ./account { joined, signed_in }
 import ./cafe { Board, send_action, start_match }
 import ./main { play }
-import ./matches
 import ./people { invited }
 import ./rulings
 
@@ -55,7 +54,7 @@ test "at each stage, each person is offered just what the server lets them do" {
       board = start_match(ann, bo, 3)
       bring_to(board, scene)
       is_permitted = permitted(seat, scene).words().list().has(action.name)
-      expect client.send(Server.matches.one(board.id)).allowed.has(action) == is_permitted
+      expect board.offered(client).has(action) == is_permitted
       expect send_action(client, board.seen(), action, board.first(), played("", :black)).status()
         == if is_permitted { 200 } else { 403 }
     }

@@ -106,7 +106,7 @@ fn all_told(board: Board, client: TestClient, tab: BrowserTab) -> List<Text> {
     }
   }
 
-  allowed = client.send(Server.matches.one(board.id)).allowed
+  allowed = board.offered(client)
   for action in Action.all.filter(it => not allowed.has(it)) {
     told.push(send_action(client, board.seen(), action, board.first(), played("", :white)).body)
   }

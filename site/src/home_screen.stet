@@ -43,8 +43,8 @@ view HomeScreen() at "/" in Shell {
 }
 
 view OwnMatches(cards: List<MatchCard>, refereed: List<Text>, watcher: confirming.watch_moves) {
-  live to_answer = cards.filter(card => needs_answer(card))
-  live others = cards.filter(card => not needs_answer(card))
+  live to_answer = cards.filter(card => card.awaits_answer)
+  live others = cards.filter(card => not card.awaits_answer)
 
   if not @to_answer.is_empty() {
     <section class="stack">
@@ -68,9 +68,6 @@ view OwnMatches(cards: List<MatchCard>, refereed: List<Text>, watcher: confirmin
     </section>
   }
 }
-
-// If the user could still dispute the first waiting game, they haven't answered it.
-fn needs_answer(card: MatchCard) -> Bool { card.allowed.has(:dispute) }
 
 view Leaders(leaders: List<Standing>) {
   <section class="stack">

@@ -26,7 +26,7 @@ view MatchScreen(id: Text) at "/matches/{id}" in Shell {
       <p>"Match to {wording.points(@card.sheet.length)}"</p>
     </hgroup>
     <MatchRulings card={@card}/>
-    if @card.allowed.has(:rematch) { <RematchButton card={@card}/> }
+    if @card.allowed_on_match.has(:rematch) { <RematchButton card={@card}/> }
   </header>
   if @card.stage is :called_off {
     <div class="alert warning">
@@ -50,7 +50,7 @@ view MatchScreen(id: Text) at "/matches/{id}" in Shell {
   }
   <Scoreboard card={@card}/>
   <div class="columns match-columns">
-    if not @card.waiting.is_empty() or @card.allowed.has(:enter) {
+    if not @card.waiting.is_empty() or @card.allowed_on_match.has(:enter) {
       <div class="stack">
         if not @card.waiting.is_empty() {
           <section class="card stack">
@@ -61,7 +61,7 @@ view MatchScreen(id: Text) at "/matches/{id}" in Shell {
             <WaitingPanel card={@card} has_referee={@has_referee}/>
           </section>
         }
-        if @card.allowed.has(:enter) {
+        if @card.allowed_on_match.has(:enter) {
           <section class="card stack">
             <h2>"Enter game {@next_number}"</h2>
             <NextGameForm key={@card.games_changed_in} card={@card}/>

@@ -3,7 +3,7 @@ import calls { Seen }
 import widgets/dialog
 import ../../share/game { Game }
 import ../../share/sheet { Sheet }
-import ../../src/cards { MatchCard, Version }
+import ../../src/cards { MatchCard, Version, WaitingGame }
 import ../../src/event_row { Remark }
 import ../../src/matches
 import ../../src/rulings
@@ -12,17 +12,22 @@ import ./game_form { Draft, GameForm }
 import ./reason_button { ReasonButton, ReasonField }
 import ./wording
 
-// For the first game that's waiting.
-pub view GameRulings(card: MatchCard, seen: Seen<Version>) {
+// Only the first waiting game ever has these.
+pub view GameRulings(card: MatchCard, waiting: WaitingGame, seen: Seen<Version>) {
   var is_correcting = false
 
-  if card.allowed.has(:correct) {
+  if waiting.allowed.has(:correct) {
     <button class="small" on.click={@is_correcting = true}>"Correct it"</button>
     if @is_correcting {
-      <CorrectionDialog card={card} seen={seen} on.close={@is_correcting = false}/>
+      <CorrectionDialog
+        card={card}
+        waiting={waiting}
+        seen={seen}
+        on.close={@is_correcting = false}
+      />
     }
   }
-  if card.allowed.has(:throw_out) {
+  if waiting.allowed.has(:throw_out) {
     <ReasonButton
       label="Throw it out"
       class="small"
@@ -45,8 +50,8 @@ fn later_games(card: MatchCard, ruled: Sheet) -> Text {
   "This makes game {first_lost.number} impossible, so {lost} will be thrown out too."
 }
 
-view CorrectionDialog(card: MatchCard, seen: Seen<Version>, on.close) {
-  var draft = card.waiting.first().map(it => Draft.of(it.game)) else Draft {}
+view CorrectionDialog(card: MatchCard, waiting: WaitingGame, seen: Seen<Version>, on.close) {
+  var draft = Draft.of(waiting.game)
   var typed = ""
   live corrected = @draft.to_game().map(played => card.sheet.followed_by([played]))
 
@@ -80,7 +85,7 @@ view CorrectionDialog(card: MatchCard, seen: Seen<Version>, on.close) {
 pub view MatchRulings(card: MatchCard) {
   live decision = calls.deciding_on(card.version)
 
-  if card.allowed.has(:take_back) {
+  if card.allowed_on_match.has(:take_back) {
     <ReasonButton
       key={card.sheet.games.size}  // So that its dialog doesn't stay open for another game.
       label="Take back game {card.sheet.games.size}"
@@ -90,7 +95,7 @@ pub view MatchRulings(card: MatchCard) {
       "Game {card.sheet.games.size} will stop counting, and the match will go on from the score before it."
     </ReasonButton>
   }
-  if card.allowed.has(:call_off) {
+  if card.allowed_on_match.has(:call_off) {
     <ReasonButton
       label="Call off"
       accept="Call off the match"
@@ -99,7 +104,7 @@ pub view MatchRulings(card: MatchCard) {
       "Neither the match nor any of its games will count. This can't be undone."
     </ReasonButton>
   }
-  if card.allowed.has(:cancel) {
+  if card.allowed_on_match.has(:cancel) {
     <button
       class="ghost"
       on.click={

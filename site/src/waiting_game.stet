@@ -20,7 +20,7 @@ pub view WaitingPanel(card: MatchCard, has_referee: Bool, has_just_moved: Bool =
     // The rows start over when Confirm warns, so that their buttons don't give the same warning.
     <WaitingRows key={@showing.fresh_key} card={card} whole={@whole} has_referee={has_referee}/>
     <p class="muted">{wording.awaited(card, has_referee)}</p>
-    if card.allowed.has(:confirm) {
+    if card.waiting.any(it => it.allowed.has(:confirm)) {
       <Confirmation card={card} showing={@showing} has_just_moved={has_just_moved}/>
     } else {
       <p>{wording.prospect(card, @whole)}</p>
@@ -119,7 +119,7 @@ view WaitingRow(
           "Withdraw"
         </button>
       }
-      if @number == card.sheet.games.size + 1 { <GameRulings card={card} seen={seen}/> }
+      <GameRulings card={card} waiting={waiting} seen={seen}/>
     </div>
   </li>
 }
