@@ -8,6 +8,7 @@ import browser
 import calls { Seen }
 import ../../src/cards { MatchCard, Version }
 import ../../src/games
+import ./numbering
 import ./wording
 
 // Confirms the waiting games up to number `last`.
@@ -19,7 +20,7 @@ pub view ConfirmButton(card: MatchCard, last: Int, showing: track_showing, has_j
   }
 
   fn press() {
-    (version, is_every_game) = (copy card.version, last == card.waiting.last()?.number)
+    (version, is_every_game) = (copy card.version, last == numbering.last_entered(card))
     if needs_another_look(version, showing.since) {
       note_warned(version)
       showing.start_over()

@@ -9,6 +9,7 @@ import ../../share/sheet { Sheet }
 import ../../src/cards { MatchCard }
 import ../../src/games
 import ./confirming
+import ./numbering
 import ./pieces { Checker, Cube }
 import ./wording
 
@@ -79,7 +80,7 @@ pub view NextGameForm(card: MatchCard) {
   // allow(unchecked-edit): by its key, the form starts over whenever the games before it change.
   <GameForm
     card={card}
-    before={wording.sheet_with(card, card.waiting.size)}
+    before={numbering.sheet_if_all_count(card)}
     submit="Enter the game"
     draft={edit @draft}
     on.finish={

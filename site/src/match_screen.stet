@@ -6,6 +6,7 @@ import ./game_form { NextGameForm }
 import ./history_list { HistoryList }
 import ./house_rules { HouseRules }
 import ./new_match { RematchButton }
+import ./numbering
 import ./rulings { MatchRulings }
 import ./score_sheet { ScoreSheet }
 import ./scoreboard { Scoreboard }
@@ -17,7 +18,6 @@ view MatchScreen(id: Text) at "/matches/{id}" in Shell {
   live card = await Server.matches.one(id)
   live lines = await Server.history.of_match(id)
   live has_referee = await Server.referees.has_one(id)
-  live next_number = @card.sheet.games.size + @card.waiting.size + 1
 
   <title>{wording.pairing(@card)}</title>
   <header>
@@ -63,7 +63,7 @@ view MatchScreen(id: Text) at "/matches/{id}" in Shell {
         }
         if @card.allowed_on_match.has(:enter) {
           <section class="card stack">
-            <h2>"Enter game {@next_number}"</h2>
+            <h2>"Enter game {numbering.next_to_enter(@card)}"</h2>
             <NextGameForm key={@card.games_changed_in} card={@card}/>
           </section>
         }

@@ -5,6 +5,7 @@ import ../../src/cards { MatchCard, WaitingGame }
 import ../../src/games
 import ./confirming
 import ./game_form { Draft, GameForm }
+import ./numbering
 import ./wording
 
 pub view ReplaceButton(card: MatchCard, waiting: WaitingGame) {
@@ -29,7 +30,7 @@ view ReplacementDialog(card: MatchCard, waiting: WaitingGame, on.close) {
     // allow(unchecked-edit): it's their own game, and the dialog goes if that does.
     <GameForm
       card={card}
-      before={wording.sheet_with(card, waiting.number - card.sheet.games.size - 1)}
+      before={numbering.sheet_through(card, waiting.number - 1)}
       submit="Replace the game"
       draft={edit @draft}
       on.finish={

@@ -9,6 +9,7 @@ import ../../src/matches
 import ../../src/rulings
 import ./confirming
 import ./game_form { Draft, GameForm }
+import ./numbering
 import ./reason_button { ReasonButton, ReasonField }
 import ./wording
 
@@ -84,15 +85,16 @@ view CorrectionDialog(card: MatchCard, waiting: WaitingGame, seen: Seen<Version>
 // For the match as a whole. A player gets only the last of these, and only while it's empty.
 pub view MatchRulings(card: MatchCard) {
   live decision = calls.deciding_on(card.version)
+  live last_counted = numbering.last_counted(card)
 
   if card.allowed_on_match.has(:take_back) {
     <ReasonButton
-      key={card.sheet.games.size}  // So that its dialog doesn't stay open for another game.
-      label="Take back game {card.sheet.games.size}"
+      key={@last_counted}  // So that its dialog doesn't stay open for another game.
+      label="Take back game {@last_counted}"
       accept="Take back the game"
       on.decide={await Server.rulings.take_back(@decision.seen, value)}
     >
-      "Game {card.sheet.games.size} will stop counting, and the match will go on from the score before it."
+      "Game {@last_counted} will stop counting, and the match will go on from the score before it."
     </ReasonButton>
   }
   if card.allowed_on_match.has(:call_off) {

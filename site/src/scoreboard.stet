@@ -3,11 +3,12 @@
 import ../../share/game { Side }
 import ../../share/sheet { Sheet }
 import ../../src/cards { MatchCard }
+import ./numbering
 import ./pieces { Checker }
 import ./wording
 
 pub view Scoreboard(card: MatchCard) {
-  live whole = wording.sheet_with(card, card.waiting.size)
+  live whole = numbering.sheet_if_all_count(card)
 
   <div class="scoreboard">
     <Half card={card} side={:white}/>
@@ -28,7 +29,7 @@ fn state_of(card: MatchCard, whole: Sheet) -> Text {
   if card.stage is :called_off { return "Called off" }
   if card.sheet.winner() is some(side) { return "{wording.name_on(card, side)} wins the match" }
   if whole.winner() is not none { return "The last game is waiting to count" }
-  number = whole.games.size + 1
+  number = numbering.next_to_enter(card)
   if whole.is_crawford_next() {
     "Game {number} is the Crawford game: no doubling"
   } else {

@@ -6,6 +6,7 @@ import ../../share/sheet { Sheet }
 import ../../src/cards { MatchCard, Version, WaitingGame }
 import ../../src/games
 import ./confirming { ConfirmButton }
+import ./numbering
 import ./pieces { Checker }
 import ./reason_button { ReasonButton }
 import ./replacement { ReplaceButton }
@@ -13,7 +14,7 @@ import ./rulings { GameRulings }
 import ./wording
 
 pub view WaitingPanel(card: MatchCard, has_referee: Bool, has_just_moved: Bool = false) {
-  live whole = wording.sheet_with(card, card.waiting.size)
+  live whole = numbering.sheet_if_all_count(card)
   live showing = confirming.track_showing(card.version)
 
   <div class="waiting stack">
@@ -58,7 +59,7 @@ view WaitingRow(
     (version, withdrawn) = (copy card.version, @number)
 
     // It couldn't be put back in its place, and a second press would land on the next game.
-    if withdrawn < whole.games.size {
+    if withdrawn < numbering.last_entered(card) {
       detail = "The games after it will move up."
       if not await dialog.confirm(
         "Withdraw game {withdrawn}?",
@@ -126,7 +127,7 @@ view WaitingRow(
 
 // Confirm, with a choice of how many games it covers.
 view Confirmation(card: MatchCard, showing: confirming.track_showing, has_just_moved: Bool) {
-  live first = card.sheet.games.size + 1
+  live first = numbering.first_waiting(card)
   live most = @first + card.waiting.count(it => it.allowed.has(:confirm)) - 1
 
   // A choice outlasts other people's changes, so that it doesn't grow to games that weren't meant.
@@ -145,7 +146,7 @@ view Confirmation(card: MatchCard, showing: confirming.track_showing, has_just_m
       <span>{wording.games(@first, @first)}</span>
     }
   </div>
-  <p>{wording.prospect(card, wording.sheet_with(card, @last - @first + 1))}</p>
+  <p>{wording.prospect(card, numbering.sheet_through(card, @last))}</p>
 }
 
 // The waiting games of several matches. `refereed` has the ids of those that an owner could rule

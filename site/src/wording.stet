@@ -3,6 +3,7 @@ import ../../share/game { Game, Side, stake_after }
 import ../../share/sheet { Sheet, is_crawford, score }
 import ../../src/cards { MatchCard, Player, WaitingGame }
 import ../../src/match_row { Stage }
+import ./numbering
 
 pub fn player_on(card: MatchCard, side: Side) -> Player {
   if side is :white { card.white } else { card.black }
@@ -17,11 +18,6 @@ pub fn score_of(card: MatchCard) -> Text { "{card.sheet.score(:white)}–{card.s
 // The score once the first `count` games of `sheet` are played.
 pub fn score_after(sheet: Sheet, count: Size) -> Text {
   "{score(sheet.games[..count], :white)}–{score(sheet.games[..count], :black)}"
-}
-
-// The sheet as it would be if the first `count` waiting games counted.
-pub fn sheet_with(card: MatchCard, count: Size) -> Sheet {
-  card.sheet.followed_by(card.waiting[..count].map(it => it.game))
 }
 
 pub table stage_label(stage: Stage) -> Str {
@@ -44,7 +40,7 @@ pub fn games(first: Int, last: Int) -> Text {
 pub fn games_at_start(first: Int, last: Int) -> Text { "G{games(first, last)[1..]}" }
 
 pub fn waiting_games(card: MatchCard) -> Text {
-  games_at_start(card.sheet.games.size + 1, card.sheet.games.size + card.waiting.size)
+  games_at_start(numbering.first_waiting(card), numbering.last_entered(card))
 }
 
 // As in "Ann wins 4 points with a gammon".
