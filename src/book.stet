@@ -6,7 +6,7 @@ import server/backend { User }
 import ./access
 import ./account
 import ./cards { MatchCard, Player }
-import ./history { Reason }
+import ./history { GivenReason }
 import ./match_row { Match }
 import ./state { Matches, Names, State }
 
@@ -15,7 +15,7 @@ import ./state { Matches, Names, State }
 type ShortQuery = Query where it.search.size <= 500 and it.filter.size <= 500
 
 // A match in the book, and the newest of its reasons that holds any of the search's words.
-pub data Listing { card: MatchCard, reason: Reason? }
+pub data Listing { card: MatchCard, reason: GivenReason? }
 
 // `total` counts the rows of every page, and `player` says whose they are, if not everyone's.
 pub data BookPage { rows: List<Listing>, total: Int, query: Query, player: Player? }
@@ -62,7 +62,7 @@ pub fn listings(db: State, user: User, rows: [(Text, Match)], words: [Text]) -> 
   })
 }
 
-pub fn newest_with(db: State, user: User, id: Str, saved: Match, words: [Text]) -> Reason? {
+pub fn newest_with(db: State, user: User, id: Str, saved: Match, words: [Text]) -> GivenReason? {
   if words.is_empty() { return none }
   history.reasons(db, user, id, saved).first_where(reason => {
     said = text_search.fold(reason.text)

@@ -57,7 +57,7 @@ pub fn card(db: State, user: User, id: Str, saved: Match) -> MatchCard {
       and shown.is_disputed == (saved.waiting[i].disputed_in is not none)
   }
 
-  reasons = reasons_in(db, user, id, saved)
+  reasons = dispute_reasons(db, user, id, saved)
   was_last_disputed = saved.waiting.any(entry => entry.disputed_in == saved.revision)
   MatchCard {
     version: Version { id, revision: saved.revision },
@@ -68,14 +68,19 @@ pub fn card(db: State, user: User, id: Str, saved: Match) -> MatchCard {
     stage: saved.stage(),
     changed_at: saved.changed_at,
     games_changed_in: saved.games_changed_in,
-    ruling: if was_last_disputed { none } else { history.remark_in(db, user, id, saved.revision) },
+    ruling: if was_last_disputed {
+      none
+    } else {
+      history.reason_in(db, user, id, saved.revision)?.text
+    },
     awaits_answer: access.awaits_answer(Caller(user), saved),
     allowed_on_match: access.allowed_on_match(Caller(user), saved),
   }
 }
 
-pub fn reasons_in(db: State, user: User, id: Str, saved: Match) -> List<Text?> {
-  saved.waiting.map(entry => history.remark_in(db, user, id, try entry.disputed_in))
+// Why each waiting game is disputed, where it is and the user may read that.
+pub fn dispute_reasons(db: State, user: User, id: Str, saved: Match) -> List<Text?> {
+  saved.waiting.map(entry => history.reason_in(db, user, id, try entry.disputed_in)?.text)
 }
 
 fn waiting_games(

@@ -1,7 +1,9 @@
 // A line of a match's history, as it's saved.
+import server/store
 import ../share/game { Game }
 
-pub type Remark = Text
+// What someone types with a dispute or a ruling.
+pub type Reason = Text
   where not it.is_blank() and it.char_count() <= 500, "Say why, in up to 500 characters."
 
 // The number is the one that the game had then, counting from 1.
@@ -28,6 +30,9 @@ pub data Event {
   by: Text,
   at: Moment,
   deed: Deed,
-  remark: Remark? = none,
+  reason: Reason? = none,
   aftermath: Aftermath = Aftermath {},
 }
+
+// Saved books have the reason under its old name.
+pub Event is store.Row { reason as "remark" }

@@ -7,7 +7,7 @@ import ../share/sheet { GameNumber, first_obstacle }
 import ./access
 import ./cards { Version }
 import ./deciding { as_seen, is_disputed_result, may_mend }
-import ./event_row { Aftermath, Deed, Remark }
+import ./event_row { Aftermath, Deed, Reason }
 import ./history
 import ./match_row { Entry, Match, games_of }
 import ./roles { Role }
@@ -141,7 +141,7 @@ export mutation dispute(
   edit tx: Tx,
   seen: Seen<Version>,
   number: GameNumber,
-  reason: Remark,
+  reason: Reason,
 ) {
   // The game doesn't count, and goes on waiting for the owner.
   claim if succeeds {
@@ -154,5 +154,5 @@ export mutation dispute(
   saved = access.match_to_change(db, tx, seen, :dispute, number: number)
   var waiting = copy saved.waiting
   waiting[saved.index_of(number)].disputed_in = saved.revision + 1
-  history.save(edit db, tx, seen, Match { ..saved, waiting }, :disputed(number), remark: reason)
+  history.save(edit db, tx, seen, Match { ..saved, waiting }, :disputed(number), reason: reason)
 }

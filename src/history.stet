@@ -6,7 +6,7 @@ import ./access
 import ./account
 import ./cards { Version }
 import ./deciding { as_seen }
-import ./event_row { Aftermath, Deed, Event, Remark }
+import ./event_row { Aftermath, Deed, Event, Reason }
 import ./history_rules { is_aftermath_of, is_deed_of }
 import ./match_row { Match }
 import ./state { State, change_by }
@@ -23,7 +23,7 @@ pub fn save(
   seen: Seen<Version>,
   changed: Match,
   deed: Deed,
-  remark: Remark? = none,
+  reason: Reason? = none,
   aftermath: Aftermath = Aftermath {},
 ) {
   // Every caller has to show that the match is still as the person saw it.
@@ -60,22 +60,24 @@ pub fn save(
     changed_at: tx.now,
   })
 
-  event = Event { by: tx.user_id, at: tx.now, deed, remark, aftermath }
+  event = Event { by: tx.user_id, at: tx.now, deed, reason, aftermath }
   db.history.insert((id, revision), Private(id, event))
 }
 
-// What was said with the change that gave a match this revision, if the user may read it.
-pub fn remark_in(db: State, user: User, id: Str, revision: Int) -> Text? {
+// A reason, with the present name of whoever gave it.
+pub data GivenReason { name: Text, text: Text }
+
+// The reason for the change that gave a match this revision, if it has one that the user may read.
+pub fn reason_in(db: State, user: User, id: Str, revision: Int) -> GivenReason? {
   stored = try db.history.get((id, revision))
-  try access.event(db, user, stored)?.remark
+  event = try access.event(db, user, stored)
+  text = try event.reason
+  GivenReason { name: account.name_of(db.names, event.by), text }
 }
 
-// What someone typed with a dispute or a ruling, and their name.
-pub data Reason { name: Text, text: Text }
-
 // Every reason that has been given in a match, with the newest first, if the user may read them.
-pub fn reasons(db: State, user: User, id: Str, saved: Match) -> List<Reason> {
-  claim every reason: Reason {
+pub fn reasons(db: State, user: User, id: Str, saved: Match) -> List<GivenReason> {
+  claim every reason: GivenReason {
     result.has(reason)
       == (access.may_read_history(user, saved)
         and any revision in 0..=saved.revision { reason_in(db, user, id, revision) == reason })
@@ -87,21 +89,12 @@ pub fn reasons(db: State, user: User, id: Str, saved: Match) -> List<Reason> {
   saved.revisions().filter_map(revision => reason_in(db, user, id, revision))
 }
 
-pub fn reason_in(db: State, user: User, id: Str, revision: Int) -> Reason? {
-  claim result?.text == remark_in(db, user, id, revision)
-
-  stored = try db.history.get((id, revision))
-  event = try access.event(db, user, stored)
-  text = try event.remark
-  Reason { name: account.name_of(db.names, event.by), text }
-}
-
 pub data HistoryLine {
   key revision: Int,
   name: Text,
   at: Moment,
   deed: Deed,
-  remark: Text?,
+  reason: Text?,
   aftermath: Aftermath,
 }
 
@@ -111,7 +104,7 @@ export query of_match(user: User, db: State, id: Text) -> List<HistoryLine> {
   claim succeeds and every line in result {
     db.history.row((id, line.revision)) is some(saved)
       and access.event(db, user, saved) is some(told)
-      and (line.at, line.deed, line.remark) == (told.at, told.deed, told.remark)
+      and (line.at, line.deed, line.reason) == (told.at, told.deed, told.reason)
       and line.aftermath == told.aftermath
       and line.name == account.name_of(db.names, told.by)
   }
@@ -125,7 +118,7 @@ export query of_match(user: User, db: State, id: Text) -> List<HistoryLine> {
       name: account.name_of(db.names, event.by),
       at: event.at,
       deed: event.deed,
-      remark: event.remark,
+      reason: event.reason,
       aftermath: event.aftermath,
     })
   }

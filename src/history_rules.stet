@@ -104,5 +104,5 @@ pub fn has_due_reason(change: Change, event: Event) -> Bool {
     :called_off => change.is_by_referee()
   }
 
-  (event.remark is not none) == needs_one
+  (event.reason is not none) == needs_one
 }

@@ -10,7 +10,7 @@ import ./account { signed_in }
 import ./book
 import ./cafe { Board }
 import ./desk
-import ./history { Reason }
+import ./history { GivenReason }
 import ./main { play_on }
 import ./matches
 import ./ranking
@@ -91,6 +91,6 @@ test "a reason that was already in an old book is found" {
   play_on_old_book(board => {
     found = board.white.send(Server.book.page(Query { search: "never accepted" }))
     expect found.rows.map(row => (row.card.version.id, row.reason))
-      == [(board.id, some(Reason { name: "Bo", text: "I never accepted." }))]
+      == [(board.id, some(GivenReason { name: "Bo", text: "I never accepted." }))]
   })
 }

@@ -11,7 +11,7 @@ import ./access
 import ./book
 import ./cards { Version }
 import ./desk
-import ./event_row { Event, Remark }
+import ./event_row { Event, Reason }
 import ./games
 import ./history
 import ./match_row { Match }
@@ -30,7 +30,7 @@ fn outcome<T, E>(call: fn() -> T fails E) -> Outcome<T, E> {
 
 // ## Reading
 
-// Puts any other event, with any other remark, in place of one line.
+// Puts any other event, with any other reason, in place of one line.
 pub data Rewrite { match_id: Text, revision: Int, event: Event }
 
 fn Rewrite.apply(self, edit db: State) {
@@ -47,15 +47,21 @@ fn Rewrite.is_secret_from(self, db: State, user: User) -> Bool {
     and user.role < Role.owner.rank()
 }
 
-// A card has nothing from the history but what `remark_in` gives.
-proof fn keeps_cards(was: State, now: State, user: User) {
-  require identical(was.names, now.names) and identical(was.matches, now.matches)
-  require every id: Text {
+// Whether the user is given the same reason from each line of history.
+spec fn has_same_reasons(was: State, now: State, user: User) -> Bool {
+  identical(was.names, now.names) and identical(was.matches, now.matches) and every id: Text {
     every revision: Int {
-      history.remark_in(was, user, id, revision) == history.remark_in(now, user, id, revision)
+      identical(
+        history.reason_in(was, user, id, revision),
+        history.reason_in(now, user, id, revision),
+      )
     }
   }
+}
 
+// A card has nothing from the history but what `reason_in` gives.
+proof fn keeps_cards(was: State, now: State, user: User) {
+  require has_same_reasons(was, now, user)
   claim every id: Text {
     if was.matches.row(id) is some(saved) {
       identical(cards.card(was, user, id, saved), cards.card(now, user, id, saved))
@@ -64,18 +70,9 @@ proof fn keeps_cards(was: State, now: State, user: User) {
 
   prove every id: Text {
     every saved: Match {
-      identical(cards.reasons_in(was, user, id, saved), cards.reasons_in(now, user, id, saved))
-    }
-  }
-}
-
-// Whether the user is given the same reason from each line of history.
-spec fn has_same_reasons(was: State, now: State, user: User) -> Bool {
-  identical(was.names, now.names) and identical(was.matches, now.matches) and every id: Text {
-    every revision: Int {
       identical(
-        history.reason_in(was, user, id, revision),
-        history.reason_in(now, user, id, revision),
+        cards.dispute_reasons(was, user, id, saved),
+        cards.dispute_reasons(now, user, id, saved),
       )
     }
   }
@@ -253,7 +250,7 @@ pub fn profile_tells_nothing(
 // Each mutation that takes a reason.
 pub type Saying = dispute(GameNumber) | correct(Game) | throw_out | take_back | call_off
 
-fn say(edit db: State, edit tx: Tx, seen: Seen<Version>, saying: Saying, reason: Remark) {
+fn say(edit db: State, edit tx: Tx, seen: Seen<Version>, saying: Saying, reason: Reason) {
   // Whoever runs the server may be neither a player nor an owner.
   claim never uses Log
   claim never uses Console
@@ -273,7 +270,7 @@ pub fn a_reason_stays_in_the_history(
   edit tx: Tx,
   seen: Seen<Version>,
   saying: Saying,
-  reasons: (Remark, Remark),
+  reasons: (Reason, Reason),
 ) -> ProofOnly<Bool> fails nothing {
   claim result
 

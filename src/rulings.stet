@@ -8,7 +8,7 @@ import ../share/sheet { Sheet }
 import ./access
 import ./cards { Version }
 import ./deciding { as_seen, keeps_later_games }
-import ./event_row { Aftermath, Deed, Remark }
+import ./event_row { Aftermath, Deed, Reason }
 import ./history
 import ./match_row { Entry, Match, games_of }
 import ./state { State }
@@ -19,7 +19,7 @@ export mutation correct(
   edit tx: Tx,
   seen: Seen<Version>,
   game: Game,
-  reason: Remark,
+  reason: Reason,
 ) {
   claim if succeeds {
     as_seen(old db, seen) is some(was)
@@ -33,11 +33,11 @@ export mutation correct(
   changed = Match { ..saved, sheet, waiting: still_possible(sheet, saved.waiting[1..]) }
   aftermath = Aftermath { dropped: saved.numbered_waiting()[changed.waiting.size + 1..] }
   deed: Deed = :corrected(saved.game_number(), game)
-  history.save(edit db, tx, seen, changed, deed, remark: reason, aftermath: aftermath)
+  history.save(edit db, tx, seen, changed, deed, reason: reason, aftermath: aftermath)
 }
 
 // Throws out the first game that's waiting.
-export mutation throw_out(edit db: State, edit tx: Tx, seen: Seen<Version>, reason: Remark) {
+export mutation throw_out(edit db: State, edit tx: Tx, seen: Seen<Version>, reason: Reason) {
   claim if succeeds {
     as_seen(old db, seen) is some(was)
       and db.matches.row(seen.value.id) is some(now)
@@ -52,7 +52,7 @@ export mutation throw_out(edit db: State, edit tx: Tx, seen: Seen<Version>, reas
   (waited, kept) = (saved.numbered_waiting(), changed.waiting.size)
   aftermath = Aftermath { dropped: waited[..1] + waited[kept + 1..], moved_up: kept }
   deed: Deed = :threw_out(saved.game_number())
-  history.save(edit db, tx, seen, changed, deed, remark: reason, aftermath: aftermath)
+  history.save(edit db, tx, seen, changed, deed, reason: reason, aftermath: aftermath)
 }
 
 // If a ruling makes a later game impossible, that game and all after it are thrown out too.
@@ -61,7 +61,7 @@ fn still_possible(sheet: Sheet, later: [Entry]) -> List<Entry> {
 }
 
 // For a game that was confirmed by mistake.
-export mutation take_back(edit db: State, edit tx: Tx, seen: Seen<Version>, reason: Remark) {
+export mutation take_back(edit db: State, edit tx: Tx, seen: Seen<Version>, reason: Reason) {
   // The last game leaves the sheet, and so every score and figure.
   claim if succeeds {
     as_seen(old db, seen) is some(was)
@@ -72,10 +72,10 @@ export mutation take_back(edit db: State, edit tx: Tx, seen: Seen<Version>, reas
 
   saved = access.match_to_change(db, tx, seen, :take_back)
   changed = Match { ..saved, sheet: saved.sheet.without_last_game() }
-  history.save(edit db, tx, seen, changed, :took_back(saved.sheet.games.size), remark: reason)
+  history.save(edit db, tx, seen, changed, :took_back(saved.sheet.games.size), reason: reason)
 }
 
-export mutation call_off(edit db: State, edit tx: Tx, seen: Seen<Version>, reason: Remark) {
+export mutation call_off(edit db: State, edit tx: Tx, seen: Seen<Version>, reason: Reason) {
   claim if succeeds {
     db.matches.row(seen.value.id) is some(now) and now.is_called_off and now.waiting.is_empty()
   }
@@ -83,5 +83,5 @@ export mutation call_off(edit db: State, edit tx: Tx, seen: Seen<Version>, reaso
   saved = access.match_to_change(db, tx, seen, :call_off)
   changed = Match { ..saved, waiting: [], is_called_off: true }
   aftermath = Aftermath { dropped: saved.numbered_waiting() }
-  history.save(edit db, tx, seen, changed, :called_off, remark: reason, aftermath: aftermath)
+  history.save(edit db, tx, seen, changed, :called_off, reason: reason, aftermath: aftermath)
 }

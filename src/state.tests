@@ -2,7 +2,7 @@
 // would notice if a rule were weakened or removed.
 import ../share/game { played }
 import ../share/sheet { sheet_of }
-import ./event_row { Aftermath, Deed, NumberedGame, Remark }
+import ./event_row { Aftermath, Deed, NumberedGame, Reason }
 import ./match_row { Entry }
 
 // Ann and Bo are playing. Bo won the first game, and Ann has entered a win in the second.
@@ -56,8 +56,8 @@ fn line(
   has_reason: Bool = false,
   aftermath: Aftermath = Aftermath {},
 ) -> Private<Event> {
-  remark: Remark? = if has_reason { "Why" } else { none }
-  Private("1", Event { by, at: Moment.epoch(), deed, remark, aftermath })
+  reason: Reason? = if has_reason { "Why" } else { none }
+  Private("1", Event { by, at: Moment.epoch(), deed, reason, aftermath })
 }
 
 // Says that the games with these numbers went, from those that were waiting in `was`.

@@ -13,7 +13,7 @@ pub view HistoryList(card: MatchCard, lines: List<HistoryLine>) {
         <li>
           <div>
             <span>"{line.name} {deed_text(card, line)}"</span>
-            if line.remark is some(remark) { <q>{remark}</q> }
+            if line.reason is some(reason) { <q>{reason}</q> }
             for dropped in line.aftermath.dropped key dropped.number {
               <small>
                 "{fate(line, dropped.number)}: {wording.account_of(card, dropped.game)}"

@@ -32,14 +32,14 @@ view MatchScreen(id: Text) at "/matches/{id}" in Shell {
     <div class="alert warning">
       <div>
         <strong>"This match was called off, so nothing in it counts."</strong>
-        if @card.ruling is some(remark) { <q>{remark}</q> }
+        if @card.ruling is some(reason) { <q>{reason}</q> }
       </div>
     </div>
-  } else if @card.ruling is some(remark) {
+  } else if @card.ruling is some(reason) {
     <div class="alert">
       <div>
         <strong>"The owner has made a ruling."</strong>
-        <q>{remark}</q>
+        <q>{reason}</q>
         if @lines.first()?.aftermath.dropped.is_empty() == false {
           <p>
             "The history has each game that was thrown out, in case it should be entered again."

@@ -1,12 +1,14 @@
 // A button for a decision that needs a reason, and the dialog that asks for it.
+import calls
+import json
 import widgets/dialog
-import ../../src/event_row { Remark }
+import ../../src/event_row { Reason }
 
 // `children` says what will happen.
-pub view ReasonButton(label: Str, accept: Str, children: view(), on.decide: Remark, ...button) {
+pub view ReasonButton(label: Str, accept: Str, children: view(), on.decide: Reason, ...button) {
   var is_asking = false
 
-  fn decide(reason: Remark) {
+  fn decide(reason: Reason) {
     await on.decide(reason)
     @is_asking = false
   }
@@ -32,4 +34,12 @@ pub view ReasonField(...textarea) {
     <label>"Reason" <textarea name="reason" rows="3" required ...></textarea></label>
     <small class="muted">"Only the two players and the owner can read this."</small>
   </div>
+}
+
+// For a ReasonField that's tied to a var, which no form checks. This goes through JSON because a
+// reader fails with the type's own message, where `Reason.of` only gives none.
+pub fn checked_reason(typed: Str) -> Reason {
+  json.decode<Reason>(json.encode(typed)) catch problem {
+    fail calls.invalid(problem.reason, field: "reason")
+  }
 }

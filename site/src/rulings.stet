@@ -4,13 +4,12 @@ import widgets/dialog
 import ../../share/game { Game }
 import ../../share/sheet { Sheet }
 import ../../src/cards { MatchCard, Version, WaitingGame }
-import ../../src/event_row { Remark }
 import ../../src/matches
 import ../../src/rulings
 import ./confirming
 import ./game_form { Draft, GameForm }
 import ./numbering
-import ./reason_button { ReasonButton, ReasonField }
+import ./reason_button { ReasonButton, ReasonField, checked_reason }
 import ./wording
 
 // Only the first waiting game ever has these.
@@ -57,8 +56,7 @@ view CorrectionDialog(card: MatchCard, waiting: WaitingGame, seen: Seen<Version>
   live corrected = @draft.to_game().map(played => card.sheet.followed_by([played]))
 
   fn correct(played: Game) {
-    reason = Remark.of(@typed)
-      else fail calls.invalid("Say why, in up to 500 characters.", field: "reason")
+    reason = checked_reason(@typed)
     await confirming.own_change(seen, it => await Server.rulings.correct(it, played, reason))
   }
 
