@@ -14,6 +14,13 @@ import ./state { Matches, Names, State }
 // match. This has room for two of the longest names in any script, and every state.
 type ShortQuery = Query where it.search.size <= 500 and it.filter.size <= 500
 
+// What the book is asked for. `words` are folded, and with no `stages`, any will do.
+pub data Terms { player_id: Text?, words: List<Text>, stages: List<Text> }
+
+pub fn Terms.new(query: Query, player_id: Text?) -> Terms {
+  Terms { player_id, words: query.search_words(), stages: query.filter_values("stage") }
+}
+
 // A match in the book, and the newest of its reasons that holds any of the search's words.
 pub data Listing { card: MatchCard, reason: GivenReason? }
 
@@ -24,7 +31,13 @@ pub data BookPage { rows: List<Listing>, total: Int, query: Query, player: Playe
 // "stage". With a `player_id`, it does so within that player's matches.
 export query page(user: User, db: State, query: Query, player_id: Text? = none) -> BookPage {
   // The count is of all that the search finds, and each row is one of those.
-  spec wanted = search(db, user, player_id, query.search_words(), query.filter_values("stage"))
+  // It reads the query for itself, so that a slip in `Terms.new` would show.
+  spec wanted = search(db, user, Terms {
+    player_id,
+    words: query.search_words(),
+    stages: query.filter_values("stage"),
+  })
+
   claim if succeeds {
     result.total == wanted.size and every row in result.rows { wanted.has(row.card.version.id) }
   }
@@ -37,10 +50,9 @@ export query page(user: User, db: State, query: Query, player_id: Text? = none) 
 
   if ShortQuery.of(query) is none { fail calls.invalid("That search is too long.") }
   player = if player_id is some(id) { some(access.any_player(db.names, id)) } else { none }
-  words = query.search_words()
-  found =
-    find_page(db.matches, search(db, user, player_id, words, query.filter_values("stage")), query)
-  BookPage { rows: listings(db, user, found.rows, words), total: found.total, query, player }
+  terms = Terms(query, player_id)
+  found = find_page(db.matches, search(db, user, terms), query)
+  BookPage { rows: listings(db, user, found.rows, terms.words), total: found.total, query, player }
 }
 
 pub fn find_page(matches: Matches, found: [Text], query: Query) -> ServerPage<(Text, Match)> {
@@ -70,22 +82,15 @@ pub fn newest_with(db: State, user: User, id: Str, saved: Match, words: [Text]) 
   })
 }
 
-pub fn search(
-  db: State,
-  user: User,
-  player_id: Text?,
-  words: [Text],
-  stages: [Text],
-) -> List<Text> {
-  claim every id: Text {
-    result.has(id) == is_wanted(db, user, id, player_id, words, stages)
-  }
+// The ids of the matches that a search finds, with the last one that changed first.
+pub fn search(db: State, user: User, terms: Terms) -> List<Text> {
+  claim every id: Text { result.has(id) == is_wanted(db, user, id, terms) }
 
   // The prover knows which rows an index gives, but not that it gives each once.
   tested claim result.all_distinct(id => id)
 
   // With no words or filter, a player's list has every match of theirs, and nobody else's.
-  claim if player_id is some(player) and words.is_empty() and stages.is_empty() {
+  claim if terms.player_id is some(player) and terms.words.is_empty() and terms.stages.is_empty() {
     every id: Text {
       result.has(id)
         == (db.matches.row(id) is some(saved)
@@ -96,35 +101,33 @@ pub fn search(
   // Reasons only ever add to what the names find.
   claim every id: Text {
     if db.matches.row(id) is some(saved)
-        and (player_id is none or player_id == saved.white_id or player_id == saved.black_id)
-        and (stages.is_empty() or stages.has(saved.stage().name))
-        and (every word in words { has_name(db.names, saved, word) }) {
+        and (terms.player_id is none
+          or terms.player_id == saved.white_id
+          or terms.player_id == saved.black_id)
+        and (terms.stages.is_empty() or terms.stages.has(saved.stage().name))
+        and (every word in terms.words { has_name(db.names, saved, word) }) {
       result.has(id)
     }
   }
 
-  access.newest_first(db.matches).filter(id => is_wanted(db, user, id, player_id, words, stages))
+  access.newest_first(db.matches).filter(id => is_wanted(db, user, id, terms))
 }
 
 // Each word has to be in a name, or in a reason that the user may read.
-pub fn is_wanted(
-  db: State,
-  user: User,
-  id: Str,
-  player_id: Text?,
-  words: [Text],
-  stages: [Text],
-) -> Bool {
+pub fn is_wanted(db: State, user: User, id: Str, terms: Terms) -> Bool {
   claim result
     == (db.matches.row(id) is some(saved)
-      and (player_id is none or player_id == saved.white_id or player_id == saved.black_id)
-      and (stages.is_empty() or stages.has(saved.stage().name))
-      and every word in words {
+      and (terms.player_id is none
+        or terms.player_id == saved.white_id
+        or terms.player_id == saved.black_id)
+      and (terms.stages.is_empty() or terms.stages.has(saved.stage().name))
+      and every word in terms.words {
         has_name(db.names, saved, word) or any reason in history.reasons(db, user, id, saved) {
           text_search.fold(reason.text).contains(word)
         }
       })
 
+  Terms { player_id, words, stages } = terms
   saved = db.matches.get(id) else return false
   if player_id is some(player) and not saved.has_player(player) { return false }
   if not (stages.is_empty() or stages.has(saved.stage().name)) { return false }

@@ -8,7 +8,7 @@ import server/private_rows { Private }
 import ../share/game { Game }
 import ../share/sheet { GameNumber }
 import ./access
-import ./book
+import ./book { Terms }
 import ./cards { Version }
 import ./desk
 import ./event_row { Event, Reason }
@@ -95,24 +95,14 @@ proof fn keeps_reasons(was: State, now: State, user: User, id: Text, saved: Matc
 }
 
 // A search has nothing from the history but what `reason_in` gives.
-proof fn keeps_search(
-  was: State,
-  now: State,
-  user: User,
-  player_id: Text?,
-  words: List<Text>,
-  stages: List<Text>,
-) {
+proof fn keeps_search(was: State, now: State, user: User, terms: Terms) {
   require has_same_reasons(was, now, user)
-  claim identical(
-    book.search(was, user, player_id, words, stages),
-    book.search(now, user, player_id, words, stages),
-  )
+  claim identical(book.search(was, user, terms), book.search(now, user, terms))
   claim every id: Text {
     every saved: Match {
       identical(
-        book.newest_with(was, user, id, saved, words),
-        book.newest_with(now, user, id, saved, words),
+        book.newest_with(was, user, id, saved, terms.words),
+        book.newest_with(now, user, id, saved, terms.words),
       )
     }
   }
@@ -126,14 +116,13 @@ proof fn keeps_search(
   }
 
   prove every id: Text {
-    book.is_wanted(was, user, id, player_id, words, stages)
-      == book.is_wanted(now, user, id, player_id, words, stages)
+    book.is_wanted(was, user, id, terms) == book.is_wanted(now, user, id, terms)
   }
 
   proof filter_same(
     access.newest_first(was.matches),
-    id => book.is_wanted(was, user, id, player_id, words, stages),
-    id => book.is_wanted(now, user, id, player_id, words, stages),
+    id => book.is_wanted(was, user, id, terms),
+    id => book.is_wanted(now, user, id, terms),
   )
 }
 
@@ -187,15 +176,15 @@ pub fn book_tells_nothing(
   if not rewrite.is_secret_from(db, user) { return proof_only(true) }
 
   // This is `is_hidden` with the steps that a search needs.
-  (words, stages) = (query.search_words(), query.filter_values("stage"))
-  rows = book.find_page(db.matches, book.search(db, user, player_id, words, stages), query).rows
-  listings_before = book.listings(db, user, rows, words)
+  terms = Terms(query, player_id)
+  rows = book.find_page(db.matches, book.search(db, user, terms), query).rows
+  listings_before = book.listings(db, user, rows, terms.words)
   before = outcome(() => book.page(user, db, query, player_id: player_id))
   spec was = db
   rewrite.apply(edit db)
   proof keeps_cards(was, db, user)
-  proof keeps_search(was, db, user, player_id, words, stages)
-  listings_after = book.listings(db, user, rows, words)
+  proof keeps_search(was, db, user, terms)
+  listings_after = book.listings(db, user, rows, terms.words)
   prove identical(listings_before, listings_after)
   after = outcome(() => book.page(user, db, query, player_id: player_id))
   proof_only(identical(before, after))
