@@ -4,20 +4,21 @@ import error
 import server/backend { Password, Session, Tx, User }
 import ../share/joining { anyone_may_join }
 import ./account_mail
+import ./name_row
 import ./roles { Role }
 import ./state { database, Names, State }
 
-pub type UserName = state.UserName
+pub type UserName = name_row.UserName
 
 pub fn name_of(names: Names, user_id: Str) -> Text { names.get(user_id) else "" }
 
 // The ids of whoever goes by this name, or by one that looks the same.
 pub fn holders_of(db: State, name: Str) -> List<Text> {
-  db.names.all_with_key(it => it.name, state.name_key(name)).keys()
+  db.names.all_with_key(it => it.name, name_row.name_key(name)).keys()
 }
 
 fn check_legible(name: Str) {
-  if not state.is_legible(name) {
+  if not name_row.is_legible(name) {
     fail calls.invalid("That name has hidden characters. Try typing it afresh.", field: "name")
   }
 }
