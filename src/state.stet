@@ -47,147 +47,159 @@ pub State is saved_state.Stored {
   // This runs after every change, whichever mutation, job or sign-up made it. If a rule is broken,
   // nothing is saved. state.tests breaks each rule on purpose.
   fn rules(before: State, after: State, edit tx: saved_state.Tx) {
-    State { names, matches, history } = after
+    // A new table won't compile until it's listed here, as a reminder to give it rules.
+    State { names: _, matches: _, history: _ } = after
 
-    only_own_name = names.all_changes(before.names, (member_id, _, _) => member_id == tx.user_id)
-    tx.guard_rule(
-      "only staff can set someone else's name",
-      only_own_name or tx.role >= Role.staff.rank(),
+    guard_names(before, after, edit tx)
+    guard_unfinished(before, after, edit tx)
+    guard_roles(edit tx)
+    keep_match_rules(before, after, edit tx)
+
+    // These stay here because the prover only takes a helper's `proved require` lines on to the
+    // mutations through a function that has such a line itself.
+    records_every_change =
+      tx.keeps_rule("every change to a match goes in its history", is_all_recorded(before, after))
+    proved require records_every_change
+
+    is_never_rewritten = tx.keeps_rule(
+      "history is never rewritten",
+      after.history.all_old_rows(before.history, _ => false),
     )
+    proved require is_never_rewritten
 
-    are_distinct = names.all_changes(before.names, (_, _, new_name) => {
-      name = new_name else return true
-      is_legible(name) and names.count_by(it => it.name, name_key(name)) == 1
-    })
-
-    tx.guard_rule("a new name is legible, and isn't like anyone else's", are_distinct)
-
-    // The ranking goes through the names, so a player who had none would drop out of it.
-    are_named = matches.all_new_values(
-      before.matches,
-      it => (it.white_id, it.black_id),
-      ((white_id, black_id)) => names.has(white_id) and names.has(black_id),
+    records_nothing_else = tx.keeps_rule(
+      "history has no line for something that didn't happen",
+      has_no_stray_line(before, after),
     )
-    stay_named = names.all_changes(
-      before.names,
-      (id, _, name) => name is not none or matches.count_by(it => it.player, id) == 0,
-    )
-    tx.guard_rule("everyone who has a match has a name", are_named and stay_named)
+    proved require records_nothing_else
 
-    // This is only about new matches, so an owner can always reopen one.
-    are_few = matches.all_changes(before.matches, (_, was, new_match) => {
-      now = new_match else return true
-      was is not none or matches.count_by(it => it.unfinished_from, now.white_id) <= max_unfinished
-    })
-
-    tx.guard_rule("nobody starts more unfinished matches than the limit", are_few)
-
-    // Roles decide who may settle a dispute.
-    is_owners_gift = tx.members.new_roles().is_empty() or tx.role >= Role.owner.rank()
-    tx.guard_rule("only an owner sets anyone's role", is_owners_gift)
-
-    keeps_terms = every_change(before, after, tx, change => change.keeps_terms())
-    kept_terms = tx.keeps_rule(
-      "a match is started by one of its players, and then keeps its players and length",
-      keeps_terms,
-    )
-    proved require kept_terms
-
-    is_own_entry = every_change(before, after, tx, change => change.is_entered_by_player())
-    kept_own_entry = tx.keeps_rule(
-      "a game is entered by a player in their own name, and not altered",
-      is_own_entry,
-    )
-    proved require kept_own_entry
-
-    is_confirmed = every_change(before, after, tx, change => change.counts_only_confirmed_games())
-    kept_confirmed =
-      tx.keeps_rule("a game counts only once the opponent or an owner confirms it", is_confirmed)
-    proved require kept_confirmed
-
-    keeps_games = every_change(before, after, tx, change => change.keeps_counted_games())
-    kept_games = tx.keeps_rule("only an owner who isn't playing takes back a game", keeps_games)
-    proved require kept_games
-
-    is_fair_end = every_change(before, after, tx, change => change.is_called_off_fairly())
-    kept_end =
-      tx.keeps_rule("a player can only call off an unplayed match, and that's final", is_fair_end)
-    proved require kept_end
-
-    keeps_match = every_change(before, after, tx, change => change.keeps_opponents_match())
-    kept_match = tx.keeps_rule(
-      "a player can't call off a match in which their opponent has acted",
-      keeps_match,
-    )
-    proved require kept_match
-
-    keeps_entry = every_change(before, after, tx, change => change.keeps_opponents_entries())
-    kept_entry = tx.keeps_rule("a player can't discard their opponent's entry", keeps_entry)
-    proved require kept_entry
-
-    is_fair_dispute = every_change(before, after, tx, change => change.is_disputed_by_opponent())
-    kept_disputes =
-      tx.keeps_rule("only the opponent disputes a game, and it stays disputed", is_fair_dispute)
-    proved require kept_disputes
-
-    is_new_result = every_change(before, after, tx, change => change.keeps_dispute_of_same_game())
-    kept_objections = tx.keeps_rule(
-      "replacing a disputed game ends its dispute only if the game is different",
-      is_new_result,
-    )
-    proved require kept_objections
-
-    remembers = every_change(before, after, tx, change => change.remembers_who_acted())
-    kept_actors = tx.keeps_rule(
-      "a match remembers who has entered, confirmed or disputed a game in it",
-      remembers,
-    )
-    proved require kept_actors
-
-    is_next = every_change(before, after, tx, change => change.takes_next_revision())
-    kept_revisions = tx.keeps_rule("each change gives a match its next revision", is_next)
-    proved require kept_revisions
-
-    is_recorded = matches.all_changes(before.matches, (id, _, new_match) => {
-      new_match is some(now)
-        and history.has((id, now.revision))
-        and not before.history.has((id, now.revision))
-    })
-
-    kept_record = tx.keeps_rule("every change to a match goes in its history", is_recorded)
-    proved require kept_record
-
-    kept_history =
-      tx.keeps_rule("history is never rewritten", history.all_old_rows(before.history, _ => false))
-    proved require kept_history
-
-    records_a_change = history.all_changes(before.history, ((id, revision), _, _) => {
-      matches.get(id)?.revision == revision and before.matches.get(id)?.revision != revision
-    })
-
-    kept_lines =
-      tx.keeps_rule("history has no line for something that didn't happen", records_a_change)
-    proved require kept_lines
-
-    // The line is read as its match would be, so one that's owned by another match is refused.
-    is_true = matches.all_changes(before.matches, (id, was, new_match) => {
-      now = new_match else return false
-      stored = history.get((id, now.revision)) else return false
-      event = stored.read(private_rows.read_as(id)) else return false
-      change = change_by(tx, was, now)
-      event.by == tx.user_id
-        and event.at == tx.now
-        and history_rules.is_deed_of(change, event.deed)
-        and history_rules.is_aftermath_of(change, event.deed, event.aftermath)
-        and history_rules.has_due_reason(change, event)
-    })
-
-    kept_truth = tx.keeps_rule(
+    tells_the_truth = tx.keeps_rule(
       "a line of history belongs to its match, and says who did what and when",
-      is_true,
+      has_true_lines(before, after, tx),
     )
-    proved require kept_truth
+    proved require tells_the_truth
   }
+}
+
+// ## Rules that are checked as each change is saved
+
+fn guard_names(before: State, after: State, edit tx: saved_state.Tx) {
+  State { names, matches, .. } = after
+
+  only_own_name = names.all_changes(before.names, (member_id, _, _) => member_id == tx.user_id)
+  tx.guard_rule(
+    "only staff can set someone else's name",
+    only_own_name or tx.role >= Role.staff.rank(),
+  )
+
+  are_distinct = names.all_changes(before.names, (_, _, new_name) => {
+    name = new_name else return true
+    is_legible(name) and names.count_by(it => it.name, name_key(name)) == 1
+  })
+
+  tx.guard_rule("a new name is legible, and isn't like anyone else's", are_distinct)
+
+  // The ranking goes through the names, so a player who had none would drop out of it.
+  are_named = matches.all_new_values(
+    before.matches,
+    it => (it.white_id, it.black_id),
+    ((white_id, black_id)) => names.has(white_id) and names.has(black_id),
+  )
+  stay_named = names.all_changes(
+    before.names,
+    (id, _, name) => name is not none or matches.count_by(it => it.player, id) == 0,
+  )
+  tx.guard_rule("everyone who has a match has a name", are_named and stay_named)
+}
+
+// This is only about new matches, so an owner can always reopen one.
+fn guard_unfinished(before: State, after: State, edit tx: saved_state.Tx) {
+  matches = after.matches
+  are_few = matches.all_changes(before.matches, (_, was, new_match) => {
+    now = new_match else return true
+    was is not none or matches.count_by(it => it.unfinished_from, now.white_id) <= max_unfinished
+  })
+
+  tx.guard_rule("nobody starts more unfinished matches than the limit", are_few)
+}
+
+// Roles decide who may settle a dispute.
+fn guard_roles(edit tx: saved_state.Tx) {
+  is_owners_gift = tx.members.new_roles().is_empty() or tx.role >= Role.owner.rank()
+  tx.guard_rule("only an owner sets anyone's role", is_owners_gift)
+}
+
+// ## Rules that are also proved of every mutation and job
+
+// Each rule is spelled out. The prover can't follow a loop over them, and if they shared a helper's
+// `proved require`, a failed proof wouldn't say which was broken. That line never runs, so the
+// guard has to come before it, under a name.
+fn keep_match_rules(before: State, after: State, edit tx: saved_state.Tx) {
+  keeps_terms = tx.keeps_rule(
+    "a match is started by one of its players, and then keeps its players and length",
+    every_change(before, after, tx, it => it.keeps_terms()),
+  )
+  proved require keeps_terms
+
+  is_entered_by_player = tx.keeps_rule(
+    "a game is entered by a player in their own name, and not altered",
+    every_change(before, after, tx, it => it.is_entered_by_player()),
+  )
+  proved require is_entered_by_player
+
+  counts_only_confirmed_games = tx.keeps_rule(
+    "a game counts only once the opponent or an owner confirms it",
+    every_change(before, after, tx, it => it.counts_only_confirmed_games()),
+  )
+  proved require counts_only_confirmed_games
+
+  keeps_counted_games = tx.keeps_rule(
+    "only an owner who isn't playing takes back a game",
+    every_change(before, after, tx, it => it.keeps_counted_games()),
+  )
+  proved require keeps_counted_games
+
+  is_called_off_fairly = tx.keeps_rule(
+    "a player can only call off an unplayed match, and that's final",
+    every_change(before, after, tx, it => it.is_called_off_fairly()),
+  )
+  proved require is_called_off_fairly
+
+  keeps_opponents_match = tx.keeps_rule(
+    "a player can't call off a match in which their opponent has acted",
+    every_change(before, after, tx, it => it.keeps_opponents_match()),
+  )
+  proved require keeps_opponents_match
+
+  keeps_opponents_entries = tx.keeps_rule(
+    "a player can't discard their opponent's entry",
+    every_change(before, after, tx, it => it.keeps_opponents_entries()),
+  )
+  proved require keeps_opponents_entries
+
+  is_disputed_by_opponent = tx.keeps_rule(
+    "only the opponent disputes a game, and it stays disputed",
+    every_change(before, after, tx, it => it.is_disputed_by_opponent()),
+  )
+  proved require is_disputed_by_opponent
+
+  keeps_dispute_of_same_game = tx.keeps_rule(
+    "replacing a disputed game ends its dispute only if the game is different",
+    every_change(before, after, tx, it => it.keeps_dispute_of_same_game()),
+  )
+  proved require keeps_dispute_of_same_game
+
+  remembers_who_acted = tx.keeps_rule(
+    "a match remembers who has entered, confirmed or disputed a game in it",
+    every_change(before, after, tx, it => it.remembers_who_acted()),
+  )
+  proved require remembers_who_acted
+
+  takes_next_revision = tx.keeps_rule(
+    "each change gives a match its next revision",
+    every_change(before, after, tx, it => it.takes_next_revision()),
+  )
+  proved require takes_next_revision
 }
 
 // Whether each match that changed follows `rule`. No match is ever removed.
@@ -199,4 +211,33 @@ fn every_change(before: State, after: State, tx: saved_state.Tx, rule: fn(Change
 
 pub fn change_by(tx: saved_state.Tx, was: Match?, now: Match) -> Change {
   Change { was, now, user_id: tx.user_id, is_by_owner: tx.role >= Role.owner.rank() }
+}
+
+fn is_all_recorded(before: State, after: State) -> Bool {
+  after.matches.all_changes(before.matches, (id, _, new_match) => {
+    new_match is some(now)
+      and after.history.has((id, now.revision))
+      and not before.history.has((id, now.revision))
+  })
+}
+
+fn has_no_stray_line(before: State, after: State) -> Bool {
+  after.history.all_changes(before.history, ((id, revision), _, _) => {
+    after.matches.get(id)?.revision == revision and before.matches.get(id)?.revision != revision
+  })
+}
+
+// Each line is read as its match would be, so one that's owned by another match is refused.
+fn has_true_lines(before: State, after: State, tx: saved_state.Tx) -> Bool {
+  after.matches.all_changes(before.matches, (id, was, new_match) => {
+    now = new_match else return false
+    stored = after.history.get((id, now.revision)) else return false
+    event = stored.read(private_rows.read_as(id)) else return false
+    change = change_by(tx, was, now)
+    event.by == tx.user_id
+      and event.at == tx.now
+      and history_rules.is_deed_of(change, event.deed)
+      and history_rules.is_aftermath_of(change, event.deed, event.aftermath)
+      and history_rules.has_due_reason(change, event)
+  })
 }
