@@ -7,7 +7,7 @@ import ./account
 import ./cards { Version }
 import ./deciding { as_seen }
 import ./event_row { Aftermath, Deed, Event, Reason }
-import ./history_rules { is_aftermath_of, is_deed_of }
+import ./history_spec { is_told, will_be_told }
 import ./match_row { Match }
 import ./state { State, change_by }
 
@@ -17,6 +17,8 @@ pub fn add(edit db: State, tx: Tx, id: Str, started: Match) {
   db.history.insert((id, started.revision), Private(id, event))
 }
 
+// Saves `changed` as the match's next revision, and adds the line that tells of it. The caller
+// leaves the fields that `as_next_revision` settles as they were.
 pub fn save(
   edit db: State,
   tx: Tx,
@@ -29,39 +31,31 @@ pub fn save(
   // Every caller has to show that the match is still as the person saw it.
   proved require as_seen(db, seen) is not none
 
-  // And that the line tells what was done, which is a step toward the last of `State.rules`.
-  proved require if changed.revision < Int.max_value() {
-    is_deed_of(
-      change_by(tx, as_seen(db, seen), Match {
-        ..changed,
-        revision: changed.revision + 1,
-        changed_at: tx.now,
-      }),
-      deed,
-    )
-  }
-
-  proved require is_aftermath_of(change_by(tx, as_seen(db, seen), changed), deed, aftermath)
+  // The rest are steps toward the last of `State.rules`, which is too much to prove in one go.
+  proved require will_be_told(db, tx, seen, changed, deed, aftermath)
   claim db.matches.row(seen.value.id) is some(now)
-    and is_deed_of(change_by(tx, as_seen(old db, seen), now), deed)
-  claim db.matches.row(seen.value.id) is some(now)
-    and is_aftermath_of(change_by(tx, as_seen(old db, seen), now), deed, aftermath)
+    and is_told(change_by(tx, as_seen(old db, seen), now), deed, aftermath)
   claim db.matches.differs_only_at(old db.matches, seen.value.id)
 
-  (id, revision) = (seen.value.id, changed.revision + 1)
+  (id, next) = (seen.value.id, as_next_revision(changed, tx, deed))
+  event = Event { by: tx.user_id, at: tx.now, deed, reason, aftermath }
+  db.history.insert((id, next.revision), Private(id, event))
+  db.matches.put(id, next)
+}
+
+// Settles the revision and its time, who has acted, and whether the games have changed.
+fn as_next_revision(changed: Match, tx: Tx, deed: Deed) -> Match {
+  revision = changed.revision + 1
   is_answer = deed is :confirmed(_) | :confirmed_several(..) | :disputed(_)
   acts = is_answer or deed is :entered(..) | :replaced(..)
-  db.matches.put(id, Match {
+  Match {
     ..changed,
+    revision,
+    changed_at: tx.now,
     has_white_acted: changed.has_white_acted or (acts and tx.user_id == changed.white_id),
     has_black_acted: changed.has_black_acted or (acts and tx.user_id == changed.black_id),
-    revision,
     games_changed_in: if is_answer { changed.games_changed_in } else { revision },
-    changed_at: tx.now,
-  })
-
-  event = Event { by: tx.user_id, at: tx.now, deed, reason, aftermath }
-  db.history.insert((id, revision), Private(id, event))
+  }
 }
 
 // A reason, with the present name of whoever gave it.
