@@ -7,7 +7,7 @@ import ./layout { Layout }
 import ./account_screen
 import ./book_screen
 import ./confirming
-import ./disputes_screen
+import ./desk_screen
 import ./doubles_screen
 import ./home_screen
 import ./match_screen

@@ -63,13 +63,16 @@ fn options(players: [Player], search: Str) -> List<combobox.Option> {
 
 fn evenly_spaced(text: Str) -> Text { unicode.words(text).join(" ") }
 
-// Typing an option's whole label chooses it, so a name that's typed in full takes the typed
-// spacing.
+// The select counts an option as chosen, with no click, only if what's typed is its label space for
+// space. So for "Cy  Lee" to choose Cy Lee, her label has to be spaced as it was typed.
 fn label_for(name: Str, typed: Str) -> Text {
-  if not text_search.equals_no_case(evenly_spaced(name), evenly_spaced(typed)) {
-    return evenly_spaced(name)
-  }
+  is_typed_in_full = text_search.equals_no_case(evenly_spaced(name), evenly_spaced(typed))
+  if is_typed_in_full { spaced_like(name, typed) } else { evenly_spaced(name) }
+}
 
+// The name's own words, which keep their capitals, with the gaps that `typed` has round the same
+// words. It copies each gap, since that may be any kind of space.
+fn spaced_like(name: Str, typed: Str) -> Text {
   words = unicode.words(name)
   var label = "", rest = typed.trim()
   for i, typed_word in unicode.words(typed) {

@@ -1,10 +1,11 @@
-// The owner's desk. For anyone else the query is refused, and they get the error page.
+// The owner's desk, which the page calls "Disputes". For anyone else the query is refused, and they
+// get the error page.
 import ../../src/desk
 import ./confirming
 import ./shell { Shell }
 import ./waiting_game { WaitingCards }
 
-view DisputesScreen() at "/disputes" in Shell {
+view DeskScreen() at "/disputes" in Shell {
   live unsettled = await Server.desk.unsettled()
   live disputed = @unsettled.filter(card => card.stage is :disputed)
   live unanswered = @unsettled.filter(card => card.stage is :waiting)
