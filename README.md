@@ -1,92 +1,54 @@
 # Backgammon Café
 
-A café's match book. Regulars play matches to a set number of points, enter each game with its doubles, and confirm each other's entries. One player can keep the score all evening, and the other confirm it afterwards with one press. The app keeps the score, bars doubling in the Crawford game, ranks players by matches won, and shows who profits from accepting or refusing a double. The owner settles disputes. The match book's search finds a match by its players' names, and for those players and the owner, by the reasons that were given in it. The book can also list one player's matches. NOTES.md has the rules.
+This is a web app that keeps a café's backgammon match book. Regulars play matches to a set number of points. One of them enters each game with its doubles, which are offers to double the stake or concede, and it counts once the other confirms it. The owner settles disputes.
 
-## Starting it
-It's written in Stet, and its tests and `stet run` need Node 22.15 or later.
+The app keeps the score, and bars doubling in the Crawford game, which is the one after someone first comes within a point of winning. It ranks players by matches won, shows who profits from accepting or refusing a double, and finds past matches by a name or by what was said in a dispute. NOTES.md has the rules.
 
-    ADMIN_EMAIL=you@example.com ADMIN_PASSWORD=a-long-password stet run --watch
+## Trying it
+The app is written in Stet, and needs Node 22.15 or later to run this way. Start the server from this folder, and wait for it to print `ready 8080`.
 
-Open http://127.0.0.1:8081. Those two settings add the owner, and the server also starts without them. Regulars join with a code that's mailed to them, which `stet run` prints. The owner gives out roles under People, and any owner can demote or disable another.
+    ADMIN_EMAIL=you@example.com ADMIN_PASSWORD=a-long-password stet run
 
-    stet prove              # proves the claims
-    stet test --scripts     # runs the tests, many of which need Chromium, and opens the built app
-    stet accept             # records the saved types, after they change
-    stet release            # writes the server, with the page in it, to out/
+Those two settings add the owner, and the server also starts without them. It saves the book in data/, and prints its mail in the terminal instead of sending it.
 
-## What's proved
-The proofs are about the server and the rules in share/. These limits apply to them all:
-- None covers the page, apart from one under Decisions.
-- They take Stet's word for its store and for who is signed in. A person here means an account, and someone may have two.
-- They say what a call does if it returns. That a request is accepted when it should be is only tested, except where a rule below says "accepted exactly when".
+1. Open http://127.0.0.1:8080, and press **Create an account**. Enter `ann@example.com`, `Ann` and `a-long-password`, and press **Join**.
+2. The terminal prints a code, which looks like `9k75-wcp5-h99t`, under "Your code to join". Enter it, and press **Join** again.
+3. Open the same address in a private window, and join in the same way as `Bo`, with `bo@example.com`.
+4. In Ann's window, press **New match**, and type `Bo` as the opponent. Leave the points at 5, and press **Start the match**.
+5. Press **Bo doubles to 2**, **Ann accepts**, **Ann won** and **Enter the game**. The score is still 0–0, since the game is waiting for Bo.
+6. In Bo's window, the game appears under "Is this right?". Press **Confirm**. Ann's window now shows a score of 2–0.
+7. Press **Doubles** in either window. Ann's gain from accepting is +3, since she won 2 points where refusing would have cost her 1.
 
-**Scoring,** for every game and score sheet:
-- A game is worth its stake, and a gammon twice that. A refused double pays the stake from before the offer.
-- A game can be added exactly when the match isn't over and the game isn't a doubled Crawford game. Its points go to its winner alone, and a match never has two winners.
-- The Crawford game is the one after someone first comes within a point of winning. It's never skipped, and there's never a second.
-- The gain from accepting is the game's result, less the result of refusing the first double faced. Neither counts points beyond the end of the match. A game that was won shows a gain. One that was lost shows a loss, or 0 if refusing would have lost the match too.
+To be the owner, sign in with the address and password from the command. The owner's desk is under **Disputes**. The owner gives out roles under **People**, in the account's menu, and any owner can demote or disable another.
 
-**The ranking and the figures for doubles,** for any saved matches:
-- A player's wins, losses, games and figures for doubles are the totals over all their matches that aren't called off. A game that's waiting, disputed or taken back is in none of them.
-- In any game, each double that one player offered, the other accepted or refused, and what one collected, the other paid.
-- The ranking lists each person who has a name and a game that counts, once, with their own record, and nobody else. It's in order of wins, and a place is one more than the number of players with more. The sort puts fewer losses first in a tie.
-- A player's screen is sent that same record. The place shown there, and its lists of rivals, games and matches, are only tested.
+## What's proved, and what's only tested
+Stet's prover shows that a rule holds for every input, where a test only tries some. The proofs cover the server and the rules in share/, and just one covers the page. They take Stet's word for its store and for who is signed in, so a person here means an account. They say what a call does if it returns. Those about changes say nothing of what an earlier release saved.
 
-**Every change that the server can save:**
-- Waiting games keep their order, and count in that order, once each. A game counts only when the opponent confirms just what was entered, or an owner who isn't playing confirms or corrects it. A disputed game never counts together with another.
-- Only a match's players enter games, each in their own name. A player can replace or withdraw only their own, and can't alter or discard the opponent's.
-- Only the opponent can dispute a game. The dispute stays with the game until that counts, goes or is replaced with a different one.
-- Only an owner who isn't playing can take back a game, and then only the last, while none is waiting.
-- Only an owner who isn't playing can call off a match that has a game in it. Nor can a player call one off once their opponent has entered, confirmed or disputed a game in it, whatever became of that game. In an old match, that covers only what's been done since the app began to keep track.
-- A match that's called off never changes again, and no match changes its players or length.
-- Each change adds one line to that match's history. No other line is added, and none is edited or removed.
-- The line says truly who did what, to which game, and when. It lists just the waiting games that were withdrawn, thrown out or called off, and says how many moved up.
-- A dispute or a ruling has a reason, and no other line does. That it's the one that was typed is only tested.
+### Proved
+- **Games are scored correctly.** A gammon is worth twice the stake, and a refused double pays the stake from before the offer. Doubling is barred in the Crawford game and no other, and no game follows the end of a match. A gain from accepting is worked out as NOTES.md says.
+- **The ranking adds up.** Each player's wins, losses and figures for doubles are the totals of their games that count, leaving out matches that were called off. It lists everyone who has a name and such a game, once, in order of wins.
+- **A game counts only once it's confirmed.** Either the opponent confirms just what was entered, or an owner who isn't playing confirms or corrects it. Games count in order, once each.
+- **A player can't alter or discard the opponent's game,** or replace a disputed game with the same result. Nor can they call off a match that has a game in it, or one in which the app has recorded the opponent as entering, confirming or disputing a game. Only an owner who isn't playing can take back a game that counts.
+- **A request can't change a match that has moved on** from the version that it names. Confirm counts just the games that the page was sent at that version, up to the chosen one. No screen sends it without first checking whether the match has changed.
+- **A player's allowed request is accepted.** That goes for entering, replacing, withdrawing and confirming a game, and for a player's calling off, so long as the request names the present version and leaves a legal match.
+- **The history is true.** Each change adds one line that says who did what, to which game, and when. No other line is added, and none is edited or removed.
+- **The reason for a dispute or a ruling is private** to the match's players and the owners. It makes no difference to what anyone else is sent about a match, the book, the desk, the ranking or a player. It's saved only in the history, and the requests that take one write nothing to the log.
+- **A search finds just the matches that fit,** by their players' names and the reasons that the person may read, and its count is right. With no search or filter, a player's list finds all of their matches and nobody else's.
+- **Only an owner sets a role,** apart from the owner whom the settings add.
 
-These are checked again as each change is saved. They say nothing of what an earlier release saved.
+The proof of privacy covers only the requests that src/privacy.stet lists, and not how long a reply takes. Any regular can see that a game is disputed, how many changes a match has had, and when and by whom each waiting game was entered. `stet prove --list-claims` lists every claim in full.
 
-**Decisions:**
-- Each change gives a match its next revision number. A request names the revision that it's about, and can't change a match that has moved on from that. A new kind of request is held to this too, if it saves through history.save.
-- If Confirm works, it counts just the games that the page was sent at that revision, up to the chosen one, and sending it again fails. The page is sent the right score sheet, with each side's own name.
-- It isn't proved that the person saw those games, since the page refreshes by itself. No screen can send Confirm without first checking whether the match has changed. That the check gives the right answer, and that the games are drawn, are only tested.
-- Starting a match saves the opponent and the length that were asked for. An entry, a replacement or a correction saves the game that was sent.
-- Disputing, replacing, withdrawing or throwing out a game never changes the score.
-- An entry, a replacement, a withdrawal, a confirmation or a player's calling off is accepted exactly when it's allowed and names the match's present revision. The first three also have to leave a match that would be legal if every waiting game counted, and a disputed game's replacement has to differ in its doubles, winner or ending. That a refusal names the right game is only tested.
-- After a correction or a throwing out, the later games go on waiting as they were, up to the first that has become impossible. That the owner is shown the same games beforehand is only tested.
+### Checked as it runs
+- Whenever a game or a match is made, received or read back, the server checks that the players took turns with the cube, up to 64, and that a refused double was won by whoever offered it. It also checks that a match's counted and waiting games together make a legal match.
+- On every change, it checks that only staff set someone else's name, that everyone who has a match has a name, and that nobody starts more than 100 unfinished matches. It checks a new name against the rules in NOTES.md, and checks the proved rules on changes again.
 
-**The match book's search,** for any saved matches:
-- It finds a match exactly when that passes the State filter, is the chosen player's if there is one, and each word is in a player's name or in a reason that the person may read. So searching reasons never loses a match that the names alone would find.
-- With no search or filter, a player's list finds every match of theirs. It never has a row of anyone else's. That the link on their screen opens it is only tested.
-- Its count is the number of results, and every row is one of them.
-- The parts of that rule are only tested: which state a match is in, that both players' names are looked at, and that capitals and accents are ignored. So are the order, that no match is listed twice, that the pages cover every result, and which reason a row shows.
-
-**What's said in a dispute or a ruling:**
-- A line of history can be opened by its match's players and the owners, and by nobody else. Apart from the checks as it's saved, just one function opens it, and that goes by who is signed in. A match's history is sent with only the lines that the person may open.
-- What a line says makes no difference to what anyone else is sent when they look at a match, the match book, the desk, the ranking or a player. That includes any search's rows and count.
-- A reason is saved only in the history, and the requests that take one write nothing to the log.
-
-The last two cover only the requests that src/privacy.stet lists. A new one has to be added there, or it could give a reason away. They don't cover how long a reply takes. Any regular can see that a game is disputed, how many changes a match has had, and when and by whom each waiting game was entered.
-
-**Roles:** only an owner can set anyone's role, apart from the owner whom the settings add.
-
-## What's checked as it runs
-- Whenever a game is made, received or read back: players take turns with the cube, up to 64, and a refused double is won by whoever offered it.
-- Whenever a match is made, changed or read back: its counted games, followed by its waiting ones, make a legal match.
-- On every change: only an owner sets a role, only staff set someone else's name, a new name is legible and isn't like another's, everyone who has a match has a name, and nobody starts more than 100 unfinished matches.
-
-## What's only tested
-- Players' rivals and lists, the badges, and that a history is shown whole and in order. src/model.tests compares these, and which actions are accepted, with a paper match book over generated evenings.
-- That a waiting game is shown with its own dispute's reason, and that a book from before several games could wait opens with its disputes. src/old_book/ is one that that release saved.
-- Which names count as alike or as showing nothing. The known limits give some that get through.
-- That no screen or refusal promises an owner's help with a match in which every owner is playing. Unless the match is called off, the function that decides it is proved to say yes exactly when one of the accounts that it's given could rule.
-- A search's order, pages and shown reasons, which src/model.tests also compares for players, onlookers and owners, and that a reason in an old book is found.
-- That the first press of Confirm is stopped after someone else's change, and the next counts. src/confirming.tests tries generated evenings, with lost replies, ended sessions and other decisions in between.
-- That a press on a Confirm which has just appeared or moved counts nothing. src/moving.tests compares that with where Chromium draws each button.
-- Rematches, who New match offers for what's typed, and the order of names in a tie.
-- Races, lost replies, crashes and restarts.
-- That a role takes effect, and ends, at the next request, that nobody changes their own, that an owner is always left, and that removing one lowers the open invitations.
-- That only staff can learn an email address.
-- Accounts, invitations, and everything on the page.
+### Only tested
+- The rest of the page is only tested. That includes whether Confirm's check gives the right answer, that the games are drawn, and that a Confirm which has just moved counts nothing. The page refreshes by itself, so it isn't proved that the person saw the games.
+- It's only tested that any other request is accepted when it should be, that a refusal names the right game, that the saved reason is the one that was typed, and that the owner is shown which games a ruling will take with it.
+- The parts of a search are only tested: a match's state, which names are looked at, ignoring capitals and accents, the order, the pages, the reason that a row shows, and that no match is listed twice.
+- The tests also cover a player's place, rivals and lists on their own screen, the order of names in a tie, the badges, rematches, and that a history and each dispute's reason are shown in the right place. src/model.tests compares most of these with a paper match book, over generated evenings.
+- They cover accounts, invitations, when a role takes effect, that an owner is always left, and that only staff can learn an email address. They also cover which names count as alike, and that no screen promises an owner's help when every owner is playing.
+- They try races, lost replies, crashes and restarts, and open src/old_book/, which an earlier release saved.
 
 ## Known limits
 
@@ -113,18 +75,27 @@ The last two cover only the requests that src/privacy.stet lists. A new one has 
 - A match can have up to 49 waiting games, and the first screen and the desk list them all. So someone who starts their 100 matches with one player can make that player's first screen very long, until an owner calls them off.
 - A search reads the history of every match that the person may read and whose names don't hold all the words. So an owner's takes longer as the book grows, or if a script adds lines to it.
 
-## Where things are
+## Working on it
+AGENTS.md has the rules for changing the code.
+
+    stet run --watch        # serves the app at http://127.0.0.1:8081, and follows each edit
+    stet prove              # proves the claims
+    stet test --scripts     # runs the tests, many of which need Chromium, and opens the built app
+    stet accept             # records the saved types, after they change
+    stet release            # writes the server, with the page in it, to out/
+
 - share/ has the rules of backgammon, which the server and the page both use. Start with game.stet and sheet.stet.
-- src/ is the server. state.stet has the saved data, match_rules.stet how a match may change, history_rules.stet what its history has to say, and access.stet who may do what.
-- share/doubling_spec.stet, and standings_spec.stet, deciding.stet and privacy.stet in src/, are only for proofs. proofs/ keeps the ones that took a long search.
-- site/ is the page, which starts in site/src/app.stet.
+- src/ is the server. state.stet has the saved data, match_rules.stet says how a match may change, history_rules.stet what its history has to say, and access.stet who may do what.
+- site/ is the page, which starts in site/src/app.stet. Its confirming.stet says when a press of Confirm counts.
+- The `.tests` files are named for their subjects, and those for the page are in src/ too.
+- The `_spec` files, deciding.stet and privacy.stet are only for proofs. proofs/ keeps the ones that took a long search.
 
 The page uses Stet's look, data_table, dialog, combobox, menus, toasts, relative_time, avatar and icons. It leaves out tabs, since each section is a screen with its own address, and drafts.Autosave, since a game's form is a row of presses and not fields, so a storage slot keeps it. The waiting games are a list and not a data_table, since a reason and the buttons need a row's whole width on a phone. Stet has no part for charts, so the scoreboard and the bars are drawn here.
 
 ## Putting it online
-Stet's pages are experimental, and `stet doc KNOWN.pages` lists their known bugs.
+Stet's pages are experimental, and have been tried mostly in Chromium.
 
-For a hosting service, run `stet release --verify --target x86_64-linux-gnu` and then `stet deploy docker`, which adds a Dockerfile and out/backup. Ship everything in out/, and give it these settings. `stet doc DEPLOY BACKUPS` has the rest.
+For a hosting service, run `stet release --verify --target x86_64-linux-gnu` and then `stet deploy docker`, which adds a Dockerfile and out/backup. Ship everything in out/, and give it these settings.
 - HOST=0.0.0.0 serves other machines, and PORT is 8080 by default. HOSTS lists the names that people call it by, separated by commas, such as cafe.example.com or a router's nas.lan or nas.fritz.box. The server refuses any other, apart from an address or a local name such as localhost.
 - STET_BEHIND_PROXY=https says that a proxy in front of it handles TLS. With no proxy, as on a local network, set it to `none`. Passwords and cookies then travel unencrypted.
 - DATA is the folder that it saves in, which has to be on a disk that lasts. After the first start, set DATA_THERE=1, so that it won't start empty if that disk is missing. Back it up with `out/backup --from FOLDER --to NEW_FOLDER`, and never with cp.

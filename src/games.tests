@@ -1,9 +1,9 @@
 // Entering games and confirming them.
 import test_server { NetworkMode }
-import test_tabs { css }
+import test_tabs { css, open_tab }
 import server/scenarios { becomes_true, kill, start, wait }
 import ../share/game { played }
-import ./account { joined, signed_in }
+import ./account { join_by_form, joined, signed_in }
 import ./cafe { ann_and_bo, badge, five_games, five_waiting, prospects_shown, start_match }
 import ./main { play }
 import ./matches
@@ -290,5 +290,26 @@ test "all 49 games of the longest match can wait, and be confirmed with one pres
     expect bo.count(css(".game")) == 49 and prospects_shown(bo).ends_with("48 at 24–24 49 at 25–24")
     bo.click("Confirm")
     expect board.score() == (25, 24) and board.card().stage is :finished
+  })
+}
+
+test "README.md's example goes as it says" with test_tabs {
+  play(() => {
+    (ann, bo) = (open_tab("/"), open_tab("/", browser: "private"))
+    join_by_form(ann, "Ann")
+    join_by_form(bo, "Bo")
+    ann.click("New match")
+    ann.type("Opponent", "Bo")
+    ann.click("Start the match")
+    for label in ["Bo doubles to 2", "Ann accepts", "Ann won", "Enter the game"] {
+      ann.click(label)
+    }
+
+    wait(3s)
+    expect ann.texts(css(".score")) == ["0", "0"] and bo.is_visible("Is this right?")
+    bo.click("Confirm")
+    expect becomes_true(3s, () => ann.texts(css(".score")) == ["2", "0"])
+    bo.click("Doubles")
+    expect bo.texts(css("[aria-label=Accepting] :is(a, .signed)")) == ["Ann", "+3"]
   })
 }
