@@ -31,7 +31,7 @@ pub fn save(
   // Every caller has to show that the match is still as the person saw it.
   proved require as_seen(db, seen) is not none
 
-  // The rest are steps toward the last of `State.rules`, which is too much to prove in one go.
+  // The rest are only for the prover, as steps toward `tells_the_truth` in `State.rules`.
   proved require will_be_told(db, tx, seen, changed, deed, aftermath)
   claim db.matches.row(seen.value.id) is some(now)
     and is_told(change_by(tx, as_seen(old db, seen), now), deed, aftermath)
